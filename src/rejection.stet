@@ -1,0 +1,9 @@
+// Why a request was rejected. A rejected request changes nothing.
+
+pub type Code =
+  | unknown  // There's no such command.
+  | bad      // The request is malformed, or a value is out of range.
+
+pub data Rejection { code: Code, message: Text }
+
+pub fn Rejection.new(code: Code, take message: Text) -> Rejection { Rejection { code, message } }

@@ -1,0 +1,76 @@
+// Handles one connection. A write gets its reply only once it's safely on disk.
+import error
+import net
+import server/listener
+import server/rules
+import ./protocol { Request, error_reply }
+import ./rejection { Rejection }
+import ./staff
+import ./state { State, database }
+
+const max_line_size = 64 << 10
+
+pub const options: listener.Options = listener.Options {
+  idle_timeout: 5m,
+  request_read_timeout: 30s,
+  shutdown_timeout: 4s,
+  files_per_connection: 0,
+  memory_per_connection: 4 * max_line_size,
+}
+
+pub fn handle_connection(edit connection: listener.Connection) {
+  loop {
+    connection.mark_idle()  // A shutdown doesn't wait for a connection that is between requests.
+    line = connection.read_line(max_line_size)
+    reply = respond(protocol.parse(line)) catch e {
+      match e {
+        Rejection(rejection) => {
+          refusal = error_reply(rejection.code.name, rejection.message)
+
+          // The client may be speaking another protocol, so its later lines mustn't run.
+          if rejection.code is :unknown { return connection.send("{refusal}\n") }
+          refusal
+        }
+        error.Error(failure) => store_failure_reply(failure)
+      }
+    }
+
+    connection.send("{reply}\n")
+  }
+}
+
+fn respond(request: Request) -> Text {
+  match request.verb {
+    :gateway => {
+      // allow(mass-assignment): staff are meant to set every limit
+      gateway = request.arguments<staff.GatewayRequest>()
+      change((state, _) => staff.save_gateway(edit state, gateway))
+      "OK"
+    }
+  }
+}
+
+// Runs `apply` on a draft of the State, with the time, and waits until its edits are on disk.
+fn change<T: Copy + Owned>(
+  apply: pure fn(edit State, Moment) -> T fails Rejection uses nothing,
+) -> T {
+  database.change(rules.no_caller(), (state, tx) => apply(edit state, tx.now))
+}
+
+fn store_failure_reply(failure: error.Error) -> Text {
+  Log.line("can't save a change: {failure}")
+  error_reply(
+    "down",
+    if failure.had_no_effect() { "nothing was saved" } else { "it may have been saved" },
+  )
+}
+
+pub fn send_goodbye(socket: net.Conn, reason: listener.EndReason) {
+  reply = match reason {
+    :full => error_reply("down", "the server is full")
+    :too_long => error_reply("bad", "a line may have at most {max_line_size} bytes")
+    :draining | :idle | :stopped(_) | :closed | :aborted => return
+  }
+
+  _ = Net.write(socket, "{reply}\n")
+}
