@@ -1,10 +1,30 @@
 // These tests run the real main on a simulated network, disk and clock.
 import server/scenarios { checkpoint, send_sigterm, set_disk_fault, write_bytes }
+import ./protocol
 
 with scenarios
 
+const settings: [Str] = [
+  "--listen",
+  "127.0.0.1:8090",
+  "STAFF_TOKENS=rana:test-token-of-staff",
+  "GATEWAY_TOKENS=north:test-token-of-north,south:test-token-of-south",
+]
+
+// Runs the scenario with a connection for staff and one for each gateway, all logged in.
 fn with_server(scenario: fn()) {
-  scenarios.run(main, settings: ["--listen", "127.0.0.1:8090"], scenario)
+  scenarios.run(main, settings: settings, () => {
+    log_everyone_in()
+    scenario()
+  })
+}
+
+fn log_everyone_in() {
+  for name in ["staff", "north", "south"] { log_in(name, name) }
+}
+
+fn log_in(connection: Str, who: Str) {
+  expect send(connection, `LOGIN {"token":"test-token-of-WHO"}`.replace("WHO", who)) == "OK"
 }
 
 // Sends a request on the named connection, which stays open. Returns the reply, which is empty if
@@ -60,5 +80,23 @@ test "a shutdown doesn't wait for an idle client" {
     send_sigterm()
     expect since.exit_codes() == [0]
     expect checkpoint().at - since.at < 1000
+  })
+}
+
+test "a client that hasn't logged in, or has the wrong token, is turned away" {
+  with_server(() => {
+    first_line = each(north_gateway, `LOGIN {"token":"test-token-of-nobody"}`, `LOGIN {"token":""}`)
+    reply = write_bytes("stranger", "{first_line}\n{north_gateway}\n", 1s)
+    expect reply.bytes().starts_with("ERR denied ") and not reply.bytes().contains("OK")
+    expect reply.is_closed()
+  })
+}
+
+test "a gateway can't use any of the staff's commands" {
+  with_server(() => {
+    for verb in protocol.StaffVerb.all {
+      log_in("north", "north")
+      expect send("north", verb.name) == `ERR denied "your token doesn't allow that command"`
+    }
   })
 }

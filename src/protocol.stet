@@ -2,15 +2,21 @@
 import json { Json }
 import ./rejection { Rejection }
 
-pub type Verb = gateway
+pub type Verb = login | staff(StaffVerb)
+pub type StaffVerb = gateway
 
 pub data Request { verb: Verb, body: List<u8> }
 
 pub fn parse(line: [u8]) -> Request {
   (word, body) = line.trim().cut(' ')
-  verb = Verb.all.first_where(verb => word.equals_no_case_ascii(verb.name))
+  verb = parse_verb(word.utf8_lossy().lower_ascii())
     else fail Rejection(:unknown, "there's no such command")
   Request { verb, body: body else "\{}".bytes }
+}
+
+fn parse_verb(name: Str) -> Verb? {
+  if name == "login" { return :login }
+  :staff(try StaffVerb.from_name(name))
 }
 
 // Unknown fields are refused, so that a misspelled one isn't silently ignored.

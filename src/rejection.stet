@@ -2,6 +2,7 @@
 
 pub type Code =
   | unknown  // There's no such command.
+  | denied   // The client hasn't logged in as someone who may do that.
   | bad      // The request is malformed, or a value is out of range.
 
 pub data Rejection { code: Code, message: Text }

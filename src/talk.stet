@@ -1,9 +1,11 @@
 // Handles one connection. A write gets its reply only once it's safely on disk.
 import error
+import json { Json }
 import net
 import server/listener
 import server/rules
-import ./protocol { Request, error_reply }
+import ./access { Caller, Tokens }
+import ./protocol { Request, StaffVerb, error_reply }
 import ./rejection { Rejection }
 import ./staff
 import ./state { State, database }
@@ -18,17 +20,29 @@ pub const options: listener.Options = listener.Options {
   memory_per_connection: 4 * max_line_size,
 }
 
-pub fn handle_connection(edit connection: listener.Connection) {
+data LoginRequest is Json { token: Text }
+
+pub fn handle_connection(edit connection: listener.Connection, tokens: Tokens) {
+  var caller = Caller.stranger
   loop {
     connection.mark_idle()  // A shutdown doesn't wait for a connection that is between requests.
     line = connection.read_line(max_line_size)
-    reply = respond(protocol.parse(line)) catch e {
+    reply = {
+      request = protocol.parse(line)
+      if request.verb is :login {
+        caller = tokens.identify(connection.socket, request.arguments<LoginRequest>().token)
+        "OK"
+      } else {
+        respond(caller, request)
+      }
+    } catch e {
       match e {
         Rejection(rejection) => {
           refusal = error_reply(rejection.code.name, rejection.message)
 
-          // The client may be speaking another protocol, so its later lines mustn't run.
-          if rejection.code is :unknown { return connection.send("{refusal}\n") }
+          // The client may be guessing or speaking another protocol, so its later lines mustn't
+          // run.
+          if rejection.code is :unknown | :denied { return connection.send("{refusal}\n") }
           refusal
         }
         error.Error(failure) => store_failure_reply(failure)
@@ -39,8 +53,16 @@ pub fn handle_connection(edit connection: listener.Connection) {
   }
 }
 
-fn respond(request: Request) -> Text {
-  match request.verb {
+fn respond(caller: Caller, request: Request) -> Text {
+  match (caller, request.verb) {
+    (:staff, :staff(verb)) => respond_to_staff(verb, request)
+    (:stranger, _) => fail Rejection(:denied, "log in first")
+    else => fail Rejection(:denied, "your token doesn't allow that command")
+  }
+}
+
+fn respond_to_staff(verb: StaffVerb, request: Request) -> Text {
+  match verb {
     :gateway => {
       // allow(mass-assignment): staff are meant to set every limit
       gateway = request.arguments<staff.GatewayRequest>()

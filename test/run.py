@@ -6,16 +6,23 @@ It runs in an empty folder, with the program's path in PROGRAM and a free port i
 import contextlib
 import json
 import os
+import secrets
 import socket
 import subprocess
 
 PORT = int(os.environ["PORT"])
+TOKENS = {name: secrets.token_hex(16) for name in ["staff", "north", "south"]}
+ENVIRONMENT = {
+    **os.environ,
+    "STAFF_TOKENS": f"rana:{TOKENS['staff']}",
+    "GATEWAY_TOKENS": f"north:{TOKENS['north']},south:{TOKENS['south']}",
+}
 
 
 @contextlib.contextmanager
 def running_server():
     command = [os.environ["PROGRAM"], "--listen", f"127.0.0.1:{PORT}"]
-    server = subprocess.Popen(command, stdout=subprocess.PIPE)
+    server = subprocess.Popen(command, stdout=subprocess.PIPE, env=ENVIRONMENT)
     try:
         assert server.stdout.readline().startswith(b"listening"), "the server didn't start"
         yield
@@ -26,8 +33,9 @@ def running_server():
 
 
 class Client:
-    def __init__(self):
+    def __init__(self, who):
         self.stream = socket.create_connection(("127.0.0.1", PORT), timeout=60).makefile("rwb")
+        self.send("LOGIN", token=TOKENS[who])
 
     def send(self, verb, **arguments):
         self.stream.write(f"{verb} {json.dumps(arguments, ensure_ascii=False)}\n".encode())
@@ -38,7 +46,7 @@ class Client:
 
 
 def many_clients():
-    for index, client in enumerate([Client() for _ in range(100)]):
+    for index, client in enumerate([Client("staff") for _ in range(100)]):
         client.send("GATEWAY", id=f"g{index}", limits={"gsm7": 160, "ucs2": 70})
 
 
