@@ -1,0 +1,21 @@
+const usual = Limits { gsm7: 160, ucs2: 70 }
+
+test "one character outside GSM-7 puts the whole text in UCS-2" {
+  expect alphabet_of("Café @ 9:30, £5 or €6?\n") == :gsm7
+  expect alphabet_of("Room 5 " + each("م", "’", "`", "\t", "ç", "😀")) == :ucs2
+}
+
+test "GSM-7 has 127 characters, and 10 more in its extension" {
+  var count = 0
+  for code in 0..0x3000 {
+    if Char.of(u32(code)) is some(c) and is_gsm7(c) { count += 1 }
+  }
+
+  expect count == 137
+}
+
+test "each character counts for what it takes on the network, and so does the label" {
+  (character, most) = each(("a", 154), ("é", 154), ("€", 77), ("م", 64), ("مُ", 32), ("😀", 32))
+  expect usual.allow(6, character.repeat(most))
+  expect not usual.allow(6, character.repeat(most + 1))
+}
