@@ -4,6 +4,7 @@ pub type Code =
   | unknown  // There's no such command.
   | denied   // The client hasn't logged in as someone who may do that.
   | bad      // The request is malformed, or a value is out of range.
+  | missing  // The request names something that isn't there.
 
 pub data Rejection { code: Code, message: Text }
 

@@ -3,8 +3,12 @@ import server/saved_state
 import server/store
 import ./alphabets { Limits }
 import ./ids { Id }
+import ./templates { Bilingual }
 
-pub data State { gateways: store.Table<Id, Limits> = store.Table() }
+pub data State {
+  gateways: store.Table<Id, Limits> = store.Table(),
+  templates: store.Table<Id, Bilingual> = store.Table(),
+}
 
 pub State is store.Tables
 

@@ -69,6 +69,11 @@ fn respond_to_staff(verb: StaffVerb, request: Request) -> Text {
       change((state, _) => staff.save_gateway(edit state, gateway))
       "OK"
     }
+    :template => {
+      template = request.arguments<staff.TemplateRequest>()
+      change((state, _) => staff.save_template(edit state, template))
+      "OK"
+    }
   }
 }
 
