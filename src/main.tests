@@ -100,3 +100,21 @@ test "a gateway can't use any of the staff's commands" {
     }
   })
 }
+
+test "a household's numbers are checked" {
+  with_server(() => {
+    expect send("staff", north_gateway) == "OK"
+    household = `HOUSEHOLD {"id":"h1","numbers":[NUMBERS]}`
+    number = `{"phone":"+962700000001","gateway":"north","approved":true}`
+    for (numbers, reply) in [
+      (number.replace("north", "west"), `ERR missing "there's no gateway west"`),
+      (number.replace("+962", "0"), "ERR bad "),
+      (number.replace(`,"approved":true`, ""), "ERR bad "),
+      ("{number},{number.replace("true", "false")}", `ERR bad "+962700000001 is listed twice"`),
+    ] {
+      expect send("staff", household.replace("NUMBERS", numbers)).starts_with(reply)
+    }
+
+    expect send("staff", household.replace("NUMBERS", number)) == "OK"
+  })
+}

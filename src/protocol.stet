@@ -3,7 +3,7 @@ import json { Json }
 import ./rejection { Rejection }
 
 pub type Verb = login | staff(StaffVerb)
-pub type StaffVerb = gateway | template
+pub type StaffVerb = gateway | template | household
 
 pub data Request { verb: Verb, body: List<u8> }
 

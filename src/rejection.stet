@@ -9,3 +9,5 @@ pub type Code =
 pub data Rejection { code: Code, message: Text }
 
 pub fn Rejection.new(code: Code, take message: Text) -> Rejection { Rejection { code, message } }
+
+pub fn missing(kind: Str, id: Str) -> Rejection { Rejection(:missing, "there's no {kind} {id}") }

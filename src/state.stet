@@ -2,12 +2,14 @@
 import server/saved_state
 import server/store
 import ./alphabets { Limits }
+import ./households { Household }
 import ./ids { Id }
 import ./templates { Bilingual }
 
 pub data State {
   gateways: store.Table<Id, Limits> = store.Table(),
   templates: store.Table<Id, Bilingual> = store.Table(),
+  households: store.Table<Id, Household> = store.Table(),
 }
 
 pub State is store.Tables

@@ -63,18 +63,17 @@ fn respond(caller: Caller, request: Request) -> Text {
 
 fn respond_to_staff(verb: StaffVerb, request: Request) -> Text {
   match verb {
-    :gateway => {
-      // allow(mass-assignment): staff are meant to set every limit
-      gateway = request.arguments<staff.GatewayRequest>()
-      change((state, _) => staff.save_gateway(edit state, gateway))
-      "OK"
-    }
-    :template => {
-      template = request.arguments<staff.TemplateRequest>()
-      change((state, _) => staff.save_template(edit state, template))
-      "OK"
-    }
+    // allow(mass-assignment): staff are meant to set every limit
+    :gateway => confirm((state, _) => staff.save_gateway(edit state, request.arguments()))
+    :template => confirm((state, _) => staff.save_template(edit state, request.arguments()))
+    // allow(mass-assignment): staff are meant to word each detail in both languages
+    :household => confirm((state, _) => staff.save_household(edit state, request.arguments()))
   }
+}
+
+fn confirm(apply: pure fn(edit State, Moment) fails Rejection uses nothing) -> Text {
+  change(apply)
+  "OK"
 }
 
 // Runs `apply` on a draft of the State, with the time, and waits until its edits are on disk.

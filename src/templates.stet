@@ -20,6 +20,7 @@ pub table Languages | in_order: [Language] {
 pub type Words = Text where not unicode.trim(it).is_empty(), "can't be blank"
 
 pub data Bilingual { arabic: Words, english: Words }
+pub Bilingual is Json
 
 fn Bilingual.get(self, language: Language) -> Str {
   match language {

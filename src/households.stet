@@ -1,0 +1,32 @@
+// A household, and the phone numbers that it can be reached at.
+import json { Json }
+import ./ids { Id }
+import ./templates { Details, Languages }
+
+// Only the international form is allowed, so that two numbers can be compared by their text.
+pub type Phone = Text where is_phone(it), "must be + and then 8 to 15 digits"
+
+fn is_phone(text: Str) -> Bool {
+  digits = text.strip_prefix("+") else return false
+  8 <= digits.size <= 15 and not digits.starts_with("0") and digits.bytes.all(c => c.is_digit())
+}
+
+pub data Number is Json { phone: Phone, gateway: Id, approved: Bool }
+
+// In order of preference.
+pub type Numbers = List<Number> where it.size <= 10, "can't have more than 10 numbers"
+
+pub data Household { languages: Languages, details: Details, numbers: Numbers }
+
+// An approved number, and the gateway that serves it.
+pub data Contact { phone: Phone, gateway: Id }
+
+pub fn Household.contacts(self) -> List<Contact> {
+  claim every contact in result {
+    any number in @numbers { number.approved and number.phone == contact.phone }
+  }
+
+  @numbers
+    .filter(number => number.approved)
+    .map(number => Contact { phone: number.phone, gateway: number.gateway })
+}
