@@ -1,6 +1,9 @@
 // These tests run the real main on a simulated network, disk and clock.
-import server/scenarios { checkpoint, send_sigterm, set_disk_fault, write_bytes }
+import json
+import server/scenarios { checkpoint, move_clock, send_sigterm, set_disk_fault, write_bytes }
+import ./helpers { at }
 import ./protocol
+import ./reports
 
 with scenarios
 
@@ -116,5 +119,75 @@ test "a household's numbers are checked" {
     }
 
     expect send("staff", household.replace("NUMBERS", number)) == "OK"
+  })
+}
+
+// ## Notices
+
+const visit_template = `TEMPLATE {"id":"visit","arabic":"{name}، موعدكم {date} الساعة {time}",`
+  + `"english":"{name}, come on {date} at {time}"}`
+
+const amal_household = `HOUSEHOLD {"id":"h1","details":{"name":{"arabic":"أمل","english":"Amal"}},`
+  + `"numbers":[{"phone":"+962700000001","gateway":"north","approved":true},`
+  + `{"phone":"+962700000002","gateway":"north","approved":false},`
+  + `{"phone":"+962700000003","gateway":"south","approved":true}]}`
+
+const amal_notice =
+  `NOTICE {"id":"n1","household":"h1","template":"visit","appointment":"2030-03-14 09:30"}`
+
+const amal_text = "أمل، موعدكم 14/03/2030 الساعة 09:30\nAmal, come on 14/03/2030 at 09:30"
+
+fn set_clock(local_time: Str) { move_clock(at(local_time) - Moment.from_ms(checkpoint().at)) }
+
+// Runs the scenario at noon, four days before the appointment of a new notice, n1.
+fn with_notice(scenario: fn()) {
+  with_server(() => {
+    set_clock("2030-03-10 12:00")
+    expect send("staff", north_gateway) == "OK"
+    expect send("staff", `GATEWAY {"id":"south","limits":{"gsm7":160,"ucs2":70}}`) == "OK"
+    expect send("staff", visit_template) == "OK"
+    expect send("staff", amal_household) == "OK"
+    expect send("staff", amal_notice) == "OK"
+    scenario()
+  })
+}
+
+// Sends a request that has to succeed, and returns the JSON in its reply.
+fn ask<T: json.Json + Owned>(connection: Str, request: Str) -> T {
+  reply = send(connection, request)
+  expect reply.starts_with("OK ")
+  json.try_decode<T>(reply[3..]) else panic("the reply has the wrong form")
+}
+
+fn report() -> reports.NoticeReport { ask("staff", `STATUS {"notice":"n1"}`) }
+
+test "a notice is filled once, and repeating its request changes nothing" {
+  with_notice(() => {
+    expect send("staff", visit_template.replace("come", "stay")) == "OK"
+    expect send("staff", amal_notice) == "OK"
+    expect send("staff", amal_notice.replace("09:30", "10:30")).starts_with("ERR exists ")
+    expect report().text == amal_text
+    expect report().appointment == "2030-03-14 09:30"
+  })
+}
+
+test "a notice's own details take the place of its household's" {
+  with_notice(() => {
+    expect send("staff", amal_notice.replace(`"n1"`, `"n2","details":{"name":"Omar"}`)) == "OK"
+    expect send("staff", `STATUS {"notice":"n2"}`).contains("Omar, come on")
+  })
+}
+
+test "a notice needs a household, a template and an appointment that's still to come" {
+  with_notice(() => {
+    for (right, wrong, reply) in [
+      ("h1", "h2", `ERR missing "there's no household h2"`),
+      ("visit", "call", `ERR missing "there's no template call"`),
+      ("03-14", "03-10", `ERR bad "the appointment has passed"`),
+    ] {
+      expect send("staff", amal_notice.replace("n1", "n2").replace(right, wrong)) == reply
+    }
+
+    expect send("staff", `STATUS {"notice":"n2"}`) == `ERR missing "there's no notice n2"`
   })
 }

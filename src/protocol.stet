@@ -3,7 +3,7 @@ import json { Json }
 import ./rejection { Rejection }
 
 pub type Verb = login | staff(StaffVerb)
-pub type StaffVerb = gateway | template | household
+pub type StaffVerb = gateway | template | household | notice | status
 
 pub data Request { verb: Verb, body: List<u8> }
 
@@ -26,3 +26,5 @@ pub fn Request.arguments<T: Json + Owned>(self) -> T {
 
 // The message is quoted, since it may repeat a line break from the request.
 pub fn error_reply(code: Str, message: Str) -> Text { "ERR {code} {json.quote(message)}" }
+
+pub fn ok_reply<T: Json>(value: T) -> Text { "OK {json.encode(value)}" }

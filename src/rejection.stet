@@ -5,6 +5,7 @@ pub type Code =
   | denied   // The client hasn't logged in as someone who may do that.
   | bad      // The request is malformed, or a value is out of range.
   | missing  // The request names something that isn't there.
+  | exists   // A different notice already has that id.
 
 pub data Rejection { code: Code, message: Text }
 

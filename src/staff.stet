@@ -4,6 +4,8 @@ import json { Json }
 import ./alphabets { Limits }
 import ./households { Household, Numbers }
 import ./ids { Id }
+import ./jordan
+import ./notices { Notice, Order }
 import ./rejection { Rejection }
 import ./state { State }
 import ./templates { Bilingual, Details, Languages, Words }
@@ -41,3 +43,42 @@ pub fn save_household(edit state: State, request: HouseholdRequest) {
 
   state.households.put(id, Household { languages, details, numbers })
 }
+
+pub data NoticeRequest is Json {
+  id: Id,
+  household: Id,
+  template: Id,
+  appointment: Text,
+  details: Details = Map(),
+}
+
+// Repeating a request changes nothing, so it's safe to send again if its reply was lost.
+pub fn add_notice(edit state: State, request: NoticeRequest, now: Moment) {
+  appointment = jordan.parse(request.appointment)
+    else fail Rejection(:bad, "the appointment must be a date and time like 2027-03-14 09:30")
+  order = Order {
+    household: request.household,
+    template: request.template,
+    appointment,
+    details: request.details,
+  }
+
+  if state.notices.get(request.id) is some(existing) {
+    if existing.order == order { return }
+    fail Rejection(:exists, "there's already a different notice {request.id}")
+  }
+
+  if appointment <= now { fail Rejection(:bad, "the appointment has passed") }
+  templates.check_details(order.details)
+  household =
+    state.households.get(order.household) else fail rejection.missing("household", order.household)
+  template =
+    state.templates.get(order.template) else fail rejection.missing("template", order.template)
+
+  var details = copy household.details
+  for name, detail in order.details { details[name] = detail }
+  text = templates.fill(template, household.languages, details, appointment)
+  state.notices.insert(request.id, Notice(order, text, household.contacts()))
+}
+
+pub data NoticeId is Json { notice: Id }

@@ -5,8 +5,9 @@ import net
 import server/listener
 import server/rules
 import ./access { Caller, Tokens }
-import ./protocol { Request, StaffVerb, error_reply }
+import ./protocol { Request, StaffVerb, error_reply, ok_reply }
 import ./rejection { Rejection }
+import ./reports
 import ./staff
 import ./state { State, database }
 
@@ -68,6 +69,10 @@ fn respond_to_staff(verb: StaffVerb, request: Request) -> Text {
     :template => confirm((state, _) => staff.save_template(edit state, request.arguments()))
     // allow(mass-assignment): staff are meant to word each detail in both languages
     :household => confirm((state, _) => staff.save_household(edit state, request.arguments()))
+    // allow(mass-assignment): as for a household
+    :notice => confirm((state, now) => staff.add_notice(edit state, request.arguments(), now))
+    :status =>
+      ok_reply(reports.status(database.state(), request.arguments<staff.NoticeId>().notice))
   }
 }
 
