@@ -1,23 +1,90 @@
 // One notice on its way to a household, and the rules for changing it. Nothing here waits or reads
 // the clock, and other modules can't write a notice's fields.
 import server/store
+import ./alphabets { Limits }
+import ./attempts { Attempt }
 import ./households { Contact }
 import ./ids { Id }
+import ./quiet_hours { QuietHours }
 import ./templates { Details }
+
+const max_tries = 3
+const receipt_wait = 10m
 
 // What staff asked for.
 pub data Order { household: Id, template: Id, appointment: Moment, details: Details }
+
+// Why a number is no longer tried.
+pub type DropReason = out_of_tries | does_not_fit
+pub data Dropped { contact: Contact, reason: DropReason }
 
 pub type Notice {
   pub readonly order: Order,
   pub readonly text: Text,
   pub readonly contacts: List<Contact>,  // The household's approved numbers.
+  pub readonly dropped: List<Dropped> = [],
+  pub readonly attempts: List<Attempt> = [],
+  latest: Contact? = none,   // Where the last release went.
+  pub readonly due: Moment,  // Nothing is released before this.
 } where not text.is_empty()
 
 pub Notice is store.Row
 
-pub fn Notice.new(order: Order, text: Str, contacts: [Contact]) -> Notice {
+pub fn Notice.new(order: Order, text: Str, contacts: [Contact], now: Moment) -> Notice {
   require not text.is_empty()
 
-  Notice { order, text, contacts }
+  Notice { order, text, contacts, due: now }
+}
+
+// ## Whose turn it is
+
+fn Notice.remaining_contacts(self) -> List<Contact> {
+  @contacts.filter(contact => not @dropped.any(dropped => dropped.contact == contact))
+}
+
+// A number keeps its turn until it's dropped.
+pub fn Notice.next_contact(self) -> Contact? {
+  remaining = @remaining_contacts()
+  if @latest is some(latest) and remaining.has(latest) { return latest }
+  try remaining.first()
+}
+
+// ## Releasing parts
+
+// Returns the index of the attempt whose missing parts this gateway is to send now, if any.
+pub fn Notice.release(
+  edit self,
+  gateway: Id,
+  limits: Limits,
+  quiet: QuietHours,
+  now: Moment,
+) -> Size? {
+  if now >= @order.appointment or quiet.include(now) or now < @due { return none }
+  contact = try @next_contact()
+  if contact.gateway != gateway { return none }
+
+  index = @retry_or_start(contact, limits) else {
+    @dropped.push(Dropped { contact, reason: :does_not_fit })
+    @due = now
+    return none
+  }
+
+  if @attempts[index].tries >= max_tries {
+    @dropped.push(Dropped { contact, reason: :out_of_tries })
+  }
+
+  @latest = contact
+  @due = now + receipt_wait
+  index
+}
+
+fn Notice.retry_or_start(edit self, contact: Contact, limits: Limits) -> Size? {
+  if @attempts.find_last_where(attempt => attempt.contact == contact) is some(index)
+      and @attempts[index].fits(limits) {
+    @attempts[index].retry()
+    return index
+  }
+
+  @attempts.push(try attempts.start(contact, @text, limits))
+  @attempts.size - 1
 }

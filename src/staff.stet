@@ -78,7 +78,7 @@ pub fn add_notice(edit state: State, request: NoticeRequest, now: Moment) {
   var details = copy household.details
   for name, detail in order.details { details[name] = detail }
   text = templates.fill(template, household.languages, details, appointment)
-  state.notices.insert(request.id, Notice(order, text, household.contacts()))
+  state.notices.insert(request.id, Notice(order, text, household.contacts(), now))
 }
 
 pub data NoticeId is Json { notice: Id }

@@ -1,0 +1,51 @@
+// An attempt is one split of a notice, sent to one number. Its parts mean nothing to any other
+// attempt, which may have cut the text in different places.
+import json { Json }
+import ./alphabets { Alphabet, Limits }
+import ./households { Contact }
+import ./parts
+
+pub type PartState = sent | failed | delivered
+
+pub data Part { body: Text, state: PartState = :sent }
+
+pub data Attempt { contact: Contact, parts: List<Part>, tries: Size = 1 } where not parts.is_empty()
+
+// A part as it goes to the phone, with its label.
+pub data Message is Json { part: Size, alphabet: Alphabet, text: Text }
+
+// Returns none if some character is too large for a part.
+pub fn start(contact: Contact, text: Str, limits: Limits) -> Attempt? {
+  require not text.is_empty()
+
+  bodies = try parts.split(text, limits)
+  Attempt { contact, parts: bodies.map(body => Part { body }) }
+}
+
+pub fn Attempt.retry(edit self) {
+  @tries += 1
+  for edit part in @parts {
+    if part.state is :failed { part.state = :sent }
+  }
+}
+
+// This can become false if staff lower the gateway's limits.
+pub fn Attempt.fits(self, limits: Limits) -> Bool {
+  every index, part in @parts {
+    limits.allow(parts.label(index + 1, @parts.size).size, part.body)
+  }
+}
+
+pub fn Attempt.missing_messages(self) -> List<Message> {
+  var messages = List<Message>()
+  for index, part in @parts {
+    if part.state is :delivered { continue }
+    messages.push(Message {
+      part: index + 1,
+      alphabet: alphabets.alphabet_of(part.body),
+      text: parts.label(index + 1, @parts.size) + part.body,
+    })
+  }
+
+  messages
+}
