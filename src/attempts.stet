@@ -49,3 +49,14 @@ pub fn Attempt.missing_messages(self) -> List<Message> {
 
   messages
 }
+
+// Receipts come in any order, so a failure never undoes a delivery.
+pub fn Attempt.record(edit self, index: Size, is_delivered: Bool) {
+  require index < @parts.size
+
+  if @parts[index].state is not :delivered {
+    @parts[index].state = if is_delivered { :delivered } else { :failed }
+  }
+}
+
+pub fn Attempt.is_complete(self) -> Bool { @parts.all(part => part.state is :delivered) }

@@ -15,7 +15,7 @@ const receipt_wait = 10m
 pub data Order { household: Id, template: Id, appointment: Moment, details: Details }
 
 // Why a number is no longer tried.
-pub type DropReason = out_of_tries | does_not_fit
+pub type DropReason = out_of_tries | unreachable | does_not_fit
 pub data Dropped { contact: Contact, reason: DropReason }
 
 pub type Notice {
@@ -26,6 +26,7 @@ pub type Notice {
   pub readonly attempts: List<Attempt> = [],
   latest: Contact? = none,   // Where the last release went.
   pub readonly due: Moment,  // Nothing is released before this.
+  pub readonly delivered_at: Moment? = none,
 } where not text.is_empty()
 
 pub Notice is store.Row
@@ -39,6 +40,7 @@ pub fn Notice.new(order: Order, text: Str, contacts: [Contact], now: Moment) -> 
 // ## Whose turn it is
 
 fn Notice.remaining_contacts(self) -> List<Contact> {
+  if @delivered_at is not none { return [] }
   @contacts.filter(contact => not @dropped.any(dropped => dropped.contact == contact))
 }
 
@@ -87,4 +89,34 @@ fn Notice.retry_or_start(edit self, contact: Contact, limits: Limits) -> Size? {
 
   @attempts.push(try attempts.start(contact, @text, limits))
   @attempts.size - 1
+}
+
+// ## Receipts
+
+// A part that `failed` is tried again. `unreachable` means that the number is out of service.
+pub type Outcome = delivered | failed | unreachable
+
+// A receipt counts however late it is, even if the notice has moved on to another number.
+pub fn Notice.record(edit self, attempt: Size, part: Size, outcome: Outcome, now: Moment) {
+  require attempt < @attempts.size and part < @attempts[attempt].parts.size
+
+  @attempts[attempt].record(part, outcome is :delivered)
+  if outcome is :unreachable { @drop_unreachable(@attempts[attempt].contact, now) }
+  @check_delivery(now)
+}
+
+fn Notice.drop_unreachable(edit self, contact: Contact, now: Moment) {
+  @dropped.push_unique(Dropped { contact, reason: :unreachable })
+  if @latest == contact { @stop_waiting(now) }
+}
+
+fn Notice.stop_waiting(edit self, now: Moment) {
+  @latest = none
+  @due = now
+}
+
+fn Notice.check_delivery(edit self, now: Moment) {
+  if @delivered_at is none and @attempts.any(attempt => attempt.is_complete()) {
+    @delivered_at = now
+  }
 }

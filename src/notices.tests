@@ -62,3 +62,54 @@ test "a gateway that can't fit a single character is passed over" {
   expect notice.collect("north", noon(), Limits { gsm7: 6, ucs2: 6 }).is_empty()
   expect notice.collect("south", noon()) == all_parts
 }
+
+// ## Receipts
+
+// A notice whose parts have just gone to the first number.
+fn sent_notice() -> Notice {
+  var notice = new_notice([first, second])
+  expect notice.collect("north", noon()) == all_parts
+  notice
+}
+
+fn Notice.deliver(edit self, attempt: Size, indexes: [Size], now: Moment) {
+  for index in indexes { @record(attempt, index, :delivered, now) }
+}
+
+test "a notice is delivered by its last missing receipt, in any order, and then isn't sent again" {
+  var notice = sent_notice()
+  last = each(0..3)
+  notice.deliver(0, [(last + 2) % 3, (last + 1) % 3, (last + 2) % 3], noon())
+  expect notice.delivered_at is none
+  notice.deliver(0, [last], noon() + 1m)
+  expect notice.delivered_at == noon() + 1m
+  expect notice.collect(each(first, second).gateway, noon() + 2h).is_empty()
+}
+
+test "only the missing parts are retried" {
+  var notice = sent_notice()
+  notice.record(0, 0, :failed, noon())
+  notice.record(0, 1, :delivered, noon())
+  notice.record(0, 1, :failed, noon())
+  expect notice.collect("north", noon() + 10m) == ["(1/3) one ", "(3/3) three"]
+}
+
+test "parts on different phones don't add up, but a late receipt can finish the first phone" {
+  var notice = sent_notice()
+  notice.deliver(0, [0, 1], noon())
+  notice.record(0, 2, :unreachable, noon())
+  expect notice.collect("south", noon()) == all_parts
+  notice.deliver(1, [2], noon())
+  expect notice.delivered_at is none
+
+  notice.deliver(0, [2], noon() + 1h)
+  expect notice.delivered_at == noon() + 1h
+}
+
+test "a repeated receipt from the first number doesn't hurry the second" {
+  var notice = sent_notice()
+  notice.record(0, 0, :unreachable, noon())
+  expect notice.collect("south", noon()) == all_parts
+  notice.record(0, 0, :unreachable, noon() + 1m)
+  expect notice.collect("south", noon() + 2m).is_empty()
+}
