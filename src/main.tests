@@ -1,7 +1,12 @@
 // These tests run the real main on a simulated network, disk and clock.
 import json
-import server/scenarios { checkpoint, move_clock, send_sigterm, set_disk_fault, write_bytes }
+import tasks
+import server/scenarios {
+  checkpoint, move_clock, power_loss, send_sigterm, set_disk_fault, start, write_bytes,
+}
+import ./gateways { Batch }
 import ./helpers { at }
+import ./notices { Outcome }
 import ./protocol
 import ./reports
 
@@ -189,5 +194,135 @@ test "a notice needs a household, a template and an appointment that's still to 
     }
 
     expect send("staff", `STATUS {"notice":"n2"}`) == `ERR missing "there's no notice n2"`
+  })
+}
+
+// ## Gateways
+
+fn collect(connection: Str) -> List<Batch> { ask(connection, "COLLECT") }
+
+fn receipt(
+  attempt: gateways.Position,
+  part: gateways.Position,
+  outcome: Outcome = :delivered,
+) -> Text {
+  "RECEIPT {json.encode(gateways.Receipt { notice: "n1", attempt, part, outcome })}"
+}
+
+fn part_numbers(batches: [Batch]) -> List<Size> {
+  batches.flat_map(batch => batch.parts.map(message => message.part))
+}
+
+test "a notice is collected, retried and delivered" {
+  with_notice(() => {
+    expect collect("south").is_empty()
+    expect send("north", "COLLECT")
+      == `OK [{"notice":"n1","attempt":1,"phone":"+962700000001",`
+        + `"send_before":"2030-03-10T18:00:00.000Z","parts":[`
+        + `{"part":1,"alphabet":"ucs2","text":"(1/3) أمل، موعدكم 14/03/2030 "},`
+        + `{"part":2,"alphabet":"ucs2","text":"(2/3) الساعة 09:30\nAmal, come "},`
+        + `{"part":3,"alphabet":"gsm7","text":"(3/3) on 14/03/2030 at 09:30"}]}]`
+    for request in [receipt(1, 3), receipt(1, 1, :failed)] { expect send("north", request) == "OK" }
+    expect report().attempts[0].parts == [:failed, :sent, :delivered]
+    expect collect("north").is_empty()
+
+    move_clock(10m)
+    expect part_numbers(collect("north")) == [1, 2]
+    expect send("north", receipt(1, 2)) == "OK"
+    expect report().status == :sending
+    expect send("north", receipt(1, 1)) == "OK"
+    expect report().status == :delivered
+  })
+}
+
+test "the fallback skips a number that isn't approved, and uses the next gateway's limits" {
+  with_notice(() => {
+    expect part_numbers(collect("north")) == [1, 2, 3]
+    expect send("north", receipt(1, 2, :unreachable)) == "OK"
+    expect collect("north").is_empty()
+    batches = collect("south")
+    expect batches.map(batch => batch.phone) == ["+962700000003"]
+    expect part_numbers(batches) == [1, 2]
+  })
+}
+
+test "only the gateway that was given a part can send its receipt" {
+  with_notice(() => {
+    expect send("north", receipt(1, 1)).starts_with("ERR missing ")
+    expect collect("north").size == 1
+    expect send("south", receipt(1, 1)).starts_with("ERR missing ")
+    expect send("north", receipt(1, 4)).starts_with("ERR missing ")
+    expect send("north", receipt(Int.max_value(), Int.max_value())).starts_with("ERR missing ")
+    expect report().attempts[0].parts == [:sent, :sent, :sent]
+    expect send("staff", receipt(1, 1)).starts_with("ERR denied ")
+  })
+}
+
+test "nothing is collected in quiet hours or after the appointment" {
+  with_notice(() => {
+    set_clock(each("2030-03-10 21:00", "2030-03-11 07:59", "2030-03-14 09:30"))
+    expect collect("north").is_empty()
+  })
+}
+
+test "parts are held back if their time runs out while the disk is slow" {
+  with_notice(() => {
+    set_clock(each("2030-03-10 21:00", "2030-03-14 09:30"))
+    move_clock(-1s)
+    set_disk_fault(:slow(2s))
+    expect collect("north").is_empty()
+    expect report().attempts.size == 1
+  })
+}
+
+test "a gateway gets the oldest notices first, and an expired one doesn't take a place" {
+  with_notice(() => {
+    for id in ["n4", "n3", "n2"] {
+      expect send("staff", amal_notice.replace("n1", id).replace("03-14", "03-20")) == "OK"
+    }
+
+    set_clock("2030-03-15 12:00")
+    batches: List<Batch> = ask("north", `COLLECT {"max_notices":2}`)
+    expect batches.map(batch => batch.notice) == ["n4", "n3"]
+    expect report().status == :missed
+  })
+}
+
+test "when a gateway's connections act at once, one gets the parts and every receipt counts" {
+  with_notice(() => {
+    for i in 0..3 { log_in("north-{i}", "north") }
+    simulate(only: [], () => {
+      expect tasks.map_index(3, i => collect("north-{i}").size).sorted() == [0, 0, 1]
+      expect tasks.map_index(3, i => send("north-{i}", receipt(1, i + 1))) == ["OK", "OK", "OK"]
+    })
+
+    expect report().status == :delivered
+  })
+}
+
+test "after a power failure, the retry has just the parts that were missing" {
+  with_notice(() => {
+    expect collect("north").size == 1
+    expect send("north", receipt(1, 2)) == "OK"
+
+    power_loss()
+    start([])
+    log_in("again", "north")
+    expect collect("again").is_empty()
+    move_clock(10m)
+    expect part_numbers(collect("again")) == [1, 3]
+  })
+}
+
+test "whatever fails, a confirmed receipt is kept and no other part is lost" {
+  with_notice(() => {
+    reply = simulate(() => {
+      if send("north", "COLLECT").contains("n1") { send("north", receipt(1, 2)) } else { "" }
+    })
+
+    log_in("again", "north")
+    set_clock("2030-03-11 12:00")
+    missing = part_numbers(collect("again"))
+    expect missing == [1, 3] or (missing == [1, 2, 3] and reply != "OK")
   })
 }

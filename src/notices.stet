@@ -27,6 +27,7 @@ pub type Notice {
   latest: Contact? = none,   // Where the last release went.
   pub readonly due: Moment,  // Nothing is released before this.
   pub readonly delivered_at: Moment? = none,
+  has_expired: Bool = false,  // This takes it out of the gateways' queues.
 } where not text.is_empty()
 
 pub Notice is store.Row
@@ -40,7 +41,7 @@ pub fn Notice.new(order: Order, text: Str, contacts: [Contact], now: Moment) -> 
 // ## Whose turn it is
 
 fn Notice.remaining_contacts(self) -> List<Contact> {
-  if @delivered_at is not none { return [] }
+  if @delivered_at is not none or @has_expired { return [] }
   @contacts.filter(contact => not @dropped.any(dropped => dropped.contact == contact))
 }
 
@@ -61,7 +62,8 @@ pub fn Notice.release(
   quiet: QuietHours,
   now: Moment,
 ) -> Size? {
-  if now >= @order.appointment or quiet.include(now) or now < @due { return none }
+  if now >= @order.appointment { @has_expired = true }
+  if @has_expired or quiet.include(now) or now < @due { return none }
   contact = try @next_contact()
   if contact.gateway != gateway { return none }
 
@@ -119,4 +121,14 @@ fn Notice.check_delivery(edit self, now: Moment) {
   if @delivered_at is none and @attempts.any(attempt => attempt.is_complete()) {
     @delivered_at = now
   }
+}
+
+// ## Where it stands
+
+pub type Status = sending | delivered | no_number_left | missed
+
+pub fn Notice.status(self, now: Moment) -> Status {
+  if @delivered_at is not none { return :delivered }
+  if now >= @order.appointment { return :missed }
+  if @next_contact() is none and now >= @due { :no_number_left } else { :sending }
 }

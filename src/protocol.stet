@@ -2,8 +2,9 @@
 import json { Json }
 import ./rejection { Rejection }
 
-pub type Verb = login | staff(StaffVerb)
+pub type Verb = login | staff(StaffVerb) | gateway(GatewayVerb)
 pub type StaffVerb = gateway | template | household | notice | status
+pub type GatewayVerb = collect | receipt
 
 pub data Request { verb: Verb, body: List<u8> }
 
@@ -16,6 +17,7 @@ pub fn parse(line: [u8]) -> Request {
 
 fn parse_verb(name: Str) -> Verb? {
   if name == "login" { return :login }
+  if GatewayVerb.from_name(name) is some(verb) { return :gateway(verb) }
   :staff(try StaffVerb.from_name(name))
 }
 

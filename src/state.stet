@@ -8,11 +8,21 @@ import ./notices { Notice }
 import ./rejection
 import ./templates { Bilingual }
 
+pub data NoticeIndexes {
+  queue: store.Index<(Id, Moment)>,  // The gateway whose turn it is, and since when.
+}
+
+pub NoticeIndexes is store.Indexes<Id, Notice> {
+  fn add_keys(edit self, _id: Id, notice: Notice) {
+    if notice.next_contact() is some(next) { @queue.add((next.gateway, notice.due)) }
+  }
+}
+
 pub data State {
   gateways: store.Table<Id, Limits> = store.Table(),
   templates: store.Table<Id, Bilingual> = store.Table(),
   households: store.Table<Id, Household> = store.Table(),
-  notices: store.Table<Id, Notice> = store.Table(),
+  notices: store.Table<Id, Notice, store.InMemory, NoticeIndexes> = store.Table(),
 }
 
 pub State is store.Tables
@@ -25,4 +35,9 @@ pub State is saved_state.Stored {
 
 pub fn State.notice(self, id: Id) -> Notice {
   @notices.get(id) else fail rejection.missing("notice", id)
+}
+
+// The notice that has waited longest for this gateway.
+pub fn State.next_notice_for(self, gateway: Id, now: Moment) -> Id? {
+  try @notices.all_by(it => it.queue).under(gateway).through((gateway, now)).limit(1).keys().first()
 }

@@ -5,7 +5,10 @@ import net
 import server/listener
 import server/rules
 import ./access { Caller, Tokens }
-import ./protocol { Request, StaffVerb, error_reply, ok_reply }
+import ./gateways
+import ./ids { Id }
+import ./protocol { GatewayVerb, Request, StaffVerb, error_reply, ok_reply }
+import ./quiet_hours { QuietHours }
 import ./rejection { Rejection }
 import ./reports
 import ./staff
@@ -23,7 +26,7 @@ pub const options: listener.Options = listener.Options {
 
 data LoginRequest is Json { token: Text }
 
-pub fn handle_connection(edit connection: listener.Connection, tokens: Tokens) {
+pub fn handle_connection(edit connection: listener.Connection, tokens: Tokens, quiet: QuietHours) {
   var caller = Caller.stranger
   loop {
     connection.mark_idle()  // A shutdown doesn't wait for a connection that is between requests.
@@ -34,7 +37,7 @@ pub fn handle_connection(edit connection: listener.Connection, tokens: Tokens) {
         caller = tokens.identify(connection.socket, request.arguments<LoginRequest>().token)
         "OK"
       } else {
-        respond(caller, request)
+        respond(caller, request, quiet)
       }
     } catch e {
       match e {
@@ -51,12 +54,14 @@ pub fn handle_connection(edit connection: listener.Connection, tokens: Tokens) {
     }
 
     connection.send("{reply}\n")
+    connection.flush()  // Released parts mustn't wait behind the client's next requests.
   }
 }
 
-fn respond(caller: Caller, request: Request) -> Text {
+fn respond(caller: Caller, request: Request, quiet: QuietHours) -> Text {
   match (caller, request.verb) {
     (:staff, :staff(verb)) => respond_to_staff(verb, request)
+    (:gateway(id), :gateway(verb)) => respond_to_gateway(id, verb, request, quiet)
     (:stranger, _) => fail Rejection(:denied, "log in first")
     else => fail Rejection(:denied, "your token doesn't allow that command")
   }
@@ -71,8 +76,21 @@ fn respond_to_staff(verb: StaffVerb, request: Request) -> Text {
     :household => confirm((state, _) => staff.save_household(edit state, request.arguments()))
     // allow(mass-assignment): as for a household
     :notice => confirm((state, now) => staff.add_notice(edit state, request.arguments(), now))
-    :status =>
-      ok_reply(reports.status(database.state(), request.arguments<staff.NoticeId>().notice))
+    :status => ok_reply(
+      reports.status(database.state(), request.arguments<staff.NoticeId>().notice, Clock.now())
+    )
+  }
+}
+
+fn respond_to_gateway(id: Id, verb: GatewayVerb, request: Request, quiet: QuietHours) -> Text {
+  match verb {
+    :collect => {
+      batches =
+        change((state, now) => gateways.collect(edit state, id, request.arguments(), quiet, now))
+      ok_reply(gateways.still_in_time(batches, Clock.now()))
+    }
+    :receipt =>
+      confirm((state, now) => gateways.record_receipt(edit state, id, request.arguments(), now))
   }
 }
 

@@ -1,0 +1,83 @@
+// The commands that gateways send. Each edits a draft of the State, which is discarded if it fails.
+import json { Json }
+import ./attempts { Message }
+import ./households { Phone }
+import ./ids { Id }
+import ./notices { Notice, Outcome }
+import ./quiet_hours { QuietHours }
+import ./rejection { Rejection }
+import ./state { State }
+
+// These keep one COLLECT short. The rest is left for the next.
+const max_notices_visited = 1_000
+const enough_parts = 1_000
+
+pub type NoticeCount = Int where 1 <= it <= 100
+pub data CollectRequest is Json { max_notices: NoticeCount = 10 }
+
+// The parts of one notice that a phone still lacks. Attempts and parts count from 1.
+pub data Batch is Json {
+  notice: Id,
+  attempt: Size,
+  phone: Phone,
+  send_before: Moment,
+  parts: List<Message>,
+}
+
+pub fn collect(
+  edit state: State,
+  gateway: Id,
+  request: CollectRequest,
+  quiet: QuietHours,
+  now: Moment,
+) -> List<Batch> {
+  limits = state.gateways.get(gateway) else fail rejection.missing("gateway", gateway)
+  if quiet.include(now) { return [] }
+
+  var batches = List<Batch>()
+  for _ in 0..max_notices_visited {
+    id = state.next_notice_for(gateway, now) else break
+    var notice = state.notice(id)
+    if notice.release(gateway, limits, quiet, now) is some(index) {
+      batches.push(batch_of(id, notice, index, quiet.next_start(now)))
+    }
+
+    state.notices.put(id, notice)
+    if batches.size == request.max_notices
+        or batches.sum(batch => batch.parts.size) >= enough_parts {
+      break
+    }
+  }
+
+  batches
+}
+
+fn batch_of(id: Id, notice: Notice, index: Size, quiet_from: Moment) -> Batch {
+  attempt = notice.attempts[index]
+  Batch {
+    notice: id,
+    attempt: index + 1,
+    phone: attempt.contact.phone,
+    send_before: min(notice.order.appointment, quiet_from),
+    parts: attempt.missing_messages(),
+  }
+}
+
+// Saving a collection takes time, in which a batch's deadline may pass.
+pub fn still_in_time(batches: [Batch], now: Moment) -> List<Batch> {
+  batches.filter(batch => now < batch.send_before)
+}
+
+pub type Position = Int where it >= 1
+pub data Receipt is Json { notice: Id, attempt: Position, part: Position, outcome: Outcome }
+
+pub fn record_receipt(edit state: State, gateway: Id, receipt: Receipt, now: Moment) {
+  (attempt, part) = (receipt.attempt - 1, receipt.part - 1)
+  not_given = Rejection(:missing, "this gateway wasn't given that part")
+  var notice = state.notices.get(receipt.notice) else fail not_given
+  sent = notice.attempts.get(attempt) else fail not_given
+  if sent.contact.gateway != gateway or part >= sent.parts.size { fail not_given }
+
+  notice.record(attempt, part, receipt.outcome, now)
+  state.notices.put(receipt.notice, notice)
+}
