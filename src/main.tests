@@ -326,3 +326,13 @@ test "whatever fails, a confirmed receipt is kept and no other part is lost" {
     expect missing == [1, 3] or (missing == [1, 2, 3] and reply != "OK")
   })
 }
+
+test "withdrawing a number's approval stops a notice that's already on its way there" {
+  with_notice(() => {
+    expect collect("north").size == 1
+    expect send("staff", amal_household.replace_first("true", "false")) == "OK"
+    move_clock(10m)
+    expect collect("north").is_empty()
+    expect collect("south").size == 1
+  })
+}

@@ -3,7 +3,7 @@
 import server/store
 import ./alphabets { Limits }
 import ./attempts { Attempt }
-import ./households { Contact }
+import ./households { Contact, Phone }
 import ./ids { Id }
 import ./quiet_hours { QuietHours }
 import ./templates { Details }
@@ -117,10 +117,25 @@ fn Notice.stop_waiting(edit self, now: Moment) {
   @due = now
 }
 
+// A number whose approval was withdrawn may be a stranger's, so reaching it doesn't count.
 fn Notice.check_delivery(edit self, now: Moment) {
-  if @delivered_at is none and @attempts.any(attempt => attempt.is_complete()) {
-    @delivered_at = now
-  }
+  has_arrived =
+    @attempts.any(attempt => attempt.is_complete() and @is_approved(attempt.contact.phone))
+  if has_arrived and @delivered_at is none { @delivered_at = now }
+}
+
+fn Notice.is_approved(self, phone: Phone) -> Bool {
+  @contacts.any(contact => contact.phone == phone)
+}
+
+// ## Changes by staff
+
+pub fn Notice.set_contacts(edit self, contacts: [Contact], now: Moment) {
+  if contacts == @contacts { return }
+  @contacts = contacts
+  is_latest_kept = @latest is some(latest) and contacts.has(latest)
+  if not is_latest_kept { @stop_waiting(now) }
+  @check_delivery(now)
 }
 
 // ## Where it stands

@@ -113,3 +113,29 @@ test "a repeated receipt from the first number doesn't hurry the second" {
   notice.record(0, 0, :unreachable, noon() + 1m)
   expect notice.collect("south", noon() + 2m).is_empty()
 }
+
+// ## Changes by staff
+
+test "a withdrawn number gets nothing more, and reaching it isn't a delivery" {
+  var notice = sent_notice()
+  notice.set_contacts([second], noon() + 1m)
+  notice.deliver(0, [0, 1, 2], noon() + 1m)
+  expect notice.delivered_at is none
+  expect notice.collect("south", noon() + 1m) == all_parts
+  expect notice.collect("north", noon() + 5h).is_empty()
+}
+
+test "a number keeps its turn and its wait when another is put before it" {
+  var notice = sent_notice()
+  notice.set_contacts([second, first], noon())
+  expect notice.collect("north", noon()).is_empty()
+  expect notice.collect("south", noon() + 10m).is_empty()
+  expect notice.collect("north", noon() + 10m) == all_parts
+}
+
+test "a notice that has no number is sent once one is approved" {
+  var notice = new_notice([])
+  expect notice.status(noon()) == :no_number_left
+  notice.set_contacts([second], noon() + 1h)
+  expect notice.collect("south", noon() + 1h) == all_parts
+}

@@ -31,7 +31,7 @@ pub data HouseholdRequest is Json {
   numbers: Numbers,
 }
 
-pub fn save_household(edit state: State, request: HouseholdRequest) {
+pub fn save_household(edit state: State, request: HouseholdRequest, now: Moment) {
   HouseholdRequest { id, languages, details, numbers } = request
   templates.check_details(details)
   for number in numbers {
@@ -41,7 +41,12 @@ pub fn save_household(edit state: State, request: HouseholdRequest) {
     }
   }
 
-  state.households.put(id, Household { languages, details, numbers })
+  household = Household { languages, details, numbers }
+  for notice_id in state.undelivered_notices(id) {
+    _ = state.notices.update(notice_id, notice => notice.set_contacts(household.contacts(), now))
+  }
+
+  state.households.put(id, household)
 }
 
 pub data NoticeRequest is Json {

@@ -10,11 +10,13 @@ import ./templates { Bilingual }
 
 pub data NoticeIndexes {
   queue: store.Index<(Id, Moment)>,  // The gateway whose turn it is, and since when.
+  undelivered: store.Index<Id>,      // By household.
 }
 
 pub NoticeIndexes is store.Indexes<Id, Notice> {
   fn add_keys(edit self, _id: Id, notice: Notice) {
     if notice.next_contact() is some(next) { @queue.add((next.gateway, notice.due)) }
+    if notice.delivered_at is none { @undelivered.add(notice.order.household) }
   }
 }
 
@@ -30,7 +32,34 @@ pub State is store.Tables
 pub const database = saved_state.Database<State>.new()
 
 pub State is saved_state.Stored {
-  fn rules(_before: State, _after: State, edit _tx: saved_state.Tx) {}
+  // This runs after every change, and nothing is saved if a rule is broken.
+  fn rules(before: State, after: State, edit tx: saved_state.Tx) {
+    numbers_match = after.notices.all_changes(
+      before.notices,
+      (id, _, _) => after.has_current_numbers(id),
+    )
+      and after.households.all_changes(before.households, (household, _, _) => {
+        after.undelivered_notices(household).all(id => after.has_current_numbers(id))
+      })
+
+    tx.guard_rule("an undelivered notice has its household's approved numbers", numbers_match)
+
+    notices_are_kept = after.notices.all_changes(before.notices, (_, was, now) => {
+      was is none or (now?.order == was?.order and now?.text == was?.text)
+    })
+
+    tx.guard_rule("a notice is never removed or reworded", notices_are_kept)
+  }
+}
+
+fn State.has_current_numbers(self, id: Id) -> Bool {
+  notice = @notices.get(id) else return false
+  household = @households.get(notice.order.household) else return false
+  notice.delivered_at is not none or notice.contacts == household.contacts()
+}
+
+pub fn State.undelivered_notices(self, household: Id) -> List<Id> {
+  @notices.all_with_key(it => it.undelivered, household).keys()
 }
 
 pub fn State.notice(self, id: Id) -> Notice {

@@ -73,7 +73,8 @@ fn respond_to_staff(verb: StaffVerb, request: Request) -> Text {
     :gateway => confirm((state, _) => staff.save_gateway(edit state, request.arguments()))
     :template => confirm((state, _) => staff.save_template(edit state, request.arguments()))
     // allow(mass-assignment): staff are meant to word each detail in both languages
-    :household => confirm((state, _) => staff.save_household(edit state, request.arguments()))
+    :household =>
+      confirm((state, now) => staff.save_household(edit state, request.arguments(), now))
     // allow(mass-assignment): as for a household
     :notice => confirm((state, now) => staff.add_notice(edit state, request.arguments(), now))
     :status => ok_reply(
