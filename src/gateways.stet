@@ -36,7 +36,7 @@ pub fn collect(
 
   var batches = List<Batch>()
   for _ in 0..max_notices_visited {
-    id = state.next_notice_for(gateway, now) else break
+    id = state.next_notice_for(gateway, quiet, now) else break
     var notice = state.notice(id)
     if notice.release(gateway, limits, quiet, now) is some(index) {
       batches.push(batch_of(id, notice, index, quiet.next_start(now)))

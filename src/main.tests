@@ -336,3 +336,18 @@ test "withdrawing a number's approval stops a notice that's already on its way t
     expect collect("south").size == 1
   })
 }
+
+test "a silent gateway loses its turn after an hour, and gets it back if the other number fails" {
+  with_notice(() => {
+    two_in_south = amal_household.replace(`"north","approved":false`, `"south","approved":true`)
+    expect send("staff", two_in_south) == "OK"
+    move_clock(59m)
+    expect collect("south").is_empty()
+    move_clock(1m)
+    expect collect("south").map(batch => batch.phone) == ["+962700000002"]
+    expect collect("north").is_empty()
+
+    expect send("south", receipt(1, 1, :unreachable)) == "OK"
+    expect collect("north").map(batch => batch.phone) == ["+962700000001"]
+  })
+}

@@ -10,6 +10,7 @@ import ./templates { Details }
 
 const max_tries = 3
 const receipt_wait = 10m
+const gateway_wait = 1h
 
 // What staff asked for.
 pub data Order { household: Id, template: Id, appointment: Moment, details: Details }
@@ -40,7 +41,7 @@ pub fn Notice.new(order: Order, text: Str, contacts: [Contact], now: Moment) -> 
 
 // ## Whose turn it is
 
-fn Notice.remaining_contacts(self) -> List<Contact> {
+pub fn Notice.remaining_contacts(self) -> List<Contact> {
   if @delivered_at is not none or @has_expired { return [] }
   @contacts.filter(contact => not @dropped.any(dropped => dropped.contact == contact))
 }
@@ -50,6 +51,20 @@ pub fn Notice.next_contact(self) -> Contact? {
   remaining = @remaining_contacts()
   if @latest is some(latest) and remaining.has(latest) { return latest }
   try remaining.first()
+}
+
+// A notice that has been due since this moment was left too long by its gateway, which may be down.
+// Just after quiet hours there's no such moment, since no gateway has had its chance yet.
+pub fn overdue_cutoff(quiet: QuietHours, now: Moment) -> Moment? {
+  cutoff = now - gateway_wait
+  if quiet.include(cutoff) { none } else { cutoff }
+}
+
+fn Notice.contact_for(self, gateway: Id, quiet: QuietHours, now: Moment) -> Contact? {
+  next = try @next_contact()
+  if next.gateway == gateway { return next }
+  if @due > try overdue_cutoff(quiet, now) { return none }
+  try @remaining_contacts().first_where(contact => contact.gateway == gateway)
 }
 
 // ## Releasing parts
@@ -64,8 +79,7 @@ pub fn Notice.release(
 ) -> Size? {
   if now >= @order.appointment { @has_expired = true }
   if @has_expired or quiet.include(now) or now < @due { return none }
-  contact = try @next_contact()
-  if contact.gateway != gateway { return none }
+  contact = try @contact_for(gateway, quiet, now)
 
   index = @retry_or_start(contact, limits) else {
     @dropped.push(Dropped { contact, reason: :does_not_fit })

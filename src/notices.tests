@@ -63,6 +63,13 @@ test "a gateway that can't fit a single character is passed over" {
   expect notice.collect("south", noon()) == all_parts
 }
 
+test "quiet hours aren't held against a gateway" {
+  var notice = new_notice([first, second])
+  expect notice.collect("north", at("2027-03-10 20:55")) == all_parts
+  expect notice.collect("south", at("2027-03-11 08:59")).is_empty()
+  expect notice.collect("south", at("2027-03-11 09:00")) == all_parts
+}
+
 // ## Receipts
 
 // A notice whose parts have just gone to the first number.

@@ -5,17 +5,25 @@ import ./alphabets { Limits }
 import ./households { Household }
 import ./ids { Id }
 import ./notices { Notice }
+import ./quiet_hours { QuietHours }
 import ./rejection
 import ./templates { Bilingual }
 
 pub data NoticeIndexes {
-  queue: store.Index<(Id, Moment)>,  // The gateway whose turn it is, and since when.
-  undelivered: store.Index<Id>,      // By household.
+  queue: store.Index<(Id, Moment)>,    // The gateway whose turn it is, and since when.
+  standby: store.Index<(Id, Moment)>,  // Each other gateway that could take over.
+  undelivered: store.Index<Id>,        // By household.
 }
 
 pub NoticeIndexes is store.Indexes<Id, Notice> {
   fn add_keys(edit self, _id: Id, notice: Notice) {
-    if notice.next_contact() is some(next) { @queue.add((next.gateway, notice.due)) }
+    if notice.next_contact() is some(next) {
+      @queue.add((next.gateway, notice.due))
+      for other in notice.remaining_contacts() {
+        if other.gateway != next.gateway { @standby.add((other.gateway, notice.due)) }
+      }
+    }
+
     if notice.delivered_at is none { @undelivered.add(notice.order.household) }
   }
 }
@@ -66,7 +74,12 @@ pub fn State.notice(self, id: Id) -> Notice {
   @notices.get(id) else fail rejection.missing("notice", id)
 }
 
-// The notice that has waited longest for this gateway.
-pub fn State.next_notice_for(self, gateway: Id, now: Moment) -> Id? {
-  try @notices.all_by(it => it.queue).under(gateway).through((gateway, now)).limit(1).keys().first()
+// The notice that has waited longest for this gateway, or else one that it can take over.
+pub fn State.next_notice_for(self, gateway: Id, quiet: QuietHours, now: Moment) -> Id? {
+  own = @notices.all_by(it => it.queue).under(gateway).through((gateway, now))
+  if own.limit(1).keys() is [id] { return id }
+
+  cutoff = try notices.overdue_cutoff(quiet, now)
+  overdue = @notices.all_by(it => it.standby).under(gateway).through((gateway, cutoff))
+  try overdue.limit(1).keys().first()
 }
