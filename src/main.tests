@@ -351,3 +351,45 @@ test "a silent gateway loses its turn after an hour, and gets it back if the oth
     expect collect("north").map(batch => batch.phone) == ["+962700000001"]
   })
 }
+
+// ## Calls
+
+const no_calls = `OK {"total":0,"households":[]}`
+
+test "a household is listed once, with its approved numbers and each notice that it lacks" {
+  with_notice(() => {
+    expect send("staff", amal_notice.replace("n1", "n2").replace("03-14", "03-13")) == "OK"
+    expect send("staff", "CALLS") == no_calls
+    set_clock("2030-03-13 10:00")
+    expect send("staff", "CALLS")
+      == `OK {"total":1,"households":[{"household":"h1","languages":"both",`
+        + `"details":{"name":{"arabic":"أمل","english":"Amal"}},`
+        + `"phones":["+962700000001","+962700000003"],"notices":[`
+        + `{"notice":"n2","appointment":"2030-03-13 09:30","reason":"missed"},`
+        + `{"notice":"n1","appointment":"2030-03-14 09:30","reason":"appointment_near"}]}]}`
+  })
+}
+
+test "the household with the earliest appointment is listed first" {
+  with_notice(() => {
+    expect send("staff", amal_household.replace("true", "false")) == "OK"
+    expect send("staff", `HOUSEHOLD {"id":"h2","details":{"name":"Omar"},"numbers":[]}`) == "OK"
+    expect send("staff", amal_notice.replace("1\"", "2\"").replace("03-14", "03-13")) == "OK"
+    for (skip, expected) in [("0", "h2 h1"), ("1", "h1"), ("3", "")] {
+      list: reports.CallList = ask("staff", `CALLS {"skip":N}`.replace("N", skip))
+      expect list.total == 2 and list.households.map(call => call.household).join(" ") == expected
+    }
+  })
+}
+
+test "a notice that was told by phone or canceled isn't sent or listed" {
+  with_notice(() => {
+    (verb, status) = each(("CALLED", notices.Status.called), ("CANCEL", notices.Status.canceled))
+    set_clock("2030-03-13 10:00")
+    expect send("staff", verb + ` {"notice":"n2"}`).starts_with("ERR missing ")
+    expect send("staff", verb + ` {"notice":"n1"}`) == "OK"
+    expect report().status == status
+    expect collect("north").is_empty() and collect("south").is_empty()
+    expect send("staff", "CALLS") == no_calls
+  })
+}

@@ -11,6 +11,7 @@ import ./templates { Details }
 const max_tries = 3
 const receipt_wait = 10m
 const gateway_wait = 1h
+const call_ahead = 24h
 
 // What staff asked for.
 pub data Order { household: Id, template: Id, appointment: Moment, details: Details }
@@ -18,6 +19,9 @@ pub data Order { household: Id, template: Id, appointment: Moment, details: Deta
 // Why a number is no longer tried.
 pub type DropReason = out_of_tries | unreachable | does_not_fit
 pub data Dropped { contact: Contact, reason: DropReason }
+
+// How staff ended a notice.
+pub type Closure = called | canceled
 
 pub type Notice {
   pub readonly order: Order,
@@ -28,6 +32,7 @@ pub type Notice {
   latest: Contact? = none,   // Where the last release went.
   pub readonly due: Moment,  // Nothing is released before this.
   pub readonly delivered_at: Moment? = none,
+  pub readonly closure: Closure? = none,
   has_expired: Bool = false,  // This takes it out of the gateways' queues.
 } where not text.is_empty()
 
@@ -42,7 +47,7 @@ pub fn Notice.new(order: Order, text: Str, contacts: [Contact], now: Moment) -> 
 // ## Whose turn it is
 
 pub fn Notice.remaining_contacts(self) -> List<Contact> {
-  if @delivered_at is not none or @has_expired { return [] }
+  if @delivered_at is not none or @closure is not none or @has_expired { return [] }
   @contacts.filter(contact => not @dropped.any(dropped => dropped.contact == contact))
 }
 
@@ -152,12 +157,34 @@ pub fn Notice.set_contacts(edit self, contacts: [Contact], now: Moment) {
   @check_delivery(now)
 }
 
+pub fn Notice.close(edit self, closure: Closure) { @closure = closure }
+
 // ## Where it stands
 
-pub type Status = sending | delivered | no_number_left | missed
+pub type Status = sending | delivered | no_number_left | missed | called | canceled
 
 pub fn Notice.status(self, now: Moment) -> Status {
+  if @closure is some(:canceled) { return :canceled }
   if @delivered_at is not none { return :delivered }
+  if @closure is some(:called) { return :called }
   if now >= @order.appointment { return :missed }
   if @next_contact() is none and now >= @due { :no_number_left } else { :sending }
+}
+
+// When the household goes on the call list if nothing changes, or none if it needs no call.
+pub fn Notice.call_from(self) -> Moment? {
+  if @closure is not none { return none }
+  if @delivered_at is some(arrival) and arrival < @order.appointment { return none }
+
+  last_day = @order.appointment - call_ahead
+  if @next_contact() is none { min(@due, last_day) } else { last_day }
+}
+
+pub type CallReason = no_number_left | appointment_near | missed | delivered_late
+
+pub fn Notice.call_reason(self, now: Moment) -> CallReason? {
+  if now < try @call_from() { return none }
+  if @delivered_at is not none { return :delivered_late }
+  if now >= @order.appointment { return :missed }
+  if @status(now) is :no_number_left { :no_number_left } else { :appointment_near }
 }

@@ -146,3 +146,29 @@ test "a notice that has no number is sent once one is approved" {
   notice.set_contacts([second], noon() + 1h)
   expect notice.collect("south", noon() + 1h) == all_parts
 }
+
+// ## Calls
+
+test "a household needs a call once its last try has had no receipt for ten minutes" {
+  var notice = new_notice([first])
+  for wait in [0m, 10m, 20m] { expect notice.collect("north", noon() + wait) == all_parts }
+  expect notice.call_reason(noon() + 29m) is none
+  expect notice.call_reason(noon() + 30m) == :no_number_left
+
+  notice.deliver(0, [0, 1, 2], noon() + 2h)
+  expect notice.call_reason(appointment() + 24h) is none
+}
+
+test "a household needs a call a day ahead, even if no gateway ever came" {
+  notice = new_notice([first])
+  expect notice.call_reason(at("2027-03-13 09:29")) is none
+  expect notice.call_reason(at("2027-03-13 09:30")) == :appointment_near
+  expect notice.call_reason(appointment()) == :missed
+}
+
+test "a notice that arrives after the appointment still needs a call" {
+  var notice = sent_notice()
+  notice.deliver(0, [0, 1, 2], appointment())
+  expect notice.status(appointment()) == :delivered
+  expect notice.call_reason(appointment()) == :delivered_late
+}

@@ -5,7 +5,7 @@ import ./alphabets { Limits }
 import ./households { Household, Numbers }
 import ./ids { Id }
 import ./jordan
-import ./notices { Notice, Order }
+import ./notices { Closure, Notice, Order }
 import ./rejection { Rejection }
 import ./state { State }
 import ./templates { Bilingual, Details, Languages, Words }
@@ -87,3 +87,9 @@ pub fn add_notice(edit state: State, request: NoticeRequest, now: Moment) {
 }
 
 pub data NoticeId is Json { notice: Id }
+
+pub fn close_notice(edit state: State, request: NoticeId, closure: Closure) {
+  if not state.notices.update(request.notice, notice => notice.close(closure)) {
+    fail rejection.missing("notice", request.notice)
+  }
+}

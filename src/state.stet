@@ -13,6 +13,7 @@ pub data NoticeIndexes {
   queue: store.Index<(Id, Moment)>,    // The gateway whose turn it is, and since when.
   standby: store.Index<(Id, Moment)>,  // Each other gateway that could take over.
   undelivered: store.Index<Id>,        // By household.
+  call_from: store.Index<Moment>,
 }
 
 pub NoticeIndexes is store.Indexes<Id, Notice> {
@@ -25,6 +26,7 @@ pub NoticeIndexes is store.Indexes<Id, Notice> {
     }
 
     if notice.delivered_at is none { @undelivered.add(notice.order.household) }
+    if notice.call_from() is some(moment) { @call_from.add(moment) }
   }
 }
 

@@ -77,6 +77,9 @@ fn respond_to_staff(verb: StaffVerb, request: Request) -> Text {
       confirm((state, now) => staff.save_household(edit state, request.arguments(), now))
     // allow(mass-assignment): as for a household
     :notice => confirm((state, now) => staff.add_notice(edit state, request.arguments(), now))
+    :called => confirm((state, _) => staff.close_notice(edit state, request.arguments(), :called))
+    :cancel => confirm((state, _) => staff.close_notice(edit state, request.arguments(), :canceled))
+    :calls => ok_reply(reports.calls(database.state(), request.arguments(), Clock.now()))
     :status => ok_reply(
       reports.status(database.state(), request.arguments<staff.NoticeId>().notice, Clock.now())
     )
