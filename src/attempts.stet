@@ -11,6 +11,8 @@ pub data Part { body: Text, state: PartState = :sent }
 
 pub data Attempt { contact: Contact, parts: List<Part>, tries: Size = 1 } where not parts.is_empty()
 
+pub spec fn Attempt.bodies(self) -> [Text] { @parts.map(part => part.body) }
+
 // A part as it goes to the phone, with its label.
 pub data Message is Json { part: Size, alphabet: Alphabet, text: Text }
 
@@ -37,8 +39,17 @@ pub fn Attempt.fits(self, limits: Limits) -> Bool {
 }
 
 pub fn Attempt.missing_messages(self) -> List<Message> {
+  // There's a message for each part that hasn't arrived, with its label and its exact text.
+  claim result.size == @parts.count(part => part.state is not :delivered)
+  claim every i in 1..result.size { result[i - 1].part < result[i].part }
+  claim every message in result { @is_missing_part(message) }
+
   var messages = List<Message>()
   for index, part in @parts {
+    invariant messages.size == @parts[..index].count(earlier => earlier.state is not :delivered)
+    invariant every i in 1..messages.size { messages[i - 1].part < messages[i].part }
+    invariant every message in messages { message.part <= index and @is_missing_part(message) }
+
     if part.state is :delivered { continue }
     messages.push(Message {
       part: index + 1,
@@ -60,3 +71,9 @@ pub fn Attempt.record(edit self, index: Size, is_delivered: Bool) {
 }
 
 pub fn Attempt.is_complete(self) -> Bool { @parts.all(part => part.state is :delivered) }
+
+spec fn Attempt.is_missing_part(self, message: Message) -> Bool {
+  @parts.get(message.part - 1) is some(part)
+    and part.state is not :delivered
+    and message.text == "({message.part}/{@parts.size}) " + part.body
+}

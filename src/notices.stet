@@ -5,6 +5,7 @@ import ./alphabets { Limits }
 import ./attempts { Attempt }
 import ./households { Contact, Phone }
 import ./ids { Id }
+import ./parts
 import ./quiet_hours { QuietHours }
 import ./templates { Details }
 
@@ -35,6 +36,28 @@ pub type Notice {
   pub readonly closure: Closure? = none,
   has_expired: Bool = false,  // This takes it out of the gateways' queues.
 } where not text.is_empty()
+  // It counts as delivered only when every part has reached the same number.
+  claim if @delivered_at is not none { is_whole_on_one_phone(@attempts) }
+
+  // Each attempt's parts rejoin to the exact text.
+  claim every attempt in @attempts { attempt.bodies().join("") == @text }
+
+  // Nothing undoes a delivery.
+  claim every method {
+    if old @delivered_at is not none { @delivered_at == old @delivered_at }
+  }
+
+spec fn is_whole_on_one_phone(sent: [Attempt]) -> Bool {
+  any attempt in sent {
+    every part in attempt.parts { part.state is :delivered }
+  }
+}
+
+spec fn has_arrived(sent: [Attempt], attempt: Int, part: Int) -> Bool {
+  0 <= attempt < sent.size
+    and 0 <= part < sent[attempt].parts.size
+    and sent[attempt].parts[part].state is :delivered
+}
 
 pub Notice is store.Row
 
@@ -82,6 +105,31 @@ pub fn Notice.release(
   quiet: QuietHours,
   now: Moment,
 ) -> Size? {
+  // Nothing is released during quiet hours or after the appointment, or once the notice has ended.
+  claim if result is not none { not quiet.include(now) and now < old @order.appointment }
+  claim if result is not none { old @delivered_at is none and old @closure is none }
+
+  // It goes to an approved number, by that number's gateway, in parts that fit.
+  claim if result is some(index) {
+    index < @attempts.size
+      and (old @contacts).has(@attempts[index].contact)
+      and @attempts[index].contact.gateway == gateway
+      and @attempts[index].fits(limits)
+  }
+
+  // The gateway whose turn it is gets the parts when they're due, unless they can't be made to fit.
+  spec is_time = not quiet.include(now) and old @due <= now < old @order.appointment
+  claim if is_time and (old self).next_contact()?.gateway == gateway {
+    result is not none or parts.split(@text, limits) is none
+  }
+
+  // Sending a part doesn't make it count as arrived, or undo its arrival.
+  claim every a: Int {
+    every p: Int {
+      has_arrived(@attempts, a, p) == has_arrived(old @attempts, a, p)
+    }
+  }
+
   if now >= @order.appointment { @has_expired = true }
   if @has_expired or quiet.include(now) or now < @due { return none }
   contact = try @contact_for(gateway, quiet, now)
@@ -121,6 +169,20 @@ pub type Outcome = delivered | failed | unreachable
 pub fn Notice.record(edit self, attempt: Size, part: Size, outcome: Outcome, now: Moment) {
   require attempt < @attempts.size and part < @attempts[attempt].parts.size
 
+  // A part has arrived exactly if it had before, or if this receipt says so.
+  claim every a: Int {
+    every p: Int {
+      has_arrived(@attempts, a, p)
+        == (has_arrived(old @attempts, a, p)
+          or (a == attempt and p == part and outcome is :delivered))
+    }
+  }
+
+  // The last part to reach an approved number delivers the notice.
+  claim if @attempts[attempt].is_complete() and @contacts.has(@attempts[attempt].contact) {
+    @delivered_at is not none
+  }
+
   @attempts[attempt].record(part, outcome is :delivered)
   if outcome is :unreachable { @drop_unreachable(@attempts[attempt].contact, now) }
   @check_delivery(now)
@@ -138,9 +200,8 @@ fn Notice.stop_waiting(edit self, now: Moment) {
 
 // A number whose approval was withdrawn may be a stranger's, so reaching it doesn't count.
 fn Notice.check_delivery(edit self, now: Moment) {
-  has_arrived =
-    @attempts.any(attempt => attempt.is_complete() and @is_approved(attempt.contact.phone))
-  if has_arrived and @delivered_at is none { @delivered_at = now }
+  is_whole = @attempts.any(attempt => attempt.is_complete() and @is_approved(attempt.contact.phone))
+  if is_whole and @delivered_at is none { @delivered_at = now }
 }
 
 fn Notice.is_approved(self, phone: Phone) -> Bool {
@@ -164,6 +225,8 @@ pub fn Notice.close(edit self, closure: Closure) { @closure = closure }
 pub type Status = sending | delivered | no_number_left | missed | called | canceled
 
 pub fn Notice.status(self, now: Moment) -> Status {
+  claim if result is :delivered { is_whole_on_one_phone(@attempts) }
+
   if @closure is some(:canceled) { return :canceled }
   if @delivered_at is not none { return :delivered }
   if @closure is some(:called) { return :called }
@@ -183,6 +246,11 @@ pub fn Notice.call_from(self) -> Moment? {
 pub type CallReason = no_number_left | appointment_near | missed | delivered_late
 
 pub fn Notice.call_reason(self, now: Moment) -> CallReason? {
+  // No household is forgotten, whatever the gateways did or didn't do.
+  claim if now >= @order.appointment - 24h and not is_whole_on_one_phone(@attempts) {
+    result is not none or @closure is not none
+  }
+
   if now < try @call_from() { return none }
   if @delivered_at is not none { return :delivered_late }
   if now >= @order.appointment { return :missed }
