@@ -1,0 +1,154 @@
+// Runs the commands in random orders, and judges them only by what gateways and staff would see.
+import sim
+import time
+import ./alphabets { Limits }
+import ./helpers { at }
+import ./households { Number }
+import ./reports
+import ./staff
+
+const notice_ids: [Id] = ["n1", "n2"]
+const gateway_ids: [Id] = ["north", "south"]
+const phones: [Phone] = ["+962700000001", "+962700000002", "+962700000003"]
+const wording = "موعدكم غدا\nCome tomorrow"
+
+// A part that a gateway was given.
+data Given { gateway: Id, notice: Id, attempt: Size, part: Size, phone: Phone }
+
+type World {
+  state: State = State {},
+  now: Moment,
+  numbers: List<Number> = [],
+  limits: Map<Id, Limits> = Map(),
+  given: List<Given> = [],
+  arrived: List<Given> = [],
+  delivered_at: Map<Id, Moment> = Map(),
+}
+
+fn appointment() -> Moment { at("2027-03-12 10:00") }
+
+fn World.new() -> World {
+  var world = World { now: at("2027-03-10 19:00") }
+  for id in gateway_ids { world.change_limits(id) }
+  world.change_numbers()
+  staff.save_template(edit world.state, staff.TemplateRequest {
+    id: "t",
+    arabic: "موعدكم غدا",
+    english: "Come tomorrow",
+  })
+
+  for id in notice_ids {
+    request = staff.NoticeRequest {
+      id,
+      household: "h",
+      template: "t",
+      appointment: "2027-03-12 10:00",
+    }
+
+    staff.add_notice(edit world.state, request, world.now)
+  }
+
+  world
+}
+
+fn World.change_limits(edit self, id: Id) {
+  limits = Limits { gsm7: 14 + Sim.below(20), ucs2: 14 + Sim.below(20) }
+  @limits[id] = limits
+  staff.save_gateway(edit @state, staff.GatewayRequest { id, limits })
+}
+
+fn World.change_numbers(edit self) {
+  @numbers = phones.map(phone => Number {
+    phone,
+    gateway: gateway_ids[Sim.below(2)],
+    approved: Sim.below(4) < 3,
+  })
+
+  staff.save_household(edit @state, staff.HouseholdRequest { id: "h", numbers: @numbers }, @now)
+}
+
+fn World.collect(edit self, gateway: Id) {
+  for batch in collect(edit @state, gateway, CollectRequest {}, quiet_hours.usual, @now) {
+    for moment in [@now, batch.send_before - 1ms] {
+      expect 8 <= time.time_of_day(moment + 3h).hour < 21 and @now <= moment < appointment()
+    }
+
+    expect @numbers.has(Number { phone: batch.phone, gateway, approved: true })
+    expect not @delivered_at.has(batch.notice)
+    if not @given.any(part => part.notice == batch.notice and part.attempt == batch.attempt) {
+      expect batch.parts
+          .map(message => message.text.trim_prefix("({message.part}/{batch.parts.size}) "))
+          .join("")
+        == wording
+    }
+
+    limits = @limits.get(gateway) else panic("every gateway has limits")
+    for message in batch.parts {
+      is_english = message.text.is_ascii()
+      expect (message.alphabet is :gsm7) == is_english
+      expect message.text.char_count() <= if is_english { limits.gsm7 } else { limits.ucs2 }
+
+      part = Given {
+        gateway,
+        notice: batch.notice,
+        attempt: batch.attempt,
+        part: message.part,
+        phone: batch.phone,
+      }
+
+      expect not @arrived.has(part) and @given.count(earlier => earlier == part) < 3
+      @given.push(part)
+    }
+  }
+}
+
+fn World.send_receipt(edit self, outcome: Outcome) {
+  if @given.is_empty() { return }
+  given = @given[Sim.below(@given.size)]
+  receipt = Receipt { notice: given.notice, attempt: given.attempt, part: given.part, outcome }
+  record_receipt(edit @state, given.gateway, receipt, @now)
+  if outcome is :delivered { @arrived.push(given) }
+}
+
+fn World.is_whole_on_approved_phone(self, notice: Id) -> Bool {
+  sent = @given.filter(part => part.notice == notice)
+  sent.any(one => {
+    @numbers.any(number => number.phone == one.phone and number.approved)
+      and sent.all(other => other.attempt != one.attempt or @arrived.has(other))
+  })
+}
+
+fn World.check_reports(edit self) {
+  listed = reports.calls(@state, reports.CallsRequest {}, @now).households
+    .flat_map(call => call.notices.map(topic => topic.notice))
+  for id in notice_ids {
+    if @is_whole_on_approved_phone(id) and not @delivered_at.has(id) { @delivered_at[id] = @now }
+    expect (reports.status(@state, id, @now).status is :delivered) == @delivered_at.has(id)
+
+    if @delivered_at.get(id) is some(arrival) and arrival < appointment() {
+      expect not listed.has(id)
+    } else if @now >= appointment() - 24h or @numbers.all(number => not number.approved) {
+      expect listed.has(id)
+    }
+  }
+}
+
+test "the rules hold in any order of collections, receipts, changes and waits" {
+  simulate(() => {
+    var world = World.new()
+    for _ in 0..150 {
+      match Sim.below(24) {
+        0..=6 => world.collect(gateway_ids[Sim.below(2)])
+        7..=9 => world.send_receipt(:delivered)
+        10 => world.send_receipt(:failed)
+        11 => world.send_receipt(:unreachable)
+        12 => world.change_numbers()
+        13 => world.change_limits(gateway_ids[Sim.below(2)])
+        14..=21 => world.now += 5m
+        else => world.now += 3h
+      }
+
+      world.check_reports()
+    }
+  })
+}
