@@ -34,7 +34,7 @@ pub fn collect(
   limits = state.gateways.get(gateway) else fail rejection.missing("gateway", gateway)
   if quiet.include(now) { return [] }
 
-  var batches = List<Batch>()
+  var batches = List<Batch>(), handled = 0
   for _ in 0..max_notices_visited {
     id = state.next_notice_for(gateway, quiet, now) else break
     var notice = state.notice(id)
@@ -42,9 +42,10 @@ pub fn collect(
       batches.push(batch_of(id, notice, index, quiet.next_start(now)))
     }
 
+    // A notice that can't be split took as much work as any other, but an expired one didn't.
+    if now < notice.order.appointment { handled += 1 }
     state.notices.put(id, notice)
-    if batches.size == request.max_notices
-        or batches.sum(batch => batch.parts.size) >= enough_parts {
+    if handled == request.max_notices or batches.sum(batch => batch.parts.size) >= enough_parts {
       break
     }
   }

@@ -66,7 +66,7 @@ fn first_part(text: Str, limits: Limits, reserved: Size) -> Str? {
 
 // Finds by bisection how many whole characters fit.
 fn longest_prefix(text: Str, limits: Limits, reserved: Size) -> Str? {
-  var longest = text[..0], low = 0, high = text.size
+  var longest = text[..0], low = 0, high = search_bound(text, limits, reserved)
   while low < high {
     invariant text.starts_with(longest) and (longest.is_empty() or limits.allow(reserved, longest))
 
@@ -81,6 +81,13 @@ fn longest_prefix(text: Str, limits: Limits, reserved: Size) -> Str? {
   }
 
   if longest.is_empty() { none } else { longest }
+}
+
+// Doubles a size until it's too much, so that the search for one part doesn't read the whole text.
+fn search_bound(text: Str, limits: Limits, reserved: Size) -> Int {
+  var size = 4
+  while size < text.size and limits.allow(reserved, whole_characters(text, size)) { size *= 2 }
+  min(size, text.size)
 }
 
 // A character is what a reader sees as one, such as a letter with its vowel marks, or a flag.

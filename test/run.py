@@ -9,6 +9,9 @@ import os
 import secrets
 import socket
 import subprocess
+import time
+from concurrent.futures import ThreadPoolExecutor
+from datetime import datetime, timedelta, timezone
 
 PORT = int(os.environ["PORT"])
 TOKENS = {name: secrets.token_hex(16) for name in ["staff", "north", "south"]}
@@ -17,11 +20,18 @@ ENVIRONMENT = {
     "STAFF_TOKENS": f"rana:{TOKENS['staff']}",
     "GATEWAY_TOKENS": f"north:{TOKENS['north']},south:{TOKENS['south']}",
 }
+NOW = datetime.now(timezone(timedelta(hours=3)))
+NEXT_WEEK = f"{NOW + timedelta(days=7):%Y-%m-%d %H:%M}"
+HOUSEHOLDS = int(os.environ.get("HOUSEHOLDS", 2000))
+
+
+def hours_from_now(start, end):
+    return f"{NOW + timedelta(hours=start):%H:%M}-{NOW + timedelta(hours=end):%H:%M}"
 
 
 @contextlib.contextmanager
-def running_server():
-    command = [os.environ["PROGRAM"], "--listen", f"127.0.0.1:{PORT}"]
+def running_server(quiet_hours):
+    command = [os.environ["PROGRAM"], "--listen", f"127.0.0.1:{PORT}", "--quiet-hours", quiet_hours]
     server = subprocess.Popen(command, stdout=subprocess.PIPE, env=ENVIRONMENT)
     try:
         assert server.stdout.readline().startswith(b"listening"), "the server didn't start"
@@ -45,10 +55,84 @@ class Client:
         return json.loads(body) if body else None
 
 
-def many_clients():
-    for index, client in enumerate([Client("staff") for _ in range(100)]):
-        client.send("GATEWAY", id=f"g{index}", limits={"gsm7": 160, "ucs2": 70})
+def add_notice(staff, name, template, gateway):
+    numbers = [{"phone": "+962700000001", "gateway": gateway, "approved": True}]
+    staff.send("HOUSEHOLD", id=name, details={"case": name}, numbers=numbers)
+    staff.send("NOTICE", id=name, household=name, template=template, appointment=NEXT_WEEK)
 
 
-with running_server():
-    many_clients()
+def a_campaign_by_many_clients():
+    """Every tenth household is unreachable, and just those end up on the call list."""
+    staff = Client("staff")
+    staff.send("GATEWAY", id="north", limits={"gsm7": 160, "ucs2": 70})
+    staff.send(
+        "TEMPLATE",
+        id="visit",
+        arabic="الملف {case}: موعدكم يوم {weekday} {date} الساعة {time}. يُرجى إحضار الوثائق.",
+        english="Case {case}: your appointment is on {weekday} {date} at {time}. Bring your papers.",
+    )
+    names = [f"h{index}" for index in range(HOUSEHOLDS)]
+
+    def add_share(worker):
+        client = Client("staff")
+        for name in names[worker::50]:
+            add_notice(client, name, "visit", "north")
+
+    def deliver_share(_):
+        gateway, collected = Client("north"), []
+        while batches := gateway.send("COLLECT"):
+            for batch in batches:
+                name = batch["notice"]
+                collected.append(name)
+                outcome = "unreachable" if name.endswith("0") else "delivered"
+                for part in reversed(batch["parts"]):
+                    gateway.send("RECEIPT", notice=name, attempt=1, part=part["part"], outcome=outcome)
+        return collected
+
+    with ThreadPoolExecutor(50) as pool:
+        list(pool.map(add_share, range(50)))
+        assert sorted(sum(pool.map(deliver_share, range(50)), [])) == sorted(names)
+
+    listed = []
+    while page := staff.send("CALLS", skip=len(listed))["households"]:
+        listed += [call["household"] for call in page]
+    assert listed == sorted(names[::10])
+
+
+def the_largest_notices():
+    staff, gateway = Client("staff"), Client("south")
+    # Each text is just under 8,000 bytes, and the lower limit leaves room for one character.
+    for index, (half, lowest) in enumerate([("a" * 3999, 13), ("€" * 1333, 14), ("🇯🇴" * 499, 14)]):
+        staff.send("TEMPLATE", id="large", arabic=half, english=half)
+        for limit in [lowest, 100_000]:
+            staff.send("GATEWAY", id="south", limits={"gsm7": limit, "ucs2": limit})
+            add_notice(staff, f"large-{index}-{limit}", "large", "south")
+            [batch] = gateway.send("COLLECT")
+            bodies = [part["text"].partition(" ")[2] for part in batch["parts"]]
+            assert "".join(bodies) == f"{half}\n{half}"
+
+
+def notices_that_cannot_be_split():
+    """They're found out only at their last character, and mustn't jam the gateway's queue."""
+    staff, gateway = Client("staff"), Client("south")
+    staff.send("GATEWAY", id="south", limits={"gsm7": 13, "ucs2": 13})
+    staff.send("TEMPLATE", id="large", arabic="a" * 3990, english="a" * 3990 + "🇯🇴")
+    for index in range(200):
+        add_notice(staff, f"unfit-{index}", "large", "south")
+    staff.send("TEMPLATE", id="small", arabic="غدا", english="Tomorrow")
+    add_notice(staff, "waiting", "small", "south")
+    batches = sum((gateway.send("COLLECT", max_notices=100) for _ in range(3)), [])
+    assert [batch["notice"] for batch in batches] == ["waiting"]
+
+
+with running_server(hours_from_now(2, 3)):
+    for check in [a_campaign_by_many_clients, the_largest_notices, notices_that_cannot_be_split]:
+        started = time.monotonic()
+        check()
+        print(f"{check.__name__}: {time.monotonic() - started:.1f} s")
+
+# It restarts with its data, this time in quiet hours.
+with running_server(hours_from_now(-1, 2)):
+    assert Client("staff").send("STATUS", notice="h1")["status"] == "delivered"
+    add_notice(Client("staff"), "at-night", "visit", "north")
+    assert Client("north").send("COLLECT") == []
