@@ -4,6 +4,9 @@
 - When are quiet hours? SPEC.md doesn't say. They are 21:00 to 08:00 in Jordan unless the operator sets others.
 - Is a "character" a code point, or what a reader sees? It's taken as what a reader sees, so an Arabic letter keeps its vowel marks.
 - Does a "bilingual" notice carry both languages? It does, Arabic first, unless the household asks for just one.
+- Is a part a message of its own, or a segment that the phone joins? It's a message of its own, with a visible label such as "(2/3) ", even if it's the only one.
+- Can any gateway reach any number? It's assumed not, so staff name each number's gateway.
+- How long should households' details and old notices be kept? Nothing is removed today.
 
 ## Rules that must always hold
 1. A notice counts as delivered only when every part has reached the same number.
@@ -13,3 +16,20 @@
 5. A notice goes only to a number that's approved for its household at that moment.
 6. No household is forgotten: if its notice hasn't arrived, it's on the call list before the appointment.
 7. What the server has confirmed is never lost, and no late or repeated receipt undoes a delivery.
+
+## Other rules
+- A part ends between words where it can. Each part is in the alphabet that its own characters need.
+- In GSM-7, `€` and the other extension characters count as two. UCS-2 counts UTF-16 units.
+- A notice's text is fixed when it's made. Its own details take the place of its household's, and a missing or blank detail refuses it.
+- A template has no way to write a brace of its own, but a detail may have one.
+- Repeating a NOTICE changes nothing. To move an appointment, cancel its notice and make one with a new id.
+- A change to a household's numbers applies at once to its undelivered notices. Parts that reach a withdrawn number don't deliver a notice, unless the number is approved again.
+- A late receipt counts, even after a fallback. So a household may get a notice on two phones.
+- A part that `failed` waits for the next try, like one with no receipt. A COLLECT whose reply is lost, or held back at its deadline, uses up a try.
+- If a gateway's limits are lowered so that earlier parts no longer fit, the whole notice is split and sent again, with three new tries.
+- If a character can't fit in a gateway's part, that number is dropped as `does_not_fit`. A notice never goes back to a dropped number on the same gateway.
+- No gateway takes over from another in the first hour after quiet hours.
+- A COLLECT may return fewer notices than are due, or none while it clears expired or unsplittable ones.
+- A line has at most 64 KiB, a filled notice 8,000 bytes, and a household 10 numbers. A size limit is 1 to 100,000.
+- An id is 1 to 64 ASCII letters, digits, dashes or underscores, and a number is in international form, as in +962700000001.
+- A connection is closed after five idle minutes, or a line that's too long.
