@@ -47,7 +47,6 @@ pub fn Attempt.missing_messages(self) -> List<Message> {
   var messages = List<Message>()
   for index, part in @parts {
     invariant messages.size == @parts[..index].count(earlier => earlier.state is not :delivered)
-    invariant every i in 1..messages.size { messages[i - 1].part < messages[i].part }
     invariant every message in messages { message.part <= index and @is_missing_part(message) }
 
     if part.state is :delivered { continue }

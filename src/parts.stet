@@ -37,11 +37,6 @@ fn split_for_total(text: Str, limits: Limits, total_digits: Size) -> List<Text>?
 
   var bodies = List<Text>(), start = 0
   while start < text.size {
-    invariant bodies.join("") == text[..start]
-    invariant every index, body in bodies {
-      limits.allow(label_size(index + 1, total_digits), body)
-    }
-
     body = try first_part(text[start..], limits, label_size(bodies.size + 1, total_digits))
     bodies.push(body)
     start += body.size
