@@ -65,6 +65,8 @@ A household is on the call list if a notice has `no_number_left`, is still undel
 
 ## What's proved
 
+These are proved of each notice. Carrying requests to it, and its answers into replies, is only tested.
+
 - A notice counts as delivered only when every part of one attempt, which goes to one number, has arrived. Sending a part doesn't count as its arrival, a receipt counts only for the part that it names, and nothing undoes a delivery.
 - The parts rejoin to the exact text, and each release has just the missing ones, with the right labels.
 - Each released part fits its gateway's limit. How its size is counted in each alphabet is only tested.

@@ -42,6 +42,14 @@ pub type Notice {
   // Each attempt's parts rejoin to the exact text.
   claim every attempt in @attempts { attempt.bodies().join("") == @text }
 
+  // An attempt never moves to another number, so parts on different phones can't add up.
+  claim every method {
+    every index, attempt in old @attempts { @attempts.get(index)?.contact == attempt.contact }
+  }
+
+  // Only staff end a notice.
+  claim every method except [close] { @closure == old @closure }
+
   // Nothing undoes a delivery.
   claim every method {
     if old @delivered_at is not none { @delivered_at == old @delivered_at }
@@ -247,7 +255,7 @@ pub type CallReason = no_number_left | appointment_near | missed | delivered_lat
 
 pub fn Notice.call_reason(self, now: Moment) -> CallReason? {
   // No household is forgotten, whatever the gateways did or didn't do.
-  claim if now >= @order.appointment - 24h and not is_whole_on_one_phone(@attempts) {
+  claim if now >= @order.appointment - 24h and @delivered_at is none {
     result is not none or @closure is not none
   }
 
