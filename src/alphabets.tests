@@ -14,6 +14,13 @@ test "GSM-7 has 127 characters, and 10 more in its extension" {
   expect count == 137
 }
 
+test "GSM-7 has each character of the standard's tables" {
+  basic = "@£$¥èéùìòÇ\nØø\rÅåΔ_ΦΓΛΩΠΨΣΘΞÆæßÉ !\"#¤%&'()*+,-./0123456789:;<=>?"
+    + "¡ABCDEFGHIJKLMNOPQRSTUVWXYZÄÖÑÜ§¿abcdefghijklmnopqrstuvwxyzäöñüà"
+  expect basic.char_count() == 127 and basic.chars.all(c => is_gsm7(c) and not is_gsm7_extension(c))
+  expect "\u{c}^\{}\\[~]|€".chars.all(is_gsm7_extension)
+}
+
 test "each character counts for what it takes on the network, and so does the label" {
   (character, most) = each(("a", 154), ("é", 154), ("€", 77), ("م", 64), ("مُ", 32), ("😀", 32))
   expect usual.allow(6, character.repeat(most))

@@ -33,13 +33,22 @@ pub fn Attempt.retry(edit self) {
 
 // This can become false if staff lower the gateway's limits.
 pub fn Attempt.fits(self, limits: Limits) -> Bool {
+  claim result == @is_accepted(limits)
+
+  prove every index, part in @parts {
+    limits.accept(parts.label_for(index + 1, @parts.size) + part.body.bytes)
+      == limits.have_room(parts.label_for(index + 1, @parts.size).size, part.body)
+  } by {
+    alphabets.label_counts_as_its_size(limits, parts.label_for(index + 1, @parts.size), part.body)
+  }
+
   every index, part in @parts {
     limits.allow(parts.label(index + 1, @parts.size).size, part.body)
   }
 }
 
 pub fn Attempt.missing_messages(self) -> List<Message> {
-  // There's a message for each part that hasn't arrived, with its label and its exact text.
+  // There's a message for each part that hasn't arrived, with its label, exact text and alphabet.
   claim result.size == @parts.count(part => part.state is not :delivered)
   claim every i in 1..result.size { result[i - 1].part < result[i].part }
   claim every message in result { @is_missing_part(message) }
@@ -50,6 +59,7 @@ pub fn Attempt.missing_messages(self) -> List<Message> {
     invariant every message in messages { message.part <= index and @is_missing_part(message) }
 
     if part.state is :delivered { continue }
+    proof alphabets.label_keeps_alphabet(parts.label_for(index + 1, @parts.size), part.body)
     messages.push(Message {
       part: index + 1,
       alphabet: alphabets.alphabet_of(part.body),
@@ -74,5 +84,12 @@ pub fn Attempt.is_complete(self) -> Bool { @parts.all(part => part.state is :del
 spec fn Attempt.is_missing_part(self, message: Message) -> Bool {
   @parts.get(message.part - 1) is some(part)
     and part.state is not :delivered
-    and message.text == "({message.part}/{@parts.size}) " + part.body
+    and message.text == parts.label_for(message.part, @parts.size) + part.body.bytes
+    and message.alphabet == alphabets.alphabet_for(message.text)
+}
+
+pub spec fn Attempt.is_accepted(self, limits: Limits) -> Bool {
+  every index, part in @parts {
+    limits.accept(parts.label_for(index + 1, @parts.size) + part.body.bytes)
+  }
 }

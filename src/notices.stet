@@ -122,7 +122,7 @@ pub fn Notice.release(
     index < @attempts.size
       and (old @contacts).has(@attempts[index].contact)
       and @attempts[index].contact.gateway == gateway
-      and @attempts[index].fits(limits)
+      and @attempts[index].is_accepted(limits)
   }
 
   // The gateway whose turn it is gets the parts when they're due, unless they can't be made to fit.

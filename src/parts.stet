@@ -4,20 +4,39 @@ import unicode
 import ./alphabets { Limits }
 
 // Parts count from 1.
-pub fn label(position: Size, total: Size) -> Text { "({position}/{total}) " }
+pub fn label(position: Size, total: Size) -> Text {
+  claim result == label_for(position, total)
+
+  "({position}/{total}) "
+}
+
+pub spec fn label_for(position: Int, total: Int) -> [u8] {
+  claim alphabets.is_label(result)
+
+  "(".bytes + signed_decimal(position) + "/".bytes + signed_decimal(total) + ") ".bytes
+}
 
 // Returns the parts without their labels, or none if some character is too large for a part.
 pub fn split(text: Str, limits: Limits) -> List<Text>? {
   // The parts rejoin to the exact text, and each one fits with its label.
   claim if result is some(bodies) { bodies.join("") == text }
   claim if result is some(bodies) {
-    every index, body in bodies { limits.allow(label(index + 1, bodies.size).size, body) }
+    every index, body in bodies {
+      limits.accept(label_for(index + 1, bodies.size) + body.bytes)
+    }
   }
 
   // A longer total takes more room in each label, which may in turn make more parts.
   var total_digits = 1
   loop {
     bodies = try split_for_total(text, limits, total_digits)
+    prove every index, body in bodies {
+      limits.accept(label_for(index + 1, bodies.size) + body.bytes)
+        == limits.have_room(label_for(index + 1, bodies.size).size, body)
+    } by {
+      alphabets.label_counts_as_its_size(limits, label_for(index + 1, bodies.size), body)
+    }
+
     if digits(bodies.size) <= total_digits { return bodies }
     total_digits = digits(bodies.size)
   }
@@ -32,7 +51,7 @@ fn label_size(position: Size, total_digits: Size) -> Size {
 fn split_for_total(text: Str, limits: Limits, total_digits: Size) -> List<Text>? {
   claim if result is some(bodies) { bodies.join("") == text }
   claim if result is some(bodies) {
-    every index, body in bodies { limits.allow(label_size(index + 1, total_digits), body) }
+    every index, body in bodies { limits.have_room(label_size(index + 1, total_digits), body) }
   }
 
   var bodies = List<Text>(), start = 0
@@ -47,7 +66,7 @@ fn split_for_total(text: Str, limits: Limits, total_digits: Size) -> List<Text>?
 
 // Ends the part between words if it can, so that a date, a time or a name stays in one message.
 fn first_part(text: Str, limits: Limits, reserved: Size) -> Str? {
-  claim if result is some(part) { text.starts_with(part) and limits.allow(reserved, part) }
+  claim if result is some(part) { text.starts_with(part) and limits.have_room(reserved, part) }
 
   longest = try longest_prefix(text, limits, reserved)
   if longest.size == text.size { return longest }
@@ -63,7 +82,8 @@ fn first_part(text: Str, limits: Limits, reserved: Size) -> Str? {
 fn longest_prefix(text: Str, limits: Limits, reserved: Size) -> Str? {
   var longest = text[..0], low = 0, high = search_bound(text, limits, reserved)
   while low < high {
-    invariant text.starts_with(longest) and (longest.is_empty() or limits.allow(reserved, longest))
+    invariant text.starts_with(longest)
+      and (longest.is_empty() or limits.have_room(reserved, longest))
 
     middle = (low + high + 1) / 2
     prefix = whole_characters(text, middle)
