@@ -42,6 +42,16 @@ pub type Notice {
   // Each attempt's parts rejoin to the exact text.
   claim every attempt in @attempts { attempt.bodies().join("") == @text }
 
+  // A new attempt breaks no character, and its parts are never cut again.
+  claim every method {
+    every index, attempt in @attempts {
+      match (old @attempts).get(index) {
+        some(earlier) => attempt.bodies() == earlier.bodies()
+        none => parts.keep_whole(attempt.bodies(), parts.characters_of(@text))
+      }
+    }
+  }
+
   // An attempt never moves to another number, so parts on different phones can't add up.
   claim every method {
     every index, attempt in old @attempts { @attempts.get(index)?.contact == attempt.contact }

@@ -16,20 +16,42 @@ pub spec fn label_for(position: Int, total: Int) -> [u8] {
   "(".bytes + signed_decimal(position) + "/".bytes + signed_decimal(total) + ") ".bytes
 }
 
+// A character is what a reader sees as one, such as a letter with its vowel marks, or a flag.
+pub spec fn characters_of(text: Str) -> [Str] {
+  decreases text.size
+
+  size = unicode.first_grapheme_size(text)
+  if size == 0 { [] } else { [text[..size]] + characters_of(text[size..]) }
+}
+
+// Each part ends just where one of the characters does.
+pub spec fn keep_whole(bodies: [Text], characters: [Str]) -> Bool {
+  every count in 0..=bodies.size { is_run_of(bodies[..count].join(""), characters) }
+}
+
+spec fn is_run_of(text: [u8], characters: [Str]) -> Bool {
+  any count in 0..=characters.size { text == characters[..count].join("") }
+}
+
 // Returns the parts without their labels, or none if some character is too large for a part.
 pub fn split(text: Str, limits: Limits) -> List<Text>? {
-  // The parts rejoin to the exact text, and each one fits with its label.
+  // The parts rejoin to the exact text, and no character is broken.
   claim if result is some(bodies) { bodies.join("") == text }
+  claim if result is some(bodies) { keep_whole(bodies, characters_of(text)) }
+
+  // Each one fits with its label.
   claim if result is some(bodies) {
     every index, body in bodies {
       limits.accept(label_for(index + 1, bodies.size) + body.bytes)
     }
   }
 
+  characters = list_characters(text)
+
   // A longer total takes more room in each label, which may in turn make more parts.
   var total_digits = 1
   loop {
-    bodies = try split_for_total(text, limits, total_digits)
+    bodies = try split_for_total(characters, limits, total_digits)
     prove every index, body in bodies {
       limits.accept(label_for(index + 1, bodies.size) + body.bytes)
         == limits.have_room(label_for(index + 1, bodies.size).size, body)
@@ -42,70 +64,114 @@ pub fn split(text: Str, limits: Limits) -> List<Text>? {
   }
 }
 
+fn list_characters(text: Str) -> List<Str> {
+  claim result == characters_of(text)
+  claim result.join("") == text
+
+  var characters = List<Str>(), rest = text
+  while not rest.is_empty() {
+    invariant characters + characters_of(rest) == characters_of(text)
+    invariant characters.join("") + rest == text
+
+    character = unicode.first_graphemes(rest, 1)
+    characters.push(character)
+    rest = rest[character.size..]
+  }
+
+  characters
+}
+
 fn digits(number: Size) -> Size { "{number}".size }
 
 fn label_size(position: Size, total_digits: Size) -> Size {
   "(/) ".size + digits(position) + total_digits
 }
 
-fn split_for_total(text: Str, limits: Limits, total_digits: Size) -> List<Text>? {
-  claim if result is some(bodies) { bodies.join("") == text }
+fn split_for_total(characters: [Str], limits: Limits, total_digits: Size) -> List<Text>? {
+  claim if result is some(bodies) { bodies.join("") == characters.join("") }
+  claim if result is some(bodies) { keep_whole(bodies, characters) }
   claim if result is some(bodies) {
     every index, body in bodies { limits.have_room(label_size(index + 1, total_digits), body) }
   }
 
   var bodies = List<Text>(), start = 0
-  while start < text.size {
-    body = try first_part(text[start..], limits, label_size(bodies.size + 1, total_digits))
-    bodies.push(body)
-    start += body.size
+  while start < characters.size {
+    invariant start <= characters.size and bodies.join("") == characters[..start].join("")
+    invariant keep_whole(bodies, characters)
+
+    rest = characters[start..]
+    count = try first_part(rest, limits, label_size(bodies.size + 1, total_digits))
+    proof runs_add_up(characters, start, count)
+    spec earlier = bodies
+    bodies.push(rest[..count].join(""))
+    start += count
+    proof one_more_part(earlier, bodies, characters, start)
   }
 
   bodies
 }
 
-// Ends the part between words if it can, so that a date, a time or a name stays in one message.
-fn first_part(text: Str, limits: Limits, reserved: Size) -> Str? {
-  claim if result is some(part) { text.starts_with(part) and limits.have_room(reserved, part) }
-
-  longest = try longest_prefix(text, limits, reserved)
-  if longest.size == text.size { return longest }
-
-  space = longest.bytes.find_last_where(byte => byte.is_space()) else return longest
-  words = whole_characters(text, space + 1)
-
-  // The shorter text may be in the other alphabet, whose limit could be lower.
-  if not words.is_empty() and limits.allow(reserved, words) { words } else { longest }
-}
-
-// Finds by bisection how many whole characters fit.
-fn longest_prefix(text: Str, limits: Limits, reserved: Size) -> Str? {
-  var longest = text[..0], low = 0, high = search_bound(text, limits, reserved)
-  while low < high {
-    invariant text.starts_with(longest)
-      and (longest.is_empty() or limits.have_room(reserved, longest))
-
-    middle = (low + high + 1) / 2
-    prefix = whole_characters(text, middle)
-    if prefix.is_empty() or limits.allow(reserved, prefix) {
-      longest = prefix
-      low = middle
-    } else {
-      high = middle - 1
-    }
+// Returns how many characters the next part has. It ends between words if it can, so that a date, a
+// time or a name stays in one message.
+fn first_part(characters: [Str], limits: Limits, reserved: Size) -> Size? {
+  claim if result is some(count) {
+    0 < count <= characters.size and limits.have_room(reserved, characters[..count].join(""))
   }
 
-  if longest.is_empty() { none } else { longest }
+  most = most_that_fit(characters, limits, reserved)
+  if most == 0 { return none }
+  if most == characters.size { return most }
+
+  space = characters[..most].find_last_where(character => character.is_blank()) else return most
+
+  // The shorter text may be in the other alphabet, whose limit could be lower.
+  if fit(characters[..=space], limits, reserved) { space + 1 } else { most }
 }
 
-// Doubles a size until it's too much, so that the search for one part doesn't read the whole text.
-fn search_bound(text: Str, limits: Limits, reserved: Size) -> Int {
-  var size = 4
-  while size < text.size and limits.allow(reserved, whole_characters(text, size)) { size *= 2 }
-  min(size, text.size)
+// Finds by bisection how many characters fit.
+fn most_that_fit(characters: [Str], limits: Limits, reserved: Size) -> Size {
+  claim result <= characters.size
+  claim result == 0 or limits.have_room(reserved, characters[..result].join(""))
+
+  var low = 0, high = search_bound(characters, limits, reserved)
+  while low < high {
+    invariant 0 <= low <= high <= characters.size
+    invariant low == 0 or limits.have_room(reserved, characters[..low].join(""))
+
+    middle = (low + high + 1) / 2
+    if fit(characters[..middle], limits, reserved) { low = middle } else { high = middle - 1 }
+  }
+
+  low
 }
 
-// A character is what a reader sees as one, such as a letter with its vowel marks, or a flag.
-fn whole_characters(text: Str, max_bytes: Int) -> Str {
-  text[..unicode.grapheme_start(text, max_bytes)]
+// Doubles a count until it's too much, so that the search for one part doesn't read the whole text.
+fn search_bound(characters: [Str], limits: Limits, reserved: Size) -> Size {
+  var count = 4
+  while count < characters.size and fit(characters[..count], limits, reserved) { count *= 2 }
+  min(count, characters.size)
+}
+
+fn fit(characters: [Str], limits: Limits, reserved: Size) -> Bool {
+  limits.allow(reserved, characters.join(""))
+}
+
+// ## Lemmas
+
+proof fn runs_add_up(characters: [Str], start: Int, count: Int) {
+  require 0 <= start, 0 <= count, start + count <= characters.size
+  claim characters[..start + count].join("")
+    == characters[..start].join("") + characters[start..][..count].join("")
+
+  if count > 0 { runs_add_up(characters, start, count - 1) }
+}
+
+proof fn one_more_part(earlier: [Text], bodies: [Text], characters: [Str], count: Int) {
+  require keep_whole(earlier, characters), bodies.size == earlier.size + 1
+  require bodies[..earlier.size] == earlier
+  require 0 <= count <= characters.size, bodies.join("") == characters[..count].join("")
+  claim keep_whole(bodies, characters)
+
+  prove is_run_of(bodies.join(""), characters)
+  prove every n in 0..=earlier.size { bodies[..n] == earlier[..n] }
 }

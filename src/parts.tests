@@ -35,6 +35,11 @@ test "a character that's too large for a part is never cut" {
   expect split("a", limits_of(6, 6)) is none
 }
 
+test "a gateway that has no room in GSM-7 still takes a letter with two marks in UCS-2" {
+  word = "م\u{651}\u{64e}د"
+  expect parts_of(word, limits_of(1, 70)) == [word]
+}
+
 // Each of these is one character to a reader. Its sizes in GSM-7 and UCS-2 were counted by hand.
 const samples: [(Str, Int?, Int)] = [
   ("a", 1, 1),
