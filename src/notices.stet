@@ -138,7 +138,7 @@ pub fn Notice.release(
   // The gateway whose turn it is gets the parts when they're due, unless they can't be made to fit.
   spec is_time = not quiet.include(now) and old @due <= now < old @order.appointment
   claim if is_time and (old self).next_contact()?.gateway == gateway {
-    result is not none or parts.split(@text, limits) is none
+    result is not none or parts.has_oversized_character(@text, limits)
   }
 
   // Sending a part doesn't make it count as arrived, or undo its arrival.

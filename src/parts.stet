@@ -33,6 +33,15 @@ spec fn is_run_of(text: [u8], characters: [Str]) -> Bool {
   any count in 0..=characters.size { text == characters[..count].join("") }
 }
 
+// Some character doesn't fit even alone, with the label that it would get at worst, which is when
+// each character is a part.
+pub spec fn has_oversized_character(text: Str, limits: Limits) -> Bool {
+  characters = characters_of(text)
+  any character in characters {
+    not limits.accept(label_for(characters.size, characters.size) + character.bytes)
+  }
+}
+
 // Returns the parts without their labels, or none if some character is too large for a part.
 pub fn split(text: Str, limits: Limits) -> List<Text>? {
   // The parts rejoin to the exact text, and no character is broken.
@@ -46,12 +55,39 @@ pub fn split(text: Str, limits: Limits) -> List<Text>? {
     }
   }
 
+  // It gives up only if it has to, and never makes an empty part.
+  claim if result is none { has_oversized_character(text, limits) }
+  claim if result is some(bodies) {
+    every body in bodies { not body.is_empty() }
+  }
+
+  claim terminates
+
   characters = list_characters(text)
+  spec most_digits = signed_decimal(characters.size).size
 
   // A longer total takes more room in each label, which may in turn make more parts.
   var total_digits = 1
   loop {
-    bodies = try split_for_total(characters, limits, total_digits)
+    invariant total_digits <= most_digits
+    decreases most_digits - total_digits
+
+    bodies = split_for_total(characters, limits, total_digits) else {
+      prove every character in characters {
+        limits.accept(label_for(characters.size, characters.size) + character.bytes)
+          == limits.have_room(4 + 2 * most_digits, character)
+      } by {
+        alphabets.label_counts_as_its_size(
+          limits,
+          label_for(characters.size, characters.size),
+          character,
+        )
+      }
+
+      return none
+    }
+
+    proof larger_has_more_digits(bodies.size, characters.size)
     prove every index, body in bodies {
       limits.accept(label_for(index + 1, bodies.size) + body.bytes)
         == limits.have_room(label_for(index + 1, bodies.size).size, body)
@@ -67,6 +103,7 @@ pub fn split(text: Str, limits: Limits) -> List<Text>? {
 fn list_characters(text: Str) -> List<Str> {
   claim result == characters_of(text)
   claim result.join("") == text
+  claim every character in result { not character.is_empty() }
 
   var characters = List<Str>(), rest = text
   while not rest.is_empty() {
@@ -90,6 +127,17 @@ fn label_size(position: Size, total_digits: Size) -> Size {
 fn split_for_total(characters: [Str], limits: Limits, total_digits: Size) -> List<Text>? {
   claim if result is some(bodies) { bodies.join("") == characters.join("") }
   claim if result is some(bodies) { keep_whole(bodies, characters) }
+  claim if result is some(bodies) { bodies.size <= characters.size }
+  claim if result is some(bodies) and every character in characters { not character.is_empty() } {
+    every body in bodies { not body.is_empty() }
+  }
+
+  claim if result is none {
+    any character in characters {
+      not limits.have_room(4 + signed_decimal(characters.size).size + total_digits, character)
+    }
+  }
+
   claim if result is some(bodies) {
     every index, body in bodies { limits.have_room(label_size(index + 1, total_digits), body) }
   }
@@ -97,8 +145,9 @@ fn split_for_total(characters: [Str], limits: Limits, total_digits: Size) -> Lis
   var bodies = List<Text>(), start = 0
   while start < characters.size {
     invariant start <= characters.size and bodies.join("") == characters[..start].join("")
-    invariant keep_whole(bodies, characters)
+    invariant keep_whole(bodies, characters) and bodies.size <= start
 
+    proof larger_has_more_digits(bodies.size + 1, characters.size)
     rest = characters[start..]
     count = try first_part(rest, limits, label_size(bodies.size + 1, total_digits))
     proof runs_add_up(characters, start, count)
@@ -118,6 +167,10 @@ fn first_part(characters: [Str], limits: Limits, reserved: Size) -> Size? {
     0 < count <= characters.size and limits.have_room(reserved, characters[..count].join(""))
   }
 
+  claim if result is none {
+    characters.is_empty() or not limits.have_room(reserved, characters[0])
+  }
+
   most = most_that_fit(characters, limits, reserved)
   if most == 0 { return none }
   if most == characters.size { return most }
@@ -132,11 +185,15 @@ fn first_part(characters: [Str], limits: Limits, reserved: Size) -> Size? {
 fn most_that_fit(characters: [Str], limits: Limits, reserved: Size) -> Size {
   claim result <= characters.size
   claim result == 0 or limits.have_room(reserved, characters[..result].join(""))
+  claim if result == 0 {
+    characters.is_empty() or not limits.have_room(reserved, characters[0])
+  }
 
   var low = 0, high = search_bound(characters, limits, reserved)
   while low < high {
     invariant 0 <= low <= high <= characters.size
     invariant low == 0 or limits.have_room(reserved, characters[..low].join(""))
+    invariant high > 0 or characters.is_empty() or not limits.have_room(reserved, characters[0])
 
     middle = (low + high + 1) / 2
     if fit(characters[..middle], limits, reserved) { low = middle } else { high = middle - 1 }
@@ -174,4 +231,11 @@ proof fn one_more_part(earlier: [Text], bodies: [Text], characters: [Str], count
 
   prove is_run_of(bodies.join(""), characters)
   prove every n in 0..=earlier.size { bodies[..n] == earlier[..n] }
+}
+
+proof fn larger_has_more_digits(smaller: Int, larger: Int) {
+  require 0 <= smaller <= larger
+  claim 1 <= signed_decimal(smaller).size <= signed_decimal(larger).size
+
+  if smaller >= 10 { larger_has_more_digits(smaller / 10, larger / 10) }
 }

@@ -90,3 +90,21 @@ test "parts have whole characters, fit with their labels and rejoin exactly" (
 
   expect next == characters.size
 }
+
+type FewPicks = List<Pick> where it.size <= 9  // So every label has 6 characters.
+type TinyLimit = Int where 1 <= it <= 14
+
+test "with any limits, a split gives up only if some character doesn't fit alone" (
+  picks: FewPicks,
+  gsm7: TinyLimit,
+  ucs2: TinyLimit,
+) {
+  characters = picks.map(pick => samples[pick])
+  each_fits = characters.all(sample => match sample.1 {
+    some(septets) => 6 + septets <= gsm7
+    none => 6 + sample.2 <= ucs2
+  })
+
+  bodies = split(characters.map(sample => sample.0).join(""), limits_of(gsm7, ucs2))
+  expect bodies is not none or not each_fits
+}
