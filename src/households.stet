@@ -22,11 +22,25 @@ pub data Household { languages: Languages, details: Details, numbers: Numbers }
 pub data Contact { phone: Phone, gateway: Id }
 
 pub fn Household.contacts(self) -> List<Contact> {
-  claim every contact in result {
-    any number in @numbers { number.approved and number.phone == contact.phone }
+  // It has each approved number with its own gateway, and no other.
+  claim every contact in result { @approves(contact.phone, contact.gateway) }
+  claim every number in @numbers {
+    if number.approved {
+      result.has(Contact { phone: number.phone, gateway: number.gateway })
+    }
   }
+
+  // They're in the order that staff gave.
+  claim result.map(contact => contact.phone)
+    == @numbers.filter(number => number.approved).map(number => number.phone)
 
   @numbers
     .filter(number => number.approved)
     .map(number => Contact { phone: number.phone, gateway: number.gateway })
+}
+
+pub spec fn Household.approves(self, phone: Phone, gateway: Id) -> Bool {
+  any number in @numbers {
+    number.approved and number.phone == phone and number.gateway == gateway
+  }
 }

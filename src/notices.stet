@@ -65,6 +65,24 @@ pub type Notice {
     if old @delivered_at is not none { @delivered_at == old @delivered_at }
   }
 
+  // Reaching only a withdrawn number isn't a delivery.
+  claim every method {
+    if old @delivered_at is none and @delivered_at is not none {
+      is_whole_on_approved_phone(@attempts, @contacts)
+    }
+  }
+
+  // Only a change to the household changes the numbers, and nothing changes what was asked for.
+  claim every method except [set_contacts] { @contacts == old @contacts }
+  claim every method { identical(@order, old @order) and @text == old @text }
+
+spec fn is_whole_on_approved_phone(sent: [Attempt], approved: [Contact]) -> Bool {
+  any attempt in sent {
+    (every part in attempt.parts { part.state is :delivered })
+      and any contact in approved { contact.phone == attempt.contact.phone }
+  }
+}
+
 spec fn is_whole_on_one_phone(sent: [Attempt]) -> Bool {
   any attempt in sent {
     every part in attempt.parts { part.state is :delivered }
@@ -81,6 +99,9 @@ pub Notice is store.Row
 
 pub fn Notice.new(order: Order, text: Str, contacts: [Contact], now: Moment) -> Notice {
   require not text.is_empty()
+  claim result.contacts == contacts and result.due == now
+  claim result.attempts.is_empty() and result.dropped.is_empty()
+  claim result.delivered_at is none and result.closure is none and not result.has_expired
 
   Notice { order, text, contacts, due: now }
 }
@@ -196,9 +217,13 @@ pub fn Notice.record(edit self, attempt: Size, part: Size, outcome: Outcome, now
     }
   }
 
-  // The last part to reach an approved number delivers the notice.
-  claim if @attempts[attempt].is_complete() and @contacts.has(@attempts[attempt].contact) {
-    @delivered_at is not none
+  // The last part to reach an approved number delivers the notice, and no other receipt does.
+  claim if old @delivered_at is none {
+    if is_whole_on_approved_phone(@attempts, @contacts) {
+      @delivered_at == now
+    } else {
+      @delivered_at is none
+    }
   }
 
   @attempts[attempt].record(part, outcome is :delivered)
@@ -229,6 +254,17 @@ fn Notice.is_approved(self, phone: Phone) -> Bool {
 // ## Changes by staff
 
 pub fn Notice.set_contacts(edit self, contacts: [Contact], now: Moment) {
+  claim @contacts == contacts and @attempts == old @attempts and @dropped == old @dropped
+
+  // Approving a number again delivers the notice if every part has already reached it.
+  claim if old @delivered_at is none and contacts != old @contacts {
+    if is_whole_on_approved_phone(@attempts, contacts) {
+      @delivered_at == now
+    } else {
+      @delivered_at is none
+    }
+  }
+
   if contacts == @contacts { return }
   @contacts = contacts
   is_latest_kept = @latest is some(latest) and contacts.has(latest)

@@ -132,6 +132,16 @@ test "a withdrawn number gets nothing more, and reaching it isn't a delivery" {
   expect notice.collect("north", noon() + 5h).is_empty()
 }
 
+test "parts that reached a withdrawn number deliver the notice once it's approved again" {
+  var notice = sent_notice()
+  notice.set_contacts([], noon())
+  notice.deliver(0, [0, 1, 2], noon() + 1m)
+  expect notice.call_reason(noon() + 1m) == :no_number_left
+
+  notice.set_contacts([Contact { ..first, gateway: each("north", "south") }], noon() + 2m)
+  expect notice.delivered_at == noon() + 2m
+}
+
 test "a number keeps its turn and its wait when another is put before it" {
   var notice = sent_notice()
   notice.set_contacts([second, first], noon())
