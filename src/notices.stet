@@ -42,6 +42,22 @@ pub type Notice {
   // Each attempt's parts rejoin to the exact text.
   claim every attempt in @attempts { attempt.bodies().join("") == @text }
 
+  // A number is out of tries after its third, and not before.
+  // allow(slow-guard): a notice has only a few attempts and dropped numbers
+  claim every attempt in @attempts {
+    attempt.tries < 3 or (attempt.tries == 3 and is_out_of_tries(@dropped, attempt.contact))
+  }
+
+  // allow(slow-guard): as above
+  claim every entry in @dropped {
+    if entry.reason is :out_of_tries {
+      any attempt in @attempts { attempt.contact == entry.contact and attempt.tries == 3 }
+    }
+  }
+
+  // A number that was dropped stays dropped.
+  claim every method { (old @dropped).is_prefix_of(@dropped) }
+
   // A new attempt breaks no character, and its parts are never cut again.
   claim every method {
     every index, attempt in @attempts {
@@ -88,6 +104,12 @@ spec fn is_whole_on_one_phone(sent: [Attempt]) -> Bool {
     every part in attempt.parts { part.state is :delivered }
   }
 }
+
+spec fn is_out_of_tries(dropped: [Dropped], contact: Contact) -> Bool {
+  any entry in dropped { entry.contact == contact and entry.reason is :out_of_tries }
+}
+
+spec fn tries_of(sent: [Attempt], index: Int) -> Int { sent.get(index)?.tries else 0 }
 
 spec fn has_arrived(sent: [Attempt], attempt: Int, part: Int) -> Bool {
   0 <= attempt < sent.size
@@ -156,6 +178,36 @@ pub fn Notice.release(
       and @attempts[index].is_accepted(limits)
   }
 
+  // Each release is counted as one try, at a number that hasn't been dropped.
+  claim every index: Size {
+    tries_of(@attempts, index)
+      == tries_of(old @attempts, index) + if result == index { 1 } else { 0 }
+  }
+
+  claim if result is some(index) {
+    every entry in old @dropped { entry.contact != @attempts[index].contact }
+  }
+
+  // A number's tries start again only if its last parts no longer fit.
+  claim if result is some(index) and index >= old @attempts.size {
+    last_attempt =
+      (old @attempts).find_last_where(attempt => attempt.contact == @attempts[index].contact)
+    if last_attempt is some(earlier) {
+      not (old @attempts)[earlier].is_accepted(limits)
+    } else {
+      true
+    }
+  }
+
+  // It drops a number only for its third try, or for a character that can't fit.
+  claim every entry in @dropped[old @dropped.size..] {
+    entry.contact.gateway == gateway and match entry.reason {
+      :out_of_tries => result is not none
+      :does_not_fit => parts.has_oversized_character(@text, limits)
+      :unreachable => false
+    }
+  }
+
   // The gateway whose turn it is gets the parts when they're due, unless they can't be made to fit.
   spec is_time = not quiet.include(now) and old @due <= now < old @order.appointment
   claim if is_time and (old self).next_contact()?.gateway == gateway {
@@ -173,7 +225,7 @@ pub fn Notice.release(
   if @has_expired or quiet.include(now) or now < @due { return none }
   contact = try @contact_for(gateway, quiet, now)
 
-  index = @retry_or_start(contact, limits) else {
+  index = retry_or_start(edit @attempts, contact, @text, limits) else {
     @dropped.push(Dropped { contact, reason: :does_not_fit })
     @due = now
     return none
@@ -188,15 +240,15 @@ pub fn Notice.release(
   index
 }
 
-fn Notice.retry_or_start(edit self, contact: Contact, limits: Limits) -> Size? {
-  if @attempts.find_last_where(attempt => attempt.contact == contact) is some(index)
-      and @attempts[index].fits(limits) {
-    @attempts[index].retry()
+fn retry_or_start(edit sent: List<Attempt>, contact: Contact, text: Str, limits: Limits) -> Size? {
+  if sent.find_last_where(attempt => attempt.contact == contact) is some(index)
+      and sent[index].fits(limits) {
+    sent[index].retry()
     return index
   }
 
-  @attempts.push(try attempts.start(contact, @text, limits))
-  @attempts.size - 1
+  sent.push(try attempts.start(contact, text, limits))
+  sent.size - 1
 }
 
 // ## Receipts
@@ -224,6 +276,16 @@ pub fn Notice.record(edit self, attempt: Size, part: Size, outcome: Outcome, now
     } else {
       @delivered_at is none
     }
+  }
+
+  // It uses up no try, and drops a number only if it says that the number is unreachable.
+  claim every index: Size { tries_of(@attempts, index) == tries_of(old @attempts, index) }
+  claim every entry in @dropped[old @dropped.size..] {
+    outcome is :unreachable and entry.contact == @attempts[attempt].contact
+  }
+
+  claim if outcome is :unreachable {
+    any entry in @dropped { entry.contact == @attempts[attempt].contact }
   }
 
   @attempts[attempt].record(part, outcome is :delivered)
