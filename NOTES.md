@@ -24,6 +24,7 @@
 - A template has no way to write a brace of its own, but a detail may have one.
 - Repeating a NOTICE changes nothing. To move an appointment, cancel its notice and make one with a new id.
 - A change to a household's numbers applies at once to its undelivered notices. Parts that reach a withdrawn number don't deliver a notice, unless the number is approved again.
+- A number that's withdrawn and approved again keeps its count of tries, and the notice waits until ten minutes after the last one. Moved to another gateway, a number starts afresh.
 - A late receipt counts, even after a fallback. So a household may get a notice on two phones.
 - A part that `failed` waits for the next try, like one with no receipt. A COLLECT whose reply is lost, or held back at its deadline, uses up a try.
 - If a gateway's limits are lowered so that earlier parts no longer fit, the whole notice is split and sent again, with three new tries.

@@ -9,7 +9,12 @@ pub type PartState = sent | failed | delivered
 
 pub data Part { body: Text, state: PartState = :sent }
 
-pub data Attempt { contact: Contact, parts: List<Part>, tries: Size = 1 } where not parts.is_empty()
+pub data Attempt {
+  contact: Contact,
+  parts: List<Part>,
+  tries: Size = 1,
+  last_try: Moment? = none,  // Attempts that were saved before this was recorded have none.
+} where not parts.is_empty()
 
 pub spec fn Attempt.bodies(self) -> [Text] { @parts.map(part => part.body) }
 
@@ -17,15 +22,16 @@ pub spec fn Attempt.bodies(self) -> [Text] { @parts.map(part => part.body) }
 pub data Message is Json { part: Size, alphabet: Alphabet, text: Text }
 
 // Returns none if some character is too large for a part.
-pub fn start(contact: Contact, text: Str, limits: Limits) -> Attempt? {
+pub fn start(contact: Contact, text: Str, limits: Limits, now: Moment) -> Attempt? {
   require not text.is_empty()
 
   bodies = try parts.split(text, limits)
-  Attempt { contact, parts: bodies.map(body => Part { body }) }
+  Attempt { contact, parts: bodies.map(body => Part { body }), last_try: now }
 }
 
-pub fn Attempt.retry(edit self) {
+pub fn Attempt.retry(edit self, now: Moment) {
   @tries += 1
+  @last_try = now
   for edit part in @parts {
     if part.state is :failed { part.state = :sent }
   }

@@ -22,6 +22,7 @@ type World {
   limits: Map<Id, Limits> = Map(),
   given: List<Given> = [],
   arrived: List<Given> = [],
+  last_tries: Map<(Id, Phone, Id), Moment> = Map(),  // By notice, number and gateway.
   delivered_at: Map<Id, Moment> = Map(),
 }
 
@@ -75,6 +76,10 @@ fn World.collect(edit self, gateway: Id) {
 
     expect @numbers.has(Number { phone: batch.phone, gateway, approved: true })
     expect not @delivered_at.has(batch.notice)
+    route = (batch.notice, batch.phone, gateway)
+    if @last_tries.get(route) is some(tried) { expect @now - tried >= 10m }
+    @last_tries[route] = @now
+
     if not @given.any(part => part.notice == batch.notice and part.attempt == batch.attempt) {
       expect batch.parts
           .map(message => message.text.trim_prefix("({message.part}/{batch.parts.size}) "))

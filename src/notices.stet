@@ -55,6 +55,21 @@ pub type Notice {
     }
   }
 
+  // It isn't due within ten minutes of a try at a number that it may go to again.
+  // allow(slow-guard): as above
+  claim every attempt in @attempts {
+    if attempt.last_try is some(tried) and is_open(attempt.contact, @contacts, @dropped) {
+      tried + 10m <= @due
+    }
+  }
+
+  // Only a release counts as a try.
+  claim every method except [release] {
+    @attempts.size == old @attempts.size and every index, attempt in old @attempts {
+      @attempts[index].tries == attempt.tries and @attempts[index].last_try == attempt.last_try
+    }
+  }
+
   // A number that was dropped stays dropped.
   claim every method { (old @dropped).is_prefix_of(@dropped) }
 
@@ -107,6 +122,20 @@ spec fn is_whole_on_one_phone(sent: [Attempt]) -> Bool {
 
 spec fn is_out_of_tries(dropped: [Dropped], contact: Contact) -> Bool {
   any entry in dropped { entry.contact == contact and entry.reason is :out_of_tries }
+}
+
+spec fn is_open(contact: Contact, approved: [Contact], dropped: [Dropped]) -> Bool {
+  approved.has(contact) and every entry in dropped { entry.contact != contact }
+}
+
+// It's due at `from`, unless it has to wait out the ten minutes of some number's last try.
+spec fn Notice.is_due_soonest(self, from: Moment) -> Bool {
+  @due == from
+    or @due > from and any attempt in @attempts {
+      is_open(attempt.contact, @contacts, @dropped)
+        and attempt.last_try is some(tried)
+        and @due == tried + 10m
+    }
 }
 
 spec fn tries_of(sent: [Attempt], index: Int) -> Int { sent.get(index)?.tries else 0 }
@@ -188,6 +217,20 @@ pub fn Notice.release(
     every entry in old @dropped { entry.contact != @attempts[index].contact }
   }
 
+  // Tries at one number are at least ten minutes apart, and the next is due after exactly ten.
+  claim if result is some(index) {
+    @attempts[index].last_try == now
+      and @due == now + 10m
+      and old @due <= now
+      and every earlier in old @attempts {
+        if earlier.contact == @attempts[index].contact and earlier.last_try is some(tried) {
+          tried + 10m <= now
+        }
+      }
+  }
+
+  claim every index, earlier in old @attempts { result == index or @attempts[index] == earlier }
+
   // A number's tries start again only if its last parts no longer fit.
   claim if result is some(index) and index >= old @attempts.size {
     last_attempt =
@@ -225,7 +268,7 @@ pub fn Notice.release(
   if @has_expired or quiet.include(now) or now < @due { return none }
   contact = try @contact_for(gateway, quiet, now)
 
-  index = retry_or_start(edit @attempts, contact, @text, limits) else {
+  index = retry_or_start(edit @attempts, contact, @text, limits, now) else {
     @dropped.push(Dropped { contact, reason: :does_not_fit })
     @due = now
     return none
@@ -240,14 +283,20 @@ pub fn Notice.release(
   index
 }
 
-fn retry_or_start(edit sent: List<Attempt>, contact: Contact, text: Str, limits: Limits) -> Size? {
+fn retry_or_start(
+  edit sent: List<Attempt>,
+  contact: Contact,
+  text: Str,
+  limits: Limits,
+  now: Moment,
+) -> Size? {
   if sent.find_last_where(attempt => attempt.contact == contact) is some(index)
       and sent[index].fits(limits) {
-    sent[index].retry()
+    sent[index].retry(now)
     return index
   }
 
-  sent.push(try attempts.start(contact, text, limits))
+  sent.push(try attempts.start(contact, text, limits, now))
   sent.size - 1
 }
 
@@ -278,8 +327,14 @@ pub fn Notice.record(edit self, attempt: Size, part: Size, outcome: Outcome, now
     }
   }
 
-  // It uses up no try, and drops a number only if it says that the number is unreachable.
-  claim every index: Size { tries_of(@attempts, index) == tries_of(old @attempts, index) }
+  // It ends the wait only if the number that's being tried is unreachable.
+  claim if outcome is :unreachable and old @latest == @attempts[attempt].contact {
+    @is_due_soonest(now)
+  } else {
+    @due == old @due
+  }
+
+  // It drops a number only if it says that the number is unreachable.
   claim every entry in @dropped[old @dropped.size..] {
     outcome is :unreachable and entry.contact == @attempts[attempt].contact
   }
@@ -295,12 +350,23 @@ pub fn Notice.record(edit self, attempt: Size, part: Size, outcome: Outcome, now
 
 fn Notice.drop_unreachable(edit self, contact: Contact, now: Moment) {
   @dropped.push_unique(Dropped { contact, reason: :unreachable })
-  if @latest == contact { @stop_waiting(now) }
+  if @latest == contact {
+    @latest = none
+    @due = end_of_waits(now, @attempts, @contacts, @dropped)
+  }
 }
 
-fn Notice.stop_waiting(edit self, now: Moment) {
-  @latest = none
-  @due = now
+// A number that's approved again may have been tried a moment ago. This puts `from` off until each
+// number that may still be tried has had its time for receipts.
+fn end_of_waits(from: Moment, sent: [Attempt], contacts: [Contact], dropped: [Dropped]) -> Moment {
+  var end = from
+  for attempt in sent {
+    is_remaining =
+      contacts.has(attempt.contact) and not dropped.any(entry => entry.contact == attempt.contact)
+    if is_remaining and attempt.last_try is some(tried) { end = max(end, tried + receipt_wait) }
+  }
+
+  end
 }
 
 // A number whose approval was withdrawn may be a stranger's, so reaching it doesn't count.
@@ -318,6 +384,10 @@ fn Notice.is_approved(self, phone: Phone) -> Bool {
 pub fn Notice.set_contacts(edit self, contacts: [Contact], now: Moment) {
   claim @contacts == contacts and @attempts == old @attempts and @dropped == old @dropped
 
+  // The wait goes on if the number that's being tried is still approved, and otherwise ends.
+  spec goes_on = contacts == old @contacts or (old @latest is some(latest) and contacts.has(latest))
+  claim @is_due_soonest(if goes_on { old @due } else { now })
+
   // Approving a number again delivers the notice if every part has already reached it.
   claim if old @delivered_at is none and contacts != old @contacts {
     if is_whole_on_approved_phone(@attempts, contacts) {
@@ -330,7 +400,8 @@ pub fn Notice.set_contacts(edit self, contacts: [Contact], now: Moment) {
   if contacts == @contacts { return }
   @contacts = contacts
   is_latest_kept = @latest is some(latest) and contacts.has(latest)
-  if not is_latest_kept { @stop_waiting(now) }
+  if not is_latest_kept { @latest = none }
+  @due = end_of_waits(if is_latest_kept { @due } else { now }, @attempts, @contacts, @dropped)
   @check_delivery(now)
 }
 

@@ -150,6 +150,24 @@ test "a number keeps its turn and its wait when another is put before it" {
   expect notice.collect("north", noon() + 10m) == all_parts
 }
 
+test "withdrawing a number and approving it again doesn't bring its next try forward" {
+  var notice = sent_notice()
+  notice.set_contacts([], noon() + 1m)
+  notice.set_contacts([first], noon() + 2m)
+  expect notice.collect("north", noon() + 10m - 1ms).is_empty()
+  expect notice.collect("north", noon() + 10m) == all_parts
+}
+
+test "a number that's approved again waits out its ten minutes, even if the next one is unreachable" {
+  var notice = sent_notice()
+  notice.set_contacts([second], noon() + 1m)
+  expect notice.collect("south", noon() + 1m) == all_parts
+  notice.set_contacts([first, second], noon() + 2m)
+  notice.record(1, 0, :unreachable, noon() + 3m)
+  expect notice.collect("north", noon() + 10m - 1ms).is_empty()
+  expect notice.collect("north", noon() + 10m) == all_parts
+}
+
 test "a notice that has no number is sent once one is approved" {
   var notice = new_notice([])
   expect notice.status(noon()) == :no_number_left
