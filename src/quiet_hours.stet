@@ -21,21 +21,37 @@ pub QuietHours is Shown, FromText {
 
 fn clock_text(at: time.TimeOfDay) -> Text { "{at.hour.zero_pad(2)}:{at.minute.zero_pad(2)}" }
 
-pub fn QuietHours.include(self, moment: Moment) -> Bool { @include_time(jordan.local(moment).time) }
+pub fn QuietHours.include(self, moment: Moment) -> Bool {
+  claim if jordan.is_fixed_offset(moment) { result == @cover(moment) }
+
+  @include_time(jordan.local(moment).time)
+}
 
 fn QuietHours.include_time(self, at: time.TimeOfDay) -> Bool {
-  // It's quiet exactly when the hours last began more recently than they last ended.
-  claim result == (ms_since(@start, at) < ms_since(@end, at))
-
   if @start < @end { @start <= at and at < @end } else { @start <= at or at < @end }
 }
 
-spec fn ms_since(earlier: time.TimeOfDay, at: time.TimeOfDay) -> Int {
-  (at.ms_since_midnight() - earlier.ms_since_midnight()).floor_mod(86_400_000)
+// It's quiet exactly when the hours last began more recently than they last ended.
+pub spec fn QuietHours.cover(self, moment: Moment) -> Bool {
+  ms_since(@start, moment) < ms_since(@end, moment)
+}
+
+spec fn ms_since(earlier: time.TimeOfDay, moment: Moment) -> Int {
+  (jordan.clock_ms(moment) - earlier.ms_since_midnight()).floor_mod(86_400_000)
+}
+
+// No moment from `from` until just before `until` is quiet.
+pub spec fn QuietHours.leave_free(self, from: Moment, until: Moment) -> Bool {
+  every moment: Moment {
+    if from <= moment < until { not @cover(moment) }
+  }
 }
 
 // When the quiet hours next begin.
 pub fn QuietHours.next_start(self, now: Moment) -> Moment {
+  claim if jordan.is_covered(now) { now < result <= now + 24h and @cover(result) }
+  claim if jordan.is_covered(now) and not @cover(now) { @leave_free(now, result) }
+
   today = jordan.local(now).date
   start_today = jordan.moment_of(today, @start)
   if now < start_today { return start_today }
