@@ -5,6 +5,7 @@ import ./alphabets { Limits }
 import ./attempts { Attempt }
 import ./households { Contact, Phone }
 import ./ids { Id }
+import ./jordan
 import ./parts
 import ./quiet_hours { QuietHours }
 import ./templates { Details }
@@ -88,6 +89,9 @@ pub type Notice {
     every index, attempt in old @attempts { @attempts.get(index)?.contact == attempt.contact }
   }
 
+  // Only a release finds that it has expired.
+  claim every method except [release] { @has_expired == old @has_expired }
+
   // Only staff end a notice.
   claim every method except [close] { @closure == old @closure }
 
@@ -159,13 +163,45 @@ pub fn Notice.new(order: Order, text: Str, contacts: [Contact], now: Moment) -> 
 
 // ## Whose turn it is
 
+// The notice is still wanted, and this number is approved and hasn't been dropped.
+pub spec fn Notice.may_try(self, contact: Contact) -> Bool {
+  @delivered_at is none
+    and @closure is none
+    and not @has_expired
+    and is_open(contact, @contacts, @dropped)
+}
+
+// It's this gateway's turn, or it has a number to try and the other has been silent for an hour.
+pub spec fn Notice.is_due_for(self, gateway: Id, quiet: QuietHours, now: Moment) -> Bool {
+  (@next_contact()?.gateway == gateway and @due <= now)
+    or (overdue_cutoff(quiet, now) is some(cutoff) and @due <= cutoff and @has_route_by(gateway))
+}
+
+pub spec fn Notice.has_route_by(self, gateway: Id) -> Bool {
+  any contact in @contacts { contact.gateway == gateway and @may_try(contact) }
+}
+
 pub fn Notice.remaining_contacts(self) -> List<Contact> {
+  claim every contact: Contact { result.has(contact) == @may_try(contact) }
+
   if @delivered_at is not none or @closure is not none or @has_expired { return [] }
   @contacts.filter(contact => not @dropped.any(dropped => dropped.contact == contact))
 }
 
 // A number keeps its turn until it's dropped.
 pub fn Notice.next_contact(self) -> Contact? {
+  claim match result {
+    some(contact) => @may_try(contact)
+    none => every contact in @contacts { not @may_try(contact) }
+  }
+
+  // Otherwise it's the household's first choice of those that are left.
+  claim if @latest is some(latest) and @may_try(latest) {
+    result == latest
+  } else {
+    result == @contacts.first_where(contact => @may_try(contact))
+  }
+
   remaining = @remaining_contacts()
   if @latest is some(latest) and remaining.has(latest) { return latest }
   try remaining.first()
@@ -174,8 +210,13 @@ pub fn Notice.next_contact(self) -> Contact? {
 // A notice that has been due since this moment was left too long by its gateway, which may be down.
 // Just after quiet hours there's no such moment, since no gateway has had its chance yet.
 pub fn overdue_cutoff(quiet: QuietHours, now: Moment) -> Moment? {
+  claim result is none or result == now - 1h
+  claim if jordan.is_covered(now) and jordan.is_covered(now - 1h) {
+    (result is not none) == (quiet.leave_free(now - 1h, now) and not quiet.cover(now))
+  }
+
   cutoff = now - gateway_wait
-  if quiet.include(cutoff) { none } else { cutoff }
+  if quiet.include(cutoff) or quiet.next_start(cutoff) <= now { none } else { cutoff }
 }
 
 fn Notice.contact_for(self, gateway: Id, quiet: QuietHours, now: Moment) -> Contact? {
@@ -251,11 +292,23 @@ pub fn Notice.release(
     }
   }
 
-  // The gateway whose turn it is gets the parts when they're due, unless they can't be made to fit.
-  spec is_time = not quiet.include(now) and old @due <= now < old @order.appointment
-  claim if is_time and (old self).next_contact()?.gateway == gateway {
-    result is not none or parts.has_oversized_character(@text, limits)
+  // A gateway gets the parts just when they're due for it, unless they can't be made to fit.
+  spec is_due = (old self).is_due_for(gateway, quiet, now)
+  claim if result is not none { is_due }
+  claim if is_due and not quiet.include(now) and now < @order.appointment {
+    result is not none
+      or (parts.has_oversized_character(@text, limits) and @dropped.size > old @dropped.size)
   }
+
+  // It goes to the number whose turn it is, unless this gateway is taking over.
+  claim if result is some(index)
+      and (old self).next_contact() is some(next)
+      and next.gateway == gateway {
+    @attempts[index].contact == next
+  }
+
+  // It leaves the queues at its appointment, and not before.
+  claim @has_expired == (old @has_expired or now >= @order.appointment)
 
   // Sending a part doesn't make it count as arrived, or undo its arrival.
   claim every a: Int {

@@ -70,6 +70,14 @@ test "quiet hours aren't held against a gateway" {
   expect notice.collect("south", at("2027-03-11 09:00")) == all_parts
 }
 
+test "a gateway has its full hour after quiet hours, however short they are" {
+  prayers = QuietHours.read("12:30-13:00") else panic("these hours are valid")
+  var notice = new_notice([first, second])
+  expect notice.release("south", narrow, prayers, at("2027-03-10 " + each("13:00", "13:59")))
+    is none
+  expect notice.release("south", narrow, prayers, at("2027-03-10 14:00")) == 0
+}
+
 // ## Receipts
 
 // A notice whose parts have just gone to the first number.
