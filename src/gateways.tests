@@ -105,6 +105,17 @@ fn World.collect(edit self, gateway: Id) {
       @given.push(part)
     }
   }
+
+  @check_nothing_is_left_for(gateway)
+}
+
+// Asks each notice directly, to find any that the queues or a takeover passed over.
+fn World.check_nothing_is_left_for(self, gateway: Id) {
+  limits = @limits.get(gateway) else panic("every gateway has limits")
+  for id in notice_ids {
+    var notice = @state.notice(id)
+    expect notice.release(gateway, limits, quiet_hours.usual, @now) is none
+  }
 }
 
 fn World.send_receipt(edit self, outcome: Outcome) {

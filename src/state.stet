@@ -20,13 +20,34 @@ pub NoticeIndexes is store.Indexes<Id, Notice> {
   fn add_keys(edit self, _id: Id, notice: Notice) {
     if notice.next_contact() is some(next) {
       @queue.add((next.gateway, notice.due))
-      for other in notice.remaining_contacts() {
-        if other.gateway != next.gateway { @standby.add((other.gateway, notice.due)) }
-      }
+      add_standbys(edit @standby, notice, next.gateway)
     }
 
     if notice.delivered_at is none { @undelivered.add(notice.order.household) }
     if notice.call_from() is some(moment) { @call_from.add(moment) }
+  }
+}
+
+// A proof can follow the indexes only while this loop is kept out of add_keys.
+fn add_standbys(edit standby: store.Index<(Id, Moment)>, notice: Notice, in_turn: Id) {
+  // It's on standby for each other gateway that has a number to try, and no more.
+  claim every key: (Id, Moment) {
+    standby.has(key)
+      == ((old standby).has(key)
+        or (key.0 != in_turn and notice.has_route_by(key.0) and key.1 == notice.due))
+  }
+
+  remaining = notice.remaining_contacts()
+  for done, other in remaining {
+    invariant every key: (Id, Moment) {
+      standby.has(key)
+        == ((old standby).has(key)
+          or (key.0 != in_turn
+            and key.1 == notice.due
+            and any i in 0..done { remaining[i].gateway == key.0 }))
+    }
+
+    if other.gateway != in_turn { standby.add((other.gateway, notice.due)) }
   }
 }
 
@@ -78,10 +99,35 @@ pub fn State.notice(self, id: Id) -> Notice {
 
 // The notice that has waited longest for this gateway, or else one that it can take over.
 pub fn State.next_notice_for(self, gateway: Id, quiet: QuietHours, now: Moment) -> Id? {
-  own = @notices.all_by(it => it.queue).under(gateway).through((gateway, now))
-  if own.limit(1).keys() is [id] { return id }
+  // If a notice is due and it's this gateway's turn, it's found, or one that has waited as long is.
+  claim every id: Id {
+    if @queued_since(id, gateway) is some(since) and since <= now {
+      result is some(found) and @queued_since(found, gateway) is some(first) and first <= since
+    }
+  }
+
+  if @first_in_queue(gateway) is some(id) and @notices.read(id, first => first.due <= now) == true {
+    return id
+  }
 
   cutoff = try notices.overdue_cutoff(quiet, now)
   overdue = @notices.all_by(it => it.standby).under(gateway).through((gateway, cutoff))
   try overdue.limit(1).keys().first()
+}
+
+fn State.first_in_queue(self, gateway: Id) -> Id? {
+  claim if result is some(found) { @queued_since(found, gateway) is not none }
+  claim every id: Id {
+    if @queued_since(id, gateway) is some(since) {
+      result is some(found) and @queued_since(found, gateway) is some(first) and first <= since
+    }
+  }
+
+  try @notices.all_by(it => it.queue).under(gateway).limit(1).keys().first()
+}
+
+// When a notice is due, if its next number is on this gateway.
+pub spec fn State.queued_since(self, id: Id, gateway: Id) -> Moment? {
+  notice = try @notices.row(id)
+  if notice.next_contact()?.gateway == gateway { notice.due } else { none }
 }
