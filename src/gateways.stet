@@ -31,11 +31,19 @@ pub fn collect(
   quiet: QuietHours,
   now: Moment,
 ) -> List<Batch> {
+  claim every id: Id {
+    is_only_sent(state.notices.row(id), (old state).notices.row(id))
+  }
+
   limits = state.gateways.get(gateway) else fail rejection.missing("gateway", gateway)
   if quiet.include(now) { return [] }
 
   var batches = List<Batch>(), handled = 0
   for _ in 0..max_notices_visited {
+    invariant every key: Id {
+      is_only_sent(state.notices.row(key), (old state).notices.row(key))
+    }
+
     id = state.next_notice_for(gateway, quiet, now) else break
     var notice = state.notice(id)
     if notice.release(gateway, limits, quiet, now) is some(index) {
@@ -51,6 +59,16 @@ pub fn collect(
   }
 
   batches
+}
+
+// Collecting doesn't add, remove, deliver or end a notice, or change its numbers.
+spec fn is_only_sent(after: Notice?, before: Notice?) -> Bool {
+  was = before else return after is none
+  after is some(notice)
+    and notice.continues(was)
+    and notice.contacts == was.contacts
+    and notice.delivered_at == was.delivered_at
+    and notice.closure == was.closure
 }
 
 fn batch_of(id: Id, notice: Notice, index: Size, quiet_from: Moment) -> Batch {

@@ -150,6 +150,13 @@ spec fn has_arrived(sent: [Attempt], attempt: Int, part: Int) -> Bool {
     and sent[attempt].parts[part].state is :delivered
 }
 
+// This is the same notice as `earlier`, and it's still delivered if that was.
+pub spec fn Notice.continues(self, earlier: Notice) -> Bool {
+  identical(@order, earlier.order)
+    and @text == earlier.text
+    and (earlier.delivered_at is none or @delivered_at == earlier.delivered_at)
+}
+
 pub Notice is store.Row
 
 pub fn Notice.new(order: Order, text: Str, contacts: [Contact], now: Moment) -> Notice {
@@ -311,6 +318,7 @@ pub fn Notice.release(
   claim @has_expired == (old @has_expired or now >= @order.appointment)
 
   // Sending a part doesn't make it count as arrived, or undo its arrival.
+  claim @delivered_at == old @delivered_at
   claim every a: Int {
     every p: Int {
       has_arrived(@attempts, a, p) == has_arrived(old @attempts, a, p)

@@ -2,7 +2,7 @@
 // they fail.
 import json { Json }
 import ./alphabets { Limits }
-import ./households { Household, Numbers }
+import ./households { Contact, Household, Numbers }
 import ./ids { Id }
 import ./jordan
 import ./notices { Closure, Notice, Order }
@@ -42,11 +42,39 @@ pub fn save_household(edit state: State, request: HouseholdRequest, now: Moment)
   }
 
   household = Household { languages, details, numbers }
-  for notice_id in state.undelivered_notices(id) {
-    _ = state.notices.update(notice_id, notice => notice.set_contacts(household.contacts(), now))
+  update_contacts(edit state, id, household.contacts(), now)
+  state.households.put(id, household)
+}
+
+// Gives a household's new numbers to each of its undelivered notices, and touches no other.
+fn update_contacts(edit state: State, household: Id, contacts: [Contact], now: Moment) {
+  claim every id: Id {
+    if (old state).is_undelivered(id, household) {
+      has_new_contacts(state.notices.row(id), (old state).notices.row(id), contacts)
+    } else {
+      identical(state.notices.row(id), (old state).notices.row(id))
+    }
   }
 
-  state.households.put(id, household)
+  ids = state.undelivered_notices(household)
+  for done, id in ids {
+    invariant every key: Id {
+      if ids[..done].has(key) {
+        has_new_contacts(state.notices.row(key), (old state).notices.row(key), contacts)
+      } else {
+        identical(state.notices.row(key), (old state).notices.row(key))
+      }
+    }
+
+    _ = state.notices.update(id, notice => notice.set_contacts(contacts, now))
+  }
+}
+
+spec fn has_new_contacts(after: Notice?, before: Notice?, contacts: [Contact]) -> Bool {
+  after is some(notice)
+    and before is some(was)
+    and notice.continues(was)
+    and notice.contacts == contacts
 }
 
 pub data NoticeRequest is Json {

@@ -63,7 +63,8 @@ pub State is store.Tables
 pub const database = saved_state.Database<State>.new()
 
 pub State is saved_state.Stored {
-  // This runs after every change, and nothing is saved if a rule is broken.
+  // This runs after every change, and nothing is saved if a rule is broken. Each rule is also
+  // proved of every command, including any that's added later.
   fn rules(before: State, after: State, edit tx: saved_state.Tx) {
     numbers_match = after.notices.all_changes(
       before.notices,
@@ -79,9 +80,40 @@ pub State is saved_state.Stored {
       was is none or (now?.order == was?.order and now?.text == was?.text)
     })
 
-    tx.guard_rule("a notice is never removed or reworded", notices_are_kept)
+    kept_notices = tx.keeps_rule("a notice is never removed or reworded", notices_are_kept)
+    proved require kept_notices
+
+    deliveries_stand = after.notices.all_changes(before.notices, (_, was, now) => {
+      was?.delivered_at is none or now?.delivered_at == was?.delivered_at
+    })
+
+    kept_deliveries = tx.keeps_rule("a delivery is never undone", deliveries_stand)
+    proved require kept_deliveries
+
+    if not tx.skips_proof {
+      proved require if before.is_valid() { after.is_valid() }
+      proved require if before.is_valid() { numbers_match }
+    }
   }
 }
+
+// Each notice has a household, and until it's delivered it has that household's approved numbers.
+// Each of those is on a gateway whose limits are known.
+pub spec fn State.is_valid(self) -> Bool {
+  (every id: Id {
+    if @notices.row(id) is some(notice) {
+      @households.row(notice.order.household) is some(household)
+        and (notice.delivered_at is not none or notice.contacts == household.contacts())
+    }
+  })
+    and every id: Id {
+      if @households.row(id) is some(household) {
+        every number in household.numbers { @gateways.row(number.gateway) is not none }
+      }
+    }
+}
+
+pub proof fn new_state_is_valid() { claim State {}.is_valid() }
 
 fn State.has_current_numbers(self, id: Id) -> Bool {
   notice = @notices.get(id) else return false
@@ -90,7 +122,15 @@ fn State.has_current_numbers(self, id: Id) -> Bool {
 }
 
 pub fn State.undelivered_notices(self, household: Id) -> List<Id> {
+  claim every id: Id { result.has(id) == @is_undelivered(id, household) }
+
   @notices.all_with_key(it => it.undelivered, household).keys()
+}
+
+pub spec fn State.is_undelivered(self, id: Id, household: Id) -> Bool {
+  @notices.row(id) is some(notice)
+    and notice.order.household == household
+    and notice.delivered_at is none
 }
 
 pub fn State.notice(self, id: Id) -> Notice {

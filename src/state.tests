@@ -1,4 +1,5 @@
 // These tests break each rule in `State.rules` on purpose, which the commands never do.
+import ./helpers { at }
 import ./households { Number }
 
 fn household_with(approved: Bool) -> Household {
@@ -10,17 +11,26 @@ fn notice_saying(text: Str, household: Household) -> Notice {
   order = notices.Order {
     household: "h1",
     template: "visit",
-    appointment: Moment.epoch(),
+    appointment: at("2027-03-14 09:30"),
     details: Map(),
   }
 
   Notice(order, text, household.contacts(), Moment.epoch())
 }
 
+fn delivered_notice() -> Notice {
+  var notice = notice_saying("Come", household_with(true))
+  noon = at("2027-03-10 12:00")
+  _ = notice.release("north", Limits { gsm7: 160, ucs2: 70 }, quiet_hours.usual, noon)
+  notice.record(0, 0, :delivered, noon)
+  notice
+}
+
 fn is_allowed(make_edit: fn(edit State)) -> Bool {
   var before = State {}
   before.households.put("h1", household_with(true))
   before.notices.put("n1", notice_saying("Come", household_with(true)))
+  before.notices.put("delivered", delivered_notice())
 
   var after = copy before, tx = saved_state.fake_tx("", Moment.epoch())
   make_edit(edit after)
@@ -40,5 +50,12 @@ test "a notice can't be removed or reworded" {
   expect not is_allowed(state => state.notices.remove("n1"))
   expect not is_allowed(
     state => state.notices.put("n1", notice_saying("Stay", household_with(true)))
+  )
+}
+
+test "a delivered notice can't be replaced by one that isn't" {
+  expect is_allowed(state => state.notices.put("n1", delivered_notice()))
+  expect not is_allowed(
+    state => state.notices.put("delivered", notice_saying("Come", household_with(true)))
   )
 }
