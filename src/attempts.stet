@@ -54,10 +54,7 @@ pub fn Attempt.fits(self, limits: Limits) -> Bool {
 }
 
 pub fn Attempt.missing_messages(self) -> List<Message> {
-  // There's a message for each part that hasn't arrived, with its label, exact text and alphabet.
-  claim result.size == @parts.count(part => part.state is not :delivered)
-  claim every i in 1..result.size { result[i - 1].part < result[i].part }
-  claim every message in result { @is_missing_part(message) }
+  claim @lacks_just(result)
 
   var messages = List<Message>()
   for index, part in @parts {
@@ -86,6 +83,13 @@ pub fn Attempt.record(edit self, index: Size, is_delivered: Bool) {
 }
 
 pub fn Attempt.is_complete(self) -> Bool { @parts.all(part => part.state is :delivered) }
+
+// There's a message for each part that hasn't arrived, with its label, exact text and alphabet.
+pub spec fn Attempt.lacks_just(self, messages: [Message]) -> Bool {
+  messages.size == @parts.count(part => part.state is not :delivered)
+    and (every i in 1..messages.size { messages[i - 1].part < messages[i].part })
+    and every message in messages { @is_missing_part(message) }
+}
 
 spec fn Attempt.is_missing_part(self, message: Message) -> Bool {
   @parts.get(message.part - 1) is some(part)

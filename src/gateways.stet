@@ -3,6 +3,7 @@ import json { Json }
 import ./attempts { Message }
 import ./households { Phone }
 import ./ids { Id }
+import ./jordan
 import ./notices { Notice, Outcome }
 import ./quiet_hours { QuietHours }
 import ./rejection { Rejection }
@@ -31,6 +32,16 @@ pub fn collect(
   quiet: QuietHours,
   now: Moment,
 ) -> List<Batch> {
+  // Each batch is wanted, goes to an approved phone, fits, and is in time until its `send_before`.
+  claim if succeeds {
+    every batch in result { is_allowed(batch, old state, gateway, quiet, now) }
+  }
+
+  // It has just the missing parts of a saved attempt, which is the one that its receipts will name.
+  claim if succeeds {
+    every batch in result { is_saved(batch, state, gateway, now) }
+  }
+
   claim every id: Id {
     is_only_sent(state.notices.row(id), (old state).notices.row(id))
   }
@@ -43,6 +54,9 @@ pub fn collect(
     invariant every key: Id {
       is_only_sent(state.notices.row(key), (old state).notices.row(key))
     }
+
+    invariant every batch in batches { is_allowed(batch, old state, gateway, quiet, now) }
+    invariant every batch in batches { is_saved(batch, state, gateway, now) }
 
     id = state.next_notice_for(gateway, quiet, now) else break
     var notice = state.notice(id)
@@ -59,6 +73,45 @@ pub fn collect(
   }
 
   batches
+}
+
+spec fn is_allowed(
+  batch: Batch,
+  state: State,
+  gateway: Id,
+  quiet: QuietHours,
+  now: Moment,
+) -> Bool {
+  notice = state.notices.row(batch.notice) else return false
+  limits = state.gateways.row(gateway) else return false
+  is_wanted = notice.delivered_at is none and notice.closure is none
+  is_approved = not state.is_valid()
+    or (state.households.row(notice.order.household) is some(household)
+      and household.approves(batch.phone, gateway))
+  is_in_time = not jordan.is_covered(now)
+    or is_deadline(batch.send_before, notice.order.appointment, quiet, now)
+
+  is_wanted
+    and is_approved
+    and is_in_time
+    and every message in batch.parts { limits.accept(message.text) }
+}
+
+// It's the appointment or the start of quiet hours, whichever comes first, and is still to come.
+spec fn is_deadline(deadline: Moment, appointment: Moment, quiet: QuietHours, now: Moment) -> Bool {
+  now < deadline <= appointment
+    and quiet.leave_free(now, deadline)
+    and (deadline == appointment or quiet.cover(deadline))
+}
+
+spec fn is_saved(batch: Batch, state: State, gateway: Id, now: Moment) -> Bool {
+  notice = state.notices.row(batch.notice) else return false
+  attempt = notice.attempts.get(batch.attempt - 1) else return false
+  attempt.contact.phone == batch.phone
+    and attempt.contact.gateway == gateway
+    and attempt.last_try == now
+    and notice.due > now
+    and attempt.lacks_just(batch.parts)
 }
 
 // Collecting doesn't add, remove, deliver or end a notice, or change its numbers.
@@ -84,6 +137,9 @@ fn batch_of(id: Id, notice: Notice, index: Size, quiet_from: Moment) -> Batch {
 
 // Saving a collection takes time, in which a batch's deadline may pass.
 pub fn still_in_time(batches: [Batch], now: Moment) -> List<Batch> {
+  claim every batch in result { now < batch.send_before and batches.has(batch) }
+  claim every batch in batches { now >= batch.send_before or result.has(batch) }
+
   batches.filter(batch => now < batch.send_before)
 }
 
