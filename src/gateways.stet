@@ -5,6 +5,7 @@ import ./households { Phone }
 import ./ids { Id }
 import ./jordan
 import ./notices { Notice, Outcome }
+import ./parts
 import ./quiet_hours { QuietHours }
 import ./rejection { Rejection }
 import ./state { State }
@@ -42,6 +43,16 @@ pub fn collect(
     every batch in result { is_saved(batch, state, gateway, now) }
   }
 
+  // No try is used up without a batch.
+  claim if succeeds {
+    every id: Id { is_untried_or_in(result, id, state, old state) }
+  }
+
+  // A known gateway is never refused, and outside quiet hours it gets something if it has work.
+  claim fails == ((old state).gateways.row(gateway) is none)
+  spec has_work = not quiet.include(now) and has_only_live_work(old state, gateway, now)
+  claim if succeeds and has_work { not result.is_empty() }
+
   claim every id: Id {
     is_only_sent(state.notices.row(id), (old state).notices.row(id))
   }
@@ -50,13 +61,18 @@ pub fn collect(
   if quiet.include(now) { return [] }
 
   var batches = List<Batch>(), handled = 0
-  for _ in 0..max_notices_visited {
+  for visited in 0..max_notices_visited {
     invariant every key: Id {
       is_only_sent(state.notices.row(key), (old state).notices.row(key))
     }
 
     invariant every batch in batches { is_allowed(batch, old state, gateway, quiet, now) }
     invariant every batch in batches { is_saved(batch, state, gateway, now) }
+
+    invariant every key: Id { is_untried_or_in(batches, key, state, old state) }
+    invariant if has_work {
+      not batches.is_empty() or (visited == 0 and identical(state, old state))
+    }
 
     id = state.next_notice_for(gateway, quiet, now) else break
     var notice = state.notice(id)
@@ -114,6 +130,27 @@ spec fn is_saved(batch: Batch, state: State, gateway: Id, now: Moment) -> Bool {
     and attempt.lacks_just(batch.parts)
 }
 
+spec fn is_untried_or_in(batches: [Batch], id: Id, after: State, before: State) -> Bool {
+  after.notices.row(id)?.attempts == before.notices.row(id)?.attempts
+    or any batch in batches { batch.notice == id }
+}
+
+// Some notice is due in this gateway's queue, and none that's due has expired or can't be split.
+// Clearing those may take up a whole COLLECT.
+spec fn has_only_live_work(state: State, gateway: Id, now: Moment) -> Bool {
+  limits = state.gateways.row(gateway) else return false
+  (any id: Id {
+    state.queued_since(id, gateway) is some(since) and since <= now
+  })
+    and every id: Id {
+      if state.queued_since(id, gateway) is some(since)
+          and since <= now
+          and state.notices.row(id) is some(notice) {
+        now < notice.order.appointment and not parts.has_oversized_character(notice.text, limits)
+      }
+    }
+}
+
 // Collecting doesn't add, remove, deliver or end a notice, or change its numbers.
 spec fn is_only_sent(after: Notice?, before: Notice?) -> Bool {
   was = before else return after is none
@@ -147,6 +184,26 @@ pub type Position = Int where it >= 1
 pub data Receipt is Json { notice: Id, attempt: Position, part: Position, outcome: Outcome }
 
 pub fn record_receipt(edit state: State, gateway: Id, receipt: Receipt, now: Moment) {
+  // A receipt is taken just if this gateway was given that part. The refusal is always the same, so
+  // it tells a gateway nothing about other gateways' notices.
+  claim if was_given(old state, gateway, receipt) {
+    succeeds
+  } else {
+    fails Rejection { code: :missing, message: "this gateway wasn't given that part" }
+  }
+
+  // It counts for the part that it names, and for no other part or notice.
+  claim state.notices.differs_only_at((old state).notices, receipt.notice)
+  claim if succeeds {
+    every a: Int {
+      every p: Int {
+        has_arrived(state, receipt.notice, a, p)
+          == (has_arrived(old state, receipt.notice, a, p)
+            or (a == receipt.attempt and p == receipt.part and receipt.outcome is :delivered))
+      }
+    }
+  }
+
   (attempt, part) = (receipt.attempt - 1, receipt.part - 1)
   not_given = Rejection(:missing, "this gateway wasn't given that part")
   var notice = state.notices.get(receipt.notice) else fail not_given
@@ -155,4 +212,16 @@ pub fn record_receipt(edit state: State, gateway: Id, receipt: Receipt, now: Mom
 
   notice.record(attempt, part, receipt.outcome, now)
   state.notices.put(receipt.notice, notice)
+}
+
+spec fn was_given(state: State, gateway: Id, receipt: Receipt) -> Bool {
+  state.notices.row(receipt.notice) is some(notice)
+    and notice.attempts.get(receipt.attempt - 1) is some(attempt)
+    and attempt.contact.gateway == gateway
+    and receipt.part <= attempt.parts.size
+}
+
+spec fn has_arrived(state: State, id: Id, attempt: Int, part: Int) -> Bool {
+  state.notices.row(id) is some(notice)
+    and notices.has_arrived(notice.attempts, attempt - 1, part - 1)
 }

@@ -144,7 +144,7 @@ spec fn Notice.is_due_soonest(self, from: Moment) -> Bool {
 
 spec fn tries_of(sent: [Attempt], index: Int) -> Int { sent.get(index)?.tries else 0 }
 
-spec fn has_arrived(sent: [Attempt], attempt: Int, part: Int) -> Bool {
+pub spec fn has_arrived(sent: [Attempt], attempt: Int, part: Int) -> Bool {
   0 <= attempt < sent.size
     and 0 <= part < sent[attempt].parts.size
     and sent[attempt].parts[part].state is :delivered

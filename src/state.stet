@@ -139,6 +139,8 @@ pub fn State.notice(self, id: Id) -> Notice {
 
 // The notice that has waited longest for this gateway, or else one that it can take over.
 pub fn State.next_notice_for(self, gateway: Id, quiet: QuietHours, now: Moment) -> Id? {
+  claim if result is some(found) { @notices.row(found) is not none }
+
   // If a notice is due and it's this gateway's turn, it's found, or one that has waited as long is.
   claim every id: Id {
     if @queued_since(id, gateway) is some(since) and since <= now {
