@@ -474,6 +474,7 @@ pub type Status = sending | delivered | no_number_left | missed | called | cance
 
 pub fn Notice.status(self, now: Moment) -> Status {
   claim if result is :delivered { is_whole_on_one_phone(@attempts) }
+  claim (result is :delivered) == (@delivered_at is not none and @closure != :canceled)
 
   if @closure is some(:canceled) { return :canceled }
   if @delivered_at is not none { return :delivered }
@@ -484,6 +485,8 @@ pub fn Notice.status(self, now: Moment) -> Status {
 
 // When the household goes on the call list if nothing changes, or none if it needs no call.
 pub fn Notice.call_from(self) -> Moment? {
+  claim every now: Moment { @needs_call(now) == (result is some(from) and from <= now) }
+
   if @closure is not none { return none }
   if @delivered_at is some(arrival) and arrival < @order.appointment { return none }
 
@@ -499,8 +502,34 @@ pub fn Notice.call_reason(self, now: Moment) -> CallReason? {
     result is not none or @closure is not none
   }
 
+  claim if @delivered_at is some(arrival) and arrival < @order.appointment { result is none }
+
+  // It's on the list just when it needs a call, and with the right reason.
+  claim (result is not none) == @needs_call(now)
+  claim result is none or result == @reason_to_call(now)
+
   if now < try @call_from() { return none }
   if @delivered_at is not none { return :delivered_late }
   if now >= @order.appointment { return :missed }
   if @status(now) is :no_number_left { :no_number_left } else { :appointment_near }
+}
+
+// Staff haven't ended it, it didn't arrive before the appointment, and time or numbers have run
+// out.
+pub spec fn Notice.needs_call(self, now: Moment) -> Bool {
+  arrived_in_time = @delivered_at is some(arrival) and arrival < @order.appointment
+  @closure is none
+    and not arrived_in_time
+    and (now >= @order.appointment - 24h or @has_no_number_left(now))
+}
+
+// There's nothing more to try, and the wait for the last try's receipts is over.
+spec fn Notice.has_no_number_left(self, now: Moment) -> Bool {
+  now >= @due and every contact in @contacts { not @may_try(contact) }
+}
+
+pub spec fn Notice.reason_to_call(self, now: Moment) -> CallReason {
+  if @delivered_at is not none { return :delivered_late }
+  if now >= @order.appointment { return :missed }
+  if @has_no_number_left(now) { :no_number_left } else { :appointment_near }
 }

@@ -60,21 +60,18 @@ pub data CallTopic { notice: Id, appointment: Text, reason: CallReason }
 
 data Need { household: Id, notice: Id, appointment: Moment, reason: CallReason }
 
-// Lists each household once, in the order of their earliest appointments.
+// Returns one page of `households_to_call`.
 pub fn calls(state: State, request: CallsRequest, now: Moment) -> CallList {
-  var needs = List<Need>()
-  for row in state.notices.all_by(it => it.call_from).through(now) {
-    notice = row.value()
-    needs.push(Need {
-      household: notice.order.household,
-      notice: row.key(),
-      appointment: notice.order.appointment,
-      reason: notice.call_reason(now) else panic("the index has notices that need a call"),
-    })
+  spec everyone = households_to_call(state, now)
+  claim result.total == everyone.size
+  claim result.households.size == (everyone.size - request.skip).clamp(0, 100)
+  claim every index, call in result.households {
+    call.household == everyone[request.skip + index].key
   }
 
-  needs.sort_by(need => (need.appointment, need.household[..]))
-  groups = needs.group_by(need => need.household).entry_list()
+  claim every call in result.households { is_right(call, state, now) }
+
+  groups = households_to_call(state, now)
   page = groups[min(request.skip, groups.size)..].first_items(households_per_page)
   CallList {
     total: groups.size,
@@ -82,7 +79,66 @@ pub fn calls(state: State, request: CallsRequest, now: Moment) -> CallList {
   }
 }
 
+// Lists each household once, in the order of their earliest appointments.
+fn households_to_call(state: State, now: Moment) -> List<MapEntry<Id, List<Need>>> {
+  // No household is forgotten.
+  claim every id: Id {
+    if state.notices.row(id) is some(notice) and notice.needs_call(now) {
+      any group in result { group.key == notice.order.household }
+    }
+  }
+
+  // None is listed without a need, or twice.
+  claim every group in result { are_needs_of(group.key, group.value, state, now) }
+  claim every i in 0..result.size {
+    every j in 0..i { result[i].key != result[j].key }
+  }
+
+  var needs = find_needs(state, now)
+  needs.sort_by(need => (need.appointment, need.household[..]))
+  prove every need in needs { is_real(need, state, now) }
+  groups = needs.group_by(need => need.household).entry_list()
+  prove every group in groups {
+    group.value == needs.filter(need => need.household == group.key)
+  }
+
+  prove every group in groups {
+    every need in group.value { needs.has(need) }
+  }
+
+  groups
+}
+
+fn find_needs(state: State, now: Moment) -> List<Need> {
+  claim every need in result { is_real(need, state, now) }
+  claim every id: Id {
+    if state.notices.row(id) is some(notice) and notice.needs_call(now) {
+      any need in result { need.notice == id }
+    }
+  }
+
+  state.notices_to_call(now).map(id => need_of(state, id, now))
+}
+
+fn need_of(state: State, id: Id, now: Moment) -> Need {
+  claim result.notice == id and is_real(result, state, now)
+
+  need = state.notices.read(id, notice => Need {
+    household: notice.order.household,
+    notice: id,
+    appointment: notice.order.appointment,
+    reason: notice.call_reason(now) else panic("the index has notices that need a call"),
+  })
+
+  need else panic("the index has only notices that exist")
+}
+
 fn call_to(state: State, id: Id, needs: [Need]) -> Call {
+  claim result.household == id
+  claim every now: Moment {
+    if are_needs_of(id, needs, state, now) { is_right(result, state, now) }
+  }
+
   household = state.households.get(id) else panic("a household is never removed")
   Call {
     household: id,
@@ -95,4 +151,47 @@ fn call_to(state: State, id: Id, needs: [Need]) -> Call {
       reason: need.reason,
     }),
   }
+}
+
+// ## What the list has to say
+
+spec fn is_real(need: Need, state: State, now: Moment) -> Bool {
+  state.notices.row(need.notice) is some(notice)
+    and notice.needs_call(now)
+    and need.household == notice.order.household
+    and need.appointment == notice.order.appointment
+    and need.reason == notice.reason_to_call(now)
+}
+
+spec fn needs_call_about(household: Id, id: Id, state: State, now: Moment) -> Bool {
+  state.notices.row(id) is some(notice)
+    and notice.order.household == household
+    and notice.needs_call(now)
+}
+
+spec fn are_needs_of(household: Id, needs: [Need], state: State, now: Moment) -> Bool {
+  needs.size > 0
+    and (every need in needs { need.household == household and is_real(need, state, now) })
+    and every id: Id {
+      if needs_call_about(household, id, state, now) {
+        any need in needs { need.notice == id }
+      }
+    }
+}
+
+// It has the household's approved phones, and just the notices that it needs a call about.
+spec fn is_right(call: Call, state: State, now: Moment) -> Bool {
+  household = state.households.row(call.household) else return false
+  call.phones == household.contacts().map(contact => contact.phone)
+    and call.notices.size > 0
+    and (every topic in call.notices {
+      needs_call_about(call.household, topic.notice, state, now)
+        and state.notices.row(topic.notice) is some(notice)
+        and topic.reason == notice.reason_to_call(now)
+    })
+    and every id: Id {
+      if needs_call_about(call.household, id, state, now) {
+        any topic in call.notices { topic.notice == id }
+      }
+    }
 }

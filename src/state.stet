@@ -133,6 +133,14 @@ pub spec fn State.is_undelivered(self, id: Id, household: Id) -> Bool {
     and notice.delivered_at is none
 }
 
+pub fn State.notices_to_call(self, now: Moment) -> List<Id> {
+  claim every id: Id {
+    result.has(id) == (@notices.row(id) is some(notice) and notice.needs_call(now))
+  }
+
+  @notices.all_by(it => it.call_from).through(now).keys()
+}
+
 pub fn State.notice(self, id: Id) -> Notice {
   @notices.get(id) else fail rejection.missing("notice", id)
 }
