@@ -258,6 +258,20 @@ test "only the gateway that was given a part can send its receipt" {
   })
 }
 
+test "a gateway can't tell from a refusal whether another gateway has that notice" {
+  with_notice(() => {
+    expect collect("north").size == 1
+    for request in [
+      receipt(1, 1),
+      receipt(2, 1),
+      receipt(1, 9),
+      receipt(1, 1).replace("n1", "n9"),
+    ] {
+      expect send("south", request) == `ERR missing "this gateway wasn't given that part"`
+    }
+  })
+}
+
 test "nothing is collected in quiet hours or after the appointment" {
   with_notice(() => {
     set_clock(each("2030-03-10 21:00", "2030-03-11 07:59", "2030-03-14 09:30"))

@@ -32,6 +32,8 @@ pub data HouseholdRequest is Json {
 }
 
 pub fn save_household(edit state: State, request: HouseholdRequest, now: Moment) {
+  claim if succeeds { state.households.row(request.id)?.numbers == request.numbers }
+
   HouseholdRequest { id, languages, details, numbers } = request
   templates.check_details(details)
   for number in numbers {
@@ -87,6 +89,22 @@ pub data NoticeRequest is Json {
 
 // Repeating a request changes nothing, so it's safe to send again if its reply was lost.
 pub fn add_notice(edit state: State, request: NoticeRequest, now: Moment) {
+  // Once it's confirmed, the notice is there, for the household and appointment that were named.
+  claim if succeeds {
+    state.notices.row(request.id) is some(notice)
+      and notice.order.household == request.household
+      and notice.order.appointment == jordan.parse(request.appointment)
+  }
+
+  // A new one is due at once, and may go to any of its numbers.
+  claim if succeeds and (old state).notices.row(request.id) is none {
+    state.notices.row(request.id) is some(notice)
+      and notice.due == now
+      and notice.delivered_at is none
+      and notice.closure is none
+      and every contact in notice.contacts { notice.may_try(contact) }
+  }
+
   appointment = jordan.parse(request.appointment)
     else fail Rejection(:bad, "the appointment must be a date and time like 2027-03-14 09:30")
   order = Order {
@@ -117,6 +135,9 @@ pub fn add_notice(edit state: State, request: NoticeRequest, now: Moment) {
 pub data NoticeId is Json { notice: Id }
 
 pub fn close_notice(edit state: State, request: NoticeId, closure: Closure) {
+  claim if succeeds { state.notices.row(request.notice)?.closure == closure }
+  claim state.notices.differs_only_at((old state).notices, request.notice)
+
   if not state.notices.update(request.notice, notice => notice.close(closure)) {
     fail rejection.missing("notice", request.notice)
   }

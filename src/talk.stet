@@ -4,8 +4,9 @@ import json { Json }
 import net
 import server/listener
 import server/rules
+import server/saved_state
 import ./access { Caller, Tokens }
-import ./gateways
+import ./gateways { Batch }
 import ./ids { Id }
 import ./protocol { GatewayVerb, Request, StaffVerb, error_reply, ok_reply }
 import ./quiet_hours { QuietHours }
@@ -27,6 +28,11 @@ pub const options: listener.Options = listener.Options {
 data LoginRequest is Json { token: Text }
 
 pub fn handle_connection(edit connection: listener.Connection, tokens: Tokens, quiet: QuietHours) {
+  // A notice's status and the call list are shown only by the staff's commands.
+  claim never uses reports.status except [respond_to_staff]
+  claim never uses reports.calls except [respond_to_staff]
+  claim never uses respond_to_staff except [respond]
+
   var caller = Caller.stranger
   loop {
     connection.mark_idle()  // A shutdown doesn't wait for a connection that is between requests.
@@ -59,6 +65,10 @@ pub fn handle_connection(edit connection: listener.Connection, tokens: Tokens, q
 }
 
 fn respond(caller: Caller, request: Request, quiet: QuietHours) -> Text {
+  // Only staff reach the staff's commands, and a gateway acts only under its own name.
+  claim before respond_to_staff(_, _) { caller is :staff }
+  claim before respond_to_gateway(id, _, _, _) { caller == :gateway(id) }
+
   match (caller, request.verb) {
     (:staff, :staff(verb)) => respond_to_staff(verb, request)
     (:gateway(id), :gateway(verb)) => respond_to_gateway(id, verb, request, quiet)
@@ -87,18 +97,36 @@ fn respond_to_staff(verb: StaffVerb, request: Request) -> Text {
 }
 
 fn respond_to_gateway(id: Id, verb: GatewayVerb, request: Request, quiet: QuietHours) -> Text {
+  claim before gateways.collect(_, gateway, _, hours, _) { gateway == id and hours == quiet }
+  claim before gateways.record_receipt(_, gateway, _, _) { gateway == id }
+
+  // Parts leave only by `hand_over`, and only once their try is saved.
+  claim never uses ok_reply except [hand_over]
+  claim before hand_over(_) { saved_state.Database.change returned _ }
+
   match verb {
     :collect => {
       batches =
         change((state, now) => gateways.collect(edit state, id, request.arguments(), quiet, now))
-      ok_reply(gateways.still_in_time(batches, Clock.now()))
+      hand_over(batches)
     }
     :receipt =>
       confirm((state, now) => gateways.record_receipt(edit state, id, request.arguments(), now))
   }
 }
 
+fn hand_over(batches: [Batch]) -> Text {
+  claim before ok_reply<List<Batch>>(sent) {
+    last Clock.now returned now
+      and every batch in sent { now < batch.send_before and batches.has(batch) }
+  }
+
+  ok_reply(gateways.still_in_time(batches, Clock.now()))
+}
+
 fn confirm(apply: pure fn(edit State, Moment) fails Rejection uses nothing) -> Text {
+  claim if succeeds { saved_state.Database.change returned _ }
+
   change(apply)
   "OK"
 }
