@@ -31,7 +31,6 @@ pub fn alphabet_of(text: Str) -> Alphabet {
   claim result == alphabet_for(text)
 
   prove text.char_list().map(c => Int(c)) == utf8_chars(text)
-  prove text.char_list() == text.chars.remaining()
   if text.chars.all(is_gsm7) { :gsm7 } else { :ucs2 }
 }
 
@@ -86,8 +85,6 @@ pub proof fn label_keeps_alphabet(label: [u8], text: [u8]) {
   require is_label(label)
   claim alphabet_for(label + text) == alphabet_for(text)
 
-  utf8_ascii(label)
-  utf8_chars_join(label, text)
   label_has_one_unit_per_byte(label)
 }
 
@@ -96,7 +93,6 @@ pub proof fn label_counts_as_its_size(limits: Limits, label: [u8], text: [u8]) {
   claim limits.accept(label + text) == limits.have_room(label.size, text)
 
   label_keeps_alphabet(label, text)
-  utf8_ascii(label)
   utf8_chars_join(label, text)
   utf16_join(label, text)
   label_has_one_unit_per_byte(label)

@@ -59,7 +59,6 @@ pub fn Attempt.missing_messages(self) -> List<Message> {
   var messages = List<Message>()
   for index, part in @parts {
     invariant messages.size == @parts[..index].count(earlier => earlier.state is not :delivered)
-    invariant every message in messages { message.part <= index and @is_missing_part(message) }
 
     if part.state is :delivered { continue }
     proof alphabets.label_keeps_alphabet(parts.label_for(index + 1, @parts.size), part.body)

@@ -23,7 +23,6 @@ pub fn format(pattern: Str, moment: Moment) -> Text { amman.format(pattern, mome
 pub fn moment_of(date: time.Date, time_of_day: time.TimeOfDay) -> Moment {
   claim if is_fixed_offset(date.at(time_of_day) - 3h) { result == date.at(time_of_day) - 3h }
 
-  proof offset_is_fixed()
   prove if is_fixed_offset(date.at(time_of_day) - 3h) {
     0 < date.year < 9999
       and amman.shows(date.at(time_of_day) - 3h, zone.LocalTime { date, time: time_of_day })

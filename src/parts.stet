@@ -55,7 +55,7 @@ pub fn split(text: Str, limits: Limits) -> List<Text>? {
     }
   }
 
-  // It gives up only if it has to, and never makes an empty part.
+  // It gives up only on a character that's too large, and never makes an empty part.
   claim if result is none { has_oversized_character(text, limits) }
   claim if result is some(bodies) {
     every body in bodies { not body.is_empty() }
@@ -88,12 +88,6 @@ pub fn split(text: Str, limits: Limits) -> List<Text>? {
     }
 
     proof larger_has_more_digits(bodies.size, characters.size)
-    prove every index, body in bodies {
-      limits.accept(label_for(index + 1, bodies.size) + body.bytes)
-        == limits.have_room(label_for(index + 1, bodies.size).size, body)
-    } by {
-      alphabets.label_counts_as_its_size(limits, label_for(index + 1, bodies.size), body)
-    }
 
     if digits(bodies.size) <= total_digits { return bodies }
     total_digits = digits(bodies.size)
@@ -144,6 +138,7 @@ fn split_for_total(characters: [Str], limits: Limits, total_digits: Size) -> Lis
 
   var bodies = List<Text>(), start = 0
   while start < characters.size {
+    // The parts so far are made of just the characters before `start`.
     invariant start <= characters.size and bodies.join("") == characters[..start].join("")
     invariant keep_whole(bodies, characters) and bodies.size <= start
 
@@ -192,6 +187,8 @@ fn most_that_fit(characters: [Str], limits: Limits, reserved: Size) -> Size {
   var low = 0, high = search_bound(characters, limits, reserved)
   while low < high {
     invariant 0 <= low <= high <= characters.size
+
+    // `low` characters fit, and `high` reaches 0 only if the first character alone doesn't.
     invariant low == 0 or limits.have_room(reserved, characters[..low].join(""))
     invariant high > 0 or characters.is_empty() or not limits.have_room(reserved, characters[0])
 
@@ -228,9 +225,6 @@ proof fn one_more_part(earlier: [Text], bodies: [Text], characters: [Str], count
   require bodies[..earlier.size] == earlier
   require 0 <= count <= characters.size, bodies.join("") == characters[..count].join("")
   claim keep_whole(bodies, characters)
-
-  prove is_run_of(bodies.join(""), characters)
-  prove every n in 0..=earlier.size { bodies[..n] == earlier[..n] }
 }
 
 proof fn larger_has_more_digits(smaller: Int, larger: Int) {

@@ -97,16 +97,7 @@ fn households_to_call(state: State, now: Moment) -> List<MapEntry<Id, List<Need>
   var needs = find_needs(state, now)
   needs.sort_by(need => (need.appointment, need.household[..]))
   prove every need in needs { is_real(need, state, now) }
-  groups = needs.group_by(need => need.household).entry_list()
-  prove every group in groups {
-    group.value == needs.filter(need => need.household == group.key)
-  }
-
-  prove every group in groups {
-    every need in group.value { needs.has(need) }
-  }
-
-  groups
+  needs.group_by(need => need.household).entry_list()
 }
 
 fn find_needs(state: State, now: Moment) -> List<Need> {
