@@ -202,7 +202,7 @@ pub fn Notice.next_contact(self) -> Contact? {
     none => every contact in @contacts { not @may_try(contact) }
   }
 
-  // Otherwise it's the household's first choice of those that are left.
+  // It's the number that was tried last, or else the household's first choice of those left.
   claim if @latest is some(latest) and @may_try(latest) {
     result == latest
   } else {
@@ -312,6 +312,12 @@ pub fn Notice.release(
       and (old self).next_contact() is some(next)
       and next.gateway == gateway {
     @attempts[index].contact == next
+  }
+
+  // The number that was tried keeps its turn. If none was, the notice isn't put off.
+  claim match result {
+    some(index) => @latest == @attempts[index].contact
+    none => @latest == old @latest and (@due == old @due or (is_due and @due == now))
   }
 
   // It leaves the queues at its appointment, and not before.
