@@ -14,8 +14,9 @@
 3. A gateway is never given a part that's over its size limit.
 4. Nothing is released during quiet hours or after the appointment.
 5. A notice goes only to a number that's approved for its household at that moment.
-6. No household is forgotten: if its notice hasn't arrived, it's on the call list before the appointment.
+6. No household is forgotten: if its notice hasn't arrived, it's on the call list before the appointment. One that needs no call isn't on it.
 7. What the server has confirmed is never lost, and no late or repeated receipt undoes a delivery.
+8. A number gets three tries, at least ten minutes apart, and a notice that's due is in the queue of a gateway that can send it.
 
 ## Other rules
 - A part ends between words where it can. Each part is in the alphabet that its own characters need.
@@ -29,7 +30,7 @@
 - A part that `failed` waits for the next try, like one with no receipt. A COLLECT whose reply is lost, or held back at its deadline, uses up a try.
 - If a gateway's limits are lowered so that earlier parts no longer fit, the whole notice is split and sent again, with three new tries.
 - If a character can't fit in a gateway's part, that number is dropped as `does_not_fit`. A notice never goes back to a dropped number on the same gateway.
-- No gateway takes over from another in the first hour after quiet hours.
+- No gateway takes over from another in the first hour after quiet hours, however short they are.
 - A COLLECT may return fewer notices than are due, or none while it clears expired or unsplittable ones.
 - A line has at most 64 KiB, a filled notice 8,000 bytes, and a household 10 numbers. A size limit is 1 to 100,000.
 - An id is 1 to 64 ASCII letters, digits, dashes or underscores, and a number is in international form, as in +962700000001.

@@ -65,18 +65,40 @@ A household is on the call list if a notice has `no_number_left`, is still undel
 
 ## What's proved
 
-These are proved of each notice. Carrying requests to it, and its answers into replies, is only tested.
+The proofs start from a request that has been read, and end at the values that go into its reply. They take the store and the Unicode and time zone libraries at their word. Most say nothing of a request that panics.
 
-- A notice counts as delivered only when every part of one attempt, which goes to one number, has arrived. Sending a part doesn't count as its arrival, a receipt counts only for the part that it names, and nothing undoes a delivery.
-- The parts rejoin to the exact text, and each release has just the missing ones, with the right labels.
-- Each released part fits its gateway's limit. How its size is counted in each alphabet is only tested.
-- A notice releases nothing in quiet hours, from its appointment on, or once it has ended. Converting the clock to Jordan's time is only tested, as is holding parts back if their time runs out while they're being saved.
-- A notice goes only to a number on its own list of approved ones.
-- From 24 hours before its appointment, an undelivered notice needs a call unless staff have ended it. Gathering those into the list is only tested.
+**Splitting**
+- The parts rejoin to the exact text, none is empty, and none ends inside a character. What a character is comes from the Unicode library.
+- Each part fits its gateway's limit with its label, by a count of GSM-7 and UCS-2 that shares nothing with the code.
+- A split gives up only if some character doesn't fit alone, with the label that it would have if every character were a part. That parts are filled up, and end between words, is only tested.
 
-Two rules are checked on every write, which isn't saved if it breaks one: an undelivered notice's list of numbers is its household's approved ones, and a notice is never removed or reworded.
+**What COLLECT hands over**
+- The notice is neither delivered nor ended, and the phone is approved for its household on that gateway.
+- The parts are just the missing ones of a saved attempt, with the right labels and alphabets, and they fit.
+- `send_before` is the appointment or the start of quiet hours, whichever comes first, and no moment until then is quiet. That's proved for a clock in the years 2023 to 8999, with Jordan three hours ahead of UTC.
+- Parts leave only after their try is saved, and only if the clock is then still before `send_before`. What a gateway does with them is up to it.
 
-The rest is only tested. That includes that a letter stays with its marks, filling templates, the timing of retries, finding the notices that are due, logging in, the protocol, simultaneous clients and recovery from crashes.
+**Tries and queues**
+- Approved numbers are tried in the order that staff gave, except that one keeps its turn once it's tried, and another gateway may take over.
+- A number gets three tries, at least ten minutes apart. It's dropped sooner only if it's `unreachable` or a character can't fit. Its count starts again only if its parts no longer fit, or it's moved to another gateway.
+- A new notice is due at once. A notice that's due is in the queue of its number's gateway, whose limits are known, and the one that has waited longest is found first.
+- Outside quiet hours, a gateway with a notice due in its queue gets at least one batch, unless it has expired or unsplittable ones to clear. Clearing those, and how many batches it gets, is only tested.
+- Another gateway takes over only after a full hour's wait with no quiet moment in it. That its COLLECT then finds the notice is only tested.
+
+**Delivery**
+- A notice becomes delivered only when every part of one attempt has reached one number that's approved at that moment, and the last such receipt does deliver it. Reaching only a withdrawn number isn't a delivery.
+- A receipt counts for just the part that it names. It's taken exactly when that gateway was given that part, and otherwise gets one refusal that says nothing about the notice.
+
+**The call list**
+- A notice needs a call if staff haven't ended it, it didn't arrive before the appointment, and either the appointment is at most 24 hours away or no number is left.
+- CALLS has each household with such a notice once, and no other household. Each comes with its approved phones, just those notices, and the right reasons. A page is the next 100 of that list. Their order is only tested.
+
+**Saved data**
+- No command removes or rewords a notice or undoes a delivery, and an undelivered notice always has its household's approved numbers. These are also checked on every write, which isn't saved if it breaks one.
+- A write's `OK` comes only after the store has taken it. That it then survives a crash is only tested.
+- Only a client that's logged in as staff reaches the staff's commands, and a gateway acts only under its own name. Checking its token is only tested.
+
+The rest is only tested. That includes filling templates, reading dates, the protocol and its JSON, the details in STATUS, simultaneous clients, and that staff's valid requests are accepted.
 
 ## The code
 
