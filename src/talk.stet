@@ -78,6 +78,8 @@ fn respond(caller: Caller, request: Request, quiet: QuietHours) -> Text {
 }
 
 fn respond_to_staff(verb: StaffVerb, request: Request) -> Text {
+  claim if succeeds and verb is not :calls | :status { saved_state.Database.change returned _ }
+
   match verb {
     // allow(mass-assignment): staff are meant to set every limit
     :gateway => confirm((state, _) => staff.save_gateway(edit state, request.arguments()))
@@ -97,6 +99,7 @@ fn respond_to_staff(verb: StaffVerb, request: Request) -> Text {
 }
 
 fn respond_to_gateway(id: Id, verb: GatewayVerb, request: Request, quiet: QuietHours) -> Text {
+  claim if succeeds { saved_state.Database.change returned _ }
   claim before gateways.collect(_, gateway, _, hours, _) { gateway == id and hours == quiet }
   claim before gateways.record_receipt(_, gateway, _, _) { gateway == id }
 
