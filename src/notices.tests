@@ -183,6 +183,38 @@ test "a notice that has no number is sent once one is approved" {
   expect notice.collect("south", noon() + 1h) == all_parts
 }
 
+// ## A gateway's hour
+
+const third = Contact { phone: "+962700000003", gateway: "west" }
+
+// A notice whose three tries at the first number, from 12:00 to 12:20, had no receipt.
+fn tried_out_notice(contacts: [Contact]) -> Notice {
+  var notice = new_notice(contacts)
+  for wait in [0m, 10m, 20m] { expect notice.collect("north", noon() + wait) == all_parts }
+  notice
+}
+
+// The gateway gets the notice at this moment, and no sooner.
+fn Notice.expect_takeover(edit self, gateway: Id, moment: Moment) {
+  expect @collect(gateway, moment - 1ms).is_empty()
+  expect @collect(gateway, moment) == all_parts
+}
+
+test "when staff add numbers hours later, the first one's gateway has its hour" {
+  var notice = tried_out_notice([first])
+  notice.set_contacts([first, second, third], noon() + 3h)
+  notice.expect_takeover("west", noon() + 4h)
+}
+
+test "a gateway that gets its turn by a late receipt has its hour" {
+  var notice = new_notice([first])
+  expect notice.collect("north", noon()) == all_parts
+  notice.set_contacts([], noon())
+  notice.set_contacts([first, second, third], noon())
+  notice.record(0, 0, :unreachable, noon() + 3h)
+  notice.expect_takeover("west", noon() + 4h)
+}
+
 // ## Calls
 
 test "a household needs a call once its last try has had no receipt for ten minutes" {
