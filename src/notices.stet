@@ -142,6 +142,11 @@ spec fn Notice.is_due_soonest(self, from: Moment) -> Bool {
     }
 }
 
+// A gateway that has just got its turn isn't blamed for the time before.
+spec fn Notice.starts_turn_afresh(self, earlier: Notice, now: Moment) -> Bool {
+  @turn() is none or @turn() == earlier.turn() or @due >= now
+}
+
 spec fn tries_of(sent: [Attempt], index: Int) -> Int { sent.get(index)?.tries else 0 }
 
 pub spec fn has_arrived(sent: [Attempt], attempt: Int, part: Int) -> Bool {
@@ -213,6 +218,9 @@ pub fn Notice.next_contact(self) -> Contact? {
   if @latest is some(latest) and remaining.has(latest) { return latest }
   try remaining.first()
 }
+
+// The gateway whose turn it is.
+fn Notice.turn(self) -> Id? { @next_contact()?.gateway }
 
 // A notice that has been due since this moment was left too long by its gateway, which may be down.
 // Just after quiet hours there's no such moment, since no gateway has had its chance yet.
@@ -320,6 +328,8 @@ pub fn Notice.release(
     none => @latest == old @latest and (@due == old @due or (is_due and @due == now))
   }
 
+  claim @starts_turn_afresh(old self, now)
+
   // It leaves the queues at its appointment, and not before.
   claim @has_expired == (old @has_expired or now >= @order.appointment)
 
@@ -401,6 +411,8 @@ pub fn Notice.record(edit self, attempt: Size, part: Size, outcome: Outcome, now
     @due == old @due
   }
 
+  claim @starts_turn_afresh(old self, now)
+
   // It drops a number only if it says that the number is unreachable.
   claim every entry in @dropped[old @dropped.size..] {
     outcome is :unreachable and entry.contact == @attempts[attempt].contact
@@ -454,6 +466,8 @@ pub fn Notice.set_contacts(edit self, contacts: [Contact], now: Moment) {
   // The wait goes on if the number that's being tried is still approved, and otherwise ends.
   spec goes_on = contacts == old @contacts or (old @latest is some(latest) and contacts.has(latest))
   claim @is_due_soonest(if goes_on { old @due } else { now })
+
+  claim @starts_turn_afresh(old self, now)
 
   // Approving a number again delivers the notice if every part has already reached it.
   claim if old @delivered_at is none and contacts != old @contacts {
