@@ -408,7 +408,7 @@ pub fn Notice.record(edit self, attempt: Size, part: Size, outcome: Outcome, now
   claim if outcome is :unreachable and old @latest == @attempts[attempt].contact {
     @is_due_soonest(now)
   } else {
-    @due == old @due
+    @due == old @due or (@turn() != (old self).turn() and old @due < now and @due == now)
   }
 
   claim @starts_turn_afresh(old self, now)
@@ -428,11 +428,14 @@ pub fn Notice.record(edit self, attempt: Size, part: Size, outcome: Outcome, now
 }
 
 fn Notice.drop_unreachable(edit self, contact: Contact, now: Moment) {
+  turn = @turn()
   @dropped.push_unique(Dropped { contact, reason: :unreachable })
   if @latest == contact {
     @latest = none
     @due = end_of_waits(now, @attempts, @contacts, @dropped)
   }
+
+  if @turn() != turn { @due = max(@due, now) }
 }
 
 // A number that's approved again may have been tried a moment ago. This puts `from` off until each
@@ -466,6 +469,7 @@ pub fn Notice.set_contacts(edit self, contacts: [Contact], now: Moment) {
   // The wait goes on if the number that's being tried is still approved, and otherwise ends.
   spec goes_on = contacts == old @contacts or (old @latest is some(latest) and contacts.has(latest))
   claim @is_due_soonest(if goes_on { old @due } else { now })
+    or (@turn() != (old self).turn() and old @due < now and @due == now)
 
   claim @starts_turn_afresh(old self, now)
 
@@ -479,11 +483,13 @@ pub fn Notice.set_contacts(edit self, contacts: [Contact], now: Moment) {
   }
 
   if contacts == @contacts { return }
+  turn = @turn()
   @contacts = contacts
   is_latest_kept = @latest is some(latest) and contacts.has(latest)
   if not is_latest_kept { @latest = none }
   @due = end_of_waits(if is_latest_kept { @due } else { now }, @attempts, @contacts, @dropped)
   @check_delivery(now)
+  if @turn() != turn { @due = max(@due, now) }
 }
 
 pub fn Notice.close(edit self, closure: Closure) { @closure = closure }
