@@ -302,6 +302,15 @@ test "a gateway gets the oldest notices first, and an expired one doesn't take a
   })
 }
 
+test "a notice keeps its place in the queue when its household gets another number" {
+  with_notice(() => {
+    expect send("staff", amal_household.replace("h1", "h2")) == "OK"
+    expect send("staff", amal_notice.replace("1\"", "2\"")) == "OK"
+    expect send("staff", amal_household.replace("false", "true")) == "OK"
+    expect collect("north").map(batch => batch.notice) == ["n1", "n2"]
+  })
+}
+
 test "when a gateway's connections act at once, one gets the parts and every receipt counts" {
   with_notice(() => {
     for i in 0..3 { log_in("north-{i}", "north") }

@@ -215,6 +215,24 @@ test "a gateway that gets its turn by a late receipt has its hour" {
   notice.expect_takeover("west", noon() + 4h)
 }
 
+test "adding a number doesn't give a silent gateway another hour" {
+  var notice = new_notice([first])
+  notice.set_contacts([first, second], noon() + 50m)
+  notice.expect_takeover("south", noon() + 1h)
+}
+
+test "a late receipt from a number that's out of tries doesn't give the next gateway another hour" {
+  var notice = tried_out_notice([first, second, third])
+  notice.record(0, 0, :unreachable, noon() + 80m)
+  notice.expect_takeover("west", noon() + 90m)
+}
+
+test "a takeover that doesn't fit doesn't give a silent gateway another hour" {
+  var notice = new_notice([first, second, third])
+  expect notice.collect("south", noon() + 1h, Limits { gsm7: 6, ucs2: 6 }).is_empty()
+  notice.expect_takeover("west", noon() + 1h)
+}
+
 // ## Calls
 
 test "a household needs a call once its last try has had no receipt for ten minutes" {
