@@ -64,6 +64,9 @@ pub type Notice {
     }
   }
 
+  // Nothing that staff or a receipt can do sends it to the back of its gateway's queue.
+  claim every method except [release] { @keeps_its_place(old self) }
+
   // Only a release counts as a try.
   claim every method except [release] {
     @attempts.size == old @attempts.size and every index, attempt in old @attempts {
@@ -140,6 +143,11 @@ spec fn Notice.is_due_soonest(self, from: Moment) -> Bool {
         and attempt.last_try is some(tried)
         and @due == tried + 10m
     }
+}
+
+// While the turn stays with one gateway, the notice isn't put off, except to wait out a try.
+spec fn Notice.keeps_its_place(self, earlier: Notice) -> Bool {
+  @turn() != earlier.turn() or @due <= earlier.due or @is_due_soonest(earlier.due)
 }
 
 // A gateway that has just got its turn isn't blamed for the time before.
@@ -329,6 +337,7 @@ pub fn Notice.release(
   }
 
   claim @starts_turn_afresh(old self, now)
+  claim if result is none and (old self).turn() != gateway { @keeps_its_place(old self) }
 
   // It leaves the queues at its appointment, and not before.
   claim @has_expired == (old @has_expired or now >= @order.appointment)
