@@ -83,7 +83,7 @@ The proofs start from a request that has been read, and end at the values that g
 - A number gets three tries, at least ten minutes apart. It's dropped sooner only if it's `unreachable` or a character can't fit. Its count starts again only if its parts no longer fit, or it's moved to another gateway.
 - A new notice is due at once. A notice that's due is in the queue of its number's gateway, whose limits are known, and the one that has waited longest is found first.
 - Outside quiet hours, a gateway with a notice due in its queue gets at least one batch, unless it has expired or unsplittable ones to clear. Clearing those, and how many batches it gets, is only tested.
-- Another gateway takes over only after a full hour's wait with no quiet moment in it. That its COLLECT then finds the notice is only tested.
+- Another gateway takes over only after a full hour of one gateway's turn, with no quiet moment in it. While the turn stays with that gateway, no receipt or change of numbers puts the notice off, except to keep a number's tries ten minutes apart. That the other gateway's COLLECT finds the notice is only tested.
 
 **Delivery**
 - A notice becomes delivered only when every part of one attempt has reached one number that's approved at that moment, and the last such receipt does deliver it. Reaching only a withdrawn number isn't a delivery.

@@ -145,6 +145,12 @@ spec fn Notice.is_due_soonest(self, from: Moment) -> Bool {
     }
 }
 
+// The wait for receipts goes on or is cut short, and a new gateway's wait begins now.
+spec fn Notice.is_rescheduled(self, earlier: Notice, ends_wait: Bool, now: Moment) -> Bool {
+  @is_due_soonest(if ends_wait { min(earlier.due, now) } else { earlier.due })
+    or (@turn() != earlier.turn() and earlier.due < now and @due == now)
+}
+
 // While the turn stays with one gateway, the notice isn't put off, except to wait out a try.
 spec fn Notice.keeps_its_place(self, earlier: Notice) -> Bool {
   @turn() != earlier.turn() or @due <= earlier.due or @is_due_soonest(earlier.due)
@@ -353,10 +359,11 @@ pub fn Notice.release(
   if now >= @order.appointment { @has_expired = true }
   if @has_expired or quiet.include(now) or now < @due { return none }
   contact = try @contact_for(gateway, quiet, now)
+  is_in_turn = @turn() == gateway
 
   index = retry_or_start(edit @attempts, contact, @text, limits, now) else {
     @dropped.push(Dropped { contact, reason: :does_not_fit })
-    @due = now
+    if is_in_turn { @due = now }
     return none
   }
 
@@ -414,12 +421,8 @@ pub fn Notice.record(edit self, attempt: Size, part: Size, outcome: Outcome, now
   }
 
   // It ends the wait only if the number that's being tried is unreachable.
-  claim if outcome is :unreachable and old @latest == @attempts[attempt].contact {
-    @is_due_soonest(now)
-  } else {
-    @due == old @due or (@turn() != (old self).turn() and old @due < now and @due == now)
-  }
-
+  spec ends_wait = outcome is :unreachable and old @latest == old @attempts[attempt].contact
+  claim @is_rescheduled(old self, ends_wait, now)
   claim @starts_turn_afresh(old self, now)
 
   // It drops a number only if it says that the number is unreachable.
@@ -441,7 +444,7 @@ fn Notice.drop_unreachable(edit self, contact: Contact, now: Moment) {
   @dropped.push_unique(Dropped { contact, reason: :unreachable })
   if @latest == contact {
     @latest = none
-    @due = end_of_waits(now, @attempts, @contacts, @dropped)
+    @due = end_of_waits(min(@due, now), @attempts, @contacts, @dropped)
   }
 
   if @turn() != turn { @due = max(@due, now) }
@@ -477,9 +480,7 @@ pub fn Notice.set_contacts(edit self, contacts: [Contact], now: Moment) {
 
   // The wait goes on if the number that's being tried is still approved, and otherwise ends.
   spec goes_on = contacts == old @contacts or (old @latest is some(latest) and contacts.has(latest))
-  claim @is_due_soonest(if goes_on { old @due } else { now })
-    or (@turn() != (old self).turn() and old @due < now and @due == now)
-
+  claim @is_rescheduled(old self, not goes_on, now)
   claim @starts_turn_afresh(old self, now)
 
   // Approving a number again delivers the notice if every part has already reached it.
@@ -496,7 +497,8 @@ pub fn Notice.set_contacts(edit self, contacts: [Contact], now: Moment) {
   @contacts = contacts
   is_latest_kept = @latest is some(latest) and contacts.has(latest)
   if not is_latest_kept { @latest = none }
-  @due = end_of_waits(if is_latest_kept { @due } else { now }, @attempts, @contacts, @dropped)
+  from = if is_latest_kept { @due } else { min(@due, now) }
+  @due = end_of_waits(from, @attempts, @contacts, @dropped)
   @check_delivery(now)
   if @turn() != turn { @due = max(@due, now) }
 }
