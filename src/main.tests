@@ -100,6 +100,13 @@ test "a client that hasn't logged in, or has the wrong token, is turned away" {
   })
 }
 
+test "a LOGIN with no token doesn't let a stranger keep its connection" {
+  with_server(() => {
+    reply = write_bytes("stranger", "LOGIN\n", 1s)
+    expect reply.bytes().starts_with("ERR bad ") and reply.is_closed()
+  })
+}
+
 test "a gateway can't use any of the staff's commands" {
   with_server(() => {
     for verb in protocol.StaffVerb.all {
