@@ -107,6 +107,19 @@ test "a LOGIN with no token doesn't let a stranger keep its connection" {
   })
 }
 
+test "whatever a client without a token sends, it gets one refusal and is cut off" (body: Text) {
+  with_server(() => {
+    verbs = protocol.StaffVerb.all.map(verb => Text(verb.name))
+      + protocol.GatewayVerb.all.map(verb => Text(verb.name))
+      + ["login", ""]
+    for verb in verbs {
+      reply = write_bytes("stranger-{verb}", "{verb} {body}\nLOGIN\n", 1s)
+      expect reply.bytes().starts_with("ERR ") and reply.bytes().utf8_lossy().lines().size == 1
+      expect reply.is_closed()
+    }
+  })
+}
+
 test "a gateway can't use any of the staff's commands" {
   with_server(() => {
     for verb in protocol.StaffVerb.all {
