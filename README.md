@@ -53,7 +53,7 @@ A request is one line of UTF-8, with a verb and then a JSON object. The reply is
 | gateway | COLLECT | [max_notices] | Takes the missing parts of the notices that are due, 10 by default and 100 at most. |
 | gateway | RECEIPT | notice, attempt, part, outcome | Reports a part as `delivered` or `failed`, or its number as `unreachable`. |
 
-The error codes are `bad`, `missing`, `exists`, `down`, `denied` and `unknown`, and the last two close the connection. After `down` or no reply, send the request again.
+The error codes are `bad`, `missing`, `exists`, `down`, `denied` and `unknown`, and the last two close the connection, as does any error before a successful LOGIN. After `down` or no reply, send the request again.
 
 A gateway should poll every minute or so. It sends each part as a message of its own, and drops any that it still holds at `send_before`.
 

@@ -51,8 +51,11 @@ pub fn handle_connection(edit connection: listener.Connection, tokens: Tokens, q
           refusal = error_reply(rejection.code.name, rejection.message)
 
           // The client may be guessing or speaking another protocol, so its later lines mustn't
-          // run.
-          if rejection.code is :unknown | :denied { return connection.send("{refusal}\n") }
+          // run. Nor may a stranger keep a place that a gateway needs.
+          if caller is :stranger or rejection.code is :unknown | :denied {
+            return connection.send("{refusal}\n")
+          }
+
           refusal
         }
         error.Error(failure) => store_failure_reply(failure)
