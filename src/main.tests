@@ -309,6 +309,15 @@ test "parts are held back if their time runs out while the disk is slow" {
   })
 }
 
+test "nothing is released if the clock is put back into quiet hours" {
+  with_notice(() => {
+    set_clock("2030-03-11 08:00")
+    expect send("staff", north_gateway.replace("40", "41")) == "OK"
+    move_clock(-30s)
+    expect collect("north").is_empty()
+  })
+}
+
 test "a gateway gets the oldest notices first, and an expired one doesn't take a place" {
   with_notice(() => {
     for id in ["n4", "n3", "n2"] {
