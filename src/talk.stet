@@ -32,6 +32,7 @@ pub fn handle_connection(edit connection: listener.Connection, tokens: Tokens, q
   claim never uses reports.status except [respond_to_staff]
   claim never uses reports.calls except [respond_to_staff]
   claim never uses respond_to_staff except [respond]
+  claim before respond(_, _, hours) { hours == quiet }
 
   var caller = Caller.stranger
   loop {
@@ -70,7 +71,7 @@ pub fn handle_connection(edit connection: listener.Connection, tokens: Tokens, q
 fn respond(caller: Caller, request: Request, quiet: QuietHours) -> Text {
   // Only staff reach the staff's commands, and a gateway acts only under its own name.
   claim before respond_to_staff(_, _) { caller is :staff }
-  claim before respond_to_gateway(id, _, _, _) { caller == :gateway(id) }
+  claim before respond_to_gateway(id, _, _, hours) { caller == :gateway(id) and hours == quiet }
 
   match (caller, request.verb) {
     (:staff, :staff(verb)) => respond_to_staff(verb, request)
@@ -108,22 +109,24 @@ fn respond_to_gateway(id: Id, verb: GatewayVerb, request: Request, quiet: QuietH
 
   // Parts leave only by `hand_over`, and only once their try is saved.
   claim never uses ok_reply except [hand_over]
-  claim before hand_over(_) { saved_state.Database.change returned _ }
+  claim before hand_over(_, hours) { saved_state.Database.change returned _ and hours == quiet }
 
   match verb {
     :collect => {
       batches =
         change((state, now) => gateways.collect(edit state, id, request.arguments(), quiet, now))
-      hand_over(batches)
+      hand_over(batches, quiet)
     }
     :receipt =>
       confirm((state, now) => gateways.record_receipt(edit state, id, request.arguments(), now))
   }
 }
 
-fn hand_over(batches: [Batch]) -> Text {
+fn hand_over(batches: [Batch], quiet: QuietHours) -> Text {
+  // By the clock as it is now, it isn't quiet and no batch's time has run out.
   claim before ok_reply<List<Batch>>(sent) {
     last Clock.now returned now
+      and (sent.is_empty() or not quiet.include(now))
       and every batch in sent { now < batch.send_before and batches.has(batch) }
   }
 
