@@ -27,7 +27,7 @@
 - A change to a household's numbers applies at once to its undelivered notices. Parts that reach a withdrawn number don't deliver a notice, unless the number is approved again.
 - A number that's withdrawn and approved again keeps its count of tries, and the notice waits until ten minutes after the last one. Moved to another gateway, a number starts afresh.
 - A late receipt counts, even after a fallback. So a household may get a notice on two phones.
-- A part that `failed` waits for the next try, like one with no receipt. A COLLECT whose reply is lost, or held back at its deadline, uses up a try.
+- A part that `failed` waits for the next try, like one with no receipt. A COLLECT whose reply is lost, or held back by its deadline or by quiet hours, uses up a try.
 - If a gateway's limits are lowered so that earlier parts no longer fit, the whole notice is split and sent again, with three new tries.
 - If a character can't fit in a gateway's part, that number is dropped as `does_not_fit`. A notice never goes back to a dropped number on the same gateway.
 - No gateway takes over from another in the first hour after quiet hours, however short they are.

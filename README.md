@@ -76,7 +76,7 @@ The proofs start from a request that has been read, and end at the values that g
 - The notice is neither delivered nor ended, and the phone is approved for its household on that gateway.
 - The parts are just the missing ones of a saved attempt, with the right labels and alphabets, and they fit.
 - `send_before` is the appointment or the start of quiet hours, whichever comes first, and no moment until then is quiet. That's proved for a clock in the years 2023 to 8999, with Jordan three hours ahead of UTC.
-- Parts leave only after their try is saved, and only if the clock is then still before `send_before`. What a gateway does with them is up to it.
+- Parts leave only after their try is saved, and only if the clock is then outside quiet hours and still before `send_before`. What a gateway does with them is up to it.
 
 **Tries and queues**
 - Approved numbers are tried in the order that staff gave, except that one keeps its turn once it's tried, and another gateway may take over.

@@ -172,11 +172,17 @@ fn batch_of(id: Id, notice: Notice, index: Size, quiet_from: Moment) -> Batch {
   }
 }
 
-// Saving a collection takes time, in which a batch's deadline may pass.
-pub fn still_in_time(batches: [Batch], now: Moment) -> List<Batch> {
+// Saving a collection takes time, in which a batch's deadline may pass. And the store's time runs
+// ahead of a clock that has been put back, perhaps into quiet hours.
+pub fn still_in_time(batches: [Batch], quiet: QuietHours, now: Moment) -> List<Batch> {
   claim every batch in result { now < batch.send_before and batches.has(batch) }
-  claim every batch in batches { now >= batch.send_before or result.has(batch) }
+  claim if quiet.include(now) {
+    result.is_empty()
+  } else {
+    every batch in batches { now >= batch.send_before or result.has(batch) }
+  }
 
+  if quiet.include(now) { return [] }
   batches.filter(batch => now < batch.send_before)
 }
 

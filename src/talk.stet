@@ -130,7 +130,7 @@ fn hand_over(batches: [Batch], quiet: QuietHours) -> Text {
       and every batch in sent { now < batch.send_before and batches.has(batch) }
   }
 
-  ok_reply(gateways.still_in_time(batches, Clock.now()))
+  ok_reply(gateways.still_in_time(batches, quiet, Clock.now()))
 }
 
 fn confirm(apply: pure fn(edit State, Moment) fails Rejection uses nothing) -> Text {
