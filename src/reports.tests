@@ -1,3 +1,4 @@
+import sim
 import ./helpers { at }
 import ./staff
 
@@ -40,4 +41,21 @@ test "staff who mark each household as called before they turn the page reach th
   })
 
   expect listed.size == 250
+}
+
+test "whoever leaves the list between pages, each household that stays is listed once, in order" {
+  simulate(() => {
+    var state = state_with_calls(101 + Sim.below(150), _ => 11 + Sim.below(3))
+    listed = read_pages(edit state, (draft, _) => {
+      for _ in 0..Sim.below(40) {
+        mark_called(edit draft, "h{Sim.below(draft.notices.size())}")
+      }
+    })
+
+    places = listed.map(id => (state.notice(id).order.appointment, id))
+    expect places.is_sorted() and Set.of(listed).size == listed.size
+    for index in 0..state.notices.size() {
+      expect listed.has("h{index}") or state.notice("h{index}").closure is not none
+    }
+  })
 }
