@@ -48,7 +48,7 @@ A request is one line of UTF-8, with a verb and then a JSON object. The reply is
 | staff | HOUSEHOLD | id, numbers, [details], [languages] | Saves a household, with its numbers in order of preference. A detail is a text, or one for each language. `languages` is `both` (the default), `arabic` or `english`. |
 | staff | NOTICE | id, household, template, appointment, [details] | Fills a notice and queues it. The appointment is in Jordan's time. |
 | staff | STATUS | notice | Shows its text, each part at each number, and its status: `sending`, `delivered`, `no_number_left`, `missed`, `called` or `canceled`. |
-| staff | CALLS | [skip] | Lists the households to call, 100 at a time, earliest appointment first. |
+| staff | CALLS | [after], [skip] | Lists the households to call, 100 at a time, earliest appointment first. If there are more, the reply has a `next`, which is the next page's `after`. |
 | staff | CALLED, CANCEL | notice | Ends a notice that was told by phone or is no longer wanted. It's no longer sent or listed. |
 | gateway | COLLECT | [max_notices] | Takes the missing parts of the notices that are due, 10 by default and 100 at most. |
 | gateway | RECEIPT | notice, attempt, part, outcome | Reports a part as `delivered` or `failed`, or its number as `unreachable`. |
@@ -62,6 +62,8 @@ A gateway should poll every minute or so. It sends each part as a message of its
 Each number gets three tries, ten minutes apart, and a retry has only the missing parts. The next approved number then gets the whole notice, split for its own gateway. That happens at once if a number is `unreachable`. If a gateway leaves a notice uncollected for an hour, a number on another gateway takes over.
 
 A household is on the call list if a notice has `no_number_left`, is still undelivered 24 hours ahead (`appointment_near`) or at the appointment (`missed`), or was confirmed only after it (`delivered_late`).
+
+Page through it with `after`, and start again at the top for households that have joined or moved up since. `skip` leaves out a number of households, so paging with it passes over some if the list shrinks.
 
 ## What's proved
 
@@ -91,7 +93,7 @@ The proofs start from a request that has been read, and end at the values that g
 
 **The call list**
 - A notice needs a call if staff haven't ended it, it didn't arrive before the appointment, and either the appointment is at most 24 hours away or no number is left.
-- CALLS has each household with such a notice once, and no other household. Each comes with its approved phones, just those notices, and the right reasons. A page is the next 100 of that list. Their order is only tested.
+- CALLS has each household with such a notice once, and no other household. Each comes with its approved phones, just those notices, and the right reasons. A page is the next 100 of that list, and has a `next` just if more follow. Their order, and which of them come after a `next`, is only tested.
 
 **Saved data**
 - No command removes or rewords a notice or undoes a delivery, and an undelivered notice always has its household's approved numbers. These are also checked on every write, which isn't saved if it breaks one.

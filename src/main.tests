@@ -431,6 +431,11 @@ test "the household with the earliest appointment is listed first" {
       list: reports.CallList = ask("staff", `CALLS {"skip":N}`.replace("N", skip))
       expect list.total == 2 and list.households.map(call => call.household).join(" ") == expected
     }
+
+    expect send("staff", `CALLED {"notice":"n2"}`) == "OK"
+    rest: reports.CallList = ask("staff", `CALLS {"after":"n2"}`)
+    expect rest.households.map(call => call.household) == ["h1"] and rest.next is none
+    expect send("staff", `CALLS {"after":"n3"}`) == `ERR missing "there's no notice n3"`
   })
 }
 

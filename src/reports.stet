@@ -5,6 +5,7 @@ import ./households { Phone }
 import ./ids { Id }
 import ./jordan
 import ./notices { CallReason, DropReason, Status }
+import ./rejection
 import ./state { State }
 import ./templates { Details, Languages }
 
@@ -44,9 +45,11 @@ pub fn status(state: State, id: Id, now: Moment) -> NoticeReport {
 
 // ## The call list
 
-pub data CallsRequest is Json { skip: Size = 0 }
+// A page's `next` is the following request's `after`. It names a notice, whose appointment and
+// household mark a place in the list however the list changes.
+pub data CallsRequest is Json { after: Id? = none, skip: Size = 0 }
 
-pub data CallList is Json { total: Size, households: List<Call> }
+pub data CallList is Json { total: Size, households: List<Call>, next: Id? }
 
 pub data Call {
   household: Id,
@@ -62,21 +65,55 @@ data Need { household: Id, notice: Id, appointment: Moment, reason: CallReason }
 
 // Returns one page of `households_to_call`.
 pub fn calls(state: State, request: CallsRequest, now: Moment) -> CallList {
+  claim fails == (request.after is some(id) and state.notices.row(id) is none)
+
   spec everyone = households_to_call(state, now)
-  claim result.total == everyone.size
-  claim result.households.size == (everyone.size - request.skip).clamp(0, 100)
-  claim every index, call in result.households {
-    call.household == everyone[request.skip + index].key
+  spec rest = everyone.filter(group => comes_after(group.value, request.after, state))
+  claim if succeeds { result.total == everyone.size }
+  claim if succeeds {
+    result.households.size == (rest.size - request.skip).clamp(0, 100)
   }
 
-  claim every call in result.households { is_right(call, state, now) }
+  claim if succeeds {
+    every index, call in result.households {
+      call.household == rest[request.skip + index].key and is_right(call, state, now)
+    }
+  }
+
+  // There's a next page just if some are left, and it begins after this page's last household.
+  claim if succeeds {
+    if rest.size > request.skip + 100 {
+      result.next == rest[request.skip + 99].value.first()?.notice
+    } else {
+      result.next is none
+    }
+  }
+
+  if request.after is some(id) and not state.notices.has(id) {
+    fail rejection.missing("notice", id)
+  }
 
   groups = households_to_call(state, now)
-  page = groups[min(request.skip, groups.size)..].first_items(households_per_page)
+  later = groups.filter(group => comes_after(group.value, request.after, state))
+  unread = later[min(request.skip, later.size)..]
+  page = unread.first_items(households_per_page)
   CallList {
     total: groups.size,
     households: page.map(group => call_to(state, group.key, group.value)),
+    next: if unread.size > page.size { page.last()?.value.first()?.notice } else { none },
   }
+}
+
+// A household's place in the list is that of its first need.
+fn comes_after(needs: [Need], after: Id?, state: State) -> Bool {
+  id = after else return true
+  first = needs.first() else panic("a listed household has a need")
+  is_later = state.notices.read(id, notice => {
+    (first.appointment, first.household[..])
+      > (notice.order.appointment, notice.order.household[..])
+  })
+
+  is_later else panic("calls checked that the notice exists")
 }
 
 // Lists each household once, in the order of their earliest appointments.

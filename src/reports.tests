@@ -25,12 +25,12 @@ fn mark_called(edit state: State, notice: Id) {
 
 // Reads the call list a page at a time, as README.md says to, and lets staff act on each page.
 fn read_pages(edit state: State, act: fn(edit State, CallList)) -> List<Id> {
-  var listed = List<Id>()
+  var listed = List<Id>(), request = CallsRequest {}
   loop {
-    page = calls(state, CallsRequest { skip: listed.size }, noon())
-    if page.households.is_empty() { return listed }
+    page = calls(state, request, noon())
     for call in page.households { listed.push(call.household) }
     act(edit state, page)
+    request.after = page.next else return listed
   }
 }
 

@@ -98,6 +98,18 @@ def a_campaign_by_many_clients():
         listed += [call["household"] for call in page]
     assert listed == sorted(names[::10])
 
+    # Staff mark each page as called before they ask for the next.
+    called, place = [], {}
+    while True:
+        page = staff.send("CALLS", **place)
+        for call in page["households"]:
+            staff.send("CALLED", notice=call["notices"][0]["notice"])
+            called.append(call["household"])
+        if "next" not in page:
+            break
+        place = {"after": page["next"]}
+    assert called == listed
+
 
 def the_largest_notices():
     staff, gateway = Client("staff"), Client("south")
