@@ -45,6 +45,24 @@ test "a notice is never made with a gap in it" {
   expect json.try_decode<Details>(`{"name":{"english":"Amal"}}`) is none
 }
 
+// Spaces, direction marks, joiners and controls, which a phone shows as nothing.
+const invisible: [Str] = ["\u{200f}", "\u{61c} \u{200e}", "\u{200b}", "\u{feff}", "\u{0}"]
+
+test "a detail that shows nothing leaves a gap too" {
+  details = `{"name":NAME}`.replace("NAME", json.quote(each(invisible)))
+  expect in_english(`Dear {name}`, details) fails Rejection { code: :bad, .. }
+}
+
+test "a template that shows nothing is refused, in either language" {
+  blank: Words = each(invisible)
+  template = each(Bilingual { ..visit, arabic: blank }, Bilingual { ..visit, english: blank })
+  expect check_template(template) fails Rejection { code: :bad, .. }
+}
+
+test "a detail keeps its direction marks" {
+  expect in_english(`{name}`, `{"name":"\u200fأمل\u200e"}`) == "\u{200f}أمل\u{200e}"
+}
+
 test "a detail isn't filled in its turn" {
   expect in_english(`{name}{name}`, `{"name":"{case}","case":"A-17"}`) == `{case}{case}`
 }
