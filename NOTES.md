@@ -21,7 +21,7 @@
 ## Other rules
 - A part ends between words where it can. Each part is in the alphabet that its own characters need.
 - In GSM-7, `€` and the other extension characters count as two. UCS-2 counts UTF-16 units.
-- A notice's text is fixed when it's made. Its own details take the place of its household's, and a missing or blank detail refuses it.
+- A notice's text is fixed when it's made. Its own details take the place of its household's, and a missing or blank detail refuses it. One that has only invisible characters, such as a direction mark, is blank.
 - A template has no way to write a brace of its own, but a detail may have one.
 - Repeating a NOTICE changes nothing. To move an appointment, cancel its notice and make one with a new id.
 - A change to a household's numbers applies at once to its undelivered notices. Parts that reach a withdrawn number don't deliver a notice, unless the number is approved again.

@@ -19,6 +19,13 @@ pub table Languages | in_order: [Language] {
 
 pub type Words = Text where not unicode.trim(it).is_empty(), "can't be blank"
 
+// This is stricter than Words, which has to go on accepting what has already been saved.
+fn shows_nothing(words: Str) -> Bool {
+  words.chars.all(c => {
+    c.is_space() or unicode.is_default_ignorable(c) or unicode.category(c) is :control
+  })
+}
+
 pub data Bilingual { arabic: Words, english: Words }
 pub Bilingual is Json
 
@@ -55,7 +62,10 @@ fn parse(template: Str) -> List<Piece> {
 }
 
 pub fn check_template(template: Bilingual) {
-  for language in Language.all { _ = parse(template.get(language)) }
+  for language in Language.all {
+    if shows_nothing(template.get(language)) { fail Rejection(:bad, "a template can't be blank") }
+    _ = parse(template.get(language))
+  }
 }
 
 // A notice has to name the same appointment that its deadline comes from.
@@ -85,10 +95,14 @@ fn AppointmentField.value(self, appointment: Moment, language: Language) -> Text
 
 fn value_of(name: Id, language: Language, details: Details, appointment: Moment) -> Text {
   if AppointmentField.from_name(name) is some(field) { return field.value(appointment, language) }
-  match details.get(name) else fail Rejection(:missing, "there's no detail for \{{name}}") {
+  value: Text = match details.get(name)
+      else fail Rejection(:missing, "there's no detail for \{{name}}") {
     :same(words) => words
     :translated(words) => words.get(language)
   }
+
+  if shows_nothing(value) { fail Rejection(:bad, "the detail for \{{name}} is blank") }
+  value
 }
 
 // Each language starts a new line. Braces in a detail are left as they are.
