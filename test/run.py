@@ -137,14 +137,15 @@ def notices_that_cannot_be_split():
     assert [batch["notice"] for batch in batches] == ["waiting"]
 
 
-with running_server(hours_from_now(2, 3)):
-    for check in [a_campaign_by_many_clients, the_largest_notices, notices_that_cannot_be_split]:
-        started = time.monotonic()
-        check()
-        print(f"{check.__name__}: {time.monotonic() - started:.1f} s")
+if __name__ == "__main__":
+    with running_server(hours_from_now(2, 3)):
+        for check in [a_campaign_by_many_clients, the_largest_notices, notices_that_cannot_be_split]:
+            started = time.monotonic()
+            check()
+            print(f"{check.__name__}: {time.monotonic() - started:.1f} s")
 
-# It restarts with its data, this time in quiet hours.
-with running_server(hours_from_now(-1, 2)):
-    assert Client("staff").send("STATUS", notice="h1")["status"] == "delivered"
-    add_notice(Client("staff"), "at-night", "visit", "north")
-    assert Client("north").send("COLLECT") == []
+    # It restarts with its data, this time in quiet hours.
+    with running_server(hours_from_now(-1, 2)):
+        assert Client("staff").send("STATUS", notice="h1")["status"] == "delivered"
+        add_notice(Client("staff"), "at-night", "visit", "north")
+        assert Client("north").send("COLLECT") == []

@@ -1,0 +1,44 @@
+#!/usr/bin/env python3
+"""Gives the built server more to rewrite than the 64 MiB that one change may save.
+
+It waits a minute or two for an appointment to pass, so the gate doesn't run it. Run it as:
+
+    stet build && PROGRAM=$PWD/tmp/main PORT=9000 slow/largest_changes.py
+"""
+import os
+import sys
+import tempfile
+import time
+from datetime import timedelta
+from pathlib import Path
+
+sys.path.insert(0, str(Path(__file__).resolve().parent.parent / "test"))
+from run import NOW, Client, add_notice, hours_from_now, running_server
+
+APPOINTMENT = (NOW + timedelta(seconds=90)).replace(second=0, microsecond=0)
+
+
+def add_the_largest_notices():
+    staff = Client("staff")
+    staff.send("GATEWAY", id="north", limits={"gsm7": 160, "ucs2": 70})
+    staff.send("TEMPLATE", id="large", arabic="a" * 3999, english="a" * 3999)
+    staff.send("HOUSEHOLD", id="h", numbers=[{"phone": "+962700000001", "gateway": "north", "approved": True}])
+    order = {"household": "h", "template": "large", "appointment": f"{APPOINTMENT:%Y-%m-%d %H:%M}"}
+    for index in range(1000):
+        staff.send("NOTICE", id=f"n{index}", details={"note": "a" * 64_000}, **order)
+
+
+def expired_notices_do_not_jam_the_queue():
+    time.sleep(max(0, APPOINTMENT.timestamp() - time.time()) + 1)
+    staff, gateway = Client("staff"), Client("north")
+    staff.send("TEMPLATE", id="small", arabic="غدا", english="Tomorrow")
+    add_notice(staff, "waiting", "small", "north")
+    batches = sum((gateway.send("COLLECT") for _ in range(10)), [])
+    assert [batch["notice"] for batch in batches] == ["waiting"]
+
+
+with tempfile.TemporaryDirectory() as folder:
+    os.chdir(folder)
+    with running_server(hours_from_now(2, 3)):
+        add_the_largest_notices()
+        expired_notices_do_not_jam_the_queue()
