@@ -1,4 +1,5 @@
 // Runs the commands in random orders, and judges them only by what gateways and staff would see.
+import bytes
 import sim
 import time
 import ./alphabets { Limits }
@@ -6,6 +7,7 @@ import ./helpers { at }
 import ./households { Number }
 import ./reports
 import ./staff
+import ./templates
 
 const notice_ids: [Id] = ["n1", "n2"]
 const gateway_ids: [Id] = ["north", "south"]
@@ -167,4 +169,34 @@ test "the rules hold in any order of collections, receipts, changes and waits" {
       world.check_reports()
     }
   })
+}
+
+// ## The size of a change
+
+// A notice with the longest text, that has this much in its details and has been split this often.
+fn large_notice(detail_size: Size, splits: Size) -> Notice {
+  details: templates.Details = Map.of_pairs([("note", :same("a".repeat(detail_size)))])
+  order = notices.Order { household: "h", template: "t", appointment: appointment(), details }
+  contact = households.Contact { phone: phones[0], gateway: "north" }
+  noon = at("2027-03-10 12:00")
+  var notice = Notice(order, "a".repeat(8_000), [contact], noon)
+  for index in 0..splits {
+    limits = Limits { gsm7: 160 - index, ucs2: 70 }
+    expect notice.release("north", limits, quiet_hours.usual, noon + 10m * index) == index
+  }
+
+  notice
+}
+
+test "wherever notices have their bulk, one COLLECT rewrites at most half of what a change may" {
+  (detail_size, splits) = each((64_000, 0), (1, 10), (30_000, 4))
+  notice = large_notice(detail_size, splits)
+  var state = State {}
+  state.gateways.put("north", Limits { gsm7: 160, ucs2: 70 })
+  for index in 0..1_000 { state.notices.put("n{index}", notice) }
+
+  _ = collect(edit state, "north", CollectRequest {}, quiet_hours.usual, appointment())
+  rewritten = state.notices.size() - state.notices.all_by(it => it.queue).keys().size
+  size = bytes.memory_size(notice) else panic("a notice can be measured")
+  expect 0 < rewritten * size <= 32 << 20
 }
