@@ -32,7 +32,7 @@
 - If a character can't fit in a gateway's part, that number is dropped as `does_not_fit`. A notice never goes back to a dropped number on the same gateway.
 - No gateway takes over from another in the first hour after quiet hours, however short they are.
 - A gateway's hour, and a notice's place in its queue, date from when the notice fell due in that gateway's turn. A change of numbers or a late receipt starts them again only if it passes the turn to another gateway.
-- A COLLECT may return fewer notices than are due, or none while it clears expired or unsplittable ones.
+- A COLLECT may return fewer notices than are due, or none while it clears expired or unsplittable ones. It clears at most 1,000, and fewer if they're large.
 - A line has at most 64 KiB, a filled notice 8,000 bytes, and a household 10 numbers. A size limit is 1 to 100,000.
 - An id is 1 to 64 ASCII letters, digits, dashes or underscores, and a number is in international form, as in +962700000001.
 - A connection is closed after five idle minutes, or a line that's too long.

@@ -104,4 +104,4 @@ The rest is only tested. That includes filling templates, reading dates, the pro
 
 ## The code
 
-In src/, templates.stet fills a notice, and parts.stet and alphabets.stet split it. notices.stet and attempts.stet have the rules of delivery. staff.stet, gateways.stet and reports.stet are the commands, over the tables in state.stet, and talk.stet handles each connection.
+In src/, templates.stet fills a notice, and parts.stet and alphabets.stet split it. notices.stet and attempts.stet have the rules of delivery. staff.stet, gateways.stet and reports.stet are the commands, over the tables in state.stet, and talk.stet handles each connection. test/run.py and slow/largest_changes.py run the built server, and the second has to be run by hand.
