@@ -28,6 +28,14 @@ def add_the_largest_notices():
         staff.send("NOTICE", id=f"n{index}", details={"note": "a" * 64_000}, **order)
 
 
+def a_change_that_can_never_be_saved_is_not_to_be_sent_again():
+    staff = Client("staff")
+    staff.stream.write(b'HOUSEHOLD {"id":"h","numbers":[]}\n')
+    staff.stream.flush()
+    reply = staff.stream.readline()
+    assert reply.startswith(b"ERR bad "), reply
+
+
 def expired_notices_do_not_jam_the_queue():
     time.sleep(max(0, APPOINTMENT.timestamp() - time.time()) + 1)
     staff, gateway = Client("staff"), Client("north")
@@ -41,4 +49,5 @@ with tempfile.TemporaryDirectory() as folder:
     os.chdir(folder)
     with running_server(hours_from_now(2, 3)):
         add_the_largest_notices()
+        a_change_that_can_never_be_saved_is_not_to_be_sent_again()
         expired_notices_do_not_jam_the_queue()
