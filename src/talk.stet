@@ -149,6 +149,10 @@ fn change<T: Copy + Owned>(
 
 fn store_failure_reply(failure: error.Error) -> Text {
   Log.line("can't save a change: {failure}")
+  if failure.was_rejected() {
+    return error_reply("bad", "this change can't be saved, and sending it again won't help")
+  }
+
   error_reply(
     "down",
     if failure.had_no_effect() { "nothing was saved" } else { "it may have been saved" },
