@@ -74,6 +74,12 @@ pub type Notice {
     }
   }
 
+  // A number that was tried keeps its turn for as long as it may be tried, and only a try gives
+  // one.
+  claim every method except [release] {
+    @latest == old @latest or (@latest is none and old @latest is some(was) and not @may_try(was))
+  }
+
   // A number that was dropped stays dropped.
   claim every method { (old @dropped).is_prefix_of(@dropped) }
 
@@ -334,6 +340,12 @@ pub fn Notice.release(
       and (old self).next_contact() is some(next)
       and next.gateway == gateway {
     @attempts[index].contact == next
+  }
+
+  // A gateway that takes over uses the household's first choice of its own numbers.
+  claim if result is some(index) and (old self).turn() != gateway {
+    @attempts[index].contact
+      == (old self).remaining_contacts().first_where(contact => contact.gateway == gateway)
   }
 
   // The number that was tried keeps its turn. If none was, the notice isn't put off.

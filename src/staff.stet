@@ -13,6 +13,8 @@ import ./templates { Bilingual, Details, Languages, Words }
 pub data GatewayRequest is Json { id: Id, limits: Limits }
 
 pub fn save_gateway(edit state: State, request: GatewayRequest) {
+  claim state.gateways.row(request.id) == request.limits
+
   state.gateways.put(request.id, request.limits)
 }
 
