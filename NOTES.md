@@ -6,7 +6,14 @@
 - Does a "bilingual" notice carry both languages? It does, Arabic first, unless the household asks for just one.
 - Is a part a message of its own, or a segment that the phone joins? It's a message of its own, with a visible label such as "(2/3) ", even if it's the only one.
 - Can any gateway reach any number? It's assumed not, so staff name each number's gateway.
-- How long should households' details and old notices be kept? Nothing is removed today.
+- How long should households' details and old notices be kept? Nothing is removed today, and a household with one notice takes about 1 KB of memory. Once memory is full, NOTICE and COLLECT get `down`, and a long call list may not be readable.
+- Should a household be called if the number that its notice was delivered to is later withdrawn? It isn't today, though the phone may have been a stranger's. The alternative is to list it with a reason of its own.
+- Should a try count if the gateway never got its parts? It does, so three lost replies use up a number. The alternative is for gateways to acknowledge each COLLECT.
+- How long may a gateway hold parts? Until `send_before`, which can be 13 hours away, and a withdrawal or CANCEL doesn't recall them. The alternative is a deadline of ten minutes.
+- Should a gateway lose its turn to a backlog, or to the server's own downtime? It does after an hour, so the household's second choice gets the notice. The alternative is to take over only from a gateway that has stopped polling.
+- Should a number that was dropped as `does_not_fit` come back when its gateway's limits are raised? It doesn't, so a mistyped limit sends each notice that's collected meanwhile to its next number or the call list.
+- Should missed appointments stay at the top of the call list? They do until staff end them, ahead of households that can still be reached in time.
+- May CALLS lose its `skip`? It's kept for existing clients, but only paging with `after` is sure to reach everyone.
 
 ## Rules that must always hold
 1. A notice counts as delivered only when every part has reached the same number.
@@ -24,6 +31,8 @@
 - A notice's text is fixed when it's made. Its own details take the place of its household's, and a missing or blank detail refuses it. One that has only invisible characters, such as a direction mark, is blank.
 - A template has no way to write a brace of its own, but a detail may have one.
 - Repeating a NOTICE changes nothing. To move an appointment, cancel its notice and make one with a new id.
+- If a notice gets both CALLED and CANCEL, STATUS goes by the later one.
+- HOUSEHOLD replaces the whole household, so details and languages that are left out go back to their defaults.
 - A change to a household's numbers applies at once to its undelivered notices. Parts that reach a withdrawn number don't deliver a notice, unless the number is approved again.
 - A number that's withdrawn and approved again keeps its count of tries, and the notice waits until ten minutes after the last one. Moved to another gateway, a number starts afresh.
 - A late receipt counts, even after a fallback. So a household may get a notice on two phones.
@@ -32,6 +41,7 @@
 - If a character can't fit in a gateway's part, that number is dropped as `does_not_fit`. A notice never goes back to a dropped number on the same gateway.
 - No gateway takes over from another in the first hour after quiet hours, however short they are.
 - A gateway's hour, and a notice's place in its queue, date from when the notice fell due in that gateway's turn. A change of numbers or a late receipt starts them again only if it passes the turn to another gateway.
+- A notice that was found expired isn't sent even if the clock is then put back, but it's on the call list.
 - A COLLECT may return fewer notices than are due, or none while it clears expired or unsplittable ones. It clears at most 1,000, and fewer if they're large.
 - A line has at most 64 KiB, a filled notice 8,000 bytes, and a household 10 numbers. A size limit is 1 to 100,000.
 - A household's numbers can't be changed once its undelivered notices, ended or not, add up to 64 MiB, which is some 900 of the largest. That's refused as `bad`, and CANCEL still stops each notice.

@@ -81,15 +81,15 @@ The proofs start from a request that has been read, and end at the values that g
 - Parts leave only after their try is saved, and only if the clock is then outside quiet hours and still before `send_before`. What a gateway does with them is up to it.
 
 **Tries and queues**
-- Approved numbers are tried in the order that staff gave, except that one keeps its turn once it's tried, and another gateway may take over.
+- Approved numbers are tried in the order that staff gave, except that one keeps its turn once it's tried, and another gateway may take over with the first of its own.
 - A number gets three tries, at least ten minutes apart. It's dropped sooner only if it's `unreachable` or a character can't fit. Its count starts again only if its parts no longer fit, or it's moved to another gateway.
 - A new notice is due at once. A notice that's due is in the queue of its number's gateway, whose limits are known, and the one that has waited longest is found first.
-- Outside quiet hours, a gateway with a notice due in its queue gets at least one batch, unless it has expired or unsplittable ones to clear. Clearing those, and how many batches it gets, is only tested.
+- Outside quiet hours, a gateway with a notice due in its queue gets at least one batch, unless it has expired or unsplittable ones to clear, the save fails, or the batch is held back as above. Clearing those, and how many batches it gets, is only tested.
 - Another gateway takes over only after a full hour of one gateway's turn, with no quiet moment in it. While the turn stays with that gateway, no receipt or change of numbers puts the notice off, except to keep a number's tries ten minutes apart. That the other gateway's COLLECT finds the notice is only tested.
 
 **Delivery**
 - A notice becomes delivered only when every part of one attempt has reached one number that's approved at that moment, and the last such receipt does deliver it. Reaching only a withdrawn number isn't a delivery.
-- A receipt counts for just the part that it names. It's taken exactly when that gateway was given that part, and otherwise gets one refusal that says nothing about the notice.
+- A receipt counts for just the part that it names. It's taken exactly when a try of that part was saved for that gateway, even if the reply never reached it, and otherwise gets one refusal that says nothing about the notice.
 
 **The call list**
 - A notice needs a call if staff haven't ended it, it didn't arrive before the appointment, and either the appointment is at most 24 hours away or no number is left.
@@ -100,7 +100,7 @@ The proofs start from a request that has been read, and end at the values that g
 - A write's `OK` comes only after the store has taken it. That it then survives a crash is only tested.
 - Only a client that's logged in as staff reaches the staff's commands, and a gateway acts only under its own name. Checking its token is only tested.
 
-The rest is only tested. That includes filling templates, reading dates, the protocol and its JSON, the details in STATUS, simultaneous clients, and that staff's valid requests are accepted.
+The rest is only tested. That includes filling templates, reading dates, the protocol and its JSON, the details in STATUS, that each command passes on the real time, that `failed` and `unreachable` aren't mixed up on the way to a notice, the size of a change, simultaneous clients, and that staff's valid requests are accepted.
 
 ## The code
 
