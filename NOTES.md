@@ -46,4 +46,4 @@
 - A line has at most 64 KiB, a filled notice 8,000 bytes, and a household 10 numbers. A size limit is 1 to 100,000.
 - A household's numbers can't be changed once its undelivered notices, ended or not, add up to 64 MiB, which is some 900 of the largest. That's refused as `bad`, and CANCEL still stops each notice.
 - An id is 1 to 64 ASCII letters, digits, dashes or underscores, and a number is in international form, as in +962700000001.
-- A connection is closed after five idle minutes, or a line that's too long.
+- A connection is closed after five idle minutes, or a line that's too long. One that begins like HTTP is closed with no reply.

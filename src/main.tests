@@ -114,9 +114,17 @@ test "whatever a client without a token sends, it gets one refusal and is cut of
       + ["login", ""]
     for verb in verbs {
       reply = write_bytes("stranger-{verb}", "{verb} {body}\nLOGIN\n", 1s)
-      expect reply.bytes().starts_with("ERR ") and reply.bytes().utf8_lossy().lines().size == 1
       expect reply.is_closed()
+      if body.contains("HTTP/") and reply.bytes().is_empty() { continue }  // See the next test.
+      expect reply.bytes().starts_with("ERR ") and reply.bytes().utf8_lossy().lines().size == 1
     }
+  })
+}
+
+test "a first line that looks like HTTP is cut off with no reply" {
+  with_server(() => {
+    reply = write_bytes("stranger", each("gateway  HTTP/", "POST / HTTP/1.1") + "\nLOGIN\n", 1s)
+    expect reply.bytes().is_empty() and reply.is_closed()
   })
 }
 
