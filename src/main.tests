@@ -9,6 +9,7 @@ import ./helpers { at }
 import ./notices { Outcome }
 import ./protocol
 import ./reports
+import ./households
 
 with scenarios
 
@@ -456,5 +457,138 @@ test "a notice that was told by phone or canceled isn't sent or listed" {
     expect report().status == status
     expect collect("north").is_empty() and collect("south").is_empty()
     expect send("staff", "CALLS") == no_calls
+  })
+}
+
+// ## Withdrawn numbers
+
+const number_a = `{"phone":"+962700000001","gateway":"north","approved":true}`
+const number_b = `{"phone":"+962700000002","gateway":"south","approved":true}`
+
+const example_template =
+  `TEMPLATE {"id":"visit","arabic":"{name}، موعدكم يوم {weekday} {date} الساعة {time}.",`
+    + `"english":"{name}, your appointment is on {weekday} {date} at {time}."}`
+
+const example_notice =
+  `NOTICE {"id":"n1","household":"h1","template":"visit","appointment":"2027-03-20 09:30"}`
+
+fn save_limits(gateway: Str, gsm7: Int, ucs2: Int) {
+  limits = "\{\"gsm7\":{gsm7},\"ucs2\":{ucs2}}"
+  expect send("staff", "GATEWAY \{\"id\":\"{gateway}\",\"limits\":{limits}}") == "OK"
+}
+
+fn save_numbers(numbers: [Str], household: Str = "h1") {
+  request = `HOUSEHOLD {"id":"ID","details":{"name":{"arabic":"أمل","english":"Amal"}},`
+    + `"numbers":[NUMBERS]}`
+  expect send("staff", request.replace("ID", household).replace("NUMBERS", numbers.join(",")))
+    == "OK"
+}
+
+// Runs the scenario at 09:00, with README.md's notice in two parts, ten days ahead.
+fn with_example(numbers: [Str], scenario: fn()) {
+  with_server(() => {
+    set_clock("2027-03-10 09:00")
+    for gateway in ["north", "south"] { save_limits(gateway, 160, 70) }
+    expect send("staff", example_template) == "OK"
+    save_numbers(numbers)
+    expect send("staff", example_notice) == "OK"
+    scenario()
+  })
+}
+
+fn collect_and_deliver(gateway: Str, attempt: gateways.Position) {
+  expect collect(gateway).map(batch => (batch.attempt, batch.parts.size)) == [(attempt, 2)]
+  for part in 1..=2 { expect send(gateway, receipt(attempt, part)) == "OK" }
+}
+
+fn restart() {
+  power_loss()
+  start([])
+  log_everyone_in()
+}
+
+fn call_list() -> reports.CallList { ask("staff", "CALLS") }
+
+fn expect_withdrawn(phones: [households.Phone]) {
+  [call] = call_list().households else panic("one household should be listed")
+  expect call.household == "h1" and call.phones == phones
+  expect call.notices.map(topic => "{topic.notice} {topic.reason.name}") == ["n1 number_withdrawn"]
+}
+
+test "a household is called if the number that got its notice is replaced" {
+  with_example([number_a], () => {
+    collect_and_deliver("north", 1)
+    save_numbers([number_b])
+    for _ in 0..2 {
+      expect_withdrawn(["+962700000002"])
+      expect report().status == :delivered and collect("south").is_empty()
+      restart()
+    }
+
+    set_clock("2027-03-20 09:30")
+    save_numbers([number_a, number_b])
+    expect_withdrawn(["+962700000001", "+962700000002"])
+    expect send("staff", each("CALLED", "CANCEL") + ` {"notice":"n1"}`) == "OK"
+    expect send("staff", "CALLS") == no_calls
+  })
+}
+
+test "approving the phone on any gateway ends the call, and a withdrawal after the visit makes none" {
+  with_example([number_a], () => {
+    collect_and_deliver("north", 1)
+    save_numbers([number_a.replace("true", "false")])
+    expect_withdrawn([])
+    save_numbers([number_a.replace("north", "south")])
+    expect send("staff", "CALLS") == no_calls
+
+    set_clock("2027-03-20 09:30")
+    save_numbers([])
+    expect send("north", receipt(1, 1)) == "OK"
+    expect send("staff", "CALLS") == no_calls
+  })
+}
+
+test "a late receipt that completes another approved phone ends the call, until the appointment" {
+  with_example([number_a, number_b], () => {
+    for _ in 0..3 {
+      expect collect("north").size == 1
+      move_clock(10m)
+    }
+
+    collect_and_deliver("south", 2)
+    save_numbers([number_a])
+    is_too_late = each(false, true)
+    if is_too_late { set_clock("2027-03-20 09:30") }
+    for part in 1..=2 {
+      expect_withdrawn(["+962700000001"])
+      expect send("north", receipt(1, part)) == "OK"
+    }
+
+    if is_too_late { expect_withdrawn(["+962700000001"]) } else { expect call_list().total == 0 }
+  })
+}
+
+test "if the receipts come after the withdrawal, the household is listed until its new number has it" {
+  with_example([number_a], () => {
+    expect collect("north").size == 1
+    save_numbers([number_b])
+    for part in 1..=2 {
+      expect send("staff", "CALLS") == no_calls
+      expect send("north", receipt(1, part)) == "OK"
+    }
+
+    expect_withdrawn(["+962700000002"])
+    expect report().status == :sending
+    collect_and_deliver("south", 2)
+    expect send("staff", "CALLS") == no_calls
+  })
+}
+
+test "a withdrawal is still listed if the clock is put back" {
+  with_example([number_a], () => {
+    collect_and_deliver("north", 1)
+    save_numbers([])
+    move_clock(each(-30s, -2h))
+    expect_withdrawn([])
   })
 }
