@@ -26,6 +26,7 @@ type World {
   arrived: List<Given> = [],
   last_tries: Map<(Id, Phone, Id), Moment> = Map(),  // By notice, number and gateway.
   delivered_at: Map<Id, Moment> = Map(),
+  only_strangers_have: Map<Id, Bool> = Map(),  // By notice, as of now or its appointment.
 }
 
 fn appointment() -> Moment { at("2027-03-12 10:00") }
@@ -128,25 +129,34 @@ fn World.send_receipt(edit self, outcome: Outcome) {
   if outcome is :delivered { @arrived.push(given) }
 }
 
-fn World.is_whole_on_approved_phone(self, notice: Id) -> Bool {
+// The phones that have every part of one attempt.
+fn World.phones_reached(self, notice: Id) -> List<Phone> {
   sent = @given.filter(part => part.notice == notice)
-  sent.any(one => {
-    @numbers.any(number => number.phone == one.phone and number.approved)
-      and sent.all(other => other.attempt != one.attempt or @arrived.has(other))
-  })
+  sent
+    .filter(one => sent.all(other => other.attempt != one.attempt or @arrived.has(other)))
+    .map(one => one.phone)
 }
 
 fn World.check_reports(edit self) {
-  listed = reports.calls(@state, reports.CallsRequest {}, @now).households
-    .flat_map(call => call.notices.map(topic => topic.notice))
+  topics =
+    reports.calls(@state, reports.CallsRequest {}, @now).households.flat_map(call => call.notices)
   for id in notice_ids {
-    if @is_whole_on_approved_phone(id) and not @delivered_at.has(id) { @delivered_at[id] = @now }
+    reached = @phones_reached(id)
+    has_it = @numbers.any(number => number.approved and reached.has(number.phone))
+    if has_it and not @delivered_at.has(id) { @delivered_at[id] = @now }
     expect (reports.status(@state, id, @now).status is :delivered) == @delivered_at.has(id)
 
-    if @delivered_at.get(id) is some(arrival) and arrival < appointment() {
-      expect not listed.has(id)
+    reason = topics.first_where(topic => topic.notice == id)?.reason
+    if @now < appointment() {
+      @only_strangers_have[id] = not reached.is_empty() and not has_it
+    }
+
+    if @only_strangers_have.get(id) == true {
+      expect reason is some(why) and (why.name == "number_withdrawn" or not @delivered_at.has(id))
+    } else if @delivered_at.get(id) is some(arrival) and arrival < appointment() {
+      expect reason is none
     } else if @now >= appointment() - 24h or @numbers.all(number => not number.approved) {
-      expect listed.has(id)
+      expect reason is not none
     }
   }
 }
