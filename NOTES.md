@@ -7,7 +7,7 @@
 - Is a part a message of its own, or a segment that the phone joins? It's a message of its own, with a visible label such as "(2/3) ", even if it's the only one.
 - Can any gateway reach any number? It's assumed not, so staff name each number's gateway.
 - How long should households' details and old notices be kept? Nothing is removed today, and a household with one notice takes about 1 KB of memory. Once memory is full, NOTICE and COLLECT get `down`, and a long call list may not be readable.
-- Should a household be called if the number that its notice was delivered to is later withdrawn? It isn't today, though the phone may have been a stranger's. The alternative is to list it with a reason of its own.
+- Should a household be called if the last receipt comes just after its number was withdrawn? That notice isn't delivered, and goes on to the next number. It's listed meanwhile, by rule 9, as `number_withdrawn` unless another reason applies. The alternative is to wait until time or numbers run out.
 - Should a try count if the gateway never got its parts? It does, so three lost replies use up a number. The alternative is for gateways to acknowledge each COLLECT.
 - How long may a gateway hold parts? Until `send_before`, which can be 13 hours away, and a withdrawal or CANCEL doesn't recall them. The alternative is a deadline of ten minutes.
 - Should a gateway lose its turn to a backlog, or to the server's own downtime? It does after an hour, so the household's second choice gets the notice. The alternative is to take over only from a gateway that has stopped polling.
@@ -24,6 +24,7 @@
 6. No household is forgotten: if its notice hasn't arrived, it's on the call list before the appointment. One that needs no call isn't on it.
 7. What the server has confirmed is never lost, and no late or repeated receipt undoes a delivery.
 8. A number gets three tries, at least ten minutes apart, and a notice that's due is in the queue of a gateway that can send it.
+9. If the whole of a notice has reached only phones that are no longer the household's, and its appointment is ahead, the household is on the call list, unless staff ended the notice.
 
 ## Other rules
 - A part ends between words where it can. Each part is in the alphabet that its own characters need.
@@ -34,6 +35,7 @@
 - If a notice gets both CALLED and CANCEL, STATUS goes by the later one.
 - HOUSEHOLD replaces the whole household, so details and languages that are left out go back to their defaults.
 - A change to a household's numbers applies at once to its undelivered notices. Parts that reach a withdrawn number don't deliver a notice, unless the number is approved again.
+- If a build without `number_withdrawn` saved a withdrawal, the delivered notice is listed only at the household's next HOUSEHOLD, even one that changes nothing.
 - A number that's withdrawn and approved again keeps its count of tries, and the notice waits until ten minutes after the last one. Moved to another gateway, a number starts afresh.
 - A late receipt counts, even after a fallback. So a household may get a notice on two phones.
 - A part that `failed` waits for the next try, like one with no receipt. A COLLECT whose reply is lost, or held back by its deadline or by quiet hours, uses up a try.
@@ -44,6 +46,6 @@
 - A notice that was found expired isn't sent even if the clock is then put back, but it's on the call list.
 - A COLLECT may return fewer notices than are due, or none while it clears expired or unsplittable ones. It clears at most 1,000, and fewer if they're large.
 - A line has at most 64 KiB, a filled notice 8,000 bytes, and a household 10 numbers. A size limit is 1 to 100,000.
-- A household's numbers can't be changed once its undelivered notices, ended or not, add up to 64 MiB, which is some 900 of the largest. That's refused as `bad`, and CANCEL still stops each notice.
+- A household's numbers can't be changed once its notices add up to 64 MiB, which is some 900 of the largest. A delivered one stops counting at its appointment, or when it's ended. The change is refused as `bad`, and CANCEL still stops each notice.
 - An id is 1 to 64 ASCII letters, digits, dashes or underscores, and a number is in international form, as in +962700000001.
 - A connection is closed after five idle minutes, or a line that's too long. One that begins like HTTP is closed with no reply.

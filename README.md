@@ -63,7 +63,9 @@ Each number gets three tries, ten minutes apart, and a retry has only the missin
 
 A household is on the call list if a notice has `no_number_left`, is still undelivered 24 hours ahead (`appointment_near`) or at the appointment (`missed`), or was confirmed only after it (`delivered_late`).
 
-Page through it with `after`, and start again at the top for households that have joined or moved up since. `skip` leaves out a number of households, so paging with it passes over some if the list shrinks.
+It's also listed as soon as no phone that received the whole notice is still approved for it (`number_withdrawn`). Leaving a number out withdraws it, as does `approved:false`, but moving it to another gateway doesn't. A delivered notice stays `delivered`, and isn't sent again. Approving the phone again takes it off the list, as does a late receipt that completes it on another approved phone. From the appointment on, a withdrawal lists nothing new, and a delivered notice that's listed stays until CALLED or CANCEL.
+
+Page through the list with `after`, and start again at the top for households that have joined or moved up since. `skip` leaves out a number of households, so paging with it passes over some if the list shrinks.
 
 ## What's proved
 
@@ -93,6 +95,7 @@ The proofs start from a request that has been read, and end at the values that g
 
 **The call list**
 - A notice needs a call if staff haven't ended it, it didn't arrive before the appointment, and either the appointment is at most 24 hours away or no number is left.
+- Until its appointment, a notice that staff haven't ended also needs a call if the whole of it has reached only phones that its household no longer approves. That leaves out withdrawals that an older build saved. After the appointment, no receipt changes whether a delivered notice is listed.
 - CALLS has each household with such a notice once, and no other household. Each comes with its approved phones, just those notices, and the right reasons. A page is the next 100 of that list, and has a `next` just if more follow. Their order, and which of them come after a `next`, is only tested.
 
 **Saved data**

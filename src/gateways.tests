@@ -151,11 +151,14 @@ fn World.check_reports(edit self) {
       @only_strangers_have[id] = not reached.is_empty() and not has_it
     }
 
-    if @only_strangers_have.get(id) == true {
-      expect reason is some(why) and (why.name == "number_withdrawn" or not @delivered_at.has(id))
-    } else if @delivered_at.get(id) is some(arrival) and arrival < appointment() {
-      expect reason is none
-    } else if @now >= appointment() - 24h or @numbers.all(number => not number.approved) {
+    went_astray = @only_strangers_have.get(id) == true
+    if @delivered_at.get(id) is some(arrival) and arrival >= appointment() {
+      expect reason == :delivered_late
+    } else if @delivered_at.has(id) {
+      expect if went_astray { reason == :number_withdrawn } else { reason is none }
+    } else if went_astray
+        or @now >= appointment() - 24h
+        or @numbers.all(number => not number.approved) {
       expect reason is not none
     }
   }

@@ -504,6 +504,7 @@ fn collect_and_deliver(gateway: Str, attempt: gateways.Position) {
 fn restart() {
   power_loss()
   start([])
+  for name in ["staff", "north", "south"] { scenarios.close(name) }
   log_everyone_in()
 }
 

@@ -14,6 +14,7 @@ const max_tries = 3
 const receipt_wait = 10m
 const gateway_wait = 1h
 const call_ahead = 24h
+const earliest_moment: Moment = Moment.checked_from_micros(-(1 << 59)) else panic("it is in range")
 
 // What staff asked for.
 pub data Order { household: Id, template: Id, appointment: Moment, details: Details }
@@ -28,14 +29,15 @@ pub type Closure = called | canceled
 pub type Notice {
   pub readonly order: Order,
   pub readonly text: Text,
-  pub readonly contacts: List<Contact>,  // The household's approved numbers.
+  pub readonly contacts: List<Contact>,  // The household's approved numbers, while it follows them.
   pub readonly dropped: List<Dropped> = [],
   pub readonly attempts: List<Attempt> = [],
   latest: Contact? = none,   // Where the last release went.
   pub readonly due: Moment,  // Nothing is released before this.
   pub readonly delivered_at: Moment? = none,
   pub readonly closure: Closure? = none,
-  has_expired: Bool = false,  // This takes it out of the gateways' queues.
+  has_expired: Bool = false,      // This takes it out of the gateways' queues.
+  stays_withdrawn: Bool = false,  // Receipts came too late to take it off the call list.
 } where not text.is_empty()
   // It counts as delivered only when every part has reached the same number.
   claim if @delivered_at is not none { is_whole_on_one_phone(@attempts) }
@@ -100,6 +102,9 @@ pub type Notice {
 
   // Only a release finds that it has expired.
   claim every method except [release] { @has_expired == old @has_expired }
+
+  // Only a receipt can come too late.
+  claim every method except [record] { @stays_withdrawn == old @stays_withdrawn }
 
   // Only staff end a notice.
   claim every method except [close] { @closure == old @closure }
@@ -189,6 +194,7 @@ pub fn Notice.new(order: Order, text: Str, contacts: [Contact], now: Moment) -> 
   claim result.contacts == contacts and result.due == now
   claim result.attempts.is_empty() and result.dropped.is_empty()
   claim result.delivered_at is none and result.closure is none and not result.has_expired
+  claim not result.stays_withdrawn
 
   Notice { order, text, contacts, due: now }
 }
@@ -432,6 +438,13 @@ pub fn Notice.record(edit self, attempt: Size, part: Size, outcome: Outcome, now
     }
   }
 
+  // From the appointment on, it doesn't change why a delivered notice is listed, or whether it is.
+  claim if now < @order.appointment {
+    @stays_withdrawn == old @stays_withdrawn
+  } else {
+    old @delivered_at is none or @went_astray() == (old self).went_astray()
+  }
+
   // It ends the wait only if the number that's being tried is unreachable.
   spec ends_wait = outcome is :unreachable and old @latest == old @attempts[attempt].contact
   claim @is_rescheduled(old self, ends_wait, now)
@@ -446,6 +459,7 @@ pub fn Notice.record(edit self, attempt: Size, part: Size, outcome: Outcome, now
     any entry in @dropped { entry.contact == @attempts[attempt].contact }
   }
 
+  if now >= @order.appointment and @delivered_at is not none { @stays_withdrawn = @is_withdrawn() }
   @attempts[attempt].record(part, outcome is :delivered)
   if outcome is :unreachable { @drop_unreachable(@attempts[attempt].contact, now) }
   @check_delivery(now)
@@ -477,8 +491,13 @@ fn end_of_waits(from: Moment, sent: [Attempt], contacts: [Contact], dropped: [Dr
 
 // A number whose approval was withdrawn may be a stranger's, so reaching it doesn't count.
 fn Notice.check_delivery(edit self, now: Moment) {
-  is_whole = @attempts.any(attempt => attempt.is_complete() and @is_approved(attempt.contact.phone))
-  if is_whole and @delivered_at is none { @delivered_at = now }
+  if @has_reached_household() and @delivered_at is none { @delivered_at = now }
+}
+
+fn Notice.has_reached_household(self) -> Bool {
+  claim result == is_whole_on_approved_phone(@attempts, @contacts)
+
+  @attempts.any(attempt => attempt.is_complete() and @is_approved(attempt.contact.phone))
 }
 
 fn Notice.is_approved(self, phone: Phone) -> Bool {
@@ -486,6 +505,12 @@ fn Notice.is_approved(self, phone: Phone) -> Bool {
 }
 
 // ## Changes by staff
+
+// Whether a change to the household's numbers applies to it. Once it's delivered, they only decide
+// whether it needs a call, and that's settled at the appointment.
+pub fn Notice.follows_numbers(self, now: Moment) -> Bool {
+  @delivered_at is none or (@closure is none and now < @order.appointment)
+}
 
 pub fn Notice.set_contacts(edit self, contacts: [Contact], now: Moment) {
   claim @contacts == contacts and @attempts == old @attempts and @dropped == old @dropped
@@ -532,18 +557,26 @@ pub fn Notice.status(self, now: Moment) -> Status {
   if @next_contact() is none and now >= @due { :no_number_left } else { :sending }
 }
 
+fn Notice.is_withdrawn(self) -> Bool {
+  claim result == @went_astray()
+
+  @stays_withdrawn
+    or (@attempts.any(attempt => attempt.is_complete()) and not @has_reached_household())
+}
+
 // When the household goes on the call list if nothing changes, or none if it needs no call.
 pub fn Notice.call_from(self) -> Moment? {
   claim every now: Moment { @needs_call(now) == (result is some(from) and from <= now) }
 
   if @closure is not none { return none }
+  if @is_withdrawn() { return earliest_moment }  // It's listed even if the clock is put back.
   if @delivered_at is some(arrival) and arrival < @order.appointment { return none }
 
   last_day = @order.appointment - call_ahead
   if @next_contact() is none { min(@due, last_day) } else { last_day }
 }
 
-pub type CallReason = no_number_left | appointment_near | missed | delivered_late
+pub type CallReason = no_number_left | appointment_near | missed | delivered_late | number_withdrawn
 
 pub fn Notice.call_reason(self, now: Moment) -> CallReason? {
   // No household is forgotten, whatever the gateways did or didn't do.
@@ -551,25 +584,37 @@ pub fn Notice.call_reason(self, now: Moment) -> CallReason? {
     result is not none or @closure is not none
   }
 
-  claim if @delivered_at is some(arrival) and arrival < @order.appointment { result is none }
+  claim if @delivered_at is some(arrival) and arrival < @order.appointment {
+    result is none or @went_astray()
+  }
 
   // It's on the list just when it needs a call, and with the right reason.
   claim (result is not none) == @needs_call(now)
   claim result is none or result == @reason_to_call(now)
 
   if now < try @call_from() { return none }
-  if @delivered_at is not none { return :delivered_late }
+  if @delivered_at is not none {
+    return if @is_withdrawn() { :number_withdrawn } else { :delivered_late }
+  }
+
   if now >= @order.appointment { return :missed }
-  if @status(now) is :no_number_left { :no_number_left } else { :appointment_near }
+  if @status(now) is :no_number_left { return :no_number_left }
+  if now >= @order.appointment - call_ahead { :appointment_near } else { :number_withdrawn }
 }
 
-// Staff haven't ended it, it didn't arrive before the appointment, and time or numbers have run
-// out.
+// Staff haven't ended it. Either it went astray, or it didn't arrive before the appointment and
+// time or numbers have run out.
 pub spec fn Notice.needs_call(self, now: Moment) -> Bool {
   arrived_in_time = @delivered_at is some(arrival) and arrival < @order.appointment
-  @closure is none
-    and not arrived_in_time
-    and (now >= @order.appointment - 24h or @has_no_number_left(now))
+  has_run_out = now >= @order.appointment - 24h or @has_no_number_left(now)
+  @closure is none and (@went_astray() or (not arrived_in_time and has_run_out))
+}
+
+// The only phones that have the whole of it aren't the household's, or that was so at the
+// appointment.
+spec fn Notice.went_astray(self) -> Bool {
+  @stays_withdrawn
+    or (is_whole_on_one_phone(@attempts) and not is_whole_on_approved_phone(@attempts, @contacts))
 }
 
 // There's nothing more to try, and the wait for the last try's receipts is over.
@@ -578,7 +623,11 @@ spec fn Notice.has_no_number_left(self, now: Moment) -> Bool {
 }
 
 pub spec fn Notice.reason_to_call(self, now: Moment) -> CallReason {
-  if @delivered_at is not none { return :delivered_late }
+  if @delivered_at is not none {
+    return if @went_astray() { :number_withdrawn } else { :delivered_late }
+  }
+
   if now >= @order.appointment { return :missed }
-  if @has_no_number_left(now) { :no_number_left } else { :appointment_near }
+  if @has_no_number_left(now) { return :no_number_left }
+  if now >= @order.appointment - 24h { :appointment_near } else { :number_withdrawn }
 }

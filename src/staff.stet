@@ -50,17 +50,17 @@ pub fn save_household(edit state: State, request: HouseholdRequest, now: Moment)
   state.households.put(id, household)
 }
 
-// Gives a household's new numbers to each of its undelivered notices, and touches no other.
+// Gives a household's new numbers to each notice that follows them, and touches no other.
 fn update_contacts(edit state: State, household: Id, contacts: [Contact], now: Moment) {
   claim every id: Id {
-    if (old state).is_undelivered(id, household) {
+    if (old state).is_following(id, household, now) {
       has_new_contacts(state.notices.row(id), (old state).notices.row(id), contacts)
     } else {
       identical(state.notices.row(id), (old state).notices.row(id))
     }
   }
 
-  ids = state.undelivered_notices(household)
+  ids = state.notices_following(household, now)
   for done, id in ids {
     invariant every key: Id {
       if ids[..done].has(key) {

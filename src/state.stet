@@ -12,7 +12,7 @@ import ./templates { Bilingual }
 pub data NoticeIndexes {
   queue: store.Index<(Id, Moment)>,    // The gateway whose turn it is, and since when.
   standby: store.Index<(Id, Moment)>,  // Each other gateway that could take over.
-  undelivered: store.Index<Id>,        // By household.
+  household: store.Index<Id>,
   call_from: store.Index<Moment>,
 }
 
@@ -23,7 +23,7 @@ pub NoticeIndexes is store.Indexes<Id, Notice> {
       add_standbys(edit @standby, notice, next.gateway)
     }
 
-    if notice.delivered_at is none { @undelivered.add(notice.order.household) }
+    @household.add(notice.order.household)
     if notice.call_from() is some(moment) { @call_from.add(moment) }
   }
 }
@@ -66,15 +66,17 @@ pub State is saved_state.Stored {
   // This runs after every change, and nothing is saved if a rule is broken. Each rule is also
   // proved of every command, including any that's added later.
   fn rules(before: State, after: State, edit tx: saved_state.Tx) {
+    // A delivered notice that an older build saved may have old numbers until its household is
+    // saved.
     numbers_match = after.notices.all_changes(
       before.notices,
-      (id, _, _) => after.has_current_numbers(id),
+      (id, _, notice) => notice?.delivered_at is not none or after.has_current_numbers(id),
     )
       and after.households.all_changes(before.households, (household, _, _) => {
-        after.undelivered_notices(household).all(id => after.has_current_numbers(id))
+        after.notices_following(household, tx.now).all(id => after.has_current_numbers(id))
       })
 
-    tx.guard_rule("an undelivered notice has its household's approved numbers", numbers_match)
+    tx.guard_rule("a notice has its household's approved numbers", numbers_match)
 
     notices_are_kept = after.notices.all_changes(before.notices, (_, was, now) => {
       was is none or (now?.order == was?.order and now?.text == was?.text)
@@ -93,6 +95,9 @@ pub State is saved_state.Stored {
     if not tx.skips_proof {
       proved require if before.is_valid() { after.is_valid() }
       proved require if before.is_valid() { numbers_match }
+      proved require every now: Moment {
+        if now >= tx.now and before.is_up_to_date(now) { after.is_up_to_date(now) }
+      }
     }
   }
 }
@@ -113,24 +118,60 @@ pub spec fn State.is_valid(self) -> Bool {
     }
 }
 
-pub proof fn new_state_is_valid() { claim State {}.is_valid() }
+// Each notice that still follows its household's numbers has them, even if it's delivered.
+pub spec fn State.is_up_to_date(self, now: Moment) -> Bool {
+  every id: Id {
+    if @notices.row(id) is some(notice) and notice.follows_numbers(now) {
+      @households.row(notice.order.household) is some(household)
+        and notice.contacts == household.contacts()
+    }
+  }
+}
+
+pub proof fn new_state_is_valid(now: Moment) {
+  claim State {}.is_valid() and State {}.is_up_to_date(now)
+}
+
+// If a notice has reached only phones that are no longer its household's, it needs a call.
+pub proof fn wrong_number_gets_a_call(state: State, id: Id, now: Moment) {
+  require state.is_up_to_date(now)
+  claim if state.notices.row(id) is some(notice)
+      and state.households.row(notice.order.household) is some(household)
+      and notice.closure is none
+      and now < notice.order.appointment
+      and only_strangers_have(notice, household) {
+    notice.needs_call(now)
+  }
+}
+
+spec fn only_strangers_have(notice: Notice, household: Household) -> Bool {
+  (any attempt in notice.attempts { attempt.is_complete() }) and every attempt in notice.attempts {
+    every number in household.numbers {
+      not (number.approved and number.phone == attempt.contact.phone and attempt.is_complete())
+    }
+  }
+}
 
 fn State.has_current_numbers(self, id: Id) -> Bool {
   notice = @notices.get(id) else return false
   household = @households.get(notice.order.household) else return false
-  notice.delivered_at is not none or notice.contacts == household.contacts()
+  notice.contacts == household.contacts()
 }
 
-pub fn State.undelivered_notices(self, household: Id) -> List<Id> {
-  claim every id: Id { result.has(id) == @is_undelivered(id, household) }
+// The notices that a change to this household's numbers applies to.
+pub fn State.notices_following(self, household: Id, now: Moment) -> List<Id> {
+  claim every id: Id { result.has(id) == @is_following(id, household, now) }
 
-  @notices.all_with_key(it => it.undelivered, household).keys()
+  @notices
+    .all_with_key(it => it.household, household)
+    .keys()
+    .filter(id => @notices.read(id, notice => notice.follows_numbers(now)) == true)
 }
 
-pub spec fn State.is_undelivered(self, id: Id, household: Id) -> Bool {
+pub spec fn State.is_following(self, id: Id, household: Id, now: Moment) -> Bool {
   @notices.row(id) is some(notice)
     and notice.order.household == household
-    and notice.delivered_at is none
+    and notice.follows_numbers(now)
 }
 
 pub fn State.notices_to_call(self, now: Moment) -> List<Id> {

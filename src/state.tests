@@ -1,6 +1,7 @@
 // These tests break each rule in `State.rules` on purpose, which the commands never do.
 import ./helpers { at }
 import ./households { Number }
+import ./staff
 
 fn household_with(approved: Bool) -> Household {
   number = Number { phone: "+962700000001", gateway: "north", approved }
@@ -44,6 +45,30 @@ test "a notice's numbers can't differ from its household's" {
     state => state.notices.put("n2", notice_saying("Come", household_with(false)))
   )
   expect not is_allowed(state => state.households.put("h1", household_with(false)))
+}
+
+test "a change of numbers can't pass over a delivered notice" {
+  expect not is_allowed(state => {
+    state.households.put("h1", household_with(false))
+    state.notices.put("n1", notice_saying("Come", household_with(false)))
+  })
+}
+
+test "a withdrawal that an older build saved blocks no receipt, and the next HOUSEHOLD lists it" {
+  now = at("2027-03-10 13:00")
+  var before = State {}
+  before.gateways.put("north", Limits { gsm7: 160, ucs2: 70 })
+  before.households.put("h1", household_with(false))
+  before.notices.put("n1", delivered_notice())
+
+  var after = copy before, tx = saved_state.fake_tx("", now)
+  expect after.notices.update("n1", notice => notice.record(0, 0, :unreachable, now))
+  saved_state.run_rules(before, after, edit tx)
+  expect tx.broken_rule is none
+
+  request = staff.HouseholdRequest { id: "h1", numbers: household_with(false).numbers }
+  staff.save_household(edit after, request, now)
+  expect after.notices_to_call(now) == ["n1"]
 }
 
 test "a notice can't be removed or reworded" {
