@@ -593,3 +593,59 @@ test "a withdrawal is still listed if the clock is put back" {
     expect_withdrawn([])
   })
 }
+
+// ## Corrected limits
+
+test "correcting a mistyped limit lets every notice that it stopped go out" {
+  set_time_limit(120s)
+  with_example([number_a], () => {
+    for index in 2..=500 {
+      save_numbers([number_a], "h{index}")
+      expect send("staff", example_notice.replace("1\"", "{index}\"")) == "OK"
+    }
+
+    collect_100 = `COLLECT {"max_notices":100}`
+    save_limits("north", 160, 7)
+    for _ in 0..5 { expect send("north", collect_100) == "OK []" }
+    expect call_list().total == 500
+    save_limits("north", 160, 7)
+    expect call_list().total == 500
+
+    save_limits("north", 160, 70)
+    expect call_list().total == 0 and report().status == :sending and report().dropped.is_empty()
+    var batches = List<Batch>()
+    for _ in 0..5 { batches.append(ask("north", collect_100)) }
+    expect Set.of(batches.map(batch => batch.notice)).size == 500
+    expect batches.all(batch => batch.attempt == 1 and batch.parts.size == 2)
+  })
+}
+
+test "a number that comes back waits for the one being tried, and then gets its missing parts" {
+  with_example([number_a, number_b], () => {
+    expect collect("north").size == 1
+    expect send("north", receipt(1, 1)) == "OK"
+    save_limits("north", 160, 7)
+    for round in 0..3 {
+      move_clock(10m)
+      expect collect("north").is_empty()
+      expect collect("south").map(batch => (batch.attempt, batch.parts.size)) == [(2, 2)]
+      if round == 0 { save_limits("north", 160, 70) }
+    }
+
+    move_clock(10m)
+    batches = collect("north")
+    expect part_numbers(batches) == [2] and batches[0].attempt == 1
+    expect report().attempts[0].tries == 2
+  })
+}
+
+test "raising a limit doesn't bring back a number that's unreachable" {
+  with_example([number_a], () => {
+    expect collect("north").size == 1
+    expect send("north", receipt(1, 1, :unreachable)) == "OK"
+    save_limits("north", 200, 100)
+    move_clock(10m)
+    expect collect("north").is_empty() and report().status == :no_number_left
+    expect report().dropped == [reports.DropReport { phone: "+962700000001", reason: :unreachable }]
+  })
+}

@@ -137,9 +137,37 @@ def notices_that_cannot_be_split():
     assert [batch["notice"] for batch in batches] == ["waiting"]
 
 
+def a_correction_of_more_than_one_change_can_save():
+    """A mistyped limit stops over 64 MiB of notices, and its gateway polls while it's corrected."""
+    staff, gateway = Client("staff"), Client("north")
+    staff.send("GATEWAY", id="north", limits={"gsm7": 1, "ucs2": 70})
+    staff.send("TEMPLATE", id="plain", arabic="a", english="a")
+    names = [f"stopped-{index}" for index in range(1100)]
+    order = {"household": "h1", "template": "plain", "appointment": NEXT_WEEK}
+    for name in names:
+        staff.send("NOTICE", id=name, details={"note": "a" * 64_000}, **order)
+    for _ in range(11):
+        assert gateway.send("COLLECT", max_notices=100) == []
+
+    collected = []
+    with ThreadPoolExecutor(1) as pool:
+        correction = pool.submit(staff.send, "GATEWAY", id="north", limits={"gsm7": 160, "ucs2": 70})
+        while not correction.done():
+            collected += gateway.send("COLLECT")
+        correction.result()
+    while batches := gateway.send("COLLECT", max_notices=100):
+        collected += batches
+    assert sorted(batch["notice"] for batch in collected) == sorted(names)
+
+
 if __name__ == "__main__":
     with running_server(hours_from_now(2, 3)):
-        for check in [a_campaign_by_many_clients, the_largest_notices, notices_that_cannot_be_split]:
+        for check in [
+            a_campaign_by_many_clients,
+            the_largest_notices,
+            notices_that_cannot_be_split,
+            a_correction_of_more_than_one_change_can_save,
+        ]:
             started = time.monotonic()
             check()
             print(f"{check.__name__}: {time.monotonic() - started:.1f} s")
