@@ -9,7 +9,7 @@ import ./reports
 import ./staff
 import ./templates
 
-const notice_ids: [Id] = ["n1", "n2"]
+const notice_ids: [Id] = ["n1", "n2", "n3"]  // Staff may end the last.
 const gateway_ids: [Id] = ["north", "south"]
 const phones: [Phone] = ["+962700000001", "+962700000002", "+962700000003"]
 const wording = "موعدكم غدا\nCome tomorrow"
@@ -26,6 +26,7 @@ type World {
   arrived: List<Given> = [],
   last_tries: Map<(Id, Phone, Id), Moment> = Map(),  // By notice, number and gateway.
   delivered_at: Map<Id, Moment> = Map(),
+  ended: Set<Id> = Set(),
   only_strangers_have: Map<Id, Bool> = Map(),  // By notice, as of now or its appointment.
 }
 
@@ -55,10 +56,32 @@ fn World.new() -> World {
   world
 }
 
+// Now and then it's mistyped, and leaves no room beside the label.
+fn any_limit() -> alphabets.Limit {
+  if Sim.below(5) == 4 { 6 } else { 14 + Sim.below(20) }
+}
+
 fn World.change_limits(edit self, id: Id) {
-  limits = Limits { gsm7: 14 + Sim.below(20), ucs2: 14 + Sim.below(20) }
+  limits = Limits { gsm7: any_limit(), ucs2: any_limit() }
+  is_raised = @limits.get(id) is some(was) and (limits.gsm7 > was.gsm7 or limits.ucs2 > was.ucs2)
+  before = @state.notices.all().to_list()
   @limits[id] = limits
   staff.save_gateway(edit @state, staff.GatewayRequest { id, limits })
+
+  for (notice, was) in before {
+    is_wanted = not @delivered_at.has(notice) and not @ended.has(notice) and @now < appointment()
+    expect @state.notice(notice).dropped == was.dropped.filter(entry => {
+      not (is_raised
+        and is_wanted
+        and entry.contact.gateway == id
+        and entry.reason is :does_not_fit)
+    })
+  }
+}
+
+fn World.end(edit self, notice: Id) {
+  staff.close_notice(edit @state, staff.NoticeId { notice }, notices.Closure.all[Sim.below(2)])
+  @ended.add(notice)
 }
 
 fn World.change_numbers(edit self) {
@@ -78,7 +101,7 @@ fn World.collect(edit self, gateway: Id) {
     }
 
     expect @numbers.has(Number { phone: batch.phone, gateway, approved: true })
-    expect not @delivered_at.has(batch.notice)
+    expect not @delivered_at.has(batch.notice) and not @ended.has(batch.notice)
     route = (batch.notice, batch.phone, gateway)
     if @last_tries.get(route) is some(tried) { expect @now - tried >= 10m }
     @last_tries[route] = @now
@@ -141,12 +164,17 @@ fn World.check_reports(edit self) {
   topics =
     reports.calls(@state, reports.CallsRequest {}, @now).households.flat_map(call => call.notices)
   for id in notice_ids {
+    reason = topics.first_where(topic => topic.notice == id)?.reason
+    if @ended.has(id) {
+      expect reason is none
+      continue
+    }
+
     reached = @phones_reached(id)
     has_it = @numbers.any(number => number.approved and reached.has(number.phone))
     if has_it and not @delivered_at.has(id) { @delivered_at[id] = @now }
     expect (reports.status(@state, id, @now).status is :delivered) == @delivered_at.has(id)
 
-    reason = topics.first_where(topic => topic.notice == id)?.reason
     if @now < appointment() {
       @only_strangers_have[id] = not reached.is_empty() and not has_it
     }
@@ -168,15 +196,16 @@ test "the rules hold in any order of collections, receipts, changes and waits" {
   simulate(() => {
     var world = World.new()
     for _ in 0..150 {
-      match Sim.below(24) {
+      match Sim.below(27) {
         0..=6 => world.collect(gateway_ids[Sim.below(2)])
         7..=9 => world.send_receipt(:delivered)
         10 => world.send_receipt(:failed)
         11 => world.send_receipt(:unreachable)
         12 => world.change_numbers()
-        13 => world.change_limits(gateway_ids[Sim.below(2)])
-        14..=21 => world.now += 5m
-        else => world.now += 3h
+        13..=15 => world.change_limits(gateway_ids[Sim.below(2)])
+        16..=23 => world.now += 5m
+        24..=25 => world.now += 3h
+        else => world.end("n3")
       }
 
       world.check_reports()
