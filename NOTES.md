@@ -11,7 +11,6 @@
 - Should a try count if the gateway never got its parts? It does, so three lost replies use up a number. The alternative is for gateways to acknowledge each COLLECT.
 - How long may a gateway hold parts? Until `send_before`, which can be 13 hours away, and a withdrawal or CANCEL doesn't recall them. The alternative is a deadline of ten minutes.
 - Should a gateway lose its turn to a backlog, or to the server's own downtime? It does after an hour, so the household's second choice gets the notice. The alternative is to take over only from a gateway that has stopped polling.
-- Should a number that was dropped as `does_not_fit` come back when its gateway's limits are raised? It doesn't, so a mistyped limit sends each notice that's collected meanwhile to its next number or the call list.
 - Should missed appointments stay at the top of the call list? They do until staff end them, ahead of households that can still be reached in time.
 - May CALLS lose its `skip`? It's kept for existing clients, but only paging with `after` is sure to reach everyone.
 
@@ -25,6 +24,7 @@
 7. What the server has confirmed is never lost, and no late or repeated receipt undoes a delivery.
 8. A number gets three tries, at least ten minutes apart, and a notice that's due is in the queue of a gateway that can send it.
 9. If the whole of a notice has reached only phones that are no longer the household's, and its appointment is ahead, the household is on the call list, unless staff ended the notice.
+10. Correcting a limit lets the notices that it stopped go out, and never brings back a number dropped for another reason.
 
 ## Other rules
 - A part ends between words where it can. Each part is in the alphabet that its own characters need.
@@ -40,7 +40,8 @@
 - A late receipt counts, even after a fallback. So a household may get a notice on two phones.
 - A part that `failed` waits for the next try, like one with no receipt. A COLLECT whose reply is lost, or held back by its deadline or by quiet hours, uses up a try.
 - If a gateway's limits are lowered so that earlier parts no longer fit, the whole notice is split and sent again, with three new tries.
-- If a character can't fit in a gateway's part, that number is dropped as `does_not_fit`. A notice never goes back to a dropped number on the same gateway.
+- If a character can't fit in a gateway's part, that number is dropped as `does_not_fit`. A notice goes back to a dropped number on the same gateway only when a limit is raised, which counts even if the other is lowered.
+- GATEWAY brings notices back 16 MiB at a time, and saves the limits with the last of them. If it's cut off, the old limits stand until it's sent again. A COLLECT in between goes by the old limits, so many gateway connections that poll without a pause can hold up a large correction.
 - No gateway takes over from another in the first hour after quiet hours, however short they are.
 - A gateway's hour, and a notice's place in its queue, date from when the notice fell due in that gateway's turn. A change of numbers or a late receipt starts them again only if it passes the turn to another gateway.
 - A notice that was found expired isn't sent even if the clock is then put back, but it's on the call list.

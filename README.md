@@ -61,6 +61,8 @@ A gateway should poll every minute or so. It sends each part as a message of its
 
 Each number gets three tries, ten minutes apart, and a retry has only the missing parts. The next approved number then gets the whole notice, split for its own gateway. That happens at once if a number is `unreachable`. If a gateway leaves a notice uncollected for an hour, a number on another gateway takes over.
 
+A number is dropped as `does_not_fit` if its gateway's limits leave no room for some character. When GATEWAY raises either limit, those numbers come back, for every notice that's undelivered, not ended and before its appointment. Each takes its place in the staff's order, behind a number that's being tried, and goes on with its missing parts and its count of tries if its parts fit again. If the notice still can't fit, COLLECT drops the number again.
+
 A household is on the call list if a notice has `no_number_left`, is still undelivered 24 hours ahead (`appointment_near`) or at the appointment (`missed`), or was confirmed only after it (`delivered_late`).
 
 It's also listed as soon as no phone that received the whole notice is still approved for it (`number_withdrawn`). Leaving a number out withdraws it, as does `approved:false`, but moving it to another gateway doesn't. A delivered notice stays `delivered`, and isn't sent again. Approving the phone again takes it off the list, as does a late receipt that completes it on another approved phone. From the appointment on, a withdrawal lists nothing new, and a delivered notice that's listed stays until CALLED or CANCEL.
@@ -88,6 +90,8 @@ The proofs start from a request that has been read, and end at the values that g
 - A new notice is due at once. A notice that's due is in the queue of its number's gateway, whose limits are known, and the one that has waited longest is found first.
 - Outside quiet hours, a gateway with a notice due in its queue gets at least one batch, unless it has expired or unsplittable ones to clear, the save fails, or the batch is held back as above. Clearing those, and how many batches it gets, is only tested.
 - Another gateway takes over only after a full hour of one gateway's turn, with no quiet moment in it. While the turn stays with that gateway, no receipt or change of numbers puts the notice off, except to keep a number's tries ten minutes apart. That the other gateway's COLLECT finds the notice is only tested.
+- A higher limit is saved only once that gateway's `does_not_fit` numbers are back, for every notice that's undelivered, not ended and before its appointment. GATEWAY touches no other notice. That a correction too large for one change gets to its end is only tested.
+- Bringing those numbers back brings back no other, keeps their parts and tries, and cuts no wait short. A gateway that gets the turn back has its full hour.
 
 **Delivery**
 - A notice becomes delivered only when every part of one attempt has reached one number that's approved at that moment, and the last such receipt does deliver it. Reaching only a withdrawn number isn't a delivery.

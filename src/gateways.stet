@@ -1,5 +1,4 @@
 // The commands that gateways send. Each edits a draft of the State, which is discarded if it fails.
-import bytes
 import json { Json }
 import ./attempts { Message }
 import ./households { Phone }
@@ -9,12 +8,11 @@ import ./notices { Notice, Outcome }
 import ./parts
 import ./quiet_hours { QuietHours }
 import ./rejection { Rejection }
-import ./state { State }
+import ./state { State, enough_bytes }
 
 // These keep one COLLECT short. The rest is left for the next.
 const max_notices_visited = 1_000
 const enough_parts = 1_000
-const enough_bytes = 16 << 20  // The store refuses a change of over 64 MiB.
 
 pub type NoticeCount = Int where 1 <= it <= 100
 pub data CollectRequest is Json { max_notices: NoticeCount = 10 }
@@ -84,7 +82,7 @@ pub fn collect(
 
     // A notice that can't be split took as much work as any other, but an expired one didn't.
     if now < notice.order.appointment { handled += 1 }
-    bytes_rewritten += size_of(notice)
+    bytes_rewritten += notice.saved_size()
     state.notices.put(id, notice)
     if handled == request.max_notices or bytes_rewritten >= enough_bytes { break }
     if batches.sum(batch => batch.parts.size) >= enough_parts { break }
@@ -161,11 +159,6 @@ spec fn is_only_sent(after: Notice?, before: Notice?) -> Bool {
     and notice.contacts == was.contacts
     and notice.delivered_at == was.delivered_at
     and notice.closure == was.closure
-}
-
-// Roughly how many bytes it takes to save a notice.
-fn size_of(notice: Notice) -> Int {
-  bytes.memory_size(notice) else panic("a notice holds nothing that can't be measured")
 }
 
 fn batch_of(id: Id, notice: Notice, index: Size, quiet_from: Moment) -> Batch {

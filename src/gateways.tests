@@ -66,7 +66,7 @@ fn World.change_limits(edit self, id: Id) {
   is_raised = @limits.get(id) is some(was) and (limits.gsm7 > was.gsm7 or limits.ucs2 > was.ucs2)
   before = @state.notices.all().to_list()
   @limits[id] = limits
-  staff.save_gateway(edit @state, staff.GatewayRequest { id, limits })
+  expect staff.save_gateway(edit @state, staff.GatewayRequest { id, limits }, @now)
 
   for (notice, was) in before {
     is_wanted = not @delivered_at.has(notice) and not @ended.has(notice) and @now < appointment()
@@ -241,4 +241,25 @@ test "wherever notices have their bulk, one COLLECT rewrites at most half of wha
   rewritten = state.notices.size() - state.notices.all_by(it => it.queue).keys().size
   size = bytes.memory_size(notice) else panic("a notice can be measured")
   expect 0 < rewritten * size <= 32 << 20
+}
+
+test "a large correction takes several changes, and saves the limits only with the last" {
+  noon = at("2027-03-10 12:00")
+  mistyped = Limits { gsm7: 1, ucs2: 70 }
+  var notice = large_notice(64_000, 0), state = State {}
+  expect notice.release("north", mistyped, quiet_hours.usual, noon) is none
+  state.gateways.put("north", mistyped)
+  for index in 0..1_000 { state.notices.put("n{index}", notice) }
+
+  request = staff.GatewayRequest { id: "north", limits: Limits { gsm7: 160, ucs2: 70 } }
+  var stopped = 1_000
+  while stopped > 0 {
+    expect state.gateways.get("north") == mistyped
+    is_saved = staff.save_gateway(edit state, request, noon)
+    left = state.notices_to_call(noon).size
+    expect is_saved == (left == 0) and 0 < (stopped - left) * notice.saved_size() <= 32 << 20
+    stopped = left
+  }
+
+  expect state.gateways.get("north") == request.limits
 }

@@ -1,5 +1,6 @@
 // One notice on its way to a household, and the rules for changing it. Nothing here waits or reads
 // the clock, and other modules can't write a notice's fields.
+import bytes
 import server/store
 import ./alphabets { Limits }
 import ./attempts { Attempt }
@@ -22,6 +23,10 @@ pub data Order { household: Id, template: Id, appointment: Moment, details: Deta
 // Why a number is no longer tried.
 pub type DropReason = out_of_tries | unreachable | does_not_fit
 pub data Dropped { contact: Contact, reason: DropReason }
+
+fn Dropped.is_unfit_on(self, gateway: Id) -> Bool {
+  @reason is :does_not_fit and @contact.gateway == gateway
+}
 
 // How staff ended a notice.
 pub type Closure = called | canceled
@@ -78,12 +83,12 @@ pub type Notice {
 
   // A number that was tried keeps its turn for as long as it may be tried, and only a try gives
   // one.
-  claim every method except [release] {
+  claim every method except [release, restore_numbers] {
     @latest == old @latest or (@latest is none and old @latest is some(was) and not @may_try(was))
   }
 
-  // A number that was dropped stays dropped.
-  claim every method { (old @dropped).is_prefix_of(@dropped) }
+  // A number that was dropped stays dropped, unless a higher limit brings it back.
+  claim every method except [restore_numbers] { (old @dropped).is_prefix_of(@dropped) }
 
   // A new attempt breaks no character, and its parts are never cut again.
   claim every method {
@@ -197,6 +202,11 @@ pub fn Notice.new(order: Order, text: Str, contacts: [Contact], now: Moment) -> 
   claim not result.stays_withdrawn
 
   Notice { order, text, contacts, due: now }
+}
+
+// Roughly how many bytes it takes to save.
+pub fn Notice.saved_size(self) -> Int {
+  bytes.memory_size(self) else panic("a notice holds nothing that can't be measured")
 }
 
 // ## Whose turn it is
@@ -537,6 +547,51 @@ pub fn Notice.set_contacts(edit self, contacts: [Contact], now: Moment) {
   from = if is_latest_kept { @due } else { min(@due, now) }
   @due = end_of_waits(from, @attempts, @contacts, @dropped)
   @check_delivery(now)
+  if @turn() != turn { @due = max(@due, now) }
+}
+
+// The gateways whose limits cost it a number, if it's neither delivered nor ended.
+pub fn Notice.unfit_gateways(self) -> List<Id> {
+  claim every gateway: Id { result.has(gateway) == @is_stopped_by(gateway) }
+
+  if @delivered_at is not none or @closure is not none { return [] }
+  @dropped.filter(entry => entry.reason is :does_not_fit).map(entry => entry.contact.gateway)
+}
+
+pub spec fn Notice.is_stopped_by(self, gateway: Id) -> Bool {
+  @delivered_at is none and @closure is none and any entry in @dropped {
+    entry.contact.gateway == gateway and entry.reason is :does_not_fit
+  }
+}
+
+// Brings back the numbers that didn't fit this gateway's limits.
+pub fn Notice.restore_numbers(edit self, gateway: Id, now: Moment) {
+  // They all come back, with their parts and tries, and no other number does.
+  claim not @is_stopped_by(gateway) and @attempts == old @attempts
+  claim every entry: Dropped {
+    @dropped.has(entry)
+      == ((old @dropped).has(entry)
+        and (entry.contact.gateway != gateway or entry.reason is :unreachable | :out_of_tries))
+  }
+
+  // A number that's being tried keeps its turn. Otherwise the staff's order decides.
+  claim if old @latest is some(latest) and (old self).may_try(latest) {
+    @next_contact() == latest
+  } else {
+    @next_contact() == @contacts.first_where(contact => @may_try(contact))
+  }
+
+  // No wait is cut short, and a gateway that gets the turn back has its full hour.
+  claim @due >= old @due and @is_rescheduled(old self, false, now)
+  claim @starts_turn_afresh(old self, now)
+
+  turn = @turn()
+  if @dropped.any(entry => entry.is_unfit_on(gateway) and entry.contact == @latest) {
+    @latest = none  // It lost its turn when it was dropped.
+  }
+
+  @dropped.retain(entry => not entry.is_unfit_on(gateway))
+  @due = end_of_waits(@due, @attempts, @contacts, @dropped)
   if @turn() != turn { @due = max(@due, now) }
 }
 

@@ -233,6 +233,65 @@ test "a takeover that doesn't fit doesn't give a silent gateway another hour" {
   notice.expect_takeover("west", noon() + 1h)
 }
 
+// ## Numbers that come back
+
+const mistyped = Limits { gsm7: 6, ucs2: 6 }
+
+test "a gateway that gets the turn back has its hour" {
+  var notice = new_notice([first, second])
+  expect notice.collect("north", noon(), mistyped).is_empty()
+  notice.restore_numbers("north", noon() + 3h)
+  notice.expect_takeover("south", noon() + 4h)
+}
+
+test "a number that comes back on standby doesn't give a silent gateway another hour" {
+  var notice = new_notice([first, second])
+  expect notice.collect("south", noon() + 1h, mistyped).is_empty()
+  notice.restore_numbers("south", noon() + 61m)
+  expect notice.collect("south", noon() + 61m) == all_parts
+}
+
+test "a number that comes back doesn't cut short the wait for another's last try" {
+  var notice = new_notice([first, second])
+  expect notice.collect("north", noon(), mistyped).is_empty()
+  for wait in [0m, 10m, 20m] { expect notice.collect("south", noon() + wait) == all_parts }
+  notice.restore_numbers("north", noon() + 21m)
+  notice.expect_takeover("north", noon() + 30m)
+}
+
+test "a number that comes back takes its place in the staff's order, even if it was tried last" {
+  var notice = sent_notice()
+  notice.set_contacts([second, first], noon())
+  expect notice.collect("north", noon() + 10m, mistyped).is_empty()
+  notice.restore_numbers("north", noon() + 11m)
+  expect notice.collect("north", noon() + 11m).is_empty()
+  expect notice.collect("south", noon() + 11m) == all_parts
+}
+
+test "a number that still doesn't fit is dropped again" {
+  var notice = new_notice([first])
+  for _ in 0..2 {
+    expect notice.collect("north", noon(), mistyped).is_empty()
+    expect notice.dropped == [Dropped { contact: first, reason: :does_not_fit }]
+    notice.restore_numbers("north", noon())
+  }
+}
+
+test "a number that didn't fit gets nothing if it has since been withdrawn or found unreachable" {
+  var notice = sent_notice()
+  later = noon() + 10m
+  expect notice.collect("north", later, mistyped).is_empty()
+  if each(true, false) {
+    notice.set_contacts([second], later)
+  } else {
+    notice.record(0, 0, :unreachable, later)
+  }
+
+  notice.restore_numbers("north", later)
+  expect notice.dropped.all(entry => entry.reason is :unreachable)
+  expect notice.collect("north", noon() + 5h).is_empty()
+}
+
 // ## Calls
 
 test "a household needs a call once its last try has had no receipt for ten minutes" {

@@ -7,15 +7,67 @@ import ./ids { Id }
 import ./jordan
 import ./notices { Closure, Notice, Order }
 import ./rejection { Rejection }
-import ./state { State }
+import ./state { State, enough_bytes }
 import ./templates { Bilingual, Details, Languages, Words }
 
 pub data GatewayRequest is Json { id: Id, limits: Limits }
 
-pub fn save_gateway(edit state: State, request: GatewayRequest) {
-  claim state.gateways.row(request.id) == request.limits
+// Returns false if more notices come back than one change can hold, and then has to be repeated.
+// The limits are saved last, so a request that's sent again after a crash still raises them.
+pub fn save_gateway(edit state: State, request: GatewayRequest, now: Moment) -> Bool {
+  claim state.gateways.row(request.id)
+    == if result { some(request.limits) } else { (old state).gateways.row(request.id) }
 
-  state.gateways.put(request.id, request.limits)
+  // Once either limit is raised, no notice is left stopped. Nothing else touches a notice.
+  spec raises = (old state).gateways.row(request.id) is some(was)
+    and not (request.limits.gsm7 <= was.gsm7 and request.limits.ucs2 <= was.ucs2)
+  claim raises or result
+  claim every id: Id {
+    if raises and (old state).is_stopped(id, request.id, now) {
+      not (result and state.is_stopped(id, request.id, now))
+    } else {
+      identical(state.notices.row(id), (old state).notices.row(id))
+    }
+  }
+
+  GatewayRequest { id, limits } = request
+  is_raised =
+    state.gateways.get(id) is some(was) and (limits.gsm7 > was.gsm7 or limits.ucs2 > was.ucs2)
+  if is_raised and not restore_notices(edit state, id, now) { return false }
+  state.gateways.put(id, limits)
+  true
+}
+
+// Gives the notices that a gateway's limits stopped their numbers back. Returns whether it got
+// through them all.
+fn restore_notices(edit state: State, gateway: Id, now: Moment) -> Bool {
+  ids = state.notices_stopped_by(gateway, now)
+  var bytes_rewritten = 0
+  for done, id in ids {
+    invariant every key: Id {
+      if ids[..done].has(key) {
+        is_restored(state.notices.row(key), (old state).notices.row(key), gateway)
+      } else {
+        identical(state.notices.row(key), (old state).notices.row(key))
+      }
+    }
+
+    if bytes_rewritten >= enough_bytes { return false }
+    var notice = state.notices.get(id) else panic("the index has only notices that exist")
+    notice.restore_numbers(gateway, now)
+    bytes_rewritten += notice.saved_size()
+    state.notices.put(id, notice)
+  }
+
+  true
+}
+
+spec fn is_restored(after: Notice?, before: Notice?, gateway: Id) -> Bool {
+  after is some(notice)
+    and before is some(was)
+    and notice.continues(was)
+    and notice.contacts == was.contacts
+    and not notice.is_stopped_by(gateway)
 }
 
 pub data TemplateRequest is Json { id: Id, arabic: Words, english: Words }

@@ -9,9 +9,13 @@ import ./quiet_hours { QuietHours }
 import ./rejection
 import ./templates { Bilingual }
 
+// A command that rewrites many notices stops here, as the store refuses a change of over 64 MiB.
+pub const enough_bytes = 16 << 20
+
 pub data NoticeIndexes {
   queue: store.Index<(Id, Moment)>,    // The gateway whose turn it is, and since when.
   standby: store.Index<(Id, Moment)>,  // Each other gateway that could take over.
+  unfit: store.Index<Id>,              // Each gateway whose limits cost it a number.
   household: store.Index<Id>,
   call_from: store.Index<Moment>,
 }
@@ -23,12 +27,13 @@ pub NoticeIndexes is store.Indexes<Id, Notice> {
       add_standbys(edit @standby, notice, next.gateway)
     }
 
+    add_unfit(edit @unfit, notice)
     @household.add(notice.order.household)
     if notice.call_from() is some(moment) { @call_from.add(moment) }
   }
 }
 
-// A proof can follow the indexes only while this loop is kept out of add_keys.
+// A proof can follow the indexes only while these loops are kept out of add_keys.
 fn add_standbys(edit standby: store.Index<(Id, Moment)>, notice: Notice, in_turn: Id) {
   // It's on standby for each other gateway that has a number to try, and no more.
   claim every key: (Id, Moment) {
@@ -48,6 +53,21 @@ fn add_standbys(edit standby: store.Index<(Id, Moment)>, notice: Notice, in_turn
     }
 
     if other.gateway != in_turn { standby.add((other.gateway, notice.due)) }
+  }
+}
+
+fn add_unfit(edit unfit: store.Index<Id>, notice: Notice) {
+  claim every key: Id {
+    unfit.has(key) == ((old unfit).has(key) or notice.is_stopped_by(key))
+  }
+
+  gateways = notice.unfit_gateways()
+  for done, gateway in gateways {
+    invariant every key: Id {
+      unfit.has(key) == ((old unfit).has(key) or gateways[..done].has(key))
+    }
+
+    unfit.add(gateway)
   }
 }
 
@@ -172,6 +192,22 @@ pub spec fn State.is_following(self, id: Id, household: Id, now: Moment) -> Bool
   @notices.row(id) is some(notice)
     and notice.order.household == household
     and notice.follows_numbers(now)
+}
+
+// The notices that lost a number to this gateway's limits, and could still be sent.
+pub fn State.notices_stopped_by(self, gateway: Id, now: Moment) -> List<Id> {
+  claim every id: Id { result.has(id) == @is_stopped(id, gateway, now) }
+
+  @notices
+    .all_with_key(it => it.unfit, gateway)
+    .keys()
+    .filter(id => @notices.read(id, notice => now < notice.order.appointment) == true)
+}
+
+pub spec fn State.is_stopped(self, id: Id, gateway: Id, now: Moment) -> Bool {
+  @notices.row(id) is some(notice)
+    and notice.is_stopped_by(gateway)
+    and now < notice.order.appointment
 }
 
 pub fn State.notices_to_call(self, now: Moment) -> List<Id> {

@@ -85,8 +85,11 @@ fn respond_to_staff(verb: StaffVerb, request: Request) -> Text {
   claim if succeeds and verb is not :calls | :status { saved_state.Database.change returned _ }
 
   match verb {
-    // allow(mass-assignment): staff are meant to set every limit
-    :gateway => confirm((state, _) => staff.save_gateway(edit state, request.arguments()))
+    :gateway => loop {
+      // allow(mass-assignment): staff are meant to set every limit
+      is_saved = change((state, now) => staff.save_gateway(edit state, request.arguments(), now))
+      if is_saved { return "OK" }
+    }
     :template => confirm((state, _) => staff.save_template(edit state, request.arguments()))
     // allow(mass-assignment): staff are meant to word each detail in both languages
     :household =>
