@@ -649,3 +649,19 @@ test "raising a limit doesn't bring back a number that's unreachable" {
     expect report().dropped == [reports.DropReport { phone: "+962700000001", reason: :unreachable }]
   })
 }
+
+// ## Deadlines
+
+fn deadlines_at(local_time: Str) -> List<Text> {
+  set_clock(local_time)
+  collect("north").map(batch => "{batch.notice} {batch.send_before}")
+}
+
+test "parts have to be sent within ten minutes, and before the appointment and quiet hours" {
+  with_example([number_a], () => {
+    expect send("staff", example_notice.replace("n1", "n2").replace("20 09:30", "10 09:04")) == "OK"
+    expect deadlines_at("2027-03-10 09:00")
+      == ["n1 2027-03-10T06:10:00.000Z", "n2 2027-03-10T06:04:00.000Z"]
+    expect deadlines_at("2027-03-10 20:55") == ["n1 2027-03-10T18:00:00.000Z"]
+  })
+}
