@@ -38,6 +38,11 @@ pub fn collect(
     every batch in result { is_allowed(batch, old state, gateway, quiet, now) }
   }
 
+  // Whatever staff withdraw or end from now on, no part may be sent over ten minutes after that.
+  claim if succeeds {
+    every batch in result { batch.send_before <= now + 10m }
+  }
+
   // It has just the missing parts of a saved attempt, which is the one that its receipts will name.
   claim if succeeds {
     every batch in result { is_saved(batch, state, gateway, now) }

@@ -23,6 +23,7 @@ type World {
   numbers: List<Number> = [],
   limits: Map<Id, Limits> = Map(),
   given: List<Given> = [],
+  batches: List<Batch> = [],
   arrived: List<Given> = [],
   last_tries: Map<(Id, Phone, Id), Moment> = Map(),  // By notice, number and gateway.
   delivered_at: Map<Id, Moment> = Map(),
@@ -105,6 +106,7 @@ fn World.collect(edit self, gateway: Id) {
     route = (batch.notice, batch.phone, gateway)
     if @last_tries.get(route) is some(tried) { expect @now - tried >= 10m }
     @last_tries[route] = @now
+    @batches.push(batch)
 
     if not @given.any(part => part.notice == batch.notice and part.attempt == batch.attempt) {
       expect batch.parts
@@ -192,6 +194,13 @@ fn World.check_reports(edit self) {
   }
 }
 
+fn World.check_deadlines(self) {
+  for batch in @batches {
+    is_approved = @numbers.any(number => number.approved and number.phone == batch.phone)
+    if @ended.has(batch.notice) or not is_approved { expect batch.send_before <= @now + 10m }
+  }
+}
+
 test "the rules hold in any order of collections, receipts, changes and waits" {
   simulate(() => {
     var world = World.new()
@@ -209,6 +218,7 @@ test "the rules hold in any order of collections, receipts, changes and waits" {
       }
 
       world.check_reports()
+      world.check_deadlines()
     }
   })
 }
