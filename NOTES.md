@@ -9,7 +9,6 @@
 - How long should households' details and old notices be kept? Nothing is removed today, and a household with one notice takes about 1 KB of memory. Once memory is full, NOTICE and COLLECT get `down`, and a long call list may not be readable.
 - Should a household be called if the last receipt comes just after its number was withdrawn? That notice isn't delivered, and goes on to the next number. It's listed meanwhile, by rule 9, as `number_withdrawn` unless another reason applies. The alternative is to wait until time or numbers run out.
 - Should a try count if the gateway never got its parts? It does, so three lost replies use up a number. The alternative is for gateways to acknowledge each COLLECT.
-- How long may a gateway hold parts? Until `send_before`, which can be 13 hours away, and a withdrawal or CANCEL doesn't recall them. The alternative is a deadline of ten minutes.
 - Should a gateway lose its turn to a backlog, or to the server's own downtime? It does after an hour, so the household's second choice gets the notice. The alternative is to take over only from a gateway that has stopped polling.
 - Should missed appointments stay at the top of the call list? They do until staff end them, ahead of households that can still be reached in time.
 - May CALLS lose its `skip`? It's kept for existing clients, but only paging with `after` is sure to reach everyone.
@@ -25,6 +24,7 @@
 8. A number gets three tries, at least ten minutes apart, and a notice that's due is in the queue of a gateway that can send it.
 9. If the whole of a notice has reached only phones that are no longer the household's, and its appointment is ahead, the household is on the call list, unless staff ended the notice.
 10. Correcting a limit lets the notices that it stopped go out, and never brings back a number dropped for another reason.
+11. No gateway is allowed to send a part more than ten minutes after its number was withdrawn or its notice was ended.
 
 ## Other rules
 - A part ends between words where it can. Each part is in the alphabet that its own characters need.

@@ -31,7 +31,7 @@ Then as the gateway, outside quiet hours:
 COLLECT's reply is one line, which is wrapped here:
 
 ```
-OK [{"notice":"n1","attempt":1,"phone":"+962700000001","send_before":"2027-01-06T18:00:00.000Z","parts":[
+OK [{"notice":"n1","attempt":1,"phone":"+962700000001","send_before":"2027-01-06T06:10:00.000Z","parts":[
   {"part":1,"alphabet":"ucs2","text":"(1/2) أمل، موعدكم يوم الخميس 14/03/2030 الساعة 09:30.\nAmal, your "},
   {"part":2,"alphabet":"gsm7","text":"(2/2) appointment is on Thursday 14/03/2030 at 09:30."}]}]
 ```
@@ -55,7 +55,7 @@ A request is one line of UTF-8, with a verb and then a JSON object. The reply is
 
 The error codes are `bad`, `missing`, `exists`, `down`, `denied` and `unknown`, and the last two close the connection, as does any error before a successful LOGIN. After `down` or no reply, send the request again.
 
-A gateway should poll every minute or so. It sends each part as a message of its own, and drops any that it still holds at `send_before`.
+A gateway should poll every minute or so. It sends each part as a message of its own, and drops any that it still holds at `send_before`. That's at most ten minutes after the try, so it should collect only what it can send in that time, by setting `max_notices`. Parts that it drops have still used up a try.
 
 ## Retries and calls
 
@@ -81,8 +81,8 @@ The proofs start from a request that has been read, and end at the values that g
 **What COLLECT hands over**
 - The notice is neither delivered nor ended, and the phone is approved for its household on that gateway.
 - The parts are just the missing ones of a saved attempt, with the right labels and alphabets, and they fit.
-- `send_before` is the appointment or the start of quiet hours, whichever comes first, and no moment until then is quiet. That's proved for a clock in the years 2023 to 8999, with Jordan three hours ahead of UTC.
-- Parts leave only after their try is saved, and only if the clock is then outside quiet hours and still before `send_before`. What a gateway does with them is up to it.
+- `send_before` is the earliest of the appointment, the start of quiet hours and ten minutes after the try, and no moment until then is quiet. That's proved for a clock in the years 2023 to 8999, with Jordan three hours ahead of UTC.
+- Parts leave only after their try is saved, and only if the clock is then outside quiet hours and at most ten minutes before `send_before`, which is brought forward if the clock was put back. What a gateway does with them is up to it.
 
 **Tries and queues**
 - Approved numbers are tried in the order that staff gave, except that one keeps its turn once it's tried, and another gateway may take over with the first of its own.

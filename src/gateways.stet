@@ -14,6 +14,9 @@ import ./state { State, enough_bytes }
 const max_notices_visited = 1_000
 const enough_parts = 1_000
 
+// Nothing recalls the parts that a gateway holds, so it may hold them only this long.
+const max_hold = 10m
+
 pub type NoticeCount = Int where 1 <= it <= 100
 pub data CollectRequest is Json { max_notices: NoticeCount = 10 }
 
@@ -82,7 +85,7 @@ pub fn collect(
     id = state.next_notice_for(gateway, quiet, now) else break
     var notice = state.notice(id)
     if notice.release(gateway, limits, quiet, now) is some(index) {
-      batches.push(batch_of(id, notice, index, quiet.next_start(now)))
+      batches.push(batch_of(id, notice, index, min(quiet.next_start(now), now + max_hold)))
     }
 
     // A notice that can't be split took as much work as any other, but an expired one didn't.
@@ -118,11 +121,12 @@ spec fn is_allowed(
     and every message in batch.parts { limits.accept(message.text) }
 }
 
-// It's the appointment or the start of quiet hours, whichever comes first, and is still to come.
+// It's the earliest of the appointment, the start of quiet hours and ten minutes from now, and is
+// still to come.
 spec fn is_deadline(deadline: Moment, appointment: Moment, quiet: QuietHours, now: Moment) -> Bool {
-  now < deadline <= appointment
+  now < deadline <= min(appointment, now + 10m)
     and quiet.leave_free(now, deadline)
-    and (deadline == appointment or quiet.cover(deadline))
+    and (deadline == appointment or quiet.cover(deadline) or deadline == now + 10m)
 }
 
 spec fn is_saved(batch: Batch, state: State, gateway: Id, now: Moment) -> Bool {
@@ -166,29 +170,45 @@ spec fn is_only_sent(after: Notice?, before: Notice?) -> Bool {
     and notice.closure == was.closure
 }
 
-fn batch_of(id: Id, notice: Notice, index: Size, quiet_from: Moment) -> Batch {
+fn batch_of(id: Id, notice: Notice, index: Size, deadline: Moment) -> Batch {
   attempt = notice.attempts[index]
   Batch {
     notice: id,
     attempt: index + 1,
     phone: attempt.contact.phone,
-    send_before: min(notice.order.appointment, quiet_from),
+    send_before: min(notice.order.appointment, deadline),
     parts: attempt.missing_messages(),
   }
 }
 
 // Saving a collection takes time, in which a batch's deadline may pass. And the store's time runs
-// ahead of a clock that has been put back, perhaps into quiet hours.
+// ahead of a clock that has been put back, perhaps into quiet hours, which mustn't give a gateway
+// longer to send.
 pub fn still_in_time(batches: [Batch], quiet: QuietHours, now: Moment) -> List<Batch> {
-  claim every batch in result { now < batch.send_before and batches.has(batch) }
+  claim every batch in result {
+    now < batch.send_before <= now + 10m and batch.is_one_of(batches, now)
+  }
+
   claim if quiet.include(now) {
     result.is_empty()
   } else {
-    every batch in batches { now >= batch.send_before or result.has(batch) }
+    every batch in batches { now >= batch.send_before or result.has(batch.held_from(now)) }
   }
 
   if quiet.include(now) { return [] }
-  batches.filter(batch => now < batch.send_before)
+  batches.map(batch => batch.held_from(now)).filter(batch => now < batch.send_before)
+}
+
+// Like the store's times, the deadline is in whole milliseconds.
+fn Batch.held_from(self, now: Moment) -> Batch {
+  claim Batch { ..result, send_before: @send_before } == self
+  claim result.send_before == min(@send_before, now.round_down(1ms) + 10m)
+
+  Batch { ..self, send_before: min(@send_before, now.round_down(1ms) + max_hold) }
+}
+
+pub spec fn Batch.is_one_of(self, collected: [Batch], now: Moment) -> Bool {
+  any batch in collected { self == batch.held_from(now) }
 }
 
 pub type Position = Int where it >= 1

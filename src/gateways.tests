@@ -101,6 +101,8 @@ fn World.collect(edit self, gateway: Id) {
       expect 8 <= time.time_of_day(moment + 3h).hour < 21 and @now <= moment < appointment()
     }
 
+    is_evening = time.time_of_day(batch.send_before + 3h).hour == 21
+    expect batch.send_before == min(@now + 10m, appointment()) or is_evening
     expect @numbers.has(Number { phone: batch.phone, gateway, approved: true })
     expect not @delivered_at.has(batch.notice) and not @ended.has(batch.notice)
     route = (batch.notice, batch.phone, gateway)

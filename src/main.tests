@@ -245,9 +245,13 @@ fn part_numbers(batches: [Batch]) -> List<Size> {
 test "a notice is collected, retried and delivered" {
   with_notice(() => {
     expect collect("south").is_empty()
-    expect send("north", "COLLECT")
+    asked = Moment.from_ms(checkpoint().at)
+    reply = send("north", "COLLECT")
+    deadline = json.decode<List<Batch>>(reply[3..])[0].send_before
+    expect asked <= deadline - 10m <= Moment.from_ms(checkpoint().at)
+    expect reply.replace("{deadline}", "DEADLINE")
       == `OK [{"notice":"n1","attempt":1,"phone":"+962700000001",`
-        + `"send_before":"2030-03-10T18:00:00.000Z","parts":[`
+        + `"send_before":"DEADLINE","parts":[`
         + `{"part":1,"alphabet":"ucs2","text":"(1/3) أمل، موعدكم 14/03/2030 "},`
         + `{"part":2,"alphabet":"ucs2","text":"(2/3) الساعة 09:30\nAmal, come "},`
         + `{"part":3,"alphabet":"gsm7","text":"(3/3) on 14/03/2030 at 09:30"}]}]`
@@ -652,9 +656,12 @@ test "raising a limit doesn't bring back a number that's unreachable" {
 
 // ## Deadlines
 
+// The request takes a few milliseconds to arrive, which this leaves out.
 fn deadlines_at(local_time: Str) -> List<Text> {
   set_clock(local_time)
-  collect("north").map(batch => "{batch.notice} {batch.send_before}")
+  batches = collect("north")
+  expect batches.all(batch => batch.send_before == batch.send_before.round_down(1ms))
+  batches.map(batch => "{batch.notice} {batch.send_before.round_down(1s)}")
 }
 
 test "parts have to be sent within ten minutes, and before the appointment and quiet hours" {
@@ -663,5 +670,14 @@ test "parts have to be sent within ten minutes, and before the appointment and q
     expect deadlines_at("2027-03-10 09:00")
       == ["n1 2027-03-10T06:10:00.000Z", "n2 2027-03-10T06:04:00.000Z"]
     expect deadlines_at("2027-03-10 20:55") == ["n1 2027-03-10T18:00:00.000Z"]
+  })
+}
+
+test "putting the clock back before a COLLECT gives the gateway no longer" {
+  with_example([number_a], () => {
+    set_clock("2027-03-10 10:00")
+    move_clock(30s)
+    save_limits("south", 161, 70)
+    expect deadlines_at("2027-03-10 10:00") == ["n1 2027-03-10T07:10:00.000Z"]
   })
 }

@@ -126,11 +126,13 @@ fn respond_to_gateway(id: Id, verb: GatewayVerb, request: Request, quiet: QuietH
 }
 
 fn hand_over(batches: [Batch], quiet: QuietHours) -> Text {
-  // By the clock as it is now, it isn't quiet and no batch's time has run out.
+  // By the clock as it is now, it isn't quiet and each batch has up to ten minutes left.
   claim before ok_reply<List<Batch>>(sent) {
     last Clock.now returned now
       and (sent.is_empty() or not quiet.include(now))
-      and every batch in sent { now < batch.send_before and batches.has(batch) }
+      and every batch in sent {
+        now < batch.send_before <= now + 10m and batch.is_one_of(batches, now)
+      }
   }
 
   ok_reply(gateways.still_in_time(batches, quiet, Clock.now()))
