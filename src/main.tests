@@ -452,6 +452,16 @@ test "the household with the earliest appointment is listed first" {
   })
 }
 
+test "CALLS refuses skip, and the connection stays open" {
+  with_notice(() => {
+    for request in [`CALLS {"skip":0}`, `CALLS {"skip":100}`] {
+      expect send("staff", request).starts_with("ERR bad ")
+    }
+
+    expect send("staff", "CALLS") == no_calls
+  })
+}
+
 test "a notice that was told by phone or canceled isn't sent or listed" {
   with_notice(() => {
     (verb, status) = each(("CALLED", notices.Status.called), ("CANCEL", notices.Status.canceled))
