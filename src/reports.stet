@@ -70,20 +70,19 @@ pub fn calls(state: State, request: CallsRequest, now: Moment) -> CallList {
   spec everyone = households_to_call(state, now)
   spec rest = everyone.filter(group => comes_after(group.value, request.after, state))
   claim if succeeds { result.total == everyone.size }
-  claim if succeeds {
-    result.households.size == (rest.size - request.skip).clamp(0, 100)
-  }
 
+  // Whatever the request, the page passes over no household that comes after its place.
+  claim if succeeds { result.households.size == min(rest.size, 100) }
   claim if succeeds {
     every index, call in result.households {
-      call.household == rest[request.skip + index].key and is_right(call, state, now)
+      call.household == rest[index].key and is_right(call, state, now)
     }
   }
 
   // There's a next page just if some are left, and it begins after this page's last household.
   claim if succeeds {
-    if rest.size > request.skip + 100 {
-      result.next == rest[request.skip + 99].value.first()?.notice
+    if rest.size > 100 {
+      result.next == rest[99].value.first()?.notice
     } else {
       result.next is none
     }
