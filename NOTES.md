@@ -11,7 +11,6 @@
 - Should a try count if the gateway never got its parts? It does, so three lost replies use up a number. The alternative is for gateways to acknowledge each COLLECT.
 - Should a gateway lose its turn to a backlog, or to the server's own downtime? It does after an hour, so the household's second choice gets the notice. The alternative is to take over only from a gateway that has stopped polling.
 - Should missed appointments stay at the top of the call list? They do until staff end them, ahead of households that can still be reached in time.
-- May CALLS lose its `skip`? It's kept for existing clients, but only paging with `after` is sure to reach everyone.
 
 ## Rules that must always hold
 1. A notice counts as delivered only when every part has reached the same number.

@@ -48,7 +48,7 @@ A request is one line of UTF-8, with a verb and then a JSON object. The reply is
 | staff | HOUSEHOLD | id, numbers, [details], [languages] | Saves a household, with its numbers in order of preference. A detail is a text, or one for each language. `languages` is `both` (the default), `arabic` or `english`. |
 | staff | NOTICE | id, household, template, appointment, [details] | Fills a notice and queues it. The appointment is in Jordan's time. |
 | staff | STATUS | notice | Shows its text, each part at each number, and its status: `sending`, `delivered`, `no_number_left`, `missed`, `called` or `canceled`. |
-| staff | CALLS | [after], [skip] | Lists the households to call, 100 at a time, earliest appointment first. If there are more, the reply has a `next`, which is the next page's `after`. |
+| staff | CALLS | [after] | Lists the households to call, 100 at a time, earliest appointment first. If there are more, the reply has a `next`, which is the next page's `after`. |
 | staff | CALLED, CANCEL | notice | Ends a notice that was told by phone or is no longer wanted. It's no longer sent or listed. |
 | gateway | COLLECT | [max_notices] | Takes the missing parts of the notices that are due, 10 by default and 100 at most. |
 | gateway | RECEIPT | notice, attempt, part, outcome | Reports a part as `delivered` or `failed`, or its number as `unreachable`. |
@@ -67,7 +67,7 @@ A household is on the call list if a notice has `no_number_left`, is still undel
 
 It's also listed as soon as no phone that received the whole notice is still approved for it (`number_withdrawn`). Leaving a number out withdraws it, as does `approved:false`, but moving it to another gateway doesn't. A delivered notice stays `delivered`, and isn't sent again. Approving the phone again takes it off the list, as does a late receipt that completes it on another approved phone. From the appointment on, a withdrawal lists nothing new, and a delivered notice that's listed stays until CALLED or CANCEL.
 
-Page through the list with `after`, and start again at the top for households that have joined or moved up since. `skip` leaves out a number of households, so paging with it passes over some if the list shrinks.
+Page through the list with `after`, and start again at the top for households that have joined or moved up since.
 
 ## What's proved
 

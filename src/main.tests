@@ -440,8 +440,8 @@ test "the household with the earliest appointment is listed first" {
     expect send("staff", amal_household.replace("true", "false")) == "OK"
     expect send("staff", `HOUSEHOLD {"id":"h2","details":{"name":"Omar"},"numbers":[]}`) == "OK"
     expect send("staff", amal_notice.replace("1\"", "2\"").replace("03-14", "03-13")) == "OK"
-    for (skip, expected) in [("0", "h2 h1"), ("1", "h1"), ("3", "")] {
-      list: reports.CallList = ask("staff", `CALLS {"skip":N}`.replace("N", skip))
+    for (place, expected) in [(`{}`, "h2 h1"), (`{"after":"n2"}`, "h1"), (`{"after":"n1"}`, "")] {
+      list: reports.CallList = ask("staff", "CALLS {place}")
       expect list.total == 2 and list.households.map(call => call.household).join(" ") == expected
     }
 

@@ -47,7 +47,7 @@ pub fn status(state: State, id: Id, now: Moment) -> NoticeReport {
 
 // A page's `next` is the following request's `after`. It names a notice, whose appointment and
 // household mark a place in the list however the list changes.
-pub data CallsRequest is Json { after: Id? = none, skip: Size = 0 }
+pub data CallsRequest is Json { after: Id? = none }
 
 pub data CallList is Json { total: Size, households: List<Call>, next: Id? }
 
@@ -94,12 +94,11 @@ pub fn calls(state: State, request: CallsRequest, now: Moment) -> CallList {
 
   groups = households_to_call(state, now)
   later = groups.filter(group => comes_after(group.value, request.after, state))
-  unread = later[min(request.skip, later.size)..]
-  page = unread.first_items(households_per_page)
+  page = later.first_items(households_per_page)
   CallList {
     total: groups.size,
     households: page.map(group => call_to(state, group.key, group.value)),
-    next: if unread.size > page.size { page.last()?.value.first()?.notice } else { none },
+    next: if later.size > page.size { page.last()?.value.first()?.notice } else { none },
   }
 }
 

@@ -93,9 +93,10 @@ def a_campaign_by_many_clients():
         list(pool.map(add_share, range(50)))
         assert sorted(sum(pool.map(deliver_share, range(50)), [])) == sorted(names)
 
-    listed = []
-    while page := staff.send("CALLS", skip=len(listed))["households"]:
-        listed += [call["household"] for call in page]
+    pages = [staff.send("CALLS")]
+    while "next" in pages[-1]:
+        pages.append(staff.send("CALLS", after=pages[-1]["next"]))
+    listed = [call["household"] for page in pages for call in page["households"]]
     assert listed == sorted(names[::10])
 
     # Staff mark each page as called before they ask for the next.
