@@ -122,6 +122,7 @@ fn update_contacts(edit state: State, household: Id, contacts: [Contact], now: M
       }
     }
 
+    if state.notices.read(id, notice => notice.contacts == contacts) == true { continue }
     _ = state.notices.update(id, notice => notice.set_contacts(contacts, now))
   }
 }

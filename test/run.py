@@ -161,6 +161,12 @@ def a_correction_of_more_than_one_change_can_save():
     assert sorted(batch["notice"] for batch in collected) == sorted(names)
 
 
+def a_household_of_large_notices_can_change_its_details():
+    """The last check left h1 with more notices than one change can rewrite."""
+    numbers = [{"phone": "+962700000001", "gateway": "north", "approved": True}]
+    Client("staff").send("HOUSEHOLD", id="h1", details={"case": "new"}, numbers=numbers)
+
+
 if __name__ == "__main__":
     with running_server(hours_from_now(2, 3)):
         for check in [
@@ -168,6 +174,7 @@ if __name__ == "__main__":
             the_largest_notices,
             notices_that_cannot_be_split,
             a_correction_of_more_than_one_change_can_save,
+            a_household_of_large_notices_can_change_its_details,
         ]:
             started = time.monotonic()
             check()
