@@ -40,7 +40,7 @@
 - A part that `failed` waits for the next try, like one with no receipt. A COLLECT whose reply is lost, or held back by its deadline or by quiet hours, uses up a try.
 - If a gateway's limits are lowered so that earlier parts no longer fit, the whole notice is split and sent again, with three new tries.
 - If a character can't fit in a gateway's part, that number is dropped as `does_not_fit`. A notice goes back to a dropped number on the same gateway only when a limit is raised, which counts even if the other is lowered.
-- GATEWAY brings notices back 16 MiB at a time, and saves the limits with the last of them. If it's cut off, the old limits stand until it's sent again. A COLLECT in between goes by the old limits, so many gateway connections that poll without a pause can hold up a large correction.
+- GATEWAY brings notices back 5,000 or 16 MiB at a time, and saves the limits with the last of them. If it's cut off, the old limits stand until it's sent again. A COLLECT in between goes by the old limits, so many gateway connections that poll without a pause can hold up a large correction.
 - No gateway takes over from another in the first hour after quiet hours, however short they are.
 - A gateway's hour, and a notice's place in its queue, date from when the notice fell due in that gateway's turn. A change of numbers or a late receipt starts them again only if it passes the turn to another gateway.
 - A notice that was found expired isn't sent even if the clock is then put back, but it's on the call list.

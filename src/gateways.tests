@@ -259,17 +259,23 @@ test "a large correction takes several changes, and saves the limits only with t
   noon = at("2027-03-10 12:00")
   mistyped = Limits { gsm7: 1, ucs2: 70 }
   var notice = large_notice(64_000, 0), state = State {}
+  count = each(1_000, 6_000)
+  if count == 6_000 {
+    notice = Notice(notices.Order { ..notice.order, details: Map() }, "a", notice.contacts, noon)
+  }
+
   expect notice.release("north", mistyped, quiet_hours.usual, noon) is none
   state.gateways.put("north", mistyped)
-  for index in 0..1_000 { state.notices.put("n{index}", notice) }
+  for index in 0..count { state.notices.put("n{index}", notice) }
 
   request = staff.GatewayRequest { id: "north", limits: Limits { gsm7: 160, ucs2: 70 } }
-  var stopped = 1_000
+  var stopped = count
   while stopped > 0 {
     expect state.gateways.get("north") == mistyped
     is_saved = staff.save_gateway(edit state, request, noon)
     left = state.notices_to_call(noon).size
     expect is_saved == (left == 0) and 0 < (stopped - left) * notice.saved_size() <= 32 << 20
+    expect stopped - left <= 5_000
     stopped = left
   }
 

@@ -10,6 +10,9 @@ import ./rejection { Rejection }
 import ./state { State, enough_bytes }
 import ./templates { Bilingual, Details, Languages, Words }
 
+// A change needs spare memory for each notice that it rewrites, however small.
+const enough_notices = 5_000
+
 pub data GatewayRequest is Json { id: Id, limits: Limits }
 
 // Returns false if more notices come back than one change can hold, and then has to be repeated.
@@ -52,7 +55,7 @@ fn restore_notices(edit state: State, gateway: Id, now: Moment) -> Bool {
       }
     }
 
-    if bytes_rewritten >= enough_bytes { return false }
+    if done >= enough_notices or bytes_rewritten >= enough_bytes { return false }
     var notice = state.notices.get(id) else panic("the index has only notices that exist")
     notice.restore_numbers(gateway, now)
     bytes_rewritten += notice.saved_size()
