@@ -26,10 +26,12 @@ pub fn save_gateway(edit state: State, request: GatewayRequest, now: Moment) -> 
     and not (request.limits.gsm7 <= was.gsm7 and request.limits.ucs2 <= was.ucs2)
   claim raises or result
   claim every id: Id {
+    after = state.notices.row(id)
+    before = (old state).notices.row(id)
     if raises and (old state).is_stopped(id, request.id, now) {
-      not (result and state.is_stopped(id, request.id, now))
+      is_restored(after, before, request.id) or (not result and identical(after, before))
     } else {
-      identical(state.notices.row(id), (old state).notices.row(id))
+      identical(after, before)
     }
   }
 
@@ -65,12 +67,19 @@ fn restore_notices(edit state: State, gateway: Id, now: Moment) -> Bool {
   true
 }
 
+// It's still wanted, and has back just the numbers that didn't fit this gateway.
 spec fn is_restored(after: Notice?, before: Notice?, gateway: Id) -> Bool {
   after is some(notice)
     and before is some(was)
     and notice.continues(was)
     and notice.contacts == was.contacts
+    and notice.delivered_at is none
+    and notice.closure is none
     and not notice.is_stopped_by(gateway)
+    and every entry in was.dropped {
+      notice.dropped.has(entry)
+        or (entry.contact.gateway == gateway and entry.reason is :does_not_fit)
+    }
 }
 
 pub data TemplateRequest is Json { id: Id, arabic: Words, english: Words }
