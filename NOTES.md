@@ -1,16 +1,7 @@
 # Notes
 
 ## Open questions
-- When are quiet hours? SPEC.md doesn't say. They are 21:00 to 08:00 in Jordan unless the operator sets others.
-- Is a "character" a code point, or what a reader sees? It's taken as what a reader sees, so an Arabic letter keeps its vowel marks.
-- Does a "bilingual" notice carry both languages? It does, Arabic first, unless the household asks for just one.
-- Is a part a message of its own, or a segment that the phone joins? It's a message of its own, with a visible label such as "(2/3) ", even if it's the only one.
-- Can any gateway reach any number? It's assumed not, so staff name each number's gateway.
-- How long should households' details and old notices be kept? Nothing is removed today, and a household with one notice takes about 1 KB of memory. Once memory is full, NOTICE and COLLECT get `down`, and a long call list may not be readable.
 - Should a household be called if the last receipt comes just after its number was withdrawn? That notice isn't delivered, and goes on to the next number. It's listed meanwhile, by rule 9, as `number_withdrawn` unless another reason applies. The alternative is to wait until time or numbers run out.
-- Should a try count if the gateway never got its parts? It does, so three lost replies use up a number. The alternative is for gateways to acknowledge each COLLECT.
-- Should a gateway lose its turn to a backlog, or to the server's own downtime? It does after an hour, so the household's second choice gets the notice. The alternative is to take over only from a gateway that has stopped polling.
-- Should missed appointments stay at the top of the call list? They do until staff end them, ahead of households that can still be reached in time.
 
 ## Rules that must always hold
 1. A notice counts as delivered only when every part has reached the same number.
@@ -26,6 +17,11 @@
 11. No gateway is allowed to send a part more than ten minutes after its number was withdrawn or its notice was ended.
 
 ## Other rules
+- A character is what a reader sees as one, so an Arabic letter keeps its vowel marks.
+- A notice carries both languages, Arabic first, unless the household asks for just one.
+- A part is a message of its own, with a visible label such as "(2/3) ", even if it's the only one.
+- Quiet hours are 21:00 to 08:00 in Jordan, unless the operator sets others.
+- A number is reached only by the gateway that staff name for it.
 - A part ends between words where it can. Each part is in the alphabet that its own characters need.
 - In GSM-7, `€` and the other extension characters count as two. UCS-2 counts UTF-16 units.
 - A notice's text is fixed when it's made. Its own details take the place of its household's, and a missing or blank detail refuses it. One that has only invisible characters, such as a direction mark, is blank.
@@ -43,6 +39,8 @@
 - GATEWAY brings notices back 5,000 or 16 MiB at a time, and saves the limits with the last of them. If it's cut off, the old limits stand until it's sent again. A COLLECT in between goes by the old limits, so many gateway connections that poll without a pause can hold up a large correction.
 - No gateway takes over from another in the first hour after quiet hours, however short they are.
 - A gateway's hour, and a notice's place in its queue, date from when the notice fell due in that gateway's turn. A change of numbers or a late receipt starts them again only if it passes the turn to another gateway.
+- A backlog, or the server's own downtime, counts against a gateway's hour.
+- Missed appointments stay at the top of the call list until staff end them.
 - A notice that was found expired isn't sent even if the clock is then put back, but it's on the call list.
 - A COLLECT may return fewer notices than are due, or none while it clears expired or unsplittable ones. It clears at most 1,000, and fewer if they're large.
 - A line has at most 64 KiB, a filled notice 8,000 bytes, and a household 10 numbers. A size limit is 1 to 100,000.

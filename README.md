@@ -11,6 +11,10 @@ A TCP server that sends appointment notices in Arabic and English to households 
 
 The last two options show their defaults. Each variable has `name:token` pairs, and a gateway's name is its id. Make real tokens from 16 random bytes. Connections aren't encrypted, so use a TLS proxy or a VPN to reach the server from other machines.
 
+Nothing is ever removed, and all of it is kept in memory. Allow 3 KB for each household with one notice like the one below, and 2 KB for each further notice, so 300 MB for 100,000 households with one each. Longer texts and fallbacks take more. The limit is `STET_MEMORY`, as in `STET_MEMORY=2G`, or else the container's or the machine's memory.
+
+Memory is full at three quarters of that limit. Writes that add data then get `down`, including new households, NOTICE and COLLECT, so notices stop going out. Nothing that was saved is lost, and STATUS still works, but a long call list may close the connection with no reply, even a little before memory is full. Restart the server with more memory to go on.
+
 ## A first notice
 
 Connect with any line client, such as `nc 127.0.0.1 9000`. As staff:
@@ -99,11 +103,12 @@ The proofs start from a request that has been read, and end at the values that g
 
 **The call list**
 - A notice needs a call if staff haven't ended it, it didn't arrive before the appointment, and either the appointment is at most 24 hours away or no number is left.
-- Until its appointment, a notice that staff haven't ended also needs a call if the whole of it has reached only phones that its household no longer approves. That leaves out withdrawals that an older build saved. After the appointment, no receipt changes whether a delivered notice is listed.
+- Until its appointment, a notice that staff haven't ended also needs a call if the whole of it has reached only phones that its household no longer approves. That leaves out withdrawals that an older build saved, and a clock that's put back from after the appointment. From the appointment on, no receipt changes whether a delivered notice is listed. That no HOUSEHOLD does is only tested.
 - CALLS has each household with such a notice once, and no other household. Each comes with its approved phones, just those notices, and the right reasons. A page is the next 100 of that list, and has a `next` just if more follow. Their order, and which of them come after a `next`, is only tested.
 
 **Saved data**
 - No command removes or rewords a notice or undoes a delivery, and an undelivered notice always has its household's approved numbers. These are also checked on every write, which isn't saved if it breaks one.
+- A delivered notice has those numbers too, until its appointment or until staff end it, unless an older build left it with others.
 - A write's `OK` comes only after the store has taken it. That it then survives a crash is only tested.
 - Only a client that's logged in as staff reaches the staff's commands, and a gateway acts only under its own name. Checking its token is only tested.
 
