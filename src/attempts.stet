@@ -58,6 +58,7 @@ pub fn Attempt.missing_messages(self) -> List<Message> {
 
   var messages = List<Message>()
   for index, part in @parts {
+    // There's one message for each missing part so far.
     invariant messages.size == @parts[..index].count(earlier => earlier.state is not :delivered)
 
     if part.state is :delivered { continue }

@@ -140,6 +140,8 @@ fn split_for_total(characters: [Str], limits: Limits, total_digits: Size) -> Lis
   while start < characters.size {
     // The parts so far are made of just the characters before `start`.
     invariant start <= characters.size and bodies.join("") == characters[..start].join("")
+
+    // Each of them has one or more whole characters.
     invariant keep_whole(bodies, characters) and bodies.size <= start
 
     proof larger_has_more_digits(bodies.size + 1, characters.size)
@@ -186,10 +188,13 @@ fn most_that_fit(characters: [Str], limits: Limits, reserved: Size) -> Size {
 
   var low = 0, high = search_bound(characters, limits, reserved)
   while low < high {
+    // The search stays inside the text.
     invariant 0 <= low <= high <= characters.size
 
-    // `low` characters fit, and `high` reaches 0 only if the first character alone doesn't.
+    // `low` characters fit.
     invariant low == 0 or limits.have_room(reserved, characters[..low].join(""))
+
+    // `high` reaches 0 only if the first character alone doesn't fit.
     invariant high > 0 or characters.is_empty() or not limits.have_room(reserved, characters[0])
 
     middle = (low + high + 1) / 2
