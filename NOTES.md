@@ -1,7 +1,7 @@
 # Notes
 
 ## Open questions
-- Should a household be called if the last receipt comes just after its number was withdrawn? That notice isn't delivered, and goes on to the next number. It's listed meanwhile, by rule 9, as `number_withdrawn` unless another reason applies. The alternative is to wait until time or numbers run out.
+- Should a withdrawal list a correction whose own appointment has passed, while an old one is still ahead? Say the 28th is moved to the 11th, the move is delivered, and that phone is withdrawn on the 12th. If it was a stranger's, the household may still come on the 28th. It isn't listed, since `number_withdrawn` goes by the notice's own appointment, so rule 12 counts that delivery.
 
 ## Rules that must always hold
 1. A notice counts as delivered only when every part has reached the same number.
@@ -15,6 +15,9 @@
 9. If the whole of a notice has reached only phones that are no longer the household's, and its appointment is ahead, the household is on the call list, unless staff ended the notice.
 10. Correcting a limit lets the notices that it stopped go out, and never brings back a number dropped for another reason.
 11. No gateway is allowed to send a part more than ten minutes after its number was withdrawn or its notice was ended.
+12. No household is left expecting an appointment that staff moved or called off. In the 24 hours before it, the household has the latest correction or is on the call list, unless staff ended that correction.
+13. An old date never follows a new one. Once a correction is collected, no gateway is still allowed to send a part of an earlier notice in its chain.
+14. A chain has exactly one notice that isn't replaced, whatever is repeated, sent at the same time or cut off by a crash.
 
 ## Other rules
 - A character is what a reader sees as one, so an Arabic letter keeps its vowel marks.
@@ -26,10 +29,15 @@
 - In GSM-7, `€` and the other extension characters count as two. UCS-2 counts UTF-16 units.
 - A notice's text is fixed when it's made. Its own details take the place of its household's, and a missing or blank detail refuses it. One that has only invisible characters, such as a direction mark, is blank.
 - A template has no way to write a brace of its own, but a detail may have one.
-- Repeating a NOTICE changes nothing. To move an appointment, cancel its notice and make one with a new id.
+- A MOVE or CALLOFF is a repeat only if it gives the same details as the first time. Spelling out one that was inherited makes it a different request.
+- A MOVE or CALLOFF that can be read is refused first for a taken id, then for a missing or replaced notice, and then for anything else.
+- A correction starts afresh with every approved number, even one that the replaced notice dropped.
+- A correction with no approved number is listed as `no_number_left` at once, without waiting out its chain's ten minutes.
+- If an older build saved a try without its time, a correction waits ten minutes from the latest that it could have been.
 - If a notice gets both CALLED and CANCEL, STATUS goes by the later one.
 - HOUSEHOLD replaces the whole household, so details and languages that are left out go back to their defaults.
 - A change to a household's numbers applies at once to its undelivered notices. Parts that reach a withdrawn number don't deliver a notice, unless the number is approved again.
+- If the last receipt comes after its number was withdrawn, the notice isn't delivered and goes on to the next number. The household is listed meanwhile, as `number_withdrawn` unless another reason applies.
 - If a build without `number_withdrawn` saved a withdrawal, the delivered notice is listed only at the household's next HOUSEHOLD, even one that changes nothing.
 - A number that's withdrawn and approved again keeps its count of tries, and the notice waits until ten minutes after the last one. Moved to another gateway, a number starts afresh.
 - A late receipt counts, even after a fallback. So a household may get a notice on two phones.
