@@ -5,6 +5,7 @@ import time
 import ./alphabets { Limits }
 import ./helpers { at }
 import ./households { Number }
+import ./orders
 import ./reports
 import ./staff
 import ./templates
@@ -81,7 +82,8 @@ fn World.change_limits(edit self, id: Id) {
 }
 
 fn World.end(edit self, notice: Id) {
-  staff.close_notice(edit @state, staff.NoticeId { notice }, notices.Closure.all[Sim.below(2)])
+  closure: notices.Closure = if Sim.below(2) == 0 { :called } else { :canceled }
+  staff.close_notice(edit @state, staff.NoticeId { notice }, closure)
   @ended.add(notice)
 }
 
@@ -230,7 +232,7 @@ test "the rules hold in any order of collections, receipts, changes and waits" {
 // A notice with the longest text, that has this much in its details and has been split this often.
 fn large_notice(detail_size: Size, splits: Size) -> Notice {
   details: templates.Details = Map.of_pairs([("note", :same("a".repeat(detail_size)))])
-  order = notices.Order { household: "h", template: "t", appointment: appointment(), details }
+  order = orders.Order { household: "h", template: "t", appointment: appointment(), details }
   contact = households.Contact { phone: phones[0], gateway: "north" }
   noon = at("2027-03-10 12:00")
   var notice = Notice(order, "a".repeat(8_000), [contact], noon)
@@ -261,7 +263,7 @@ test "a large correction takes several changes, and saves the limits only with t
   var notice = large_notice(64_000, 0), state = State {}
   count = each(1_000, 6_000)
   if count == 6_000 {
-    notice = Notice(notices.Order { ..notice.order, details: Map() }, "a", notice.contacts, noon)
+    notice = Notice(orders.Order { ..notice.order, details: Map() }, "a", notice.contacts, noon)
   }
 
   expect notice.release("north", mistyped, quiet_hours.usual, noon) is none

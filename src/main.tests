@@ -193,7 +193,9 @@ fn ask<T: json.Json + Owned>(connection: Str, request: Str) -> T {
   json.try_decode<T>(reply[3..]) else panic("the reply has the wrong form")
 }
 
-fn report() -> reports.NoticeReport { ask("staff", `STATUS {"notice":"n1"}`) }
+fn about(verb: Str, notice: Str) -> Text { "{verb} \{\"notice\":\"{notice}\"}" }
+
+fn report(notice: Str = "n1") -> reports.NoticeReport { ask("staff", about("STATUS", notice)) }
 
 test "a notice is filled once, and repeating its request changes nothing" {
   with_notice(() => {
@@ -689,5 +691,162 @@ test "putting the clock back before a COLLECT gives the gateway no longer" {
     move_clock(30s)
     save_limits("south", 161, 70)
     expect deadlines_at("2027-03-10 10:00") == ["n1 2027-03-10T07:10:00.000Z"]
+  })
+}
+
+// ## Moves and call-offs
+
+const old_visit = "2027-03-14 09:30"
+const new_visit = "2027-03-28 11:00"
+
+const english_household = `HOUSEHOLD {"id":"h1","languages":"english",`
+  + `"details":{"name":{"arabic":"أمل","english":"Amal"}},"numbers":[`
+  + number_a
+  + `]}`
+
+fn accept(request: Str) { expect send("staff", request) == "OK" }
+
+fn save_template(id: Str, english: Str) {
+  accept("TEMPLATE \{\"id\":\"{id}\",\"arabic\":\"موعد\",\"english\":\"{english}\"}")
+}
+
+fn book(id: Str, appointment: Str, template: Str = "visit") -> Text {
+  "NOTICE \{\"id\":\"{id}\",\"household\":\"h1\",\"template\":\"{template}\","
+    + "\"appointment\":\"{appointment}\"}"
+}
+
+fn move(notice: Str, id: Str, appointment: Str = new_visit, template: Str = "moved") -> Text {
+  "MOVE \{\"id\":\"{id}\",\"notice\":\"{notice}\",\"template\":\"{template}\","
+    + "\"appointment\":\"{appointment}\"}"
+}
+
+fn call_off(notice: Str, id: Str, template: Str = "off") -> Text {
+  "CALLOFF \{\"id\":\"{id}\",\"notice\":\"{notice}\",\"template\":\"{template}\"}"
+}
+
+fn with_details(request: Str, details: Str) -> Text {
+  "{request.trim_suffix("}")},\"details\":{details}}"
+}
+
+// Runs the scenario at 09:00, with a notice of one part, n1, four days ahead.
+fn with_booking(scenario: fn()) {
+  with_server(() => {
+    set_clock("2027-03-10 09:00")
+    save_limits("north", 160, 70)
+    save_template("moved", `{name}, your appointment has moved to {date} at {time}.`)
+    save_template("off", `{name}, your appointment is called off.`)
+    for request in [example_template, english_household, book("n1", old_visit)] { accept(request) }
+    scenario()
+  })
+}
+
+fn collected() -> List<Text> { collect("north").map(batch => Text(batch.notice)) }
+
+fn deliver(notice: Str) {
+  expect send("north", receipt(1, 1).replace("n1", notice)) == "OK"
+}
+
+// Each listed notice, with its household and reason.
+fn listed(request: Str = "CALLS") -> List<Text> {
+  list: reports.CallList = ask("staff", request)
+  list.households.flat_map(call => {
+    call.notices.map(topic => "{call.household} {topic.notice} {topic.reason.name}")
+  })
+}
+
+test "a refused correction changes nothing" {
+  with_booking(() => {
+    save_template("desk", `Desk {desk}`)
+    for (request, code) in [
+      (move("n1", "m1", "2027-03-09 11:00"), "bad"),
+      (move("n1", "m1", "soon"), "bad"),
+      (with_details(move("n1", "m1"), `{"date":"today"}`), "bad"),
+      (move("n1", "m1", template: "unknown"), "missing"),
+      (move("n9", "m1"), "missing"),
+      (move("m1", "m1"), "missing"),
+      (call_off("n1", "m1", "desk"), "missing"),
+      (move("n1", "n1"), "exists"),
+    ] {
+      expect send("staff", request).starts_with("ERR {code} ")
+    }
+
+    expect report().status == :sending and report().replaced_by is none
+    expect collected() == ["n1"]
+  })
+}
+
+test "a replaced notice can't be ended or replaced again, but any request can be repeated" {
+  with_booking(() => {
+    for _ in 0..2 {
+      for request in [move("n1", "m1"), call_off("m1", "c1"), book("n1", old_visit)] {
+        accept(request)
+      }
+    }
+
+    for request in [
+      about("CALLED", "n1"),
+      about("CANCEL", "n1"),
+      move("n1", "m2"),
+      call_off("n1", "m2"),
+    ] {
+      expect send("staff", request) == `ERR exists "n1 was replaced by m1"`
+    }
+
+    expect collected() == ["c1"]
+    expect ["n1", "m1", "c1"].map(
+      id => send("staff", about("STATUS", id)).cut_text(`,"household"`).0 + "}"
+    )
+      == [
+        `OK {"status":"replaced","kind":"notice","replaced_by":"m1"}`,
+        `OK {"status":"replaced","kind":"move","replaces":"n1","replaced_by":"c1"}`,
+        `OK {"status":"sending","kind":"calloff","replaces":"m1"}`,
+      ]
+    expect report("c1").appointment == new_visit
+
+    set_clock("2027-04-01 09:00")
+    for request in [move("n1", "m1"), call_off("m1", "c1"), book("n1", old_visit)] {
+      accept(request)
+    }
+
+    expect listed() == ["h1 c1 missed"]
+  })
+}
+
+test "any other use of a taken id is refused, however alike the requests are" {
+  with_booking(() => {
+    accept(move("n1", "m1", old_visit, "visit"))
+    for request in [
+      move("n1", "m1", new_visit, "visit"),
+      move("n1", "m1", old_visit),
+      move("n9", "m1", old_visit, "visit"),
+      with_details(move("n1", "m1", old_visit, "visit"), `{"name":"Amal"}`),
+      call_off("n1", "m1", "visit"),
+      book("m1", old_visit),
+    ] {
+      expect send("staff", request) == `ERR exists "there's already a different notice m1"`
+    }
+  })
+}
+
+test "a correction has its household's current details, then the replaced notice's, then its own" {
+  with_booking(() => {
+    household = english_household.replace(`"name"`, `"place":"Amman","desk":"1","name"`)
+    accept(household)
+    save_template("where", `{name}: {place}, desk {desk}`)
+    accept(with_details(book("n2", old_visit, "where"), `{"place":"Irbid"}`))
+    accept(household.replace(`"1"`, `"2"`))
+    accept(move("n2", "m1", old_visit, "where"))
+    expect report("m1").text == "Amal: Irbid, desk 2"
+
+    accept(with_details(move("m1", "m2", old_visit, "where"), `{"place":"Zarqa"}`))
+    last = move("m2", "m3", old_visit, "where")
+    for _ in 0..2 { accept(with_details(last, `{"desk":"5"}`)) }
+    expect report("m3").text == "Amal: Zarqa, desk 5"
+    expect send("staff", with_details(last, `{"desk":"5","place":"Zarqa"}`))
+      .starts_with("ERR exists ")
+
+    accept(household.replace_first("english", "both"))
+    accept(call_off("m3", "c1", "where"))
+    expect report("c1").text == "موعد\nAmal: Zarqa, desk 5"
   })
 }

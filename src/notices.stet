@@ -7,18 +7,15 @@ import ./attempts { Attempt }
 import ./households { Contact, Phone }
 import ./ids { Id }
 import ./jordan
+import ./orders { Order }
 import ./parts
 import ./quiet_hours { QuietHours }
-import ./templates { Details }
 
 const max_tries = 3
 const receipt_wait = 10m
 const gateway_wait = 1h
 const call_ahead = 24h
 const earliest_moment: Moment = Moment.checked_from_micros(-(1 << 59)) else panic("it is in range")
-
-// What staff asked for.
-pub data Order { household: Id, template: Id, appointment: Moment, details: Details }
 
 // Why a number is no longer tried.
 pub type DropReason = out_of_tries | unreachable | does_not_fit
@@ -29,7 +26,7 @@ fn Dropped.is_unfit_on(self, gateway: Id) -> Bool {
 }
 
 // How staff ended a notice.
-pub type Closure = called | canceled
+pub type Closure = called | canceled | replaced(Id)
 
 pub type Notice {
   pub readonly order: Order,
@@ -597,14 +594,20 @@ pub fn Notice.restore_numbers(edit self, gateway: Id, now: Moment) {
 
 pub fn Notice.close(edit self, closure: Closure) { @closure = closure }
 
+pub fn Notice.replaced_by(self) -> Id? {
+  if @closure is some(:replaced(id)) { id } else { none }
+}
+
 // ## Where it stands
 
-pub type Status = sending | delivered | no_number_left | missed | called | canceled
+pub type Status = sending | delivered | no_number_left | missed | called | canceled | replaced
 
 pub fn Notice.status(self, now: Moment) -> Status {
   claim if result is :delivered { is_whole_on_one_phone(@attempts) }
-  claim (result is :delivered) == (@delivered_at is not none and @closure != :canceled)
+  claim (result is :delivered) == (@delivered_at is not none and @closure is none | some(:called))
+  claim (result is :replaced) == (@closure is some(:replaced(_)))
 
+  if @replaced_by() is not none { return :replaced }
   if @closure is some(:canceled) { return :canceled }
   if @delivered_at is not none { return :delivered }
   if @closure is some(:called) { return :called }

@@ -3,7 +3,19 @@ import json { Json }
 import ./rejection { Rejection }
 
 pub type Verb = login | staff(StaffVerb) | gateway(GatewayVerb)
-pub type StaffVerb = gateway | template | household | notice | status | calls | called | cancel
+
+pub type StaffVerb =
+  | gateway
+  | template
+  | household
+  | notice
+  | move
+  | calloff
+  | status
+  | calls
+  | called
+  | cancel
+
 pub type GatewayVerb = collect | receipt
 
 pub data Request { verb: Verb, body: List<u8> }

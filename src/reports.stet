@@ -5,6 +5,7 @@ import ./households { Phone }
 import ./ids { Id }
 import ./jordan
 import ./notices { CallReason, DropReason, Status }
+import ./orders { Kind }
 import ./rejection
 import ./state { State }
 import ./templates { Details, Languages }
@@ -13,6 +14,9 @@ const households_per_page = 100
 
 pub data NoticeReport is Json {
   status: Status,
+  kind: Kind,
+  replaces: Id?,
+  replaced_by: Id?,
   household: Id,
   appointment: Text,
   text: Text,
@@ -27,6 +31,9 @@ pub fn status(state: State, id: Id, now: Moment) -> NoticeReport {
   notice = state.notice(id)
   NoticeReport {
     status: notice.status(now),
+    kind: notice.order.kind(),
+    replaces: notice.order.correction?.replaces,
+    replaced_by: notice.replaced_by(),
     household: notice.order.household,
     appointment: jordan.show(notice.order.appointment),
     text: notice.text,

@@ -5,7 +5,8 @@ import ./alphabets { Limits }
 import ./households { Contact, Household, Numbers }
 import ./ids { Id }
 import ./jordan
-import ./notices { Closure, Notice, Order }
+import ./notices { Closure, Notice }
+import ./orders { Order }
 import ./rejection { Rejection }
 import ./state { State, enough_bytes }
 import ./templates { Bilingual, Details, Languages, Words }
@@ -172,31 +173,38 @@ pub fn add_notice(edit state: State, request: NoticeRequest, now: Moment) {
       and every contact in notice.contacts { notice.may_try(contact) }
   }
 
-  appointment = jordan.parse(request.appointment)
-    else fail Rejection(:bad, "the appointment must be a date and time like 2027-03-14 09:30")
   order = Order {
     household: request.household,
     template: request.template,
-    appointment,
+    appointment: parse_appointment(request.appointment),
     details: request.details,
   }
 
   if state.notices.get(request.id) is some(existing) {
     if existing.order == order { return }
-    fail Rejection(:exists, "there's already a different notice {request.id}")
+    fail rejection.taken(request.id)
   }
 
-  if appointment <= now { fail Rejection(:bad, "the appointment has passed") }
+  insert_notice(edit state, request.id, order, now)
+}
+
+pub fn parse_appointment(text: Str) -> Moment {
+  jordan.parse(text)
+    else fail Rejection(:bad, "the appointment must be a date and time like 2027-03-14 09:30")
+}
+
+// Fills and queues a notice or a correction, under an id that's free.
+pub fn insert_notice(edit state: State, id: Id, order: Order, now: Moment) {
+  if order.appointment <= now { fail Rejection(:bad, "the appointment has passed") }
   templates.check_details(order.details)
   household =
     state.households.get(order.household) else fail rejection.missing("household", order.household)
   template =
     state.templates.get(order.template) else fail rejection.missing("template", order.template)
 
-  var details = copy household.details
-  for name, detail in order.details { details[name] = detail }
-  text = templates.fill(template, household.languages, details, appointment)
-  state.notices.insert(request.id, Notice(order, text, household.contacts(), now))
+  details = order.all_details(household.details)
+  text = templates.fill(template, household.languages, details, order.appointment)
+  state.notices.insert(id, Notice(order, text, household.contacts(), now))
 }
 
 pub data NoticeId is Json { notice: Id }
@@ -205,7 +213,7 @@ pub fn close_notice(edit state: State, request: NoticeId, closure: Closure) {
   claim if succeeds { state.notices.row(request.notice)?.closure == closure }
   claim state.notices.differs_only_at((old state).notices, request.notice)
 
-  if not state.notices.update(request.notice, notice => notice.close(closure)) {
-    fail rejection.missing("notice", request.notice)
-  }
+  var notice = state.unreplaced_notice(request.notice)
+  notice.close(closure)
+  state.notices.put(request.notice, notice)
 }

@@ -6,7 +6,7 @@ import ./households { Household }
 import ./ids { Id }
 import ./notices { Notice }
 import ./quiet_hours { QuietHours }
-import ./rejection
+import ./rejection { Rejection }
 import ./templates { Bilingual }
 
 // A command that rewrites many notices stops here, as the store refuses a change of over 64 MiB.
@@ -220,6 +220,13 @@ pub fn State.notices_to_call(self, now: Moment) -> List<Id> {
 
 pub fn State.notice(self, id: Id) -> Notice {
   @notices.get(id) else fail rejection.missing("notice", id)
+}
+
+// Staff can act only on the latest notice in a chain.
+pub fn State.unreplaced_notice(self, id: Id) -> Notice {
+  notice = @notice(id)
+  if notice.replaced_by() is some(next) { fail Rejection(:exists, "{id} was replaced by {next}") }
+  notice
 }
 
 // The notice that has waited longest for this gateway, or else one that it can take over.

@@ -1,6 +1,7 @@
 // These tests break each rule in `State.rules` on purpose, which the commands never do.
 import ./helpers { at }
 import ./households { Number }
+import ./orders
 import ./staff
 
 fn household_with(approved: Bool) -> Household {
@@ -9,7 +10,7 @@ fn household_with(approved: Bool) -> Household {
 }
 
 fn notice_saying(text: Str, household: Household) -> Notice {
-  order = notices.Order {
+  order = orders.Order {
     household: "h1",
     template: "visit",
     appointment: at("2027-03-14 09:30"),

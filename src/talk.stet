@@ -6,6 +6,7 @@ import server/listener
 import server/rules
 import server/saved_state
 import ./access { Caller, Tokens }
+import ./corrections
 import ./gateways { Batch }
 import ./ids { Id }
 import ./protocol { GatewayVerb, Request, StaffVerb, error_reply, ok_reply }
@@ -96,6 +97,10 @@ fn respond_to_staff(verb: StaffVerb, request: Request) -> Text {
       confirm((state, now) => staff.save_household(edit state, request.arguments(), now))
     // allow(mass-assignment): as for a household
     :notice => confirm((state, now) => staff.add_notice(edit state, request.arguments(), now))
+    // allow(mass-assignment): as for a household
+    :move => confirm((state, now) => corrections.move(edit state, request.arguments(), now))
+    // allow(mass-assignment): as for a household
+    :calloff => confirm((state, now) => corrections.call_off(edit state, request.arguments(), now))
     :called => confirm((state, _) => staff.close_notice(edit state, request.arguments(), :called))
     :cancel => confirm((state, _) => staff.close_notice(edit state, request.arguments(), :canceled))
     :calls => ok_reply(reports.calls(database.state(), request.arguments(), Clock.now()))

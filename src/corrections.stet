@@ -1,0 +1,73 @@
+// MOVE and CALLOFF, which each replace a notice with a correction. They edit a draft of the State,
+// which is discarded if they fail.
+import json { Json }
+import ./ids { Id }
+import ./orders { Correction, Kind, Order }
+import ./rejection { Rejection }
+import ./staff
+import ./state { State }
+import ./templates { Details }
+
+pub data MoveRequest is Json {
+  id: Id,
+  notice: Id,
+  template: Id,
+  appointment: Text,
+  details: Details = Map(),
+}
+
+pub data CalloffRequest is Json { id: Id, notice: Id, template: Id, details: Details = Map() }
+
+// Either of those. A call-off has no appointment of its own.
+data Request { id: Id, notice: Id, template: Id, appointment: Moment?, details: Details }
+
+pub fn move(edit state: State, request: MoveRequest, now: Moment) {
+  MoveRequest { id, notice, template, details, .. } = request
+  appointment = staff.parse_appointment(request.appointment)
+  correct(edit state, Request { id, notice, template, appointment, details }, now)
+}
+
+pub fn call_off(edit state: State, request: CalloffRequest, now: Moment) {
+  CalloffRequest { id, notice, template, details } = request
+  correct(edit state, Request { id, notice, template, appointment: none, details }, now)
+}
+
+fn Request.kind(self) -> Kind {
+  if @appointment is none { :calloff } else { :move }
+}
+
+fn Request.repeats(self, order: Order) -> Bool {
+  order.kind() == @kind()
+    and order.correction?.replaces == @notice
+    and order.template == @template
+    and order.details == @details
+    and (@appointment is none or @appointment == order.appointment)
+}
+
+fn correct(edit state: State, request: Request, now: Moment) {
+  if state.notices.get(request.id) is some(existing) {
+    if request.repeats(existing.order) { return }
+    fail rejection.taken(request.id)
+  }
+
+  var replaced = state.unreplaced_notice(request.notice)
+  if request.kind() is :calloff and replaced.order.kind() is :calloff {
+    fail Rejection(:bad, "{request.notice} is already a call-off")
+  }
+
+  order = Order {
+    household: replaced.order.household,
+    template: request.template,
+    appointment: request.appointment else replaced.order.appointment,
+    details: request.details,
+    correction: Correction {
+      is_calloff: request.kind() is :calloff,
+      replaces: request.notice,
+      inherited: replaced.order.own_details(),
+    },
+  }
+
+  staff.insert_notice(edit state, request.id, order, now)
+  replaced.close(:replaced(request.id))
+  state.notices.put(request.notice, replaced)
+}

@@ -1,0 +1,40 @@
+// What staff asked for. None of it changes once a notice is made.
+import ./ids { Id }
+import ./templates { Details }
+
+pub data Order {
+  household: Id,
+  template: Id,
+  appointment: Moment,
+  details: Details,  // Just the request's, so that a repeat can be recognized.
+  correction: Correction? = none,
+}
+
+// What a move or a call-off keeps from the earlier notices in its chain.
+pub data Correction {
+  is_calloff: Bool,
+  replaces: Id,
+  inherited: Details,  // The replaced notice's own details.
+}
+
+pub type Kind = notice | move | calloff
+
+pub fn Order.kind(self) -> Kind {
+  correction = @correction else return :notice
+  if correction.is_calloff { :calloff } else { :move }
+}
+
+pub fn Order.own_details(self) -> Details {
+  correction = @correction else return @details
+  overridden(correction.inherited, @details)
+}
+
+// The details that its text is filled with.
+pub fn Order.all_details(self, household: Details) -> Details {
+  overridden(household, @own_details())
+}
+
+fn overridden(take details: Details, overrides: Details) -> Details {
+  for name, detail in overrides { details[name] = detail }
+  details
+}
