@@ -64,6 +64,7 @@ fn correct(edit state: State, request: Request, now: Moment) {
       is_calloff: request.kind() is :calloff,
       replaces: request.notice,
       inherited: replaced.order.own_details(),
+      old_appointment: replaced.announced_appointment(),
     },
   }
 

@@ -698,6 +698,7 @@ test "putting the clock back before a COLLECT gives the gateway no longer" {
 
 const old_visit = "2027-03-14 09:30"
 const new_visit = "2027-03-28 11:00"
+const moved_text = "Amal, your appointment of 14/03/2027 has moved to 28/03/2027 at 11:00."
 
 const english_household = `HOUSEHOLD {"id":"h1","languages":"english",`
   + `"details":{"name":{"arabic":"أمل","english":"Amal"}},"numbers":[`
@@ -733,8 +734,11 @@ fn with_booking(scenario: fn()) {
   with_server(() => {
     set_clock("2027-03-10 09:00")
     save_limits("north", 160, 70)
-    save_template("moved", `{name}, your appointment has moved to {date} at {time}.`)
-    save_template("off", `{name}, your appointment is called off.`)
+    save_template("moved", `{name}, your appointment of {old_date} has moved to {date} at {time}.`)
+    save_template(
+      "off",
+      `{name}, your appointment of {old_weekday} {old_date} at {old_time} is called off.`,
+    )
     for request in [example_template, english_household, book("n1", old_visit)] { accept(request) }
     scenario()
   })
@@ -848,5 +852,28 @@ test "a correction has its household's current details, then the replaced notice
     accept(household.replace_first("english", "both"))
     accept(call_off("m3", "c1", "where"))
     expect report("c1").text == "موعد\nAmal: Zarqa, desk 5"
+  })
+}
+
+test "a date that was never tried is mentioned only if it stood as CALLED" {
+  with_booking(() => {
+    (verbs, day) = each(("", 14), ("CALLED", 21), ("CALLED CANCEL", 14), ("CANCEL CALLED", 21))
+    accept(move("n1", "m1", "2027-03-21 11:00"))
+    for verb in verbs.words() { accept(about(verb, "m1")) }
+    accept(move("m1", "m2", "2027-03-25 11:00"))
+    accept(move("m2", "m3"))
+    expect report("m3").text == moved_text.replace("14/", "{day}/")
+  })
+}
+
+test "old_date overrides a detail in a correction, and is an ordinary one in a notice" {
+  with_booking(() => {
+    details = `{"old_date":"last week"}`
+    notice = book("n2", old_visit, "moved")
+    expect send("staff", notice) == `ERR missing "there's no detail for {old_date}"`
+    accept(with_details(notice, details))
+    expect report("n2").text.contains("of last week has moved")
+    accept(with_details(move("n2", "m1"), each(details, `{}`)))
+    expect report("m1").text == moved_text
   })
 }

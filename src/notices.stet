@@ -594,8 +594,17 @@ pub fn Notice.restore_numbers(edit self, gateway: Id, now: Moment) {
 
 pub fn Notice.close(edit self, closure: Closure) { @closure = closure }
 
+// ## Replacing it
+
 pub fn Notice.replaced_by(self) -> Id? {
   if @closure is some(:replaced(id)) { id } else { none }
+}
+
+// The appointment of the latest notice in its chain that was tried or told by phone, or else of the
+// first. A mistyped date that never went out is passed over.
+pub fn Notice.announced_appointment(self) -> Moment {
+  if not @attempts.is_empty() or @closure is some(:called) { return @order.appointment }
+  @order.correction?.old_appointment else @order.appointment
 }
 
 // ## Where it stands

@@ -14,7 +14,8 @@ pub data Order {
 pub data Correction {
   is_calloff: Bool,
   replaces: Id,
-  inherited: Details,  // The replaced notice's own details.
+  inherited: Details,       // The replaced notice's own details.
+  old_appointment: Moment,  // The one that the household last heard of.
 }
 
 pub type Kind = notice | move | calloff
@@ -31,7 +32,9 @@ pub fn Order.own_details(self) -> Details {
 
 // The details that its text is filled with.
 pub fn Order.all_details(self, household: Details) -> Details {
-  overridden(household, @own_details())
+  details = overridden(household, @own_details())
+  correction = @correction else return details
+  overridden(details, templates.old_appointment_details(correction.old_appointment))
 }
 
 fn overridden(take details: Details, overrides: Details) -> Details {

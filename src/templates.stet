@@ -93,6 +93,19 @@ fn AppointmentField.value(self, appointment: Moment, language: Language) -> Text
   }
 }
 
+// A correction's {old_date}, {old_time} and {old_weekday}.
+pub fn old_appointment_details(appointment: Moment) -> Details {
+  var details: Details = Map()
+  for field in AppointmentField.all {
+    details["old_{field.name}"] = :translated(Bilingual {
+      arabic: field.value(appointment, :arabic),
+      english: field.value(appointment, :english),
+    })
+  }
+
+  details
+}
+
 fn value_of(name: Id, language: Language, details: Details, appointment: Moment) -> Text {
   if AppointmentField.from_name(name) is some(field) { return field.value(appointment, language) }
   value: Text = match details.get(name)

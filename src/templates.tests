@@ -39,6 +39,13 @@ test "the weekday is the same in both languages" {
   expect fill(template, :both, Map(), at("2027-01-{day} 12:00")) == expected
 }
 
+test "an old appointment is written like a new one, in both languages" {
+  words = `{old_weekday} {old_date} {old_time}, {weekday}`
+  details = old_appointment_details(at("2027-01-10 01:30"))
+  expect fill(Bilingual { arabic: words, english: words }, :both, details, at("2027-01-11 12:00"))
+    == "الأحد 10/01/2027 01:30, الاثنين\nSunday 10/01/2027 01:30, Monday"
+}
+
 test "a notice is never made with a gap in it" {
   expect in_english(`Dear {name}`, `{}`) fails Rejection { code: :missing, .. }
   expect json.try_decode<Details>(`{"name":" "}`) is none
