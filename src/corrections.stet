@@ -55,20 +55,37 @@ fn correct(edit state: State, request: Request, now: Moment) {
     fail Rejection(:bad, "{request.notice} is already a call-off")
   }
 
+  appointment = request.appointment else replaced.order.appointment
+  first = replaced.order.correction?.first else request.notice
   order = Order {
     household: replaced.order.household,
     template: request.template,
-    appointment: request.appointment else replaced.order.appointment,
+    appointment,
     details: request.details,
     correction: Correction {
       is_calloff: request.kind() is :calloff,
       replaces: request.notice,
+      first,
       inherited: replaced.order.own_details(),
       old_appointment: replaced.announced_appointment(),
+      tell_by: earliest_ahead(state, first, appointment, now),
     },
   }
 
   staff.insert_notice(edit state, request.id, order, now)
   replaced.close(:replaced(request.id))
   state.notices.put(request.notice, replaced)
+}
+
+// The earliest of a new appointment and those in its chain that are still ahead. The replaced
+// notice's `tell_by` won't do, since it may have passed and left a later one to come.
+fn earliest_ahead(state: State, first: Id, appointment: Moment, now: Moment) -> Moment {
+  var earliest = appointment
+  for id in state.chain_from(first) {
+    other = state.notices.read(id, notice => notice.order.appointment)
+      else panic("a notice is never removed")
+    if now < other { earliest = min(earliest, other) }
+  }
+
+  earliest
 }

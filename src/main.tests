@@ -432,8 +432,12 @@ test "a household is listed once, with its approved numbers and each notice that
       == `OK {"total":1,"households":[{"household":"h1","languages":"both",`
         + `"details":{"name":{"arabic":"أمل","english":"Amal"}},`
         + `"phones":["+962700000001","+962700000003"],"notices":[`
-        + `{"notice":"n2","appointment":"2030-03-13 09:30","reason":"missed"},`
-        + `{"notice":"n1","appointment":"2030-03-14 09:30","reason":"appointment_near"}]}]}`
+        + `{"notice":"n2","kind":"notice","appointment":"2030-03-13 09:30",`
+        + `"tell_by":"2030-03-13 09:30","reason":"missed",`
+        + "\"text\":{json.quote(amal_text.replace("14/", "13/"))}},"
+        + `{"notice":"n1","kind":"notice","appointment":"2030-03-14 09:30",`
+        + `"tell_by":"2030-03-14 09:30","reason":"appointment_near",`
+        + "\"text\":{json.quote(amal_text)}}]}]}"
   })
 }
 
@@ -875,5 +879,66 @@ test "old_date overrides a detail in a correction, and is an ordinary one in a n
     expect report("n2").text.contains("of last week has moved")
     accept(with_details(move("n2", "m1"), each(details, `{}`)))
     expect report("m1").text == moved_text
+  })
+}
+
+// Runs the scenario at 09:05, when n1 has been delivered by a try at 09:00.
+fn with_delivered_booking(scenario: fn()) {
+  with_booking(() => {
+    expect collected() == ["n1"]
+    deliver("n1")
+    move_clock(5m)
+    scenario()
+  })
+}
+
+test "an undelivered move is listed a day before the old appointment, and in that one's place" {
+  with_delivered_booking(() => {
+    accept(move("n1", "m1"))
+    accept(english_household.replace("h1", "h0"))
+    accept(book("n0", "2027-03-14 10:00").replace("h1", "h0"))
+    set_clock("2027-03-13 09:29")
+    expect listed().is_empty()
+    set_clock("2027-03-13 09:30")
+    expect call_list().households.flat_map(call => call.notices) == [
+      reports.CallTopic {
+        notice: "m1",
+        kind: :move,
+        appointment: new_visit,
+        tell_by: old_visit,
+        reason: :appointment_near,
+        text: moved_text,
+      },
+    ]
+
+    set_clock("2027-03-13 10:00")
+    expect listed() == ["h1 m1 appointment_near", "h0 n0 appointment_near"]
+    expect listed(`CALLS {"after":"m1"}`) == ["h0 n0 appointment_near"]
+    set_clock("2027-03-15 09:00")
+    expect listed() == ["h1 m1 appointment_near", "h0 n0 missed"]
+    expect collected() == ["m1"]
+    deliver("m1")
+    expect listed() == ["h0 n0 missed"]
+  })
+}
+
+test "a missed appointment can be moved, but not called off" {
+  with_booking(() => {
+    set_clock(old_visit)
+    expect listed() == ["h1 n1 missed"]
+    expect send("staff", call_off("n1", "c1")) == `ERR bad "the appointment has passed"`
+    accept(move("n1", "m1"))
+    expect report("m1").text == moved_text and report("m1").tell_by == new_visit
+    expect listed().is_empty() and collected() == ["m1"]
+  })
+}
+
+test "once the earliest appointment in a chain has passed, tell_by is the next earliest" {
+  with_booking(() => {
+    accept(move("n1", "m1", "2027-03-21 11:00"))
+    accept(move("m1", "m2"))
+    set_clock("2027-03-15 09:00")
+    accept(call_off("m2", "c1"))
+    expect report("m2").tell_by == old_visit and report("c1").tell_by == "2027-03-21 11:00"
   })
 }

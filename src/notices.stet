@@ -639,7 +639,7 @@ pub fn Notice.call_from(self) -> Moment? {
   if @is_withdrawn() { return earliest_moment }  // It's listed even if the clock is put back.
   if @delivered_at is some(arrival) and arrival < @order.appointment { return none }
 
-  last_day = @order.appointment - call_ahead
+  last_day = @order.tell_by() - call_ahead
   if @next_contact() is none { min(@due, last_day) } else { last_day }
 }
 
@@ -666,14 +666,14 @@ pub fn Notice.call_reason(self, now: Moment) -> CallReason? {
 
   if now >= @order.appointment { return :missed }
   if @status(now) is :no_number_left { return :no_number_left }
-  if now >= @order.appointment - call_ahead { :appointment_near } else { :number_withdrawn }
+  if now >= @order.tell_by() - call_ahead { :appointment_near } else { :number_withdrawn }
 }
 
 // Staff haven't ended it. Either it went astray, or it didn't arrive before the appointment and
 // time or numbers have run out.
 pub spec fn Notice.needs_call(self, now: Moment) -> Bool {
   arrived_in_time = @delivered_at is some(arrival) and arrival < @order.appointment
-  has_run_out = now >= @order.appointment - 24h or @has_no_number_left(now)
+  has_run_out = now >= @order.tell_by() - 24h or @has_no_number_left(now)
   @closure is none and (@went_astray() or (not arrived_in_time and has_run_out))
 }
 
@@ -696,5 +696,5 @@ pub spec fn Notice.reason_to_call(self, now: Moment) -> CallReason {
 
   if now >= @order.appointment { return :missed }
   if @has_no_number_left(now) { return :no_number_left }
-  if now >= @order.appointment - 24h { :appointment_near } else { :number_withdrawn }
+  if now >= @order.tell_by() - 24h { :appointment_near } else { :number_withdrawn }
 }

@@ -8,14 +8,16 @@ pub data Order {
   appointment: Moment,
   details: Details,  // Just the request's, so that a repeat can be recognized.
   correction: Correction? = none,
-}
+} where (correction?.tell_by else appointment) <= appointment
 
 // What a move or a call-off keeps from the earlier notices in its chain.
 pub data Correction {
   is_calloff: Bool,
   replaces: Id,
+  first: Id,                // The plain notice that the chain began with.
   inherited: Details,       // The replaced notice's own details.
   old_appointment: Moment,  // The one that the household last heard of.
+  tell_by: Moment,          // The earliest in the chain that was still ahead, including its own.
 }
 
 pub type Kind = notice | move | calloff
@@ -24,6 +26,9 @@ pub fn Order.kind(self) -> Kind {
   correction = @correction else return :notice
   if correction.is_calloff { :calloff } else { :move }
 }
+
+// The household has to know by then, or it may travel for nothing or miss its appointment.
+pub fn Order.tell_by(self) -> Moment { @correction?.tell_by else @appointment }
 
 pub fn Order.own_details(self) -> Details {
   correction = @correction else return @details

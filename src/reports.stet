@@ -19,6 +19,7 @@ pub data NoticeReport is Json {
   replaced_by: Id?,
   household: Id,
   appointment: Text,
+  tell_by: Text,
   text: Text,
   attempts: List<AttemptReport>,
   dropped: List<DropReport>,
@@ -36,6 +37,7 @@ pub fn status(state: State, id: Id, now: Moment) -> NoticeReport {
     replaced_by: notice.replaced_by(),
     household: notice.order.household,
     appointment: jordan.show(notice.order.appointment),
+    tell_by: jordan.show(notice.order.tell_by()),
     text: notice.text,
     attempts: notice.attempts.map(attempt => AttemptReport {
       phone: attempt.contact.phone,
@@ -52,7 +54,7 @@ pub fn status(state: State, id: Id, now: Moment) -> NoticeReport {
 
 // ## The call list
 
-// A page's `next` is the following request's `after`. It names a notice, whose appointment and
+// A page's `next` is the following request's `after`. It names a notice, whose `tell_by` and
 // household mark a place in the list however the list changes.
 pub data CallsRequest is Json { after: Id? = none }
 
@@ -66,9 +68,16 @@ pub data Call {
   notices: List<CallTopic>,
 }
 
-pub data CallTopic { notice: Id, appointment: Text, reason: CallReason }
+pub data CallTopic {
+  notice: Id,
+  kind: Kind,
+  appointment: Text,
+  tell_by: Text,
+  reason: CallReason,
+  text: Text,
+}
 
-data Need { household: Id, notice: Id, appointment: Moment, reason: CallReason }
+data Need { household: Id, notice: Id, tell_by: Moment, reason: CallReason }
 
 // Returns one page of `households_to_call`.
 pub fn calls(state: State, request: CallsRequest, now: Moment) -> CallList {
@@ -114,14 +123,13 @@ fn comes_after(needs: [Need], after: Id?, state: State) -> Bool {
   id = after else return true
   first = needs.first() else panic("a listed household has a need")
   is_later = state.notices.read(id, notice => {
-    (first.appointment, first.household[..])
-      > (notice.order.appointment, notice.order.household[..])
+    (first.tell_by, first.household[..]) > (notice.order.tell_by(), notice.order.household[..])
   })
 
   is_later else panic("calls checked that the notice exists")
 }
 
-// Lists each household once, in the order of their earliest appointments.
+// Lists each household once, in the order of their earliest `tell_by`.
 fn households_to_call(state: State, now: Moment) -> List<MapEntry<Id, List<Need>>> {
   // No household is forgotten.
   claim every id: Id {
@@ -137,7 +145,7 @@ fn households_to_call(state: State, now: Moment) -> List<MapEntry<Id, List<Need>
   }
 
   var needs = find_needs(state, now)
-  needs.sort_by(need => (need.appointment, need.household[..]))
+  needs.sort_by(need => (need.tell_by, need.household[..]))
   prove every need in needs { is_real(need, state, now) }
   needs.group_by(need => need.household).entry_list()
 }
@@ -159,7 +167,7 @@ fn need_of(state: State, id: Id, now: Moment) -> Need {
   need = state.notices.read(id, notice => Need {
     household: notice.order.household,
     notice: id,
-    appointment: notice.order.appointment,
+    tell_by: notice.order.tell_by(),
     reason: notice.call_reason(now) else panic("the index has notices that need a call"),
   })
 
@@ -178,12 +186,22 @@ fn call_to(state: State, id: Id, needs: [Need]) -> Call {
     languages: household.languages,
     details: household.details,
     phones: household.contacts().map(contact => contact.phone),
-    notices: needs.map(need => CallTopic {
-      notice: need.notice,
-      appointment: jordan.show(need.appointment),
-      reason: need.reason,
-    }),
+    notices: needs.map(need => topic_of(state, need)),
   }
+}
+
+// A Need has no text, so that only those on the page are copied.
+fn topic_of(state: State, need: Need) -> CallTopic {
+  topic = state.notices.read(need.notice, notice => CallTopic {
+    notice: need.notice,
+    kind: notice.order.kind(),
+    appointment: jordan.show(notice.order.appointment),
+    tell_by: jordan.show(need.tell_by),
+    reason: need.reason,
+    text: notice.text,
+  })
+
+  topic else panic("a notice is never removed")
 }
 
 // ## What the list has to say
@@ -192,7 +210,7 @@ spec fn is_real(need: Need, state: State, now: Moment) -> Bool {
   state.notices.row(need.notice) is some(notice)
     and notice.needs_call(now)
     and need.household == notice.order.household
-    and need.appointment == notice.order.appointment
+    and need.tell_by == notice.order.tell_by()
     and need.reason == notice.reason_to_call(now)
 }
 
@@ -221,6 +239,8 @@ spec fn is_right(call: Call, state: State, now: Moment) -> Bool {
       needs_call_about(call.household, topic.notice, state, now)
         and state.notices.row(topic.notice) is some(notice)
         and topic.reason == notice.reason_to_call(now)
+        and topic.kind == notice.order.kind()
+        and topic.text == notice.text
     })
     and every id: Id {
       if needs_call_about(call.household, id, state, now) {

@@ -16,6 +16,7 @@ pub data NoticeIndexes {
   queue: store.Index<(Id, Moment)>,    // The gateway whose turn it is, and since when.
   standby: store.Index<(Id, Moment)>,  // Each other gateway that could take over.
   unfit: store.Index<Id>,              // Each gateway whose limits cost it a number.
+  chain: store.Index<Id>,              // For a correction, the first notice in its chain.
   household: store.Index<Id>,
   call_from: store.Index<Moment>,
 }
@@ -28,6 +29,7 @@ pub NoticeIndexes is store.Indexes<Id, Notice> {
     }
 
     add_unfit(edit @unfit, notice)
+    if notice.order.correction is some(correction) { @chain.add(correction.first) }
     @household.add(notice.order.household)
     if notice.call_from() is some(moment) { @call_from.add(moment) }
   }
@@ -220,6 +222,11 @@ pub fn State.notices_to_call(self, now: Moment) -> List<Id> {
 
 pub fn State.notice(self, id: Id) -> Notice {
   @notices.get(id) else fail rejection.missing("notice", id)
+}
+
+// A plain notice and all of its corrections.
+pub fn State.chain_from(self, first: Id) -> List<Id> {
+  [first] + @notices.all_with_key(it => it.chain, first).keys()
 }
 
 // Staff can act only on the latest notice in a chain.
