@@ -69,6 +69,7 @@ fn correct(edit state: State, request: Request, now: Moment) {
       inherited: replaced.order.own_details(),
       old_appointment: replaced.announced_appointment(),
       tell_by: earliest_ahead(state, first, appointment, now),
+      not_before: replaced.parts_lapse_at(now),
     },
   }
 

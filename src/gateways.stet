@@ -4,7 +4,7 @@ import ./attempts { Message }
 import ./households { Phone }
 import ./ids { Id }
 import ./jordan
-import ./notices { Notice, Outcome }
+import ./notices { Notice, Outcome, max_hold }
 import ./parts
 import ./quiet_hours { QuietHours }
 import ./rejection { Rejection }
@@ -13,9 +13,6 @@ import ./state { State, enough_bytes }
 // These keep one COLLECT short. The rest is left for the next.
 const max_notices_visited = 1_000
 const enough_parts = 1_000
-
-// Nothing recalls the parts that a gateway holds, so it may hold them only this long.
-const max_hold = 10m
 
 pub type NoticeCount = Int where 1 <= it <= 100
 pub data CollectRequest is Json { max_notices: NoticeCount = 10 }

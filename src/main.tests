@@ -942,3 +942,83 @@ test "once the earliest appointment in a chain has passed, tell_by is the next e
     expect report("m2").tell_by == old_visit and report("c1").tell_by == "2027-03-21 11:00"
   })
 }
+
+// Requests take a few milliseconds, so each try is a little past its minute. Giving each later
+// COLLECT a second more for every ten minutes since 09:00 makes up for that.
+fn collected_at(time: Str) -> List<Text> {
+  set_clock("2027-03-10 {time}")
+  move_clock((at("2027-03-10 {time}") - at("2027-03-10 09:00")) / 600)
+  collected()
+}
+
+test "a move waits ten minutes from the old try, through a restart and a change of number" {
+  with_delivered_booking(() => {
+    accept(move("n1", "m1"))
+    expect report().status == :replaced and report().replaced_by == "m1"
+    m1 = report("m1")
+    expect m1.status == :sending and m1.kind == :move and m1.replaces == "n1"
+    expect m1.tell_by == old_visit
+
+    restart()
+    set_clock("2027-03-10 09:06")
+    accept(english_household.replace("0001", "0002"))
+    expect collected_at("09:09").is_empty()
+    move_clock(1m)
+    [batch] = collect("north") else panic("one notice should be due")
+    expect batch.phone == "+962700000002"
+    expect batch.parts.map(part => part.text) == ["(1/1) {moved_text}"]
+    deliver("m1")
+    for appointment in [old_visit, new_visit] {
+      set_clock(appointment)
+      expect listed().is_empty()
+    }
+  })
+}
+
+test "a call-off that doesn't arrive is listed, and can be moved but not called off" {
+  with_delivered_booking(() => {
+    accept(call_off("n1", "c1"))
+    for time in ["09:10", "09:20", "09:30"] { expect collected_at(time) == ["c1"] }
+    expect collected_at("09:40").is_empty() and listed() == ["h1 c1 no_number_left"]
+    topic = call_list().households[0].notices[0]
+    expect topic.kind == :calloff
+    expect topic.text == "Amal, your appointment of Sunday 14/03/2027 at 09:30 is called off."
+    expect send("staff", call_off("c1", "c2")) == `ERR bad "c1 is already a call-off"`
+    accept(about("CALLED", "c1"))
+    expect listed().is_empty()
+    accept(move("c1", "m1"))
+    expect collected() == ["m1"]
+  })
+}
+
+test "a move of a move waits for the whole chain, and names the last date that went out" {
+  with_delivered_booking(() => {
+    accept(move("n1", "m1", "2027-03-21 11:00"))
+    move_clock(1m)
+    accept(move("m1", "m2"))
+    expect report("m2").text == moved_text and report("m2").tell_by == old_visit
+    expect collected_at("09:09").is_empty() and collected_at("09:10") == ["m2"]
+
+    move_clock(2m)
+    accept(move("m2", "m3", "2027-03-11 08:30"))
+    expect report("m3").text
+      == "Amal, your appointment of 28/03/2027 has moved to 11/03/2027 at 08:30."
+    expect report("m3").tell_by == "2027-03-11 08:30" and listed() == ["h1 m3 appointment_near"]
+    expect collected_at("09:19").is_empty() and collected_at("09:20") == ["m3"]
+  })
+}
+
+test "a replaced notice's late receipt is recorded, but it's never listed" {
+  with_booking(() => {
+    expect collected() == ["n1"]
+    move_clock(1m)
+    accept(call_off("n1", "c1"))
+    move_clock(1m)
+    deliver("n1")
+    expect report().attempts[0].parts == [:delivered] and report().status == :replaced
+    expect report("c1").status == :sending and collected_at("09:10") == ["c1"]
+    deliver("c1")
+    accept(english_household.replace("true", "false"))
+    expect listed() == ["h1 c1 number_withdrawn"]
+  })
+}

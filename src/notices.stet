@@ -7,7 +7,7 @@ import ./attempts { Attempt }
 import ./households { Contact, Phone }
 import ./ids { Id }
 import ./jordan
-import ./orders { Order }
+import ./orders { Order, earliest_moment }
 import ./parts
 import ./quiet_hours { QuietHours }
 
@@ -15,7 +15,9 @@ const max_tries = 3
 const receipt_wait = 10m
 const gateway_wait = 1h
 const call_ahead = 24h
-const earliest_moment: Moment = Moment.checked_from_micros(-(1 << 59)) else panic("it is in range")
+
+// Nothing recalls the parts that a gateway holds, so it may hold them only this long.
+pub const max_hold = 10m
 
 // Why a number is no longer tried.
 pub type DropReason = out_of_tries | unreachable | does_not_fit
@@ -198,7 +200,13 @@ pub fn Notice.new(order: Order, text: Str, contacts: [Contact], now: Moment) -> 
   claim result.delivered_at is none and result.closure is none and not result.has_expired
   claim not result.stays_withdrawn
 
-  Notice { order, text, contacts, due: now }
+  Notice { order, text, contacts, due: end_of_chain_wait(now, order, contacts) }
+}
+
+// A correction waits until its chain's parts have lapsed. With no number to go to, it needs a call
+// at once, and waits only when it's given one.
+fn end_of_chain_wait(from: Moment, order: Order, contacts: [Contact]) -> Moment {
+  if contacts.is_empty() { from } else { max(from, order.not_before()) }
 }
 
 // Roughly how many bytes it takes to save.
@@ -477,7 +485,7 @@ fn Notice.drop_unreachable(edit self, contact: Contact, now: Moment) {
   @dropped.push_unique(Dropped { contact, reason: :unreachable })
   if @latest == contact {
     @latest = none
-    @due = end_of_waits(min(@due, now), @attempts, @contacts, @dropped)
+    @due = end_of_waits(min(@due, now), @order, @attempts, @contacts, @dropped)
   }
 
   if @turn() != turn { @due = max(@due, now) }
@@ -485,8 +493,14 @@ fn Notice.drop_unreachable(edit self, contact: Contact, now: Moment) {
 
 // A number that's approved again may have been tried a moment ago. This puts `from` off until each
 // number that may still be tried has had its time for receipts.
-fn end_of_waits(from: Moment, sent: [Attempt], contacts: [Contact], dropped: [Dropped]) -> Moment {
-  var end = from
+fn end_of_waits(
+  from: Moment,
+  order: Order,
+  sent: [Attempt],
+  contacts: [Contact],
+  dropped: [Dropped],
+) -> Moment {
+  var end = end_of_chain_wait(from, order, contacts)
   for attempt in sent {
     is_remaining =
       contacts.has(attempt.contact) and not dropped.any(entry => entry.contact == attempt.contact)
@@ -542,7 +556,7 @@ pub fn Notice.set_contacts(edit self, contacts: [Contact], now: Moment) {
   is_latest_kept = @latest is some(latest) and contacts.has(latest)
   if not is_latest_kept { @latest = none }
   from = if is_latest_kept { @due } else { min(@due, now) }
-  @due = end_of_waits(from, @attempts, @contacts, @dropped)
+  @due = end_of_waits(from, @order, @attempts, @contacts, @dropped)
   @check_delivery(now)
   if @turn() != turn { @due = max(@due, now) }
 }
@@ -588,7 +602,7 @@ pub fn Notice.restore_numbers(edit self, gateway: Id, now: Moment) {
   }
 
   @dropped.retain(entry => not entry.is_unfit_on(gateway))
-  @due = end_of_waits(@due, @attempts, @contacts, @dropped)
+  @due = end_of_waits(@due, @order, @attempts, @contacts, @dropped)
   if @turn() != turn { @due = max(@due, now) }
 }
 
@@ -605,6 +619,17 @@ pub fn Notice.replaced_by(self) -> Id? {
 pub fn Notice.announced_appointment(self) -> Moment {
   if not @attempts.is_empty() or @closure is some(:called) { return @order.appointment }
   @order.correction?.old_appointment else @order.appointment
+}
+
+// Ten minutes after the last try of this notice, or of an earlier one in its chain.
+pub fn Notice.parts_lapse_at(self, now: Moment) -> Moment {
+  var end = @order.not_before()
+  for attempt in @attempts {
+    tried = attempt.last_try else min(@due, now)  // An older build's try was no later than this.
+    end = max(end, tried + max_hold)
+  }
+
+  end
 }
 
 // ## Where it stands

@@ -292,6 +292,59 @@ test "a number that didn't fit gets nothing if it has since been withdrawn or fo
   expect notice.collect("north", noon() + 5h).is_empty()
 }
 
+// ## Corrections
+
+// A move that's made at noon, five minutes after a try of the notice that it replaces.
+fn new_correction(contacts: [Contact]) -> Notice {
+  correction = orders.Correction {
+    is_calloff: false,
+    replaces: "n1",
+    first: "n1",
+    inherited: Map(),
+    old_appointment: appointment(),
+    tell_by: appointment(),
+    not_before: noon() + 5m,
+  }
+
+  Notice(Order { ..new_notice([]).order, correction }, "one two three", contacts, noon())
+}
+
+test "a gateway's hour begins when its correction's wait ends" {
+  var notice = new_correction([first, second])
+  notice.expect_takeover("south", noon() + 65m)
+}
+
+test "a correction with no number needs a call at once, and still waits when it's given one" {
+  var notice = new_correction(if each(true, false) { [first] } else { [] })
+  notice.set_contacts([], noon())
+  expect notice.call_reason(noon()) == :no_number_left
+  notice.set_contacts([second], noon() + 1m)
+  notice.expect_takeover("south", noon() + 5m)
+}
+
+test "a correction still waits if its number is unreachable after the clock is put back" {
+  var notice = new_correction([first, second])
+  expect notice.collect("north", noon() + 5m) == all_parts
+  notice.record(0, 0, :unreachable, noon())
+  notice.expect_takeover("south", noon() + 5m)
+}
+
+test "parts lapse ten minutes after their try, even if the notice stopped waiting for them" {
+  var notice = sent_notice()
+  notice.record(0, 0, :unreachable, noon() + 1m)
+  expect notice.parts_lapse_at(noon() + 2m) == noon() + 10m
+  expect notice.collect("south", noon() + 3m) == all_parts
+  notice.set_contacts([], noon() + 4m)
+  expect notice.parts_lapse_at(noon() + 5m) == noon() + 13m
+}
+
+test "a try that an older build saved without its time is waited for too" {
+  var notice = sent_notice()
+  notice.attempts[0].last_try = none
+  expect notice.parts_lapse_at(noon() + 5m) == noon() + 15m
+  expect notice.parts_lapse_at(noon() + 5h) == noon() + 20m
+}
+
 // ## Calls
 
 test "a household needs a call once its last try has had no receipt for ten minutes" {

@@ -2,6 +2,9 @@
 import ./ids { Id }
 import ./templates { Details }
 
+pub const earliest_moment: Moment =
+  Moment.checked_from_micros(-(1 << 59)) else panic("it is in range")
+
 pub data Order {
   household: Id,
   template: Id,
@@ -18,6 +21,7 @@ pub data Correction {
   inherited: Details,       // The replaced notice's own details.
   old_appointment: Moment,  // The one that the household last heard of.
   tell_by: Moment,          // The earliest in the chain that was still ahead, including its own.
+  not_before: Moment,       // Until then, a gateway may still send an earlier notice's parts.
 }
 
 pub type Kind = notice | move | calloff
@@ -29,6 +33,8 @@ pub fn Order.kind(self) -> Kind {
 
 // The household has to know by then, or it may travel for nothing or miss its appointment.
 pub fn Order.tell_by(self) -> Moment { @correction?.tell_by else @appointment }
+
+pub fn Order.not_before(self) -> Moment { @correction?.not_before else earliest_moment }
 
 pub fn Order.own_details(self) -> Details {
   correction = @correction else return @details
