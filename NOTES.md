@@ -41,7 +41,7 @@
 - If a build without `number_withdrawn` saved a withdrawal, the delivered notice is listed only at the household's next HOUSEHOLD, even one that changes nothing.
 - A number that's withdrawn and approved again keeps its count of tries, and the notice waits until ten minutes after the last one. Moved to another gateway, a number starts afresh.
 - A late receipt counts, even after a fallback. So a household may get a notice on two phones.
-- A part that `failed` waits for the next try, like one with no receipt. A COLLECT whose reply is lost, or held back by its deadline or by quiet hours, uses up a try.
+- A part that `failed` waits for the next try, like one with no receipt. A COLLECT whose reply is lost, or held back by its deadline, by quiet hours or by a clock that was put back into a correction's wait, uses up a try.
 - If a gateway's limits are lowered so that earlier parts no longer fit, the whole notice is split and sent again, with three new tries.
 - If a character can't fit in a gateway's part, that number is dropped as `does_not_fit`. A notice goes back to a dropped number on the same gateway only when a limit is raised, which counts even if the other is lowered.
 - GATEWAY brings notices back 5,000 or 16 MiB at a time, and saves the limits with the last of them. If it's cut off, the old limits stand until it's sent again. A COLLECT in between goes by the old limits, so many gateway connections that poll without a pause can hold up a large correction.

@@ -5,6 +5,7 @@ import ./households { Phone }
 import ./ids { Id }
 import ./jordan
 import ./notices { Notice, Outcome, max_hold }
+import ./orders { earliest_moment }
 import ./parts
 import ./quiet_hours { QuietHours }
 import ./rejection { Rejection }
@@ -18,13 +19,16 @@ pub type NoticeCount = Int where 1 <= it <= 100
 pub data CollectRequest is Json { max_notices: NoticeCount = 10 }
 
 // The parts of one notice that a phone still lacks. Attempts and parts count from 1.
-pub data Batch is Json {
+pub data Batch {
   notice: Id,
   attempt: Size,
   phone: Phone,
   send_before: Moment,
   parts: List<Message>,
+  not_before: Moment = earliest_moment,
 }
+
+pub Batch is Json { skip not_before }
 
 pub fn collect(
   edit state: State,
@@ -175,25 +179,30 @@ fn batch_of(id: Id, notice: Notice, index: Size, deadline: Moment) -> Batch {
     phone: attempt.contact.phone,
     send_before: min(notice.order.appointment, deadline),
     parts: attempt.missing_messages(),
+    not_before: notice.order.not_before(),
   }
 }
 
 // Saving a collection takes time, in which a batch's deadline may pass. And the store's time runs
-// ahead of a clock that has been put back, perhaps into quiet hours, which mustn't give a gateway
-// longer to send.
+// ahead of a clock that has been put back, perhaps into quiet hours or a correction's wait, which
+// mustn't give a gateway longer to send.
 pub fn still_in_time(batches: [Batch], quiet: QuietHours, now: Moment) -> List<Batch> {
   claim every batch in result {
-    now < batch.send_before <= now + 10m and batch.is_one_of(batches, now)
+    batch.not_before <= now < batch.send_before <= now + 10m and batch.is_one_of(batches, now)
   }
 
   claim if quiet.include(now) {
     result.is_empty()
   } else {
-    every batch in batches { now >= batch.send_before or result.has(batch.held_from(now)) }
+    every batch in batches {
+      now < batch.not_before or now >= batch.send_before or result.has(batch.held_from(now))
+    }
   }
 
   if quiet.include(now) { return [] }
-  batches.map(batch => batch.held_from(now)).filter(batch => now < batch.send_before)
+  batches
+    .map(batch => batch.held_from(now))
+    .filter(batch => batch.not_before <= now < batch.send_before)
 }
 
 // Like the store's times, the deadline is in whole milliseconds.

@@ -1022,3 +1022,13 @@ test "a replaced notice's late receipt is recorded, but it's never listed" {
     expect listed() == ["h1 c1 number_withdrawn"]
   })
 }
+
+test "a correction isn't released if the clock is put back to when the old parts may be sent" {
+  with_delivered_booking(() => {
+    accept(move("n1", "m1"))
+    move_clock(5m)
+    save_limits("north", 161, 70)
+    move_clock(-30s)
+    expect collected().is_empty() and collected_at("09:21") == ["m1"]
+  })
+}

@@ -131,12 +131,12 @@ fn respond_to_gateway(id: Id, verb: GatewayVerb, request: Request, quiet: QuietH
 }
 
 fn hand_over(batches: [Batch], quiet: QuietHours) -> Text {
-  // By the clock as it is now, it isn't quiet and each batch has up to ten minutes left.
+  // By the clock as it is now, it isn't quiet, and each batch is due with up to ten minutes left.
   claim before ok_reply<List<Batch>>(sent) {
     last Clock.now returned now
       and (sent.is_empty() or not quiet.include(now))
       and every batch in sent {
-        now < batch.send_before <= now + 10m and batch.is_one_of(batches, now)
+        batch.not_before <= now < batch.send_before <= now + 10m and batch.is_one_of(batches, now)
       }
   }
 
