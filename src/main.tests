@@ -1032,3 +1032,39 @@ test "a correction isn't released if the clock is put back to when the old parts
     expect collected().is_empty() and collected_at("09:21") == ["m1"]
   })
 }
+
+test "of several corrections sent at once, one replaces the notice and only its repeat is accepted" {
+  with_booking(() => {
+    ids = ["m1", "m1", "m2", "c1"]
+    requests = [move("n1", "m1"), move("n1", "m1"), move("n1", "m2"), call_off("n1", "c1")]
+    for i in 0..4 { log_in("staff-{i}", "staff") }
+    (replies, sent) = simulate(only: [], () => {
+      tasks.all(() => tasks.map_index(4, i => send("staff-{i}", requests[i])), () => collected())
+    })
+
+    winner = report().replaced_by else panic("n1 should be replaced")
+    for i, id in ids {
+      expect replies[i]
+        == if id == winner { "OK" } else { "ERR exists \"n1 was replaced by {winner}\"" }
+      expect send("staff", about("STATUS", id)).starts_with("OK ") == (id == winner)
+    }
+
+    // If n1 got out first, its correction has to wait.
+    all_sent = sent + collected()
+    expect all_sent == ["n1"] or all_sent == [Text(winner)]
+  })
+}
+
+test "whatever fails, a move is saved whole or not at all, and can be sent again" {
+  with_booking(() => {
+    reply = simulate(() => send("staff", move("n1", "m1")))
+    scenarios.close("staff")
+    log_in("staff", "staff")
+    is_saved = send("staff", about("STATUS", "m1")).starts_with("OK ")
+    expect is_saved or reply != "OK"
+    expect report().status == if is_saved { :replaced } else { :sending }
+
+    accept(move("n1", "m1"))
+    expect report().replaced_by == "m1" and report("m1").status == :sending
+  })
+}

@@ -1,0 +1,203 @@
+// Grows two chains by commands in random orders, and compares them with a slow model that looks at
+// a chain's whole history each time.
+import sim
+import ./alphabets { Limits }
+import ./gateways { Batch }
+import ./helpers { at }
+import ./households { Number, Phone }
+import ./jordan
+import ./notices { Closure, Outcome }
+import ./quiet_hours
+import ./reports
+
+const gateway_ids: [Id] = ["north", "south"]
+const phones: [Phone] = ["+962700000001", "+962700000002"]
+
+// One notice in a chain. Each text is one part.
+data Link {
+  id: Id,
+  appointment: Moment,
+  is_calloff: Bool = false,
+  last_try: Moment? = none,
+  ended: Closure? = none,
+  reached: List<Phone> = [],
+  has_arrived: Bool = false,  // On an approved phone, as of now or its appointment.
+}
+
+type World {
+  state: State = State {},
+  now: Moment,
+  numbers: List<Number> = [],
+  chains: List<List<Link>> = [],
+  given: List<(Id, Batch)> = [],
+  accepted: List<Request> = [],
+}
+
+fn any_appointment() -> Moment { at("2027-03-10 12:00") + 12h * Sim.below(10) }
+
+fn World.new() -> World {
+  var world = World { now: at("2027-03-10 09:00") }
+  for id in gateway_ids { world.state.gateways.put(id, Limits { gsm7: 160, ucs2: 70 }) }
+  world.change_numbers()
+  for request in [
+    staff.TemplateRequest { id: "new", arabic: "غدا", english: "Come" },
+    staff.TemplateRequest { id: "old", arabic: "غدا", english: `{old_date} {old_time}` },
+  ] {
+    staff.save_template(edit world.state, request)
+  }
+
+  for index in 0..2 {
+    link = Link { id: "n{index}", appointment: any_appointment() }
+    appointment = jordan.show(link.appointment)
+    request = staff.NoticeRequest { id: link.id, household: "h", template: "new", appointment }
+    staff.add_notice(edit world.state, request, world.now)
+    world.chains.push([link])
+  }
+
+  world
+}
+
+fn World.change_numbers(edit self) {
+  @numbers = phones.map(phone => Number {
+    phone,
+    gateway: gateway_ids[Sim.below(2)],
+    approved: Sim.below(3) < 2,
+  })
+
+  staff.save_household(edit @state, staff.HouseholdRequest { id: "h", numbers: @numbers }, @now)
+}
+
+fn World.replace(edit self, is_calloff: Bool) {
+  edit chain = @chains[Sim.below(2)]
+  position = if Sim.below(4) < 3 { chain.size - 1 } else { Sim.below(chain.size) }
+  target = chain[position]
+  appointment = if is_calloff { target.appointment } else { any_appointment() }
+  request = Request {
+    id: "c{@accepted.size}",
+    notice: target.id,
+    template: "old",
+    appointment: if is_calloff { none } else { appointment },
+    details: Map(),
+  }
+
+  if position < chain.size - 1 {
+    expect correct(edit @state, request, @now) fails Rejection { code: :exists, .. }
+    return
+  }
+
+  if appointment <= @now or (is_calloff and target.is_calloff) {
+    expect correct(edit @state, request, @now) fails Rejection { code: :bad, .. }
+    return
+  }
+
+  correct(edit @state, request, @now)
+  @accepted.push(request)
+  report = reports.status(@state, request.id, @now)
+  told = chain.find_last_where(link => link.last_try is not none or link.ended == :called) else 0
+  expect report.text == "غدا\n" + jordan.format("%d/%m/%Y %H:%M", chain[told].appointment)
+
+  chain.push(Link { id: request.id, appointment, is_calloff })
+  ahead = chain.map(link => link.appointment).filter(moment => moment > @now)
+  expect at(report.tell_by) == ahead.min()
+}
+
+fn World.repeat(edit self) {
+  if @accepted.is_empty() { return }
+  before = @state.notices.all().to_list()
+  correct(edit @state, @accepted[Sim.below(@accepted.size)], @now)
+  expect @state.notices.all().to_list() == before
+}
+
+fn World.end(edit self, closure: Closure) {
+  edit chain = @chains[Sim.below(2)]
+  edit latest = chain[chain.size - 1]
+  staff.close_notice(edit @state, staff.NoticeId { notice: latest.id }, closure)
+  latest.ended = closure
+}
+
+fn World.collect(edit self, gateway: Id) {
+  request = gateways.CollectRequest {}
+  for batch in gateways.collect(edit @state, gateway, request, quiet_hours.usual, @now) {
+    edit chain = @chains.first_where(links => links.last()?.id == batch.notice)
+      else panic("a replaced notice was sent")
+    for earlier in chain[..chain.size - 1] {
+      if earlier.last_try is some(tried) { expect tried + 10m <= @now }
+      expect @given.all(((_, held)) => held.notice != earlier.id or held.send_before <= @now)
+    }
+
+    chain[chain.size - 1].last_try = @now
+    @given.push((gateway, batch))
+  }
+}
+
+// Once both gateways have come, a notice is still untried only if something stands in its way.
+fn World.collect_all(edit self) {
+  for gateway in gateway_ids { @collect(gateway) }
+  if quiet_hours.usual.include(@now) or not @numbers.any(number => number.approved) { return }
+  for chain in @chains {
+    latest = chain[chain.size - 1]
+    must_wait = chain.any(link => link.last_try is some(tried) and @now < tried + 10m)
+    if must_wait or latest.ended is not none or @now >= latest.appointment { continue }
+    expect latest.last_try is not none
+  }
+}
+
+fn World.send_receipt(edit self, outcome: Outcome) {
+  if @given.is_empty() { return }
+  (gateway, batch) = @given[@given.size - 1 - Sim.below(min(@given.size, 4))]
+  receipt = gateways.Receipt { notice: batch.notice, attempt: batch.attempt, part: 1, outcome }
+  gateways.record_receipt(edit @state, gateway, receipt, @now)
+  for edit chain in @chains {
+    for edit link in chain {
+      if link.id == batch.notice and outcome is :delivered { link.reached.push(batch.phone) }
+    }
+  }
+}
+
+fn World.check(edit self) {
+  calls = reports.calls(@state, reports.CallsRequest {}, @now)
+  listed = calls.households.flat_map(call => call.notices.map(topic => topic.notice))
+  expect @state.notices.size() == @chains.sum(chain => chain.size)
+  for edit chain in @chains {
+    for position, link in chain {
+      report = reports.status(@state, link.id, @now)
+      expect report.replaced_by == chain.get(position + 1)?.id
+      expect report.replaces == chain.get(position - 1)?.id
+      expect (report.status is :replaced) == (position < chain.size - 1)
+      expect report.status is not :replaced or not listed.has(link.id)
+    }
+
+    is_near = chain.any(link => link.appointment - 24h <= @now < link.appointment)
+    edit latest = chain[chain.size - 1]
+    if @now < latest.appointment {
+      latest.has_arrived =
+        @numbers.any(number => number.approved and latest.reached.has(number.phone))
+    }
+
+    if is_near and latest.ended is none { expect latest.has_arrived or listed.has(latest.id) }
+  }
+}
+
+test "the rules for chains hold in any order of corrections, collections, changes and waits" {
+  simulate(() => {
+    var world = World.new()
+    for _ in 0..120 {
+      match Sim.below(26) {
+        0..=4 => world.replace(false)
+        5..=6 => world.replace(true)
+        7 => world.repeat()
+        8 => world.end(:called)
+        9 => world.end(:canceled)
+        10 => world.collect(gateway_ids[Sim.below(2)])
+        11..=14 => world.collect_all()
+        15..=16 => world.send_receipt(:delivered)
+        17 => world.send_receipt(:unreachable)
+        18..=19 => world.change_numbers()
+        20..=23 => world.now += 5m
+        else => world.now += 8h
+      }
+
+      world.check()
+    }
+  })
+}
