@@ -55,10 +55,17 @@ class Client:
         return json.loads(body) if body else None
 
 
-def add_notice(staff, name, template, gateway):
+def add_notice(staff, name, template, gateway, appointment=NEXT_WEEK):
     numbers = [{"phone": "+962700000001", "gateway": gateway, "approved": True}]
     staff.send("HOUSEHOLD", id=name, details={"case": name}, numbers=numbers)
-    staff.send("NOTICE", id=name, household=name, template=template, appointment=NEXT_WEEK)
+    staff.send("NOTICE", id=name, household=name, template=template, appointment=appointment)
+
+
+def all_calls(staff):
+    pages = [staff.send("CALLS")]
+    while "next" in pages[-1]:
+        pages.append(staff.send("CALLS", after=pages[-1]["next"]))
+    return [call for page in pages for call in page["households"]]
 
 
 def a_campaign_by_many_clients():
@@ -93,10 +100,7 @@ def a_campaign_by_many_clients():
         list(pool.map(add_share, range(50)))
         assert sorted(sum(pool.map(deliver_share, range(50)), [])) == sorted(names)
 
-    pages = [staff.send("CALLS")]
-    while "next" in pages[-1]:
-        pages.append(staff.send("CALLS", after=pages[-1]["next"]))
-    listed = [call["household"] for page in pages for call in page["households"]]
+    listed = [call["household"] for call in all_calls(staff)]
     assert listed == sorted(names[::10])
 
     # Staff mark each page as called before they ask for the next.
@@ -167,6 +171,40 @@ def a_household_of_large_notices_can_change_its_details():
     Client("staff").send("HOUSEHOLD", id="h1", details={"case": "new"}, numbers=numbers)
 
 
+def a_day_of_the_largest_corrections_with_the_gateway_down():
+    """Of 300 delivered notices, 200 are moved and 100 called off. Every household is listed."""
+    staff, gateway = Client("staff"), Client("north")
+    names = [f"booked-{index:03}" for index in range(300)]
+    soon = f"{NOW + timedelta(hours=12):%Y-%m-%d %H:%M}"
+    for name in names:
+        add_notice(staff, name, "plain", "north", soon)
+        assert [batch["notice"] for batch in gateway.send("COLLECT")] == [name]
+        gateway.send("RECEIPT", notice=name, attempt=1, part=1, outcome="delivered")
+
+    half = "a" * 3999
+    staff.send("TEMPLATE", id="large", arabic=half, english=half)
+    wording = {"template": "large", "details": {"note": "a" * 64_000}}
+    for name in names[:200]:
+        staff.send("MOVE", id=f"{name}-new", notice=name, appointment=NEXT_WEEK, **wording)
+    for name in names[200:]:
+        staff.send("CALLOFF", id=f"{name}-new", notice=name, **wording)
+
+    calls = all_calls(staff)[:300]
+    assert [call["household"] for call in calls] == names
+    topics = [topic for call in calls for topic in call["notices"]]
+    assert [topic["kind"] for topic in topics] == ["move"] * 200 + ["calloff"] * 100
+    assert all((topic["tell_by"], topic["text"]) == (soon, f"{half}\n{half}") for topic in topics)
+
+
+def a_long_chain():
+    staff, gateway = Client("staff"), Client("north")
+    add_notice(staff, "link-0", "plain", "north")
+    wording = {"template": "plain", "appointment": NEXT_WEEK}
+    for index in range(1000):
+        staff.send("MOVE", id=f"link-{index + 1}", notice=f"link-{index}", **wording)
+    assert [batch["notice"] for batch in gateway.send("COLLECT")] == ["link-1000"]
+
+
 if __name__ == "__main__":
     with running_server(hours_from_now(2, 3)):
         for check in [
@@ -175,6 +213,8 @@ if __name__ == "__main__":
             notices_that_cannot_be_split,
             a_correction_of_more_than_one_change_can_save,
             a_household_of_large_notices_can_change_its_details,
+            a_day_of_the_largest_corrections_with_the_gateway_down,
+            a_long_chain,
         ]:
             started = time.monotonic()
             check()
@@ -183,5 +223,6 @@ if __name__ == "__main__":
     # It restarts with its data, this time in quiet hours.
     with running_server(hours_from_now(-1, 2)):
         assert Client("staff").send("STATUS", notice="h1")["status"] == "delivered"
+        assert Client("staff").send("STATUS", notice="link-0")["replaced_by"] == "link-1"
         add_notice(Client("staff"), "at-night", "visit", "north")
         assert Client("north").send("COLLECT") == []
