@@ -70,6 +70,9 @@ pub type Notice {
     }
   }
 
+  // Whatever changes, it isn't due at any number while an earlier notice's parts may be sent.
+  claim @contacts.is_empty() or @order.not_before() <= @due
+
   // Nothing that staff or a receipt can do sends it to the back of its gateway's queue.
   claim every method except [release] { @keeps_its_place(old self) }
 
@@ -150,9 +153,11 @@ spec fn is_open(contact: Contact, approved: [Contact], dropped: [Dropped]) -> Bo
   approved.has(contact) and every entry in dropped { entry.contact != contact }
 }
 
-// It's due at `from`, unless it has to wait out the ten minutes of some number's last try.
+// It's due at `from`, unless it has to wait out the ten minutes of its chain's last try, or of some
+// number's.
 spec fn Notice.is_due_soonest(self, from: Moment) -> Bool {
   @due == from
+    or (@due > from and @due == @order.not_before() and not @contacts.is_empty())
     or @due > from and any attempt in @attempts {
       is_open(attempt.contact, @contacts, @dropped)
         and attempt.last_try is some(tried)
@@ -195,7 +200,8 @@ pub Notice is store.Row
 
 pub fn Notice.new(order: Order, text: Str, contacts: [Contact], now: Moment) -> Notice {
   require not text.is_empty()
-  claim result.contacts == contacts and result.due == now
+  claim result.contacts == contacts and identical(result.order, order)
+  claim result.due == if contacts.is_empty() { now } else { max(now, order.not_before()) }
   claim result.attempts.is_empty() and result.dropped.is_empty()
   claim result.delivered_at is none and result.closure is none and not result.has_expired
   claim not result.stays_withdrawn
@@ -295,6 +301,9 @@ pub fn Notice.release(
   // Nothing is released during quiet hours or after the appointment, or once the notice has ended.
   claim if result is not none { not quiet.include(now) and now < old @order.appointment }
   claim if result is not none { old @delivered_at is none and old @closure is none }
+
+  // A correction waits for the earlier notices in its chain.
+  claim if result is not none { @order.not_before() <= now }
 
   // It goes to an approved number, by that number's gateway, in parts that fit.
   claim if result is some(index) {
@@ -672,7 +681,8 @@ pub type CallReason = no_number_left | appointment_near | missed | delivered_lat
 
 pub fn Notice.call_reason(self, now: Moment) -> CallReason? {
   // No household is forgotten, whatever the gateways did or didn't do.
-  claim if now >= @order.appointment - 24h and @delivered_at is none {
+  claim if (now >= @order.appointment - 24h or now >= @order.tell_by() - 24h)
+      and @delivered_at is none {
     result is not none or @closure is not none
   }
 
