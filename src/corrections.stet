@@ -1,6 +1,7 @@
 // MOVE and CALLOFF, which each replace a notice with a correction. They edit a draft of the State,
 // which is discarded if they fail.
 import json { Json }
+import ./chains
 import ./ids { Id }
 import ./orders { Correction, Kind, Order }
 import ./rejection { Rejection }
@@ -45,6 +46,29 @@ fn Request.repeats(self, order: Order) -> Bool {
 }
 
 fn correct(edit state: State, request: Request, now: Moment) {
+  // A repeat is accepted whatever has happened since, and neither it nor a refusal changes
+  // anything.
+  spec taken = (old state).notices.row(request.id)
+  claim if taken is some(notice) { succeeds == request.repeats(notice.order) }
+  claim if fails or taken is not none { identical(state, old state) }
+
+  // Otherwise it ends the notice that was named, and makes one that may go to any of its numbers.
+  claim if succeeds and taken is none {
+    state.notices.row(request.notice)?.closure == :replaced(request.id)
+      and state.notices.row(request.id) is some(notice)
+      and request.repeats(notice.order)
+      and notice.closure is none
+      and notice.due <= max(now, notice.order.not_before())
+      and every contact in notice.contacts { notice.may_try(contact) }
+  }
+
+  claim if chains.are_sound(old state) { chains.are_sound(state) }
+  claim every later: Moment {
+    if later >= now and chains.are_sound(old state) and chains.are_told_in_time(old state, later) {
+      chains.are_told_in_time(state, later)
+    }
+  }
+
   if state.notices.get(request.id) is some(existing) {
     if request.repeats(existing.order) { return }
     fail rejection.taken(request.id)
@@ -81,6 +105,13 @@ fn correct(edit state: State, request: Request, now: Moment) {
 // The earliest of a new appointment and those in its chain that are still ahead. The replaced
 // notice's `tell_by` won't do, since it may have passed and left a later one to come.
 fn earliest_ahead(state: State, first: Id, appointment: Moment, now: Moment) -> Moment {
+  claim result <= appointment
+  claim every id: Id {
+    if chains.chain_of(state, id) == first and state.notices.row(id) is some(notice) {
+      notice.order.appointment <= now or result <= notice.order.appointment
+    }
+  }
+
   var earliest = appointment
   for id in state.chain_from(first) {
     other = state.notices.read(id, notice => notice.order.appointment)

@@ -1,6 +1,7 @@
 // The commands that gateways send. Each edits a draft of the State, which is discarded if it fails.
 import json { Json }
 import ./attempts { Message }
+import ./chains
 import ./households { Phone }
 import ./ids { Id }
 import ./jordan
@@ -45,6 +46,12 @@ pub fn collect(
   // Whatever staff withdraw or end from now on, no part may be sent over ten minutes after that.
   claim if succeeds {
     every batch in result { batch.send_before <= now + 10m }
+  }
+
+  // An old date never follows a new one: every other notice in a batch's chain is replaced, and the
+  // ten minutes in which its parts could be sent are over.
+  claim if succeeds and chains.are_sound(old state) {
+    every batch in result { batch.not_before <= now and comes_last(batch, old state) }
   }
 
   // It has just the missing parts of a saved attempt, which is the one that its receipts will name.
@@ -119,6 +126,8 @@ spec fn is_allowed(
   is_wanted
     and is_approved
     and is_in_time
+    and batch.not_before == notice.order.not_before()
+    and batch.not_before <= now
     and every message in batch.parts { limits.accept(message.text) }
 }
 
@@ -128,6 +137,16 @@ spec fn is_deadline(deadline: Moment, appointment: Moment, quiet: QuietHours, no
   now < deadline <= min(appointment, now + 10m)
     and quiet.leave_free(now, deadline)
     and (deadline == appointment or quiet.cover(deadline) or deadline == now + 10m)
+}
+
+spec fn comes_last(batch: Batch, state: State) -> Bool {
+  every id: Id {
+    if id != batch.notice
+        and chains.chain_of(state, id) == chains.chain_of(state, batch.notice)
+        and state.notices.row(id) is some(earlier) {
+      earlier.closure is some(:replaced(_)) and earlier.has_lapsed_by(batch.not_before)
+    }
+  }
 }
 
 spec fn is_saved(batch: Batch, state: State, gateway: Id, now: Moment) -> Bool {
@@ -168,7 +187,6 @@ spec fn is_only_sent(after: Notice?, before: Notice?) -> Bool {
     and notice.continues(was)
     and notice.contacts == was.contacts
     and notice.delivered_at == was.delivered_at
-    and notice.closure == was.closure
 }
 
 fn batch_of(id: Id, notice: Notice, index: Size, deadline: Moment) -> Batch {

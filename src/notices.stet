@@ -132,7 +132,7 @@ pub type Notice {
   claim every method except [set_contacts] { @contacts == old @contacts }
   claim every method { identical(@order, old @order) and @text == old @text }
 
-spec fn is_whole_on_approved_phone(sent: [Attempt], approved: [Contact]) -> Bool {
+pub spec fn is_whole_on_approved_phone(sent: [Attempt], approved: [Contact]) -> Bool {
   any attempt in sent {
     (every part in attempt.parts { part.state is :delivered })
       and any contact in approved { contact.phone == attempt.contact.phone }
@@ -189,11 +189,26 @@ pub spec fn has_arrived(sent: [Attempt], attempt: Int, part: Int) -> Bool {
     and sent[attempt].parts[part].state is :delivered
 }
 
-// This is the same notice as `earlier`, and it's still delivered if that was.
+// This is the same notice as `earlier`, and it's still delivered if that was. Staff haven't ended
+// it since, and if they had before, it hasn't been tried since.
 pub spec fn Notice.continues(self, earlier: Notice) -> Bool {
   identical(@order, earlier.order)
     and @text == earlier.text
     and (earlier.delivered_at is none or @delivered_at == earlier.delivered_at)
+    and @closure == earlier.closure
+    and (@closure is none or @has_tries_of(earlier))
+}
+
+pub spec fn Notice.has_tries_of(self, earlier: Notice) -> Bool {
+  @attempts.size == earlier.attempts.size
+    and every index, attempt in @attempts { attempt.last_try == earlier.attempts[index].last_try }
+}
+
+// Each of its tries was at least ten minutes before this moment.
+pub spec fn Notice.has_lapsed_by(self, moment: Moment) -> Bool {
+  every attempt in @attempts {
+    if attempt.last_try is some(tried) { tried + 10m <= moment }
+  }
 }
 
 pub Notice is store.Row
@@ -632,6 +647,8 @@ pub fn Notice.announced_appointment(self) -> Moment {
 
 // Ten minutes after the last try of this notice, or of an earlier one in its chain.
 pub fn Notice.parts_lapse_at(self, now: Moment) -> Moment {
+  claim @order.not_before() <= result and @has_lapsed_by(result)
+
   var end = @order.not_before()
   for attempt in @attempts {
     tried = attempt.last_try else min(@due, now)  // An older build's try was no later than this.

@@ -2,6 +2,7 @@
 import server/saved_state
 import server/store
 import ./alphabets { Limits }
+import ./chains
 import ./households { Household }
 import ./ids { Id }
 import ./notices { Notice }
@@ -120,6 +121,13 @@ pub State is saved_state.Stored {
       proved require every now: Moment {
         if now >= tx.now and before.is_up_to_date(now) { after.is_up_to_date(now) }
       }
+
+      proved require if chains.are_sound(before) { chains.are_sound(after) }
+      proved require every now: Moment {
+        if now >= tx.now and chains.are_sound(before) and chains.are_told_in_time(before, now) {
+          chains.are_told_in_time(after, now)
+        }
+      }
     }
   }
 }
@@ -226,6 +234,10 @@ pub fn State.notice(self, id: Id) -> Notice {
 
 // A plain notice and all of its corrections.
 pub fn State.chain_from(self, first: Id) -> List<Id> {
+  claim every id: Id {
+    result.has(id) == (id == first or chains.chain_of(self, id) == first)
+  }
+
   [first] + @notices.all_with_key(it => it.chain, first).keys()
 }
 
