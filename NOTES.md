@@ -1,6 +1,7 @@
 # Notes
 
 ## Open questions
+- Should `{old_date}` pass over a date that was tried but never confirmed? Say the 14th is delivered, a move to the 21st is tried with no receipt, and staff call that off. The text says that the 21st is called off, and once it's delivered nobody is called, though the household may know only of the 14th. README.md suggests wording that covers this.
 - Should a withdrawal list a correction whose own appointment has passed, while an old one is still ahead? Say the 28th is moved to the 11th, the move is delivered, and that phone is withdrawn on the 12th. If it was a stranger's, the household may still come on the 28th. It isn't listed, since `number_withdrawn` goes by the notice's own appointment, so rule 12 counts that delivery.
 
 ## Rules that must always hold
@@ -31,6 +32,7 @@
 - A template has no way to write a brace of its own, but a detail may have one.
 - A MOVE or CALLOFF is a repeat only if it gives the same details as the first time. Spelling out one that was inherited makes it a different request.
 - A MOVE or CALLOFF that can be read is refused first for a taken id, then for a missing or replaced notice, and then for anything else.
+- A correction keeps a copy of the details that it inherits, and nothing limits how many a chain gathers.
 - A correction starts afresh with every approved number, even one that the replaced notice dropped.
 - A correction with no approved number is listed as `no_number_left` at once, without waiting out its chain's ten minutes.
 - If an older build saved a try without its time, a correction waits ten minutes from the latest that it could have been.
@@ -52,6 +54,6 @@
 - A notice that was found expired isn't sent even if the clock is then put back, but it's on the call list.
 - A COLLECT may return fewer notices than are due, or none while it clears expired or unsplittable ones. It clears at most 1,000, and fewer if they're large.
 - A line has at most 64 KiB, a filled notice 8,000 bytes, and a household 10 numbers. A size limit is 1 to 100,000.
-- A household's numbers can't be changed once its notices add up to 64 MiB, which is some 900 of the largest. A delivered one stops counting at its appointment, or when it's ended. The change is refused as `bad`, and CANCEL still stops each notice.
+- A household's numbers can't be changed once its notices add up to 64 MiB, which is some 900 of the largest. A delivered one stops counting at its appointment, or when it's ended or replaced. The change is refused as `bad`, and CANCEL still stops each notice.
 - An id is 1 to 64 ASCII letters, digits, dashes or underscores, and a number is in international form, as in +962700000001.
 - A connection is closed after five idle minutes, or a line that's too long. One that begins like HTTP is closed with no reply.

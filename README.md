@@ -1,6 +1,6 @@
 # Aid Notice Text Outbox
 
-A TCP server that sends appointment notices in Arabic and English to households in Jordan. Staff supply templates, households and each gateway's size limits. The server fills the templates and splits them into numbered parts, which gateways collect and return receipts for. It retries missing parts, falls back to another approved number, and lists the households that need a call.
+A TCP server that sends appointment notices in Arabic and English to households in Jordan. Staff supply templates, households and each gateway's size limits. The server fills the templates and splits them into numbered parts, which gateways collect and return receipts for. It retries missing parts, falls back to another approved number, and lists the households that need a call. Staff can move an appointment or call it off, and the household is told.
 
 ## Running it
 
@@ -11,7 +11,7 @@ A TCP server that sends appointment notices in Arabic and English to households 
 
 The last two options show their defaults. Each variable has `name:token` pairs, and a gateway's name is its id. Make real tokens from 16 random bytes. Connections aren't encrypted, so use a TLS proxy or a VPN to reach the server from other machines.
 
-Nothing is ever removed, and all of it is kept in memory. Allow 3 KB for each household with one notice like the one below, and 2 KB for each further notice, so 300 MB for 100,000 households with one each. Longer texts and fallbacks take more. The limit is `STET_MEMORY`, as in `STET_MEMORY=2G`, or else the container's or the machine's memory.
+Nothing is ever removed, and all of it is kept in memory. Allow 3 KB for each household with one notice like the one below, and 2 KB for each further notice or correction, so 300 MB for 100,000 households with one each. Longer texts and fallbacks take more. The limit is `STET_MEMORY`, as in `STET_MEMORY=2G`, or else the container's or the machine's memory.
 
 Memory is full at three quarters of that limit. Writes that add data then get `down`, including new households, NOTICE and COLLECT, so notices stop going out. Nothing that was saved is lost, and STATUS still works, but a long call list may close the connection with no reply, even a little before memory is full. Restart the server with more memory to go on.
 
@@ -51,9 +51,11 @@ A request is one line of UTF-8, with a verb and then a JSON object. The reply is
 | staff | TEMPLATE | id, arabic, english | Saves a template. `{date}`, `{time}` and `{weekday}` come from the appointment, and other placeholders from details. |
 | staff | HOUSEHOLD | id, numbers, [details], [languages] | Saves a household, with its numbers in order of preference. A detail is a text, or one for each language. `languages` is `both` (the default), `arabic` or `english`. |
 | staff | NOTICE | id, household, template, appointment, [details] | Fills a notice and queues it. The appointment is in Jordan's time. |
-| staff | STATUS | notice | Shows its text, each part at each number, and its status: `sending`, `delivered`, `no_number_left`, `missed`, `called` or `canceled`. |
-| staff | CALLS | [after] | Lists the households to call, 100 at a time, earliest appointment first. If there are more, the reply has a `next`, which is the next page's `after`. |
-| staff | CALLED, CANCEL | notice | Ends a notice that was told by phone or is no longer wanted. It's no longer sent or listed. |
+| staff | MOVE | id, notice, template, appointment, [details] | Replaces `notice` with a correction, `id`, that has a new appointment. |
+| staff | CALLOFF | id, notice, template, [details] | Replaces `notice` with a correction, `id`, that calls its appointment off. |
+| staff | STATUS | notice | Shows its text, `kind` and `tell_by`, any `replaces` and `replaced_by`, each part at each number, and its status: `sending`, `delivered`, `no_number_left`, `missed`, `called`, `canceled` or `replaced`. |
+| staff | CALLS | [after] | Lists the households to call, 100 at a time, earliest `tell_by` first. Each notice has its `reason`, `text`, `appointment`, `tell_by` and `kind`, which is `notice`, `move` or `calloff`. If there are more, the reply has a `next`, which is the next page's `after`. |
+| staff | CALLED, CANCEL | notice | Ends a notice that was told by phone or is no longer wanted. It's no longer sent or listed, and the household is sent nothing about it. |
 | gateway | COLLECT | [max_notices] | Takes the missing parts of the notices that are due, 10 by default and 100 at most. |
 | gateway | RECEIPT | notice, attempt, part, outcome | Reports a part as `delivered` or `failed`, or its number as `unreachable`. |
 
@@ -61,13 +63,36 @@ The error codes are `bad`, `missing`, `exists`, `down`, `denied` and `unknown`, 
 
 A gateway should poll every minute or so. It sends each part as a message of its own, and drops any that it still holds at `send_before`. That's at most ten minutes after the try, so it should collect only what it can send in that time, by setting `max_notices`. Parts that it drops have still used up a try.
 
+## Moving or calling off an appointment
+
+| When | Use |
+|-|-|
+| The date, the time or a detail has changed, or a missed, canceled or called-off appointment is booked again | MOVE |
+| The appointment won't happen, and the household may have heard of it | CALLOFF |
+| Staff have told the household what the latest notice says | CALLED |
+| The household needs to be told nothing, as when a notice was made by mistake and never went out | CANCEL |
+
+CANCEL sends nothing and lists nobody, so a household that has the notice will still come.
+
+    TEMPLATE {"id":"moved","arabic":"{name}، تم نقل موعدكم من {old_date} إلى {date} الساعة {time}.","english":"{name}, your appointment of {old_date} has moved to {date} at {time}."}
+    MOVE {"id":"m1","notice":"n1","template":"moved","appointment":"2030-03-28 11:00"}
+
+In one step, MOVE or CALLOFF ends a notice and makes a *correction* for the same household. That can be replaced in turn, making a *chain*. A correction follows every rule of a notice, except as below.
+
+- **What can be replaced.** MOVE takes any notice that isn't yet replaced. Its appointment must be ahead, and may equal the old one. A call-off keeps the replaced notice's appointment, and is `bad` if that isn't ahead or if that notice is a call-off. Repeating an accepted NOTICE, MOVE or CALLOFF gets `OK` and changes nothing, and any other use of its id is `exists`.
+- **The replaced notice** is never sent or listed again, but its late receipts are recorded. CALLED, CANCEL and any new MOVE or CALLOFF refuse it as `exists`, naming its replacement.
+- **The text** uses the household's current languages and details, overridden by the replaced notice's own details and then by the request's. Those last two become the correction's own.
+- **`{old_date}`, `{old_time}` and `{old_weekday}`** give the appointment of the latest earlier notice in the chain that was tried, or stood as CALLED when it was replaced, or else of the first. They override details of those names, which are ordinary details in NOTICE. A notice that was tried may not have arrived, so when you correct a correction, it's safest to say that every date given before is void.
+- **Sending.** A gateway may still hold the old parts, so a correction isn't due until ten minutes after the last try of any earlier notice in its chain. It can be sent until its own appointment.
+- **`tell_by`** is the earliest appointment in the chain, its own included, that was still ahead when the correction was made. For a plain notice, it's the appointment.
+
 ## Retries and calls
 
 Each number gets three tries, ten minutes apart, and a retry has only the missing parts. The next approved number then gets the whole notice, split for its own gateway. That happens at once if a number is `unreachable`. If a gateway leaves a notice uncollected for an hour, a number on another gateway takes over.
 
 A number is dropped as `does_not_fit` if its gateway's limits leave no room for some character. When GATEWAY raises either limit, those numbers come back, for every notice that's undelivered, not ended and before its appointment. Each takes its place in the staff's order, behind a number that's being tried, and goes on with its missing parts and its count of tries if its parts fit again. If the notice still can't fit, COLLECT drops the number again.
 
-A household is on the call list if a notice has `no_number_left`, is still undelivered 24 hours ahead (`appointment_near`) or at the appointment (`missed`), or was confirmed only after it (`delivered_late`).
+A household is on the call list if a notice has `no_number_left`, is still undelivered 24 hours before its `tell_by` (`appointment_near`) or at its own appointment (`missed`), or was confirmed only after it (`delivered_late`).
 
 It's also listed as soon as no phone that received the whole notice is still approved for it (`number_withdrawn`). Leaving a number out withdraws it, as does `approved:false`, but moving it to another gateway doesn't. A delivered notice stays `delivered`, and isn't sent again. Approving the phone again takes it off the list, as does a late receipt that completes it on another approved phone. From the appointment on, a withdrawal lists nothing new, and a delivered notice that's listed stays until CALLED or CANCEL.
 
@@ -86,14 +111,14 @@ The proofs start from a request that has been read, and end at the values that g
 - The notice is neither delivered nor ended, and the phone is approved for its household on that gateway.
 - The parts are just the missing ones of a saved attempt, with the right labels and alphabets, and they fit.
 - `send_before` is the earliest of the appointment, the start of quiet hours and ten minutes after the try, and no moment until then is quiet. That's proved for a clock in the years 2023 to 8999, with Jordan three hours ahead of UTC.
-- Parts leave only after their try is saved, and only if the clock is then outside quiet hours and at most ten minutes before `send_before`, which is brought forward if the clock was put back. What a gateway does with them is up to it.
+- Parts leave only after their try is saved, and only if the clock is then outside quiet hours and at most ten minutes before `send_before`, which is brought forward if the clock was put back. A correction's wait has to be over by that clock too. What a gateway does with them is up to it.
 
 **Tries and queues**
 - Approved numbers are tried in the order that staff gave, except that one keeps its turn once it's tried, and another gateway may take over with the first of its own.
 - A number gets three tries, at least ten minutes apart. It's dropped sooner only if it's `unreachable` or a character can't fit. Its count starts again only if its parts no longer fit, or it's moved to another gateway.
-- A new notice is due at once. A notice that's due is in the queue of its number's gateway, whose limits are known, and the one that has waited longest is found first.
+- A new notice is due at once, and a correction as soon as its wait is over. A notice that's due is in the queue of its number's gateway, whose limits are known, and the one that has waited longest is found first.
 - Outside quiet hours, a gateway with a notice due in its queue gets at least one batch, unless it has expired or unsplittable ones to clear, the save fails, or the batch is held back as above. Clearing those, and how many batches it gets, is only tested.
-- Another gateway takes over only after a full hour of one gateway's turn, with no quiet moment in it. While the turn stays with that gateway, no receipt or change of numbers puts the notice off, except to keep a number's tries ten minutes apart. That the other gateway's COLLECT finds the notice is only tested.
+- Another gateway takes over only after a full hour of one gateway's turn, with no quiet moment in it. While the turn stays with that gateway, no receipt or change of numbers puts the notice off, except to keep a number's tries ten minutes apart or to finish a correction's wait. That the other gateway's COLLECT finds the notice is only tested.
 - A higher limit is saved only once that gateway's `does_not_fit` numbers are back, for every notice that's undelivered, not ended and before its appointment. GATEWAY touches no other notice. That a correction too large for one change gets to its end is only tested.
 - Bringing those numbers back brings back no other, keeps their parts and tries, and cuts no wait short. A gateway that gets the turn back has its full hour.
 
@@ -102,9 +127,15 @@ The proofs start from a request that has been read, and end at the values that g
 - A receipt counts for just the part that it names. It's taken exactly when a try of that part was saved for that gateway, even if the reply never reached it, and otherwise gets one refusal that says nothing about the notice.
 
 **The call list**
-- A notice needs a call if staff haven't ended it, it didn't arrive before the appointment, and either the appointment is at most 24 hours away or no number is left.
+- A notice needs a call if staff haven't ended it, it didn't arrive before the appointment, and either its `tell_by` is past or at most 24 hours away, or no number is left.
 - Until its appointment, a notice that staff haven't ended also needs a call if the whole of it has reached only phones that its household no longer approves. That leaves out withdrawals that an older build saved, and a clock that's put back from after the appointment. From the appointment on, no receipt changes whether a delivered notice is listed. That no HOUSEHOLD does is only tested.
-- CALLS has each household with such a notice once, and no other household. Each comes with its approved phones, just those notices, and the right reasons. A page is the next 100 of that list, and has a `next` just if more follow. Their order, and which of them come after a `next`, is only tested.
+- CALLS has each household with such a notice once, and no other household. Each comes with its approved phones, just those notices, and the right reasons, kinds and texts. A page is the next 100 of that list, and has a `next` just if more follow. Their order, and which of them come after a `next`, is only tested.
+
+**Moves and call-offs**
+- After any command, each chain has exactly one notice that isn't replaced, and all of its notices are for one household. That this holds through a crash, and with simultaneous clients, rests on the store and is only tested.
+- A MOVE or CALLOFF that's refused, or whose id is taken, changes nothing. Telling a repeat from another use of the id is only tested.
+- When a correction is collected, every other notice in its chain is replaced, and was last tried at least ten minutes before, so its `send_before` has come. That leaves out tries that an older build saved without their time. That the wait is no longer than that is only tested.
+- In the 24 hours before any appointment in a chain, the latest notice has reached an approved phone, needs a call or was ended by staff. If it was delivered and its own appointment has passed, that goes by the numbers that it last had. This leaves out a clock that's put back to before the correction was made. That `tell_by` is no earlier than it should be is only tested, as are a correction's details and its old date.
 
 **Saved data**
 - No command removes or rewords a notice or undoes a delivery, and an undelivered notice always has its household's approved numbers. These are also checked on every write, which isn't saved if it breaks one.
@@ -116,4 +147,4 @@ The rest is only tested. That includes filling templates, reading dates, the pro
 
 ## The code
 
-In src/, templates.stet fills a notice, and parts.stet and alphabets.stet split it. notices.stet and attempts.stet have the rules of delivery. staff.stet, gateways.stet and reports.stet are the commands, over the tables in state.stet, and talk.stet handles each connection. test/run.py and slow/largest_changes.py run the built server, and the second has to be run by hand.
+In src/, templates.stet fills a notice, and parts.stet and alphabets.stet split it. orders.stet has what staff asked for, notices.stet and attempts.stet have the rules of delivery, and chains.stet has what's proved of chains. staff.stet, corrections.stet, gateways.stet and reports.stet are the commands, over the tables in state.stet, and talk.stet handles each connection. test/run.py and slow/largest_changes.py run the built server, and the second has to be run by hand.
