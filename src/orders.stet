@@ -19,7 +19,7 @@ pub data Correction {
   replaces: Id,
   first: Id,                // The plain notice that the chain began with.
   inherited: Details,       // The replaced notice's own details.
-  old_appointment: Moment,  // The one that the household last heard of.
+  old_appointment: Moment,  // The last one that the household may have heard of.
   tell_by: Moment,          // The earliest in the chain that was still ahead, including its own.
   not_before: Moment,       // Until then, a gateway may still send an earlier notice's parts.
 }
