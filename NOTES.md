@@ -1,8 +1,9 @@
 # Notes
 
 ## Open questions
-- Should `{old_date}` pass over a date that was tried but never confirmed? Say the 14th is delivered, a move to the 21st is tried with no receipt, and staff call that off. The text says that the 21st is called off, and once it's delivered nobody is called, though the household may know only of the 14th. README.md suggests wording that covers this.
-- Should a withdrawal list a correction whose own appointment has passed, while an old one is still ahead? Say the 28th is moved to the 11th, the move is delivered, and that phone is withdrawn on the 12th. If it was a stranger's, the household may still come on the 28th. It isn't listed, since `number_withdrawn` goes by the notice's own appointment, so rule 12 counts that delivery.
+- Should RETRY take a notice off the call list even in the 24 hours before its `tell_by`, or when only a withdrawn phone has it? The ticket says that it leaves the list, but rules 6, 9 and 12 need it there: a RETRY at 20:55 for an appointment at 08:00 might send nothing, and nobody would call. So it stays, as `appointment_near` or `number_withdrawn`.
+- Should RETRY send to a number that was tried less than ten minutes ago? That happens when it was `unreachable`. The ticket says "due at once", but rule 8 keeps tries ten minutes apart, so the number waits.
+- Should a lowered limit always be judged by just the missing parts? It is after RETRY, which may send only those while they fit. Without RETRY, a part that has arrived and no longer fits still makes the whole notice go again, as an earlier ticket's case needs.
 
 ## Rules that must always hold
 1. A notice counts as delivered only when every part has reached the same number.
@@ -12,13 +13,15 @@
 5. A notice goes only to a number that's approved for its household at that moment.
 6. No household is forgotten: if its notice hasn't arrived, it's on the call list before the appointment. One that needs no call isn't on it.
 7. What the server has confirmed is never lost, and no late or repeated receipt undoes a delivery.
-8. A number gets three tries, at least ten minutes apart, and a notice that's due is in the queue of a gateway that can send it.
+8. A number gets three tries, and three more for each RETRY that brings it back. Its tries are at least ten minutes apart, and a notice that's due is in the queue of a gateway that can send it.
 9. If the whole of a notice has reached only phones that are no longer the household's, and its appointment is ahead, the household is on the call list, unless staff ended the notice.
 10. Correcting a limit lets the notices that it stopped go out, and never brings back a number dropped for another reason.
 11. No gateway is allowed to send a part more than ten minutes after its number was withdrawn or its notice was ended.
 12. No household is left expecting an appointment that staff moved or called off. In the 24 hours before it, the household has the latest correction or is on the call list, unless staff ended that correction.
 13. An old date never follows a new one. Once a correction is collected, no gateway is still allowed to send a part of an earlier notice in its chain.
 14. A chain has exactly one notice that isn't replaced, whatever is repeated, sent at the same time or cut off by a crash.
+15. RETRY loses nothing that has arrived. A number is sent only its missing parts, unless they no longer fit its gateway.
+16. A RETRY that's refused, or that finds the notice `sending`, changes nothing.
 
 ## Other rules
 - A character is what a reader sees as one, so an Arabic letter keeps its vowel marks.
@@ -36,6 +39,12 @@
 - A correction starts afresh with every approved number, even one that the replaced notice dropped.
 - A correction with no approved number is listed as `no_number_left` at once, without waiting out its chain's ten minutes.
 - If an older build saved a try without its time, a correction waits ten minutes from the latest that it could have been.
+- `{old_date}` names a date that was tried, even with no receipt, since the text may have arrived.
+- A withdrawal after a correction's own appointment lists nothing, even if an old one is still ahead, since staff know by then whether the household came. Rule 12 counts that delivery.
+- RETRY leaves a number that's dropped as `does_not_fit` just as it is, even if it's `unreachable` too. A number that isn't approved at the RETRY stays dropped if it's approved later, until the next RETRY.
+- RETRY puts `tries` back to 0 in each of a number's attempts, and the number goes on with its last.
+- After RETRY, the first number waits only for its own ten minutes. If the numbers change or the turn passes before it's tried, the notice waits until ten minutes after the last try of any that are left.
+- An `unreachable` receipt that comes after RETRY drops the number again, even if it's for an earlier try.
 - If a notice gets both CALLED and CANCEL, STATUS goes by the later one.
 - HOUSEHOLD replaces the whole household, so details and languages that are left out go back to their defaults.
 - A change to a household's numbers applies at once to its undelivered notices. Parts that reach a withdrawn number don't deliver a notice, unless the number is approved again.
@@ -44,14 +53,14 @@
 - A number that's withdrawn and approved again keeps its count of tries, and the notice waits until ten minutes after the last one. Moved to another gateway, a number starts afresh.
 - A late receipt counts, even after a fallback. So a household may get a notice on two phones.
 - A part that `failed` waits for the next try, like one with no receipt. A COLLECT whose reply is lost, or held back by its deadline, by quiet hours or by a clock that was put back into a correction's wait, uses up a try.
-- If a gateway's limits are lowered so that earlier parts no longer fit, the whole notice is split and sent again, with three new tries.
+- If a gateway's limits are lowered so that earlier parts no longer fit, the whole notice is split and sent again, with three new tries. In an attempt that RETRY brought back, only the missing parts have to fit.
 - If a character can't fit in a gateway's part, that number is dropped as `does_not_fit`. A notice goes back to a dropped number on the same gateway only when a limit is raised, which counts even if the other is lowered.
 - GATEWAY brings notices back 5,000 or 16 MiB at a time, and saves the limits with the last of them. If it's cut off, the old limits stand until it's sent again. A COLLECT in between goes by the old limits, so many gateway connections that poll without a pause can hold up a large correction.
 - No gateway takes over from another in the first hour after quiet hours, however short they are.
 - A gateway's hour, and a notice's place in its queue, date from when the notice fell due in that gateway's turn. A change of numbers or a late receipt starts them again only if it passes the turn to another gateway.
 - A backlog, or the server's own downtime, counts against a gateway's hour.
 - Missed appointments stay at the top of the call list until staff end them.
-- A notice that was found expired isn't sent even if the clock is then put back, but it's on the call list.
+- A notice that was found expired isn't sent even if the clock is then put back, but it's on the call list. RETRY refuses it as `bad`.
 - A COLLECT may return fewer notices than are due, or none while it clears expired or unsplittable ones. It clears at most 1,000, and fewer if they're large.
 - A line has at most 64 KiB, a filled notice 8,000 bytes, and a household 10 numbers. A size limit is 1 to 100,000.
 - A household's numbers can't be changed once its notices add up to 64 MiB, which is some 900 of the largest. A delivered one stops counting at its appointment, or when it's ended or replaced. The change is refused as `bad`, and CANCEL still stops each notice.
