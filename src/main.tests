@@ -1068,3 +1068,189 @@ test "whatever fails, a move is saved whole or not at all, and can be sent again
     expect report().replaced_by == "m1" and report("m1").status == :sending
   })
 }
+
+// ## Trying again
+
+const retry_n1 = `RETRY {"notice":"n1"}`
+
+// Runs the scenario at 09:00, with README.md's notice in two parts, three weeks ahead.
+fn with_far_notice(numbers: [Str], scenario: fn()) {
+  with_server(() => {
+    set_clock("2027-03-10 09:00")
+    for gateway in ["north", "south"] { save_limits(gateway, 160, 70) }
+    accept(example_template)
+    save_numbers(numbers)
+    accept(book("n1", "2027-03-31 09:30"))
+    scenario()
+  })
+}
+
+// Collects this many times, ten minutes apart, and then lets the last wait end. Each time, the
+// gateway has to get just these parts.
+fn expect_tries(count: Size, gateway: Str, attempt: Size, parts: [Size]) {
+  for _ in 0..count {
+    batches = collect(gateway)
+    expect batches.map(batch => batch.attempt) == [attempt] and part_numbers(batches) == parts
+    move_clock(10m)
+  }
+}
+
+// Runs the scenario at 14:00, when n1 has run out with only its first part delivered.
+fn with_spent_notice(scenario: fn()) {
+  with_far_notice([number_a], () => {
+    expect collected() == ["n1"]
+    deliver("n1")
+    move_clock(10m)
+    expect_tries(2, "north", 1, [2])
+    expect listed() == ["h1 n1 no_number_left"]
+    set_clock("2027-03-10 14:00")
+    scenario()
+  })
+}
+
+// The reply is as given, and staff see just what they did before.
+fn expect_idle_retry(reply: Str, notice: Str = "n1") {
+  before = (report(notice), send("staff", "CALLS"))
+  expect send("staff", about("RETRY", notice)) == reply
+  expect (report(notice), send("staff", "CALLS")) == before
+}
+
+test "RETRY takes a notice off the call list, and sends just its missing part" {
+  with_spent_notice(() => {
+    accept(retry_n1)
+    n1 = report()
+    expect n1.status == :sending and n1.dropped.is_empty() and listed().is_empty()
+    expect n1.attempts.size == 1 and n1.attempts[0].tries == 0
+    expect n1.attempts[0].parts == [:delivered, :sent]
+
+    batches = collect("north")
+    expect part_numbers(batches) == [2] and batches[0].attempt == 1
+    expect "{batches[0].send_before.round_down(1s)}" == "2027-03-10T11:10:00.000Z"
+    expect send("north", receipt(1, 2)) == "OK"
+    expect report().status == :delivered
+  })
+}
+
+test "RETRY gives three tries, through a restart, and can be used again when they run out" {
+  with_spent_notice(() => {
+    accept(retry_n1)
+    restart()
+    expect_tries(3, "north", 1, [2])
+    expect collected().is_empty() and listed() == ["h1 n1 no_number_left"]
+    expect report().attempts[0].tries == 3
+    expect report().dropped
+      == [reports.DropReport { phone: "+962700000001", reason: :out_of_tries }]
+
+    set_clock("2027-03-11 09:00")
+    accept(retry_n1)
+    expect_tries(1, "north", 1, [2])
+  })
+}
+
+test "RETRY brings numbers back in the staff's order, each under its own attempt" {
+  with_far_notice([number_a, number_b], () => {
+    expect collected() == ["n1"]
+    expect send("north", receipt(1, 1, :unreachable)) == "OK"
+    expect_tries(3, "south", 2, [1, 2])
+    set_clock("2027-03-10 14:00")
+    accept(retry_n1)
+    expect collect("south").is_empty()
+    expect_tries(3, "north", 1, [1, 2])
+    expect_tries(1, "south", 2, [1, 2])
+  })
+}
+
+test "a RETRY that finds the notice sending changes nothing, even in its last try's wait" {
+  with_spent_notice(() => {
+    accept(retry_n1)
+    for tries in 1..=3 {
+      expect collected() == ["n1"]
+      move_clock(5m)
+      expect_idle_retry("OK")
+      expect report().attempts[0].tries == tries and collected().is_empty()
+      move_clock(5m)
+    }
+
+    expect collected().is_empty()
+  })
+}
+
+test "a late receipt after RETRY delivers the notice, which can't then be retried" {
+  with_spent_notice(() => {
+    accept(retry_n1)
+    expect send("north", receipt(1, 2)) == "OK"
+    expect report().status == :delivered and collected().is_empty()
+    expect_idle_retry(`ERR bad "n1 is delivered"`)
+  })
+}
+
+test "a correction can be retried, but the notice that it replaced can't" {
+  with_far_notice([number_a], () => {
+    collect_and_deliver("north", 1)
+    set_clock("2027-03-10 10:00")
+    accept(
+      `TEMPLATE {"id":"moved","arabic":"{name}، تم نقل موعدكم من {old_date} إلى {date} الساعة {time}.",`
+        + `"english":"{name}, your appointment of {old_date} has moved to {date} at {time}."}`
+    )
+    accept(move("n1", "m1", "2027-04-07 11:00"))
+    expect_tries(3, "north", 1, [1, 2])
+    before = report("m1")
+
+    set_clock("2027-03-10 14:00")
+    expect_idle_retry(`ERR exists "n1 was replaced by m1"`)
+    accept(about("RETRY", "m1"))
+    expect collected() == ["m1"]
+    m1 = report("m1")
+    expect (m1.text, m1.kind, m1.tell_by) == (before.text, before.kind, before.tell_by)
+  })
+}
+
+test "RETRY is refused if the only number doesn't fit, or there's none" {
+  with_far_notice(if each(true, false) { [number_a] } else { [] }, () => {
+    save_limits("north", 1, 1)
+    expect collected().is_empty() and report().status == :no_number_left
+    expect report().dropped.all(entry => entry.reason is :does_not_fit)
+    expect_idle_retry(`ERR bad "n1 has no number to bring back"`)
+    expect listed() == ["h1 n1 no_number_left"]
+  })
+}
+
+test "RETRY is refused for an unknown notice, a gateway, or a notice that's ended or missed" {
+  with_spent_notice(() => {
+    expect send("staff", about("RETRY", "n9")) == `ERR missing "there's no notice n9"`
+    expect send("north", retry_n1).starts_with("ERR denied ")
+    (verb, status) = each(("CALLED", "called"), ("CANCEL", "canceled"), ("", "missed"))
+    if verb.is_empty() { set_clock("2027-03-31 09:30") } else { accept(about(verb, "n1")) }
+    expect_idle_retry("ERR bad \"n1 is {status}\"")
+  })
+}
+
+test "a retried notice stays listed in the day before its appointment" {
+  with_spent_notice(() => {
+    set_clock("2027-03-30 22:00")
+    accept(retry_n1)
+    expect report().status == :sending and listed() == ["h1 n1 appointment_near"]
+  })
+}
+
+test "a retried notice stays listed if only a withdrawn phone has it" {
+  with_spent_notice(() => {
+    save_numbers([number_b])
+    expect send("north", receipt(1, 2)) == "OK"
+    expect_tries(3, "south", 2, [1, 2])
+    accept(retry_n1)
+    expect report().status == :sending and listed() == ["h1 n1 number_withdrawn"]
+    collect_and_deliver("south", 2)
+    expect listed().is_empty()
+  })
+}
+
+test "RETRY doesn't send to a number within ten minutes of its last try" {
+  with_far_notice([number_a], () => {
+    expect collected() == ["n1"]
+    expect send("north", receipt(1, 1, :unreachable)) == "OK"
+    accept(retry_n1)
+    expect report().status == :sending and listed().is_empty()
+    expect collected_at("09:09").is_empty() and collected_at("09:10") == ["n1"]
+  })
+}

@@ -76,11 +76,10 @@ pub type Notice {
   // Nothing that staff or a receipt can do sends it to the back of its gateway's queue.
   claim every method except [release] { @keeps_its_place(old self) }
 
-  // Only a release counts as a try.
-  claim every method except [release] {
-    @attempts.size == old @attempts.size and every index, attempt in old @attempts {
-      @attempts[index].tries == attempt.tries and @attempts[index].last_try == attempt.last_try
-    }
+  // Only a release counts as a try, and only RETRY starts the count again.
+  claim every method except [release] { @has_tries_of(old self) }
+  claim every method except [release, retry] {
+    every index, attempt in old @attempts { @attempts.get(index)?.tries == attempt.tries }
   }
 
   // A number that was tried keeps its turn for as long as it may be tried, and only a try gives
@@ -89,8 +88,8 @@ pub type Notice {
     @latest == old @latest or (@latest is none and old @latest is some(was) and not @may_try(was))
   }
 
-  // A number that was dropped stays dropped, unless a higher limit brings it back.
-  claim every method except [restore_numbers] { (old @dropped).is_prefix_of(@dropped) }
+  // A number that was dropped stays dropped, unless a higher limit or RETRY brings it back.
+  claim every method except [restore_numbers, retry] { (old @dropped).is_prefix_of(@dropped) }
 
   // A new attempt breaks no character, and its parts are never cut again.
   claim every method {
@@ -628,6 +627,28 @@ pub fn Notice.restore_numbers(edit self, gateway: Id, now: Moment) {
   @dropped.retain(entry => not entry.is_unfit_on(gateway))
   @due = end_of_waits(@due, @order, @attempts, @contacts, @dropped)
   if @turn() != turn { @due = max(@due, now) }
+}
+
+// The approved numbers that RETRY would bring back, in the staff's order.
+pub fn Notice.numbers_to_retry(self) -> List<Contact> {
+  if @has_expired { return [] }
+  @contacts.filter(contact => {
+    not @dropped.any(entry => entry.contact == contact and entry.reason is :does_not_fit)
+  })
+}
+
+// Gives those numbers three new tries at their missing parts.
+pub fn Notice.retry(edit self, now: Moment) {
+  require @status(now) is :no_number_left
+
+  returning = @numbers_to_retry()
+  for edit attempt in @attempts {
+    if returning.has(attempt.contact) { attempt.tries = 0 }
+  }
+
+  @dropped.retain(entry => not returning.has(entry.contact))
+  @latest = none
+  @due = end_of_waits(now, @order, @attempts, @contacts, @dropped)
 }
 
 pub fn Notice.close(edit self, closure: Closure) { @closure = closure }

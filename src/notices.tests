@@ -292,6 +292,64 @@ test "a number that didn't fit gets nothing if it has since been withdrawn or fo
   expect notice.collect("north", noon() + 5h).is_empty()
 }
 
+// ## Trying again
+
+test "after RETRY, the first number's gateway has its hour" {
+  var notice = tried_out_notice([first, second])
+  for wait in [30m, 40m, 50m] { expect notice.collect("south", noon() + wait) == all_parts }
+  notice.retry(noon() + 3h)
+  notice.expect_takeover("south", noon() + 4h)
+}
+
+test "RETRY brings back a number that's both out of tries and unreachable" {
+  var notice = tried_out_notice([first])
+  notice.record(0, 0, :unreachable, noon() + 21m)
+  notice.retry(noon() + 1h)
+  expect notice.dropped.is_empty() and notice.collect("north", noon() + 1h) == all_parts
+}
+
+test "RETRY leaves alone a number that's withdrawn or doesn't fit, even if it's unreachable too" {
+  var notice = sent_notice()
+  later = noon() + 10m
+  if each(true, false) {
+    notice.set_contacts([second], later)
+  } else {
+    expect notice.collect("north", later, mistyped).is_empty()
+  }
+
+  notice.record(0, 0, :unreachable, later)
+  dropped = copy notice.dropped
+  expect notice.collect("south", later) == all_parts
+  notice.record(1, 0, :unreachable, later)
+  notice.retry(noon() + 1h)
+  expect notice.dropped == dropped and notice.attempts.map(attempt => attempt.tries) == [1, 0]
+}
+
+test "after RETRY, a number that was split twice goes on with its last attempt" {
+  var notice = new_notice([first])
+  expect notice.collect("north", noon(), Limits { gsm7: 160, ucs2: 70 }).size == 1
+  expect notice.collect("north", noon() + 10m) == all_parts
+  notice.deliver(1, [0, 1], noon() + 10m)
+  notice.record(1, 2, :unreachable, noon() + 10m)
+  notice.retry(noon() + 1h)
+  expect notice.collect("north", noon() + 1h) == ["(3/3) three"]
+  expect notice.attempts.map(attempt => attempt.tries) == [0, 1]
+}
+
+test "a notice that was found expired has no number to retry if the clock is put back" {
+  var notice = new_notice([first])
+  expect notice.collect("north", appointment()).is_empty()
+  expect notice.status(noon()) == :no_number_left and notice.numbers_to_retry().is_empty()
+}
+
+test "RETRY doesn't let a correction forget that its notice was just tried" {
+  var notice = new_notice([first])
+  expect notice.collect("north", noon()) == all_parts
+  notice.record(0, 0, :unreachable, noon())
+  notice.retry(noon() + 1m)
+  expect notice.parts_lapse_at(noon() + 2m) == noon() + 10m
+}
+
 // ## Corrections
 
 // A move that's made at noon, five minutes after a try of the notice that it replaces.

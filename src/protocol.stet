@@ -11,6 +11,7 @@ pub type StaffVerb =
   | notice
   | move
   | calloff
+  | retry
   | status
   | calls
   | called

@@ -217,3 +217,18 @@ pub fn close_notice(edit state: State, request: NoticeId, closure: Closure) {
   notice.close(closure)
   state.notices.put(request.notice, notice)
 }
+
+// A notice that's already sending is left alone, so it's safe to repeat this if its reply was lost.
+pub fn retry_notice(edit state: State, request: NoticeId, now: Moment) {
+  id = request.notice
+  var notice = state.unreplaced_notice(id)
+  status = notice.status(now)
+  if status is :sending { return }
+  if status is not :no_number_left { fail Rejection(:bad, "{id} is {status.name}") }
+  if notice.numbers_to_retry().is_empty() {
+    fail Rejection(:bad, "{id} has no number to bring back")
+  }
+
+  notice.retry(now)
+  state.notices.put(id, notice)
+}

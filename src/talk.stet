@@ -101,6 +101,7 @@ fn respond_to_staff(verb: StaffVerb, request: Request) -> Text {
     :move => confirm((state, now) => corrections.move(edit state, request.arguments(), now))
     // allow(mass-assignment): as for a household
     :calloff => confirm((state, now) => corrections.call_off(edit state, request.arguments(), now))
+    :retry => confirm((state, now) => staff.retry_notice(edit state, request.arguments(), now))
     :called => confirm((state, _) => staff.close_notice(edit state, request.arguments(), :called))
     :cancel => confirm((state, _) => staff.close_notice(edit state, request.arguments(), :canceled))
     :calls => ok_reply(reports.calls(database.state(), request.arguments(), Clock.now()))
