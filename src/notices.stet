@@ -62,11 +62,13 @@ pub type Notice {
     }
   }
 
-  // It isn't due within ten minutes of a try at a number that it may go to again.
+  // It isn't due within ten minutes of a try at a number that it may go to again. Just after RETRY,
+  // a number behind the first needn't have waited yet, as a takeover is still an hour off.
   // allow(slow-guard): as above
   claim every attempt in @attempts {
     if attempt.last_try is some(tried) and is_open(attempt.contact, @contacts, @dropped) {
       tried + 10m <= @due
+        or (tried <= @due and @latest is none and is_behind(attempt.contact, @contacts, @dropped))
     }
   }
 
@@ -150,6 +152,10 @@ spec fn is_out_of_tries(dropped: [Dropped], contact: Contact) -> Bool {
 
 spec fn is_open(contact: Contact, approved: [Contact], dropped: [Dropped]) -> Bool {
   approved.has(contact) and every entry in dropped { entry.contact != contact }
+}
+
+spec fn is_behind(contact: Contact, approved: [Contact], dropped: [Dropped]) -> Bool {
+  approved.first_where(other => is_open(other, approved, dropped)) != contact
 }
 
 // It's due at `from`, unless it has to wait out the ten minutes of its chain's last try, or of some
@@ -392,10 +398,10 @@ pub fn Notice.release(
       == (old self).remaining_contacts().first_where(contact => contact.gateway == gateway)
   }
 
-  // The number that was tried keeps its turn. If none was, the notice isn't put off.
+  // The number that was tried keeps its turn. If none was, it's put off only to wait out a try.
   claim match result {
     some(index) => @latest == @attempts[index].contact
-    none => @latest == old @latest and (@due == old @due or (is_due and @due == now))
+    none => @latest == old @latest and (@due == old @due or (is_due and @is_due_soonest(now)))
   }
 
   claim @starts_turn_afresh(old self, now)
@@ -419,7 +425,10 @@ pub fn Notice.release(
 
   index = retry_or_start(edit @attempts, contact, @text, limits, now) else {
     @dropped.push(Dropped { contact, reason: :does_not_fit })
-    if is_in_turn { @due = now }
+    if is_in_turn {
+      @due = end_of_waits(now, @order, @attempts, @contacts, @dropped)
+    }
+
     return none
   }
 
@@ -505,10 +514,13 @@ pub fn Notice.record(edit self, attempt: Size, part: Size, outcome: Outcome, now
 
 fn Notice.drop_unreachable(edit self, contact: Contact, now: Moment) {
   turn = @turn()
+  is_next = @next_contact() == contact
   @dropped.push_unique(Dropped { contact, reason: :unreachable })
   if @latest == contact {
     @latest = none
     @due = end_of_waits(min(@due, now), @order, @attempts, @contacts, @dropped)
+  } else if is_next {
+    @due = end_of_waits(@due, @order, @attempts, @contacts, @dropped)
   }
 
   if @turn() != turn { @due = max(@due, now) }
@@ -648,7 +660,12 @@ pub fn Notice.retry(edit self, now: Moment) {
 
   @dropped.retain(entry => not returning.has(entry.contact))
   @latest = none
-  @due = end_of_waits(now, @order, @attempts, @contacts, @dropped)
+
+  // The numbers behind the first wait when their turn comes. If the clock was put back, an hour
+  // from now may be too soon for a takeover, so they wait now.
+  is_put_back = @attempts.any(attempt => attempt.last_try is some(tried) and now < tried)
+  waiting = if is_put_back { returning[..] } else { returning.first_items(1) }
+  @due = end_of_waits(now, @order, @attempts, waiting, @dropped)
 }
 
 pub fn Notice.close(edit self, closure: Closure) { @closure = closure }

@@ -301,6 +301,48 @@ test "after RETRY, the first number's gateway has its hour" {
   notice.expect_takeover("south", noon() + 4h)
 }
 
+// The first number is out of tries, and the second was tried at 12:30 and is unreachable.
+fn just_spent_notice() -> Notice {
+  var notice = tried_out_notice([first, second])
+  expect notice.collect("south", noon() + 30m) == all_parts
+  notice.record(1, 0, :unreachable, noon() + 30m)
+  notice
+}
+
+test "after RETRY, the first number doesn't wait for the second's ten minutes" {
+  var notice = just_spent_notice()
+  notice.retry(noon() + 31m)
+  expect notice.collect("north", noon() + 31m) == all_parts
+}
+
+test "after RETRY, the second number waits out its ten minutes however it gets the turn" {
+  var notice = just_spent_notice()
+  now = noon() + 31m
+  notice.retry(now)
+  match each(0..4) {
+    0 => notice.record(0, 0, :unreachable, now)
+    1 => {
+      expect notice.collect("north", now) == all_parts
+      notice.record(0, 0, :unreachable, now)
+    }
+    2 => expect notice.collect("north", now, mistyped).is_empty()
+    else => notice.set_contacts([second, first], now)
+  }
+
+  notice.expect_takeover("south", noon() + 40m)
+}
+
+test "a RETRY after the clock is put back allows no takeover within ten minutes of a try" {
+  var notice = new_notice([first, second])
+  for attempt, gateway in ["north", "south"] {
+    expect notice.collect(gateway, noon() + 3h * attempt) == all_parts
+    notice.record(attempt, 0, :unreachable, noon())
+  }
+
+  notice.retry(noon() + 1h)
+  expect notice.collect("south", noon() + 3h + 9m).is_empty()
+}
+
 test "RETRY brings back a number that's both out of tries and unreachable" {
   var notice = tried_out_notice([first])
   notice.record(0, 0, :unreachable, noon() + 21m)
