@@ -14,6 +14,7 @@ pub data Attempt {
   parts: List<Part>,
   tries: Size = 1,
   last_try: Moment? = none,  // Attempts that were saved before this was recorded have none.
+  is_renewed: Bool = false,  // Staff have given it new tries, by RETRY.
 } where not parts.is_empty()
 
 pub spec fn Attempt.bodies(self) -> [Text] { @parts.map(part => part.body) }
@@ -37,7 +38,13 @@ pub fn Attempt.retry(edit self, now: Moment) {
   }
 }
 
-// This can become false if staff lower the gateway's limits.
+pub fn Attempt.renew(edit self) {
+  @tries = 0
+  @is_renewed = true
+}
+
+// This can become false if staff lower the gateway's limits. RETRY loses nothing that has arrived,
+// so after it only the missing parts have to fit.
 pub fn Attempt.fits(self, limits: Limits) -> Bool {
   claim result == @is_accepted(limits)
 
@@ -49,7 +56,8 @@ pub fn Attempt.fits(self, limits: Limits) -> Bool {
   }
 
   every index, part in @parts {
-    limits.allow(parts.label(index + 1, @parts.size).size, part.body)
+    (@is_renewed and part.state is :delivered)
+      or limits.allow(parts.label(index + 1, @parts.size).size, part.body)
   }
 }
 
@@ -101,5 +109,6 @@ spec fn Attempt.is_missing_part(self, message: Message) -> Bool {
 pub spec fn Attempt.is_accepted(self, limits: Limits) -> Bool {
   every index, part in @parts {
     limits.accept(parts.label_for(index + 1, @parts.size) + part.body.bytes)
+      or (part.state is :delivered and @is_renewed)
   }
 }

@@ -1225,6 +1225,17 @@ test "RETRY is refused for an unknown notice, a gateway, or a notice that's ende
   })
 }
 
+test "after RETRY, a notice is split again only if its missing part no longer fits" {
+  with_spent_notice(() => {
+    save_limits("north", 160, each(7, 60))  // The part that arrived needs more than that.
+    accept(retry_n1)
+    expect_tries(2, "north", 1, [2])
+    save_limits("north", 50, 70)
+    expect_tries(3, "north", 2, [1, 2, 3])
+    expect report().attempts[0].parts == [:delivered, :sent]
+  })
+}
+
 test "a retried notice stays listed in the day before its appointment" {
   with_spent_notice(() => {
     set_clock("2027-03-30 22:00")

@@ -655,7 +655,7 @@ pub fn Notice.retry(edit self, now: Moment) {
 
   returning = @numbers_to_retry()
   for edit attempt in @attempts {
-    if returning.has(attempt.contact) { attempt.tries = 0 }
+    if returning.has(attempt.contact) { attempt.renew() }
   }
 
   @dropped.retain(entry => not returning.has(entry.contact))
