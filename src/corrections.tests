@@ -115,6 +115,21 @@ fn World.end(edit self, closure: Closure) {
   latest.ended = closure
 }
 
+fn World.retry(edit self) {
+  chain = @chains[Sim.below(2)]
+  position = if Sim.below(4) < 3 { chain.size - 1 } else { Sim.below(chain.size) }
+  request = staff.NoticeId { notice: chain[position].id }
+  status = reports.status(@state, request.notice, @now).status
+  has_number = @numbers.any(number => number.approved)
+  if position < chain.size - 1 {
+    expect staff.retry_notice(edit @state, request, @now) fails Rejection { code: :exists, .. }
+  } else if status is :sending or (status is :no_number_left and has_number) {
+    staff.retry_notice(edit @state, request, @now)
+  } else {
+    expect staff.retry_notice(edit @state, request, @now) fails Rejection { code: :bad, .. }
+  }
+}
+
 fn World.collect(edit self, gateway: Id) {
   request = gateways.CollectRequest {}
   for batch in gateways.collect(edit @state, gateway, request, quiet_hours.usual, @now) {
@@ -182,7 +197,7 @@ test "the rules for chains hold in any order of corrections, collections, change
   simulate(() => {
     var world = World.new()
     for _ in 0..120 {
-      match Sim.below(26) {
+      match Sim.below(28) {
         0..=4 => world.replace(false)
         5..=6 => world.replace(true)
         7 => world.repeat()
@@ -194,6 +209,7 @@ test "the rules for chains hold in any order of corrections, collections, change
         17 => world.send_receipt(:unreachable)
         18..=19 => world.change_numbers()
         20..=23 => world.now += 5m
+        24..=25 => world.retry()
         else => world.now += 8h
       }
 

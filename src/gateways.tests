@@ -24,6 +24,8 @@ type World {
   numbers: List<Number> = [],
   limits: Map<Id, Limits> = Map(),
   given: List<Given> = [],
+  counted: List<Given> = [],         // Those given since their number last came back by RETRY.
+  renewed: Set<(Id, Size)> = Set(),  // The attempts that RETRY brought back, by notice.
   batches: List<Batch> = [],
   arrived: List<Given> = [],
   last_tries: Map<(Id, Phone, Id), Moment> = Map(),  // By notice, number and gateway.
@@ -87,6 +89,62 @@ fn World.end(edit self, notice: Id) {
   @ended.add(notice)
 }
 
+fn World.retry(edit self, id: Id) {
+  was = @state.notice(id)
+  status = reports.status(@state, id, @now).status
+  returning = @numbers
+    .filter(number => number.approved)
+    .map(number => households.Contact { phone: number.phone, gateway: number.gateway })
+    .filter(contact => not was.dropped.has(notices.Dropped { contact, reason: :does_not_fit }))
+
+  request = staff.NoticeId { notice: id }
+  if status is :sending or (status is :no_number_left and not returning.is_empty()) {
+    staff.retry_notice(edit @state, request, @now)
+  } else {
+    expect staff.retry_notice(edit @state, request, @now) fails Rejection { code: :bad, .. }
+  }
+
+  notice = @state.notice(id)
+  if status is not :no_number_left or returning.is_empty() {
+    expect notice == was
+    return
+  }
+
+  expect notice.status(@now) == :sending and notice.next_contact() == returning[0]
+  expect notice.dropped == was.dropped.filter(entry => not returning.has(entry.contact))
+  tried = @last_tries.get((id, returning[0].phone, returning[0].gateway))
+  expect notice.due == max(@now, tried.map(moment => moment + 10m) else @now)
+
+  for index, earlier in was.attempts {
+    is_back = returning.has(earlier.contact)
+    expect notice.attempts[index].parts == earlier.parts
+    expect notice.attempts[index].tries == if is_back { 0 } else { earlier.tries }
+    if is_back {
+      @counted.retain(part => part.notice != id or part.attempt != index + 1)
+      @renewed.add((id, index + 1))
+    }
+  }
+}
+
+// If this batch starts again at a number that RETRY brought back, a missing part no longer fitted.
+fn World.check_new_attempt(self, batch: Batch, gateway: Id, limits: Limits) {
+  last = @given.last_where(part => {
+    part.notice == batch.notice and part.phone == batch.phone and part.gateway == gateway
+  }) else return
+
+  if not @renewed.has((last.notice, last.attempt)) { return }
+  sent = @batches.first_where(
+    first => first.notice == last.notice and first.attempt == last.attempt
+  ) else panic("each part was given in a batch")
+  expect sent.parts.any(message => {
+    not @arrived.has(Given { ..last, part: message.part }) and not fits(message.text, limits)
+  })
+}
+
+fn fits(text: Str, limits: Limits) -> Bool {
+  text.char_count() <= if text.is_ascii() { limits.gsm7 } else { limits.ucs2 }
+}
+
 fn World.change_numbers(edit self) {
   @numbers = phones.map(phone => Number {
     phone,
@@ -112,18 +170,18 @@ fn World.collect(edit self, gateway: Id) {
     @last_tries[route] = @now
     @batches.push(batch)
 
+    limits = @limits.get(gateway) else panic("every gateway has limits")
     if not @given.any(part => part.notice == batch.notice and part.attempt == batch.attempt) {
+      @check_new_attempt(batch, gateway, limits)
       expect batch.parts
           .map(message => message.text.trim_prefix("({message.part}/{batch.parts.size}) "))
           .join("")
         == wording
     }
 
-    limits = @limits.get(gateway) else panic("every gateway has limits")
     for message in batch.parts {
-      is_english = message.text.is_ascii()
-      expect (message.alphabet is :gsm7) == is_english
-      expect message.text.char_count() <= if is_english { limits.gsm7 } else { limits.ucs2 }
+      expect (message.alphabet is :gsm7) == message.text.is_ascii()
+      expect fits(message.text, limits)
 
       part = Given {
         gateway,
@@ -133,8 +191,9 @@ fn World.collect(edit self, gateway: Id) {
         phone: batch.phone,
       }
 
-      expect not @arrived.has(part) and @given.count(earlier => earlier == part) < 3
+      expect not @arrived.has(part) and @counted.count(earlier => earlier == part) < 3
       @given.push(part)
+      @counted.push(part)
     }
   }
 
@@ -209,7 +268,7 @@ test "the rules hold in any order of collections, receipts, changes and waits" {
   simulate(() => {
     var world = World.new()
     for _ in 0..150 {
-      match Sim.below(27) {
+      match Sim.below(29) {
         0..=6 => world.collect(gateway_ids[Sim.below(2)])
         7..=9 => world.send_receipt(:delivered)
         10 => world.send_receipt(:failed)
@@ -218,7 +277,30 @@ test "the rules hold in any order of collections, receipts, changes and waits" {
         13..=15 => world.change_limits(gateway_ids[Sim.below(2)])
         16..=23 => world.now += 5m
         24..=25 => world.now += 3h
+        26..=27 => world.retry(notice_ids[Sim.below(3)])
         else => world.end("n3")
+      }
+
+      world.check_reports()
+      world.check_deadlines()
+    }
+  })
+}
+
+test "the rules hold when numbers keep running out and staff keep trying again" {
+  simulate(() => {
+    var world = World.new()
+    world.now = at("2027-03-11 08:00")
+    for _ in 0..150 {
+      match Sim.below(30) {
+        0..=8 => world.collect(gateway_ids[Sim.below(2)])
+        9..=14 => world.retry(notice_ids[Sim.below(3)])
+        15 => world.send_receipt(:delivered)
+        16..=20 => world.send_receipt(:unreachable)
+        21 => world.change_numbers()
+        22 => world.change_limits(gateway_ids[Sim.below(2)])
+        23..=28 => world.now += 5m * (1 + Sim.below(2))
+        else => world.now += 1h
       }
 
       world.check_reports()

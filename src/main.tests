@@ -1265,3 +1265,30 @@ test "RETRY doesn't send to a number within ten minutes of its last try" {
     expect collected_at("09:09").is_empty() and collected_at("09:10") == ["n1"]
   })
 }
+
+test "several RETRYs at once, with a gateway collecting, give the notice one new round" {
+  with_spent_notice(() => {
+    for i in 0..3 { log_in("staff-{i}", "staff") }
+    (replies, sent) = simulate(only: [], () => {
+      tasks.all(() => tasks.map_index(3, i => send("staff-{i}", retry_n1)), () => collected())
+    })
+
+    expect replies == ["OK", "OK", "OK"] and sent + collected() == ["n1"]
+    expect report().attempts[0].tries == 1
+  })
+}
+
+test "whatever fails, a RETRY is saved whole or not at all, and can be sent again" {
+  with_spent_notice(() => {
+    reply = simulate(() => send("staff", retry_n1))
+    scenarios.close("staff")
+    log_in("staff", "staff")
+    n1 = report()
+    is_saved = n1.status is :sending
+    expect is_saved or reply != "OK"
+    expect (n1.attempts[0].tries, n1.dropped.size) == if is_saved { (0, 0) } else { (3, 1) }
+
+    accept(retry_n1)
+    expect report().status == :sending and report().attempts[0].parts == [:delivered, :sent]
+  })
+}
