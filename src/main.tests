@@ -1266,6 +1266,18 @@ test "RETRY doesn't send to a number within ten minutes of its last try" {
   })
 }
 
+test "a notice that's retried, canceled and then found unreachable still opens after a restart" {
+  with_far_notice([number_a, number_b], () => {
+    expect_tries(3, "north", 1, [1, 2])
+    expect collect("south").size == 1
+    expect send("south", receipt(2, 1, :unreachable)) == "OK"
+    for request in [retry_n1, about("CANCEL", "n1")] { accept(request) }
+    expect send("north", receipt(1, 1, :unreachable)) == "OK"
+    restart()
+    expect report().status == :canceled
+  })
+}
+
 test "several RETRYs at once, with a gateway collecting, give the notice one new round" {
   with_spent_notice(() => {
     for i in 0..3 { log_in("staff-{i}", "staff") }

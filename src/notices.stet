@@ -514,12 +514,12 @@ pub fn Notice.record(edit self, attempt: Size, part: Size, outcome: Outcome, now
 
 fn Notice.drop_unreachable(edit self, contact: Contact, now: Moment) {
   turn = @turn()
-  is_next = @next_contact() == contact
+  first = @contacts.first_where(other => not @dropped.any(entry => entry.contact == other))
   @dropped.push_unique(Dropped { contact, reason: :unreachable })
   if @latest == contact {
     @latest = none
     @due = end_of_waits(min(@due, now), @order, @attempts, @contacts, @dropped)
-  } else if is_next {
+  } else if first == contact {
     @due = end_of_waits(@due, @order, @attempts, @contacts, @dropped)
   }
 
