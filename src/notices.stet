@@ -86,7 +86,7 @@ pub type Notice {
 
   // A number that was tried keeps its turn for as long as it may be tried, and only a try gives
   // one.
-  claim every method except [release, restore_numbers] {
+  claim every method except [release, restore_numbers, retry] {
     @latest == old @latest or (@latest is none and old @latest is some(was) and not @may_try(was))
   }
 
@@ -154,8 +154,26 @@ spec fn is_open(contact: Contact, approved: [Contact], dropped: [Dropped]) -> Bo
   approved.has(contact) and every entry in dropped { entry.contact != contact }
 }
 
+// The staff's order puts another number that may be tried before this one.
 spec fn is_behind(contact: Contact, approved: [Contact], dropped: [Dropped]) -> Bool {
-  approved.first_where(other => is_open(other, approved, dropped)) != contact
+  any index, other in approved {
+    (every entry in dropped { entry.contact != other })
+      and every earlier in 0..=index { approved[earlier] != contact }
+  }
+}
+
+proof fn first_is_ahead(contact: Contact, approved: [Contact], dropped: [Dropped]) {
+  claim if approved.first_where(other => is_open(other, approved, dropped)) is some(first) {
+    contact == first
+      or not is_open(contact, approved, dropped)
+      or is_behind(contact, approved, dropped)
+  }
+}
+
+proof fn first_is_not_behind(approved: [Contact], dropped: [Dropped]) {
+  claim if approved.first_where(other => is_open(other, approved, dropped)) is some(first) {
+    not is_behind(first, approved, dropped)
+  }
 }
 
 // It's due at `from`, unless it has to wait out the ten minutes of its chain's last try, or of some
@@ -298,11 +316,21 @@ pub fn overdue_cutoff(quiet: QuietHours, now: Moment) -> Moment? {
   }
 
   cutoff = now - gateway_wait
+  if cutoff + gateway_wait != now { return none }  // Subtracting stops at the earliest Moment.
   if quiet.include(cutoff) or quiet.next_start(cutoff) <= now { none } else { cutoff }
 }
 
 fn Notice.contact_for(self, gateway: Id, quiet: QuietHours, now: Moment) -> Contact? {
+  // If the notice is due, that number has waited out its last try.
+  claim if result is some(contact) and @due <= now {
+    every attempt in @attempts {
+      if attempt.contact == contact and attempt.last_try is some(tried) { tried + 10m <= now }
+    }
+  }
+
   next = try @next_contact()
+  proof first_is_not_behind(@contacts, @dropped)
+  prove @latest is not none or not is_behind(next, @contacts, @dropped)
   if next.gateway == gateway { return next }
   if @due > try overdue_cutoff(quiet, now) { return none }
   try @remaining_contacts().first_where(contact => contact.gateway == gateway)
@@ -357,7 +385,8 @@ pub fn Notice.release(
 
   claim every index, earlier in old @attempts { result == index or @attempts[index] == earlier }
 
-  // A number's tries start again only if its last parts no longer fit.
+  // A number is sent the whole text again only if its last parts no longer fit. After RETRY, one of
+  // those has to be missing.
   claim if result is some(index) and index >= old @attempts.size {
     last_attempt =
       (old @attempts).find_last_where(attempt => attempt.contact == @attempts[index].contact)
@@ -535,6 +564,20 @@ fn end_of_waits(
   contacts: [Contact],
   dropped: [Dropped],
 ) -> Moment {
+  // It's the earliest moment that's late enough.
+  spec start = end_of_chain_wait(from, order, contacts)
+  claim result >= start and every attempt in sent {
+    if attempt.last_try is some(tried) and is_open(attempt.contact, contacts, dropped) {
+      tried + 10m <= result
+    }
+  }
+
+  claim result == start or any attempt in sent {
+    is_open(attempt.contact, contacts, dropped)
+      and attempt.last_try is some(tried)
+      and result == tried + 10m
+  }
+
   var end = end_of_chain_wait(from, order, contacts)
   for attempt in sent {
     is_remaining =
@@ -643,29 +686,91 @@ pub fn Notice.restore_numbers(edit self, gateway: Id, now: Moment) {
 
 // The approved numbers that RETRY would bring back, in the staff's order.
 pub fn Notice.numbers_to_retry(self) -> List<Contact> {
+  claim every contact: Contact { result.has(contact) == @comes_back(contact) }
+  claim result.first() == @contacts.first_where(contact => @comes_back(contact))
+
   if @has_expired { return [] }
   @contacts.filter(contact => {
     not @dropped.any(entry => entry.contact == contact and entry.reason is :does_not_fit)
   })
 }
 
+pub spec fn Notice.comes_back(self, contact: Contact) -> Bool {
+  not @has_expired and @contacts.has(contact) and every entry in @dropped {
+    entry.contact != contact or entry.reason is :out_of_tries | :unreachable
+  }
+}
+
 // Gives those numbers three new tries at their missing parts.
 pub fn Notice.retry(edit self, now: Moment) {
-  require @status(now) is :no_number_left
+  require @status(now) is :no_number_left and not @numbers_to_retry().is_empty()
 
-  returning = @numbers_to_retry()
-  for edit attempt in @attempts {
-    if returning.has(attempt.contact) { attempt.renew() }
+  // Just those numbers come back, each with its count at 0. Every attempt keeps its parts.
+  claim every entry: Dropped {
+    @dropped.has(entry) == ((old @dropped).has(entry) and not (old self).comes_back(entry.contact))
   }
 
+  claim @attempts.size == old @attempts.size and every index, earlier in old @attempts {
+    @attempts[index]
+      == if (old self).comes_back(earlier.contact) {
+        Attempt { ..earlier, tries: 0, is_renewed: true }
+      } else {
+        earlier
+      }
+  }
+
+  // It's sending, and the first of them in the staff's order has the turn.
+  claim @status(now) is :sending and @delivered_at is none
+  claim @next_contact() == @contacts.first_where(contact => (old self).comes_back(contact))
+
+  // It's due at once, unless a wait isn't over. Then it's that number's, if the clock is right.
+  claim @is_due_soonest(now)
+  claim if (every attempt in @attempts { (attempt.last_try else now) <= now })
+      and @due > max(now, @order.not_before()) {
+    any attempt in @attempts {
+      attempt.contact == @next_contact() and attempt.last_try is some(tried) and @due == tried + 10m
+    }
+  }
+
+  // It leaves the call list, unless the household would then be forgotten.
+  claim @needs_call(now) == (now >= @order.tell_by() - 24h or (old self).went_astray())
+
+  returning = @numbers_to_retry()
+  renew_attempts(edit @attempts, returning)
   @dropped.retain(entry => not returning.has(entry.contact))
   @latest = none
+  prove every contact: Contact {
+    is_open(contact, @contacts, @dropped) == returning.has(contact)
+  }
+
+  prove @contacts.first_where(contact => is_open(contact, @contacts, @dropped)) == returning[0]
+  prove every contact in returning {
+    contact == returning[0] or is_behind(contact, @contacts, @dropped)
+  } by {
+    first_is_ahead(contact, @contacts, @dropped)
+  }
 
   // The numbers behind the first wait when their turn comes. If the clock was put back, an hour
   // from now may be too soon for a takeover, so they wait now.
   is_put_back = @attempts.any(attempt => attempt.last_try is some(tried) and now < tried)
   waiting = if is_put_back { returning[..] } else { returning.first_items(1) }
   @due = end_of_waits(now, @order, @attempts, waiting, @dropped)
+  prove @next_contact() == returning[0]
+}
+
+fn renew_attempts(edit sent: List<Attempt>, contacts: [Contact]) {
+  claim sent.size == old sent.size and every index, earlier in old sent {
+    sent[index]
+      == if contacts.has(earlier.contact) {
+        Attempt { ..earlier, tries: 0, is_renewed: true }
+      } else {
+        earlier
+      }
+  }
+
+  for edit attempt in sent {
+    if contacts.has(attempt.contact) { attempt.renew() }
+  }
 }
 
 pub fn Notice.close(edit self, closure: Closure) { @closure = closure }

@@ -220,6 +220,28 @@ pub fn close_notice(edit state: State, request: NoticeId, closure: Closure) {
 
 // A notice that's already sending is left alone, so it's safe to repeat this if its reply was lost.
 pub fn retry_notice(edit state: State, request: NoticeId, now: Moment) {
+  // It's accepted just for a notice that's sending, or has run out and has a number to bring back.
+  spec before = (old state).notices.row(request.notice)
+  spec is_sending = before is some(was) and was.status(now) is :sending
+  claim succeeds
+    == (is_sending
+      or before is some(was)
+        and was.status(now) is :no_number_left
+        and any contact in was.contacts { was.comes_back(contact) })
+
+  // If it's refused or finds the notice sending, nothing changes.
+  claim if fails or is_sending { identical(state, old state) }
+  claim state.notices.differs_only_at((old state).notices, request.notice)
+
+  // Afterward the notice is sending, and has lost nothing that had arrived.
+  claim if succeeds {
+    state.notices.row(request.notice) is some(notice)
+      and before is some(was)
+      and notice.status(now) is :sending
+      and notice.attempts.size == was.attempts.size
+      and every index, attempt in was.attempts { notice.attempts[index].parts == attempt.parts }
+  }
+
   id = request.notice
   var notice = state.unreplaced_notice(id)
   status = notice.status(now)
