@@ -83,6 +83,8 @@ pub fn collect(
     }
 
     invariant every batch in batches { is_allowed(batch, old state, gateway, quiet, now) }
+
+    // A notice that's released isn't due again, so no later visit changes its batch's attempt.
     invariant every batch in batches { is_saved(batch, state, gateway, now) }
 
     invariant every key: Id { is_untried_or_in(batches, key, state, old state) }
