@@ -205,6 +205,28 @@ def a_long_chain():
     assert [batch["notice"] for batch in gateway.send("COLLECT")] == ["link-1000"]
 
 
+def the_largest_notice_is_retried():
+    """Each of its ten numbers has had 7,999 parts, and is unreachable."""
+    staff, gateway = Client("staff"), Client("south")
+    staff.send("GATEWAY", id="south", limits={"gsm7": 13, "ucs2": 13})
+    staff.send("TEMPLATE", id="large", arabic="a" * 3999, english="a" * 3999)
+    numbers = [{"phone": f"+96270000000{index}", "gateway": "south", "approved": True} for index in range(10)]
+    staff.send("HOUSEHOLD", id="retried", numbers=numbers)
+    order = {"household": "retried", "template": "large", "appointment": NEXT_WEEK}
+    staff.send("NOTICE", id="retried", details={"note": "a" * 64_000}, **order)
+    for attempt in range(1, 11):
+        assert [batch["notice"] for batch in gateway.send("COLLECT")] == ["retried"]
+        gateway.send("RECEIPT", notice="retried", attempt=attempt, part=1, outcome="delivered")
+        gateway.send("RECEIPT", notice="retried", attempt=attempt, part=2, outcome="unreachable")
+
+    before = staff.send("STATUS", notice="retried")
+    assert before["status"] == "no_number_left"
+    staff.send("RETRY", notice="retried")
+    attempts = [{**attempt, "tries": 0} for attempt in before["attempts"]]
+    expected = {**before, "status": "sending", "dropped": [], "attempts": attempts}
+    assert staff.send("STATUS", notice="retried") == expected
+
+
 if __name__ == "__main__":
     with running_server(hours_from_now(2, 3)):
         for check in [
@@ -215,6 +237,7 @@ if __name__ == "__main__":
             a_household_of_large_notices_can_change_its_details,
             a_day_of_the_largest_corrections_with_the_gateway_down,
             a_long_chain,
+            the_largest_notice_is_retried,
         ]:
             started = time.monotonic()
             check()
@@ -224,5 +247,6 @@ if __name__ == "__main__":
     with running_server(hours_from_now(-1, 2)):
         assert Client("staff").send("STATUS", notice="h1")["status"] == "delivered"
         assert Client("staff").send("STATUS", notice="link-0")["replaced_by"] == "link-1"
+        assert Client("staff").send("STATUS", notice="retried")["status"] == "sending"
         add_notice(Client("staff"), "at-night", "visit", "north")
         assert Client("north").send("COLLECT") == []
