@@ -1,6 +1,6 @@
 # Aid Notice Text Outbox
 
-A TCP server that sends appointment notices in Arabic and English to households in Jordan. Staff supply templates, households and each gateway's size limits. The server fills the templates and splits them into numbered parts, which gateways collect and return receipts for. It retries missing parts, falls back to another approved number, and lists the households that need a call. Staff can move an appointment or call it off, and the household is told.
+A TCP server that sends appointment notices in Arabic and English to households in Jordan. Staff supply templates, households and each gateway's size limits. The server fills the templates and splits them into numbered parts, which gateways collect and return receipts for. It retries missing parts, falls back to another approved number, and lists the households that need a call. Staff can have a notice tried again, or move an appointment or call it off, and the household is told.
 
 ## Running it
 
@@ -53,6 +53,7 @@ A request is one line of UTF-8, with a verb and then a JSON object. The reply is
 | staff | NOTICE | id, household, template, appointment, [details] | Fills a notice and queues it. The appointment is in Jordan's time. |
 | staff | MOVE | id, notice, template, appointment, [details] | Replaces `notice` with a correction, `id`, that has a new appointment. |
 | staff | CALLOFF | id, notice, template, [details] | Replaces `notice` with a correction, `id`, that calls its appointment off. |
+| staff | RETRY | notice | Gives a notice or correction that has `no_number_left` three new tries at each number. |
 | staff | STATUS | notice | Shows its text, `kind` and `tell_by`, any `replaces` and `replaced_by`, each part at each number, and its status: `sending`, `delivered`, `no_number_left`, `missed`, `called`, `canceled` or `replaced`. |
 | staff | CALLS | [after] | Lists the households to call, 100 at a time, earliest `tell_by` first. Each notice has its `reason`, `text`, `appointment`, `tell_by` and `kind`, which is `notice`, `move` or `calloff`. If there are more, the reply has a `next`, which is the next page's `after`. |
 | staff | CALLED, CANCEL | notice | Ends a notice that was told by phone or is no longer wanted. It's no longer sent or listed, and the household is sent nothing about it. |
@@ -80,7 +81,7 @@ CANCEL sends nothing and lists nobody, so a household that has the notice will s
 In one step, MOVE or CALLOFF ends a notice and makes a *correction* for the same household. That can be replaced in turn, making a *chain*. A correction follows every rule of a notice, except as below.
 
 - **What can be replaced.** MOVE takes any notice that isn't yet replaced. Its appointment must be ahead, and may equal the old one. A call-off keeps the replaced notice's appointment, and is `bad` if that isn't ahead or if that notice is a call-off. Repeating an accepted NOTICE, MOVE or CALLOFF gets `OK` and changes nothing, and any other use of its id is `exists`.
-- **The replaced notice** is never sent or listed again, but its late receipts are recorded. CALLED, CANCEL and any new MOVE or CALLOFF refuse it as `exists`, naming its replacement.
+- **The replaced notice** is never sent or listed again, but its late receipts are recorded. RETRY, CALLED, CANCEL and any new MOVE or CALLOFF refuse it as `exists`, naming its replacement.
 - **The text** uses the household's current languages and details, overridden by the replaced notice's own details and then by the request's. Those last two become the correction's own.
 - **`{old_date}`, `{old_time}` and `{old_weekday}`** give the appointment of the latest earlier notice in the chain that was tried, or stood as CALLED when it was replaced, or else of the first. They override details of those names, which are ordinary details in NOTICE. A notice that was tried may not have arrived, so when you correct a correction, it's safest to say that every date given before is void.
 - **Sending.** A gateway may still hold the old parts, so a correction isn't due until ten minutes after the last try of any earlier notice in its chain. It can be sent until its own appointment.
@@ -98,6 +99,16 @@ It's also listed as soon as no phone that received the whole notice is still app
 
 Page through the list with `after`, and start again at the top for households that have joined or moved up since.
 
+## Trying a notice again
+
+    RETRY {"notice":"n1"}
+
+When a notice has `no_number_left`, RETRY brings back each approved number that was dropped as `out_of_tries` or `unreachable`, in the staff's order. Each leaves `dropped`, counts its `tries` from 0, and goes on with its missing parts under the same attempt, unless those no longer fit its gateway. Late receipts still count. A number that's dropped as `does_not_fit` stays dropped.
+
+The notice is `sending` again. It's due at once, or when ten minutes have passed since the first number's last try. It leaves the call list until its numbers run out again, and can then be retried again. But it's still listed from 24 hours before its `tell_by`, or while only a withdrawn phone has it, so check STATUS before you phone.
+
+RETRY of a notice that's `sending` gets `OK` and changes nothing, so it's safe to repeat. An unknown notice is `missing`, and a replaced one is `exists`. Any other status is `bad`, as is a notice with no number to bring back.
+
 ## What's proved
 
 The proofs start from a request that has been read, and end at the values that go into its reply. They take the store and the Unicode and time zone libraries at their word. Most say nothing of a request that panics.
@@ -114,13 +125,19 @@ The proofs start from a request that has been read, and end at the values that g
 - Parts leave only after their try is saved, and only if the clock is then outside quiet hours and at most ten minutes before `send_before`, which is brought forward if the clock was put back. A correction's wait has to be over by that clock too. What a gateway does with them is up to it.
 
 **Tries and queues**
-- Approved numbers are tried in the order that staff gave, except that one keeps its turn once it's tried, and another gateway may take over with the first of its own.
-- A number gets three tries, at least ten minutes apart. It's dropped sooner only if it's `unreachable` or a character can't fit. Its count starts again only if its parts no longer fit, or it's moved to another gateway.
+- Approved numbers are tried in the order that staff gave, except that one keeps its turn from its first try until it's dropped, and another gateway may take over with the first of its own.
+- A number gets three tries, at least ten minutes apart. It's dropped sooner only if it's `unreachable` or a character can't fit. Its count starts again only if its parts no longer fit, it's moved to another gateway, or RETRY brings it back. Its tries are ten minutes apart even across a RETRY.
 - A new notice is due at once, and a correction as soon as its wait is over. A notice that's due is in the queue of its number's gateway, whose limits are known, and the one that has waited longest is found first.
 - Outside quiet hours, a gateway with a notice due in its queue gets at least one batch, unless it has expired or unsplittable ones to clear, the save fails, or the batch is held back as above. Clearing those, and how many batches it gets, is only tested.
 - Another gateway takes over only after a full hour of one gateway's turn, with no quiet moment in it. While the turn stays with that gateway, no receipt or change of numbers puts the notice off, except to keep a number's tries ten minutes apart or to finish a correction's wait. That the other gateway's COLLECT finds the notice is only tested.
 - A higher limit is saved only once that gateway's `does_not_fit` numbers are back, for every notice that's undelivered, not ended and before its appointment. GATEWAY touches no other notice. That a correction too large for one change gets to its end is only tested.
 - Bringing those numbers back brings back no other, keeps their parts and tries, and cuts no wait short. A gateway that gets the turn back has its full hour.
+
+**Trying again**
+- RETRY is accepted just for a notice that's `sending`, or that has `no_number_left` and a number to bring back. If it's refused or finds the notice `sending`, nothing changes, and it never touches another notice. Which error a refusal gets is only tested.
+- It brings back just the approved numbers that aren't dropped as `does_not_fit`, with their tries at 0, and the first in the staff's order has the turn. The notice is due at once, unless that number's ten minutes or a correction's wait isn't over. If the clock was put back to before a try, it may wait for another number's too.
+- Every part that had arrived still has, under the same attempt. That attempt gives way to a new one only if one of its missing parts no longer fits.
+- Just after it, the notice needs a call only if its `tell_by` is past or at most 24 hours away, or only a withdrawn phone has it.
 
 **Delivery**
 - A notice becomes delivered only when every part of one attempt has reached one number that's approved at that moment, and the last such receipt does deliver it. Reaching only a withdrawn number isn't a delivery.
