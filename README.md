@@ -113,6 +113,8 @@ RETRY of a notice that's `sending` gets `OK` and changes nothing, so it's safe t
 
 The proofs start from a request that has been read, and end at the values that go into its reply. They take the store and the Unicode and time zone libraries at their word. Most say nothing of a request that panics.
 
+They count tries and drops for a phone on one gateway. So a phone that's moved to another gateway is a new number to them: it may get the whole notice at once, and RETRY leaves its tries and drops on the old gateway as they were.
+
 **Splitting**
 - The parts rejoin to the exact text, none is empty, and none ends inside a character. What a character is comes from the Unicode library.
 - Each part fits its gateway's limit with its label, by a count of GSM-7 and UCS-2 that shares nothing with the code.
@@ -126,17 +128,18 @@ The proofs start from a request that has been read, and end at the values that g
 
 **Tries and queues**
 - Approved numbers are tried in the order that staff gave, except that one keeps its turn from its first try until it's dropped, and another gateway may take over with the first of its own.
-- A number gets three tries, at least ten minutes apart. It's dropped sooner only if it's `unreachable` or a character can't fit. Its count starts again only if its parts no longer fit, it's moved to another gateway, or RETRY brings it back. Its tries are ten minutes apart even across a RETRY.
+- A number gets three tries, at least ten minutes apart, even across a RETRY. It's dropped sooner only if it's `unreachable` or a character can't fit. Its count starts again only if its parts no longer fit or RETRY brings it back.
 - A new notice is due at once, and a correction as soon as its wait is over. A notice that's due is in the queue of its number's gateway, whose limits are known, and the one that has waited longest is found first.
 - Outside quiet hours, a gateway with a notice due in its queue gets at least one batch, unless it has expired or unsplittable ones to clear, the save fails, or the batch is held back as above. Clearing those, and how many batches it gets, is only tested.
-- Another gateway takes over only after a full hour of one gateway's turn, with no quiet moment in it. While the turn stays with that gateway, no receipt or change of numbers puts the notice off, except to keep a number's tries ten minutes apart or to finish a correction's wait. That the other gateway's COLLECT finds the notice is only tested.
-- A higher limit is saved only once that gateway's `does_not_fit` numbers are back, for every notice that's undelivered, not ended and before its appointment. GATEWAY touches no other notice. That a correction too large for one change gets to its end is only tested.
+- Another gateway takes over only after a full hour of one gateway's turn, with no quiet moment in it. That its COLLECT then finds the notice is only tested.
+- While the turn stays with one gateway, no receipt or change of numbers puts the notice off, except to keep a number's tries ten minutes apart or to finish a correction's wait.
+- A higher limit is saved only once that gateway's `does_not_fit` numbers are back, for every notice that's undelivered, not ended and before its appointment. GATEWAY touches no other notice. That it finishes when thousands of notices come back is only tested.
 - Bringing those numbers back brings back no other, keeps their parts and tries, and cuts no wait short. A gateway that gets the turn back has its full hour.
 
 **Trying again**
-- RETRY is accepted just for a notice that's `sending`, or that has `no_number_left` and a number to bring back. If it's refused or finds the notice `sending`, nothing changes, and it never touches another notice. Which error a refusal gets is only tested.
+- RETRY is accepted just for a notice that's `sending`, or that has `no_number_left` and a number to bring back. If it's refused or finds the notice `sending`, nothing changes, and it never touches another notice. That a notice counts as `missed` from its appointment on, and so is refused, is only tested, as is which error a refusal gets.
 - It brings back just the approved numbers that aren't dropped as `does_not_fit`, with their tries at 0, and the first in the staff's order has the turn. The notice is due at once, unless that number's ten minutes or a correction's wait isn't over. If the clock was put back to before a try, it may wait for another number's too.
-- Every part that had arrived still has, under the same attempt. That attempt gives way to a new one only if one of its missing parts no longer fits.
+- Parts that had arrived still count, under the same attempt. The whole notice is split again only if a part no longer fits. That this takes a missing part, and not one that has arrived, is proved just after the RETRY, and only tested once a receipt has come.
 - Just after it, the notice needs a call only if its `tell_by` is past or at most 24 hours away, or only a withdrawn phone has it.
 
 **Delivery**
@@ -146,13 +149,13 @@ The proofs start from a request that has been read, and end at the values that g
 **The call list**
 - A notice needs a call if staff haven't ended it, it didn't arrive before the appointment, and either its `tell_by` is past or at most 24 hours away, or no number is left.
 - Until its appointment, a notice that staff haven't ended also needs a call if the whole of it has reached only phones that its household no longer approves. That leaves out withdrawals that an older build saved, and a clock that's put back from after the appointment. From the appointment on, no receipt changes whether a delivered notice is listed. That no HOUSEHOLD does is only tested.
-- CALLS has each household with such a notice once, and no other household. Each comes with its approved phones, just those notices, and the right reasons, kinds and texts. A page is the next 100 of that list, and has a `next` just if more follow. Their order, and which of them come after a `next`, is only tested.
+- CALLS has each household with such a notice once, and no other household. Each comes with its approved phones, just those notices, and the right reasons, kinds and texts. A page is the next 100 of that list, and has a `next` just if more follow. Their order, which of them come after a `next`, and the dates and details shown beside the texts are only tested.
 
 **Moves and call-offs**
 - After any command, each chain has exactly one notice that isn't replaced, and all of its notices are for one household. That this holds through a crash, and with simultaneous clients, rests on the store and is only tested.
 - A MOVE or CALLOFF that's refused, or whose id is taken, changes nothing. Telling a repeat from another use of the id is only tested.
 - When a correction is collected, every other notice in its chain is replaced, and was last tried at least ten minutes before, so its `send_before` has come. That leaves out tries that an older build saved without their time. That the wait is no longer than that is only tested.
-- In the 24 hours before any appointment in a chain, the latest notice has reached an approved phone, needs a call or was ended by staff. If it was delivered and its own appointment has passed, that goes by the numbers that it last had. This leaves out a clock that's put back to before the correction was made. That `tell_by` is no earlier than it should be is only tested, as are a correction's details and its old date.
+- In the 24 hours before any appointment in a chain, the latest notice has reached an approved phone, needs a call or was ended by staff. A phone that's withdrawn after a delivered notice's own appointment still counts as approved here. This leaves out a clock that's put back to before the correction was made. That `tell_by` is no earlier than it should be is only tested, as are a correction's details and its old date.
 
 **Saved data**
 - No command removes or rewords a notice or undoes a delivery, and an undelivered notice always has its household's approved numbers. These are also checked on every write, which isn't saved if it breaks one.
