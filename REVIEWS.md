@@ -1,5 +1,37 @@
 # Reviews
 
+## 2027-01-07, of 40898b5 (takeovers, corrections and limits)
+
+A second look at the same code, where the review below didn't look. Its two bugs still stand. I found one more, which loses no data and sends no wrong text. Times, names and n1 are as below, unless a case says otherwise.
+
+### Bug
+
+**A notice on a silent gateway isn't taken over while the other gateway has work, even work that came later.**
+- Input: h1 has a number on north and a second on south, and n1 is made at 09:00 for 2027-03-11 09:30. North never collects. From 10:00, south sends a plain COLLECT every minute and reports each part as delivered. Households that have only a south number get 100 notices at 09:59 and 10,000 more at 10:05, all for 2027-03-31.
+- Right answer: south gets n1 at about 10:10, behind the first 100, as it does if the 10,000 aren't made. README.md says "If a gateway leaves a notice uncollected for an hour, a number on another gateway takes over", and n1's hour was up before any of the 10,000 existed. Neither README.md nor NOTES.md makes an exception for a busy gateway.
+- What it did: south was given 7,410 of the later notices, and never n1, which was `missed` with no attempt. h1 was on the call list throughout, as `appointment_near`.
+
+### For the owner to decide
+
+README.md or NOTES.md names each of these. I tried them, and they could hurt a user.
+1. **A correction can name only dates that the household never heard of, and nobody calls.** n1 is delivered. Staff MOVE it to 2027-04-07, and CALLOFF that before it's collected, with the template "Your appointment on {date} is called off." The household reads that 07/04/2027 is off, isn't listed, and may still come on 31/03. `{old_date}` avoids that, but not when the move was tried and `unreachable`: a second MOVE then says "your appointment of 07/04/2027 has moved".
+2. **A call-off stops at a mistyped date.** n1 is delivered. At 20:00 staff move it to 2027-03-11 07:30, nothing is collected, and at 21:30 they call that off. The call-off is `missed` by morning and never sent. CALLS lists it, but with 2027-03-11 as both `appointment` and `tell_by`, so nothing there shows that the household expects 31/03.
+3. **An urgent correction waits behind any backlog.** A MOVE of tomorrow's 09:30 appointment, made just after 10,000 notices for three weeks off, went out at 12:41 the next day, with a plain COLLECT every minute. Only a call would have stopped the journey.
+4. **Clearing dead notices holds up live ones.** With north's `ucs2` mistyped as 7, an English notice behind 2,000 bilingual ones took 200 empty COLLECTs, which is over three hours at one a minute. Each cleared just 10, where NOTES.md says "at most 1,000, and fewer if they're large". Behind 20,000 expired notices, it took 20.
+5. **A colleague's older copy of a household undoes a withdrawal.** n1 is delivered, and one of the staff replaces h1's number, so h1 is listed. Another saves h1 with the old number, to change its languages. h1 leaves the list, and its next notice goes to the withdrawn phone. HOUSEHOLD replaces everything, and no command reads a household first.
+6. **A withdrawal is missed if the clock is wrongly past the appointment.** After the clock was put right, h1 wasn't listed, though only the withdrawn phone had n1. Sending the same HOUSEHOLD again listed it.
+
+### What I tried
+
+All of it was on the built server, with its clock shifted from outside, and none of it found another bug.
+- 100,000 households through three tries, RETRY and delivery in 300 MB, and then a MOVE, delivery and withdrawal each in 500 MB. README.md's figures for memory held, and a restart took 2 s.
+- 118,000 MOVEs by six staff while three connections collected, through 25 kills and shutdowns. No confirmed move was lost, no chain forked, and no old date followed a new one.
+- 4,000 random texts of Arabic with vowel marks, emoji, links and odd spaces, at six pairs of usual limits. All fitted and rejoined, and no word was cut. Three ended in a part that had only a label and a space, from trailing spaces.
+- Every minute across a leap day for five settings of quiet hours, with the machine in another time zone.
+- Full memory, in which withdrawals, CANCEL, CALLED and receipts still worked. Writes that fail for size and then recover. A data folder that's removed, moved or replaced while in use, or reached through a link. One flipped bit, which stops the server from starting.
+- A restart with less memory than the data takes. The server says that it's listening and then answers nobody, and its log says why. That's the server library's way, and nothing was lost.
+- Repeats with their details in another order, bad UTF-8, lines at the limit or cut short, 2,000 requests sent without waiting, 600 silent strangers, and bad tokens or options at startup.
+
 ## 2027-01-07, of 8bcb34c (RETRY)
 
 Two bugs, and neither loses data or sends a wrong text. Times are Jordan's, on 2027-03-10. The gateways, h1 and the templates are those of README.md, and n1 is for 2027-03-31 09:30.
