@@ -489,6 +489,10 @@ const example_template =
   `TEMPLATE {"id":"visit","arabic":"{name}، موعدكم يوم {weekday} {date} الساعة {time}.",`
     + `"english":"{name}, your appointment is on {weekday} {date} at {time}."}`
 
+const example_move =
+  `TEMPLATE {"id":"moved","arabic":"{name}، تم نقل موعدكم من {old_date} إلى {date} الساعة {time}.",`
+    + `"english":"{name}, your appointment of {old_date} has moved to {date} at {time}."}`
+
 const example_notice =
   `NOTICE {"id":"n1","household":"h1","template":"visit","appointment":"2027-03-20 09:30"}`
 
@@ -1188,10 +1192,7 @@ test "a correction can be retried, but the notice that it replaced can't" {
   with_far_notice([number_a], () => {
     collect_and_deliver("north", 1)
     set_clock("2027-03-10 10:00")
-    accept(
-      `TEMPLATE {"id":"moved","arabic":"{name}، تم نقل موعدكم من {old_date} إلى {date} الساعة {time}.",`
-        + `"english":"{name}, your appointment of {old_date} has moved to {date} at {time}."}`
-    )
+    accept(example_move)
     accept(move("n1", "m1", "2027-04-07 11:00"))
     expect_tries(3, "north", 1, [1, 2])
     before = report("m1")
@@ -1302,5 +1303,114 @@ test "whatever fails, a RETRY is saved whole or not at all, and can be sent agai
 
     accept(retry_n1)
     expect report().status == :sending and report().attempts[0].parts == [:delivered, :sent]
+  })
+}
+
+// ## Untold dates
+
+const april_7 = "2027-04-07 11:00"
+const april_14 = "2027-04-14 11:00"
+
+// As `with_far_notice`, with a template for moves, and one for call-offs that names no old date.
+fn with_correctable_notice(scenario: fn()) {
+  with_far_notice([number_a], () => {
+    accept(example_move)
+    accept(
+      `TEMPLATE {"id":"off","arabic":"تم إلغاء موعدكم يوم {date}.",`
+        + `"english":"Your appointment on {date} is called off."}`
+    )
+    scenario()
+  })
+}
+
+fn deliver_whole(notice: Str) {
+  [batch] = collect("north") else panic("one notice should be due")
+  for part in batch.parts {
+    expect send("north", receipt(1, part.part).replace("n1", notice)) == "OK"
+  }
+
+  expect report(notice).status == :delivered
+}
+
+// The list has only this notice, with this reason and `untold`.
+fn expect_only_call(notice: Str, reason: Str, untold: Str? = "2027-03-31 09:30") {
+  expect listed() == ["h1 {notice} {reason}"]
+  reply = send("staff", "CALLS")
+  match untold {
+    some(appointment) => expect reply.contains("\"untold\":\"{appointment}\"")
+    none => expect not reply.contains(`"untold"`)
+  }
+}
+
+test "a call-off that names only a date that never went out is listed until staff end it" {
+  with_correctable_notice(() => {
+    if each(true, false) { deliver_whole("n1") } else { expect collected() == ["n1"] }
+    set_clock("2027-03-10 10:00")
+    for request in [move("n1", "m1", april_7), call_off("m1", "c1")] { accept(request) }
+    expect_only_call("c1", "date_untold")
+
+    deliver_whole("c1")
+    restart()
+    for time in ["2027-03-31 09:00", "2027-04-08 09:00"] {
+      set_clock(time)
+      expect report("c1").status == :delivered
+      expect_only_call("c1", "date_untold")
+    }
+
+    accept(about("CALLED", "c1"))
+    expect send("staff", "CALLS") == no_calls
+  })
+}
+
+test "a date stays untold through later moves, until staff have phoned" {
+  with_correctable_notice(() => {
+    deliver_whole("n1")
+    set_clock("2027-03-10 10:00")
+    accept(move("n1", "m1", april_7))
+    expect collected() == ["m1"]
+    expect send("north", receipt(1, 1, :unreachable).replace("n1", "m1")) == "OK"
+    expect_only_call("m1", "no_number_left", none)
+
+    set_clock("2027-03-10 11:00")
+    accept(move("m1", "m2", april_14))
+    deliver_whole("m2")
+    expect report("m2").text.contains("of 07/04/2027 has moved")
+    expect_only_call("m2", "date_untold")
+
+    has_phoned = each(false, true)
+    if has_phoned { accept(about("CALLED", "m2")) }
+    set_clock("2027-03-10 12:00")
+    accept(move("m2", "m3", "2027-04-21 11:00"))
+    if has_phoned { expect listed().is_empty() } else { expect_only_call("m3", "date_untold") }
+  })
+}
+
+test "no date is untold if the text names it, its notice is the one replaced, or none went out" {
+  with_correctable_notice(() => {
+    run = each(1..=4)
+    if run != 4 { deliver_whole("n1") }
+    set_clock("2027-03-10 10:00")
+    accept(move("n1", "m1", april_7, if run == 1 { "visit" } else { "moved" }))
+    expect listed().is_empty()
+    if run == 2 { accept(move("m1", "m2", april_14)) }
+    if run == 3 { deliver_whole("m1") }
+    if run >= 3 { accept(call_off("m1", "c1")) }
+    expect listed().is_empty()
+  })
+}
+
+test "a missed call-off of a mistyped date shows the date that the household expects" {
+  with_correctable_notice(() => {
+    mistyped = "2027-03-11 07:30"
+    deliver_whole("n1")
+    set_clock("2027-03-10 20:00")
+    accept(move("n1", "m1", mistyped))
+    set_clock("2027-03-10 21:30")
+    accept(call_off("m1", "c1"))
+    set_clock("2027-03-11 08:00")
+    expect collected().is_empty()
+    expect_only_call("c1", "missed")
+    topic = call_list().households[0].notices[0]
+    expect topic.appointment == mistyped and topic.tell_by == mistyped
   })
 }
