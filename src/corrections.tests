@@ -21,7 +21,13 @@ data Link {
   last_try: Moment? = none,
   ended: Closure? = none,
   reached: List<Phone> = [],
-  has_arrived: Bool = false,  // On an approved phone, as of now or its appointment.
+  has_arrived: Bool = false,    // On an approved phone, as of now or its appointment.
+  was_delivered: Bool = false,  // On a phone that was approved at any time since.
+  untold: Moment? = none,
+}
+
+fn Link.is_on_one_of(self, numbers: [Number]) -> Bool {
+  numbers.any(number => number.approved and @reached.has(number.phone))
 }
 
 type World {
@@ -42,6 +48,7 @@ fn World.new() -> World {
   for request in [
     staff.TemplateRequest { id: "new", arabic: "غدا", english: "Come" },
     staff.TemplateRequest { id: "old", arabic: "غدا", english: `{old_date} {old_time}` },
+    staff.TemplateRequest { id: "own", arabic: "غدا", english: `{date} {time}` },
   ] {
     staff.save_template(edit world.state, request)
   }
@@ -75,7 +82,7 @@ fn World.replace(edit self, is_calloff: Bool) {
   request = Request {
     id: "c{@accepted.size}",
     notice: target.id,
-    template: "old",
+    template: if Sim.below(2) == 0 { "old" } else { "own" },
     appointment: if is_calloff { none } else { appointment },
     details: Map(),
   }
@@ -94,11 +101,23 @@ fn World.replace(edit self, is_calloff: Bool) {
   @accepted.push(request)
   report = reports.status(@state, request.id, @now)
   told = chain.find_last_where(link => link.last_try is not none or link.ended == :called) else 0
-  expect report.text == "غدا\n" + jordan.format("%d/%m/%Y %H:%M", chain[told].appointment)
+  named = if request.template == "old" { chain[told].appointment } else { appointment }
+  expect report.text == "غدا\n" + jordan.format("%d/%m/%Y %H:%M", named)
 
-  chain.push(Link { id: request.id, appointment, is_calloff })
+  untold = untold_after(chain, named, @now)
+  chain.push(Link { id: request.id, appointment, is_calloff, untold })
   ahead = chain.map(link => link.appointment).filter(moment => moment > @now)
   expect at(report.tell_by) == ahead.min()
+}
+
+// What's left untold by a correction to this chain, whose text has only the date of `named`.
+fn untold_after(chain: [Link], named: Moment, now: Moment) -> Moment? {
+  counted = chain.filter(link => link.untold is none or link.ended == :called)
+  known = try (counted.last_where(link => link.was_delivered or link.ended == :called)
+    else counted.first_where(link => link.last_try is not none))
+  if known.is_calloff or known.id == chain.last()?.id or known.appointment <= now { return none }
+  if jordan.local(known.appointment).date == jordan.local(named).date { return none }
+  known.appointment
 }
 
 fn World.repeat(edit self) {
@@ -171,7 +190,8 @@ fn World.send_receipt(edit self, outcome: Outcome) {
 
 fn World.check(edit self) {
   calls = reports.calls(@state, reports.CallsRequest {}, @now)
-  listed = calls.households.flat_map(call => call.notices.map(topic => topic.notice))
+  topics = calls.households.flat_map(call => call.notices)
+  listed = topics.map(topic => topic.notice)
   expect @state.notices.size() == @chains.sum(chain => chain.size)
   for edit chain in @chains {
     for position, link in chain {
@@ -182,14 +202,22 @@ fn World.check(edit self) {
       expect report.status is not :replaced or not listed.has(link.id)
     }
 
-    is_near = chain.any(link => link.appointment - 24h <= @now < link.appointment)
-    edit latest = chain[chain.size - 1]
-    if @now < latest.appointment {
-      latest.has_arrived =
-        @numbers.any(number => number.approved and latest.reached.has(number.phone))
+    for edit link in chain {
+      if link.is_on_one_of(@numbers) { link.was_delivered = true }
     }
 
+    is_near = chain.any(link => link.appointment - 24h <= @now < link.appointment)
+    edit latest = chain[chain.size - 1]
+    if @now < latest.appointment { latest.has_arrived = latest.is_on_one_of(@numbers) }
+
     if is_near and latest.ended is none { expect latest.has_arrived or listed.has(latest.id) }
+
+    topic = topics.first_where(other => other.notice == latest.id)
+    if latest.untold is none {
+      expect topic?.reason.name != "date_untold"
+    } else {
+      expect (topic is not none) == (latest.ended is none)
+    }
   }
 }
 
@@ -211,6 +239,26 @@ test "the rules for chains hold in any order of corrections, collections, change
         20..=23 => world.now += 5m
         24..=25 => world.retry()
         else => world.now += 8h
+      }
+
+      world.check()
+    }
+  })
+}
+
+test "whatever a household has had of a chain, it's listed just when the rule leaves a date untold" {
+  simulate(() => {
+    var world = World.new()
+    for _ in 0..80 {
+      match Sim.below(24) {
+        0..=5 => world.replace(false)
+        6 => world.replace(true)
+        7..=8 => world.end(:called)
+        9 => world.end(:canceled)
+        10..=14 => world.collect_all()
+        15..=18 => world.send_receipt(:delivered)
+        19 => world.change_numbers()
+        else => world.now += 10m
       }
 
       world.check()
