@@ -22,6 +22,7 @@
 14. A chain has exactly one notice that isn't replaced, whatever is repeated, sent at the same time or cut off by a crash.
 15. RETRY loses nothing that has arrived. A number is sent only its missing parts, unless they no longer fit its gateway.
 16. A RETRY that's refused, or that finds the notice `sending`, changes nothing.
+17. A household whose latest correction has an untold date is on the call list, unless staff ended that correction.
 
 ## Other rules
 - A character is what a reader sees as one, so an Arabic letter keeps its vowel marks.

@@ -55,7 +55,7 @@ A request is one line of UTF-8, with a verb and then a JSON object. The reply is
 | staff | CALLOFF | id, notice, template, [details] | Replaces `notice` with a correction, `id`, that calls its appointment off. |
 | staff | RETRY | notice | Gives a notice or correction that has `no_number_left` three new tries at each number. |
 | staff | STATUS | notice | Shows its text, `kind` and `tell_by`, any `replaces` and `replaced_by`, each part at each number, and its status: `sending`, `delivered`, `no_number_left`, `missed`, `called`, `canceled` or `replaced`. |
-| staff | CALLS | [after] | Lists the households to call, 100 at a time, earliest `tell_by` first. Each notice has its `reason`, `text`, `appointment`, `tell_by` and `kind`, which is `notice`, `move` or `calloff`. If there are more, the reply has a `next`, which is the next page's `after`. |
+| staff | CALLS | [after] | Lists the households to call, 100 at a time, earliest `tell_by` first. Each notice has its `reason`, `text`, `appointment`, `tell_by` and `kind`, which is `notice`, `move` or `calloff`. A correction that left a date untold has that appointment as `untold`. If there are more, the reply has a `next`, which is the next page's `after`. |
 | staff | CALLED, CANCEL | notice | Ends a notice that was told by phone or is no longer wanted. It's no longer sent or listed, and the household is sent nothing about it. |
 | gateway | COLLECT | [max_notices] | Takes the missing parts of the notices that are due, 10 by default and 100 at most. |
 | gateway | RECEIPT | notice, attempt, part, outcome | Reports a part as `delivered` or `failed`, or its number as `unreachable`. |
@@ -87,13 +87,28 @@ In one step, MOVE or CALLOFF ends a notice and makes a *correction* for the same
 - **Sending.** A gateway may still hold the old parts, so a correction isn't due until ten minutes after the last try of any earlier notice in its chain. It can be sent until its own appointment.
 - **`tell_by`** is the earliest appointment in the chain, its own included, that was still ahead when the correction was made. For a plain notice, it's the appointment.
 
+### Untold dates
+
+A household may never have heard of the date that a correction moves or calls off, and may still expect an earlier one. The server can't know what they read, so it goes by one rule, when the correction is made:
+
+- The *known notice* is the latest earlier one in the chain that was delivered or stood as CALLED, or else the first that was tried. There may be none. A correction with an untold date counts only if it stood as CALLED.
+- The known notice's appointment is *untold* if it's ahead and the correction's text doesn't contain its date, as `{date}` writes it. Nothing is untold if the known notice is a call-off, or is the one being replaced.
+- A correction with an untold date is listed at once, as `date_untold` unless another reason applies. It's sent as usual, and stays listed, even once delivered, until it's ended or replaced. Tell the household that its `untold` appointment is gone, and then send CALLED.
+
+The rule has limits:
+
+- It looks only for the date, and not at the time or at what the text says of it. A date that's written another way, or "every earlier date is void", doesn't count as told.
+- It asks nothing of a text that directly replaces the known notice, so word that one with `{old_date}`.
+- It follows one notice. The household may have read another that had no receipt, or missed one that was delivered, even to a phone that has since been withdrawn. A receipt that comes after the correction was made doesn't change the answer.
+- A correction that was saved before this rule has no untold date. A CALLED on a notice that was replaced before then counts only if that notice was a correction that was never tried, and it changed the next one's `{old_date}`.
+
 ## Retries and calls
 
 Each number gets three tries, ten minutes apart, and a retry has only the missing parts. The next approved number then gets the whole notice, split for its own gateway. That happens at once if a number is `unreachable`. If a gateway leaves a notice uncollected for an hour, a number on another gateway takes over.
 
 A number is dropped as `does_not_fit` if its gateway's limits leave no room for some character. When GATEWAY raises either limit, those numbers come back, for every notice that's undelivered, not ended and before its appointment. Each takes its place in the staff's order, behind a number that's being tried, and goes on with its missing parts and its count of tries if its parts fit again. If the notice still can't fit, COLLECT drops the number again.
 
-A household is on the call list if a notice has `no_number_left`, is still undelivered 24 hours before its `tell_by` (`appointment_near`) or at its own appointment (`missed`), or was confirmed only after it (`delivered_late`).
+A household is on the call list if a notice has `no_number_left`, is still undelivered 24 hours before its `tell_by` (`appointment_near`) or at its own appointment (`missed`), or was confirmed only after it (`delivered_late`). So it is if a correction left a date untold (`date_untold`).
 
 It's also listed as soon as no phone that received the whole notice is still approved for it (`number_withdrawn`). Leaving a number out withdraws it, as does `approved:false`, but moving it to another gateway doesn't. A delivered notice stays `delivered`, and isn't sent again. Approving the phone again takes it off the list, as does a late receipt that completes it on another approved phone. From the appointment on, a withdrawal lists nothing new, and a delivered notice that's listed stays until CALLED or CANCEL.
 
@@ -105,7 +120,7 @@ Page through the list with `after`, and start again at the top for households th
 
 When a notice has `no_number_left`, RETRY brings back each approved number that was dropped as `out_of_tries` or `unreachable`, in the staff's order. Each leaves `dropped`, counts its `tries` from 0, and goes on with its missing parts under the same attempt, unless those no longer fit its gateway. Late receipts still count. A number that's dropped as `does_not_fit` stays dropped.
 
-The notice is `sending` again. It's due at once, or when ten minutes have passed since the first number's last try. It leaves the call list until its numbers run out again, and can then be retried again. But it's still listed from 24 hours before its `tell_by`, or while only a withdrawn phone has it, so check STATUS before you phone.
+The notice is `sending` again. It's due at once, or when ten minutes have passed since the first number's last try. It leaves the call list until its numbers run out again, and can then be retried again. But it's still listed from 24 hours before its `tell_by`, while only a withdrawn phone has it, or if it left a date untold, so check STATUS before you phone.
 
 RETRY of a notice that's `sending` gets `OK` and changes nothing, so it's safe to repeat. An unknown notice is `missing`, and a replaced one is `exists`. Any other status is `bad`, as is a notice with no number to bring back.
 
@@ -140,7 +155,7 @@ They count tries and drops for a phone on one gateway. So a phone that's moved t
 - RETRY is accepted just for a notice that's `sending`, or that has `no_number_left` and a number to bring back. If it's refused or finds the notice `sending`, nothing changes, and it never touches another notice. That a notice counts as `missed` from its appointment on, and so is refused, is only tested, as is which error a refusal gets.
 - It brings back just the approved numbers that aren't dropped as `does_not_fit`, with their tries at 0, and the first in the staff's order has the turn. The notice is due at once, unless that number's ten minutes or a correction's wait isn't over. If the clock was put back to before a try, it may wait for another number's too.
 - Parts that had arrived still count, under the same attempt. The whole notice is split again only if a part no longer fits. That this takes a missing part, and not one that has arrived, is proved just after the RETRY, and only tested once a receipt has come.
-- Just after it, the notice needs a call only if its `tell_by` is past or at most 24 hours away, or only a withdrawn phone has it.
+- Just after it, the notice needs a call only if its `tell_by` is past or at most 24 hours away, only a withdrawn phone has it, or it left a date untold.
 
 **Delivery**
 - A notice becomes delivered only when every part of one attempt has reached one number that's approved at that moment, and the last such receipt does deliver it. Reaching only a withdrawn number isn't a delivery.
@@ -149,6 +164,7 @@ They count tries and drops for a phone on one gateway. So a phone that's moved t
 **The call list**
 - A notice needs a call if staff haven't ended it, it didn't arrive before the appointment, and either its `tell_by` is past or at most 24 hours away, or no number is left.
 - Until its appointment, a notice that staff haven't ended also needs a call if the whole of it has reached only phones that its household no longer approves. That leaves out withdrawals that an older build saved, and a clock that's put back from after the appointment. From the appointment on, no receipt changes whether a delivered notice is listed. That no HOUSEHOLD does is only tested.
+- A correction that was saved with an untold date needs a call until staff end or replace it, and CALLS gives an `untold` for just those. Working out which date is untold is only tested.
 - CALLS has each household with such a notice once, and no other household. Each comes with its approved phones, just those notices, and the right reasons, kinds and texts. A page is the next 100 of that list, and has a `next` just if more follow. Their order, which of them come after a `next`, and the dates and details shown beside the texts are only tested.
 
 **Moves and call-offs**

@@ -218,6 +218,8 @@ fn World.check(edit self) {
     } else {
       expect (topic is not none) == (latest.ended is none)
     }
+
+    if topic is some(shown) { expect shown.untold.map(text => at(text)) == latest.untold }
   }
 }
 
@@ -264,4 +266,34 @@ test "whatever a household has had of a chain, it's listed just when the rule le
       world.check()
     }
   })
+}
+
+test "CALLED counts in a chain that an older build saved, if the next old date shows it" {
+  was_called = each(true, false)
+  now = at("2027-03-10 09:00")
+  var state = State {}
+  staff.save_template(edit state, staff.TemplateRequest { id: "t", arabic: "غدا", english: "Come" })
+  staff.save_household(edit state, staff.HouseholdRequest { id: "h", numbers: [] }, now)
+  first = staff.NoticeRequest {
+    id: "n1",
+    household: "h",
+    template: "t",
+    appointment: "2027-03-31 09:30",
+  }
+
+  staff.add_notice(edit state, first, now)
+
+  m1 = MoveRequest { id: "m1", notice: "n1", template: "t", appointment: "2027-04-07 11:00" }
+  move(edit state, m1, now)
+  if was_called {
+    staff.close_notice(edit state, staff.NoticeId { notice: "m1" }, :called)
+  }
+
+  move(edit state, MoveRequest { ..m1, id: "m2", notice: "m1" }, now)
+
+  m2 = state.notice("m2")
+  correction = m2.order.correction.map(saved => Correction { ..saved, follows_call: false })
+  state.notices.put("m2", Notice(Order { ..m2.order, correction }, m2.text, [], now))
+  call_off(edit state, CalloffRequest { id: "c1", notice: "m2", template: "t" }, now)
+  expect state.notice("c1").order.untold() == if was_called { at(m1.appointment) } else { none }
 }

@@ -1414,3 +1414,27 @@ test "a missed call-off of a mistyped date shows the date that the household exp
     expect topic.appointment == mistyped and topic.tell_by == mistyped
   })
 }
+
+test "any other reason comes before date_untold, and RETRY leaves the correction listed" {
+  with_correctable_notice(() => {
+    deliver_whole("n1")
+    set_clock("2027-03-10 10:00")
+    for request in [move("n1", "m1", april_7), call_off("m1", "c1")] { accept(request) }
+    expect_tries(3, "north", 1, [1, 2])
+    expect_only_call("c1", "no_number_left")
+    accept(about("RETRY", "c1"))
+    expect_only_call("c1", "date_untold")
+
+    set_clock("2027-03-30 09:30")
+    expect_only_call("c1", "appointment_near")
+    is_late = each(false, true)
+    if is_late { set_clock(april_7) }
+    for part in 1..=2 {
+      expect send("north", receipt(1, part).replace("n1", "c1")) == "OK"
+    }
+
+    expect_only_call("c1", if is_late { "delivered_late" } else { "date_untold" })
+    save_numbers([])
+    expect_only_call("c1", if is_late { "delivered_late" } else { "number_withdrawn" })
+  })
+}

@@ -733,7 +733,8 @@ pub fn Notice.retry(edit self, now: Moment) {
   }
 
   // It leaves the call list, unless the household would then be forgotten.
-  claim @needs_call(now) == (now >= @order.tell_by() - 24h or (old self).went_astray())
+  claim @needs_call(now)
+    == (now >= @order.tell_by() - 24h or (old self).went_astray() or @order.untold() is not none)
 
   returning = @numbers_to_retry()
   renew_attempts(edit @attempts, returning)
@@ -830,14 +831,22 @@ pub fn Notice.call_from(self) -> Moment? {
   claim every now: Moment { @needs_call(now) == (result is some(from) and from <= now) }
 
   if @closure is not none { return none }
-  if @is_withdrawn() { return earliest_moment }  // It's listed even if the clock is put back.
+
+  // These are listed even if the clock is put back.
+  if @is_withdrawn() or @order.untold() is not none { return earliest_moment }
   if @delivered_at is some(arrival) and arrival < @order.appointment { return none }
 
   last_day = @order.tell_by() - call_ahead
   if @next_contact() is none { min(@due, last_day) } else { last_day }
 }
 
-pub type CallReason = no_number_left | appointment_near | missed | delivered_late | number_withdrawn
+pub type CallReason =
+  | no_number_left
+  | appointment_near
+  | missed
+  | delivered_late
+  | number_withdrawn
+  | date_untold
 
 pub fn Notice.call_reason(self, now: Moment) -> CallReason? {
   // No household is forgotten, whatever the gateways did or didn't do.
@@ -847,29 +856,35 @@ pub fn Notice.call_reason(self, now: Moment) -> CallReason? {
   }
 
   claim if @delivered_at is some(arrival) and arrival < @order.appointment {
-    result is none or @went_astray()
+    result is none or @went_astray() or @order.untold() is not none
   }
+
+  // A household that may expect a date that's gone is listed until staff end the correction.
+  claim if @order.untold() is not none { (result is none) == (@closure is not none) }
 
   // It's on the list just when it needs a call, and with the right reason.
   claim (result is not none) == @needs_call(now)
   claim result is none or result == @reason_to_call(now)
 
   if now < try @call_from() { return none }
-  if @delivered_at is not none {
-    return if @is_withdrawn() { :number_withdrawn } else { :delivered_late }
+  if @delivered_at is some(arrival) {
+    if @is_withdrawn() { return :number_withdrawn }
+    return if arrival >= @order.appointment { :delivered_late } else { :date_untold }
   }
 
   if now >= @order.appointment { return :missed }
   if @status(now) is :no_number_left { return :no_number_left }
-  if now >= @order.tell_by() - call_ahead { :appointment_near } else { :number_withdrawn }
+  if now >= @order.tell_by() - call_ahead { return :appointment_near }
+  if @is_withdrawn() { :number_withdrawn } else { :date_untold }
 }
 
-// Staff haven't ended it. Either it went astray, or it didn't arrive before the appointment and
-// time or numbers have run out.
+// Staff haven't ended it. Either it went astray or left a date untold, or it didn't arrive before
+// the appointment and time or numbers have run out.
 pub spec fn Notice.needs_call(self, now: Moment) -> Bool {
   arrived_in_time = @delivered_at is some(arrival) and arrival < @order.appointment
   has_run_out = now >= @order.tell_by() - 24h or @has_no_number_left(now)
-  @closure is none and (@went_astray() or (not arrived_in_time and has_run_out))
+  @closure is none
+    and (@went_astray() or @order.untold() is not none or (not arrived_in_time and has_run_out))
 }
 
 // The only phones that have the whole of it aren't the household's, or that was so at the
@@ -885,11 +900,13 @@ spec fn Notice.has_no_number_left(self, now: Moment) -> Bool {
 }
 
 pub spec fn Notice.reason_to_call(self, now: Moment) -> CallReason {
-  if @delivered_at is not none {
-    return if @went_astray() { :number_withdrawn } else { :delivered_late }
+  if @delivered_at is some(arrival) {
+    if @went_astray() { return :number_withdrawn }
+    return if arrival < @order.appointment { :date_untold } else { :delivered_late }
   }
 
   if now >= @order.appointment { return :missed }
   if @has_no_number_left(now) { return :no_number_left }
-  if now >= @order.tell_by() - 24h { :appointment_near } else { :number_withdrawn }
+  if now >= @order.tell_by() - 24h { return :appointment_near }
+  if @went_astray() { :number_withdrawn } else { :date_untold }
 }

@@ -17,11 +17,13 @@ pub data Order {
 pub data Correction {
   is_calloff: Bool,
   replaces: Id,
-  first: Id,                // The plain notice that the chain began with.
-  inherited: Details,       // The replaced notice's own details.
-  old_appointment: Moment,  // The last one that the household may have heard of.
-  tell_by: Moment,          // The earliest in the chain that was still ahead, including its own.
-  not_before: Moment,       // Until then, a gateway may still send an earlier notice's parts.
+  first: Id,                   // The plain notice that the chain began with.
+  inherited: Details,          // The replaced notice's own details.
+  old_appointment: Moment,     // The last one that the household may have heard of.
+  tell_by: Moment,             // The earliest in the chain that was still ahead, including its own.
+  not_before: Moment,          // Until then, a gateway may still send an earlier notice's parts.
+  follows_call: Bool = false,  // The replaced notice stood as CALLED.
+  untold: Moment? = none,      // An appointment that may be expected, but isn't in the text.
 }
 
 pub type Kind = notice | move | calloff
@@ -35,6 +37,8 @@ pub fn Order.kind(self) -> Kind {
 pub fn Order.tell_by(self) -> Moment { @correction?.tell_by else @appointment }
 
 pub fn Order.not_before(self) -> Moment { @correction?.not_before else earliest_moment }
+
+pub fn Order.untold(self) -> Moment? { @correction?.untold }
 
 pub fn Order.own_details(self) -> Details {
   correction = @correction else return @details

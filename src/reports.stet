@@ -74,6 +74,7 @@ pub data CallTopic {
   appointment: Text,
   tell_by: Text,
   reason: CallReason,
+  untold: Text? = none,
   text: Text,
 }
 
@@ -198,6 +199,7 @@ fn topic_of(state: State, need: Need) -> CallTopic {
     appointment: jordan.show(notice.order.appointment),
     tell_by: jordan.show(need.tell_by),
     reason: need.reason,
+    untold: notice.order.untold().map(appointment => jordan.show(appointment)),
     text: notice.text,
   })
 
@@ -239,6 +241,7 @@ spec fn is_right(call: Call, state: State, now: Moment) -> Bool {
       needs_call_about(call.household, topic.notice, state, now)
         and state.notices.row(topic.notice) is some(notice)
         and topic.reason == notice.reason_to_call(now)
+        and (topic.untold is none) == (notice.order.untold() is none)
         and topic.kind == notice.order.kind()
         and topic.text == notice.text
     })

@@ -185,7 +185,7 @@ pub fn add_notice(edit state: State, request: NoticeRequest, now: Moment) {
     fail rejection.taken(request.id)
   }
 
-  insert_notice(edit state, request.id, order, now)
+  insert_notice(edit state, request.id, order, text_for(state, order, now), now)
 }
 
 pub fn parse_appointment(text: Str) -> Moment {
@@ -193,18 +193,22 @@ pub fn parse_appointment(text: Str) -> Moment {
     else fail Rejection(:bad, "the appointment must be a date and time like 2027-03-14 09:30")
 }
 
-// Fills and queues a notice or a correction, under an id that's free.
-pub fn insert_notice(edit state: State, id: Id, order: Order, now: Moment) {
+// Checks the order for a notice or a correction, and fills its template.
+pub fn text_for(state: State, order: Order, now: Moment) -> Text {
   if order.appointment <= now { fail Rejection(:bad, "the appointment has passed") }
   templates.check_details(order.details)
-  household =
-    state.households.get(order.household) else fail rejection.missing("household", order.household)
+  household = state.household(order.household)
   template =
     state.templates.get(order.template) else fail rejection.missing("template", order.template)
 
   details = order.all_details(household.details)
-  text = templates.fill(template, household.languages, details, order.appointment)
-  state.notices.insert(id, Notice(order, text, household.contacts(), now))
+  templates.fill(template, household.languages, details, order.appointment)
+}
+
+// Queues a notice or a correction, under an id that's free.
+pub fn insert_notice(edit state: State, id: Id, order: Order, text: Str, now: Moment) {
+  contacts = state.household(order.household).contacts()
+  state.notices.insert(id, Notice(order, text, contacts, now))
 }
 
 pub data NoticeId is Json { notice: Id }

@@ -228,6 +228,10 @@ pub fn State.notices_to_call(self, now: Moment) -> List<Id> {
   @notices.all_by(it => it.call_from).through(now).keys()
 }
 
+pub fn State.household(self, id: Id) -> Household {
+  @households.get(id) else fail rejection.missing("household", id)
+}
+
 pub fn State.notice(self, id: Id) -> Notice {
   @notices.get(id) else fail rejection.missing("notice", id)
 }

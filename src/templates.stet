@@ -93,6 +93,11 @@ fn AppointmentField.value(self, appointment: Moment, language: Language) -> Text
   }
 }
 
+// Whether the text has this appointment's date, as {date} writes it.
+pub fn names_date(text: Str, appointment: Moment) -> Bool {
+  Language.all.any(language => text.contains(AppointmentField.date.value(appointment, language)))
+}
+
 // A correction's {old_date}, {old_time} and {old_weekday}.
 pub fn old_appointment_details(appointment: Moment) -> Details {
   var details: Details = Map()
