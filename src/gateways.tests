@@ -309,6 +309,68 @@ test "the rules hold when numbers keep running out and staff keep trying again" 
   })
 }
 
+// ## Takeovers
+
+fn state_with_gateways() -> State {
+  var state = State {}
+  for id in gateway_ids { state.gateways.put(id, Limits { gsm7: 160, ucs2: 70 }) }
+  staff.save_template(edit state, staff.TemplateRequest { id: "t", arabic: "غدا", english: "Come" })
+  state
+}
+
+// Gives the household a number on each of these gateways.
+fn save_numbers(edit state: State, id: Id, routes: [Id], now: Moment) {
+  numbers = List.filled_by(routes.size, index => Number {
+    phone: phones[index],
+    gateway: routes[index],
+    approved: true,
+  })
+
+  staff.save_household(edit state, staff.HouseholdRequest { id, numbers }, now)
+}
+
+// Makes a household and a notice, both with this id.
+fn book(edit state: State, id: Id, routes: [Id], now: Moment) {
+  save_numbers(edit state, id, routes, now)
+  request = staff.NoticeRequest {
+    id,
+    household: id,
+    template: "t",
+    appointment: "2027-03-31 09:30",
+  }
+
+  staff.add_notice(edit state, request, now)
+}
+
+fn deliver_by_south(edit state: State, quiet: QuietHours, now: Moment) -> List<Id> {
+  batches = collect(edit state, "south", CollectRequest {}, quiet, now)
+  for batch in batches {
+    receipt = Receipt { notice: batch.notice, attempt: 1, part: 1, outcome: :delivered }
+    record_receipt(edit state, "south", receipt, now)
+  }
+
+  batches.map(batch => batch.notice)
+}
+
+test "a busy gateway takes a notice over before those that were made after its hour was up" {
+  var state = state_with_gateways()
+  book(edit state, "n1", ["north", "south"], at("2027-03-10 09:00"))
+  for index in 0..100 {
+    book(edit state, "early-{index}", ["south"], at("2027-03-10 09:59"))
+  }
+
+  for minute in 0..=10 {
+    now = at("2027-03-10 10:00") + 1m * minute
+    if minute == 5 {
+      for index in 0..1_000 { book(edit state, "late-{index}", ["south"], now) }
+    }
+
+    sent = deliver_by_south(edit state, quiet_hours.usual, now).map(id => Text(id.cut('-').0))
+    expect sent.join(" ")
+      == if minute < 10 { "early" + " early".repeat(9) } else { "n1" + " late".repeat(9) }
+  }
+}
+
 // ## The size of a change
 
 // A notice with the longest text, that has this much in its details and has been split this often.
