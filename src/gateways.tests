@@ -342,8 +342,13 @@ fn book(edit state: State, id: Id, routes: [Id], now: Moment) {
   staff.add_notice(edit state, request, now)
 }
 
-fn deliver_by_south(edit state: State, quiet: QuietHours, now: Moment) -> List<Id> {
-  batches = collect(edit state, "south", CollectRequest {}, quiet, now)
+fn deliver_by_south(
+  edit state: State,
+  quiet: QuietHours,
+  now: Moment,
+  max_notices: NoticeCount = 10,
+) -> List<Id> {
+  batches = collect(edit state, "south", CollectRequest { max_notices }, quiet, now)
   for batch in batches {
     receipt = Receipt { notice: batch.notice, attempt: 1, part: 1, outcome: :delivered }
     record_receipt(edit state, "south", receipt, now)
@@ -369,6 +374,53 @@ test "a busy gateway takes a notice over before those that were made after its h
     expect sent.join(" ")
       == if minute < 10 { "early" + " early".repeat(9) } else { "n1" + " late".repeat(9) }
   }
+}
+
+// Asks the notice itself, and not the queues.
+fn south_may_have(state: State, id: Id, quiet: QuietHours, now: Moment) -> Bool {
+  var notice = state.notice(id)
+  notice.release("south", Limits { gsm7: 160, ucs2: 70 }, quiet, now) is not none
+}
+
+// North never comes, and south falls behind. Everything happens on the half hour, so asking each
+// half hour finds just when south could first take a notice over.
+test "whatever the quiet hours, a takeover has its place from when it was first possible" {
+  simulate(() => {
+    hours = ["21:00-08:00", "12:30-13:00", "21:00-19:30", "21:00-20:00", "00:00-03:00"]
+    quiet = QuietHours.read(hours[Sim.below(hours.size)]) else panic("these hours are valid")
+    var state = state_with_gateways(), now = at("2027-03-10 09:00")
+    var waiting = List<Id>(), places = Map<Id, (Moment, Bool)>()  // True for a takeover.
+    for step in 0..250 {
+      id: Id = "n{step}"
+      other = waiting.get(Sim.below(waiting.size + 1))
+      match Sim.below(14) {
+        0..=1 => {
+          book(edit state, id, ["south"], now)
+          places[id] = (now, false)
+        }
+        2 => book(edit state, id, ["north", "south"], now)
+        3 => book(edit state, id, ["north"], now)
+        4 if other is some(late) and places.get(late)?.1 != false =>
+          save_numbers(edit state, late, ["north", "south"], now)
+        5 if other is some(gone) and places.get(gone)?.1 == true =>
+          save_numbers(edit state, gone, ["north"], now)
+        6 => {
+          offered = waiting.filter(notice => south_may_have(state, notice, quiet, now))
+          sent = deliver_by_south(edit state, quiet, now, 1).first()
+          expect sent.map(notice => places[notice]) == offered.map(notice => places[notice]).min()
+          waiting.retain(notice => notice != sent)
+        }
+        else => now += 30m
+      }
+
+      if state.notices.has(id) { waiting.push(id) }
+      for notice in waiting {
+        if not places.has(notice) and south_may_have(state, notice, quiet, now) {
+          places[notice] = (now, true)
+        }
+      }
+    }
+  })
 }
 
 // ## The size of a change
