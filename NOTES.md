@@ -23,6 +23,7 @@
 15. RETRY loses nothing that has arrived. A number is sent only its missing parts, unless they no longer fit its gateway.
 16. A RETRY that's refused, or that finds the notice `sending`, changes nothing.
 17. A household whose latest correction has an untold date is on the call list, unless staff ended that correction.
+18. A notice that a gateway may take over never waits behind one that fell due after it could be taken over.
 
 ## Other rules
 - A character is what a reader sees as one, so an Arabic letter keeps its vowel marks.
@@ -59,6 +60,7 @@
 - GATEWAY brings notices back 5,000 or 16 MiB at a time, and saves the limits with the last of them. If it's cut off, the old limits stand until it's sent again. A COLLECT in between goes by the old limits, so many gateway connections that poll without a pause can hold up a large correction.
 - No gateway takes over from another in the first hour after quiet hours, however short they are.
 - A gateway's hour, and a notice's place in its queue, date from when the notice fell due in that gateway's turn. A change of numbers or a late receipt starts them again only if it passes the turn to another gateway.
+- A gateway could first take a notice over when the hour was up, or an hour after quiet hours if they cut into it, but not before it had one of the notice's numbers. Withdrawing that number and approving it again, or raising a limit, doesn't move that place. Nor does a night that passes after it.
 - A backlog, or the server's own downtime, counts against a gateway's hour.
 - Missed appointments stay at the top of the call list until staff end them.
 - A notice that was found expired isn't sent even if the clock is then put back, but it's on the call list. RETRY refuses it as `bad`.

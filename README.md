@@ -104,7 +104,7 @@ The rule has limits:
 
 ## Retries and calls
 
-Each number gets three tries, ten minutes apart, and a retry has only the missing parts. The next approved number then gets the whole notice, split for its own gateway. That happens at once if a number is `unreachable`. If a gateway leaves a notice uncollected for an hour, a number on another gateway takes over.
+Each number gets three tries, ten minutes apart, and a retry has only the missing parts. The next approved number then gets the whole notice, split for its own gateway. That happens at once if a number is `unreachable`. If a gateway leaves a notice uncollected for an hour, a number on another gateway takes over. The notice has its place among that gateway's own as if it fell due when that gateway could first take it over, and on a tie the gateway's own go first.
 
 A number is dropped as `does_not_fit` if its gateway's limits leave no room for some character. When GATEWAY raises either limit, those numbers come back, for every notice that's undelivered, not ended and before its appointment. Each takes its place in the staff's order, behind a number that's being tried, and goes on with its missing parts and its count of tries if its parts fit again. If the notice still can't fit, COLLECT drops the number again.
 
@@ -144,9 +144,9 @@ They count tries and drops for a phone on one gateway. So a phone that's moved t
 **Tries and queues**
 - Approved numbers are tried in the order that staff gave, except that one keeps its turn from its first try until it's dropped, and another gateway may take over with the first of its own.
 - A number gets three tries, at least ten minutes apart, even across a RETRY. It's dropped sooner only if it's `unreachable` or a character can't fit. Its count starts again only if its parts no longer fit or RETRY brings it back.
-- A new notice is due at once, and a correction as soon as its wait is over. A notice that's due is in the queue of its number's gateway, whose limits are known, and the one that has waited longest is found first.
-- Outside quiet hours, a gateway with a notice due in its queue gets at least one batch, unless it has expired or unsplittable ones to clear, the save fails, or the batch is held back as above. Clearing those, and how many batches it gets, is only tested.
-- Another gateway takes over only after a full hour of one gateway's turn, with no quiet moment in it. That its COLLECT then finds the notice is only tested.
+- A new notice is due at once, and a correction as soon as its wait is over. A notice that's due is in the queue of its number's gateway, whose limits are known, and the one that has waited longest is found first, unless another could be taken over before it fell due.
+- Outside quiet hours, a gateway with a notice due in its queue gets at least one batch, unless it has expired or unsplittable ones to clear or take over, the save fails, or the batch is held back as above. Clearing those, and how many batches it gets, is only tested.
+- Another gateway takes over only after a full hour of one gateway's turn, with no quiet moment in it. The first notice that's found to take over never waits behind one that fell due after it could be taken over. Finding that first one is only tested, as are when a gateway first had a number, and that a takeover's place is no earlier than it should be.
 - While the turn stays with one gateway, no receipt or change of numbers puts the notice off, except to keep a number's tries ten minutes apart or to finish a correction's wait.
 - A higher limit is saved only once that gateway's `does_not_fit` numbers are back, for every notice that's undelivered, not ended and before its appointment. GATEWAY touches no other notice. That it finishes when thousands of notices come back is only tested.
 - Bringing those numbers back brings back no other, keeps their parts and tries, and cuts no wait short. A gateway that gets the turn back has its full hour.

@@ -66,7 +66,7 @@ pub fn collect(
 
   // A known gateway is never refused, and outside quiet hours it gets something if it has work.
   claim fails == ((old state).gateways.row(gateway) is none)
-  spec has_work = not quiet.include(now) and has_only_live_work(old state, gateway, now)
+  spec has_work = not quiet.include(now) and has_only_live_work(old state, gateway, quiet, now)
   claim if succeeds and has_work { not result.is_empty() }
 
   claim every id: Id {
@@ -166,17 +166,15 @@ spec fn is_untried_or_in(batches: [Batch], id: Id, after: State, before: State) 
     or any batch in batches { batch.notice == id }
 }
 
-// Some notice is due in this gateway's queue, and none that's due has expired or can't be split.
-// Clearing those may take up a whole COLLECT.
-spec fn has_only_live_work(state: State, gateway: Id, now: Moment) -> Bool {
+// Some notice is due in this gateway's queue, and none that it could be given has expired or can't
+// be split. Clearing those may take up a whole COLLECT.
+spec fn has_only_live_work(state: State, gateway: Id, quiet: QuietHours, now: Moment) -> Bool {
   limits = state.gateways.row(gateway) else return false
   (any id: Id {
     state.queued_since(id, gateway) is some(since) and since <= now
   })
     and every id: Id {
-      if state.queued_since(id, gateway) is some(since)
-          and since <= now
-          and state.notices.row(id) is some(notice) {
+      if state.notices.row(id) is some(notice) and notice.is_due_for(gateway, quiet, now) {
         now < notice.order.appointment and not parts.has_oversized_character(notice.text, limits)
       }
     }

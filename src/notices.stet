@@ -42,6 +42,8 @@ pub type Notice {
   pub readonly closure: Closure? = none,
   has_expired: Bool = false,      // This takes it out of the gateways' queues.
   stays_withdrawn: Bool = false,  // Receipts came too late to take it off the call list.
+  // When each gateway first had a number. Empty until they change.
+  joined: Map<Id, Moment> = Map(),
 } where not text.is_empty()
   // It counts as delivered only when every part has reached the same number.
   claim if @delivered_at is not none { is_whole_on_one_phone(@attempts) }
@@ -318,6 +320,51 @@ pub fn overdue_cutoff(quiet: QuietHours, now: Moment) -> Moment? {
   cutoff = now - gateway_wait
   if cutoff + gateway_wait != now { return none }  // Subtracting stops at the earliest Moment.
   if quiet.include(cutoff) or quiet.next_start(cutoff) <= now { none } else { cutoff }
+}
+
+// This gateway has a number to try, but it's another's turn.
+pub fn Notice.is_on_standby(self, gateway: Id) -> Bool {
+  claim result == (@has_route_by(gateway) and @turn() != gateway)
+
+  @turn() != gateway and @remaining_contacts().any(contact => contact.gateway == gateway)
+}
+
+// The start of the hour after which this gateway can take over. That hour begins when the notice
+// falls due, but can't end before the gateway has one of its numbers.
+pub fn Notice.standby_since(self, gateway: Id) -> Moment {
+  joined = @joined.get(gateway) else return @due
+  max(@due, joined - gateway_wait)
+}
+
+// The first moment at which a notice that's been on standby since then can be taken over.
+pub fn first_takeover(quiet: QuietHours, since: Moment) -> Moment {
+  claim if jordan.is_covered(since) and jordan.is_covered(since + 1h) {
+    every then: Moment {
+      if can_take_over(quiet, since, then) { result <= then }
+    }
+  }
+
+  hour_end = since + gateway_wait
+  if overdue_cutoff(quiet, hour_end) is not none { return hour_end }
+  end = quiet.next_end(since)
+  prove if jordan.is_covered(since) and jordan.is_covered(hour_end) {
+    any first: Moment { since <= first <= hour_end and quiet.cover(first) }
+  }
+
+  prove if jordan.is_covered(since) and jordan.is_covered(hour_end) {
+    every then: Moment {
+      if hour_end <= then and then - 1h < end {
+        quiet.cover(then - 1h) or not quiet.leave_free(then - 1h, then) or quiet.cover(then)
+      }
+    }
+  }
+
+  end + gateway_wait
+}
+
+// A full hour has gone by since, and the last one had no quiet moment.
+pub spec fn can_take_over(quiet: QuietHours, since: Moment, now: Moment) -> Bool {
+  since + 1h <= now and quiet.leave_free(now - 1h, now) and not quiet.cover(now)
 }
 
 fn Notice.contact_for(self, gateway: Id, quiet: QuietHours, now: Moment) -> Contact? {
@@ -630,6 +677,8 @@ pub fn Notice.set_contacts(edit self, contacts: [Contact], now: Moment) {
 
   if contacts == @contacts { return }
   turn = @turn()
+  note_gateways(edit @joined, @contacts, earliest_moment)
+  note_gateways(edit @joined, contacts, now)
   @contacts = contacts
   is_latest_kept = @latest is some(latest) and contacts.has(latest)
   if not is_latest_kept { @latest = none }
@@ -637,6 +686,10 @@ pub fn Notice.set_contacts(edit self, contacts: [Contact], now: Moment) {
   @due = end_of_waits(from, @order, @attempts, @contacts, @dropped)
   @check_delivery(now)
   if @turn() != turn { @due = max(@due, now) }
+}
+
+fn note_gateways(edit joined: Map<Id, Moment>, contacts: [Contact], since: Moment) {
+  for contact in contacts { _ = joined.get_or_insert(contact.gateway, since) }
 }
 
 // The gateways whose limits cost it a number, if it's neither delivered nor ended.

@@ -52,8 +52,26 @@ pub fn QuietHours.next_start(self, now: Moment) -> Moment {
   claim if jordan.is_covered(now) { now < result <= now + 24h and @cover(result) }
   claim if jordan.is_covered(now) and not @cover(now) { @leave_free(now, result) }
 
+  next_time_of_day(@start, now)
+}
+
+// When the quiet hours next end.
+pub fn QuietHours.next_end(self, now: Moment) -> Moment {
+  // Once it's quiet, it stays so until then.
+  claim if jordan.is_covered(now) {
+    every first: Moment {
+      every later: Moment {
+        if now <= first <= later < result and @cover(first) { @cover(later) }
+      }
+    }
+  }
+
+  next_time_of_day(@end, now)
+}
+
+fn next_time_of_day(at: time.TimeOfDay, now: Moment) -> Moment {
   today = jordan.local(now).date
-  start_today = jordan.moment_of(today, @start)
-  if now < start_today { return start_today }
-  jordan.moment_of(today.plus_days(1) else panic("the clock is before the year 9999"), @start)
+  at_today = jordan.moment_of(today, at)
+  if now < at_today { return at_today }
+  jordan.moment_of(today.plus_days(1) else panic("the clock is before the year 9999"), at)
 }

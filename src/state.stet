@@ -5,6 +5,7 @@ import ./alphabets { Limits }
 import ./chains
 import ./households { Household }
 import ./ids { Id }
+import ./jordan
 import ./notices { Notice }
 import ./quiet_hours { QuietHours }
 import ./rejection { Rejection }
@@ -15,7 +16,7 @@ pub const enough_bytes = 16 << 20
 
 pub data NoticeIndexes {
   queue: store.Index<(Id, Moment)>,    // The gateway whose turn it is, and since when.
-  standby: store.Index<(Id, Moment)>,  // Each other gateway that could take over.
+  standby: store.Index<(Id, Moment)>,  // Each other gateway that could take over, and since when.
   unfit: store.Index<Id>,              // Each gateway whose limits cost it a number.
   chain: store.Index<Id>,              // For a correction, the first notice in its chain.
   household: store.Index<Id>,
@@ -42,7 +43,9 @@ fn add_standbys(edit standby: store.Index<(Id, Moment)>, notice: Notice, in_turn
   claim every key: (Id, Moment) {
     standby.has(key)
       == ((old standby).has(key)
-        or (key.0 != in_turn and notice.has_route_by(key.0) and key.1 == notice.due))
+        or (key.0 != in_turn
+          and notice.has_route_by(key.0)
+          and key.1 == notice.standby_since(key.0)))
   }
 
   remaining = notice.remaining_contacts()
@@ -51,11 +54,13 @@ fn add_standbys(edit standby: store.Index<(Id, Moment)>, notice: Notice, in_turn
       standby.has(key)
         == ((old standby).has(key)
           or (key.0 != in_turn
-            and key.1 == notice.due
+            and key.1 == notice.standby_since(key.0)
             and any i in 0..done { remaining[i].gateway == key.0 }))
     }
 
-    if other.gateway != in_turn { standby.add((other.gateway, notice.due)) }
+    if other.gateway != in_turn {
+      standby.add((other.gateway, notice.standby_since(other.gateway)))
+    }
   }
 }
 
@@ -252,24 +257,40 @@ pub fn State.unreplaced_notice(self, id: Id) -> Notice {
   notice
 }
 
-// The notice that has waited longest for this gateway, or else one that it can take over.
+// The notice that has waited longest for this gateway. One that it can take over has waited since
+// it first could, and on a tie the gateway's own goes first.
 pub fn State.next_notice_for(self, gateway: Id, quiet: QuietHours, now: Moment) -> Id? {
-  claim if result is some(found) { @notices.row(found) is not none }
+  claim if result is some(found) { @is_offered(found, gateway, quiet, now) }
 
-  // If a notice is due and it's this gateway's turn, it's found, or one that has waited as long is.
+  // If a notice is due and it's this gateway's turn, it's found, or one that has waited as long is,
+  // or one that could be taken over before it fell due.
   claim every id: Id {
     if @queued_since(id, gateway) is some(since) and since <= now {
-      result is some(found) and @queued_since(found, gateway) is some(first) and first <= since
+      result is some(found)
+        and ((@queued_since(found, gateway) is some(first) and first <= since)
+          or (@standby_since(found, gateway) is some(first)
+            and notices.first_takeover(quiet, first) < since))
     }
   }
 
-  if @first_in_queue(gateway) is some(id) and @notices.read(id, first => first.due <= now) == true {
-    return id
+  // The first that it may take over never waits behind one that fell due after it first could.
+  claim if @first_overdue(gateway, quiet, now) is some(other)
+      and jordan.is_covered(other.since)
+      and jordan.is_covered(other.since + 1h) {
+    result is some(found) and @notices.row(found) is some(first) and every then: Moment {
+      if notices.can_take_over(quiet, other.since, then) { first.due <= then }
+    }
   }
 
-  cutoff = try notices.overdue_cutoff(quiet, now)
-  overdue = @notices.all_by(it => it.standby).under(gateway).through((gateway, cutoff))
-  try overdue.limit(1).keys().first()
+  overdue = @first_overdue(gateway, quiet, now)
+  own = @first_in_queue(gateway) else return overdue?.id
+  due = @notices.read(own, notice => notice.due) else panic("the index has only notices that exist")
+  if due > now { return overdue?.id }
+  if overdue is some(other) and notices.first_takeover(quiet, other.since) < due {
+    other.id
+  } else {
+    own
+  }
 }
 
 fn State.first_in_queue(self, gateway: Id) -> Id? {
@@ -283,8 +304,37 @@ fn State.first_in_queue(self, gateway: Id) -> Id? {
   try @notices.all_by(it => it.queue).under(gateway).limit(1).keys().first()
 }
 
+data Overdue { id: Id, since: Moment }
+
+// The notice that this gateway has been able to take over for longest.
+fn State.first_overdue(self, gateway: Id, quiet: QuietHours, now: Moment) -> Overdue? {
+  claim if result is some(first) {
+    @standby_since(first.id, gateway) == first.since and @is_offered(first.id, gateway, quiet, now)
+  }
+
+  cutoff = try notices.overdue_cutoff(quiet, now)
+  id = try @notices.all_by(it => it.standby).under(gateway).limit(1).keys().first()
+  since = @notices.read(id, notice => {
+    if not notice.is_on_standby(gateway) { panic("the index has only notices on standby") }
+    notice.standby_since(gateway)
+  }) else panic("the index has only notices that exist")
+
+  if since <= cutoff { Overdue { id, since } } else { none }
+}
+
 // When a notice is due, if its next number is on this gateway.
 pub spec fn State.queued_since(self, id: Id, gateway: Id) -> Moment? {
   notice = try @notices.row(id)
   if notice.next_contact()?.gateway == gateway { notice.due } else { none }
+}
+
+// When a notice went on standby, if it has a number to try on this gateway but it's another's turn.
+spec fn State.standby_since(self, id: Id, gateway: Id) -> Moment? {
+  notice = try @notices.row(id)
+  if notice.is_on_standby(gateway) { notice.standby_since(gateway) } else { none }
+}
+
+// It's due in this gateway's turn, or this gateway may take it over.
+spec fn State.is_offered(self, id: Id, gateway: Id, quiet: QuietHours, now: Moment) -> Bool {
+  @notices.row(id) is some(notice) and notice.is_due_for(gateway, quiet, now)
 }
