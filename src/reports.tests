@@ -1,5 +1,8 @@
 import sim
 import ./helpers { at }
+import ./alphabets
+import ./households { Number }
+import ./quiet_hours
 import ./staff
 
 fn noon() -> Moment { at("2027-03-10 12:00") }
@@ -56,6 +59,81 @@ test "whoever leaves the list between pages, each household that stays is listed
     expect places.is_sorted() and Set.of(listed).size == listed.size
     for index in 0..state.notices.size() {
       expect listed.has("h{index}") or state.notice("h{index}").closure is not none
+    }
+  })
+}
+
+// The whole list, found by asking every notice. Each household comes with its notices.
+fn plain_list(state: State, now: Moment) -> List<MapEntry<Id, List<Id>>> {
+  state.notices.all()
+    .to_list()
+    .filter(((_, notice)) => notice.call_reason(now) is not none)
+    .sorted_by(((id, notice)) => (place_of(notice), notice.call_from() else now, Text(id)))
+    .map(((id, _)) => id)
+    .group_by(id => notice_at(state, id).order.household)
+    .entry_list()
+}
+
+fn notice_at(state: State, id: Id) -> notices.Notice {
+  state.notices.get(id) else panic("the test made that notice")
+}
+
+fn place_of(notice: notices.Notice) -> (Moment, Text) {
+  (notice.order.tell_by(), notice.order.household)
+}
+
+// Households have several notices, near and far, that are unsent, waiting, run out or ended.
+fn mixed_state() -> State {
+  var state = state_with_calls(0, _ => 14)
+  state.gateways.put("north", alphabets.Limits { gsm7: 160, ucs2: 70 })
+  count = 1 + Sim.below(300)
+  for index in 0..count {
+    number = Number { phone: "+962700000001", gateway: "north", approved: Sim.below(2) == 0 }
+    id: Id = "h{["", "-", "_"][index % 3]}{index / 3}"
+    staff.save_household(edit state, staff.HouseholdRequest { id, numbers: [number] }, noon())
+  }
+
+  households = state.households.all().keys()
+  for index in 0..2 * count {
+    id: Id = "n{index}"
+    household = households[Sim.below(count)]
+    appointment = jordan.show(noon() + 12h * (1 + Sim.below(5)))
+    request = staff.NoticeRequest { id, household, template: "t", appointment }
+    staff.add_notice(edit state, request, noon() - 1m * Sim.below(2))
+    if Sim.below(8) == 7 { mark_called(edit state, id) }
+    for tries in 0..Sim.below(4) {
+      _ = state.notices.update(id, notice => {
+        limits = alphabets.Limits { gsm7: 160, ucs2: 70 }
+        _ = notice.release("north", limits, quiet_hours.usual, noon() + 10m * tries)
+      })
+    }
+  }
+
+  state
+}
+
+test "from any place, a page is the next 100 of the whole list" {
+  simulate(() => {
+    state = mixed_state()
+    now = noon() + [0m, 25m, 30m, 12h, 48h][Sim.below(5)]
+    everyone = plain_list(state, now)
+    expect calls(state, CallsRequest {}, now).total == everyone.size
+    for round in 0..4 {
+      after: Id? = if round == 0 {
+        none
+      } else {
+        state.notices.all().keys()[Sim.below(state.notices.size())]
+      }
+
+      rest = everyone.filter(group => {
+        id = after else return true
+        place_of(notice_at(state, group.value[0])) > place_of(notice_at(state, id))
+      })
+
+      page = calls(state, CallsRequest { after }, now)
+      expect page.households.map(call => (call.household, call.notices.map(topic => topic.notice)))
+        == rest.first_items(100).map(group => (group.key, group.value))
+      expect page.next == if rest.size > 100 { rest[99].value[0] } else { none }
     }
   })
 }
