@@ -55,7 +55,7 @@ A request is one line of UTF-8, with a verb and then a JSON object. The reply is
 | staff | CALLOFF | id, notice, template, [details] | Replaces `notice` with a correction, `id`, that calls its appointment off. |
 | staff | RETRY | notice | Gives a notice or correction that has `no_number_left` three new tries at each number. |
 | staff | STATUS | notice | Shows its text, `kind` and `tell_by`, any `replaces` and `replaced_by`, each part at each number, and its status: `sending`, `delivered`, `no_number_left`, `missed`, `called`, `canceled` or `replaced`. |
-| staff | CALLS | [after] | Lists the households to call, 100 at a time, earliest `tell_by` first. Each notice has its `reason`, `text`, `appointment`, `tell_by` and `kind`, which is `notice`, `move` or `calloff`. A correction that left a date untold has that appointment as `untold`. If there are more, the reply has a `next`, which is the next page's `after`. |
+| staff | CALLS | [after] | Lists the households to call, 100 at a time, earliest `tell_by` first. Each notice has its `reason`, `text`, `appointment`, `tell_by` and `kind`, which is `notice`, `move` or `calloff`. A correction that left a date untold has that appointment as `untold`. If there are more, the reply has a `next`, which is the next page's `after`. Only a request with no `after` gets the list's `total`. |
 | staff | CALLED, CANCEL | notice | Ends a notice that was told by phone or is no longer wanted. It's no longer sent or listed, and the household is sent nothing about it. |
 | gateway | COLLECT | [max_notices] | Takes the missing parts of the notices that are due, 10 by default and 100 at most. |
 | gateway | RECEIPT | notice, attempt, part, outcome | Reports a part as `delivered` or `failed`, or its number as `unreachable`. |
@@ -112,7 +112,7 @@ A household is on the call list if a notice has `no_number_left`, is still undel
 
 It's also listed as soon as no phone that received the whole notice is still approved for it (`number_withdrawn`). Leaving a number out withdraws it, as does `approved:false`, but moving it to another gateway doesn't. A delivered notice stays `delivered`, and isn't sent again. Approving the phone again takes it off the list, as does a late receipt that completes it on another approved phone. From the appointment on, a withdrawal lists nothing new, and a delivered notice that's listed stays until CALLED or CANCEL.
 
-Page through the list with `after`, and start again at the top for households that have joined or moved up since.
+Page through the list with `after`, and start again at the top for households that have joined or moved up since. The time grows in step with the list, and is a few seconds for 100,000 households.
 
 ## Trying a notice again
 
@@ -165,7 +165,7 @@ They count tries and drops for a phone on one gateway. So a phone that's moved t
 - A notice needs a call if staff haven't ended it, it didn't arrive before the appointment, and either its `tell_by` is past or at most 24 hours away, or no number is left.
 - Until its appointment, a notice that staff haven't ended also needs a call if the whole of it has reached only phones that its household no longer approves. That leaves out withdrawals that an older build saved, and a clock that's put back from after the appointment. From the appointment on, no receipt changes whether a delivered notice is listed. That no HOUSEHOLD does is only tested.
 - A correction that was saved with an untold date needs a call until staff end or replace it, and CALLS gives an `untold` for just those. Working out which date is untold is only tested.
-- CALLS has each household with such a notice once, and no other household. Each comes with its approved phones, just those notices, and the right reasons, kinds and texts. A page is the next 100 of that list, and has a `next` just if more follow. Their order, which of them come after a `next`, and the dates and details shown beside the texts are only tested.
+- CALLS has each household with such a notice once, and no other household. Each comes with its approved phones, just those notices, and the right reasons, kinds and texts. The list is in order of each household's earliest `tell_by`, and then of its id. A page is the next 100 of it, and has a `next` just if more follow, which marks the last one's place. The order of a household's later notices, the dates and details shown beside the texts, and the time that it takes are only tested.
 
 **Moves and call-offs**
 - After any command, each chain has exactly one notice that isn't replaced, and all of its notices are for one household. That this holds through a crash, and with simultaneous clients, rests on the store and is only tested.
@@ -183,4 +183,4 @@ The rest is only tested. That includes filling templates, reading dates, the pro
 
 ## The code
 
-In src/, templates.stet fills a notice, and parts.stet and alphabets.stet split it. orders.stet has what staff asked for, notices.stet and attempts.stet have the rules of delivery, and chains.stet has what's proved of chains. staff.stet, corrections.stet, gateways.stet and reports.stet are the commands, over the tables in state.stet, and talk.stet handles each connection. test/run.py and slow/largest_changes.py run the built server, and the second has to be run by hand.
+In src/, templates.stet fills a notice, and parts.stet and alphabets.stet split it. orders.stet has what staff asked for, notices.stet and attempts.stet have the rules of delivery, and chains.stet has what's proved of chains. call_list.stet finds who is to be called. staff.stet, corrections.stet, gateways.stet and reports.stet are the commands, over the tables in state.stet, and talk.stet handles each connection. The scripts in test/ and slow/ run the built server, and the one in slow/ has to be run by hand.

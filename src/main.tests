@@ -448,7 +448,8 @@ test "the household with the earliest appointment is listed first" {
     expect send("staff", amal_notice.replace("1\"", "2\"").replace("03-14", "03-13")) == "OK"
     for (place, expected) in [(`{}`, "h2 h1"), (`{"after":"n2"}`, "h1"), (`{"after":"n1"}`, "")] {
       list: reports.CallList = ask("staff", "CALLS {place}")
-      expect list.total == 2 and list.households.map(call => call.household).join(" ") == expected
+      expect list.households.map(call => call.household).join(" ") == expected
+      expect list.total == if place == `{}` { 2 } else { none }
     }
 
     expect send("staff", `CALLED {"notice":"n2"}`) == "OK"

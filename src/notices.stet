@@ -14,7 +14,7 @@ import ./quiet_hours { QuietHours }
 const max_tries = 3
 const receipt_wait = 10m
 const gateway_wait = 1h
-const call_ahead = 24h
+pub const call_ahead = 24h
 
 // Nothing recalls the parts that a gateway holds, so it may hold them only this long.
 pub const max_hold = 10m
@@ -701,6 +701,7 @@ pub fn Notice.unfit_gateways(self) -> List<Id> {
 }
 
 pub spec fn Notice.is_stopped_by(self, gateway: Id) -> Bool {
+  opaque
   @delivered_at is none and @closure is none and any entry in @dropped {
     entry.contact.gateway == gateway and entry.reason is :does_not_fit
   }

@@ -36,6 +36,11 @@ pub fn Order.kind(self) -> Kind {
 // The household has to know by then, or it may travel for nothing or miss its appointment.
 pub fn Order.tell_by(self) -> Moment { @correction?.tell_by else @appointment }
 
+// The call list is in order of `tell_by`, and then of household.
+pub type Place = (Moment, Id)
+
+pub fn Order.place(self) -> Place { (@tell_by(), @household) }
+
 pub fn Order.not_before(self) -> Moment { @correction?.not_before else earliest_moment }
 
 pub fn Order.untold(self) -> Moment? { @correction?.untold }

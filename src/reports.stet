@@ -1,11 +1,12 @@
 // What staff can read.
 import json { Json }
 import ./attempts { PartState }
+import ./call_list { needs_call_about }
 import ./households { Phone }
 import ./ids { Id }
 import ./jordan
 import ./notices { CallReason, DropReason, Status }
-import ./orders { Kind }
+import ./orders { Kind, Place }
 import ./rejection
 import ./state { State }
 import ./templates { Details, Languages }
@@ -58,7 +59,8 @@ pub fn status(state: State, id: Id, now: Moment) -> NoticeReport {
 // household mark a place in the list however the list changes.
 pub data CallsRequest is Json { after: Id? = none }
 
-pub data CallList is Json { total: Size, households: List<Call>, next: Id? }
+// Counting takes as long as the list is, so only the first page has a `total`.
+pub data CallList is Json { total: Size?, households: List<Call>, next: Id? }
 
 pub data Call {
   household: Id,
@@ -78,108 +80,50 @@ pub data CallTopic {
   text: Text,
 }
 
-data Need { household: Id, notice: Id, tell_by: Moment, reason: CallReason }
-
-// Returns one page of `households_to_call`.
 pub fn calls(state: State, request: CallsRequest, now: Moment) -> CallList {
   claim fails == (request.after is some(id) and state.notices.row(id) is none)
-
-  spec everyone = households_to_call(state, now)
-  spec rest = everyone.filter(group => comes_after(group.value, request.after, state))
-  claim if succeeds { result.total == everyone.size }
+  claim if succeeds {
+    result.total == if request.after is none { call_list.everyone(state, now).size } else { none }
+  }
 
   // Whatever the request, the page passes over no household that comes after its place.
+  spec start = if request.after is some(id) { state.notices.row(id)?.order.place() } else { none }
+  spec rest = call_list.places_after(state, start, 101, now)
   claim if succeeds { result.households.size == min(rest.size, 100) }
   claim if succeeds {
     every index, call in result.households {
-      call.household == rest[index].key and is_right(call, state, now)
+      call.household == rest[index].1 and is_right(call, state, now)
     }
   }
 
   // There's a next page just if some are left, and it begins after this page's last household.
   claim if succeeds {
     if rest.size > 100 {
-      result.next == rest[99].value.first()?.notice
+      result.next is some(id) and call_list.need_at(state, id, now) == rest[99]
     } else {
       result.next is none
     }
   }
 
-  if request.after is some(id) and not state.notices.has(id) {
-    fail rejection.missing("notice", id)
+  var after: Place? = none
+  if request.after is some(id) {
+    after = state.notices.read(id, notice => notice.order.place())
+      else fail rejection.missing("notice", id)
   }
 
-  groups = households_to_call(state, now)
-  later = groups.filter(group => comes_after(group.value, request.after, state))
-  page = later.first_items(households_per_page)
+  places = call_list.places_after(state, after, households_per_page + 1, now)
+  page = places.first_items(households_per_page).map(place => call_to(state, place.1, now))
   CallList {
-    total: groups.size,
-    households: page.map(group => call_to(state, group.key, group.value)),
-    next: if later.size > page.size { page.last()?.value.first()?.notice } else { none },
+    total: if after is none { call_list.everyone(state, now).size } else { none },
+    next: if places.size > page.size { page.last()?.notices.first()?.notice } else { none },
+    households: page,
   }
 }
 
-// A household's place in the list is that of its first need.
-fn comes_after(needs: [Need], after: Id?, state: State) -> Bool {
-  id = after else return true
-  first = needs.first() else panic("a listed household has a need")
-  is_later = state.notices.read(id, notice => {
-    (first.tell_by, first.household[..]) > (notice.order.tell_by(), notice.order.household[..])
-  })
-
-  is_later else panic("calls checked that the notice exists")
-}
-
-// Lists each household once, in the order of their earliest `tell_by`.
-fn households_to_call(state: State, now: Moment) -> List<MapEntry<Id, List<Need>>> {
-  // No household is forgotten.
-  claim every id: Id {
-    if state.notices.row(id) is some(notice) and notice.needs_call(now) {
-      any group in result { group.key == notice.order.household }
-    }
-  }
-
-  // None is listed without a need, or twice.
-  claim every group in result { are_needs_of(group.key, group.value, state, now) }
-  claim every i in 0..result.size {
-    every j in 0..i { result[i].key != result[j].key }
-  }
-
-  var needs = find_needs(state, now)
-  needs.sort_by(need => (need.tell_by, need.household[..]))
-  prove every need in needs { is_real(need, state, now) }
-  needs.group_by(need => need.household).entry_list()
-}
-
-fn find_needs(state: State, now: Moment) -> List<Need> {
-  claim every need in result { is_real(need, state, now) }
-  claim every id: Id {
-    if state.notices.row(id) is some(notice) and notice.needs_call(now) {
-      any need in result { need.notice == id }
-    }
-  }
-
-  state.notices_to_call(now).map(id => need_of(state, id, now))
-}
-
-fn need_of(state: State, id: Id, now: Moment) -> Need {
-  claim result.notice == id and is_real(result, state, now)
-
-  need = state.notices.read(id, notice => Need {
-    household: notice.order.household,
-    notice: id,
-    tell_by: notice.order.tell_by(),
-    reason: notice.call_reason(now) else panic("the index has notices that need a call"),
-  })
-
-  need else panic("the index has only notices that exist")
-}
-
-fn call_to(state: State, id: Id, needs: [Need]) -> Call {
+fn call_to(state: State, id: Id, now: Moment) -> Call {
   claim result.household == id
-  claim every now: Moment {
-    if are_needs_of(id, needs, state, now) { is_right(result, state, now) }
-  }
+  claim result.notices.map(topic => topic.notice) == call_list.needs_of(state, id, now)
+  claim if any need: Id { needs_call_about(id, need, state, now) } { is_right(result, state, now) }
 
   household = state.households.get(id) else panic("a household is never removed")
   Call {
@@ -187,49 +131,22 @@ fn call_to(state: State, id: Id, needs: [Need]) -> Call {
     languages: household.languages,
     details: household.details,
     phones: household.contacts().map(contact => contact.phone),
-    notices: needs.map(need => topic_of(state, need)),
+    notices: call_list.needs_of(state, id, now).map(need => topic_of(state, need, now)),
   }
 }
 
-// A Need has no text, so that only those on the page are copied.
-fn topic_of(state: State, need: Need) -> CallTopic {
-  topic = state.notices.read(need.notice, notice => CallTopic {
-    notice: need.notice,
+fn topic_of(state: State, id: Id, now: Moment) -> CallTopic {
+  topic = state.notices.read(id, notice => CallTopic {
+    notice: id,
     kind: notice.order.kind(),
     appointment: jordan.show(notice.order.appointment),
-    tell_by: jordan.show(need.tell_by),
-    reason: need.reason,
+    tell_by: jordan.show(notice.order.tell_by()),
+    reason: notice.call_reason(now) else panic("it needs a call"),
     untold: notice.order.untold().map(appointment => jordan.show(appointment)),
     text: notice.text,
   })
 
   topic else panic("a notice is never removed")
-}
-
-// ## What the list has to say
-
-spec fn is_real(need: Need, state: State, now: Moment) -> Bool {
-  state.notices.row(need.notice) is some(notice)
-    and notice.needs_call(now)
-    and need.household == notice.order.household
-    and need.tell_by == notice.order.tell_by()
-    and need.reason == notice.reason_to_call(now)
-}
-
-spec fn needs_call_about(household: Id, id: Id, state: State, now: Moment) -> Bool {
-  state.notices.row(id) is some(notice)
-    and notice.order.household == household
-    and notice.needs_call(now)
-}
-
-spec fn are_needs_of(household: Id, needs: [Need], state: State, now: Moment) -> Bool {
-  needs.size > 0
-    and (every need in needs { need.household == household and is_real(need, state, now) })
-    and every id: Id {
-      if needs_call_about(household, id, state, now) {
-        any need in needs { need.notice == id }
-      }
-    }
 }
 
 // It has the household's approved phones, and just the notices that it needs a call about.

@@ -6,7 +6,8 @@ import ./chains
 import ./households { Household }
 import ./ids { Id }
 import ./jordan
-import ./notices { Notice }
+import ./notices { Notice, call_ahead }
+import ./orders { Place }
 import ./quiet_hours { QuietHours }
 import ./rejection { Rejection }
 import ./templates { Bilingual }
@@ -15,12 +16,14 @@ import ./templates { Bilingual }
 pub const enough_bytes = 16 << 20
 
 pub data NoticeIndexes {
-  queue: store.Index<(Id, Moment)>,    // The gateway whose turn it is, and since when.
-  standby: store.Index<(Id, Moment)>,  // Each other gateway that could take over, and since when.
-  unfit: store.Index<Id>,              // Each gateway whose limits cost it a number.
-  chain: store.Index<Id>,              // For a correction, the first notice in its chain.
-  household: store.Index<Id>,
+  queue: store.Index<(Id, Moment)>,      // The gateway whose turn it is, and since when.
+  standby: store.Index<(Id, Moment)>,    // Each other gateway that could take over, and since when.
+  unfit: store.Index<Id>,                // Each gateway whose limits cost it a number.
+  chain: store.Index<Id>,                // For a correction, the first notice in its chain.
+  household: store.Index<(Id, Moment)>,  // Its household, and then its `tell_by`.
   call_from: store.Index<Moment>,
+  place: store.Index<Place>,        // Where it would be listed, if it may come to need a call.
+  early_place: store.Index<Place>,  // The same, if that's to be before its last day.
 }
 
 pub NoticeIndexes is store.Indexes<Id, Notice> {
@@ -32,20 +35,19 @@ pub NoticeIndexes is store.Indexes<Id, Notice> {
 
     add_unfit(edit @unfit, notice)
     if notice.order.correction is some(correction) { @chain.add(correction.first) }
-    @household.add(notice.order.household)
-    if notice.call_from() is some(moment) { @call_from.add(moment) }
+    @household.add((notice.order.household, notice.order.tell_by()))
+    if notice.call_from() is some(moment) {
+      @call_from.add(moment)
+      @place.add(notice.order.place())
+      if moment < notice.order.tell_by() - call_ahead { @early_place.add(notice.order.place()) }
+    }
   }
 }
 
 // A proof can follow the indexes only while these loops are kept out of add_keys.
 fn add_standbys(edit standby: store.Index<(Id, Moment)>, notice: Notice, in_turn: Id) {
-  // It's on standby for each other gateway that has a number to try, and no more.
   claim every key: (Id, Moment) {
-    standby.has(key)
-      == ((old standby).has(key)
-        or (key.0 != in_turn
-          and notice.has_route_by(key.0)
-          and key.1 == notice.standby_since(key.0)))
+    standby.has(key) == ((old standby).has(key) or is_standby_key(key, notice, in_turn))
   }
 
   remaining = notice.remaining_contacts()
@@ -62,6 +64,12 @@ fn add_standbys(edit standby: store.Index<(Id, Moment)>, notice: Notice, in_turn
       standby.add((other.gateway, notice.standby_since(other.gateway)))
     }
   }
+}
+
+// It's on standby for each other gateway that has a number to try, and no more.
+spec fn is_standby_key(key: (Id, Moment), notice: Notice, in_turn: Id) -> Bool {
+  opaque
+  key.0 != in_turn and notice.has_route_by(key.0) and key.1 == notice.standby_since(key.0)
 }
 
 fn add_unfit(edit unfit: store.Index<Id>, notice: Notice) {
@@ -197,10 +205,16 @@ fn State.has_current_numbers(self, id: Id) -> Bool {
 pub fn State.notices_following(self, household: Id, now: Moment) -> List<Id> {
   claim every id: Id { result.has(id) == @is_following(id, household, now) }
 
-  @notices
-    .all_with_key(it => it.household, household)
-    .keys()
+  @notices_of(household)
     .filter(id => @notices.read(id, notice => notice.follows_numbers(now)) == true)
+}
+
+pub fn State.notices_of(self, household: Id) -> List<Id> {
+  claim every id: Id {
+    result.has(id) == (@notices.row(id) is some(notice) and notice.order.household == household)
+  }
+
+  @notices.all_by(it => it.household).under(household).keys()
 }
 
 pub spec fn State.is_following(self, id: Id, household: Id, now: Moment) -> Bool {
