@@ -1268,6 +1268,22 @@ test "RETRY doesn't send to a number within ten minutes of its last try" {
   })
 }
 
+test "RETRY brings a phone back on its earlier gateway too" {
+  with_far_notice([number_a], () => {
+    expect_tries(3, "north", 1, [1, 2])
+    set_clock("2027-03-10 10:00")
+    save_numbers([number_a.replace("north", "south")])
+    expect_tries(3, "south", 2, [1, 2])
+
+    set_clock("2027-03-10 14:00")
+    accept(retry_n1)
+    expect report().dropped.is_empty() and report().attempts.map(attempt => attempt.tries) == [0, 0]
+    save_numbers([number_a])
+    expect_tries(3, "north", 1, [1, 2])
+    expect collected().is_empty()
+  })
+}
+
 test "a notice that's retried, canceled and then found unreachable still opens after a restart" {
   with_far_notice([number_a, number_b], () => {
     expect_tries(3, "north", 1, [1, 2])
