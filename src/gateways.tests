@@ -111,12 +111,15 @@ fn World.retry(edit self, id: Id) {
   }
 
   expect notice.status(@now) == :sending and notice.next_contact() == returning[0]
-  expect notice.dropped == was.dropped.filter(entry => not returning.has(entry.contact))
+  back = returning.map(contact => contact.phone)
+  expect notice.dropped == was.dropped.filter(
+    entry => entry.reason is :does_not_fit or not back.has(entry.contact.phone)
+  )
   tried = @last_tries.get((id, returning[0].phone, returning[0].gateway))
   expect notice.due == max(@now, tried.map(moment => moment + 10m) else @now)
 
   for index, earlier in was.attempts {
-    is_back = returning.has(earlier.contact)
+    is_back = back.has(earlier.contact.phone)
     expect notice.attempts[index].parts == earlier.parts
     expect notice.attempts[index].tries == if is_back { 0 } else { earlier.tries }
     if is_back {

@@ -755,18 +755,25 @@ pub spec fn Notice.comes_back(self, contact: Contact) -> Bool {
   }
 }
 
+spec fn Notice.brings_back(self, phone: Phone) -> Bool {
+  any contact in @contacts { contact.phone == phone and @comes_back(contact) }
+}
+
 // Gives those numbers three new tries at their missing parts.
 pub fn Notice.retry(edit self, now: Moment) {
   require @status(now) is :no_number_left and not @numbers_to_retry().is_empty()
 
-  // Just those numbers come back, each with its count at 0. Every attempt keeps its parts.
+  // Just those phones come back, on every gateway, each with its count at 0. Only a drop for a
+  // gateway's limits stays. Every attempt keeps its parts.
   claim every entry: Dropped {
-    @dropped.has(entry) == ((old @dropped).has(entry) and not (old self).comes_back(entry.contact))
+    @dropped.has(entry)
+      == ((old @dropped).has(entry)
+        and (entry.reason is :does_not_fit or not (old self).brings_back(entry.contact.phone)))
   }
 
   claim @attempts.size == old @attempts.size and every index, earlier in old @attempts {
     @attempts[index]
-      == if (old self).comes_back(earlier.contact) {
+      == if (old self).brings_back(earlier.contact.phone) {
         Attempt { ..earlier, tries: 0, is_renewed: true }
       } else {
         earlier
