@@ -43,7 +43,7 @@
 - If an older build saved a try without its time, a correction waits ten minutes from the latest that it could have been.
 - `{old_date}` names a date that was tried, even with no receipt, since the text may have arrived.
 - A withdrawal after a correction's own appointment lists nothing, even if an old one is still ahead, since staff know by then whether the household came. Rule 12 counts that delivery.
-- RETRY leaves a number that's dropped as `does_not_fit` just as it is, even if it's `unreachable` too. A number that isn't approved at the RETRY stays dropped if it's approved later, until the next RETRY.
+- RETRY leaves a number that's dropped as `does_not_fit` on its current gateway just as it is, even if it's `unreachable` too. A number that isn't approved at the RETRY stays dropped if it's approved later, until the next RETRY.
 - RETRY puts `tries` back to 0 in each of a number's attempts, and the number goes on with its last.
 - After RETRY, the first number waits only for its own ten minutes. If the numbers change or the turn passes before it's tried, the notice waits until ten minutes after the last try of any that are left.
 - An `unreachable` receipt that comes after RETRY drops the number again, even if it's for an earlier try.
@@ -52,7 +52,7 @@
 - A change to a household's numbers applies at once to its undelivered notices. Parts that reach a withdrawn number don't deliver a notice, unless the number is approved again.
 - If the last receipt comes after its number was withdrawn, the notice isn't delivered and goes on to the next number. The household is listed meanwhile, as `number_withdrawn` unless another reason applies.
 - If a build without `number_withdrawn` saved a withdrawal, the delivered notice is listed only at the household's next HOUSEHOLD, even one that changes nothing.
-- A number that's withdrawn and approved again keeps its count of tries, and the notice waits until ten minutes after the last one. Moved to another gateway, a number starts afresh.
+- A number that's withdrawn and approved again keeps its count of tries, and the notice waits until ten minutes after the last one. Moved to another gateway, a number starts afresh, and moved back, it has the tries and drops that it had there, unless a RETRY has cleared them.
 - A late receipt counts, even after a fallback. So a household may get a notice on two phones.
 - A part that `failed` waits for the next try, like one with no receipt. A COLLECT whose reply is lost, or held back by its deadline, by quiet hours or by a clock that was put back into a correction's wait, uses up a try.
 - If a gateway's limits are lowered so that earlier parts no longer fit, the whole notice is split and sent again, with three new tries. In an attempt that RETRY brought back, only the missing parts have to fit.

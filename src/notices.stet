@@ -798,8 +798,10 @@ pub fn Notice.retry(edit self, now: Moment) {
     == (now >= @order.tell_by() - 24h or (old self).went_astray() or @order.untold() is not none)
 
   returning = @numbers_to_retry()
-  renew_attempts(edit @attempts, returning)
-  @dropped.retain(entry => not returning.has(entry.contact))
+  phones = returning.map(contact => contact.phone)
+  prove every phone: Phone { phones.has(phone) == (old self).brings_back(phone) }
+  renew_attempts(edit @attempts, phones)
+  @dropped.retain(entry => entry.reason is :does_not_fit or not phones.has(entry.contact.phone))
   @latest = none
   prove every contact: Contact {
     is_open(contact, @contacts, @dropped) == returning.has(contact)
@@ -820,10 +822,10 @@ pub fn Notice.retry(edit self, now: Moment) {
   prove @next_contact() == returning[0]
 }
 
-fn renew_attempts(edit sent: List<Attempt>, contacts: [Contact]) {
+fn renew_attempts(edit sent: List<Attempt>, phones: [Phone]) {
   claim sent.size == old sent.size and every index, earlier in old sent {
     sent[index]
-      == if contacts.has(earlier.contact) {
+      == if phones.has(earlier.contact.phone) {
         Attempt { ..earlier, tries: 0, is_renewed: true }
       } else {
         earlier
@@ -831,7 +833,7 @@ fn renew_attempts(edit sent: List<Attempt>, contacts: [Contact]) {
   }
 
   for edit attempt in sent {
-    if contacts.has(attempt.contact) { attempt.renew() }
+    if phones.has(attempt.contact.phone) { attempt.renew() }
   }
 }
 

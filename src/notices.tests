@@ -367,6 +367,19 @@ test "RETRY leaves alone a number that's withdrawn or doesn't fit, even if it's 
   expect notice.dropped == dropped and notice.attempts.map(attempt => attempt.tries) == [1, 0]
 }
 
+test "on a phone's earlier gateway, RETRY leaves only its drop for that gateway's limits" {
+  var notice = sent_notice()
+  later = noon() + 10m
+  expect notice.collect("north", later, mistyped).is_empty()
+  notice.record(0, 0, :unreachable, later)
+  notice.set_contacts([Contact { ..first, gateway: "south" }], later)
+  expect notice.collect("south", later) == all_parts
+  notice.record(1, 0, :unreachable, later)
+  notice.retry(noon() + 1h)
+  expect notice.dropped == [Dropped { contact: first, reason: :does_not_fit }]
+  expect notice.attempts.map(attempt => attempt.tries) == [0, 0]
+}
+
 test "after RETRY, a number that was split twice goes on with its last attempt" {
   var notice = new_notice([first])
   expect notice.collect("north", noon(), Limits { gsm7: 160, ucs2: 70 }).size == 1
