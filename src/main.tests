@@ -1268,6 +1268,25 @@ test "RETRY doesn't send to a number within ten minutes of its last try" {
   })
 }
 
+test "after RETRY, an unreachable receipt drops a number only once it has been tried again" {
+  with_far_notice([number_a], () => {
+    expect collected() == ["n1"]
+    expect send("north", receipt(1, 1, :unreachable)) == "OK"
+    set_clock("2027-03-10 09:02")
+    accept(retry_n1)
+    if each(false, true) { restart() }
+    expect send("north", receipt(1, 2, :unreachable)) == "OK"
+    expect report().status == :sending and report().dropped.is_empty() and listed().is_empty()
+
+    expect collected_at("09:09").is_empty()
+    move_clock(1m)
+    batches = collect("north")
+    expect part_numbers(batches) == [1, 2] and batches[0].attempt == 1
+    expect send("north", receipt(1, 1, :unreachable)) == "OK"
+    expect listed() == ["h1 n1 no_number_left"]
+  })
+}
+
 test "RETRY brings a phone back on its earlier gateway too" {
   with_far_notice([number_a], () => {
     expect_tries(3, "north", 1, [1, 2])
