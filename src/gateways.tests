@@ -24,8 +24,9 @@ type World {
   numbers: List<Number> = [],
   limits: Map<Id, Limits> = Map(),
   given: List<Given> = [],
-  counted: List<Given> = [],         // Those given since their number last came back by RETRY.
-  renewed: Set<(Id, Size)> = Set(),  // The attempts that RETRY brought back, by notice.
+  counted: List<Given> = [],          // Those given since their number last came back by RETRY.
+  renewed: Set<(Id, Size)> = Set(),   // The attempts that RETRY brought back, by notice.
+  untried: Set<(Id, Phone)> = Set(),  // The phones that RETRY brought back, until their next try.
   batches: List<Batch> = [],
   arrived: List<Given> = [],
   last_tries: Map<(Id, Phone, Id), Moment> = Map(),  // By notice, number and gateway.
@@ -112,6 +113,7 @@ fn World.retry(edit self, id: Id) {
 
   expect notice.status(@now) == :sending and notice.next_contact() == returning[0]
   back = returning.map(contact => contact.phone)
+  for phone in back { @untried.add((id, phone)) }
   expect notice.dropped == was.dropped.filter(
     entry => entry.reason is :does_not_fit or not back.has(entry.contact.phone)
   )
@@ -171,6 +173,7 @@ fn World.collect(edit self, gateway: Id) {
     route = (batch.notice, batch.phone, gateway)
     if @last_tries.get(route) is some(tried) { expect @now - tried >= 10m }
     @last_tries[route] = @now
+    @untried.swap_remove((batch.notice, batch.phone))
     @batches.push(batch)
 
     limits = @limits.get(gateway) else panic("every gateway has limits")
@@ -218,6 +221,11 @@ fn World.send_receipt(edit self, outcome: Outcome) {
   receipt = Receipt { notice: given.notice, attempt: given.attempt, part: given.part, outcome }
   record_receipt(edit @state, given.gateway, receipt, @now)
   if outcome is :delivered { @arrived.push(given) }
+  if outcome is :unreachable and not @untried.has((given.notice, given.phone)) {
+    contact = households.Contact { phone: given.phone, gateway: given.gateway }
+    expect @state.notice(given.notice).dropped
+      .has(notices.Dropped { contact, reason: :unreachable })
+  }
 }
 
 // The phones that have every part of one attempt.
@@ -260,6 +268,13 @@ fn World.check_reports(edit self) {
   }
 }
 
+fn World.check_retried_phones(self) {
+  for (id, phone) in @untried {
+    dropped = reports.status(@state, id, @now).dropped
+    expect dropped.all(entry => entry.phone != phone or entry.reason is :does_not_fit)
+  }
+}
+
 fn World.check_deadlines(self) {
   for batch in @batches {
     is_approved = @numbers.any(number => number.approved and number.phone == batch.phone)
@@ -285,6 +300,7 @@ test "the rules hold in any order of collections, receipts, changes and waits" {
       }
 
       world.check_reports()
+      world.check_retried_phones()
       world.check_deadlines()
     }
   })
@@ -307,6 +323,7 @@ test "the rules hold when numbers keep running out and staff keep trying again" 
       }
 
       world.check_reports()
+      world.check_retried_phones()
       world.check_deadlines()
     }
   })

@@ -95,6 +95,16 @@ pub type Notice {
   // A number that was dropped stays dropped, unless a higher limit or RETRY brings it back.
   claim every method except [restore_numbers, retry] { (old @dropped).is_prefix_of(@dropped) }
 
+  // A phone that RETRY brought back, with its tries at 0, is tried again before it's dropped for
+  // anything but a gateway's limits.
+  claim every method {
+    every entry in @dropped {
+      (old @dropped).has(entry)
+        or entry.reason is :does_not_fit
+        or has_counted_try(@attempts, entry.contact.phone)
+    }
+  }
+
   // A new attempt breaks no character, and its parts are never cut again.
   claim every method {
     every index, attempt in @attempts {
@@ -150,6 +160,11 @@ spec fn is_whole_on_one_phone(sent: [Attempt]) -> Bool {
 
 spec fn is_out_of_tries(dropped: [Dropped], contact: Contact) -> Bool {
   any entry in dropped { entry.contact == contact and entry.reason is :out_of_tries }
+}
+
+// The phone has been tried, on some gateway, since any RETRY that brought it back.
+spec fn has_counted_try(sent: [Attempt], phone: Phone) -> Bool {
+  any attempt in sent { attempt.contact.phone == phone and attempt.tries > 0 }
 }
 
 spec fn is_open(contact: Contact, approved: [Contact], dropped: [Dropped]) -> Bool {
