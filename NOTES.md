@@ -24,6 +24,7 @@
 16. A RETRY that's refused, or that finds the notice `sending`, changes nothing.
 17. A household whose latest correction has an untold date is on the call list, unless staff ended that correction.
 18. A notice that a gateway may take over never waits behind one that fell due after it could be taken over.
+19. A number that RETRY brings back is tried again before it's dropped as `out_of_tries` or `unreachable`.
 
 ## Other rules
 - A character is what a reader sees as one, so an Arabic letter keeps its vowel marks.
@@ -46,7 +47,8 @@
 - RETRY leaves a number that's dropped as `does_not_fit` on its current gateway just as it is, even if it's `unreachable` too. A number that isn't approved at the RETRY stays dropped if it's approved later, until the next RETRY.
 - RETRY puts `tries` back to 0 in each of a number's attempts, and the number goes on with its last.
 - After RETRY, the first number waits only for its own ten minutes. If the numbers change or the turn passes before it's tried, the notice waits until ten minutes after the last try of any that are left.
-- An `unreachable` receipt that comes after RETRY drops the number again, even if it's for an earlier try.
+- After RETRY, an `unreachable` receipt that drops nothing still marks its part as `failed`. Once the phone is tried on any gateway, such a receipt drops it on the gateway that sent it, even if it's for an earlier try.
+- A RETRY that an older build saved left a phone's tries and drops on its other gateways. They count until the next RETRY, so meanwhile an old `unreachable` receipt can drop that phone.
 - If a notice gets both CALLED and CANCEL, STATUS goes by the later one.
 - HOUSEHOLD replaces the whole household, so details and languages that are left out go back to their defaults.
 - A change to a household's numbers applies at once to its undelivered notices. Parts that reach a withdrawn number don't deliver a notice, unless the number is approved again.

@@ -118,7 +118,7 @@ Page through the list with `after`, and start again at the top for households th
 
     RETRY {"notice":"n1"}
 
-When a notice has `no_number_left`, RETRY brings back each approved number that was dropped as `out_of_tries` or `unreachable`, in the staff's order. Each leaves `dropped` and counts its `tries` from 0, on every gateway that it has been on, and goes on with its missing parts under the same attempt, unless those no longer fit its gateway. Late receipts still count. A number that's dropped as `does_not_fit` stays dropped.
+When a notice has `no_number_left`, RETRY brings back each approved number that was dropped as `out_of_tries` or `unreachable`, in the staff's order. Each leaves `dropped` and counts its `tries` from 0, on every gateway that it has been on, and goes on with its missing parts under the same attempt, unless those no longer fit its gateway. Late receipts still count, except that an `unreachable` one drops nothing until that number has been tried again. A number that's dropped as `does_not_fit` stays dropped.
 
 The notice is `sending` again. It's due at once, or when ten minutes have passed since the first number's last try. It leaves the call list until its numbers run out again, and can then be retried again. But it's still listed from 24 hours before its `tell_by`, while only a withdrawn phone has it, or if it left a date untold, so check STATUS before you phone.
 
@@ -154,6 +154,7 @@ They count tries and drops for a phone on one gateway. So a phone that's moved t
 **Trying again**
 - RETRY is accepted just for a notice that's `sending`, or that has `no_number_left` and a number to bring back. If it's refused or finds the notice `sending`, nothing changes, and it never touches another notice. That a notice counts as `missed` from its appointment on, and so is refused, is only tested, as is which error a refusal gets.
 - It brings back just the approved numbers that aren't dropped as `does_not_fit`, and the first in the staff's order has the turn. On every gateway, their tries are at 0, and only a `does_not_fit` drop is left. The notice is due at once, unless that number's ten minutes or a correction's wait isn't over. If the clock was put back to before a try, it may wait for another number's too.
+- A phone whose tries RETRY cleared is tried again before it's dropped as `out_of_tries` or `unreachable`. From that try on, an `unreachable` receipt drops it.
 - Parts that had arrived still count, under the same attempt. The whole notice is split again only if a part no longer fits. That this takes a missing part, and not one that has arrived, is proved just after the RETRY, and only tested once a receipt has come.
 - Just after it, the notice needs a call only if its `tell_by` is past or at most 24 hours away, only a withdrawn phone has it, or it left a date untold.
 

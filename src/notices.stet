@@ -583,17 +583,19 @@ pub fn Notice.record(edit self, attempt: Size, part: Size, outcome: Outcome, now
     old @delivered_at is none or @went_astray() == (old self).went_astray()
   }
 
-  // It ends the wait only if the number that's being tried is unreachable.
-  spec ends_wait = outcome is :unreachable and old @latest == old @attempts[attempt].contact
+  // It ends the wait only if it drops the number that's being tried.
+  spec drops =
+    outcome is :unreachable and has_counted_try(old @attempts, old @attempts[attempt].contact.phone)
+  spec ends_wait = drops and old @latest == old @attempts[attempt].contact
   claim @is_rescheduled(old self, ends_wait, now)
   claim @starts_turn_afresh(old self, now)
 
-  // It drops a number only if it says that the number is unreachable.
+  // It drops a number just if it says that it's unreachable, and RETRY isn't still to try it again.
   claim every entry in @dropped[old @dropped.size..] {
-    outcome is :unreachable and entry.contact == @attempts[attempt].contact
+    drops and entry.contact == @attempts[attempt].contact
   }
 
-  claim if outcome is :unreachable {
+  claim if drops {
     any entry in @dropped { entry.contact == @attempts[attempt].contact }
   }
 
@@ -604,6 +606,11 @@ pub fn Notice.record(edit self, attempt: Size, part: Size, outcome: Outcome, now
 }
 
 fn Notice.drop_unreachable(edit self, contact: Contact, now: Moment) {
+  // If RETRY has cleared all of the phone's tries, the receipt is for one of those.
+  if @attempts.all(attempt => attempt.contact.phone != contact.phone or attempt.tries == 0) {
+    return
+  }
+
   turn = @turn()
   first = @contacts.first_where(other => not @dropped.any(entry => entry.contact == other))
   @dropped.push_unique(Dropped { contact, reason: :unreachable })

@@ -319,17 +319,35 @@ test "after RETRY, the second number waits out its ten minutes however it gets t
   var notice = just_spent_notice()
   now = noon() + 31m
   notice.retry(now)
-  match each(0..4) {
-    0 => notice.record(0, 0, :unreachable, now)
-    1 => {
+  match each(0..3) {
+    0 => {
       expect notice.collect("north", now) == all_parts
       notice.record(0, 0, :unreachable, now)
     }
-    2 => expect notice.collect("north", now, mistyped).is_empty()
+    1 => expect notice.collect("north", now, mistyped).is_empty()
     else => notice.set_contacts([second, first], now)
   }
 
   notice.expect_takeover("south", noon() + 40m)
+}
+
+test "after RETRY, an old unreachable receipt drops no number until that one's own next try" {
+  var notice = just_spent_notice()
+  now = noon() + 31m
+  notice.retry(now)
+  notice.record(0, 0, :unreachable, now)
+  expect notice.collect("north", now) == all_parts
+  notice.record(1, 0, :unreachable, now)
+  expect notice.dropped.is_empty()
+}
+
+test "after RETRY, a try that splits the notice again lets a receipt for the old parts drop it" {
+  var notice = tried_out_notice([first])
+  later = noon() + 1h
+  notice.retry(later)
+  expect notice.collect("north", later, Limits { gsm7: 9, ucs2: 9 }).size > 3
+  notice.record(0, 0, :unreachable, later)
+  expect notice.dropped == [Dropped { contact: first, reason: :unreachable }]
 }
 
 test "a RETRY after the clock is put back allows no takeover within ten minutes of a try" {
