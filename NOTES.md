@@ -1,9 +1,7 @@
 # Notes
 
 ## Open questions
-- Should RETRY take a notice off the call list even in the 24 hours before its `tell_by`, or when only a withdrawn phone has it? The ticket says that it leaves the list, but rules 6, 9 and 12 need it there: a RETRY at 20:55 for an appointment at 08:00 might send nothing, and nobody would call. So it stays, as `appointment_near` or `number_withdrawn`.
-- Should RETRY send to a number that was tried less than ten minutes ago? That happens when it was `unreachable`. The ticket says "due at once", but rule 8 keeps tries ten minutes apart, so the number waits.
-- Should a lowered limit always be judged by just the missing parts? It is after RETRY, which may send only those while they fit. Without RETRY, a part that has arrived and no longer fits still makes the whole notice go again, as an earlier ticket's case needs.
+- Should a chain that an older build saved be assumed to have had a CALLED? That build forgot it when the notice was replaced, so it counts only where the next `{old_date}` shows it. If the first notice was told only by phone and replaced before the upgrade, a later correction can leave its date out with no call. Assuming a CALLED would list households that heard nothing, and could hide the date that another really expects.
 
 ## Rules that must always hold
 1. A notice counts as delivered only when every part has reached the same number.
@@ -45,6 +43,8 @@
 - `{old_date}` names a date that was tried, even with no receipt, since the text may have arrived.
 - A withdrawal after a correction's own appointment lists nothing, even if an old one is still ahead, since staff know by then whether the household came. Rule 12 counts that delivery.
 - RETRY leaves a number that's dropped as `does_not_fit` on its current gateway just as it is, even if it's `unreachable` too. A number that isn't approved at the RETRY stays dropped if it's approved later, until the next RETRY.
+- RETRY doesn't take a notice off the call list in the 24 hours before its `tell_by`, or while only a withdrawn phone has it. A needless call costs less than a forgotten household.
+- RETRY doesn't send to a number within ten minutes of its last try, even one that was `unreachable`.
 - RETRY puts `tries` back to 0 in each of a number's attempts, and the number goes on with its last.
 - After RETRY, the first number waits only for its own ten minutes. If the numbers change or the turn passes before it's tried, the notice waits until ten minutes after the last try of any that are left.
 - After RETRY, an `unreachable` receipt that drops nothing still marks its part as `failed`. Once the phone is tried on any gateway, such a receipt drops it on the gateway that sent it, even if it's for an earlier try.
@@ -57,7 +57,7 @@
 - A number that's withdrawn and approved again keeps its count of tries, and the notice waits until ten minutes after the last one. Moved to another gateway, a number starts afresh, and moved back, it has the tries and drops that it had there, unless a RETRY has cleared them.
 - A late receipt counts, even after a fallback. So a household may get a notice on two phones.
 - A part that `failed` waits for the next try, like one with no receipt. A COLLECT whose reply is lost, or held back by its deadline, by quiet hours or by a clock that was put back into a correction's wait, uses up a try.
-- If a gateway's limits are lowered so that earlier parts no longer fit, the whole notice is split and sent again, with three new tries. In an attempt that RETRY brought back, only the missing parts have to fit.
+- If a gateway's limits are lowered so that earlier parts no longer fit, the whole notice is split and sent again, with three new tries. That's so even if only a part that has arrived is too large, since a repeated text costs less than a forgotten household. In an attempt that RETRY brought back, only the missing parts have to fit.
 - If a character can't fit in a gateway's part, that number is dropped as `does_not_fit`. A notice goes back to a dropped number on the same gateway only when a limit is raised, which counts even if the other is lowered.
 - GATEWAY brings notices back 5,000 or 16 MiB at a time, and saves the limits with the last of them. If it's cut off, the old limits stand until it's sent again. A COLLECT in between goes by the old limits, so many gateway connections that poll without a pause can hold up a large correction.
 - No gateway takes over from another in the first hour after quiet hours, however short they are.
