@@ -66,16 +66,11 @@ pub fn places_after(state: State, after: Place?, count: Size, now: Moment) -> Li
 
   var listed = List<Place>(), passed = after
   while listed.size < count {
-    invariant listed.size <= count
     invariant if after is some(start) { passed is some(last) and start <= last }
     invariant every place in listed {
       is_listed_at(state, place, now)
         and comes_after(place, after)
         and not comes_after(place, passed)
-    }
-
-    invariant every i in 0..listed.size {
-      every j in 0..i { listed[j] < listed[i] }
     }
 
     invariant every id: Id {

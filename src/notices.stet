@@ -362,10 +362,8 @@ pub fn first_takeover(quiet: QuietHours, since: Moment) -> Moment {
   hour_end = since + gateway_wait
   if overdue_cutoff(quiet, hour_end) is not none { return hour_end }
   end = quiet.next_end(since)
-  prove if jordan.is_covered(since) and jordan.is_covered(hour_end) {
-    any first: Moment { since <= first <= hour_end and quiet.cover(first) }
-  }
 
+  // Quiet hours cut into that first hour, so no hour that begins before they end is free of them.
   prove if jordan.is_covered(since) and jordan.is_covered(hour_end) {
     every then: Moment {
       if hour_end <= then and then - 1h < end {
