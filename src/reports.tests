@@ -86,25 +86,25 @@ fn place_of(notice: notices.Notice) -> (Moment, Text) {
 fn mixed_state() -> State {
   var state = state_with_calls(0, _ => 14)
   state.gateways.put("north", alphabets.Limits { gsm7: 160, ucs2: 70 })
-  count = 1 + Sim.below(300)
+  (start, count) = (noon(), 1 + Sim.below(300))
   for index in 0..count {
     number = Number { phone: "+962700000001", gateway: "north", approved: Sim.below(2) == 0 }
     id: Id = "h{["", "-", "_"][index % 3]}{index / 3}"
-    staff.save_household(edit state, staff.HouseholdRequest { id, numbers: [number] }, noon())
+    staff.save_household(edit state, staff.HouseholdRequest { id, numbers: [number] }, start)
   }
 
   households = state.households.all().keys()
   for index in 0..2 * count {
     id: Id = "n{index}"
     household = households[Sim.below(count)]
-    appointment = jordan.show(noon() + 12h * (1 + Sim.below(5)))
-    request = staff.NoticeRequest { id, household, template: "t", appointment }
-    staff.add_notice(edit state, request, noon() - 1m * Sim.below(2))
+    appointment = start + 12h * (1 + Sim.below(5))
+    order = orders.Order { household, template: "t", appointment, details: Map() }
+    staff.insert_notice(edit state, id, order, "Come", start - 1m * Sim.below(2))
     if Sim.below(8) == 7 { mark_called(edit state, id) }
     for tries in 0..Sim.below(4) {
       _ = state.notices.update(id, notice => {
         limits = alphabets.Limits { gsm7: 160, ucs2: 70 }
-        _ = notice.release("north", limits, quiet_hours.usual, noon() + 10m * tries)
+        _ = notice.release("north", limits, quiet_hours.usual, start + 10m * tries)
       })
     }
   }
@@ -117,20 +117,13 @@ test "from any place, a page is the next 100 of the whole list" {
     state = mixed_state()
     now = noon() + [0m, 25m, 30m, 12h, 48h][Sim.below(5)]
     everyone = plain_list(state, now)
-    expect calls(state, CallsRequest {}, now).total == everyone.size
+    places = everyone.map(group => place_of(notice_at(state, group.value[0])))
     for round in 0..4 {
-      after: Id? = if round == 0 {
-        none
-      } else {
-        state.notices.all().keys()[Sim.below(state.notices.size())]
-      }
-
-      rest = everyone.filter(group => {
-        id = after else return true
-        place_of(notice_at(state, group.value[0])) > place_of(notice_at(state, id))
-      })
-
+      after: Id? = if round == 0 { none } else { "n{Sim.below(state.notices.size())}" }
+      start = after.map(id => place_of(notice_at(state, id)))
+      rest = everyone[places.count(place => start is some(last) and place <= last)..]
       page = calls(state, CallsRequest { after }, now)
+      expect page.total == if after is none { everyone.size } else { none }
       expect page.households.map(call => (call.household, call.notices.map(topic => topic.notice)))
         == rest.first_items(100).map(group => (group.key, group.value))
       expect page.next == if rest.size > 100 { rest[99].value[0] } else { none }
