@@ -4,8 +4,12 @@ import tasks
 import server/scenarios {
   checkpoint, move_clock, power_loss, send_sigterm, set_disk_fault, start, write_bytes,
 }
+import ./client {
+  about, accept, ask, book, call_list, call_off, collect, collected, collected_at, expect_tries,
+  listed, log_everyone_in, log_in, move, no_calls, part_numbers, report, restart, send, set_clock,
+  with_details,
+}
 import ./gateways { Batch }
-import ./helpers { at }
 import ./notices { Outcome }
 import ./protocol
 import ./reports
@@ -28,20 +32,6 @@ fn with_server(scenario: fn()) {
   })
 }
 
-fn log_everyone_in() {
-  for name in ["staff", "north", "south"] { log_in(name, name) }
-}
-
-fn log_in(connection: Str, who: Str) {
-  expect send(connection, `LOGIN {"token":"test-token-of-WHO"}`.replace("WHO", who)) == "OK"
-}
-
-// Sends a request on the named connection, which stays open. Returns the reply, which is empty if
-// there wasn't one.
-fn send(connection: Str, request: Str) -> Text {
-  write_bytes(connection, "{request}\n", 10s).bytes().utf8_lossy().trim_end()
-}
-
 const north_gateway = `GATEWAY {"id":"north","limits":{"gsm7":40,"ucs2":30}}`
 
 test "a bad request is told what's wrong, and the connection stays open" {
@@ -55,7 +45,7 @@ test "a bad request is told what's wrong, and the connection stays open" {
     )
     reply = send("staff", bad)
     expect reply.starts_with("ERR bad ") and reply.lines().size == 1
-    expect send("staff", north_gateway) == "OK"
+    accept(north_gateway)
   })
 }
 
@@ -78,13 +68,13 @@ test "a write that can't be saved isn't confirmed" {
     set_disk_fault(:full)
     expect send("staff", north_gateway).starts_with("ERR down ")
     set_disk_fault(:ok)
-    expect send("staff", north_gateway) == "OK"
+    accept(north_gateway)
   })
 }
 
 test "a shutdown doesn't wait for an idle client" {
   with_server(() => {
-    expect send("staff", north_gateway) == "OK"
+    accept(north_gateway)
     since = checkpoint()
     send_sigterm()
     expect since.exit_codes() == [0]
@@ -140,7 +130,7 @@ test "a gateway can't use any of the staff's commands" {
 
 test "a household's numbers are checked" {
   with_server(() => {
-    expect send("staff", north_gateway) == "OK"
+    accept(north_gateway)
     household = `HOUSEHOLD {"id":"h1","numbers":[NUMBERS]}`
     number = `{"phone":"+962700000001","gateway":"north","approved":true}`
     for (numbers, reply) in [
@@ -152,7 +142,7 @@ test "a household's numbers are checked" {
       expect send("staff", household.replace("NUMBERS", numbers)).starts_with(reply)
     }
 
-    expect send("staff", household.replace("NUMBERS", number)) == "OK"
+    accept(household.replace("NUMBERS", number))
   })
 }
 
@@ -171,36 +161,23 @@ const amal_notice =
 
 const amal_text = "أمل، موعدكم 14/03/2030 الساعة 09:30\nAmal, come on 14/03/2030 at 09:30"
 
-fn set_clock(local_time: Str) { move_clock(at(local_time) - Moment.from_ms(checkpoint().at)) }
-
 // Runs the scenario at noon, four days before the appointment of a new notice, n1.
 fn with_notice(scenario: fn()) {
   with_server(() => {
     set_clock("2030-03-10 12:00")
-    expect send("staff", north_gateway) == "OK"
-    expect send("staff", `GATEWAY {"id":"south","limits":{"gsm7":160,"ucs2":70}}`) == "OK"
-    expect send("staff", visit_template) == "OK"
-    expect send("staff", amal_household) == "OK"
-    expect send("staff", amal_notice) == "OK"
+    accept(north_gateway)
+    accept(`GATEWAY {"id":"south","limits":{"gsm7":160,"ucs2":70}}`)
+    accept(visit_template)
+    accept(amal_household)
+    accept(amal_notice)
     scenario()
   })
 }
 
-// Sends a request that has to succeed, and returns the JSON in its reply.
-fn ask<T: json.Json + Owned>(connection: Str, request: Str) -> T {
-  reply = send(connection, request)
-  expect reply.starts_with("OK ")
-  json.try_decode<T>(reply[3..]) else panic("the reply has the wrong form")
-}
-
-fn about(verb: Str, notice: Str) -> Text { "{verb} \{\"notice\":\"{notice}\"}" }
-
-fn report(notice: Str = "n1") -> reports.NoticeReport { ask("staff", about("STATUS", notice)) }
-
 test "a notice is filled once, and repeating its request changes nothing" {
   with_notice(() => {
-    expect send("staff", visit_template.replace("come", "stay")) == "OK"
-    expect send("staff", amal_notice) == "OK"
+    accept(visit_template.replace("come", "stay"))
+    accept(amal_notice)
     expect send("staff", amal_notice.replace("09:30", "10:30")).starts_with("ERR exists ")
     expect report().text == amal_text
     expect report().appointment == "2030-03-14 09:30"
@@ -209,7 +186,7 @@ test "a notice is filled once, and repeating its request changes nothing" {
 
 test "a notice's own details take the place of its household's" {
   with_notice(() => {
-    expect send("staff", amal_notice.replace(`"n1"`, `"n2","details":{"name":"Omar"}`)) == "OK"
+    accept(amal_notice.replace(`"n1"`, `"n2","details":{"name":"Omar"}`))
     expect send("staff", `STATUS {"notice":"n2"}`).contains("Omar, come on")
   })
 }
@@ -230,18 +207,12 @@ test "a notice needs a household, a template and an appointment that's still to 
 
 // ## Gateways
 
-fn collect(connection: Str) -> List<Batch> { ask(connection, "COLLECT") }
-
 fn receipt(
   attempt: gateways.Position,
   part: gateways.Position,
   outcome: Outcome = :delivered,
 ) -> Text {
   "RECEIPT {json.encode(gateways.Receipt { notice: "n1", attempt, part, outcome })}"
-}
-
-fn part_numbers(batches: [Batch]) -> List<Size> {
-  batches.flat_map(batch => batch.parts.map(message => message.part))
 }
 
 test "a notice is collected, retried and delivered" {
@@ -327,7 +298,7 @@ test "parts are held back if their time runs out while the disk is slow" {
 test "nothing is released if the clock is put back into quiet hours" {
   with_notice(() => {
     set_clock("2030-03-11 08:00")
-    expect send("staff", north_gateway.replace("40", "41")) == "OK"
+    accept(north_gateway.replace("40", "41"))
     move_clock(-30s)
     expect collect("north").is_empty()
   })
@@ -336,7 +307,7 @@ test "nothing is released if the clock is put back into quiet hours" {
 test "a gateway gets the oldest notices first, and an expired one doesn't take a place" {
   with_notice(() => {
     for id in ["n4", "n3", "n2"] {
-      expect send("staff", amal_notice.replace("n1", id).replace("03-14", "03-20")) == "OK"
+      accept(amal_notice.replace("n1", id).replace("03-14", "03-20"))
     }
 
     set_clock("2030-03-15 12:00")
@@ -348,9 +319,9 @@ test "a gateway gets the oldest notices first, and an expired one doesn't take a
 
 test "a notice keeps its place in the queue when its household gets another number" {
   with_notice(() => {
-    expect send("staff", amal_household.replace("h1", "h2")) == "OK"
-    expect send("staff", amal_notice.replace("1\"", "2\"")) == "OK"
-    expect send("staff", amal_household.replace("false", "true")) == "OK"
+    accept(amal_household.replace("h1", "h2"))
+    accept(amal_notice.replace("1\"", "2\""))
+    accept(amal_household.replace("false", "true"))
     expect collect("north").map(batch => batch.notice) == ["n1", "n2"]
   })
 }
@@ -397,7 +368,7 @@ test "whatever fails, a confirmed receipt is kept and no other part is lost" {
 test "withdrawing a number's approval stops a notice that's already on its way there" {
   with_notice(() => {
     expect collect("north").size == 1
-    expect send("staff", amal_household.replace_first("true", "false")) == "OK"
+    accept(amal_household.replace_first("true", "false"))
     move_clock(10m)
     expect collect("north").is_empty()
     expect collect("south").size == 1
@@ -407,7 +378,7 @@ test "withdrawing a number's approval stops a notice that's already on its way t
 test "a silent gateway loses its turn after an hour, and gets it back if the other number fails" {
   with_notice(() => {
     two_in_south = amal_household.replace(`"north","approved":false`, `"south","approved":true`)
-    expect send("staff", two_in_south) == "OK"
+    accept(two_in_south)
     move_clock(59m)
     expect collect("south").is_empty()
     move_clock(1m)
@@ -421,11 +392,9 @@ test "a silent gateway loses its turn after an hour, and gets it back if the oth
 
 // ## Calls
 
-const no_calls = `OK {"total":0,"households":[]}`
-
 test "a household is listed once, with its approved numbers and each notice that it lacks" {
   with_notice(() => {
-    expect send("staff", amal_notice.replace("n1", "n2").replace("03-14", "03-13")) == "OK"
+    accept(amal_notice.replace("n1", "n2").replace("03-14", "03-13"))
     expect send("staff", "CALLS") == no_calls
     set_clock("2030-03-13 10:00")
     expect send("staff", "CALLS")
@@ -443,25 +412,25 @@ test "a household is listed once, with its approved numbers and each notice that
 
 test "the household with the earliest appointment is listed first" {
   with_notice(() => {
-    expect send("staff", amal_household.replace("true", "false")) == "OK"
-    expect send("staff", `HOUSEHOLD {"id":"h2","details":{"name":"Omar"},"numbers":[]}`) == "OK"
-    expect send("staff", amal_notice.replace("1\"", "2\"").replace("03-14", "03-13")) == "OK"
+    accept(amal_household.replace("true", "false"))
+    accept(`HOUSEHOLD {"id":"h2","details":{"name":"Omar"},"numbers":[]}`)
+    accept(amal_notice.replace("1\"", "2\"").replace("03-14", "03-13"))
     for (place, expected) in [(`{}`, "h2 h1"), (`{"after":"n2"}`, "h1"), (`{"after":"n1"}`, "")] {
       list: reports.CallList = ask("staff", "CALLS {place}")
       expect list.households.map(call => call.household).join(" ") == expected
       expect list.total == if place == `{}` { 2 } else { none }
     }
 
-    expect send("staff", `CALLED {"notice":"n2"}`) == "OK"
+    accept(`CALLED {"notice":"n2"}`)
     rest: reports.CallList = ask("staff", `CALLS {"after":"n2"}`)
     expect rest.households.map(call => call.household) == ["h1"] and rest.next is none
     expect send("staff", `CALLS {"after":"n3"}`) == `ERR missing "there's no notice n3"`
   })
 }
 
-test "CALLS refuses skip, and the connection stays open" {
+test "CALLS refuses a field that it doesn't know, and the connection stays open" {
   with_notice(() => {
-    for request in [`CALLS {"skip":0}`, `CALLS {"skip":100}`] {
+    for request in [`CALLS {"skip":0}`, `CALLS {"skip":100}`, `CALLS {"aftr":"n1"}`] {
       expect send("staff", request).starts_with("ERR bad ")
     }
 
@@ -474,7 +443,7 @@ test "a notice that was told by phone or canceled isn't sent or listed" {
     (verb, status) = each(("CALLED", notices.Status.called), ("CANCEL", notices.Status.canceled))
     set_clock("2030-03-13 10:00")
     expect send("staff", verb + ` {"notice":"n2"}`).starts_with("ERR missing ")
-    expect send("staff", verb + ` {"notice":"n1"}`) == "OK"
+    accept(verb + ` {"notice":"n1"}`)
     expect report().status == status
     expect collect("north").is_empty() and collect("south").is_empty()
     expect send("staff", "CALLS") == no_calls
@@ -499,14 +468,13 @@ const example_notice =
 
 fn save_limits(gateway: Str, gsm7: Int, ucs2: Int) {
   limits = "\{\"gsm7\":{gsm7},\"ucs2\":{ucs2}}"
-  expect send("staff", "GATEWAY \{\"id\":\"{gateway}\",\"limits\":{limits}}") == "OK"
+  accept("GATEWAY \{\"id\":\"{gateway}\",\"limits\":{limits}}")
 }
 
 fn save_numbers(numbers: [Str], household: Str = "h1") {
   request = `HOUSEHOLD {"id":"ID","details":{"name":{"arabic":"أمل","english":"Amal"}},`
     + `"numbers":[NUMBERS]}`
-  expect send("staff", request.replace("ID", household).replace("NUMBERS", numbers.join(",")))
-    == "OK"
+  accept(request.replace("ID", household).replace("NUMBERS", numbers.join(",")))
 }
 
 // Runs the scenario at 09:00, with README.md's notice in two parts, ten days ahead.
@@ -514,9 +482,9 @@ fn with_example(numbers: [Str], scenario: fn()) {
   with_server(() => {
     set_clock("2027-03-10 09:00")
     for gateway in ["north", "south"] { save_limits(gateway, 160, 70) }
-    expect send("staff", example_template) == "OK"
+    accept(example_template)
     save_numbers(numbers)
-    expect send("staff", example_notice) == "OK"
+    accept(example_notice)
     scenario()
   })
 }
@@ -525,15 +493,6 @@ fn collect_and_deliver(gateway: Str, attempt: gateways.Position) {
   expect collect(gateway).map(batch => (batch.attempt, batch.parts.size)) == [(attempt, 2)]
   for part in 1..=2 { expect send(gateway, receipt(attempt, part)) == "OK" }
 }
-
-fn restart() {
-  power_loss()
-  start([])
-  for name in ["staff", "north", "south"] { scenarios.close(name) }
-  log_everyone_in()
-}
-
-fn call_list() -> reports.CallList { ask("staff", "CALLS") }
 
 fn expect_withdrawn(phones: [households.Phone]) {
   [call] = call_list().households else panic("one household should be listed")
@@ -554,7 +513,7 @@ test "a household is called if the number that got its notice is replaced" {
     set_clock("2027-03-20 09:30")
     save_numbers([number_a, number_b])
     expect_withdrawn(["+962700000001", "+962700000002"])
-    expect send("staff", each("CALLED", "CANCEL") + ` {"notice":"n1"}`) == "OK"
+    accept(each("CALLED", "CANCEL") + ` {"notice":"n1"}`)
     expect send("staff", "CALLS") == no_calls
   })
 }
@@ -626,7 +585,7 @@ test "correcting a mistyped limit lets every notice that it stopped go out" {
   with_example([number_a], () => {
     for index in 2..=500 {
       save_numbers([number_a], "h{index}")
-      expect send("staff", example_notice.replace("1\"", "{index}\"")) == "OK"
+      accept(example_notice.replace("1\"", "{index}\""))
     }
 
     collect_100 = `COLLECT {"max_notices":100}`
@@ -687,7 +646,7 @@ fn deadlines_at(local_time: Str) -> List<Text> {
 
 test "parts have to be sent within ten minutes, and before the appointment and quiet hours" {
   with_example([number_a], () => {
-    expect send("staff", example_notice.replace("n1", "n2").replace("20 09:30", "10 09:04")) == "OK"
+    accept(example_notice.replace("n1", "n2").replace("20 09:30", "10 09:04"))
     expect deadlines_at("2027-03-10 09:00")
       == ["n1 2027-03-10T06:10:00.000Z", "n2 2027-03-10T06:04:00.000Z"]
     expect deadlines_at("2027-03-10 20:55") == ["n1 2027-03-10T18:00:00.000Z"]
@@ -714,28 +673,8 @@ const english_household = `HOUSEHOLD {"id":"h1","languages":"english",`
   + number_a
   + `]}`
 
-fn accept(request: Str) { expect send("staff", request) == "OK" }
-
 fn save_template(id: Str, english: Str) {
   accept("TEMPLATE \{\"id\":\"{id}\",\"arabic\":\"موعد\",\"english\":\"{english}\"}")
-}
-
-fn book(id: Str, appointment: Str, template: Str = "visit") -> Text {
-  "NOTICE \{\"id\":\"{id}\",\"household\":\"h1\",\"template\":\"{template}\","
-    + "\"appointment\":\"{appointment}\"}"
-}
-
-fn move(notice: Str, id: Str, appointment: Str = new_visit, template: Str = "moved") -> Text {
-  "MOVE \{\"id\":\"{id}\",\"notice\":\"{notice}\",\"template\":\"{template}\","
-    + "\"appointment\":\"{appointment}\"}"
-}
-
-fn call_off(notice: Str, id: Str, template: Str = "off") -> Text {
-  "CALLOFF \{\"id\":\"{id}\",\"notice\":\"{notice}\",\"template\":\"{template}\"}"
-}
-
-fn with_details(request: Str, details: Str) -> Text {
-  "{request.trim_suffix("}")},\"details\":{details}}"
 }
 
 // Runs the scenario at 09:00, with a notice of one part, n1, four days ahead.
@@ -753,18 +692,8 @@ fn with_booking(scenario: fn()) {
   })
 }
 
-fn collected() -> List<Text> { collect("north").map(batch => Text(batch.notice)) }
-
 fn deliver(notice: Str) {
   expect send("north", receipt(1, 1).replace("n1", notice)) == "OK"
-}
-
-// Each listed notice, with its household and reason.
-fn listed(request: Str = "CALLS") -> List<Text> {
-  list: reports.CallList = ask("staff", request)
-  list.households.flat_map(call => {
-    call.notices.map(topic => "{call.household} {topic.notice} {topic.reason.name}")
-  })
 }
 
 test "a refused correction changes nothing" {
@@ -773,12 +702,12 @@ test "a refused correction changes nothing" {
     for (request, code) in [
       (move("n1", "m1", "2027-03-09 11:00"), "bad"),
       (move("n1", "m1", "soon"), "bad"),
-      (with_details(move("n1", "m1"), `{"date":"today"}`), "bad"),
-      (move("n1", "m1", template: "unknown"), "missing"),
-      (move("n9", "m1"), "missing"),
-      (move("m1", "m1"), "missing"),
+      (with_details(move("n1", "m1", new_visit), `{"date":"today"}`), "bad"),
+      (move("n1", "m1", new_visit, "unknown"), "missing"),
+      (move("n9", "m1", new_visit), "missing"),
+      (move("m1", "m1", new_visit), "missing"),
       (call_off("n1", "m1", "desk"), "missing"),
-      (move("n1", "n1"), "exists"),
+      (move("n1", "n1", new_visit), "exists"),
     ] {
       expect send("staff", request).starts_with("ERR {code} ")
     }
@@ -791,7 +720,7 @@ test "a refused correction changes nothing" {
 test "a replaced notice can't be ended or replaced again, but any request can be repeated" {
   with_booking(() => {
     for _ in 0..2 {
-      for request in [move("n1", "m1"), call_off("m1", "c1"), book("n1", old_visit)] {
+      for request in [move("n1", "m1", new_visit), call_off("m1", "c1"), book("n1", old_visit)] {
         accept(request)
       }
     }
@@ -799,7 +728,7 @@ test "a replaced notice can't be ended or replaced again, but any request can be
     for request in [
       about("CALLED", "n1"),
       about("CANCEL", "n1"),
-      move("n1", "m2"),
+      move("n1", "m2", new_visit),
       call_off("n1", "m2"),
     ] {
       expect send("staff", request) == `ERR exists "n1 was replaced by m1"`
@@ -817,7 +746,7 @@ test "a replaced notice can't be ended or replaced again, but any request can be
     expect report("c1").appointment == new_visit
 
     set_clock("2027-04-01 09:00")
-    for request in [move("n1", "m1"), call_off("m1", "c1"), book("n1", old_visit)] {
+    for request in [move("n1", "m1", new_visit), call_off("m1", "c1"), book("n1", old_visit)] {
       accept(request)
     }
 
@@ -870,7 +799,7 @@ test "a date that was never tried is mentioned only if it stood as CALLED" {
     accept(move("n1", "m1", "2027-03-21 11:00"))
     for verb in verbs.words() { accept(about(verb, "m1")) }
     accept(move("m1", "m2", "2027-03-25 11:00"))
-    accept(move("m2", "m3"))
+    accept(move("m2", "m3", new_visit))
     expect report("m3").text == moved_text.replace("14/", "{day}/")
   })
 }
@@ -882,7 +811,7 @@ test "old_date overrides a detail in a correction, and is an ordinary one in a n
     expect send("staff", notice) == `ERR missing "there's no detail for {old_date}"`
     accept(with_details(notice, details))
     expect report("n2").text.contains("of last week has moved")
-    accept(with_details(move("n2", "m1"), each(details, `{}`)))
+    accept(with_details(move("n2", "m1", new_visit), each(details, `{}`)))
     expect report("m1").text == moved_text
   })
 }
@@ -899,7 +828,7 @@ fn with_delivered_booking(scenario: fn()) {
 
 test "an undelivered move is listed a day before the old appointment, and in that one's place" {
   with_delivered_booking(() => {
-    accept(move("n1", "m1"))
+    accept(move("n1", "m1", new_visit))
     accept(english_household.replace("h1", "h0"))
     accept(book("n0", "2027-03-14 10:00").replace("h1", "h0"))
     set_clock("2027-03-13 09:29")
@@ -932,7 +861,7 @@ test "a missed appointment can be moved, but not called off" {
     set_clock(old_visit)
     expect listed() == ["h1 n1 missed"]
     expect send("staff", call_off("n1", "c1")) == `ERR bad "the appointment has passed"`
-    accept(move("n1", "m1"))
+    accept(move("n1", "m1", new_visit))
     expect report("m1").text == moved_text and report("m1").tell_by == new_visit
     expect listed().is_empty() and collected() == ["m1"]
   })
@@ -941,24 +870,16 @@ test "a missed appointment can be moved, but not called off" {
 test "once the earliest appointment in a chain has passed, tell_by is the next earliest" {
   with_booking(() => {
     accept(move("n1", "m1", "2027-03-21 11:00"))
-    accept(move("m1", "m2"))
+    accept(move("m1", "m2", new_visit))
     set_clock("2027-03-15 09:00")
     accept(call_off("m2", "c1"))
     expect report("m2").tell_by == old_visit and report("c1").tell_by == "2027-03-21 11:00"
   })
 }
 
-// Requests take a few milliseconds, so each try is a little past its minute. Giving each later
-// COLLECT a second more for every ten minutes since 09:00 makes up for that.
-fn collected_at(time: Str) -> List<Text> {
-  set_clock("2027-03-10 {time}")
-  move_clock((at("2027-03-10 {time}") - at("2027-03-10 09:00")) / 600)
-  collected()
-}
-
 test "a move waits ten minutes from the old try, through a restart and a change of number" {
   with_delivered_booking(() => {
-    accept(move("n1", "m1"))
+    accept(move("n1", "m1", new_visit))
     expect report().status == :replaced and report().replaced_by == "m1"
     m1 = report("m1")
     expect m1.status == :sending and m1.kind == :move and m1.replaces == "n1"
@@ -991,7 +912,7 @@ test "a call-off that doesn't arrive is listed, and can be moved but not called 
     expect send("staff", call_off("c1", "c2")) == `ERR bad "c1 is already a call-off"`
     accept(about("CALLED", "c1"))
     expect listed().is_empty()
-    accept(move("c1", "m1"))
+    accept(move("c1", "m1", new_visit))
     expect collected() == ["m1"]
   })
 }
@@ -1000,7 +921,7 @@ test "a move of a move waits for the whole chain, and names the last date that w
   with_delivered_booking(() => {
     accept(move("n1", "m1", "2027-03-21 11:00"))
     move_clock(1m)
-    accept(move("m1", "m2"))
+    accept(move("m1", "m2", new_visit))
     expect report("m2").text == moved_text and report("m2").tell_by == old_visit
     expect collected_at("09:09").is_empty() and collected_at("09:10") == ["m2"]
 
@@ -1030,7 +951,7 @@ test "a replaced notice's late receipt is recorded, but it's never listed" {
 
 test "a correction isn't released if the clock is put back to when the old parts may be sent" {
   with_delivered_booking(() => {
-    accept(move("n1", "m1"))
+    accept(move("n1", "m1", new_visit))
     move_clock(5m)
     save_limits("north", 161, 70)
     move_clock(-30s)
@@ -1041,7 +962,12 @@ test "a correction isn't released if the clock is put back to when the old parts
 test "of several corrections sent at once, one replaces the notice and only its repeat is accepted" {
   with_booking(() => {
     ids = ["m1", "m1", "m2", "c1"]
-    requests = [move("n1", "m1"), move("n1", "m1"), move("n1", "m2"), call_off("n1", "c1")]
+    requests = [
+      move("n1", "m1", new_visit),
+      move("n1", "m1", new_visit),
+      move("n1", "m2", new_visit),
+      call_off("n1", "c1"),
+    ]
     for i in 0..4 { log_in("staff-{i}", "staff") }
     (replies, sent) = simulate(only: [], () => {
       tasks.all(() => tasks.map_index(4, i => send("staff-{i}", requests[i])), () => collected())
@@ -1062,14 +988,14 @@ test "of several corrections sent at once, one replaces the notice and only its 
 
 test "whatever fails, a move is saved whole or not at all, and can be sent again" {
   with_booking(() => {
-    reply = simulate(() => send("staff", move("n1", "m1")))
+    reply = simulate(() => send("staff", move("n1", "m1", new_visit)))
     scenarios.close("staff")
     log_in("staff", "staff")
     is_saved = send("staff", about("STATUS", "m1")).starts_with("OK ")
     expect is_saved or reply != "OK"
     expect report().status == if is_saved { :replaced } else { :sending }
 
-    accept(move("n1", "m1"))
+    accept(move("n1", "m1", new_visit))
     expect report().replaced_by == "m1" and report("m1").status == :sending
   })
 }
@@ -1088,16 +1014,6 @@ fn with_far_notice(numbers: [Str], scenario: fn()) {
     accept(book("n1", "2027-03-31 09:30"))
     scenario()
   })
-}
-
-// Collects this many times, ten minutes apart, and then lets the last wait end. Each time, the
-// gateway has to get just these parts.
-fn expect_tries(count: Size, gateway: Str, attempt: Size, parts: [Size]) {
-  for _ in 0..count {
-    batches = collect(gateway)
-    expect batches.map(batch => batch.attempt) == [attempt] and part_numbers(batches) == parts
-    move_clock(10m)
-  }
 }
 
 // Runs the scenario at 14:00, when n1 has run out with only its first part delivered.
