@@ -1,8 +1,10 @@
 // What the scenes send to the server and read from it, as staff and as gateways.
 import json
 import server/scenarios { checkpoint, move_clock, power_loss, start, write_bytes }
-import ./gateways { Batch }
+import ./gateways { Batch, Position, Receipt }
 import ./helpers { at }
+import ./ids { Id }
+import ./notices { Outcome }
 import ./reports
 
 // Sends a request on the named connection, which stays open. Returns the reply, which is empty if
@@ -103,4 +105,32 @@ pub fn expect_tries(count: Size, gateway: Str, attempt: Size, parts: [Size]) {
     expect batches.map(batch => batch.attempt) == [attempt] and part_numbers(batches) == parts
     move_clock(10m)
   }
+}
+
+pub fn receipt(
+  notice: Id,
+  attempt: Position,
+  part: Position,
+  outcome: Outcome = :delivered,
+) -> Text {
+  "RECEIPT {json.encode(Receipt { notice, attempt, part, outcome })}"
+}
+
+// Sends a receipt that has to get `OK`.
+pub fn send_receipt(
+  gateway: Str,
+  notice: Id,
+  attempt: Position,
+  part: Position,
+  outcome: Outcome = :delivered,
+) {
+  expect send(gateway, receipt(notice, attempt, part, outcome)) == "OK"
+}
+
+// The gateway collects just this notice, with this many parts, and its receipts deliver it.
+pub fn deliver(notice: Id, gateway: Str = "north", attempt: Position = 1, parts: Size = 2) {
+  expect collect(gateway).map(batch => (batch.notice, batch.attempt, batch.parts.size))
+    == [(notice, attempt, parts)]
+  for part in 1..=parts { send_receipt(gateway, notice, attempt, part) }
+  expect report(notice).status == :delivered
 }

@@ -5,12 +5,12 @@ import server/scenarios {
   checkpoint, move_clock, power_loss, send_sigterm, set_disk_fault, start, write_bytes,
 }
 import ./client {
-  about, accept, ask, book, call_list, call_off, collect, collected, collected_at, expect_tries,
-  listed, log_everyone_in, log_in, move, no_calls, part_numbers, report, restart, send, set_clock,
-  with_details,
+  about, accept, ask, book, call_list, call_off, collect, collected, collected_at, deliver, receipt,
+  send_receipt, expect_tries, listed, log_everyone_in, log_in, move, no_calls, part_numbers, report,
+  restart, send, set_clock, with_details,
 }
 import ./gateways { Batch }
-import ./notices { Outcome }
+import ./notices
 import ./protocol
 import ./reports
 import ./households
@@ -207,14 +207,6 @@ test "a notice needs a household, a template and an appointment that's still to 
 
 // ## Gateways
 
-fn receipt(
-  attempt: gateways.Position,
-  part: gateways.Position,
-  outcome: Outcome = :delivered,
-) -> Text {
-  "RECEIPT {json.encode(gateways.Receipt { notice: "n1", attempt, part, outcome })}"
-}
-
 test "a notice is collected, retried and delivered" {
   with_notice(() => {
     expect collect("south").is_empty()
@@ -228,15 +220,16 @@ test "a notice is collected, retried and delivered" {
         + `{"part":1,"alphabet":"ucs2","text":"(1/3) أمل، موعدكم 14/03/2030 "},`
         + `{"part":2,"alphabet":"ucs2","text":"(2/3) الساعة 09:30\nAmal, come "},`
         + `{"part":3,"alphabet":"gsm7","text":"(3/3) on 14/03/2030 at 09:30"}]}]`
-    for request in [receipt(1, 3), receipt(1, 1, :failed)] { expect send("north", request) == "OK" }
+    send_receipt("north", "n1", 1, 3)
+    send_receipt("north", "n1", 1, 1, :failed)
     expect report().attempts[0].parts == [:failed, :sent, :delivered]
     expect collect("north").is_empty()
 
     move_clock(10m)
     expect part_numbers(collect("north")) == [1, 2]
-    expect send("north", receipt(1, 2)) == "OK"
+    send_receipt("north", "n1", 1, 2)
     expect report().status == :sending
-    expect send("north", receipt(1, 1)) == "OK"
+    send_receipt("north", "n1", 1, 1)
     expect report().status == :delivered
   })
 }
@@ -244,7 +237,7 @@ test "a notice is collected, retried and delivered" {
 test "the fallback skips a number that isn't approved, and uses the next gateway's limits" {
   with_notice(() => {
     expect part_numbers(collect("north")) == [1, 2, 3]
-    expect send("north", receipt(1, 2, :unreachable)) == "OK"
+    send_receipt("north", "n1", 1, 2, :unreachable)
     expect collect("north").is_empty()
     batches = collect("south")
     expect batches.map(batch => batch.phone) == ["+962700000003"]
@@ -254,13 +247,14 @@ test "the fallback skips a number that isn't approved, and uses the next gateway
 
 test "only the gateway that was given a part can send its receipt" {
   with_notice(() => {
-    expect send("north", receipt(1, 1)).starts_with("ERR missing ")
+    expect send("north", receipt("n1", 1, 1)).starts_with("ERR missing ")
     expect collect("north").size == 1
-    expect send("south", receipt(1, 1)).starts_with("ERR missing ")
-    expect send("north", receipt(1, 4)).starts_with("ERR missing ")
-    expect send("north", receipt(Int.max_value(), Int.max_value())).starts_with("ERR missing ")
+    expect send("south", receipt("n1", 1, 1)).starts_with("ERR missing ")
+    expect send("north", receipt("n1", 1, 4)).starts_with("ERR missing ")
+    expect send("north", receipt("n1", Int.max_value(), Int.max_value()))
+      .starts_with("ERR missing ")
     expect report().attempts[0].parts == [:sent, :sent, :sent]
-    expect send("staff", receipt(1, 1)).starts_with("ERR denied ")
+    expect send("staff", receipt("n1", 1, 1)).starts_with("ERR denied ")
   })
 }
 
@@ -268,10 +262,10 @@ test "a gateway can't tell from a refusal whether another gateway has that notic
   with_notice(() => {
     expect collect("north").size == 1
     for request in [
-      receipt(1, 1),
-      receipt(2, 1),
-      receipt(1, 9),
-      receipt(1, 1).replace("n1", "n9"),
+      receipt("n1", 1, 1),
+      receipt("n1", 2, 1),
+      receipt("n1", 1, 9),
+      receipt("n9", 1, 1),
     ] {
       expect send("south", request) == `ERR missing "this gateway wasn't given that part"`
     }
@@ -331,7 +325,8 @@ test "when a gateway's connections act at once, one gets the parts and every rec
     for i in 0..3 { log_in("north-{i}", "north") }
     simulate(only: [], () => {
       expect tasks.map_index(3, i => collect("north-{i}").size).sorted() == [0, 0, 1]
-      expect tasks.map_index(3, i => send("north-{i}", receipt(1, i + 1))) == ["OK", "OK", "OK"]
+      expect tasks.map_index(3, i => send("north-{i}", receipt("n1", 1, i + 1)))
+        == ["OK", "OK", "OK"]
     })
 
     expect report().status == :delivered
@@ -341,7 +336,7 @@ test "when a gateway's connections act at once, one gets the parts and every rec
 test "after a power failure, the retry has just the parts that were missing" {
   with_notice(() => {
     expect collect("north").size == 1
-    expect send("north", receipt(1, 2)) == "OK"
+    send_receipt("north", "n1", 1, 2)
 
     power_loss()
     start([])
@@ -355,7 +350,7 @@ test "after a power failure, the retry has just the parts that were missing" {
 test "whatever fails, a confirmed receipt is kept and no other part is lost" {
   with_notice(() => {
     reply = simulate(() => {
-      if send("north", "COLLECT").contains("n1") { send("north", receipt(1, 2)) } else { "" }
+      if send("north", "COLLECT").contains("n1") { send("north", receipt("n1", 1, 2)) } else { "" }
     })
 
     log_in("again", "north")
@@ -385,7 +380,7 @@ test "a silent gateway loses its turn after an hour, and gets it back if the oth
     expect collect("south").map(batch => batch.phone) == ["+962700000002"]
     expect collect("north").is_empty()
 
-    expect send("south", receipt(1, 1, :unreachable)) == "OK"
+    send_receipt("south", "n1", 1, 1, :unreachable)
     expect collect("north").map(batch => batch.phone) == ["+962700000001"]
   })
 }
@@ -489,11 +484,6 @@ fn with_example(numbers: [Str], scenario: fn()) {
   })
 }
 
-fn collect_and_deliver(gateway: Str, attempt: gateways.Position) {
-  expect collect(gateway).map(batch => (batch.attempt, batch.parts.size)) == [(attempt, 2)]
-  for part in 1..=2 { expect send(gateway, receipt(attempt, part)) == "OK" }
-}
-
 fn expect_withdrawn(phones: [households.Phone]) {
   [call] = call_list().households else panic("one household should be listed")
   expect call.household == "h1" and call.phones == phones
@@ -502,7 +492,7 @@ fn expect_withdrawn(phones: [households.Phone]) {
 
 test "a household is called if the number that got its notice is replaced" {
   with_example([number_a], () => {
-    collect_and_deliver("north", 1)
+    deliver("n1")
     save_numbers([number_b])
     for _ in 0..2 {
       expect_withdrawn(["+962700000002"])
@@ -520,7 +510,7 @@ test "a household is called if the number that got its notice is replaced" {
 
 test "approving the phone on any gateway ends the call, and a withdrawal after the visit makes none" {
   with_example([number_a], () => {
-    collect_and_deliver("north", 1)
+    deliver("n1")
     save_numbers([number_a.replace("true", "false")])
     expect_withdrawn([])
     save_numbers([number_a.replace("north", "south")])
@@ -528,7 +518,7 @@ test "approving the phone on any gateway ends the call, and a withdrawal after t
 
     set_clock("2027-03-20 09:30")
     save_numbers([])
-    expect send("north", receipt(1, 1)) == "OK"
+    send_receipt("north", "n1", 1, 1)
     expect send("staff", "CALLS") == no_calls
   })
 }
@@ -540,13 +530,13 @@ test "a late receipt that completes another approved phone ends the call, until 
       move_clock(10m)
     }
 
-    collect_and_deliver("south", 2)
+    deliver("n1", "south", attempt: 2)
     save_numbers([number_a])
     is_too_late = each(false, true)
     if is_too_late { set_clock("2027-03-20 09:30") }
     for part in 1..=2 {
       expect_withdrawn(["+962700000001"])
-      expect send("north", receipt(1, part)) == "OK"
+      send_receipt("north", "n1", 1, part)
     }
 
     if is_too_late { expect_withdrawn(["+962700000001"]) } else { expect call_list().total == 0 }
@@ -559,19 +549,19 @@ test "if the receipts come after the withdrawal, the household is listed until i
     save_numbers([number_b])
     for part in 1..=2 {
       expect send("staff", "CALLS") == no_calls
-      expect send("north", receipt(1, part)) == "OK"
+      send_receipt("north", "n1", 1, part)
     }
 
     expect_withdrawn(["+962700000002"])
     expect report().status == :sending
-    collect_and_deliver("south", 2)
+    deliver("n1", "south", attempt: 2)
     expect send("staff", "CALLS") == no_calls
   })
 }
 
 test "a withdrawal is still listed if the clock is put back" {
   with_example([number_a], () => {
-    collect_and_deliver("north", 1)
+    deliver("n1")
     save_numbers([])
     move_clock(each(-30s, -2h))
     expect_withdrawn([])
@@ -607,7 +597,7 @@ test "correcting a mistyped limit lets every notice that it stopped go out" {
 test "a number that comes back waits for the one being tried, and then gets its missing parts" {
   with_example([number_a, number_b], () => {
     expect collect("north").size == 1
-    expect send("north", receipt(1, 1)) == "OK"
+    send_receipt("north", "n1", 1, 1)
     save_limits("north", 160, 7)
     for round in 0..3 {
       move_clock(10m)
@@ -626,7 +616,7 @@ test "a number that comes back waits for the one being tried, and then gets its 
 test "raising a limit doesn't bring back a number that's unreachable" {
   with_example([number_a], () => {
     expect collect("north").size == 1
-    expect send("north", receipt(1, 1, :unreachable)) == "OK"
+    send_receipt("north", "n1", 1, 1, :unreachable)
     save_limits("north", 200, 100)
     move_clock(10m)
     expect collect("north").is_empty() and report().status == :no_number_left
@@ -690,10 +680,6 @@ fn with_booking(scenario: fn()) {
     for request in [example_template, english_household, book("n1", old_visit)] { accept(request) }
     scenario()
   })
-}
-
-fn deliver(notice: Str) {
-  expect send("north", receipt(1, 1).replace("n1", notice)) == "OK"
 }
 
 test "a refused correction changes nothing" {
@@ -819,8 +805,7 @@ test "old_date overrides a detail in a correction, and is an ordinary one in a n
 // Runs the scenario at 09:05, when n1 has been delivered by a try at 09:00.
 fn with_delivered_booking(scenario: fn()) {
   with_booking(() => {
-    expect collected() == ["n1"]
-    deliver("n1")
+    deliver("n1", parts: 1)
     move_clock(5m)
     scenario()
   })
@@ -850,8 +835,7 @@ test "an undelivered move is listed a day before the old appointment, and in tha
     expect listed(`CALLS {"after":"m1"}`) == ["h0 n0 appointment_near"]
     set_clock("2027-03-15 09:00")
     expect listed() == ["h1 m1 appointment_near", "h0 n0 missed"]
-    expect collected() == ["m1"]
-    deliver("m1")
+    deliver("m1", parts: 1)
     expect listed() == ["h0 n0 missed"]
   })
 }
@@ -893,7 +877,7 @@ test "a move waits ten minutes from the old try, through a restart and a change 
     [batch] = collect("north") else panic("one notice should be due")
     expect batch.phone == "+962700000002"
     expect batch.parts.map(part => part.text) == ["(1/1) {moved_text}"]
-    deliver("m1")
+    send_receipt("north", "m1", 1, 1)
     for appointment in [old_visit, new_visit] {
       set_clock(appointment)
       expect listed().is_empty()
@@ -940,10 +924,10 @@ test "a replaced notice's late receipt is recorded, but it's never listed" {
     move_clock(1m)
     accept(call_off("n1", "c1"))
     move_clock(1m)
-    deliver("n1")
+    send_receipt("north", "n1", 1, 1)
     expect report().attempts[0].parts == [:delivered] and report().status == :replaced
     expect report("c1").status == :sending and collected_at("09:10") == ["c1"]
-    deliver("c1")
+    send_receipt("north", "c1", 1, 1)
     accept(english_household.replace("true", "false"))
     expect listed() == ["h1 c1 number_withdrawn"]
   })
@@ -1020,7 +1004,7 @@ fn with_far_notice(numbers: [Str], scenario: fn()) {
 fn with_spent_notice(scenario: fn()) {
   with_far_notice([number_a], () => {
     expect collected() == ["n1"]
-    deliver("n1")
+    send_receipt("north", "n1", 1, 1)
     move_clock(10m)
     expect_tries(2, "north", 1, [2])
     expect listed() == ["h1 n1 no_number_left"]
@@ -1047,7 +1031,7 @@ test "RETRY takes a notice off the call list, and sends just its missing part" {
     batches = collect("north")
     expect part_numbers(batches) == [2] and batches[0].attempt == 1
     expect "{batches[0].send_before.round_down(1s)}" == "2027-03-10T11:10:00.000Z"
-    expect send("north", receipt(1, 2)) == "OK"
+    send_receipt("north", "n1", 1, 2)
     expect report().status == :delivered
   })
 }
@@ -1071,7 +1055,7 @@ test "RETRY gives three tries, through a restart, and can be used again when the
 test "RETRY brings numbers back in the staff's order, each under its own attempt" {
   with_far_notice([number_a, number_b], () => {
     expect collected() == ["n1"]
-    expect send("north", receipt(1, 1, :unreachable)) == "OK"
+    send_receipt("north", "n1", 1, 1, :unreachable)
     expect_tries(3, "south", 2, [1, 2])
     set_clock("2027-03-10 14:00")
     accept(retry_n1)
@@ -1099,7 +1083,7 @@ test "a RETRY that finds the notice sending changes nothing, even in its last tr
 test "a late receipt after RETRY delivers the notice, which can't then be retried" {
   with_spent_notice(() => {
     accept(retry_n1)
-    expect send("north", receipt(1, 2)) == "OK"
+    send_receipt("north", "n1", 1, 2)
     expect report().status == :delivered and collected().is_empty()
     expect_idle_retry(`ERR bad "n1 is delivered"`)
   })
@@ -1107,7 +1091,7 @@ test "a late receipt after RETRY delivers the notice, which can't then be retrie
 
 test "a correction can be retried, but the notice that it replaced can't" {
   with_far_notice([number_a], () => {
-    collect_and_deliver("north", 1)
+    deliver("n1")
     set_clock("2027-03-10 10:00")
     accept(example_move)
     accept(move("n1", "m1", "2027-04-07 11:00"))
@@ -1165,11 +1149,11 @@ test "a retried notice stays listed in the day before its appointment" {
 test "a retried notice stays listed if only a withdrawn phone has it" {
   with_spent_notice(() => {
     save_numbers([number_b])
-    expect send("north", receipt(1, 2)) == "OK"
+    send_receipt("north", "n1", 1, 2)
     expect_tries(3, "south", 2, [1, 2])
     accept(retry_n1)
     expect report().status == :sending and listed() == ["h1 n1 number_withdrawn"]
-    collect_and_deliver("south", 2)
+    deliver("n1", "south", attempt: 2)
     expect listed().is_empty()
   })
 }
@@ -1177,7 +1161,7 @@ test "a retried notice stays listed if only a withdrawn phone has it" {
 test "RETRY doesn't send to a number within ten minutes of its last try" {
   with_far_notice([number_a], () => {
     expect collected() == ["n1"]
-    expect send("north", receipt(1, 1, :unreachable)) == "OK"
+    send_receipt("north", "n1", 1, 1, :unreachable)
     accept(retry_n1)
     expect report().status == :sending and listed().is_empty()
     expect collected_at("09:09").is_empty() and collected_at("09:10") == ["n1"]
@@ -1187,18 +1171,18 @@ test "RETRY doesn't send to a number within ten minutes of its last try" {
 test "after RETRY, an unreachable receipt drops a number only once it has been tried again" {
   with_far_notice([number_a], () => {
     expect collected() == ["n1"]
-    expect send("north", receipt(1, 1, :unreachable)) == "OK"
+    send_receipt("north", "n1", 1, 1, :unreachable)
     set_clock("2027-03-10 09:02")
     accept(retry_n1)
     if each(false, true) { restart() }
-    expect send("north", receipt(1, 2, :unreachable)) == "OK"
+    send_receipt("north", "n1", 1, 2, :unreachable)
     expect report().status == :sending and report().dropped.is_empty() and listed().is_empty()
 
     expect collected_at("09:09").is_empty()
     move_clock(1m)
     batches = collect("north")
     expect part_numbers(batches) == [1, 2] and batches[0].attempt == 1
-    expect send("north", receipt(1, 1, :unreachable)) == "OK"
+    send_receipt("north", "n1", 1, 1, :unreachable)
     expect listed() == ["h1 n1 no_number_left"]
   })
 }
@@ -1223,9 +1207,9 @@ test "a notice that's retried, canceled and then found unreachable still opens a
   with_far_notice([number_a, number_b], () => {
     expect_tries(3, "north", 1, [1, 2])
     expect collect("south").size == 1
-    expect send("south", receipt(2, 1, :unreachable)) == "OK"
+    send_receipt("south", "n1", 2, 1, :unreachable)
     for request in [retry_n1, about("CANCEL", "n1")] { accept(request) }
-    expect send("north", receipt(1, 1, :unreachable)) == "OK"
+    send_receipt("north", "n1", 1, 1, :unreachable)
     restart()
     expect report().status == :canceled
   })
@@ -1275,15 +1259,6 @@ fn with_correctable_notice(scenario: fn()) {
   })
 }
 
-fn deliver_whole(notice: Str) {
-  [batch] = collect("north") else panic("one notice should be due")
-  for part in batch.parts {
-    expect send("north", receipt(1, part.part).replace("n1", notice)) == "OK"
-  }
-
-  expect report(notice).status == :delivered
-}
-
 // The list has only this notice, with this reason and `untold`.
 fn expect_only_call(notice: Str, reason: Str, untold: Str? = "2027-03-31 09:30") {
   expect listed() == ["h1 {notice} {reason}"]
@@ -1296,12 +1271,12 @@ fn expect_only_call(notice: Str, reason: Str, untold: Str? = "2027-03-31 09:30")
 
 test "a call-off that names only a date that never went out is listed until staff end it" {
   with_correctable_notice(() => {
-    if each(true, false) { deliver_whole("n1") } else { expect collected() == ["n1"] }
+    if each(true, false) { deliver("n1") } else { expect collected() == ["n1"] }
     set_clock("2027-03-10 10:00")
     for request in [move("n1", "m1", april_7), call_off("m1", "c1")] { accept(request) }
     expect_only_call("c1", "date_untold")
 
-    deliver_whole("c1")
+    deliver("c1")
     restart()
     for time in ["2027-03-31 09:00", "2027-04-08 09:00"] {
       set_clock(time)
@@ -1316,16 +1291,16 @@ test "a call-off that names only a date that never went out is listed until staf
 
 test "a date stays untold through later moves, until staff have phoned" {
   with_correctable_notice(() => {
-    deliver_whole("n1")
+    deliver("n1")
     set_clock("2027-03-10 10:00")
     accept(move("n1", "m1", april_7))
     expect collected() == ["m1"]
-    expect send("north", receipt(1, 1, :unreachable).replace("n1", "m1")) == "OK"
+    send_receipt("north", "m1", 1, 1, :unreachable)
     expect_only_call("m1", "no_number_left", none)
 
     set_clock("2027-03-10 11:00")
     accept(move("m1", "m2", april_14))
-    deliver_whole("m2")
+    deliver("m2")
     expect report("m2").text.contains("of 07/04/2027 has moved")
     expect_only_call("m2", "date_untold")
 
@@ -1340,12 +1315,12 @@ test "a date stays untold through later moves, until staff have phoned" {
 test "no date is untold if the text names it, its notice is the one replaced, or none went out" {
   with_correctable_notice(() => {
     run = each(1..=4)
-    if run != 4 { deliver_whole("n1") }
+    if run != 4 { deliver("n1") }
     set_clock("2027-03-10 10:00")
     accept(move("n1", "m1", april_7, if run == 1 { "visit" } else { "moved" }))
     expect listed().is_empty()
     if run == 2 { accept(move("m1", "m2", april_14)) }
-    if run == 3 { deliver_whole("m1") }
+    if run == 3 { deliver("m1") }
     if run >= 3 { accept(call_off("m1", "c1")) }
     expect listed().is_empty()
   })
@@ -1354,7 +1329,7 @@ test "no date is untold if the text names it, its notice is the one replaced, or
 test "a missed call-off of a mistyped date shows the date that the household expects" {
   with_correctable_notice(() => {
     mistyped = "2027-03-11 07:30"
-    deliver_whole("n1")
+    deliver("n1")
     set_clock("2027-03-10 20:00")
     accept(move("n1", "m1", mistyped))
     set_clock("2027-03-10 21:30")
@@ -1369,7 +1344,7 @@ test "a missed call-off of a mistyped date shows the date that the household exp
 
 test "any other reason comes before date_untold, and RETRY leaves the correction listed" {
   with_correctable_notice(() => {
-    deliver_whole("n1")
+    deliver("n1")
     set_clock("2027-03-10 10:00")
     for request in [move("n1", "m1", april_7), call_off("m1", "c1")] { accept(request) }
     expect_tries(3, "north", 1, [1, 2])
@@ -1381,9 +1356,7 @@ test "any other reason comes before date_untold, and RETRY leaves the correction
     expect_only_call("c1", "appointment_near")
     is_late = each(false, true)
     if is_late { set_clock(april_7) }
-    for part in 1..=2 {
-      expect send("north", receipt(1, part).replace("n1", "c1")) == "OK"
-    }
+    for part in 1..=2 { send_receipt("north", "c1", 1, part) }
 
     expect_only_call("c1", if is_late { "delivered_late" } else { "date_untold" })
     save_numbers([])
