@@ -3,6 +3,7 @@ import json
 import server/scenarios { checkpoint, move_clock, power_loss, start, write_bytes }
 import ./gateways { Batch, Position, Receipt }
 import ./helpers { at }
+import ./households { Number }
 import ./ids { Id }
 import ./notices { Outcome }
 import ./reports
@@ -45,8 +46,30 @@ pub fn restart() {
 
 pub fn about(verb: Str, notice: Str) -> Text { "{verb} \{\"notice\":\"{notice}\"}" }
 
-pub fn book(id: Str, appointment: Str, template: Str = "visit") -> Text {
-  "NOTICE \{\"id\":\"{id}\",\"household\":\"h1\",\"template\":\"{template}\","
+pub fn save_limits(gateway: Str, gsm7: Int, ucs2: Int) {
+  accept("GATEWAY \{\"id\":\"{gateway}\",\"limits\":\{\"gsm7\":{gsm7},\"ucs2\":{ucs2}}}")
+}
+
+pub fn save_template(id: Str, english: Str, arabic: Str = "موعد") {
+  accept("TEMPLATE \{\"id\":\"{id}\",\"arabic\":\"{arabic}\",\"english\":\"{english}\"}")
+}
+
+const amal_details = `{"name":{"arabic":"أمل","english":"Amal"}}`
+
+pub fn save_household(
+  numbers: [Number],
+  id: Str = "h1",
+  languages: Str? = none,
+  details: Str = amal_details,
+) {
+  choice = if languages is some(name) { ",\"languages\":\"{name}\"" } else { "" }
+  accept(
+    with_details("HOUSEHOLD \{\"id\":\"{id}\",\"numbers\":{json.encode(numbers)}{choice}}", details)
+  )
+}
+
+pub fn book(id: Str, appointment: Str, template: Str = "visit", household: Str = "h1") -> Text {
+  "NOTICE \{\"id\":\"{id}\",\"household\":\"{household}\",\"template\":\"{template}\","
     + "\"appointment\":\"{appointment}\"}"
 }
 

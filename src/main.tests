@@ -6,14 +6,16 @@ import server/scenarios {
 }
 import ./client {
   about, accept, ask, book, call_list, call_off, collect, collected, collected_at, deliver, receipt,
-  send_receipt, expect_tries, listed, log_everyone_in, log_in, move, no_calls, part_numbers, report,
-  restart, send, set_clock, with_details,
+  send_receipt, save_limits, save_template, save_household, expect_tries, listed, log_everyone_in,
+  log_in, move, no_calls, part_numbers, report, restart, send, set_clock, with_details,
 }
 import ./gateways { Batch }
 import ./notices
 import ./protocol
 import ./reports
-import ./households
+import ./households { Number }
+import ./alphabets { Limits }
+import ./helpers { usual_limits }
 
 with scenarios
 
@@ -31,6 +33,57 @@ fn with_server(scenario: fn()) {
     scenario()
   })
 }
+
+const number_a = Number { phone: "+962700000001", gateway: "north", approved: true }
+const number_b = Number { phone: "+962700000002", gateway: "south", approved: true }
+const number_c = Number { phone: "+962700000003", gateway: "south", approved: true }
+
+fn withdrawn(number: Number) -> Number { Number { ..number, approved: false } }
+
+const near_visit = "2027-03-14 09:30"
+const far_visit = "2027-03-31 09:30"
+
+// By default, h1 and north are as in README.md, and n1 has two parts.
+data Setup {
+  numbers: List<Number> = [number_a],
+  languages: Text? = none,
+  north: Limits = usual_limits,
+  appointment: Text = far_visit,
+}
+
+const in_one_part = Setup { languages: "english", appointment: near_visit }
+
+// It has three parts on north. The second number isn't approved, and the third is on south.
+const in_three_parts = Setup {
+  numbers: [number_a, Number { ..number_b, gateway: "north", approved: false }, number_c],
+  north: Limits { gsm7: 60, ucs2: 40 },
+  appointment: near_visit,
+}
+
+// Runs the scenario at 09:00 on 2027-03-10, with a household, h1, and its new notice, n1.
+fn with_notice(setup: Setup = Setup {}, scenario: fn()) {
+  with_server(() => {
+    set_clock("2027-03-10 09:00")
+    save_limits("north", setup.north.gsm7, setup.north.ucs2)
+    save_limits("south", usual_limits.gsm7, usual_limits.ucs2)
+    save_template(
+      "visit",
+      `{name}, your appointment is on {weekday} {date} at {time}.`,
+      `{name}، موعدكم يوم {weekday} {date} الساعة {time}.`,
+    )
+    save_template(
+      "moved",
+      `{name}, your appointment of {old_date} has moved to {date} at {time}.`,
+      `{name}، تم نقل موعدكم من {old_date} إلى {date} الساعة {time}.`,
+    )
+    save_template("off", `Your appointment on {date} is called off.`, `تم إلغاء موعدكم يوم {date}.`)
+    save_household(setup.numbers, languages: setup.languages)
+    accept(book("n1", setup.appointment))
+    scenario()
+  })
+}
+
+// ## Connections
 
 const north_gateway = `GATEWAY {"id":"north","limits":{"gsm7":40,"ucs2":30}}`
 
@@ -148,57 +201,34 @@ test "a household's numbers are checked" {
 
 // ## Notices
 
-const visit_template = `TEMPLATE {"id":"visit","arabic":"{name}، موعدكم {date} الساعة {time}",`
-  + `"english":"{name}, come on {date} at {time}"}`
-
-const amal_household = `HOUSEHOLD {"id":"h1","details":{"name":{"arabic":"أمل","english":"Amal"}},`
-  + `"numbers":[{"phone":"+962700000001","gateway":"north","approved":true},`
-  + `{"phone":"+962700000002","gateway":"north","approved":false},`
-  + `{"phone":"+962700000003","gateway":"south","approved":true}]}`
-
-const amal_notice =
-  `NOTICE {"id":"n1","household":"h1","template":"visit","appointment":"2030-03-14 09:30"}`
-
-const amal_text = "أمل، موعدكم 14/03/2030 الساعة 09:30\nAmal, come on 14/03/2030 at 09:30"
-
-// Runs the scenario at noon, four days before the appointment of a new notice, n1.
-fn with_notice(scenario: fn()) {
-  with_server(() => {
-    set_clock("2030-03-10 12:00")
-    accept(north_gateway)
-    accept(`GATEWAY {"id":"south","limits":{"gsm7":160,"ucs2":70}}`)
-    accept(visit_template)
-    accept(amal_household)
-    accept(amal_notice)
-    scenario()
-  })
-}
+const near_text = "أمل، موعدكم يوم الأحد 14/03/2027 الساعة 09:30.\n"
+  + "Amal, your appointment is on Sunday 14/03/2027 at 09:30."
 
 test "a notice is filled once, and repeating its request changes nothing" {
-  with_notice(() => {
-    accept(visit_template.replace("come", "stay"))
-    accept(amal_notice)
-    expect send("staff", amal_notice.replace("09:30", "10:30")).starts_with("ERR exists ")
-    expect report().text == amal_text
-    expect report().appointment == "2030-03-14 09:30"
+  with_notice(in_three_parts, () => {
+    save_template("visit", "Stay at home")
+    accept(book("n1", near_visit))
+    expect send("staff", book("n1", "2027-03-14 10:30")).starts_with("ERR exists ")
+    expect report().text == near_text
+    expect report().appointment == "2027-03-14 09:30"
   })
 }
 
 test "a notice's own details take the place of its household's" {
-  with_notice(() => {
-    accept(amal_notice.replace(`"n1"`, `"n2","details":{"name":"Omar"}`))
-    expect send("staff", `STATUS {"notice":"n2"}`).contains("Omar, come on")
+  with_notice(in_three_parts, () => {
+    accept(with_details(book("n2", near_visit), `{"name":"Omar"}`))
+    expect send("staff", `STATUS {"notice":"n2"}`).contains("Omar, your appointment")
   })
 }
 
 test "a notice needs a household, a template and an appointment that's still to come" {
-  with_notice(() => {
-    for (right, wrong, reply) in [
-      ("h1", "h2", `ERR missing "there's no household h2"`),
-      ("visit", "call", `ERR missing "there's no template call"`),
-      ("03-14", "03-10", `ERR bad "the appointment has passed"`),
+  with_notice(in_three_parts, () => {
+    for (request, reply) in [
+      (book("n2", near_visit, household: "h2"), `ERR missing "there's no household h2"`),
+      (book("n2", near_visit, "call"), `ERR missing "there's no template call"`),
+      (book("n2", "2027-03-10 08:30"), `ERR bad "the appointment has passed"`),
     ] {
-      expect send("staff", amal_notice.replace("n1", "n2").replace(right, wrong)) == reply
+      expect send("staff", request) == reply
     }
 
     expect send("staff", `STATUS {"notice":"n2"}`) == `ERR missing "there's no notice n2"`
@@ -208,7 +238,7 @@ test "a notice needs a household, a template and an appointment that's still to 
 // ## Gateways
 
 test "a notice is collected, retried and delivered" {
-  with_notice(() => {
+  with_notice(in_three_parts, () => {
     expect collect("south").is_empty()
     asked = Moment.from_ms(checkpoint().at)
     reply = send("north", "COLLECT")
@@ -217,9 +247,10 @@ test "a notice is collected, retried and delivered" {
     expect reply.replace("{deadline}", "DEADLINE")
       == `OK [{"notice":"n1","attempt":1,"phone":"+962700000001",`
         + `"send_before":"DEADLINE","parts":[`
-        + `{"part":1,"alphabet":"ucs2","text":"(1/3) أمل، موعدكم 14/03/2030 "},`
-        + `{"part":2,"alphabet":"ucs2","text":"(2/3) الساعة 09:30\nAmal, come "},`
-        + `{"part":3,"alphabet":"gsm7","text":"(3/3) on 14/03/2030 at 09:30"}]}]`
+        + `{"part":1,"alphabet":"ucs2","text":"(1/3) أمل، موعدكم يوم الأحد 14/03/2027 "},`
+        + `{"part":2,"alphabet":"ucs2","text":"(2/3) الساعة 09:30.\nAmal, your "},`
+        + `{"part":3,"alphabet":"gsm7",`
+        + `"text":"(3/3) appointment is on Sunday 14/03/2027 at 09:30."}]}]`
     send_receipt("north", "n1", 1, 3)
     send_receipt("north", "n1", 1, 1, :failed)
     expect report().attempts[0].parts == [:failed, :sent, :delivered]
@@ -235,7 +266,7 @@ test "a notice is collected, retried and delivered" {
 }
 
 test "the fallback skips a number that isn't approved, and uses the next gateway's limits" {
-  with_notice(() => {
+  with_notice(in_three_parts, () => {
     expect part_numbers(collect("north")) == [1, 2, 3]
     send_receipt("north", "n1", 1, 2, :unreachable)
     expect collect("north").is_empty()
@@ -246,7 +277,7 @@ test "the fallback skips a number that isn't approved, and uses the next gateway
 }
 
 test "only the gateway that was given a part can send its receipt" {
-  with_notice(() => {
+  with_notice(in_three_parts, () => {
     expect send("north", receipt("n1", 1, 1)).starts_with("ERR missing ")
     expect collect("north").size == 1
     expect send("south", receipt("n1", 1, 1)).starts_with("ERR missing ")
@@ -259,7 +290,7 @@ test "only the gateway that was given a part can send its receipt" {
 }
 
 test "a gateway can't tell from a refusal whether another gateway has that notice" {
-  with_notice(() => {
+  with_notice(in_three_parts, () => {
     expect collect("north").size == 1
     for request in [
       receipt("n1", 1, 1),
@@ -273,15 +304,15 @@ test "a gateway can't tell from a refusal whether another gateway has that notic
 }
 
 test "nothing is collected in quiet hours or after the appointment" {
-  with_notice(() => {
-    set_clock(each("2030-03-10 21:00", "2030-03-11 07:59", "2030-03-14 09:30"))
+  with_notice(in_three_parts, () => {
+    set_clock(each("2027-03-10 21:00", "2027-03-11 07:59", "2027-03-14 09:30"))
     expect collect("north").is_empty()
   })
 }
 
 test "parts are held back if their time runs out while the disk is slow" {
-  with_notice(() => {
-    set_clock(each("2030-03-10 21:00", "2030-03-14 09:30"))
+  with_notice(in_three_parts, () => {
+    set_clock(each("2027-03-10 21:00", "2027-03-14 09:30"))
     move_clock(-1s)
     set_disk_fault(:slow(2s))
     expect collect("north").is_empty()
@@ -290,21 +321,19 @@ test "parts are held back if their time runs out while the disk is slow" {
 }
 
 test "nothing is released if the clock is put back into quiet hours" {
-  with_notice(() => {
-    set_clock("2030-03-11 08:00")
-    accept(north_gateway.replace("40", "41"))
+  with_notice(in_three_parts, () => {
+    set_clock("2027-03-11 08:00")
+    save_limits("north", 61, 40)
     move_clock(-30s)
     expect collect("north").is_empty()
   })
 }
 
 test "a gateway gets the oldest notices first, and an expired one doesn't take a place" {
-  with_notice(() => {
-    for id in ["n4", "n3", "n2"] {
-      accept(amal_notice.replace("n1", id).replace("03-14", "03-20"))
-    }
+  with_notice(in_three_parts, () => {
+    for id in ["n4", "n3", "n2"] { accept(book(id, far_visit)) }
 
-    set_clock("2030-03-15 12:00")
+    set_clock("2027-03-15 12:00")
     batches: List<Batch> = ask("north", `COLLECT {"max_notices":2}`)
     expect batches.map(batch => batch.notice) == ["n4", "n3"]
     expect report().status == :missed
@@ -312,16 +341,16 @@ test "a gateway gets the oldest notices first, and an expired one doesn't take a
 }
 
 test "a notice keeps its place in the queue when its household gets another number" {
-  with_notice(() => {
-    accept(amal_household.replace("h1", "h2"))
-    accept(amal_notice.replace("1\"", "2\""))
-    accept(amal_household.replace("false", "true"))
+  with_notice(in_three_parts, () => {
+    save_household(in_three_parts.numbers, "h2")
+    accept(book("n2", near_visit, household: "h2"))
+    save_household([number_a, Number { ..number_b, gateway: "north" }, number_c])
     expect collect("north").map(batch => batch.notice) == ["n1", "n2"]
   })
 }
 
 test "when a gateway's connections act at once, one gets the parts and every receipt counts" {
-  with_notice(() => {
+  with_notice(in_three_parts, () => {
     for i in 0..3 { log_in("north-{i}", "north") }
     simulate(only: [], () => {
       expect tasks.map_index(3, i => collect("north-{i}").size).sorted() == [0, 0, 1]
@@ -334,7 +363,7 @@ test "when a gateway's connections act at once, one gets the parts and every rec
 }
 
 test "after a power failure, the retry has just the parts that were missing" {
-  with_notice(() => {
+  with_notice(in_three_parts, () => {
     expect collect("north").size == 1
     send_receipt("north", "n1", 1, 2)
 
@@ -348,22 +377,22 @@ test "after a power failure, the retry has just the parts that were missing" {
 }
 
 test "whatever fails, a confirmed receipt is kept and no other part is lost" {
-  with_notice(() => {
+  with_notice(in_three_parts, () => {
     reply = simulate(() => {
       if send("north", "COLLECT").contains("n1") { send("north", receipt("n1", 1, 2)) } else { "" }
     })
 
     log_in("again", "north")
-    set_clock("2030-03-11 12:00")
+    set_clock("2027-03-11 12:00")
     missing = part_numbers(collect("again"))
     expect missing == [1, 3] or (missing == [1, 2, 3] and reply != "OK")
   })
 }
 
 test "withdrawing a number's approval stops a notice that's already on its way there" {
-  with_notice(() => {
+  with_notice(in_three_parts, () => {
     expect collect("north").size == 1
-    accept(amal_household.replace_first("true", "false"))
+    save_household([withdrawn(number_a), withdrawn(number_b), number_c])
     move_clock(10m)
     expect collect("north").is_empty()
     expect collect("south").size == 1
@@ -371,9 +400,8 @@ test "withdrawing a number's approval stops a notice that's already on its way t
 }
 
 test "a silent gateway loses its turn after an hour, and gets it back if the other number fails" {
-  with_notice(() => {
-    two_in_south = amal_household.replace(`"north","approved":false`, `"south","approved":true`)
-    accept(two_in_south)
+  with_notice(in_three_parts, () => {
+    save_household([number_a, number_b, number_c])
     move_clock(59m)
     expect collect("south").is_empty()
     move_clock(1m)
@@ -388,28 +416,30 @@ test "a silent gateway loses its turn after an hour, and gets it back if the oth
 // ## Calls
 
 test "a household is listed once, with its approved numbers and each notice that it lacks" {
-  with_notice(() => {
-    accept(amal_notice.replace("n1", "n2").replace("03-14", "03-13"))
+  with_notice(in_three_parts, () => {
+    accept(book("n2", "2027-03-13 09:30"))
     expect send("staff", "CALLS") == no_calls
-    set_clock("2030-03-13 10:00")
+    set_clock("2027-03-13 10:00")
+    saturday_text = "أمل، موعدكم يوم السبت 13/03/2027 الساعة 09:30.\n"
+      + "Amal, your appointment is on Saturday 13/03/2027 at 09:30."
     expect send("staff", "CALLS")
       == `OK {"total":1,"households":[{"household":"h1","languages":"both",`
         + `"details":{"name":{"arabic":"أمل","english":"Amal"}},`
         + `"phones":["+962700000001","+962700000003"],"notices":[`
-        + `{"notice":"n2","kind":"notice","appointment":"2030-03-13 09:30",`
-        + `"tell_by":"2030-03-13 09:30","reason":"missed",`
-        + "\"text\":{json.quote(amal_text.replace("14/", "13/"))}},"
-        + `{"notice":"n1","kind":"notice","appointment":"2030-03-14 09:30",`
-        + `"tell_by":"2030-03-14 09:30","reason":"appointment_near",`
-        + "\"text\":{json.quote(amal_text)}}]}]}"
+        + `{"notice":"n2","kind":"notice","appointment":"2027-03-13 09:30",`
+        + `"tell_by":"2027-03-13 09:30","reason":"missed",`
+        + "\"text\":{json.quote(saturday_text)}},"
+        + `{"notice":"n1","kind":"notice","appointment":"2027-03-14 09:30",`
+        + `"tell_by":"2027-03-14 09:30","reason":"appointment_near",`
+        + "\"text\":{json.quote(near_text)}}]}]}"
   })
 }
 
 test "the household with the earliest appointment is listed first" {
-  with_notice(() => {
-    accept(amal_household.replace("true", "false"))
+  with_notice(in_three_parts, () => {
+    save_household(in_three_parts.numbers.map(withdrawn))
     accept(`HOUSEHOLD {"id":"h2","details":{"name":"Omar"},"numbers":[]}`)
-    accept(amal_notice.replace("1\"", "2\"").replace("03-14", "03-13"))
+    accept(book("n2", "2027-03-13 09:30", household: "h2"))
     for (place, expected) in [(`{}`, "h2 h1"), (`{"after":"n2"}`, "h1"), (`{"after":"n1"}`, "")] {
       list: reports.CallList = ask("staff", "CALLS {place}")
       expect list.households.map(call => call.household).join(" ") == expected
@@ -424,7 +454,7 @@ test "the household with the earliest appointment is listed first" {
 }
 
 test "CALLS refuses a field that it doesn't know, and the connection stays open" {
-  with_notice(() => {
+  with_notice(in_three_parts, () => {
     for request in [`CALLS {"skip":0}`, `CALLS {"skip":100}`, `CALLS {"aftr":"n1"}`] {
       expect send("staff", request).starts_with("ERR bad ")
     }
@@ -434,9 +464,9 @@ test "CALLS refuses a field that it doesn't know, and the connection stays open"
 }
 
 test "a notice that was told by phone or canceled isn't sent or listed" {
-  with_notice(() => {
+  with_notice(in_three_parts, () => {
     (verb, status) = each(("CALLED", notices.Status.called), ("CANCEL", notices.Status.canceled))
-    set_clock("2030-03-13 10:00")
+    set_clock("2027-03-13 10:00")
     expect send("staff", verb + ` {"notice":"n2"}`).starts_with("ERR missing ")
     accept(verb + ` {"notice":"n1"}`)
     expect report().status == status
@@ -447,43 +477,6 @@ test "a notice that was told by phone or canceled isn't sent or listed" {
 
 // ## Withdrawn numbers
 
-const number_a = `{"phone":"+962700000001","gateway":"north","approved":true}`
-const number_b = `{"phone":"+962700000002","gateway":"south","approved":true}`
-
-const example_template =
-  `TEMPLATE {"id":"visit","arabic":"{name}، موعدكم يوم {weekday} {date} الساعة {time}.",`
-    + `"english":"{name}, your appointment is on {weekday} {date} at {time}."}`
-
-const example_move =
-  `TEMPLATE {"id":"moved","arabic":"{name}، تم نقل موعدكم من {old_date} إلى {date} الساعة {time}.",`
-    + `"english":"{name}, your appointment of {old_date} has moved to {date} at {time}."}`
-
-const example_notice =
-  `NOTICE {"id":"n1","household":"h1","template":"visit","appointment":"2027-03-20 09:30"}`
-
-fn save_limits(gateway: Str, gsm7: Int, ucs2: Int) {
-  limits = "\{\"gsm7\":{gsm7},\"ucs2\":{ucs2}}"
-  accept("GATEWAY \{\"id\":\"{gateway}\",\"limits\":{limits}}")
-}
-
-fn save_numbers(numbers: [Str], household: Str = "h1") {
-  request = `HOUSEHOLD {"id":"ID","details":{"name":{"arabic":"أمل","english":"Amal"}},`
-    + `"numbers":[NUMBERS]}`
-  accept(request.replace("ID", household).replace("NUMBERS", numbers.join(",")))
-}
-
-// Runs the scenario at 09:00, with README.md's notice in two parts, ten days ahead.
-fn with_example(numbers: [Str], scenario: fn()) {
-  with_server(() => {
-    set_clock("2027-03-10 09:00")
-    for gateway in ["north", "south"] { save_limits(gateway, 160, 70) }
-    accept(example_template)
-    save_numbers(numbers)
-    accept(example_notice)
-    scenario()
-  })
-}
-
 fn expect_withdrawn(phones: [households.Phone]) {
   [call] = call_list().households else panic("one household should be listed")
   expect call.household == "h1" and call.phones == phones
@@ -491,17 +484,17 @@ fn expect_withdrawn(phones: [households.Phone]) {
 }
 
 test "a household is called if the number that got its notice is replaced" {
-  with_example([number_a], () => {
+  with_notice(() => {
     deliver("n1")
-    save_numbers([number_b])
+    save_household([number_b])
     for _ in 0..2 {
       expect_withdrawn(["+962700000002"])
       expect report().status == :delivered and collect("south").is_empty()
       restart()
     }
 
-    set_clock("2027-03-20 09:30")
-    save_numbers([number_a, number_b])
+    set_clock(far_visit)
+    save_household([number_a, number_b])
     expect_withdrawn(["+962700000001", "+962700000002"])
     accept(each("CALLED", "CANCEL") + ` {"notice":"n1"}`)
     expect send("staff", "CALLS") == no_calls
@@ -509,31 +502,31 @@ test "a household is called if the number that got its notice is replaced" {
 }
 
 test "approving the phone on any gateway ends the call, and a withdrawal after the visit makes none" {
-  with_example([number_a], () => {
+  with_notice(() => {
     deliver("n1")
-    save_numbers([number_a.replace("true", "false")])
+    save_household([withdrawn(number_a)])
     expect_withdrawn([])
-    save_numbers([number_a.replace("north", "south")])
+    save_household([Number { ..number_a, gateway: "south" }])
     expect send("staff", "CALLS") == no_calls
 
-    set_clock("2027-03-20 09:30")
-    save_numbers([])
+    set_clock(far_visit)
+    save_household([])
     send_receipt("north", "n1", 1, 1)
     expect send("staff", "CALLS") == no_calls
   })
 }
 
 test "a late receipt that completes another approved phone ends the call, until the appointment" {
-  with_example([number_a, number_b], () => {
+  with_notice(Setup { numbers: [number_a, number_b] }, () => {
     for _ in 0..3 {
       expect collect("north").size == 1
       move_clock(10m)
     }
 
     deliver("n1", "south", attempt: 2)
-    save_numbers([number_a])
+    save_household([number_a])
     is_too_late = each(false, true)
-    if is_too_late { set_clock("2027-03-20 09:30") }
+    if is_too_late { set_clock(far_visit) }
     for part in 1..=2 {
       expect_withdrawn(["+962700000001"])
       send_receipt("north", "n1", 1, part)
@@ -544,9 +537,9 @@ test "a late receipt that completes another approved phone ends the call, until 
 }
 
 test "if the receipts come after the withdrawal, the household is listed until its new number has it" {
-  with_example([number_a], () => {
+  with_notice(() => {
     expect collect("north").size == 1
-    save_numbers([number_b])
+    save_household([number_b])
     for part in 1..=2 {
       expect send("staff", "CALLS") == no_calls
       send_receipt("north", "n1", 1, part)
@@ -560,9 +553,9 @@ test "if the receipts come after the withdrawal, the household is listed until i
 }
 
 test "a withdrawal is still listed if the clock is put back" {
-  with_example([number_a], () => {
+  with_notice(() => {
     deliver("n1")
-    save_numbers([])
+    save_household([])
     move_clock(each(-30s, -2h))
     expect_withdrawn([])
   })
@@ -572,10 +565,10 @@ test "a withdrawal is still listed if the clock is put back" {
 
 test "correcting a mistyped limit lets every notice that it stopped go out" {
   set_time_limit(120s)
-  with_example([number_a], () => {
+  with_notice(() => {
     for index in 2..=500 {
-      save_numbers([number_a], "h{index}")
-      accept(example_notice.replace("1\"", "{index}\""))
+      save_household([number_a], "h{index}")
+      accept(book("n{index}", far_visit, household: "h{index}"))
     }
 
     collect_100 = `COLLECT {"max_notices":100}`
@@ -595,7 +588,7 @@ test "correcting a mistyped limit lets every notice that it stopped go out" {
 }
 
 test "a number that comes back waits for the one being tried, and then gets its missing parts" {
-  with_example([number_a, number_b], () => {
+  with_notice(Setup { numbers: [number_a, number_b] }, () => {
     expect collect("north").size == 1
     send_receipt("north", "n1", 1, 1)
     save_limits("north", 160, 7)
@@ -614,7 +607,7 @@ test "a number that comes back waits for the one being tried, and then gets its 
 }
 
 test "raising a limit doesn't bring back a number that's unreachable" {
-  with_example([number_a], () => {
+  with_notice(() => {
     expect collect("north").size == 1
     send_receipt("north", "n1", 1, 1, :unreachable)
     save_limits("north", 200, 100)
@@ -635,8 +628,8 @@ fn deadlines_at(local_time: Str) -> List<Text> {
 }
 
 test "parts have to be sent within ten minutes, and before the appointment and quiet hours" {
-  with_example([number_a], () => {
-    accept(example_notice.replace("n1", "n2").replace("20 09:30", "10 09:04"))
+  with_notice(() => {
+    accept(book("n2", "2027-03-10 09:04"))
     expect deadlines_at("2027-03-10 09:00")
       == ["n1 2027-03-10T06:10:00.000Z", "n2 2027-03-10T06:04:00.000Z"]
     expect deadlines_at("2027-03-10 20:55") == ["n1 2027-03-10T18:00:00.000Z"]
@@ -644,7 +637,7 @@ test "parts have to be sent within ten minutes, and before the appointment and q
 }
 
 test "putting the clock back before a COLLECT gives the gateway no longer" {
-  with_example([number_a], () => {
+  with_notice(() => {
     set_clock("2027-03-10 10:00")
     move_clock(30s)
     save_limits("south", 161, 70)
@@ -654,36 +647,11 @@ test "putting the clock back before a COLLECT gives the gateway no longer" {
 
 // ## Moves and call-offs
 
-const old_visit = "2027-03-14 09:30"
 const new_visit = "2027-03-28 11:00"
 const moved_text = "Amal, your appointment of 14/03/2027 has moved to 28/03/2027 at 11:00."
 
-const english_household = `HOUSEHOLD {"id":"h1","languages":"english",`
-  + `"details":{"name":{"arabic":"أمل","english":"Amal"}},"numbers":[`
-  + number_a
-  + `]}`
-
-fn save_template(id: Str, english: Str) {
-  accept("TEMPLATE \{\"id\":\"{id}\",\"arabic\":\"موعد\",\"english\":\"{english}\"}")
-}
-
-// Runs the scenario at 09:00, with a notice of one part, n1, four days ahead.
-fn with_booking(scenario: fn()) {
-  with_server(() => {
-    set_clock("2027-03-10 09:00")
-    save_limits("north", 160, 70)
-    save_template("moved", `{name}, your appointment of {old_date} has moved to {date} at {time}.`)
-    save_template(
-      "off",
-      `{name}, your appointment of {old_weekday} {old_date} at {old_time} is called off.`,
-    )
-    for request in [example_template, english_household, book("n1", old_visit)] { accept(request) }
-    scenario()
-  })
-}
-
 test "a refused correction changes nothing" {
-  with_booking(() => {
+  with_notice(in_one_part, () => {
     save_template("desk", `Desk {desk}`)
     for (request, code) in [
       (move("n1", "m1", "2027-03-09 11:00"), "bad"),
@@ -704,9 +672,9 @@ test "a refused correction changes nothing" {
 }
 
 test "a replaced notice can't be ended or replaced again, but any request can be repeated" {
-  with_booking(() => {
+  with_notice(in_one_part, () => {
     for _ in 0..2 {
-      for request in [move("n1", "m1", new_visit), call_off("m1", "c1"), book("n1", old_visit)] {
+      for request in [move("n1", "m1", new_visit), call_off("m1", "c1"), book("n1", near_visit)] {
         accept(request)
       }
     }
@@ -732,7 +700,7 @@ test "a replaced notice can't be ended or replaced again, but any request can be
     expect report("c1").appointment == new_visit
 
     set_clock("2027-04-01 09:00")
-    for request in [move("n1", "m1", new_visit), call_off("m1", "c1"), book("n1", old_visit)] {
+    for request in [move("n1", "m1", new_visit), call_off("m1", "c1"), book("n1", near_visit)] {
       accept(request)
     }
 
@@ -741,15 +709,15 @@ test "a replaced notice can't be ended or replaced again, but any request can be
 }
 
 test "any other use of a taken id is refused, however alike the requests are" {
-  with_booking(() => {
-    accept(move("n1", "m1", old_visit, "visit"))
+  with_notice(in_one_part, () => {
+    accept(move("n1", "m1", near_visit, "visit"))
     for request in [
       move("n1", "m1", new_visit, "visit"),
-      move("n1", "m1", old_visit),
-      move("n9", "m1", old_visit, "visit"),
-      with_details(move("n1", "m1", old_visit, "visit"), `{"name":"Amal"}`),
+      move("n1", "m1", near_visit),
+      move("n9", "m1", near_visit, "visit"),
+      with_details(move("n1", "m1", near_visit, "visit"), `{"name":"Amal"}`),
       call_off("n1", "m1", "visit"),
-      book("m1", old_visit),
+      book("m1", near_visit),
     ] {
       expect send("staff", request) == `ERR exists "there's already a different notice m1"`
     }
@@ -757,30 +725,31 @@ test "any other use of a taken id is refused, however alike the requests are" {
 }
 
 test "a correction has its household's current details, then the replaced notice's, then its own" {
-  with_booking(() => {
-    household = english_household.replace(`"name"`, `"place":"Amman","desk":"1","name"`)
-    accept(household)
+  with_notice(in_one_part, () => {
+    at_desk_1 = `{"name":"Amal","place":"Amman","desk":"1"}`
+    at_desk_2 = `{"name":"Amal","place":"Amman","desk":"2"}`
+    save_household([number_a], languages: "english", details: at_desk_1)
     save_template("where", `{name}: {place}, desk {desk}`)
-    accept(with_details(book("n2", old_visit, "where"), `{"place":"Irbid"}`))
-    accept(household.replace(`"1"`, `"2"`))
-    accept(move("n2", "m1", old_visit, "where"))
+    accept(with_details(book("n2", near_visit, "where"), `{"place":"Irbid"}`))
+    save_household([number_a], languages: "english", details: at_desk_2)
+    accept(move("n2", "m1", near_visit, "where"))
     expect report("m1").text == "Amal: Irbid, desk 2"
 
-    accept(with_details(move("m1", "m2", old_visit, "where"), `{"place":"Zarqa"}`))
-    last = move("m2", "m3", old_visit, "where")
+    accept(with_details(move("m1", "m2", near_visit, "where"), `{"place":"Zarqa"}`))
+    last = move("m2", "m3", near_visit, "where")
     for _ in 0..2 { accept(with_details(last, `{"desk":"5"}`)) }
     expect report("m3").text == "Amal: Zarqa, desk 5"
     expect send("staff", with_details(last, `{"desk":"5","place":"Zarqa"}`))
       .starts_with("ERR exists ")
 
-    accept(household.replace_first("english", "both"))
+    save_household([number_a], languages: "both", details: at_desk_1)
     accept(call_off("m3", "c1", "where"))
     expect report("c1").text == "موعد\nAmal: Zarqa, desk 5"
   })
 }
 
 test "a date that was never tried is mentioned only if it stood as CALLED" {
-  with_booking(() => {
+  with_notice(in_one_part, () => {
     (verbs, day) = each(("", 14), ("CALLED", 21), ("CALLED CANCEL", 14), ("CANCEL CALLED", 21))
     accept(move("n1", "m1", "2027-03-21 11:00"))
     for verb in verbs.words() { accept(about(verb, "m1")) }
@@ -791,9 +760,9 @@ test "a date that was never tried is mentioned only if it stood as CALLED" {
 }
 
 test "old_date overrides a detail in a correction, and is an ordinary one in a notice" {
-  with_booking(() => {
+  with_notice(in_one_part, () => {
     details = `{"old_date":"last week"}`
-    notice = book("n2", old_visit, "moved")
+    notice = book("n2", near_visit, "moved")
     expect send("staff", notice) == `ERR missing "there's no detail for {old_date}"`
     accept(with_details(notice, details))
     expect report("n2").text.contains("of last week has moved")
@@ -803,8 +772,8 @@ test "old_date overrides a detail in a correction, and is an ordinary one in a n
 }
 
 // Runs the scenario at 09:05, when n1 has been delivered by a try at 09:00.
-fn with_delivered_booking(scenario: fn()) {
-  with_booking(() => {
+fn after_delivery(scenario: fn()) {
+  with_notice(in_one_part, () => {
     deliver("n1", parts: 1)
     move_clock(5m)
     scenario()
@@ -812,10 +781,10 @@ fn with_delivered_booking(scenario: fn()) {
 }
 
 test "an undelivered move is listed a day before the old appointment, and in that one's place" {
-  with_delivered_booking(() => {
+  after_delivery(() => {
     accept(move("n1", "m1", new_visit))
-    accept(english_household.replace("h1", "h0"))
-    accept(book("n0", "2027-03-14 10:00").replace("h1", "h0"))
+    save_household([number_a], "h0", languages: "english")
+    accept(book("n0", "2027-03-14 10:00", household: "h0"))
     set_clock("2027-03-13 09:29")
     expect listed().is_empty()
     set_clock("2027-03-13 09:30")
@@ -824,7 +793,7 @@ test "an undelivered move is listed a day before the old appointment, and in tha
         notice: "m1",
         kind: :move,
         appointment: new_visit,
-        tell_by: old_visit,
+        tell_by: near_visit,
         reason: :appointment_near,
         text: moved_text,
       },
@@ -841,8 +810,8 @@ test "an undelivered move is listed a day before the old appointment, and in tha
 }
 
 test "a missed appointment can be moved, but not called off" {
-  with_booking(() => {
-    set_clock(old_visit)
+  with_notice(in_one_part, () => {
+    set_clock(near_visit)
     expect listed() == ["h1 n1 missed"]
     expect send("staff", call_off("n1", "c1")) == `ERR bad "the appointment has passed"`
     accept(move("n1", "m1", new_visit))
@@ -852,33 +821,33 @@ test "a missed appointment can be moved, but not called off" {
 }
 
 test "once the earliest appointment in a chain has passed, tell_by is the next earliest" {
-  with_booking(() => {
+  with_notice(in_one_part, () => {
     accept(move("n1", "m1", "2027-03-21 11:00"))
     accept(move("m1", "m2", new_visit))
     set_clock("2027-03-15 09:00")
     accept(call_off("m2", "c1"))
-    expect report("m2").tell_by == old_visit and report("c1").tell_by == "2027-03-21 11:00"
+    expect report("m2").tell_by == near_visit and report("c1").tell_by == "2027-03-21 11:00"
   })
 }
 
 test "a move waits ten minutes from the old try, through a restart and a change of number" {
-  with_delivered_booking(() => {
+  after_delivery(() => {
     accept(move("n1", "m1", new_visit))
     expect report().status == :replaced and report().replaced_by == "m1"
     m1 = report("m1")
     expect m1.status == :sending and m1.kind == :move and m1.replaces == "n1"
-    expect m1.tell_by == old_visit
+    expect m1.tell_by == near_visit
 
     restart()
     set_clock("2027-03-10 09:06")
-    accept(english_household.replace("0001", "0002"))
+    save_household([Number { ..number_b, gateway: "north" }], languages: "english")
     expect collected_at("09:09").is_empty()
     move_clock(1m)
     [batch] = collect("north") else panic("one notice should be due")
     expect batch.phone == "+962700000002"
     expect batch.parts.map(part => part.text) == ["(1/1) {moved_text}"]
     send_receipt("north", "m1", 1, 1)
-    for appointment in [old_visit, new_visit] {
+    for appointment in [near_visit, new_visit] {
       set_clock(appointment)
       expect listed().is_empty()
     }
@@ -886,7 +855,11 @@ test "a move waits ten minutes from the old try, through a restart and a change 
 }
 
 test "a call-off that doesn't arrive is listed, and can be moved but not called off" {
-  with_delivered_booking(() => {
+  after_delivery(() => {
+    save_template(
+      "off",
+      `{name}, your appointment of {old_weekday} {old_date} at {old_time} is called off.`,
+    )
     accept(call_off("n1", "c1"))
     for time in ["09:10", "09:20", "09:30"] { expect collected_at(time) == ["c1"] }
     expect collected_at("09:40").is_empty() and listed() == ["h1 c1 no_number_left"]
@@ -902,11 +875,11 @@ test "a call-off that doesn't arrive is listed, and can be moved but not called 
 }
 
 test "a move of a move waits for the whole chain, and names the last date that went out" {
-  with_delivered_booking(() => {
+  after_delivery(() => {
     accept(move("n1", "m1", "2027-03-21 11:00"))
     move_clock(1m)
     accept(move("m1", "m2", new_visit))
-    expect report("m2").text == moved_text and report("m2").tell_by == old_visit
+    expect report("m2").text == moved_text and report("m2").tell_by == near_visit
     expect collected_at("09:09").is_empty() and collected_at("09:10") == ["m2"]
 
     move_clock(2m)
@@ -919,7 +892,7 @@ test "a move of a move waits for the whole chain, and names the last date that w
 }
 
 test "a replaced notice's late receipt is recorded, but it's never listed" {
-  with_booking(() => {
+  with_notice(in_one_part, () => {
     expect collected() == ["n1"]
     move_clock(1m)
     accept(call_off("n1", "c1"))
@@ -928,13 +901,13 @@ test "a replaced notice's late receipt is recorded, but it's never listed" {
     expect report().attempts[0].parts == [:delivered] and report().status == :replaced
     expect report("c1").status == :sending and collected_at("09:10") == ["c1"]
     send_receipt("north", "c1", 1, 1)
-    accept(english_household.replace("true", "false"))
+    save_household([withdrawn(number_a)], languages: "english")
     expect listed() == ["h1 c1 number_withdrawn"]
   })
 }
 
 test "a correction isn't released if the clock is put back to when the old parts may be sent" {
-  with_delivered_booking(() => {
+  after_delivery(() => {
     accept(move("n1", "m1", new_visit))
     move_clock(5m)
     save_limits("north", 161, 70)
@@ -944,7 +917,7 @@ test "a correction isn't released if the clock is put back to when the old parts
 }
 
 test "of several corrections sent at once, one replaces the notice and only its repeat is accepted" {
-  with_booking(() => {
+  with_notice(in_one_part, () => {
     ids = ["m1", "m1", "m2", "c1"]
     requests = [
       move("n1", "m1", new_visit),
@@ -971,7 +944,7 @@ test "of several corrections sent at once, one replaces the notice and only its 
 }
 
 test "whatever fails, a move is saved whole or not at all, and can be sent again" {
-  with_booking(() => {
+  with_notice(in_one_part, () => {
     reply = simulate(() => send("staff", move("n1", "m1", new_visit)))
     scenarios.close("staff")
     log_in("staff", "staff")
@@ -988,21 +961,9 @@ test "whatever fails, a move is saved whole or not at all, and can be sent again
 
 const retry_n1 = `RETRY {"notice":"n1"}`
 
-// Runs the scenario at 09:00, with README.md's notice in two parts, three weeks ahead.
-fn with_far_notice(numbers: [Str], scenario: fn()) {
-  with_server(() => {
-    set_clock("2027-03-10 09:00")
-    for gateway in ["north", "south"] { save_limits(gateway, 160, 70) }
-    accept(example_template)
-    save_numbers(numbers)
-    accept(book("n1", "2027-03-31 09:30"))
-    scenario()
-  })
-}
-
 // Runs the scenario at 14:00, when n1 has run out with only its first part delivered.
-fn with_spent_notice(scenario: fn()) {
-  with_far_notice([number_a], () => {
+fn after_running_out(scenario: fn()) {
+  with_notice(() => {
     expect collected() == ["n1"]
     send_receipt("north", "n1", 1, 1)
     move_clock(10m)
@@ -1021,7 +982,7 @@ fn expect_idle_retry(reply: Str, notice: Str = "n1") {
 }
 
 test "RETRY takes a notice off the call list, and sends just its missing part" {
-  with_spent_notice(() => {
+  after_running_out(() => {
     accept(retry_n1)
     n1 = report()
     expect n1.status == :sending and n1.dropped.is_empty() and listed().is_empty()
@@ -1037,7 +998,7 @@ test "RETRY takes a notice off the call list, and sends just its missing part" {
 }
 
 test "RETRY gives three tries, through a restart, and can be used again when they run out" {
-  with_spent_notice(() => {
+  after_running_out(() => {
     accept(retry_n1)
     restart()
     expect_tries(3, "north", 1, [2])
@@ -1053,7 +1014,7 @@ test "RETRY gives three tries, through a restart, and can be used again when the
 }
 
 test "RETRY brings numbers back in the staff's order, each under its own attempt" {
-  with_far_notice([number_a, number_b], () => {
+  with_notice(Setup { numbers: [number_a, number_b] }, () => {
     expect collected() == ["n1"]
     send_receipt("north", "n1", 1, 1, :unreachable)
     expect_tries(3, "south", 2, [1, 2])
@@ -1066,7 +1027,7 @@ test "RETRY brings numbers back in the staff's order, each under its own attempt
 }
 
 test "a RETRY that finds the notice sending changes nothing, even in its last try's wait" {
-  with_spent_notice(() => {
+  after_running_out(() => {
     accept(retry_n1)
     for tries in 1..=3 {
       expect collected() == ["n1"]
@@ -1081,7 +1042,7 @@ test "a RETRY that finds the notice sending changes nothing, even in its last tr
 }
 
 test "a late receipt after RETRY delivers the notice, which can't then be retried" {
-  with_spent_notice(() => {
+  after_running_out(() => {
     accept(retry_n1)
     send_receipt("north", "n1", 1, 2)
     expect report().status == :delivered and collected().is_empty()
@@ -1090,10 +1051,9 @@ test "a late receipt after RETRY delivers the notice, which can't then be retrie
 }
 
 test "a correction can be retried, but the notice that it replaced can't" {
-  with_far_notice([number_a], () => {
+  with_notice(() => {
     deliver("n1")
     set_clock("2027-03-10 10:00")
-    accept(example_move)
     accept(move("n1", "m1", "2027-04-07 11:00"))
     expect_tries(3, "north", 1, [1, 2])
     before = report("m1")
@@ -1108,7 +1068,7 @@ test "a correction can be retried, but the notice that it replaced can't" {
 }
 
 test "RETRY is refused if the only number doesn't fit, or there's none" {
-  with_far_notice(if each(true, false) { [number_a] } else { [] }, () => {
+  with_notice(Setup { numbers: if each(true, false) { [number_a] } else { [] } }, () => {
     save_limits("north", 1, 1)
     expect collected().is_empty() and report().status == :no_number_left
     expect report().dropped.all(entry => entry.reason is :does_not_fit)
@@ -1118,17 +1078,17 @@ test "RETRY is refused if the only number doesn't fit, or there's none" {
 }
 
 test "RETRY is refused for an unknown notice, a gateway, or a notice that's ended or missed" {
-  with_spent_notice(() => {
+  after_running_out(() => {
     expect send("staff", about("RETRY", "n9")) == `ERR missing "there's no notice n9"`
     expect send("north", retry_n1).starts_with("ERR denied ")
     (verb, status) = each(("CALLED", "called"), ("CANCEL", "canceled"), ("", "missed"))
-    if verb.is_empty() { set_clock("2027-03-31 09:30") } else { accept(about(verb, "n1")) }
+    if verb.is_empty() { set_clock(far_visit) } else { accept(about(verb, "n1")) }
     expect_idle_retry("ERR bad \"n1 is {status}\"")
   })
 }
 
 test "after RETRY, a notice is split again only if its missing part no longer fits" {
-  with_spent_notice(() => {
+  after_running_out(() => {
     save_limits("north", 160, each(7, 60))  // The part that arrived needs more than that.
     accept(retry_n1)
     expect_tries(2, "north", 1, [2])
@@ -1139,7 +1099,7 @@ test "after RETRY, a notice is split again only if its missing part no longer fi
 }
 
 test "a retried notice stays listed in the day before its appointment" {
-  with_spent_notice(() => {
+  after_running_out(() => {
     set_clock("2027-03-30 22:00")
     accept(retry_n1)
     expect report().status == :sending and listed() == ["h1 n1 appointment_near"]
@@ -1147,8 +1107,8 @@ test "a retried notice stays listed in the day before its appointment" {
 }
 
 test "a retried notice stays listed if only a withdrawn phone has it" {
-  with_spent_notice(() => {
-    save_numbers([number_b])
+  after_running_out(() => {
+    save_household([number_b])
     send_receipt("north", "n1", 1, 2)
     expect_tries(3, "south", 2, [1, 2])
     accept(retry_n1)
@@ -1159,7 +1119,7 @@ test "a retried notice stays listed if only a withdrawn phone has it" {
 }
 
 test "RETRY doesn't send to a number within ten minutes of its last try" {
-  with_far_notice([number_a], () => {
+  with_notice(() => {
     expect collected() == ["n1"]
     send_receipt("north", "n1", 1, 1, :unreachable)
     accept(retry_n1)
@@ -1169,7 +1129,7 @@ test "RETRY doesn't send to a number within ten minutes of its last try" {
 }
 
 test "after RETRY, an unreachable receipt drops a number only once it has been tried again" {
-  with_far_notice([number_a], () => {
+  with_notice(() => {
     expect collected() == ["n1"]
     send_receipt("north", "n1", 1, 1, :unreachable)
     set_clock("2027-03-10 09:02")
@@ -1188,23 +1148,23 @@ test "after RETRY, an unreachable receipt drops a number only once it has been t
 }
 
 test "RETRY brings a phone back on its earlier gateway too" {
-  with_far_notice([number_a], () => {
+  with_notice(() => {
     expect_tries(3, "north", 1, [1, 2])
     set_clock("2027-03-10 10:00")
-    save_numbers([number_a.replace("north", "south")])
+    save_household([Number { ..number_a, gateway: "south" }])
     expect_tries(3, "south", 2, [1, 2])
 
     set_clock("2027-03-10 14:00")
     accept(retry_n1)
     expect report().dropped.is_empty() and report().attempts.map(attempt => attempt.tries) == [0, 0]
-    save_numbers([number_a])
+    save_household([number_a])
     expect_tries(3, "north", 1, [1, 2])
     expect collected().is_empty()
   })
 }
 
 test "a notice that's retried, canceled and then found unreachable still opens after a restart" {
-  with_far_notice([number_a, number_b], () => {
+  with_notice(Setup { numbers: [number_a, number_b] }, () => {
     expect_tries(3, "north", 1, [1, 2])
     expect collect("south").size == 1
     send_receipt("south", "n1", 2, 1, :unreachable)
@@ -1216,7 +1176,7 @@ test "a notice that's retried, canceled and then found unreachable still opens a
 }
 
 test "several RETRYs at once, with a gateway collecting, give the notice one new round" {
-  with_spent_notice(() => {
+  after_running_out(() => {
     for i in 0..3 { log_in("staff-{i}", "staff") }
     (replies, sent) = simulate(only: [], () => {
       tasks.all(() => tasks.map_index(3, i => send("staff-{i}", retry_n1)), () => collected())
@@ -1228,7 +1188,7 @@ test "several RETRYs at once, with a gateway collecting, give the notice one new
 }
 
 test "whatever fails, a RETRY is saved whole or not at all, and can be sent again" {
-  with_spent_notice(() => {
+  after_running_out(() => {
     reply = simulate(() => send("staff", retry_n1))
     scenarios.close("staff")
     log_in("staff", "staff")
@@ -1247,20 +1207,8 @@ test "whatever fails, a RETRY is saved whole or not at all, and can be sent agai
 const april_7 = "2027-04-07 11:00"
 const april_14 = "2027-04-14 11:00"
 
-// As `with_far_notice`, with a template for moves, and one for call-offs that names no old date.
-fn with_correctable_notice(scenario: fn()) {
-  with_far_notice([number_a], () => {
-    accept(example_move)
-    accept(
-      `TEMPLATE {"id":"off","arabic":"تم إلغاء موعدكم يوم {date}.",`
-        + `"english":"Your appointment on {date} is called off."}`
-    )
-    scenario()
-  })
-}
-
 // The list has only this notice, with this reason and `untold`.
-fn expect_only_call(notice: Str, reason: Str, untold: Str? = "2027-03-31 09:30") {
+fn expect_only_call(notice: Str, reason: Str, untold: Str? = far_visit) {
   expect listed() == ["h1 {notice} {reason}"]
   reply = send("staff", "CALLS")
   match untold {
@@ -1270,7 +1218,7 @@ fn expect_only_call(notice: Str, reason: Str, untold: Str? = "2027-03-31 09:30")
 }
 
 test "a call-off that names only a date that never went out is listed until staff end it" {
-  with_correctable_notice(() => {
+  with_notice(() => {
     if each(true, false) { deliver("n1") } else { expect collected() == ["n1"] }
     set_clock("2027-03-10 10:00")
     for request in [move("n1", "m1", april_7), call_off("m1", "c1")] { accept(request) }
@@ -1290,7 +1238,7 @@ test "a call-off that names only a date that never went out is listed until staf
 }
 
 test "a date stays untold through later moves, until staff have phoned" {
-  with_correctable_notice(() => {
+  with_notice(() => {
     deliver("n1")
     set_clock("2027-03-10 10:00")
     accept(move("n1", "m1", april_7))
@@ -1313,7 +1261,7 @@ test "a date stays untold through later moves, until staff have phoned" {
 }
 
 test "no date is untold if the text names it, its notice is the one replaced, or none went out" {
-  with_correctable_notice(() => {
+  with_notice(() => {
     run = each(1..=4)
     if run != 4 { deliver("n1") }
     set_clock("2027-03-10 10:00")
@@ -1327,7 +1275,7 @@ test "no date is untold if the text names it, its notice is the one replaced, or
 }
 
 test "a missed call-off of a mistyped date shows the date that the household expects" {
-  with_correctable_notice(() => {
+  with_notice(() => {
     mistyped = "2027-03-11 07:30"
     deliver("n1")
     set_clock("2027-03-10 20:00")
@@ -1343,7 +1291,7 @@ test "a missed call-off of a mistyped date shows the date that the household exp
 }
 
 test "any other reason comes before date_untold, and RETRY leaves the correction listed" {
-  with_correctable_notice(() => {
+  with_notice(() => {
     deliver("n1")
     set_clock("2027-03-10 10:00")
     for request in [move("n1", "m1", april_7), call_off("m1", "c1")] { accept(request) }
@@ -1359,7 +1307,7 @@ test "any other reason comes before date_untold, and RETRY leaves the correction
     for part in 1..=2 { send_receipt("north", "c1", 1, part) }
 
     expect_only_call("c1", if is_late { "delivered_late" } else { "date_untold" })
-    save_numbers([])
+    save_household([])
     expect_only_call("c1", if is_late { "delivered_late" } else { "number_withdrawn" })
   })
 }
