@@ -1,12 +1,12 @@
 // What the scenes send to the server and read from it, as staff and as gateways.
 import json
 import server/scenarios { checkpoint, move_clock, power_loss, start, write_bytes }
-import ./gateways { Batch, Position, Receipt }
-import ./helpers { at }
-import ./households { Number }
-import ./ids { Id }
-import ./notices { Outcome }
-import ./reports
+import ../gateways { Batch, Position, Receipt }
+import ../helpers { at }
+import ../households { Number }
+import ../ids { Id }
+import ../notices { Outcome }
+import ../reports
 
 // Sends a request on the named connection, which stays open. Returns the reply, which is empty if
 // there wasn't one.
