@@ -2,12 +2,13 @@
 // and the scenes about connections, and scenes/ has the rest, by subject.
 import server/scenarios { checkpoint, send_sigterm, set_disk_fault, write_bytes }
 import ./alphabets { Limits }
+import ./gateways { Batch }
 import ./helpers { usual_limits }
 import ./households { Number }
 import ./protocol
 import ./scenes/client {
-  accept, book, listed, log_everyone_in, log_in, save_household, save_limits, save_template, send,
-  set_clock,
+  accept, ask, report, book, listed, log_everyone_in, log_in, save_household, save_limits,
+  save_template, send, set_clock,
 }
 
 with scenarios
@@ -16,10 +17,10 @@ const settings: [Str] = [
   "--listen",
   "127.0.0.1:8090",
   "STAFF_TOKENS=rana:test-token-of-staff",
-  "GATEWAY_TOKENS=north:test-token-of-north,south:test-token-of-south",
+  "GATEWAY_TOKENS=north:test-token-of-north,south:test-token-of-south,east:test-token-of-east",
 ]
 
-// Runs the scenario with a connection for staff and one for each gateway, all logged in.
+// Runs the scenario with a connection each for staff, north and south, all logged in.
 pub fn with_server(scenario: fn()) {
   scenarios.run(main, settings: settings, () => {
     log_everyone_in()
@@ -177,20 +178,23 @@ test "a gateway can't use any of the staff's commands" {
   })
 }
 
-test "a household's numbers are checked" {
-  with_server(() => {
-    accept(north_gateway)
-    household = `HOUSEHOLD {"id":"h1","numbers":[NUMBERS]}`
-    number = `{"phone":"+962700000001","gateway":"north","approved":true}`
-    for (numbers, reply) in [
-      (number.replace("north", "west"), `ERR missing "there's no gateway west"`),
-      (number.replace("+962", "0"), "ERR bad "),
-      (number.replace(`,"approved":true`, ""), "ERR bad "),
-      ("{number},{number.replace("true", "false")}", `ERR bad "+962700000001 is listed twice"`),
-    ] {
-      expect send("staff", household.replace("NUMBERS", numbers)).starts_with(reply)
+test "a gateway that has a token but no limits is refused, and keeps its connection" {
+  with_notice(() => {
+    log_in("east", "east")
+    expect send("east", "COLLECT") == `ERR missing "there's no gateway east"`
+    save_limits("east", 160, 70)
+    expect send("east", "COLLECT") == "OK []"
+  })
+}
+
+test "max_notices is 1 to 100, and a verb may be in small letters on a line that ends in CR LF" {
+  with_notice(() => {
+    for request in [`COLLECT {"max_notices":0}`, `COLLECT {"max_notices":101}`] {
+      expect send("north", request).starts_with("ERR bad ")
     }
 
-    accept(household.replace("NUMBERS", number))
+    expect report().attempts.is_empty()
+    batches: List<Batch> = ask("north", "collect\r")
+    expect batches.map(batch => batch.notice) == ["n1"]
   })
 }

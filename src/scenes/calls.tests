@@ -8,8 +8,8 @@ import ../main {
 import ../notices
 import ../reports
 import ./client {
-  accept, ask, book, call_list, collect, deliver, listed, no_calls, report, restart, save_household,
-  send, send_receipt, set_clock,
+  about, accept, ask, book, call_list, collect, deliver, listed, no_calls, report, restart,
+  save_household, send, send_receipt, set_clock,
 }
 
 with scenarios
@@ -74,7 +74,20 @@ test "a notice that was told by phone or canceled isn't sent or listed" {
   })
 }
 
-// ## Withdrawn numbers
+test "STATUS goes by the later of CALLED and CANCEL, but CALLED doesn't hide a delivery" {
+  with_notice(() => {
+    is_delivered = each(false, true)
+    if is_delivered { deliver("n1") }
+    after_call = if is_delivered { "delivered" } else { "called" }
+    for (verb, status) in [("CANCEL", "canceled"), ("CALLED", after_call), ("CANCEL", "canceled")] {
+      accept(about(verb, "n1"))
+      expect report().status.name == status
+      expect send("staff", "CALLS") == no_calls and collect("north").is_empty()
+    }
+  })
+}
+
+// ## Withdrawn phones
 
 fn expect_withdrawn(phones: [Phone]) {
   [call] = call_list().households else panic("one household should be listed")

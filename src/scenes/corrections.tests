@@ -431,3 +431,30 @@ test "any other reason comes before date_untold, and RETRY leaves the correction
     expect_only_call("c1", if is_late { "delivered_late" } else { "number_withdrawn" })
   })
 }
+
+test "a receipt that comes after a correction was made doesn't change its untold date" {
+  with_notice(() => {
+    deliver("n1")
+    set_clock("2027-03-10 10:00")
+    accept(move("n1", "m1", april_7))
+    expect collected() == ["m1"]
+    set_clock("2027-03-10 10:01")
+    accept(call_off("m1", "c1"))
+    expect_only_call("c1", "date_untold")
+    for part in 1..=2 { send_receipt("north", "m1", 1, part) }
+    expect report("m1").attempts[0].parts == [:delivered, :delivered]
+    expect_only_call("c1", "date_untold")
+  })
+}
+
+test "a detail tells the old date only if it's written as the date placeholder writes it" {
+  with_notice(() => {
+    (details, is_told) = each((`{"gone":"31-03-2027"}`, false), (`{"gone":"31/03/2027"}`, true))
+    deliver("n1")
+    set_clock("2027-03-10 10:00")
+    save_template("both-off", `{date} and {gone} are called off.`, `تم إلغاء {date} و {gone}.`)
+    accept(move("n1", "m1", april_7))
+    accept(with_details(call_off("m1", "c1", "both-off"), details))
+    if is_told { expect listed().is_empty() } else { expect_only_call("c1", "date_untold") }
+  })
+}

@@ -6,15 +6,56 @@ import ../gateways { Batch }
 import ../households { Number }
 import ../main {
   Setup, far_visit, in_three_parts, near_text, near_visit, number_a, number_b, number_c,
-  with_notice, withdrawn,
+  with_notice, with_server, withdrawn,
 }
 import ../reports
 import ./client {
-  accept, ask, book, call_list, collect, log_in, part_numbers, receipt, report, save_household,
-  save_limits, save_template, send, send_receipt, set_clock, with_details,
+  accept, ask, book, call_list, collect, collected_at, log_in, part_numbers, receipt, report,
+  save_household, save_limits, save_template, send, send_receipt, set_clock, with_details,
 }
 
 with scenarios
+
+// ## Households
+
+test "a household's numbers are checked" {
+  with_server(() => {
+    save_limits("north", 160, 70)
+    household = `HOUSEHOLD {"id":"h1","numbers":[NUMBERS]}`
+    number = `{"phone":"+962700000001","gateway":"north","approved":true}`
+    for (numbers, reply) in [
+      (number.replace("north", "west"), `ERR missing "there's no gateway west"`),
+      (number.replace("+962", "0"), "ERR bad "),
+      (number.replace(`,"approved":true`, ""), "ERR bad "),
+      ("{number},{number.replace("true", "false")}", `ERR bad "+962700000001 is listed twice"`),
+    ] {
+      expect send("staff", household.replace("NUMBERS", numbers)).starts_with(reply)
+    }
+
+    accept(household.replace("NUMBERS", number))
+  })
+}
+
+test "a household may have ten numbers, but not eleven" {
+  with_notice(() => {
+    numbers = List.filled_by(11, index => Number { ..number_a, phone: "+9627000000{10 + index}" })
+    expect send("staff", "HOUSEHOLD \{\"id\":\"h1\",\"numbers\":{json.encode(numbers)}}")
+      .starts_with("ERR bad ")
+    save_household(numbers[..10])
+  })
+}
+
+test "HOUSEHOLD puts back the defaults for what it leaves out, and rewords no notice" {
+  with_notice(Setup { languages: "english" }, () => {
+    accept("HOUSEHOLD \{\"id\":\"h1\",\"numbers\":[{json.encode(number_a)}]}")
+    expect send("staff", book("n2", far_visit)) == `ERR missing "there's no detail for {name}"`
+    accept(with_details(book("n2", far_visit), `{"name":"Omar"}`))
+    expect report("n2").text
+      == "Omar، موعدكم يوم الأربعاء 31/03/2027 الساعة 09:30.\n"
+        + "Omar, your appointment is on Wednesday 31/03/2027 at 09:30."
+    expect report().text == "Amal, your appointment is on Wednesday 31/03/2027 at 09:30."
+  })
+}
 
 // ## Notices
 
@@ -224,6 +265,25 @@ test "a silent gateway loses its turn after an hour, and gets it back if the oth
 
     send_receipt("south", "n1", 1, 1, :unreachable)
     expect collect("north").map(batch => batch.phone) == ["+962700000001"]
+  })
+}
+
+test "a phone starts afresh on another gateway, and goes on where it was if it's moved back" {
+  with_notice(() => {
+    expect part_numbers(collect("north")) == [1, 2]
+    send_receipt("north", "n1", 1, 1)
+    set_clock("2027-03-10 09:01")
+    save_household([Number { ..number_a, gateway: "south" }])
+    by_south = collect("south")
+    expect part_numbers(by_south) == [1, 2] and by_south[0].attempt == 2
+
+    set_clock("2027-03-10 09:02")
+    save_household([number_a])
+    expect collected_at("09:09").is_empty()
+    move_clock(1m)
+    by_north = collect("north")
+    expect part_numbers(by_north) == [2] and by_north[0].attempt == 1
+    expect report().attempts.map(attempt => attempt.tries) == [2, 1]
   })
 }
 
