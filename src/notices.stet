@@ -6,14 +6,13 @@ import ./alphabets { Limits }
 import ./attempts { Attempt }
 import ./households { Contact, Phone }
 import ./ids { Id }
-import ./jordan
 import ./orders { Order, earliest_moment }
 import ./parts
 import ./quiet_hours { QuietHours }
+import ./takeovers { gateway_wait, overdue_cutoff }
 
 const max_tries = 3
 const receipt_wait = 10m
-const gateway_wait = 1h
 pub const call_ahead = 24h
 
 // Nothing recalls the parts that a gateway holds, so it may hold them only this long.
@@ -42,7 +41,9 @@ pub type Notice {
   pub readonly closure: Closure? = none,
   has_expired: Bool = false,      // This takes it out of the gateways' queues.
   stays_withdrawn: Bool = false,  // Receipts came too late to take it off the call list.
-  // When each gateway first had a number. Empty until they change.
+  // For each gateway, the moment that staff first gave this notice a number on it, since it can't
+  // take over before then. That's `earliest_moment` for the numbers that the notice began with. The
+  // map is empty until the numbers first change.
   joined: Map<Id, Moment> = Map(),
 } where not text.is_empty()
   // It counts as delivered only when every part has reached the same number.
@@ -324,19 +325,6 @@ pub fn Notice.next_contact(self) -> Contact? {
 // The gateway whose turn it is.
 fn Notice.turn(self) -> Id? { @next_contact()?.gateway }
 
-// A notice that has been due since this moment was left too long by its gateway, which may be down.
-// Just after quiet hours there's no such moment, since no gateway has had its chance yet.
-pub fn overdue_cutoff(quiet: QuietHours, now: Moment) -> Moment? {
-  claim result is none or result == now - 1h
-  claim if jordan.is_covered(now) and jordan.is_covered(now - 1h) {
-    (result is not none) == (quiet.leave_free(now - 1h, now) and not quiet.cover(now))
-  }
-
-  cutoff = now - gateway_wait
-  if cutoff + gateway_wait != now { return none }  // Subtracting stops at the earliest Moment.
-  if quiet.include(cutoff) or quiet.next_start(cutoff) <= now { none } else { cutoff }
-}
-
 // This gateway has a number to try, but it's another's turn.
 pub fn Notice.is_on_standby(self, gateway: Id) -> Bool {
   claim result == (@has_route_by(gateway) and @turn() != gateway)
@@ -344,40 +332,11 @@ pub fn Notice.is_on_standby(self, gateway: Id) -> Bool {
   @turn() != gateway and @remaining_contacts().any(contact => contact.gateway == gateway)
 }
 
-// The start of the hour after which this gateway can take over. That hour begins when the notice
-// falls due, but can't end before the gateway has one of its numbers.
+// The start of the hour after which this gateway can take over. It's when the notice falls due, or
+// an hour before the gateway had one of its numbers if that's later.
 pub fn Notice.standby_since(self, gateway: Id) -> Moment {
   joined = @joined.get(gateway) else return @due
   max(@due, joined - gateway_wait)
-}
-
-// The first moment at which a notice that's been on standby since then can be taken over.
-pub fn first_takeover(quiet: QuietHours, since: Moment) -> Moment {
-  claim if jordan.is_covered(since) and jordan.is_covered(since + 1h) {
-    every then: Moment {
-      if can_take_over(quiet, since, then) { result <= then }
-    }
-  }
-
-  hour_end = since + gateway_wait
-  if overdue_cutoff(quiet, hour_end) is not none { return hour_end }
-  end = quiet.next_end(since)
-
-  // Quiet hours cut into that first hour, so no hour that begins before they end is free of them.
-  prove if jordan.is_covered(since) and jordan.is_covered(hour_end) {
-    every then: Moment {
-      if hour_end <= then and then - 1h < end {
-        quiet.cover(then - 1h) or not quiet.leave_free(then - 1h, then) or quiet.cover(then)
-      }
-    }
-  }
-
-  end + gateway_wait
-}
-
-// A full hour has gone by since, and the last one had no quiet moment.
-pub spec fn can_take_over(quiet: QuietHours, since: Moment, now: Moment) -> Bool {
-  since + 1h <= now and quiet.leave_free(now - 1h, now) and not quiet.cover(now)
 }
 
 fn Notice.contact_for(self, gateway: Id, quiet: QuietHours, now: Moment) -> Contact? {

@@ -10,6 +10,7 @@ import ./notices { Notice, call_ahead }
 import ./orders { Place }
 import ./quiet_hours { QuietHours }
 import ./rejection { Rejection }
+import ./takeovers
 import ./templates { Bilingual }
 
 // A command that rewrites many notices stops here, as the store refuses a change of over 64 MiB.
@@ -283,7 +284,7 @@ pub fn State.next_notice_for(self, gateway: Id, quiet: QuietHours, now: Moment) 
       result is some(found)
         and ((@queued_since(found, gateway) is some(first) and first <= since)
           or (@standby_since(found, gateway) is some(first)
-            and notices.first_takeover(quiet, first) < since))
+            and takeovers.first_takeover(quiet, first) < since))
     }
   }
 
@@ -292,7 +293,7 @@ pub fn State.next_notice_for(self, gateway: Id, quiet: QuietHours, now: Moment) 
       and jordan.is_covered(other.since)
       and jordan.is_covered(other.since + 1h) {
     result is some(found) and @notices.row(found) is some(first) and every then: Moment {
-      if notices.can_take_over(quiet, other.since, then) { first.due <= then }
+      if takeovers.can_take_over(quiet, other.since, then) { first.due <= then }
     }
   }
 
@@ -300,7 +301,7 @@ pub fn State.next_notice_for(self, gateway: Id, quiet: QuietHours, now: Moment) 
   own = @first_in_queue(gateway) else return overdue?.id
   due = @notices.read(own, notice => notice.due) else panic("the index has only notices that exist")
   if due > now { return overdue?.id }
-  if overdue is some(other) and notices.first_takeover(quiet, other.since) < due {
+  if overdue is some(other) and takeovers.first_takeover(quiet, other.since) < due {
     other.id
   } else {
     own
@@ -326,7 +327,7 @@ fn State.first_overdue(self, gateway: Id, quiet: QuietHours, now: Moment) -> Ove
     @standby_since(first.id, gateway) == first.since and @is_offered(first.id, gateway, quiet, now)
   }
 
-  cutoff = try notices.overdue_cutoff(quiet, now)
+  cutoff = try takeovers.overdue_cutoff(quiet, now)
   id = try @notices.all_by(it => it.standby).under(gateway).limit(1).keys().first()
   since = @notices.read(id, notice => {
     if not notice.is_on_standby(gateway) { panic("the index has only notices on standby") }
