@@ -1,6 +1,7 @@
 // An attempt is one split of a notice, sent to one number. Its parts mean nothing to any other
 // attempt, which may have cut the text in different places.
 import json { Json }
+import server/store
 import ./alphabets { Alphabet, Limits }
 import ./households { Contact }
 import ./parts
@@ -14,8 +15,10 @@ pub data Attempt {
   parts: List<Part>,
   tries: Size = 1,
   last_try: Moment? = none,  // Attempts that were saved before this was recorded have none.
-  is_renewed: Bool = false,  // Staff have given it new tries, by RETRY.
+  is_retried: Bool = false,  // Staff have given it new tries, by RETRY.
 } where not parts.is_empty()
+
+pub Attempt is store.Row { is_retried as "is_renewed" }
 
 pub spec fn Attempt.bodies(self) -> [Text] { @parts.map(part => part.body) }
 
@@ -30,7 +33,8 @@ pub fn start(contact: Contact, text: Str, limits: Limits, now: Moment) -> Attemp
   Attempt { contact, parts: bodies.map(body => Part { body }), last_try: now }
 }
 
-pub fn Attempt.retry(edit self, now: Moment) {
+// The ordinary next try, for the parts that are still missing.
+pub fn Attempt.resend(edit self, now: Moment) {
   @tries += 1
   @last_try = now
   for edit part in @parts {
@@ -38,9 +42,9 @@ pub fn Attempt.retry(edit self, now: Moment) {
   }
 }
 
-pub fn Attempt.renew(edit self) {
+pub fn Attempt.reset_for_retry(edit self) {
   @tries = 0
-  @is_renewed = true
+  @is_retried = true
 }
 
 // This can become false if staff lower the gateway's limits. RETRY loses nothing that has arrived,
@@ -56,7 +60,7 @@ pub fn Attempt.fits(self, limits: Limits) -> Bool {
   }
 
   every index, part in @parts {
-    (@is_renewed and part.state is :delivered)
+    (@is_retried and part.state is :delivered)
       or limits.allow(parts.label(index + 1, @parts.size).size, part.body)
   }
 }
@@ -109,6 +113,6 @@ spec fn Attempt.is_missing_part(self, message: Message) -> Bool {
 pub spec fn Attempt.is_accepted(self, limits: Limits) -> Bool {
   every index, part in @parts {
     limits.accept(parts.label_for(index + 1, @parts.size) + part.body.bytes)
-      or (part.state is :delivered and @is_renewed)
+      or (part.state is :delivered and @is_retried)
   }
 }

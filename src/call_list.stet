@@ -27,7 +27,7 @@ spec fn comes_after(place: Place, after: Place?) -> Bool {
 }
 
 // The household has a need at or before that place.
-spec fn is_behind(state: State, household: Id, after: Place?, now: Moment) -> Bool {
+spec fn is_on_earlier_page(state: State, household: Id, after: Place?, now: Moment) -> Bool {
   any id: Id {
     need_at(state, id, now) is some(place)
       and place.1 == household
@@ -59,7 +59,7 @@ pub fn places_after(state: State, after: Place?, count: Size, now: Moment) -> Li
   claim every id: Id {
     if need_at(state, id, now) is some(need) {
       (any place in result { place.1 == need.1 })
-        or is_behind(state, need.1, after, now)
+        or is_on_earlier_page(state, need.1, after, now)
         or (result.size == count and comes_after(need, result.last()))
     }
   }
@@ -75,7 +75,7 @@ pub fn places_after(state: State, after: Place?, count: Size, now: Moment) -> Li
 
     invariant every id: Id {
       if need_at(state, id, now) is some(need) and not comes_after(need, passed) {
-        (any place in listed { place.1 == need.1 }) or is_behind(state, need.1, after, now)
+        (any place in listed { place.1 == need.1 }) or is_on_earlier_page(state, need.1, after, now)
       }
     }
 

@@ -24,12 +24,12 @@ type World {
   numbers: List<Number> = [],
   limits: Map<Id, Limits> = Map(),
   given: List<Given> = [],
-  counted: List<Given> = [],          // Those given since their number last came back by RETRY.
-  renewed: Set<(Id, Size)> = Set(),   // The attempts that RETRY brought back, by notice.
+  counted: List<Given> = [],          // Those given since their phone last came back by RETRY.
+  retried: Set<(Id, Size)> = Set(),   // The attempts that RETRY brought back, by notice.
   untried: Set<(Id, Phone)> = Set(),  // The phones that RETRY brought back, until their next try.
   batches: List<Batch> = [],
   arrived: List<Given> = [],
-  last_tries: Map<(Id, Phone, Id), Moment> = Map(),  // By notice, number and gateway.
+  last_tries: Map<(Id, Phone, Id), Moment> = Map(),  // By notice, phone and gateway.
   delivered_at: Map<Id, Moment> = Map(),
   ended: Set<Id> = Set(),
   only_strangers_have: Map<Id, Bool> = Map(),  // By notice, as of now or its appointment.
@@ -126,7 +126,7 @@ fn World.retry(edit self, id: Id) {
     expect notice.attempts[index].tries == if is_back { 0 } else { earlier.tries }
     if is_back {
       @counted.retain(part => part.notice != id or part.attempt != index + 1)
-      @renewed.add((id, index + 1))
+      @retried.add((id, index + 1))
     }
   }
 }
@@ -137,7 +137,7 @@ fn World.check_new_attempt(self, batch: Batch, gateway: Id, limits: Limits) {
     part.notice == batch.notice and part.phone == batch.phone and part.gateway == gateway
   }) else return
 
-  if not @renewed.has((last.notice, last.attempt)) { return }
+  if not @retried.has((last.notice, last.attempt)) { return }
   sent = @batches.first_where(
     first => first.notice == last.notice and first.attempt == last.attempt
   ) else panic("each part was given in a batch")
@@ -473,7 +473,7 @@ test "wherever notices have their bulk, one COLLECT rewrites at most half of wha
   expect 0 < rewritten * size <= 32 << 20
 }
 
-test "a large correction takes several changes, and saves the limits only with the last" {
+test "raising a limit for many notices takes several changes, and saves the limits only with the last" {
   noon = at("2027-03-10 12:00")
   mistyped = Limits { gsm7: 1, ucs2: 70 }
   var notice = large_notice(64_000, 0), state = State {}

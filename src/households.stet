@@ -1,9 +1,13 @@
-// A household, and the phone numbers that it can be reached at.
+// A household, and the numbers that it can be reached at.
+//
+// In this program, a *number* is always a phone on one gateway, and a *phone* is the same whichever
+// gateway reaches it. Tries and drops are counted by number. Whether the household has a notice,
+// and what RETRY clears, go by phone.
 import json { Json }
 import ./ids { Id }
 import ./templates { Details, Languages }
 
-// Only the international form is allowed, so that two numbers can be compared by their text.
+// Only the international form is allowed, so that two phones can be compared by their text.
 pub type Phone = Text where is_phone(it), "must be + and then 8 to 15 digits"
 
 fn is_phone(text: Str) -> Bool {
@@ -18,7 +22,7 @@ pub type Numbers = List<Number> where it.size <= 10, "can't have more than 10 nu
 
 pub data Household { languages: Languages, details: Details, numbers: Numbers }
 
-// An approved number, and the gateway that serves it.
+// A number as a notice holds it. Only approved ones get that far.
 pub data Contact { phone: Phone, gateway: Id }
 
 pub fn Household.contacts(self) -> List<Contact> {

@@ -71,7 +71,9 @@ pub type Notice {
   claim every attempt in @attempts {
     if attempt.last_try is some(tried) and is_open(attempt.contact, @contacts, @dropped) {
       tried + 10m <= @due
-        or (tried <= @due and @latest is none and is_behind(attempt.contact, @contacts, @dropped))
+        or (tried <= @due
+          and @latest is none
+          and follows_open_number(attempt.contact, @contacts, @dropped))
     }
   }
 
@@ -135,7 +137,7 @@ pub type Notice {
     if old @delivered_at is not none { @delivered_at == old @delivered_at }
   }
 
-  // Reaching only a withdrawn number isn't a delivery.
+  // Reaching only a withdrawn phone isn't a delivery.
   claim every method {
     if old @delivered_at is none and @delivered_at is not none {
       is_whole_on_approved_phone(@attempts, @contacts)
@@ -173,24 +175,24 @@ spec fn is_open(contact: Contact, approved: [Contact], dropped: [Dropped]) -> Bo
 }
 
 // The staff's order puts another number that may be tried before this one.
-spec fn is_behind(contact: Contact, approved: [Contact], dropped: [Dropped]) -> Bool {
+spec fn follows_open_number(contact: Contact, approved: [Contact], dropped: [Dropped]) -> Bool {
   any index, other in approved {
     (every entry in dropped { entry.contact != other })
       and every earlier in 0..=index { approved[earlier] != contact }
   }
 }
 
-proof fn first_is_ahead(contact: Contact, approved: [Contact], dropped: [Dropped]) {
+proof fn others_follow_first(contact: Contact, approved: [Contact], dropped: [Dropped]) {
   claim if approved.first_where(other => is_open(other, approved, dropped)) is some(first) {
     contact == first
       or not is_open(contact, approved, dropped)
-      or is_behind(contact, approved, dropped)
+      or follows_open_number(contact, approved, dropped)
   }
 }
 
-proof fn first_is_not_behind(approved: [Contact], dropped: [Dropped]) {
+proof fn first_follows_none(approved: [Contact], dropped: [Dropped]) {
   claim if approved.first_where(other => is_open(other, approved, dropped)) is some(first) {
-    not is_behind(first, approved, dropped)
+    not follows_open_number(first, approved, dropped)
   }
 }
 
@@ -348,8 +350,8 @@ fn Notice.contact_for(self, gateway: Id, quiet: QuietHours, now: Moment) -> Cont
   }
 
   next = try @next_contact()
-  proof first_is_not_behind(@contacts, @dropped)
-  prove @latest is not none or not is_behind(next, @contacts, @dropped)
+  proof first_follows_none(@contacts, @dropped)
+  prove @latest is not none or not follows_open_number(next, @contacts, @dropped)
   if next.gateway == gateway { return next }
   if @due > try overdue_cutoff(quiet, now) { return none }
   try @remaining_contacts().first_where(contact => contact.gateway == gateway)
@@ -471,7 +473,7 @@ pub fn Notice.release(
   contact = try @contact_for(gateway, quiet, now)
   is_in_turn = @turn() == gateway
 
-  index = retry_or_start(edit @attempts, contact, @text, limits, now) else {
+  index = resend_or_start(edit @attempts, contact, @text, limits, now) else {
     @dropped.push(Dropped { contact, reason: :does_not_fit })
     if is_in_turn {
       @due = end_of_waits(now, @order, @attempts, @contacts, @dropped)
@@ -489,7 +491,7 @@ pub fn Notice.release(
   index
 }
 
-fn retry_or_start(
+fn resend_or_start(
   edit sent: List<Attempt>,
   contact: Contact,
   text: Str,
@@ -498,7 +500,7 @@ fn retry_or_start(
 ) -> Size? {
   if sent.find_last_where(attempt => attempt.contact == contact) is some(index)
       and sent[index].fits(limits) {
-    sent[index].retry(now)
+    sent[index].resend(now)
     return index
   }
 
@@ -524,7 +526,7 @@ pub fn Notice.record(edit self, attempt: Size, part: Size, outcome: Outcome, now
     }
   }
 
-  // The last part to reach an approved number delivers the notice, and no other receipt does.
+  // The last part to reach an approved phone delivers the notice, and no other receipt does.
   claim if old @delivered_at is none {
     if is_whole_on_approved_phone(@attempts, @contacts) {
       @delivered_at == now
@@ -614,7 +616,7 @@ fn end_of_waits(
   end
 }
 
-// A number whose approval was withdrawn may be a stranger's, so reaching it doesn't count.
+// A phone whose approval was withdrawn may be a stranger's, so reaching it doesn't count.
 fn Notice.check_delivery(edit self, now: Moment) {
   if @has_reached_household() and @delivered_at is none { @delivered_at = now }
 }
@@ -645,7 +647,7 @@ pub fn Notice.set_contacts(edit self, contacts: [Contact], now: Moment) {
   claim @is_rescheduled(old self, not goes_on, now)
   claim @starts_turn_afresh(old self, now)
 
-  // Approving a number again delivers the notice if every part has already reached it.
+  // Approving a phone again delivers the notice if every part has already reached it.
   claim if old @delivered_at is none and contacts != old @contacts {
     if is_whole_on_approved_phone(@attempts, contacts) {
       @delivered_at == now
@@ -719,8 +721,8 @@ pub fn Notice.restore_numbers(edit self, gateway: Id, now: Moment) {
 
 // The approved numbers that RETRY would bring back, in the staff's order.
 pub fn Notice.numbers_to_retry(self) -> List<Contact> {
-  claim every contact: Contact { result.has(contact) == @comes_back(contact) }
-  claim result.first() == @contacts.first_where(contact => @comes_back(contact))
+  claim every contact: Contact { result.has(contact) == @can_retry_number(contact) }
+  claim result.first() == @contacts.first_where(contact => @can_retry_number(contact))
 
   if @has_expired { return [] }
   @contacts.filter(contact => {
@@ -728,14 +730,16 @@ pub fn Notice.numbers_to_retry(self) -> List<Contact> {
   })
 }
 
-pub spec fn Notice.comes_back(self, contact: Contact) -> Bool {
+// RETRY would bring back this phone on this gateway.
+pub spec fn Notice.can_retry_number(self, contact: Contact) -> Bool {
   not @has_expired and @contacts.has(contact) and every entry in @dropped {
     entry.contact != contact or entry.reason is :out_of_tries | :unreachable
   }
 }
 
-spec fn Notice.brings_back(self, phone: Phone) -> Bool {
-  any contact in @contacts { contact.phone == phone and @comes_back(contact) }
+// RETRY would bring back this phone on some gateway, and so clears its tries on all of them.
+spec fn Notice.can_retry_phone(self, phone: Phone) -> Bool {
+  any contact in @contacts { contact.phone == phone and @can_retry_number(contact) }
 }
 
 // Gives those numbers three new tries at their missing parts.
@@ -747,13 +751,13 @@ pub fn Notice.retry(edit self, now: Moment) {
   claim every entry: Dropped {
     @dropped.has(entry)
       == ((old @dropped).has(entry)
-        and (entry.reason is :does_not_fit or not (old self).brings_back(entry.contact.phone)))
+        and (entry.reason is :does_not_fit or not (old self).can_retry_phone(entry.contact.phone)))
   }
 
   claim @attempts.size == old @attempts.size and every index, earlier in old @attempts {
     @attempts[index]
-      == if (old self).brings_back(earlier.contact.phone) {
-        Attempt { ..earlier, tries: 0, is_renewed: true }
+      == if (old self).can_retry_phone(earlier.contact.phone) {
+        Attempt { ..earlier, tries: 0, is_retried: true }
       } else {
         earlier
       }
@@ -761,7 +765,7 @@ pub fn Notice.retry(edit self, now: Moment) {
 
   // It's sending, and the first of them in the staff's order has the turn.
   claim @status(now) is :sending and @delivered_at is none
-  claim @next_contact() == @contacts.first_where(contact => (old self).comes_back(contact))
+  claim @next_contact() == @contacts.first_where(contact => (old self).can_retry_number(contact))
 
   // It's due at once, unless a wait isn't over. Then it's that number's, if the clock is right.
   claim @is_due_soonest(now)
@@ -778,8 +782,8 @@ pub fn Notice.retry(edit self, now: Moment) {
 
   returning = @numbers_to_retry()
   phones = returning.map(contact => contact.phone)
-  prove every phone: Phone { phones.has(phone) == (old self).brings_back(phone) }
-  renew_attempts(edit @attempts, phones)
+  prove every phone: Phone { phones.has(phone) == (old self).can_retry_phone(phone) }
+  reset_attempts(edit @attempts, phones)
   @dropped.retain(entry => entry.reason is :does_not_fit or not phones.has(entry.contact.phone))
   @latest = none
   prove every contact: Contact {
@@ -788,9 +792,9 @@ pub fn Notice.retry(edit self, now: Moment) {
 
   prove @contacts.first_where(contact => is_open(contact, @contacts, @dropped)) == returning[0]
   prove every contact in returning {
-    contact == returning[0] or is_behind(contact, @contacts, @dropped)
+    contact == returning[0] or follows_open_number(contact, @contacts, @dropped)
   } by {
-    first_is_ahead(contact, @contacts, @dropped)
+    others_follow_first(contact, @contacts, @dropped)
   }
 
   // The numbers behind the first wait when their turn comes. If the clock was put back, an hour
@@ -801,18 +805,18 @@ pub fn Notice.retry(edit self, now: Moment) {
   prove @next_contact() == returning[0]
 }
 
-fn renew_attempts(edit sent: List<Attempt>, phones: [Phone]) {
+fn reset_attempts(edit sent: List<Attempt>, phones: [Phone]) {
   claim sent.size == old sent.size and every index, earlier in old sent {
     sent[index]
       == if phones.has(earlier.contact.phone) {
-        Attempt { ..earlier, tries: 0, is_renewed: true }
+        Attempt { ..earlier, tries: 0, is_retried: true }
       } else {
         earlier
       }
   }
 
   for edit attempt in sent {
-    if phones.has(attempt.contact.phone) { attempt.renew() }
+    if phones.has(attempt.contact.phone) { attempt.reset_for_retry() }
   }
 }
 

@@ -36,7 +36,7 @@ test "each number gets three tries, ten minutes apart, in order" {
   expect releases == ["north 0", "north 10", "north 20", "south 30", "south 40", "south 50"]
 }
 
-test "a retry that falls in quiet hours waits for the morning" {
+test "a try that falls in quiet hours waits for the morning" {
   var notice = new_notice([first])
   expect notice.collect("north", at("2027-03-10 20:50")) == all_parts
   expect notice.collect("north", at("2027-03-10 21:00")).is_empty()
@@ -101,7 +101,7 @@ test "a notice is delivered by its last missing receipt, in any order, and then 
   expect notice.collect(each(first, second).gateway, noon() + 2h).is_empty()
 }
 
-test "only the missing parts are retried" {
+test "only the missing parts are sent again" {
   var notice = sent_notice()
   notice.record(0, 0, :failed, noon())
   notice.record(0, 1, :delivered, noon())
@@ -131,7 +131,7 @@ test "a repeated receipt from the first number doesn't hurry the second" {
 
 // ## Changes by staff
 
-test "a withdrawn number gets nothing more, and reaching it isn't a delivery" {
+test "a withdrawn phone gets nothing more, and reaching it isn't a delivery" {
   var notice = sent_notice()
   notice.set_contacts([second], noon() + 1m)
   notice.deliver(0, [0, 1, 2], noon() + 1m)
@@ -140,7 +140,7 @@ test "a withdrawn number gets nothing more, and reaching it isn't a delivery" {
   expect notice.collect("north", noon() + 5h).is_empty()
 }
 
-test "parts that reached a withdrawn number deliver the notice once it's approved again" {
+test "parts that reached a withdrawn phone deliver the notice once it's approved again" {
   var notice = sent_notice()
   notice.set_contacts([], noon())
   notice.deliver(0, [0, 1, 2], noon() + 1m)
@@ -195,7 +195,7 @@ fn tried_out_notice(contacts: [Contact]) -> Notice {
 }
 
 // The gateway gets the notice at this moment, and no sooner.
-fn Notice.expect_takeover(edit self, gateway: Id, moment: Moment) {
+fn Notice.expect_first_release(edit self, gateway: Id, moment: Moment) {
   expect @collect(gateway, moment - 1ms).is_empty()
   expect @collect(gateway, moment) == all_parts
 }
@@ -203,7 +203,7 @@ fn Notice.expect_takeover(edit self, gateway: Id, moment: Moment) {
 test "when staff add numbers hours later, the first one's gateway has its hour" {
   var notice = tried_out_notice([first])
   notice.set_contacts([first, second, third], noon() + 3h)
-  notice.expect_takeover("west", noon() + 4h)
+  notice.expect_first_release("west", noon() + 4h)
 }
 
 test "a gateway that gets its turn by a late receipt has its hour" {
@@ -212,25 +212,25 @@ test "a gateway that gets its turn by a late receipt has its hour" {
   notice.set_contacts([], noon())
   notice.set_contacts([first, second, third], noon())
   notice.record(0, 0, :unreachable, noon() + 3h)
-  notice.expect_takeover("west", noon() + 4h)
+  notice.expect_first_release("west", noon() + 4h)
 }
 
 test "adding a number doesn't give a silent gateway another hour" {
   var notice = new_notice([first])
   notice.set_contacts([first, second], noon() + 50m)
-  notice.expect_takeover("south", noon() + 1h)
+  notice.expect_first_release("south", noon() + 1h)
 }
 
 test "a late receipt from a number that's out of tries doesn't give the next gateway another hour" {
   var notice = tried_out_notice([first, second, third])
   notice.record(0, 0, :unreachable, noon() + 80m)
-  notice.expect_takeover("west", noon() + 90m)
+  notice.expect_first_release("west", noon() + 90m)
 }
 
 test "a takeover that doesn't fit doesn't give a silent gateway another hour" {
   var notice = new_notice([first, second, third])
   expect notice.collect("south", noon() + 1h, Limits { gsm7: 6, ucs2: 6 }).is_empty()
-  notice.expect_takeover("west", noon() + 1h)
+  notice.expect_first_release("west", noon() + 1h)
 }
 
 // ## Numbers that come back
@@ -241,7 +241,7 @@ test "a gateway that gets the turn back has its hour" {
   var notice = new_notice([first, second])
   expect notice.collect("north", noon(), mistyped).is_empty()
   notice.restore_numbers("north", noon() + 3h)
-  notice.expect_takeover("south", noon() + 4h)
+  notice.expect_first_release("south", noon() + 4h)
 }
 
 test "a number that comes back on standby doesn't give a silent gateway another hour" {
@@ -256,7 +256,7 @@ test "a number that comes back doesn't cut short the wait for another's last try
   expect notice.collect("north", noon(), mistyped).is_empty()
   for wait in [0m, 10m, 20m] { expect notice.collect("south", noon() + wait) == all_parts }
   notice.restore_numbers("north", noon() + 21m)
-  notice.expect_takeover("north", noon() + 30m)
+  notice.expect_first_release("north", noon() + 30m)
 }
 
 test "a number that comes back takes its place in the staff's order, even if it was tried last" {
@@ -298,7 +298,7 @@ test "after RETRY, the first number's gateway has its hour" {
   var notice = tried_out_notice([first, second])
   for wait in [30m, 40m, 50m] { expect notice.collect("south", noon() + wait) == all_parts }
   notice.retry(noon() + 3h)
-  notice.expect_takeover("south", noon() + 4h)
+  notice.expect_first_release("south", noon() + 4h)
 }
 
 // The first number is out of tries, and the second was tried at 12:30 and is unreachable.
@@ -328,7 +328,7 @@ test "after RETRY, the second number waits out its ten minutes however it gets t
     else => notice.set_contacts([second, first], now)
   }
 
-  notice.expect_takeover("south", noon() + 40m)
+  notice.expect_first_release("south", noon() + 40m)
 }
 
 test "after RETRY, an old unreachable receipt drops no number until that one's own next try" {
@@ -442,7 +442,7 @@ fn new_correction(contacts: [Contact]) -> Notice {
 
 test "a gateway's hour begins when its correction's wait ends" {
   var notice = new_correction([first, second])
-  notice.expect_takeover("south", noon() + 65m)
+  notice.expect_first_release("south", noon() + 65m)
 }
 
 test "a correction with no number needs a call at once, and still waits when it's given one" {
@@ -450,14 +450,14 @@ test "a correction with no number needs a call at once, and still waits when it'
   notice.set_contacts([], noon())
   expect notice.call_reason(noon()) == :no_number_left
   notice.set_contacts([second], noon() + 1m)
-  notice.expect_takeover("south", noon() + 5m)
+  notice.expect_first_release("south", noon() + 5m)
 }
 
 test "a correction still waits if its number is unreachable after the clock is put back" {
   var notice = new_correction([first, second])
   expect notice.collect("north", noon() + 5m) == all_parts
   notice.record(0, 0, :unreachable, noon())
-  notice.expect_takeover("south", noon() + 5m)
+  notice.expect_first_release("south", noon() + 5m)
 }
 
 test "parts lapse ten minutes after their try, even if the notice stopped waiting for them" {

@@ -231,7 +231,7 @@ pub fn retry_notice(edit state: State, request: NoticeId, now: Moment) {
     == (is_sending
       or before is some(was)
         and was.status(now) is :no_number_left
-        and any contact in was.contacts { was.comes_back(contact) })
+        and any contact in was.contacts { was.can_retry_number(contact) })
 
   // If it's refused or finds the notice sending, nothing changes.
   claim if fails or is_sending { identical(state, old state) }

@@ -142,8 +142,8 @@ def notices_that_cannot_be_split():
     assert [batch["notice"] for batch in batches] == ["waiting"]
 
 
-def a_correction_of_more_than_one_change_can_save():
-    """A mistyped limit stops over 64 MiB of notices, and its gateway polls while it's corrected."""
+def a_raised_limit_brings_back_more_than_one_change_can_save():
+    """A mistyped limit stops over 64 MiB of notices, and its gateway polls while it's raised."""
     staff, gateway = Client("staff"), Client("north")
     staff.send("GATEWAY", id="north", limits={"gsm7": 1, "ucs2": 70})
     staff.send("TEMPLATE", id="plain", arabic="a", english="a")
@@ -156,10 +156,10 @@ def a_correction_of_more_than_one_change_can_save():
 
     collected = []
     with ThreadPoolExecutor(1) as pool:
-        correction = pool.submit(staff.send, "GATEWAY", id="north", limits={"gsm7": 160, "ucs2": 70})
-        while not correction.done():
+        raising = pool.submit(staff.send, "GATEWAY", id="north", limits={"gsm7": 160, "ucs2": 70})
+        while not raising.done():
             collected += gateway.send("COLLECT")
-        correction.result()
+        raising.result()
     while batches := gateway.send("COLLECT", max_notices=100):
         collected += batches
     assert sorted(batch["notice"] for batch in collected) == sorted(names)
@@ -233,7 +233,7 @@ if __name__ == "__main__":
             a_campaign_by_many_clients,
             the_largest_notices,
             notices_that_cannot_be_split,
-            a_correction_of_more_than_one_change_can_save,
+            a_raised_limit_brings_back_more_than_one_change_can_save,
             a_household_of_large_notices_can_change_its_details,
             a_day_of_the_largest_corrections_with_the_gateway_down,
             a_long_chain,

@@ -95,7 +95,7 @@ fn expect_withdrawn(phones: [Phone]) {
   expect call.notices.map(topic => "{topic.notice} {topic.reason.name}") == ["n1 number_withdrawn"]
 }
 
-test "a household is called if the number that got its notice is replaced" {
+test "a household is called if the phone that got its notice is replaced" {
   with_notice(() => {
     deliver("n1")
     save_household([number_b])

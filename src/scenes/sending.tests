@@ -92,7 +92,7 @@ test "a notice needs a household, a template and an appointment that's still to 
 
 // ## Gateways
 
-test "a notice is collected, retried and delivered" {
+test "a notice is collected, sent again and delivered" {
   with_notice(in_three_parts, () => {
     expect collect("south").is_empty()
     asked = Moment.from_ms(checkpoint().at)
@@ -217,7 +217,7 @@ test "when a gateway's connections act at once, one gets the parts and every rec
   })
 }
 
-test "after a power failure, the retry has just the parts that were missing" {
+test "after a power failure, the next try has just the parts that were missing" {
   with_notice(in_three_parts, () => {
     expect collect("north").size == 1
     send_receipt("north", "n1", 1, 2)
