@@ -26,6 +26,10 @@ fn Dropped.is_unfit_on(self, gateway: Id) -> Bool {
   @reason is :does_not_fit and @contact.gateway == gateway
 }
 
+fn is_dropped(contact: Contact, dropped: [Dropped]) -> Bool {
+  dropped.any(entry => entry.contact == contact)
+}
+
 // How staff ended a notice.
 pub type Closure = called | canceled | replaced(Id)
 
@@ -302,7 +306,7 @@ pub fn Notice.remaining_contacts(self) -> List<Contact> {
   claim every contact: Contact { result.has(contact) == @may_try(contact) }
 
   if @delivered_at is not none or @closure is not none or @has_expired { return [] }
-  @contacts.filter(contact => not @dropped.any(dropped => dropped.contact == contact))
+  @contacts.filter(contact => not is_dropped(contact, @dropped))
 }
 
 // A number keeps its turn until it's dropped.
@@ -355,6 +359,70 @@ fn Notice.contact_for(self, gateway: Id, quiet: QuietHours, now: Moment) -> Cont
   if next.gateway == gateway { return next }
   if @due > try overdue_cutoff(quiet, now) { return none }
   try @remaining_contacts().first_where(contact => contact.gateway == gateway)
+}
+
+// ## Changing whose turn it is
+
+// The fields that decide which number is next.
+data Routing { contacts: List<Contact>, dropped: List<Dropped>, latest: Contact? }
+
+fn Notice.routing(self) -> Routing {
+  Routing { contacts: @contacts, dropped: @dropped, latest: @latest }
+}
+
+// Gives a notice its new routing, and makes it due at `from` or as soon after as its waits allow.
+// If that passes the turn to another gateway, that one's hour begins no earlier than now.
+//
+// Each caller has its own limits on what it may change, so Notice's claims about every method are
+// proved of the callers, and this isn't a method.
+fn reroute(edit notice: Notice, take routing: Routing, from: Moment, now: Moment) {
+  proved require every entry: Dropped {
+    entry.reason is not :out_of_tries or routing.dropped.has(entry) == notice.dropped.has(entry)
+  }
+
+  turn = notice.turn()
+  Routing { contacts, dropped, latest } = take routing
+  has_new_contacts = contacts != notice.contacts
+  notice.due = end_of_waits(from, notice.order, notice.attempts, contacts, dropped)
+  notice.contacts = contacts
+  notice.dropped = dropped
+  notice.latest = latest
+
+  // A phone that's approved again may have every part already, and then nobody has the turn.
+  if has_new_contacts { notice.check_delivery(now) }
+  if notice.turn() != turn { notice.due = max(notice.due, now) }
+}
+
+// A number that's approved again may have been tried a moment ago. This puts `from` off until each
+// number that may still be tried has had its time for receipts.
+fn end_of_waits(
+  from: Moment,
+  order: Order,
+  sent: [Attempt],
+  contacts: [Contact],
+  dropped: [Dropped],
+) -> Moment {
+  // It's the earliest moment that's late enough.
+  spec start = end_of_chain_wait(from, order, contacts)
+  claim result >= start and every attempt in sent {
+    if attempt.last_try is some(tried) and is_open(attempt.contact, contacts, dropped) {
+      tried + 10m <= result
+    }
+  }
+
+  claim result == start or any attempt in sent {
+    is_open(attempt.contact, contacts, dropped)
+      and attempt.last_try is some(tried)
+      and result == tried + 10m
+  }
+
+  var end = end_of_chain_wait(from, order, contacts)
+  for attempt in sent {
+    is_remaining = contacts.has(attempt.contact) and not is_dropped(attempt.contact, dropped)
+    if is_remaining and attempt.last_try is some(tried) { end = max(end, tried + receipt_wait) }
+  }
+
+  end
 }
 
 // ## Releasing parts
@@ -565,55 +633,24 @@ pub fn Notice.record(edit self, attempt: Size, part: Size, outcome: Outcome, now
 }
 
 fn Notice.drop_unreachable(edit self, contact: Contact, now: Moment) {
-  // If RETRY has cleared all of the phone's tries, the receipt is for one of those.
-  if @attempts.all(attempt => attempt.contact.phone != contact.phone or attempt.tries == 0) {
-    return
-  }
+  if @is_owed_a_try(contact.phone) { return }
 
-  turn = @turn()
-  first = @contacts.first_where(other => not @dropped.any(entry => entry.contact == other))
-  @dropped.push_unique(Dropped { contact, reason: :unreachable })
+  var routing = @routing()
+  routing.dropped.push_unique(Dropped { contact, reason: :unreachable })
   if @latest == contact {
-    @latest = none
-    @due = end_of_waits(min(@due, now), @order, @attempts, @contacts, @dropped)
-  } else if first == contact {
-    @due = end_of_waits(@due, @order, @attempts, @contacts, @dropped)
+    routing.latest = none
+    reroute(edit self, routing, min(@due, now), now)
+  } else if @contacts.first_where(other => not is_dropped(other, @dropped)) == contact {
+    reroute(edit self, routing, @due, now)
+  } else {
+    @dropped = routing.dropped  // It wasn't next, so neither the turn nor the wait changes.
   }
-
-  if @turn() != turn { @due = max(@due, now) }
 }
 
-// A number that's approved again may have been tried a moment ago. This puts `from` off until each
-// number that may still be tried has had its time for receipts.
-fn end_of_waits(
-  from: Moment,
-  order: Order,
-  sent: [Attempt],
-  contacts: [Contact],
-  dropped: [Dropped],
-) -> Moment {
-  // It's the earliest moment that's late enough.
-  spec start = end_of_chain_wait(from, order, contacts)
-  claim result >= start and every attempt in sent {
-    if attempt.last_try is some(tried) and is_open(attempt.contact, contacts, dropped) {
-      tried + 10m <= result
-    }
-  }
-
-  claim result == start or any attempt in sent {
-    is_open(attempt.contact, contacts, dropped)
-      and attempt.last_try is some(tried)
-      and result == tried + 10m
-  }
-
-  var end = end_of_chain_wait(from, order, contacts)
-  for attempt in sent {
-    is_remaining =
-      contacts.has(attempt.contact) and not dropped.any(entry => entry.contact == attempt.contact)
-    if is_remaining and attempt.last_try is some(tried) { end = max(end, tried + receipt_wait) }
-  }
-
-  end
+// RETRY has brought this phone back and it hasn't been tried since, so any receipt from it is for a
+// try that staff have already written off.
+fn Notice.is_owed_a_try(self, phone: Phone) -> Bool {
+  @attempts.all(attempt => attempt.contact.phone != phone or attempt.tries == 0)
 }
 
 // A phone whose approval was withdrawn may be a stranger's, so reaching it doesn't count.
@@ -657,16 +694,16 @@ pub fn Notice.set_contacts(edit self, contacts: [Contact], now: Moment) {
   }
 
   if contacts == @contacts { return }
-  turn = @turn()
   note_gateways(edit @joined, @contacts, earliest_moment)
   note_gateways(edit @joined, contacts, now)
-  @contacts = contacts
-  is_latest_kept = @latest is some(latest) and contacts.has(latest)
-  if not is_latest_kept { @latest = none }
-  from = if is_latest_kept { @due } else { min(@due, now) }
-  @due = end_of_waits(from, @order, @attempts, @contacts, @dropped)
-  @check_delivery(now)
-  if @turn() != turn { @due = max(@due, now) }
+
+  var routing = Routing { ..@routing(), contacts }
+  if @latest is some(latest) and contacts.has(latest) {
+    reroute(edit self, routing, @due, now)
+  } else {
+    routing.latest = none
+    reroute(edit self, routing, min(@due, now), now)
+  }
 }
 
 fn note_gateways(edit joined: Map<Id, Moment>, contacts: [Contact], since: Moment) {
@@ -709,14 +746,13 @@ pub fn Notice.restore_numbers(edit self, gateway: Id, now: Moment) {
   claim @due >= old @due and @is_rescheduled(old self, false, now)
   claim @starts_turn_afresh(old self, now)
 
-  turn = @turn()
+  var routing = @routing()
   if @dropped.any(entry => entry.is_unfit_on(gateway) and entry.contact == @latest) {
-    @latest = none  // It lost its turn when it was dropped.
+    routing.latest = none  // It lost its turn when it was dropped.
   }
 
-  @dropped.retain(entry => not entry.is_unfit_on(gateway))
-  @due = end_of_waits(@due, @order, @attempts, @contacts, @dropped)
-  if @turn() != turn { @due = max(@due, now) }
+  routing.dropped.retain(entry => not entry.is_unfit_on(gateway))
+  reroute(edit self, routing, @due, now)
 }
 
 // The approved numbers that RETRY would bring back, in the staff's order.
