@@ -8,6 +8,7 @@ import ./jordan
 import ./notices { Notice, Outcome, max_hold }
 import ./orders { earliest_moment }
 import ./parts
+import ./queues
 import ./quiet_hours { QuietHours }
 import ./rejection { Rejection }
 import ./state { State, enough_bytes }
@@ -92,7 +93,7 @@ pub fn collect(
       not batches.is_empty() or (visited == 0 and identical(state, old state))
     }
 
-    id = state.next_notice_for(gateway, quiet, now) else break
+    id = queues.next_notice_for(state, gateway, quiet, now) else break
     var notice = state.notice(id)
     if notice.release(gateway, limits, quiet, now) is some(index) {
       batches.push(batch_of(id, notice, index, min(quiet.next_start(now), now + max_hold)))
@@ -171,7 +172,7 @@ spec fn is_untried_or_in(batches: [Batch], id: Id, after: State, before: State) 
 spec fn has_only_live_work(state: State, gateway: Id, quiet: QuietHours, now: Moment) -> Bool {
   limits = state.gateways.row(gateway) else return false
   (any id: Id {
-    state.queued_since(id, gateway) is some(since) and since <= now
+    queues.queued_since(state, id, gateway) is some(since) and since <= now
   })
     and every id: Id {
       if state.notices.row(id) is some(notice) and notice.is_due_for(gateway, quiet, now) {

@@ -1,24 +1,21 @@
-// The stored data, and the rules that every change to it has to follow.
+// The stored data, the rules that every change to it has to follow, and lookups of its rows.
 import server/saved_state
 import server/store
 import ./alphabets { Limits }
 import ./chains
 import ./households { Household }
 import ./ids { Id }
-import ./jordan
 import ./notices { Notice, call_ahead }
 import ./orders { Place }
-import ./quiet_hours { QuietHours }
 import ./rejection { Rejection }
-import ./takeovers
 import ./templates { Bilingual }
 
 // A command that rewrites many notices stops here, as the store refuses a change of over 64 MiB.
 pub const enough_bytes = 16 << 20
 
 pub data NoticeIndexes {
-  queue: store.Index<(Id, Moment)>,      // The gateway whose turn it is, and since when.
-  standby: store.Index<(Id, Moment)>,    // Each other gateway that could take over, and since when.
+  queue: store.Index<(Id, Moment)>,      // The gateway whose turn it is, and when it's due.
+  standby: store.Index<(Id, Moment)>,    // Each other gateway, and when its hour of waiting began.
   unfit: store.Index<Id>,                // Each gateway whose limits cost it a number.
   chain: store.Index<Id>,                // For a correction, the first notice in its chain.
   household: store.Index<(Id, Moment)>,  // Its household, and then its `tell_by`.
@@ -202,6 +199,8 @@ fn State.has_current_numbers(self, id: Id) -> Bool {
   notice.contacts == household.contacts()
 }
 
+// ## Lookups
+
 // The notices that a change to this household's numbers applies to.
 pub fn State.notices_following(self, household: Id, now: Moment) -> List<Id> {
   claim every id: Id { result.has(id) == @is_following(id, household, now) }
@@ -270,86 +269,4 @@ pub fn State.unreplaced_notice(self, id: Id) -> Notice {
   notice = @notice(id)
   if notice.replaced_by() is some(next) { fail Rejection(:exists, "{id} was replaced by {next}") }
   notice
-}
-
-// The notice that has waited longest for this gateway. One that it can take over has waited since
-// it first could, and on a tie the gateway's own goes first.
-pub fn State.next_notice_for(self, gateway: Id, quiet: QuietHours, now: Moment) -> Id? {
-  claim if result is some(found) { @is_offered(found, gateway, quiet, now) }
-
-  // If a notice is due and it's this gateway's turn, it's found, or one that has waited as long is,
-  // or one that could be taken over before it fell due.
-  claim every id: Id {
-    if @queued_since(id, gateway) is some(since) and since <= now {
-      result is some(found)
-        and ((@queued_since(found, gateway) is some(first) and first <= since)
-          or (@standby_since(found, gateway) is some(first)
-            and takeovers.first_takeover(quiet, first) < since))
-    }
-  }
-
-  // The first that it may take over never waits behind one that fell due after it first could.
-  claim if @first_overdue(gateway, quiet, now) is some(other)
-      and jordan.is_covered(other.since)
-      and jordan.is_covered(other.since + 1h) {
-    result is some(found) and @notices.row(found) is some(first) and every then: Moment {
-      if takeovers.can_take_over(quiet, other.since, then) { first.due <= then }
-    }
-  }
-
-  overdue = @first_overdue(gateway, quiet, now)
-  own = @first_in_queue(gateway) else return overdue?.id
-  due = @notices.read(own, notice => notice.due) else panic("the index has only notices that exist")
-  if due > now { return overdue?.id }
-  if overdue is some(other) and takeovers.first_takeover(quiet, other.since) < due {
-    other.id
-  } else {
-    own
-  }
-}
-
-fn State.first_in_queue(self, gateway: Id) -> Id? {
-  claim if result is some(found) { @queued_since(found, gateway) is not none }
-  claim every id: Id {
-    if @queued_since(id, gateway) is some(since) {
-      result is some(found) and @queued_since(found, gateway) is some(first) and first <= since
-    }
-  }
-
-  try @notices.all_by(it => it.queue).under(gateway).limit(1).keys().first()
-}
-
-data Overdue { id: Id, since: Moment }
-
-// The notice that this gateway has been able to take over for longest.
-fn State.first_overdue(self, gateway: Id, quiet: QuietHours, now: Moment) -> Overdue? {
-  claim if result is some(first) {
-    @standby_since(first.id, gateway) == first.since and @is_offered(first.id, gateway, quiet, now)
-  }
-
-  cutoff = try takeovers.overdue_cutoff(quiet, now)
-  id = try @notices.all_by(it => it.standby).under(gateway).limit(1).keys().first()
-  since = @notices.read(id, notice => {
-    if not notice.is_on_standby(gateway) { panic("the index has only notices on standby") }
-    notice.standby_since(gateway)
-  }) else panic("the index has only notices that exist")
-
-  if since <= cutoff { Overdue { id, since } } else { none }
-}
-
-// When a notice is due, if its next number is on this gateway.
-pub spec fn State.queued_since(self, id: Id, gateway: Id) -> Moment? {
-  notice = try @notices.row(id)
-  if notice.next_contact()?.gateway == gateway { notice.due } else { none }
-}
-
-// When a notice went on standby, if it has a number to try on this gateway but it's another's turn.
-spec fn State.standby_since(self, id: Id, gateway: Id) -> Moment? {
-  notice = try @notices.row(id)
-  if notice.is_on_standby(gateway) { notice.standby_since(gateway) } else { none }
-}
-
-// It's due in this gateway's turn, or this gateway may take it over.
-spec fn State.is_offered(self, id: Id, gateway: Id, quiet: QuietHours, now: Moment) -> Bool {
-  @notices.row(id) is some(notice) and notice.is_due_for(gateway, quiet, now)
 }

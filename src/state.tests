@@ -3,6 +3,7 @@ import ./helpers { at }
 import ./households { Number }
 import ./orders
 import ./staff
+import ./quiet_hours
 
 fn household_with(approved: Bool) -> Household {
   number = Number { phone: "+962700000001", gateway: "north", approved }
