@@ -1,24 +1,26 @@
-// Who is on the call list, and in what order. A household's place is that of its first need, which
-// is its earliest notice that needs a call. Reading the whole list visits each place just once.
+// Who is on the call list, and in what order. A *need* is a notice that needs a call, and a
+// household is listed at the place of its first need. Reading the whole list visits each place just
+// once.
 import ./ids { Id }
-import ./notices { call_ahead }
-import ./orders { Place }
+import ./orders { Place, start_of_last_day }
 import ./state { State }
 
 pub spec fn needs_call_about(household: Id, id: Id, state: State, now: Moment) -> Bool {
-  need_at(state, id, now)?.1 == household
+  place_of_need(state, id, now)?.household == household
 }
 
 // A notice's place, if it needs a call.
-pub spec fn need_at(state: State, id: Id, now: Moment) -> Place? {
+pub spec fn place_of_need(state: State, id: Id, now: Moment) -> Place? {
   notice = try state.notices.row(id)
   if notice.needs_call(now) { notice.order.place() } else { none }
 }
 
 // A household's first need is at this place.
 spec fn is_listed_at(state: State, place: Place, now: Moment) -> Bool {
-  (any id: Id { need_at(state, id, now) == place }) and every id: Id {
-    if need_at(state, id, now) is some(other) and other.1 == place.1 { place.0 <= other.0 }
+  (any id: Id { place_of_need(state, id, now) == place }) and every id: Id {
+    if place_of_need(state, id, now) is some(other) and other.household == place.household {
+      place.tell_by <= other.tell_by
+    }
   }
 }
 
@@ -29,8 +31,8 @@ spec fn comes_after(place: Place, after: Place?) -> Bool {
 // The household has a need at or before that place.
 spec fn is_on_earlier_page(state: State, household: Id, after: Place?, now: Moment) -> Bool {
   any id: Id {
-    need_at(state, id, now) is some(place)
-      and place.1 == household
+    place_of_need(state, id, now) is some(place)
+      and place.household == household
       and not comes_after(place, after)
   }
 }
@@ -41,7 +43,7 @@ pub fn everyone(state: State, now: Moment) -> Set<Id> {
     result.has(household) == any id: Id { needs_call_about(household, id, state, now) }
   }
 
-  Set.of(state.notices_to_call(now).map(id => place_of(state, id).1))
+  Set.of(state.notices_to_call(now).map(id => place_of(state, id).household))
 }
 
 // The places of the next `count` households on the list, or of all that are left.
@@ -57,10 +59,10 @@ pub fn places_after(state: State, after: Place?, count: Size, now: Moment) -> Li
 
   // No household is forgotten: it's here, or it came earlier, or it comes after a full count.
   claim every id: Id {
-    if need_at(state, id, now) is some(need) {
-      (any place in result { place.1 == need.1 })
-        or is_on_earlier_page(state, need.1, after, now)
-        or (result.size == count and comes_after(need, result.last()))
+    if place_of_need(state, id, now) is some(need_place) {
+      (any place in result { place.household == need_place.household })
+        or is_on_earlier_page(state, need_place.household, after, now)
+        or (result.size == count and comes_after(need_place, result.last()))
     }
   }
 
@@ -74,8 +76,9 @@ pub fn places_after(state: State, after: Place?, count: Size, now: Moment) -> Li
     }
 
     invariant every id: Id {
-      if need_at(state, id, now) is some(need) and not comes_after(need, passed) {
-        (any place in listed { place.1 == need.1 }) or is_on_earlier_page(state, need.1, after, now)
+      if place_of_need(state, id, now) is some(need_place) and not comes_after(need_place, passed) {
+        (any place in listed { place.household == need_place.household })
+          or is_on_earlier_page(state, need_place.household, after, now)
       }
     }
 
@@ -92,13 +95,13 @@ pub fn places_after(state: State, after: Place?, count: Size, now: Moment) -> Li
 fn next_place(state: State, after: Place?, now: Moment) -> Place? {
   claim if result is some(next) { comes_after(next, after) }
   claim every id: Id {
-    if need_at(state, id, now) is some(need) and comes_after(need, after) {
-      result is some(next) and next <= need
+    if place_of_need(state, id, now) is some(need_place) and comes_after(need_place, after) {
+      result is some(next) and next <= need_place
     }
   }
 
   next = try next_among(:any_time, state, after)
-  if next.0 - call_ahead <= now { next } else { next_among(:early, state, after) }
+  if start_of_last_day(next.tell_by) <= now { next } else { next_among(:early, state, after) }
 }
 
 // Of the notices that may come to need a call: all, or those that will before their last day.
@@ -133,7 +136,7 @@ fn first_after(pending: Pending, state: State, after: Place?) -> Id? {
 spec fn pending_at(pending: Pending, state: State, id: Id) -> Place? {
   notice = try state.notices.row(id)
   from = try notice.call_from()
-  if pending is :any_time or from < notice.order.tell_by() - call_ahead {
+  if pending is :any_time or from < notice.order.tell_by() - 24h {
     notice.order.place()
   } else {
     none
@@ -166,15 +169,16 @@ fn has_first_need_at(state: State, place: Place, now: Moment) -> Bool {
 
   // These two tests are only for speed, so that a household's needs are gathered once.
   if not has_need_at(state, place, now) or has_need_before(state, place, now) { return false }
-  needs_of(state, place.1, now).first() is some(id) and place_of(state, id) == place
+  notices_to_call_about(state, place.household, now).first() is some(id)
+    and place_of(state, id) == place
 }
 
 fn has_need_at(state: State, place: Place, now: Moment) -> Bool {
   claim every id: Id {
-    if need_at(state, id, now) == place { result }
+    if place_of_need(state, id, now) == place { result }
   }
 
-  ids = state.notices.all_with_key(it => it.household, (place.1, place.0)).keys()
+  ids = state.notices.all_with_key(it => it.household, (place.household, place.tell_by)).keys()
   ids.any(id => need_of(state, id, now) is not none)
 }
 
@@ -182,24 +186,24 @@ fn has_need_at(state: State, place: Place, now: Moment) -> Bool {
 fn has_need_before(state: State, place: Place, now: Moment) -> Bool {
   claim if result { not is_listed_at(state, place, now) }
 
-  (tell_by, household) = place
+  Place { tell_by, household } = place
   for row in state.notices.all_by(it => it.household).before((household, tell_by)).reversed() {
     other = place_of(state, row.key())
-    if other.1 != household { break }
-    if other.0 < tell_by and need_of(state, row.key(), now) is not none { return true }
+    if other.household != household { break }
+    if other.tell_by < tell_by and need_of(state, row.key(), now) is not none { return true }
   }
 
   false
 }
 
 // A household's notices that need a call, by `tell_by` and then by how long they've needed it.
-pub fn needs_of(state: State, household: Id, now: Moment) -> List<Id> {
+pub fn notices_to_call_about(state: State, household: Id, now: Moment) -> List<Id> {
   claim every id: Id {
     result.has(id) == needs_call_about(household, id, state, now)
   }
 
   claim if result.first() is some(id) {
-    need_at(state, id, now) is some(place) and is_listed_at(state, place, now)
+    place_of_need(state, id, now) is some(place) and is_listed_at(state, place, now)
   }
 
   var needs = state.notices_of(household).filter_map(id => need_of(state, id, now))
@@ -212,8 +216,8 @@ data Need { id: Id, tell_by: Moment, since: Moment }
 
 fn need_of(state: State, id: Id, now: Moment) -> Need? {
   claim match result {
-    some(need) => need.id == id and need_at(state, id, now)?.0 == need.tell_by
-    none => need_at(state, id, now) is none
+    some(need) => need.id == id and place_of_need(state, id, now)?.tell_by == need.tell_by
+    none => place_of_need(state, id, now) is none
   }
 
   (tell_by, call_from) = state.notices.read(

@@ -10,14 +10,13 @@ import ./alphabets { Limits }
 import ./attempts { Attempt }
 import ./households { Contact, Phone }
 import ./ids { Id }
-import ./orders { Order, earliest_moment }
+import ./orders { Order, earliest_moment, start_of_last_day }
 import ./parts
 import ./quiet_hours { QuietHours }
 import ./takeovers { gateway_wait, overdue_cutoff }
 
 const max_tries = 3
 const receipt_wait = 10m
-pub const call_ahead = 24h
 
 // Nothing recalls the parts that a gateway holds, so it may hold them only this long.
 pub const max_hold = 10m

@@ -36,10 +36,15 @@ pub fn Order.kind(self) -> Kind {
 // The household has to know by then, or it may travel for nothing or miss its appointment.
 pub fn Order.tell_by(self) -> Moment { @correction?.tell_by else @appointment }
 
-// The call list is in order of `tell_by`, and then of household.
-pub type Place = (Moment, Id)
+// A notice's last day is the 24 hours before its `tell_by`. From its start, a household that lacks
+// the notice needs a call.
+pub fn start_of_last_day(tell_by: Moment) -> Moment { tell_by - 24h }
 
-pub fn Order.place(self) -> Place { (@tell_by(), @household) }
+// The call list is in order of `tell_by`, and then of household.
+pub data Place { tell_by: Moment, household: Id }
+pub Place is Ordered
+
+pub fn Order.place(self) -> Place { Place { tell_by: @tell_by(), household: @household } }
 
 pub fn Order.not_before(self) -> Moment { @correction?.not_before else earliest_moment }
 

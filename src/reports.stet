@@ -92,14 +92,14 @@ pub fn calls(state: State, request: CallsRequest, now: Moment) -> CallList {
   claim if succeeds { result.households.size == min(rest.size, 100) }
   claim if succeeds {
     every index, call in result.households {
-      call.household == rest[index].1 and is_right(call, state, now)
+      call.household == rest[index].household and is_right(call, state, now)
     }
   }
 
   // There's a next page just if some are left, and it begins after this page's last household.
   claim if succeeds {
     if rest.size > 100 {
-      result.next is some(id) and call_list.need_at(state, id, now) == rest[99]
+      result.next is some(id) and call_list.place_of_need(state, id, now) == rest[99]
     } else {
       result.next is none
     }
@@ -112,7 +112,7 @@ pub fn calls(state: State, request: CallsRequest, now: Moment) -> CallList {
   }
 
   places = call_list.places_after(state, after, households_per_page + 1, now)
-  page = places.first_items(households_per_page).map(place => call_to(state, place.1, now))
+  page = places.first_items(households_per_page).map(place => call_to(state, place.household, now))
   CallList {
     total: if after is none { call_list.everyone(state, now).size } else { none },
     next: if places.size > page.size { page.last()?.notices.first()?.notice } else { none },
@@ -122,8 +122,10 @@ pub fn calls(state: State, request: CallsRequest, now: Moment) -> CallList {
 
 fn call_to(state: State, id: Id, now: Moment) -> Call {
   claim result.household == id
-  claim result.notices.map(topic => topic.notice) == call_list.needs_of(state, id, now)
-  claim if any need: Id { needs_call_about(id, need, state, now) } { is_right(result, state, now) }
+  claim result.notices.map(topic => topic.notice) == call_list.notices_to_call_about(state, id, now)
+  claim if any notice: Id { needs_call_about(id, notice, state, now) } {
+    is_right(result, state, now)
+  }
 
   household = state.households.get(id) else panic("a household is never removed")
   Call {
@@ -131,7 +133,8 @@ fn call_to(state: State, id: Id, now: Moment) -> Call {
     languages: household.languages,
     details: household.details,
     phones: household.contacts().map(contact => contact.phone),
-    notices: call_list.needs_of(state, id, now).map(need => topic_of(state, need, now)),
+    notices: call_list.notices_to_call_about(state, id, now)
+      .map(notice => topic_of(state, notice, now)),
   }
 }
 

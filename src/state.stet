@@ -5,8 +5,8 @@ import ./alphabets { Limits }
 import ./chains
 import ./households { Household }
 import ./ids { Id }
-import ./notices { Notice, call_ahead }
-import ./orders { Place }
+import ./notices { Notice }
+import ./orders { Place, start_of_last_day }
 import ./rejection { Rejection }
 import ./templates { Bilingual }
 
@@ -19,7 +19,11 @@ pub data NoticeIndexes {
   unfit: store.Index<Id>,                // Each gateway whose limits cost it a number.
   chain: store.Index<Id>,                // For a correction, the first notice in its chain.
   household: store.Index<(Id, Moment)>,  // Its household, and then its `tell_by`.
-  call_from: store.Index<Moment>,
+
+  // A page of the call list is read from `place` and `early_place`, which are in the list's order,
+  // but also have notices that need no call yet. So the list's `total` comes from `call_from`,
+  // which finds just those that need one now.
+  call_from: store.Index<Moment>,   // When it needs a call, if nothing changes.
   place: store.Index<Place>,        // Where it would be listed, if it may come to need a call.
   early_place: store.Index<Place>,  // The same, if that's to be before its last day.
 }
@@ -37,7 +41,9 @@ pub NoticeIndexes is store.Indexes<Id, Notice> {
     if notice.call_from() is some(moment) {
       @call_from.add(moment)
       @place.add(notice.order.place())
-      if moment < notice.order.tell_by() - call_ahead { @early_place.add(notice.order.place()) }
+      if moment < start_of_last_day(notice.order.tell_by()) {
+        @early_place.add(notice.order.place())
+      }
     }
   }
 }

@@ -33,7 +33,7 @@ pub fn Notice.call_from(self) -> Moment? {
   if @is_withdrawn() or @order.untold() is not none { return earliest_moment }
   if @delivered_at is some(arrival) and arrival < @order.appointment { return none }
 
-  last_day = @order.tell_by() - call_ahead
+  last_day = start_of_last_day(@order.tell_by())
   if @next_contact() is none { min(@due, last_day) } else { last_day }
 }
 
@@ -71,7 +71,7 @@ pub fn Notice.call_reason(self, now: Moment) -> CallReason? {
 
   if now >= @order.appointment { return :missed }
   if @status(now) is :no_number_left { return :no_number_left }
-  if now >= @order.tell_by() - call_ahead { return :appointment_near }
+  if now >= start_of_last_day(@order.tell_by()) { return :appointment_near }
   if @is_withdrawn() { :number_withdrawn } else { :date_untold }
 }
 
