@@ -2,11 +2,11 @@
 // which is discarded if they fail.
 import json { Json }
 import ./chains
+import ./drafting
+import ./heard
 import ./ids { Id }
-import ./notices { Notice }
 import ./orders { Correction, Kind, Order }
 import ./rejection { Rejection }
-import ./staff
 import ./state { State }
 import ./templates { Details }
 
@@ -25,7 +25,7 @@ data Request { id: Id, notice: Id, template: Id, appointment: Moment?, details: 
 
 pub fn move(edit state: State, request: MoveRequest, now: Moment) {
   MoveRequest { id, notice, template, details, .. } = request
-  appointment = staff.parse_appointment(request.appointment)
+  appointment = drafting.parse_appointment(request.appointment)
   correct(edit state, Request { id, notice, template, appointment, details }, now)
 }
 
@@ -87,7 +87,7 @@ fn correct(edit state: State, request: Request, now: Moment) {
     replaces: request.notice,
     first,
     inherited: replaced.order.own_details(),
-    old_appointment: replaced.announced_appointment(),
+    old_appointment: heard.announced_appointment(replaced),
     tell_by: earliest_ahead(state, first, appointment, now),
     not_before: replaced.parts_lapse_at(now),
     follows_call: replaced.closure is some(:called),
@@ -101,9 +101,9 @@ fn correct(edit state: State, request: Request, now: Moment) {
     correction,
   }
 
-  text = staff.text_for(state, order, now)
-  correction.untold = untold_appointment(state, first, text, now)
-  staff.insert_notice(edit state, request.id, Order { ..order, correction }, text, now)
+  text = drafting.text_for(state, order, now)
+  correction.untold = heard.untold_appointment(state, first, text, now)
+  drafting.insert_notice(edit state, request.id, Order { ..order, correction }, text, now)
   replaced.close(:replaced(request.id))
   state.notices.put(request.notice, replaced)
 }
@@ -126,43 +126,4 @@ fn earliest_ahead(state: State, first: Id, appointment: Moment, now: Moment) -> 
   }
 
   earliest
-}
-
-// The appointment that a chain's household may still expect, if its next correction has this text.
-fn untold_appointment(state: State, first: Id, text: Str, now: Moment) -> Moment? {
-  known = state.notices.get(try known_notice(state, first)) else panic("a notice is never removed")
-  is_being_replaced = known.replaced_by() is none
-  if is_being_replaced or known.order.kind() is :calloff { return none }
-
-  appointment = known.order.appointment
-  if now < appointment and not templates.names_date(text, appointment) { appointment } else { none }
-}
-
-// The latest notice in a chain that was delivered or stood as CALLED, or else the first that was
-// tried. One that left a date untold counts only if it stood as CALLED.
-fn known_notice(state: State, first: Id) -> Id? {
-  var known: Id? = none, next: Id? = first
-  while next is some(id) {
-    (counts, replaced_by) = state.notices.read(id, notice => {
-      may_be_read =
-        notice.delivered_at is not none or (known is none and not notice.attempts.is_empty())
-      is_known = stood_as_called(state, notice) or (may_be_read and notice.order.untold() is none)
-      (is_known, notice.replaced_by())
-    }) else panic("a notice is never removed")
-
-    if counts { known = id }
-    next = replaced_by
-  }
-
-  known
-}
-
-// Replacing a notice overwrites its CALLED, so the correction records that. In one that an older
-// build saved, the only sign is an old date that wouldn't otherwise have been announced.
-fn stood_as_called(state: State, notice: Notice) -> Bool {
-  next = notice.replaced_by() else return notice.closure is some(:called)
-  state.notices.read(next, later => {
-    later.order.correction is some(correction)
-      and (correction.follows_call or correction.old_appointment != notice.announced_appointment())
-  }) else panic("a notice is never removed")
 }

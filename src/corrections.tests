@@ -6,9 +6,10 @@ import ./gateways { Batch }
 import ./helpers { at }
 import ./households { Number, Phone }
 import ./jordan
-import ./notices { Closure, Outcome }
+import ./notices { Closure, Notice, Outcome }
 import ./quiet_hours
 import ./reports
+import ./staff
 
 const gateway_ids: [Id] = ["north", "south"]
 const phones: [Phone] = ["+962700000001", "+962700000002"]

@@ -1,6 +1,7 @@
 import sim
 import ./helpers { at }
 import ./alphabets
+import ./drafting
 import ./households { Number }
 import ./quiet_hours
 import ./staff
@@ -99,7 +100,7 @@ fn mixed_state() -> State {
     household = households[Sim.below(count)]
     appointment = start + 12h * (1 + Sim.below(5))
     order = orders.Order { household, template: "t", appointment, details: Map() }
-    staff.insert_notice(edit state, id, order, "Come", start - 1m * Sim.below(2))
+    drafting.insert_notice(edit state, id, order, "Come", start - 1m * Sim.below(2))
     if Sim.below(8) == 7 { mark_called(edit state, id) }
     for tries in 0..Sim.below(4) {
       _ = state.notices.update(id, notice => {

@@ -2,6 +2,7 @@
 // they fail.
 import json { Json }
 import ./alphabets { Limits }
+import ./drafting
 import ./households { Contact, Household, Numbers }
 import ./ids { Id }
 import ./jordan
@@ -176,7 +177,7 @@ pub fn add_notice(edit state: State, request: NoticeRequest, now: Moment) {
   order = Order {
     household: request.household,
     template: request.template,
-    appointment: parse_appointment(request.appointment),
+    appointment: drafting.parse_appointment(request.appointment),
     details: request.details,
   }
 
@@ -185,30 +186,7 @@ pub fn add_notice(edit state: State, request: NoticeRequest, now: Moment) {
     fail rejection.taken(request.id)
   }
 
-  insert_notice(edit state, request.id, order, text_for(state, order, now), now)
-}
-
-pub fn parse_appointment(text: Str) -> Moment {
-  jordan.parse(text)
-    else fail Rejection(:bad, "the appointment must be a date and time like 2027-03-14 09:30")
-}
-
-// Checks the order for a notice or a correction, and fills its template.
-pub fn text_for(state: State, order: Order, now: Moment) -> Text {
-  if order.appointment <= now { fail Rejection(:bad, "the appointment has passed") }
-  templates.check_details(order.details)
-  household = state.household(order.household)
-  template =
-    state.templates.get(order.template) else fail rejection.missing("template", order.template)
-
-  details = order.all_details(household.details)
-  templates.fill(template, household.languages, details, order.appointment)
-}
-
-// Queues a notice or a correction, under an id that's free.
-pub fn insert_notice(edit state: State, id: Id, order: Order, text: Str, now: Moment) {
-  contacts = state.household(order.household).contacts()
-  state.notices.insert(id, Notice(order, text, contacts, now))
+  drafting.insert_notice(edit state, request.id, order, drafting.text_for(state, order, now), now)
 }
 
 pub data NoticeId is Json { notice: Id }

@@ -7,13 +7,6 @@ pub fn Notice.replaced_by(self) -> Id? {
   if @closure is some(:replaced(id)) { id } else { none }
 }
 
-// The appointment of the latest notice in its chain that was tried or told by phone, or else of the
-// first. A mistyped date that never went out is passed over.
-pub fn Notice.announced_appointment(self) -> Moment {
-  if not @attempts.is_empty() or @closure is some(:called) { return @order.appointment }
-  @order.correction?.old_appointment else @order.appointment
-}
-
 // Ten minutes after the last try of this notice, or of an earlier one in its chain.
 pub fn Notice.parts_lapse_at(self, now: Moment) -> Moment {
   claim @order.not_before() <= result and @has_lapsed_by(result)
