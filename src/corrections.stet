@@ -8,7 +8,7 @@ import ./ids { Id }
 import ./orders { Correction, Kind, Order }
 import ./rejection { Rejection }
 import ./state { State }
-import ./templates { Details }
+import ./templates { Details, overridden }
 
 pub data MoveRequest is Json {
   id: Id,
@@ -80,30 +80,37 @@ fn correct(edit state: State, request: Request, now: Moment) {
     fail Rejection(:bad, "{request.notice} is already a call-off")
   }
 
+  household = replaced.order.household
   appointment = request.appointment else replaced.order.appointment
   first = replaced.order.correction?.first else request.notice
-  var correction = Correction {
-    is_calloff: request.kind() is :calloff,
-    replaces: request.notice,
-    first,
-    inherited: replaced.order.own_details(),
-    old_appointment: heard.announced_appointment(replaced),
-    tell_by: earliest_ahead(state, first, appointment, now),
-    not_before: replaced.parts_lapse_at(now),
-    follows_call: replaced.closure is some(:called),
-  }
+  inherited = replaced.order.own_details()
+  old_appointment = heard.announced_appointment(replaced)
 
+  // The text comes first, since whether a date is untold depends on what it says.
+  details = overridden(
+    overridden(inherited, request.details),
+    templates.old_appointment_details(old_appointment),
+  )
+  text = drafting.text_for(state, household, request.template, appointment, details, now)
   order = Order {
-    household: replaced.order.household,
+    household,
     template: request.template,
     appointment,
     details: request.details,
-    correction,
+    correction: Correction {
+      is_calloff: request.kind() is :calloff,
+      replaces: request.notice,
+      first,
+      inherited,
+      old_appointment,
+      tell_by: earliest_ahead(state, first, appointment, now),
+      not_before: replaced.parts_lapse_at(now),
+      follows_call: replaced.closure is some(:called),
+      untold: heard.untold_appointment(state, first, text, now),
+    },
   }
 
-  text = drafting.text_for(state, order, now)
-  correction.untold = heard.untold_appointment(state, first, text, now)
-  drafting.insert_notice(edit state, request.id, Order { ..order, correction }, text, now)
+  drafting.insert_notice(edit state, request.id, order, text, now)
   replaced.close(:replaced(request.id))
   state.notices.put(request.notice, replaced)
 }

@@ -5,23 +5,27 @@ import ./notices { Notice }
 import ./orders { Order }
 import ./rejection { Rejection }
 import ./state { State }
-import ./templates
+import ./templates { Details, overridden }
 
 pub fn parse_appointment(text: Str) -> Moment {
   jordan.parse(text)
     else fail Rejection(:bad, "the appointment must be a date and time like 2027-03-14 09:30")
 }
 
-// Checks the order for a notice or a correction, and fills its template.
-pub fn text_for(state: State, order: Order, now: Moment) -> Text {
-  if order.appointment <= now { fail Rejection(:bad, "the appointment has passed") }
-  templates.check_details(order.details)
-  household = state.household(order.household)
-  template =
-    state.templates.get(order.template) else fail rejection.missing("template", order.template)
-
-  details = order.all_details(household.details)
-  templates.fill(template, household.languages, details, order.appointment)
+// Checks what staff asked for, and fills the template. `details` override the household's.
+pub fn text_for(
+  state: State,
+  household_id: Id,
+  template_id: Id,
+  appointment: Moment,
+  details: Details,
+  now: Moment,
+) -> Text {
+  if appointment <= now { fail Rejection(:bad, "the appointment has passed") }
+  templates.check_details(details)
+  household = state.household(household_id)
+  template = state.templates.get(template_id) else fail rejection.missing("template", template_id)
+  templates.fill(template, household.languages, overridden(household.details, details), appointment)
 }
 
 // Queues a notice or a correction, under an id that's free.

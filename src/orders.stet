@@ -1,6 +1,6 @@
 // What staff asked for. None of it changes once a notice is made.
 import ./ids { Id }
-import ./templates { Details }
+import ./templates { Details, overridden }
 
 pub const earliest_moment: Moment =
   Moment.checked_from_micros(-(1 << 59)) else panic("it is in range")
@@ -53,16 +53,4 @@ pub fn Order.untold(self) -> Moment? { @correction?.untold }
 pub fn Order.own_details(self) -> Details {
   correction = @correction else return @details
   overridden(correction.inherited, @details)
-}
-
-// The details that its text is filled with.
-pub fn Order.all_details(self, household: Details) -> Details {
-  details = overridden(household, @own_details())
-  correction = @correction else return details
-  overridden(details, templates.old_appointment_details(correction.old_appointment))
-}
-
-fn overridden(take details: Details, overrides: Details) -> Details {
-  for name, detail in overrides { details[name] = detail }
-  details
 }

@@ -186,7 +186,9 @@ pub fn add_notice(edit state: State, request: NoticeRequest, now: Moment) {
     fail rejection.taken(request.id)
   }
 
-  drafting.insert_notice(edit state, request.id, order, drafting.text_for(state, order, now), now)
+  text =
+    drafting.text_for(state, order.household, order.template, order.appointment, order.details, now)
+  drafting.insert_notice(edit state, request.id, order, text, now)
 }
 
 pub data NoticeId is Json { notice: Id }

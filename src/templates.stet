@@ -42,6 +42,11 @@ pub Detail is Json { tag = :untagged }
 
 pub type Details = Map<Id, Detail>
 
+pub fn overridden(take details: Details, overrides: Details) -> Details {
+  for name, detail in overrides { details[name] = detail }
+  details
+}
+
 type Piece = literal(Text) | placeholder(Id)
 
 fn parse(template: Str) -> List<Piece> {
