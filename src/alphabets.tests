@@ -1,4 +1,4 @@
-const usual = Limits { gsm7: 160, ucs2: 70 }
+import ./helpers { usual_limits }
 
 test "one character outside GSM-7 puts the whole text in UCS-2" {
   expect alphabet_of("Café @ 9:30, £5 or €6?\n") == :gsm7
@@ -23,6 +23,6 @@ test "GSM-7 has each character of the standard's tables" {
 
 test "each character counts for what it takes on the network, and so does the label" {
   (character, most) = each(("a", 154), ("é", 154), ("€", 77), ("م", 64), ("مُ", 32), ("😀", 32))
-  expect usual.allow(6, character.repeat(most))
-  expect not usual.allow(6, character.repeat(most + 1))
+  expect usual_limits.allow(6, character.repeat(most))
+  expect not usual_limits.allow(6, character.repeat(most + 1))
 }

@@ -1,18 +1,16 @@
 // Grows two chains by commands in random orders, and compares them with a slow model that looks at
 // a chain's whole history each time.
 import sim
-import ./alphabets { Limits }
 import ./gateways { Batch }
-import ./helpers { at }
+import ./helpers {
+  at, book, close, gateway_ids, new_state, noon, random_numbers, save_household, save_template,
+}
 import ./households { Number, Phone }
 import ./jordan
 import ./notices { Closure, Notice, Outcome }
 import ./quiet_hours
 import ./reports
 import ./staff
-
-const gateway_ids: [Id] = ["north", "south"]
-const phones: [Phone] = ["+962700000001", "+962700000002"]
 
 // One notice in a chain. Each text is one part.
 data Link {
@@ -32,7 +30,7 @@ fn Link.is_on_one_of(self, numbers: [Number]) -> Bool {
 }
 
 type World {
-  state: State = State {},
+  state: State,
   now: Moment,
   numbers: List<Number> = [],
   chains: List<List<Link>> = [],
@@ -40,25 +38,16 @@ type World {
   accepted: List<Request> = [],
 }
 
-fn any_appointment() -> Moment { at("2027-03-10 12:00") + 12h * Sim.below(10) }
+fn any_appointment() -> Moment { noon() + 12h * Sim.below(10) }
 
 fn World.new() -> World {
-  var world = World { now: at("2027-03-10 09:00") }
-  for id in gateway_ids { world.state.gateways.put(id, Limits { gsm7: 160, ucs2: 70 }) }
+  var world = World { state: new_state(), now: at("2027-03-10 09:00") }
   world.change_numbers()
-  for request in [
-    staff.TemplateRequest { id: "new", arabic: "غدا", english: "Come" },
-    staff.TemplateRequest { id: "old", arabic: "غدا", english: `{old_date} {old_time}` },
-    staff.TemplateRequest { id: "own", arabic: "غدا", english: `{date} {time}` },
-  ] {
-    staff.save_template(edit world.state, request)
-  }
-
+  save_template(edit world.state, "old", `{old_date} {old_time}`)
+  save_template(edit world.state, "own", `{date} {time}`)
   for index in 0..2 {
     link = Link { id: "n{index}", appointment: any_appointment() }
-    appointment = jordan.show(link.appointment)
-    request = staff.NoticeRequest { id: link.id, household: "h", template: "new", appointment }
-    staff.add_notice(edit world.state, request, world.now)
+    book(edit world.state, link.id, "h", jordan.show(link.appointment), world.now)
     world.chains.push([link])
   }
 
@@ -66,13 +55,8 @@ fn World.new() -> World {
 }
 
 fn World.change_numbers(edit self) {
-  @numbers = phones.map(phone => Number {
-    phone,
-    gateway: gateway_ids[Sim.below(2)],
-    approved: Sim.below(3) < 2,
-  })
-
-  staff.save_household(edit @state, staff.HouseholdRequest { id: "h", numbers: @numbers }, @now)
+  @numbers = random_numbers(2, withdrawn_one_in: 3)
+  save_household(edit @state, "h", @numbers, @now)
 }
 
 fn World.replace(edit self, is_calloff: Bool) {
@@ -131,7 +115,7 @@ fn World.repeat(edit self) {
 fn World.end(edit self, closure: Closure) {
   edit chain = @chains[Sim.below(2)]
   edit latest = chain[chain.size - 1]
-  staff.close_notice(edit @state, staff.NoticeId { notice: latest.id }, closure)
+  close(edit @state, latest.id, closure)
   latest.ended = closure
 }
 
@@ -272,24 +256,13 @@ test "whatever a household has had of a chain, it's listed just when the rule le
 test "CALLED counts in a chain that an older build saved, if the next old date shows it" {
   was_called = each(true, false)
   now = at("2027-03-10 09:00")
-  var state = State {}
-  staff.save_template(edit state, staff.TemplateRequest { id: "t", arabic: "غدا", english: "Come" })
-  staff.save_household(edit state, staff.HouseholdRequest { id: "h", numbers: [] }, now)
-  first = staff.NoticeRequest {
-    id: "n1",
-    household: "h",
-    template: "t",
-    appointment: "2027-03-31 09:30",
-  }
-
-  staff.add_notice(edit state, first, now)
+  var state = new_state()
+  save_household(edit state, "h", [], now)
+  book(edit state, "n1", "h", "2027-03-31 09:30", now)
 
   m1 = MoveRequest { id: "m1", notice: "n1", template: "t", appointment: "2027-04-07 11:00" }
   move(edit state, m1, now)
-  if was_called {
-    staff.close_notice(edit state, staff.NoticeId { notice: "m1" }, :called)
-  }
-
+  if was_called { close(edit state, "m1", :called) }
   move(edit state, MoveRequest { ..m1, id: "m2", notice: "m1" }, now)
 
   m2 = state.notice("m2")

@@ -3,7 +3,10 @@ import bytes
 import sim
 import time
 import ./alphabets { Limits }
-import ./helpers { at }
+import ./helpers {
+  at, book, close, gateway_ids, new_state, noon, phones, plain_order, random_numbers,
+  save_household, save_template, usual_limits,
+}
 import ./households { Number }
 import ./orders
 import ./reports
@@ -11,8 +14,6 @@ import ./staff
 import ./templates
 
 const notice_ids: [Id] = ["n1", "n2", "n3"]  // Staff may end the last.
-const gateway_ids: [Id] = ["north", "south"]
-const phones: [Phone] = ["+962700000001", "+962700000002", "+962700000003"]
 const wording = "موعدكم غدا\nCome tomorrow"
 
 // A part that a gateway was given.
@@ -41,21 +42,9 @@ fn World.new() -> World {
   var world = World { now: at("2027-03-10 19:00") }
   for id in gateway_ids { world.change_limits(id) }
   world.change_numbers()
-  staff.save_template(edit world.state, staff.TemplateRequest {
-    id: "t",
-    arabic: "موعدكم غدا",
-    english: "Come tomorrow",
-  })
-
+  save_template(edit world.state, "t", "Come tomorrow", "موعدكم غدا")
   for id in notice_ids {
-    request = staff.NoticeRequest {
-      id,
-      household: "h",
-      template: "t",
-      appointment: "2027-03-12 10:00",
-    }
-
-    staff.add_notice(edit world.state, request, world.now)
+    book(edit world.state, id, "h", "2027-03-12 10:00", world.now)
   }
 
   world
@@ -86,7 +75,7 @@ fn World.change_limits(edit self, id: Id) {
 
 fn World.end(edit self, notice: Id) {
   closure: notices.Closure = if Sim.below(2) == 0 { :called } else { :canceled }
-  staff.close_notice(edit @state, staff.NoticeId { notice }, closure)
+  close(edit @state, notice, closure)
   @ended.add(notice)
 }
 
@@ -151,13 +140,8 @@ fn fits(text: Str, limits: Limits) -> Bool {
 }
 
 fn World.change_numbers(edit self) {
-  @numbers = phones.map(phone => Number {
-    phone,
-    gateway: gateway_ids[Sim.below(2)],
-    approved: Sim.below(4) < 3,
-  })
-
-  staff.save_household(edit @state, staff.HouseholdRequest { id: "h", numbers: @numbers }, @now)
+  @numbers = random_numbers(3, withdrawn_one_in: 4)
+  save_household(edit @state, "h", @numbers, @now)
 }
 
 fn World.collect(edit self, gateway: Id) {
@@ -331,35 +315,21 @@ test "the rules hold when numbers keep running out and staff keep trying again" 
 
 // ## Takeovers
 
-fn state_with_gateways() -> State {
-  var state = State {}
-  for id in gateway_ids { state.gateways.put(id, Limits { gsm7: 160, ucs2: 70 }) }
-  staff.save_template(edit state, staff.TemplateRequest { id: "t", arabic: "غدا", english: "Come" })
-  state
-}
-
 // Gives the household a number on each of these gateways.
-fn save_numbers(edit state: State, id: Id, routes: [Id], now: Moment) {
+fn route_by(edit state: State, id: Id, routes: [Id], now: Moment) {
   numbers = List.filled_by(routes.size, index => Number {
     phone: phones[index],
     gateway: routes[index],
     approved: true,
   })
 
-  staff.save_household(edit state, staff.HouseholdRequest { id, numbers }, now)
+  save_household(edit state, id, numbers, now)
 }
 
 // Makes a household and a notice, both with this id.
-fn book(edit state: State, id: Id, routes: [Id], now: Moment) {
-  save_numbers(edit state, id, routes, now)
-  request = staff.NoticeRequest {
-    id,
-    household: id,
-    template: "t",
-    appointment: "2027-03-31 09:30",
-  }
-
-  staff.add_notice(edit state, request, now)
+fn book_on(edit state: State, id: Id, routes: [Id], now: Moment) {
+  route_by(edit state, id, routes, now)
+  book(edit state, id, id, "2027-03-31 09:30", now)
 }
 
 fn deliver_by_south(
@@ -378,16 +348,16 @@ fn deliver_by_south(
 }
 
 test "a busy gateway takes a notice over before those that were made after its hour was up" {
-  var state = state_with_gateways()
-  book(edit state, "n1", ["north", "south"], at("2027-03-10 09:00"))
+  var state = new_state()
+  book_on(edit state, "n1", ["north", "south"], at("2027-03-10 09:00"))
   for index in 0..100 {
-    book(edit state, "early-{index}", ["south"], at("2027-03-10 09:59"))
+    book_on(edit state, "early-{index}", ["south"], at("2027-03-10 09:59"))
   }
 
   for minute in 0..=10 {
     now = at("2027-03-10 10:00") + 1m * minute
     if minute == 5 {
-      for index in 0..1_000 { book(edit state, "late-{index}", ["south"], now) }
+      for index in 0..1_000 { book_on(edit state, "late-{index}", ["south"], now) }
     }
 
     sent = deliver_by_south(edit state, quiet_hours.usual, now).map(id => Text(id.cut('-').0))
@@ -399,7 +369,7 @@ test "a busy gateway takes a notice over before those that were made after its h
 // Asks the notice itself, and not the queues.
 fn south_may_have(state: State, id: Id, quiet: QuietHours, now: Moment) -> Bool {
   var notice = state.notice(id)
-  notice.release("south", Limits { gsm7: 160, ucs2: 70 }, quiet, now) is not none
+  notice.release("south", usual_limits, quiet, now) is not none
 }
 
 // North never comes, and south falls behind. Everything happens on the half hour, so asking each
@@ -408,22 +378,22 @@ test "whatever the quiet hours, a takeover has its place from when it was first 
   simulate(() => {
     hours = ["21:00-08:00", "12:30-13:00", "21:00-19:30", "21:00-20:00", "00:00-03:00"]
     quiet = QuietHours.read(hours[Sim.below(hours.size)]) else panic("these hours are valid")
-    var state = state_with_gateways(), now = at("2027-03-10 09:00")
+    var state = new_state(), now = at("2027-03-10 09:00")
     var waiting = List<Id>(), places = Map<Id, (Moment, Bool)>()  // True for a takeover.
     for step in 0..250 {
       id: Id = "n{step}"
       other = waiting.get(Sim.below(waiting.size + 1))
       match Sim.below(14) {
         0..=1 => {
-          book(edit state, id, ["south"], now)
+          book_on(edit state, id, ["south"], now)
           places[id] = (now, false)
         }
-        2 => book(edit state, id, ["north", "south"], now)
-        3 => book(edit state, id, ["north"], now)
+        2 => book_on(edit state, id, ["north", "south"], now)
+        3 => book_on(edit state, id, ["north"], now)
         4 if other is some(late) and places.get(late)?.1 != false =>
-          save_numbers(edit state, late, ["north", "south"], now)
+          route_by(edit state, late, ["north", "south"], now)
         5 if other is some(gone) and places.get(gone)?.1 == true =>
-          save_numbers(edit state, gone, ["north"], now)
+          route_by(edit state, gone, ["north"], now)
         6 => {
           offered = waiting.filter(notice => south_may_have(state, notice, quiet, now))
           sent = deliver_by_south(edit state, quiet, now, 1).first()
@@ -448,13 +418,12 @@ test "whatever the quiet hours, a takeover has its place from when it was first 
 // A notice with the longest text, that has this much in its details and has been split this often.
 fn large_notice(detail_size: Size, splits: Size) -> Notice {
   details: templates.Details = Map.of_pairs([("note", :same("a".repeat(detail_size)))])
-  order = orders.Order { household: "h", template: "t", appointment: appointment(), details }
+  order = plain_order("h", appointment(), details)
   contact = households.Contact { phone: phones[0], gateway: "north" }
-  noon = at("2027-03-10 12:00")
-  var notice = Notice(order, "a".repeat(8_000), [contact], noon)
+  var notice = Notice(order, "a".repeat(8_000), [contact], noon())
   for index in 0..splits {
     limits = Limits { gsm7: 160 - index, ucs2: 70 }
-    expect notice.release("north", limits, quiet_hours.usual, noon + 10m * index) == index
+    expect notice.release("north", limits, quiet_hours.usual, noon() + 10m * index) == index
   }
 
   notice
@@ -463,8 +432,7 @@ fn large_notice(detail_size: Size, splits: Size) -> Notice {
 test "wherever notices have their bulk, one COLLECT rewrites at most half of what a change may" {
   (detail_size, splits) = each((64_000, 0), (1, 10), (30_000, 4))
   notice = large_notice(detail_size, splits)
-  var state = State {}
-  state.gateways.put("north", Limits { gsm7: 160, ucs2: 70 })
+  var state = new_state()
   for index in 0..1_000 { state.notices.put("n{index}", notice) }
 
   _ = collect(edit state, "north", CollectRequest {}, quiet_hours.usual, appointment())
@@ -474,24 +442,23 @@ test "wherever notices have their bulk, one COLLECT rewrites at most half of wha
 }
 
 test "raising a limit for many notices takes several changes, and saves the limits only with the last" {
-  noon = at("2027-03-10 12:00")
   mistyped = Limits { gsm7: 1, ucs2: 70 }
   var notice = large_notice(64_000, 0), state = State {}
   count = each(1_000, 6_000)
   if count == 6_000 {
-    notice = Notice(orders.Order { ..notice.order, details: Map() }, "a", notice.contacts, noon)
+    notice = Notice(orders.Order { ..notice.order, details: Map() }, "a", notice.contacts, noon())
   }
 
-  expect notice.release("north", mistyped, quiet_hours.usual, noon) is none
+  expect notice.release("north", mistyped, quiet_hours.usual, noon()) is none
   state.gateways.put("north", mistyped)
   for index in 0..count { state.notices.put("n{index}", notice) }
 
-  request = staff.GatewayRequest { id: "north", limits: Limits { gsm7: 160, ucs2: 70 } }
+  request = staff.GatewayRequest { id: "north", limits: usual_limits }
   var stopped = count
   while stopped > 0 {
     expect state.gateways.get("north") == mistyped
-    is_saved = staff.save_gateway(edit state, request, noon)
-    left = state.notices_to_call(noon).size
+    is_saved = staff.save_gateway(edit state, request, noon())
+    left = state.notices_to_call(noon()).size
     expect is_saved == (left == 0) and 0 < (stopped - left) * notice.saved_size() <= 32 << 20
     expect stopped - left <= 5_000
     stopped = left

@@ -1,4 +1,4 @@
-import ./helpers { at }
+import ./helpers { at, noon, plain_order, usual_limits }
 
 const first = Contact { phone: "+962700000001", gateway: "north" }
 const second = Contact { phone: "+962700000002", gateway: "south" }
@@ -6,12 +6,10 @@ const second = Contact { phone: "+962700000002", gateway: "south" }
 // With these limits, each word of the text is a part.
 const narrow = Limits { gsm7: 11, ucs2: 11 }
 
-fn noon() -> Moment { at("2027-03-10 12:00") }
 fn appointment() -> Moment { at("2027-03-14 09:30") }
 
 fn new_notice(contacts: [Contact]) -> Notice {
-  order = Order { household: "h1", template: "visit", appointment: appointment(), details: Map() }
-  Notice(order, "one two three", contacts, noon())
+  Notice(plain_order("h1", appointment()), "one two three", contacts, noon())
 }
 
 // Returns the texts that the gateway is given.
@@ -52,7 +50,7 @@ test "nothing is released from the moment of the appointment" {
 
 test "if a gateway's limits are lowered, the text is split again as a new attempt" {
   var notice = new_notice([first])
-  expect notice.collect("north", noon(), Limits { gsm7: 160, ucs2: 70 }) == ["(1/1) one two three"]
+  expect notice.collect("north", noon(), usual_limits) == ["(1/1) one two three"]
   expect notice.collect("north", noon() + 10m) == all_parts
   expect notice.attempts.size == 2
 }
@@ -400,7 +398,7 @@ test "on a phone's earlier gateway, RETRY leaves only its drop for that gateway'
 
 test "after RETRY, a number that was split twice goes on with its last attempt" {
   var notice = new_notice([first])
-  expect notice.collect("north", noon(), Limits { gsm7: 160, ucs2: 70 }).size == 1
+  expect notice.collect("north", noon(), usual_limits).size == 1
   expect notice.collect("north", noon() + 10m) == all_parts
   notice.deliver(1, [0, 1], noon() + 10m)
   notice.record(1, 2, :unreachable, noon() + 10m)

@@ -1,3 +1,5 @@
+import ./helpers { usual_limits }
+
 fn limits_of(gsm7: alphabets.Limit, ucs2: alphabets.Limit) -> Limits { Limits { gsm7, ucs2 } }
 
 fn parts_of(text: Str, limits: Limits) -> List<Text> {
@@ -5,8 +7,8 @@ fn parts_of(text: Str, limits: Limits) -> List<Text> {
 }
 
 test "a text that just fits with its label is one part" {
-  expect parts_of("a".repeat(154), limits_of(160, 70)).size == 1
-  expect parts_of("a".repeat(155), limits_of(160, 70)).map(body => body.size) == [154, 1]
+  expect parts_of("a".repeat(154), usual_limits).size == 1
+  expect parts_of("a".repeat(155), usual_limits).map(body => body.size) == [154, 1]
 }
 
 test "a part ends between words" {

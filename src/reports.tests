@@ -1,30 +1,19 @@
 import sim
-import ./helpers { at }
-import ./alphabets
+import ./helpers { book, close, new_state, noon, phones, plain_order, save_household, usual_limits }
 import ./drafting
 import ./households { Number }
 import ./quiet_hours
-import ./staff
-
-fn noon() -> Moment { at("2027-03-10 12:00") }
 
 // Each household has no number, so it needs a call. It has a notice with the same id.
 fn state_with_calls(count: Size, day_of: fn(Int) -> Int) -> State {
-  var state = State {}
-  staff.save_template(edit state, staff.TemplateRequest { id: "t", arabic: "غدا", english: "Come" })
+  var state = new_state()
   for index in 0..count {
     id: Id = "h{index}"
-    appointment = "2027-03-{day_of(index)} 09:30"
-    staff.save_household(edit state, staff.HouseholdRequest { id, numbers: [] }, noon())
-    request = staff.NoticeRequest { id, household: id, template: "t", appointment }
-    staff.add_notice(edit state, request, noon())
+    save_household(edit state, id, [], noon())
+    book(edit state, id, id, "2027-03-{day_of(index)} 09:30", noon())
   }
 
   state
-}
-
-fn mark_called(edit state: State, notice: Id) {
-  staff.close_notice(edit state, staff.NoticeId { notice }, :called)
 }
 
 // Reads the call list a page at a time, as README.md says to, and lets staff act on each page.
@@ -41,7 +30,7 @@ fn read_pages(edit state: State, act: fn(edit State, CallList)) -> List<Id> {
 test "staff who mark each household as called before they turn the page reach them all" {
   var state = state_with_calls(250, _ => 14)
   listed = read_pages(edit state, (draft, page) => {
-    for call in page.households { mark_called(edit draft, call.notices[0].notice) }
+    for call in page.households { close(edit draft, call.notices[0].notice, :called) }
   })
 
   expect listed.size == 250
@@ -52,7 +41,7 @@ test "whoever leaves the list between pages, each household that stays is listed
     var state = state_with_calls(101 + Sim.below(150), _ => 11 + Sim.below(3))
     listed = read_pages(edit state, (draft, _) => {
       for _ in 0..Sim.below(40) {
-        mark_called(edit draft, "h{Sim.below(draft.notices.size())}")
+        close(edit draft, "h{Sim.below(draft.notices.size())}", :called)
       }
     })
 
@@ -85,13 +74,12 @@ fn place_of(notice: notices.Notice) -> (Moment, Text) {
 
 // Households have several notices, near and far, that are unsent, waiting, run out or ended.
 fn mixed_state() -> State {
-  var state = state_with_calls(0, _ => 14)
-  state.gateways.put("north", alphabets.Limits { gsm7: 160, ucs2: 70 })
+  var state = new_state()
   (start, count) = (noon(), 1 + Sim.below(300))
   for index in 0..count {
-    number = Number { phone: "+962700000001", gateway: "north", approved: Sim.below(2) == 0 }
+    number = Number { phone: phones[0], gateway: "north", approved: Sim.below(2) == 0 }
     id: Id = "h{["", "-", "_"][index % 3]}{index / 3}"
-    staff.save_household(edit state, staff.HouseholdRequest { id, numbers: [number] }, start)
+    save_household(edit state, id, [number], start)
   }
 
   households = state.households.all().keys()
@@ -99,13 +87,12 @@ fn mixed_state() -> State {
     id: Id = "n{index}"
     household = households[Sim.below(count)]
     appointment = start + 12h * (1 + Sim.below(5))
-    order = orders.Order { household, template: "t", appointment, details: Map() }
+    order = plain_order(household, appointment)
     drafting.insert_notice(edit state, id, order, "Come", start - 1m * Sim.below(2))
-    if Sim.below(8) == 7 { mark_called(edit state, id) }
+    if Sim.below(8) == 7 { close(edit state, id, :called) }
     for tries in 0..Sim.below(4) {
       _ = state.notices.update(id, notice => {
-        limits = alphabets.Limits { gsm7: 160, ucs2: 70 }
-        _ = notice.release("north", limits, quiet_hours.usual, start + 10m * tries)
+        _ = notice.release("north", usual_limits, quiet_hours.usual, start + 10m * tries)
       })
     }
   }

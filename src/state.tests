@@ -1,8 +1,6 @@
 // These tests break each rule in `State.rules` on purpose, which the commands never do.
-import ./helpers { at }
+import ./helpers { at, new_state, noon, plain_order, save_household, usual_limits }
 import ./households { Number }
-import ./orders
-import ./staff
 import ./quiet_hours
 
 fn household_with(approved: Bool) -> Household {
@@ -11,21 +9,13 @@ fn household_with(approved: Bool) -> Household {
 }
 
 fn notice_saying(text: Str, household: Household) -> Notice {
-  order = orders.Order {
-    household: "h1",
-    template: "visit",
-    appointment: at("2027-03-14 09:30"),
-    details: Map(),
-  }
-
-  Notice(order, text, household.contacts(), Moment.epoch())
+  Notice(plain_order("h1", at("2027-03-14 09:30")), text, household.contacts(), Moment.epoch())
 }
 
 fn delivered_notice() -> Notice {
   var notice = notice_saying("Come", household_with(true))
-  noon = at("2027-03-10 12:00")
-  _ = notice.release("north", Limits { gsm7: 160, ucs2: 70 }, quiet_hours.usual, noon)
-  notice.record(0, 0, :delivered, noon)
+  _ = notice.release("north", usual_limits, quiet_hours.usual, noon())
+  notice.record(0, 0, :delivered, noon())
   notice
 }
 
@@ -58,8 +48,7 @@ test "a change of numbers can't pass over a delivered notice" {
 
 test "a withdrawal that an older build saved blocks no receipt, and the next HOUSEHOLD lists it" {
   now = at("2027-03-10 13:00")
-  var before = State {}
-  before.gateways.put("north", Limits { gsm7: 160, ucs2: 70 })
+  var before = new_state()
   before.households.put("h1", household_with(false))
   before.notices.put("n1", delivered_notice())
 
@@ -68,8 +57,7 @@ test "a withdrawal that an older build saved blocks no receipt, and the next HOU
   saved_state.run_rules(before, after, edit tx)
   expect tx.broken_rule is none
 
-  request = staff.HouseholdRequest { id: "h1", numbers: household_with(false).numbers }
-  staff.save_household(edit after, request, now)
+  save_household(edit after, "h1", household_with(false).numbers, now)
   expect after.notices_to_call(now) == ["n1"]
 }
 
