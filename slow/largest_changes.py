@@ -5,35 +5,30 @@ It waits a minute or two for an appointment to pass, so the gate doesn't run it.
 
     stet build && PROGRAM=$PWD/tmp/main PORT=9000 slow/largest_changes.py
 """
-import os
 import sys
-import tempfile
 import time
 from datetime import timedelta
 from pathlib import Path
 
 sys.path.insert(0, str(Path(__file__).resolve().parent.parent / "test"))
-from run import NOW, Client, add_notice, hours_from_now, running_server
+from harness import NOW, NUMBER, USUAL_LIMITS, Client, add_notice, empty_server
 
 APPOINTMENT = (NOW + timedelta(seconds=90)).replace(second=0, microsecond=0)
 
 
 def add_the_largest_notices():
     staff = Client("staff")
-    staff.send("GATEWAY", id="north", limits={"gsm7": 160, "ucs2": 70})
+    staff.send("GATEWAY", id="north", limits=USUAL_LIMITS)
     staff.send("TEMPLATE", id="large", arabic="a" * 3999, english="a" * 3999)
-    staff.send("HOUSEHOLD", id="h", numbers=[{"phone": "+962700000001", "gateway": "north", "approved": True}])
+    staff.send("HOUSEHOLD", id="h", numbers=[NUMBER])
     order = {"household": "h", "template": "large", "appointment": f"{APPOINTMENT:%Y-%m-%d %H:%M}"}
     for index in range(1000):
         staff.send("NOTICE", id=f"n{index}", details={"note": "a" * 64_000}, **order)
 
 
 def a_change_that_can_never_be_saved_is_not_to_be_sent_again():
-    staff = Client("staff")
-    staff.stream.write(b'HOUSEHOLD {"id":"h","numbers":[]}\n')
-    staff.stream.flush()
-    reply = staff.stream.readline()
-    assert reply.startswith(b"ERR bad "), reply
+    reply = Client("staff").send_line('HOUSEHOLD {"id":"h","numbers":[]}')
+    assert reply.startswith("ERR bad "), reply
 
 
 def expired_notices_do_not_jam_the_queue():
@@ -45,9 +40,7 @@ def expired_notices_do_not_jam_the_queue():
     assert [batch["notice"] for batch in batches] == ["waiting"]
 
 
-with tempfile.TemporaryDirectory() as folder:
-    os.chdir(folder)
-    with running_server(hours_from_now(2, 3)):
-        add_the_largest_notices()
-        a_change_that_can_never_be_saved_is_not_to_be_sent_again()
-        expired_notices_do_not_jam_the_queue()
+with empty_server():
+    add_the_largest_notices()
+    a_change_that_can_never_be_saved_is_not_to_be_sent_again()
+    expired_notices_do_not_jam_the_queue()

@@ -3,7 +3,7 @@
 import random
 import time
 
-from call_list import NUMBER, hours_off, read_list, server_with
+from harness import NUMBER, expect_call_list, hours_off, server_with
 
 
 def a_list_with_notices_all_through_it(households, busy):
@@ -11,10 +11,9 @@ def a_list_with_notices_all_through_it(households, busy):
     names, dice = [f"h{index}" for index in range(households)], random.Random(1)
     owners = names + [dice.choice(names[:busy]) for _ in range(30_000)]
     bookings = [(name, hours_off(dice.randrange(2, 2000))) for name in owners]
-    with server_with(dict.fromkeys(names, []), bookings) as staff:
-        total, pages = read_list(staff, seconds=10)
     in_order = dict.fromkeys(name for _, name in sorted(booking[::-1] for booking in bookings))
-    assert total == households and [name for page in pages for name in page] == list(in_order)
+    with server_with(dict.fromkeys(names, []), bookings) as staff:
+        expect_call_list(staff, list(in_order), seconds=10)
 
 
 def a_short_list_among_many_notices_that_need_no_call():

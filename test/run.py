@@ -1,77 +1,35 @@
 #!/usr/bin/env python3
 """Checks the built server, for what a simulation can't show: real sockets, speed and size.
 
-It runs in an empty folder, with the program's path in PROGRAM and a free port in PORT.
+Each check starts with an empty server, and makes all that it needs.
 """
-import contextlib
-import json
 import os
-import secrets
-import socket
-import subprocess
 import time
 from concurrent.futures import ThreadPoolExecutor
-from datetime import datetime, timedelta, timezone
 
-PORT = int(os.environ["PORT"])
-TOKENS = {name: secrets.token_hex(16) for name in ["staff", "north", "south"]}
-ENVIRONMENT = {
-    **os.environ,
-    "STAFF_TOKENS": f"rana:{TOKENS['staff']}",
-    "GATEWAY_TOKENS": f"north:{TOKENS['north']},south:{TOKENS['south']}",
-}
-NOW = datetime.now(timezone(timedelta(hours=3)))
-NEXT_WEEK = f"{NOW + timedelta(days=7):%Y-%m-%d %H:%M}"
+from harness import NEXT_WEEK, NUMBER, USUAL_LIMITS, Client, add_notice, empty_server, hours_off, pages_of_calls
+
 HOUSEHOLDS = int(os.environ.get("HOUSEHOLDS", 2000))
 
 
-def hours_from_now(start, end):
-    return f"{NOW + timedelta(hours=start):%H:%M}-{NOW + timedelta(hours=end):%H:%M}"
-
-
-@contextlib.contextmanager
-def running_server(quiet_hours):
-    command = [os.environ["PROGRAM"], "--listen", f"127.0.0.1:{PORT}", "--quiet-hours", quiet_hours]
-    server = subprocess.Popen(command, stdout=subprocess.PIPE, env=ENVIRONMENT)
-    try:
-        assert server.stdout.readline().startswith(b"listening"), "the server didn't start"
-        yield
-        server.terminate()
-        assert server.wait(30) == 0, "the server didn't stop cleanly"
-    finally:
-        server.kill()
-
-
-class Client:
-    def __init__(self, who):
-        self.stream = socket.create_connection(("127.0.0.1", PORT), timeout=60).makefile("rwb")
-        self.send("LOGIN", token=TOKENS[who])
-
-    def send(self, verb, **arguments):
-        self.stream.write(f"{verb} {json.dumps(arguments, ensure_ascii=False)}\n".encode())
-        self.stream.flush()
-        word, _, body = self.stream.readline().decode().rstrip("\n").partition(" ")
-        assert word == "OK", f"{verb}: {word} {body}"
-        return json.loads(body) if body else None
-
-
-def add_notice(staff, name, template, gateway, appointment=NEXT_WEEK):
-    numbers = [{"phone": "+962700000001", "gateway": gateway, "approved": True}]
-    staff.send("HOUSEHOLD", id=name, details={"case": name}, numbers=numbers)
-    staff.send("NOTICE", id=name, household=name, template=template, appointment=appointment)
-
-
 def all_calls(staff):
-    pages = [staff.send("CALLS")]
-    while "next" in pages[-1]:
-        pages.append(staff.send("CALLS", after=pages[-1]["next"]))
-    return [call for page in pages for call in page["households"]]
+    return [call for page in pages_of_calls(staff) for call in page["households"]]
 
 
-def a_campaign_by_many_clients():
+def save_north_and_plain_template(staff, limits=USUAL_LIMITS):
+    staff.send("GATEWAY", id="north", limits=limits)
+    staff.send("TEMPLATE", id="plain", arabic="a", english="a")
+
+
+def status_after_restart(server, notice):
+    server.restart()
+    return Client("staff").send("STATUS", notice=notice)
+
+
+def a_campaign_by_many_clients(server):
     """Every tenth household is unreachable, and just those end up on the call list."""
     staff = Client("staff")
-    staff.send("GATEWAY", id="north", limits={"gsm7": 160, "ucs2": 70})
+    staff.send("GATEWAY", id="north", limits=USUAL_LIMITS)
     staff.send(
         "TEMPLATE",
         id="visit",
@@ -104,19 +62,21 @@ def a_campaign_by_many_clients():
     assert listed == sorted(names[::10])
 
     # Staff mark each page as called before they ask for the next.
-    called, place = [], {}
-    while True:
-        page = staff.send("CALLS", **place)
+    called = []
+    for page in pages_of_calls(staff):
         for call in page["households"]:
             staff.send("CALLED", notice=call["notices"][0]["notice"])
             called.append(call["household"])
-        if "next" not in page:
-            break
-        place = {"after": page["next"]}
     assert called == listed
 
+    # It restarts with its data, this time in quiet hours.
+    server.restart(is_quiet=True)
+    assert Client("staff").send("STATUS", notice="h1")["status"] == "delivered"
+    add_notice(Client("staff"), "at-night", "visit", "north")
+    assert Client("north").send("COLLECT") == []
 
-def the_largest_notices():
+
+def the_largest_notices(server):
     staff, gateway = Client("staff"), Client("south")
     # Each text is just under 8,000 bytes, and the lower limit leaves room for one character.
     for index, (half, lowest) in enumerate([("a" * 3999, 13), ("€" * 1333, 14), ("🇯🇴" * 499, 14)]):
@@ -127,9 +87,10 @@ def the_largest_notices():
             [batch] = gateway.send("COLLECT")
             bodies = [part["text"].partition(" ")[2] for part in batch["parts"]]
             assert "".join(bodies) == f"{half}\n{half}"
+    assert status_after_restart(server, "large-2-14")["text"] == f"{half}\n{half}"
 
 
-def notices_that_cannot_be_split():
+def notices_that_cannot_be_split(server):
     """They're found out only at their last character, and mustn't jam the gateway's queue."""
     staff, gateway = Client("staff"), Client("south")
     staff.send("GATEWAY", id="south", limits={"gsm7": 13, "ucs2": 13})
@@ -140,42 +101,52 @@ def notices_that_cannot_be_split():
     add_notice(staff, "waiting", "small", "south")
     batches = sum((gateway.send("COLLECT", max_notices=100) for _ in range(3)), [])
     assert [batch["notice"] for batch in batches] == ["waiting"]
+    assert status_after_restart(server, "unfit-0")["status"] == "no_number_left"
 
 
-def a_raised_limit_brings_back_more_than_one_change_can_save():
-    """A mistyped limit stops over 64 MiB of notices, and its gateway polls while it's raised."""
-    staff, gateway = Client("staff"), Client("north")
-    staff.send("GATEWAY", id="north", limits={"gsm7": 1, "ucs2": 70})
-    staff.send("TEMPLATE", id="plain", arabic="a", english="a")
-    names = [f"stopped-{index}" for index in range(1100)]
-    order = {"household": "h1", "template": "plain", "appointment": NEXT_WEEK}
+def add_more_than_one_change_can_save(staff, household):
+    """Makes the household, with over 64 MiB of notices, and returns their names."""
+    staff.send("HOUSEHOLD", id=household, details={"case": "old"}, numbers=[NUMBER])
+    names = [f"large-{index}" for index in range(1100)]
+    order = {"household": household, "template": "plain", "appointment": NEXT_WEEK}
     for name in names:
         staff.send("NOTICE", id=name, details={"note": "a" * 64_000}, **order)
+    return names
+
+
+def a_raised_limit_brings_back_more_than_one_change_can_save(server):
+    """A mistyped limit stops over 64 MiB of notices, and its gateway polls while it's raised."""
+    staff, gateway = Client("staff"), Client("north")
+    save_north_and_plain_template(staff, limits={"gsm7": 1, "ucs2": 70})
+    names = add_more_than_one_change_can_save(staff, "h1")
     for _ in range(11):
         assert gateway.send("COLLECT", max_notices=100) == []
 
     collected = []
     with ThreadPoolExecutor(1) as pool:
-        raising = pool.submit(staff.send, "GATEWAY", id="north", limits={"gsm7": 160, "ucs2": 70})
+        raising = pool.submit(staff.send, "GATEWAY", id="north", limits=USUAL_LIMITS)
         while not raising.done():
             collected += gateway.send("COLLECT")
         raising.result()
     while batches := gateway.send("COLLECT", max_notices=100):
         collected += batches
     assert sorted(batch["notice"] for batch in collected) == sorted(names)
+    assert status_after_restart(server, names[-1])["attempts"][0]["tries"] == 1
 
 
-def a_household_of_large_notices_can_change_its_details():
-    """The last check left h1 with more notices than one change can rewrite."""
-    numbers = [{"phone": "+962700000001", "gateway": "north", "approved": True}]
-    Client("staff").send("HOUSEHOLD", id="h1", details={"case": "new"}, numbers=numbers)
+def a_household_of_large_notices_can_change_its_details(server):
+    staff = Client("staff")
+    save_north_and_plain_template(staff)
+    add_more_than_one_change_can_save(staff, "h1")
+    staff.send("HOUSEHOLD", id="h1", details={"case": "new"}, numbers=[NUMBER])
 
 
-def a_day_of_the_largest_corrections_with_the_gateway_down():
+def a_day_of_the_largest_corrections_with_the_gateway_down(server):
     """Of 300 delivered notices, 200 are moved and 100 called off. Every household is listed."""
     staff, gateway = Client("staff"), Client("north")
+    save_north_and_plain_template(staff)
     names = [f"booked-{index:03}" for index in range(300)]
-    soon = f"{NOW + timedelta(hours=12):%Y-%m-%d %H:%M}"
+    soon = hours_off(12)
     for name in names:
         add_notice(staff, name, "plain", "north", soon)
         assert [batch["notice"] for batch in gateway.send("COLLECT")] == [name]
@@ -189,23 +160,26 @@ def a_day_of_the_largest_corrections_with_the_gateway_down():
     for name in names[200:]:
         staff.send("CALLOFF", id=f"{name}-new", notice=name, **wording)
 
-    calls = all_calls(staff)[:300]
+    calls = all_calls(staff)
     assert [call["household"] for call in calls] == names
     topics = [topic for call in calls for topic in call["notices"]]
     assert [topic["kind"] for topic in topics] == ["move"] * 200 + ["calloff"] * 100
     assert all((topic["tell_by"], topic["text"]) == (soon, f"{half}\n{half}") for topic in topics)
+    assert status_after_restart(server, f"{names[-1]}-new")["kind"] == "calloff"
 
 
-def a_long_chain():
+def a_long_chain(server):
     staff, gateway = Client("staff"), Client("north")
+    save_north_and_plain_template(staff)
     add_notice(staff, "link-0", "plain", "north")
     wording = {"template": "plain", "appointment": NEXT_WEEK}
     for index in range(1000):
         staff.send("MOVE", id=f"link-{index + 1}", notice=f"link-{index}", **wording)
     assert [batch["notice"] for batch in gateway.send("COLLECT")] == ["link-1000"]
+    assert status_after_restart(server, "link-0")["replaced_by"] == "link-1"
 
 
-def the_largest_notice_is_retried():
+def the_largest_notice_is_retried(server):
     """Each of its ten numbers has had 7,999 parts, and is unreachable."""
     staff, gateway = Client("staff"), Client("south")
     staff.send("GATEWAY", id="south", limits={"gsm7": 13, "ucs2": 13})
@@ -225,28 +199,20 @@ def the_largest_notice_is_retried():
     attempts = [{**attempt, "tries": 0} for attempt in before["attempts"]]
     expected = {**before, "status": "sending", "dropped": [], "attempts": attempts}
     assert staff.send("STATUS", notice="retried") == expected
+    assert status_after_restart(server, "retried") == expected
 
 
-if __name__ == "__main__":
-    with running_server(hours_from_now(2, 3)):
-        for check in [
-            a_campaign_by_many_clients,
-            the_largest_notices,
-            notices_that_cannot_be_split,
-            a_raised_limit_brings_back_more_than_one_change_can_save,
-            a_household_of_large_notices_can_change_its_details,
-            a_day_of_the_largest_corrections_with_the_gateway_down,
-            a_long_chain,
-            the_largest_notice_is_retried,
-        ]:
-            started = time.monotonic()
-            check()
-            print(f"{check.__name__}: {time.monotonic() - started:.1f} s")
-
-    # It restarts with its data, this time in quiet hours.
-    with running_server(hours_from_now(-1, 2)):
-        assert Client("staff").send("STATUS", notice="h1")["status"] == "delivered"
-        assert Client("staff").send("STATUS", notice="link-0")["replaced_by"] == "link-1"
-        assert Client("staff").send("STATUS", notice="retried")["status"] == "sending"
-        add_notice(Client("staff"), "at-night", "visit", "north")
-        assert Client("north").send("COLLECT") == []
+for check in [
+    a_campaign_by_many_clients,
+    the_largest_notices,
+    notices_that_cannot_be_split,
+    a_raised_limit_brings_back_more_than_one_change_can_save,
+    a_household_of_large_notices_can_change_its_details,
+    a_day_of_the_largest_corrections_with_the_gateway_down,
+    a_long_chain,
+    the_largest_notice_is_retried,
+]:
+    with empty_server() as own_server:
+        started = time.monotonic()
+        check(own_server)
+        print(f"{check.__name__}: {time.monotonic() - started:.1f} s")

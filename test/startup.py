@@ -4,11 +4,12 @@ import os
 import secrets
 import subprocess
 
+from harness import COMMAND
+
 
 def expect_refusal(staff_tokens, gateway_tokens, message):
-    command = [os.environ["PROGRAM"], "--listen", f"127.0.0.1:{os.environ['PORT']}"]
     environment = {**os.environ, "STAFF_TOKENS": staff_tokens, "GATEWAY_TOKENS": gateway_tokens}
-    ended = subprocess.run(command, env=environment, capture_output=True, text=True, timeout=30)
+    ended = subprocess.run(COMMAND, env=environment, capture_output=True, text=True, timeout=30)
     assert ended.returncode == 2 and message in ended.stderr, ended
     assert not os.path.exists("data")
 
