@@ -1,4 +1,5 @@
-// What has to be true of every chain of notices. State.rules has it proved of every command.
+// What has to be true of every chain of notices. State.rules has it proved of every command. That
+// it holds through a crash, and with simultaneous clients, rests on the store and is only tested.
 import ./ids { Id }
 import ./notices { Notice }
 import ./state { State }
@@ -55,6 +56,8 @@ pub spec fn are_superseded(state: State) -> Bool {
 }
 
 // The latest notice's `tell_by` is no later than any appointment in its chain that's still ahead.
+// It's proved from when the correction was made, so not for a clock that's put back to before then.
+// That `tell_by` is no earlier than it should be is only tested.
 pub spec fn are_told_in_time(state: State, now: Moment) -> Bool {
   every id: Id {
     every latest: Id {
@@ -77,7 +80,8 @@ pub proof fn new_state_is_sound(now: Moment) {
 }
 
 // In the 24 hours before any appointment in a chain, its household has the latest notice or needs a
-// call about it, unless staff ended that notice.
+// call about it, unless staff ended that notice. A phone that's withdrawn after a delivered
+// notice's own appointment still counts as approved here.
 pub proof fn nobody_is_left_expecting(state: State, id: Id, latest: Id, now: Moment) {
   require are_sound(state) and are_told_in_time(state, now) and is_latest_for(state, latest, id)
   claim if state.notices.row(id) is some(earlier)

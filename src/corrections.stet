@@ -48,7 +48,7 @@ fn Request.repeats(self, order: Order) -> Bool {
 
 fn correct(edit state: State, request: Request, now: Moment) {
   // A repeat is accepted whatever has happened since, and neither it nor a refusal changes
-  // anything.
+  // anything. Telling a repeat from another use of the id is only tested.
   spec taken = (old state).notices.row(request.id)
   claim if taken is some(notice) { succeeds == request.repeats(notice.order) }
   claim if fails or taken is not none { identical(state, old state) }

@@ -40,6 +40,8 @@ pub fn collect(
   now: Moment,
 ) -> List<Batch> {
   // Each batch is wanted, goes to an approved phone, fits, and is in time until its `send_before`.
+  // Its time is proved for a clock in the years 2023 to 8999, with Jordan three hours ahead of UTC.
+  // What a gateway does with it is up to the gateway.
   claim if succeeds {
     every batch in result { is_allowed(batch, old state, gateway, quiet, now) }
   }
@@ -66,6 +68,7 @@ pub fn collect(
   }
 
   // A known gateway is never refused, and outside quiet hours it gets something if it has work.
+  // Clearing expired or unsplittable notices, and how many batches it gets, are only tested.
   claim fails == ((old state).gateways.row(gateway) is none)
   spec has_work = not quiet.include(now) and has_only_live_work(old state, gateway, quiet, now)
   claim if succeeds and has_work { not result.is_empty() }

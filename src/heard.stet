@@ -3,10 +3,12 @@
 //
 // - `announced_appointment` is the latest date that they *may* have heard. It fills {old_date}, so
 //   any try counts, since a text can arrive with no receipt.
-// - `known_notice` is the latest notice that they *surely* had. It decides whether they need a
-//   call, so a later try with no receipt doesn't count, since that text may never have arrived.
+// - `known_notice` is the latest notice that they *surely* had, or else the first that was tried.
+//   It decides whether they need a call, so a later try with no receipt doesn't count, since that
+//   text may never have arrived.
 //
-// When the two differ, a text that gives only {old_date} may leave the known date untold.
+// When the two differ, a text that gives only {old_date} may leave the known date untold. All of
+// this is only tested, against the model in corrections.tests.
 import ./ids { Id }
 import ./notices { Notice }
 import ./state { State }

@@ -217,7 +217,8 @@ pub spec fn Notice.has_tries_of(self, earlier: Notice) -> Bool {
     and every index, attempt in @attempts { attempt.last_try == earlier.attempts[index].last_try }
 }
 
-// Each of its tries was at least ten minutes before this moment.
+// Each of its tries was at least ten minutes before this moment. This leaves out tries that an
+// older build saved without their time.
 pub spec fn Notice.has_lapsed_by(self, moment: Moment) -> Bool {
   every attempt in @attempts {
     if attempt.last_try is some(tried) { tried + 10m <= moment }

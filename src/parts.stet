@@ -158,7 +158,7 @@ fn split_for_total(characters: [Str], limits: Limits, total_digits: Size) -> Lis
 }
 
 // Returns how many characters the next part has. It ends between words if it can, so that a date, a
-// time or a name stays in one message.
+// time or a name stays in one message. That, and filling a part up, are only tested.
 fn first_part(characters: [Str], limits: Limits, reserved: Size) -> Size? {
   claim if result is some(count) {
     0 < count <= characters.size and limits.have_room(reserved, characters[..count].join(""))

@@ -21,7 +21,8 @@ pub fn next_notice_for(state: State, gateway: Id, quiet: QuietHours, now: Moment
     }
   }
 
-  // The first that it may take over never waits behind one that fell due after it first could.
+  // The first that it may take over never waits behind one that fell due after it first could. That
+  // `first_overdue` finds the first is only tested, as is when a gateway first had a number.
   claim if first_overdue(state, gateway, quiet, now) is some(other)
       and jordan.is_covered(other.since)
       and jordan.is_covered(other.since + 1h) {

@@ -152,7 +152,8 @@ fn topic_of(state: State, id: Id, now: Moment) -> CallTopic {
   topic else panic("a notice is never removed")
 }
 
-// It has the household's approved phones, and just the notices that it needs a call about.
+// It has the household's approved phones, and just the notices that it needs a call about. The
+// order of its later notices, and the dates and details beside the texts, are only tested.
 spec fn is_right(call: Call, state: State, now: Moment) -> Bool {
   household = state.households.row(call.household) else return false
   call.phones == household.contacts().map(contact => contact.phone)

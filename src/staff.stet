@@ -23,7 +23,8 @@ pub fn save_gateway(edit state: State, request: GatewayRequest, now: Moment) -> 
   claim state.gateways.row(request.id)
     == if result { some(request.limits) } else { (old state).gateways.row(request.id) }
 
-  // Once either limit is raised, no notice is left stopped. Nothing else touches a notice.
+  // Once either limit is raised, no notice is left stopped. Nothing else touches a notice. That it
+  // finishes when thousands come back is only tested.
   spec raises = (old state).gateways.row(request.id) is some(was)
     and not (request.limits.gsm7 <= was.gsm7 and request.limits.ucs2 <= was.ucs2)
   claim raises or result
@@ -205,6 +206,8 @@ pub fn close_notice(edit state: State, request: NoticeId, closure: Closure) {
 // A notice that's already sending is left alone, so it's safe to repeat this if its reply was lost.
 pub fn retry_notice(edit state: State, request: NoticeId, now: Moment) {
   // It's accepted just for a notice that's sending, or has run out and has a number to bring back.
+  // That a notice is `missed` from its appointment on, and so is refused, is only tested, as is
+  // which error a refusal gets.
   spec before = (old state).notices.row(request.notice)
   spec is_sending = before is some(was) and was.status(now) is :sending
   claim succeeds

@@ -165,7 +165,9 @@ pub spec fn State.is_valid(self) -> Bool {
     }
 }
 
-// Each notice that still follows its household's numbers has them, even if it's delivered.
+// Each notice that still follows its household's numbers has them, even if it's delivered. Every
+// command keeps this true, but it may be false of a delivered notice that an older build saved, or
+// if the clock is put back from after an appointment.
 pub spec fn State.is_up_to_date(self, now: Moment) -> Bool {
   every id: Id {
     if @notices.row(id) is some(notice) and notice.follows_numbers(now) {
@@ -179,7 +181,8 @@ pub proof fn new_state_is_valid(now: Moment) {
   claim State {}.is_valid() and State {}.is_up_to_date(now)
 }
 
-// If a notice has reached only phones that are no longer its household's, it needs a call.
+// If a notice has reached only phones that are no longer its household's, it needs a call. This
+// leaves out the same cases as `is_up_to_date`.
 pub proof fn wrong_number_gets_a_call(state: State, id: Id, now: Moment) {
   require state.is_up_to_date(now)
   claim if state.notices.row(id) is some(notice)

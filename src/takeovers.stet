@@ -17,7 +17,8 @@ pub fn overdue_cutoff(quiet: QuietHours, now: Moment) -> Moment? {
   if quiet.include(cutoff) or quiet.next_start(cutoff) <= now { none } else { cutoff }
 }
 
-// The first moment at which a notice that's been on standby since then can be taken over.
+// The first moment at which a notice that's been on standby since then can be taken over. That it's
+// no earlier than it should be is only tested.
 pub fn first_takeover(quiet: QuietHours, since: Moment) -> Moment {
   claim if jordan.is_covered(since) and jordan.is_covered(since + 1h) {
     every then: Moment {

@@ -70,7 +70,8 @@ pub fn handle_connection(edit connection: listener.Connection, tokens: Tokens, q
 }
 
 fn respond(caller: Caller, request: Request, quiet: QuietHours) -> Text {
-  // Only staff reach the staff's commands, and a gateway acts only under its own name.
+  // Only staff reach the staff's commands, and a gateway acts only under its own name. Checking a
+  // token is only tested, as is that each command is given the real time.
   claim before respond_to_staff(_, _) { caller is :staff }
   claim before respond_to_gateway(id, _, _, hours) { caller == :gateway(id) and hours == quiet }
 

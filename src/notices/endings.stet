@@ -7,7 +7,8 @@ pub fn Notice.replaced_by(self) -> Id? {
   if @closure is some(:replaced(id)) { id } else { none }
 }
 
-// Ten minutes after the last try of this notice, or of an earlier one in its chain.
+// Ten minutes after the last try of this notice, or of an earlier one in its chain. That it's no
+// later than that is only tested.
 pub fn Notice.parts_lapse_at(self, now: Moment) -> Moment {
   claim @order.not_before() <= result and @has_lapsed_by(result)
 

@@ -27,6 +27,7 @@ pub fn Notice.record(edit self, attempt: Size, part: Size, outcome: Outcome, now
   }
 
   // From the appointment on, it doesn't change why a delivered notice is listed, or whether it is.
+  // That no HOUSEHOLD does is only tested.
   claim if now < @order.appointment {
     @stays_withdrawn == old @stays_withdrawn
   } else {

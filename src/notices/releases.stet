@@ -49,7 +49,7 @@ pub fn Notice.release(
   claim every index, earlier in old @attempts { result == index or @attempts[index] == earlier }
 
   // A number is sent the whole text again only if its last parts no longer fit. After RETRY, one of
-  // those has to be missing.
+  // those has to be missing. That this still holds once a receipt has come is only tested.
   claim if result is some(index) and index >= old @attempts.size {
     last_attempt =
       (old @attempts).find_last_where(attempt => attempt.contact == @attempts[index].contact)
