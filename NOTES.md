@@ -29,11 +29,17 @@
 - A number that's withdrawn and approved again keeps its count of tries, and the notice waits until ten minutes after the last one. A phone that's moved to another gateway starts afresh, and may get the whole notice at once. Moved back, it has the tries and drops that it had there, unless a RETRY has cleared them.
 
 ### Tries and receipts
+- A number keeps its turn from its first try until it's dropped, even if staff put another before it. A gateway that takes over uses the first of its own.
+- `send_before` is the earliest of the appointment, the start of quiet hours and ten minutes after the try.
+- A receipt is taken if a try of that part was saved for that gateway, even if the reply never reached it. Any other gets the same refusal, which says nothing about the notice.
 - A part that `failed` waits for the next try, like one with no receipt. A late receipt counts, even after a fallback, so a household may get a notice on two phones.
 - A COLLECT whose reply is lost, or held back by its deadline, by quiet hours or by a clock that was put back into a correction's wait, uses up a try. Putting the clock back gives a gateway no longer to send.
 - A COLLECT may return fewer notices than are due, or none while it clears expired or unsplittable ones. Unsplittable notices count toward `max_notices`. Expired ones don't, and it clears at most 1,000 of those, and fewer if they're large.
 - A notice that was found expired isn't sent even if the clock is then put back, but it's on the call list. RETRY refuses it as `bad`.
-- Missed appointments stay at the top of the call list until staff end them. If a notice gets both CALLED and CANCEL, STATUS goes by the later one, except that CALLED leaves a delivered notice `delivered`.
+
+### Calls
+- Households with the same `tell_by` are listed in order of their ids. Missed appointments stay at the top until staff end them.
+- If a notice gets both CALLED and CANCEL, STATUS goes by the later one, except that CALLED leaves a delivered notice `delivered`.
 
 ### Takeovers
 - A gateway's hour, and a notice's place in its queue, date from when the notice fell due in that gateway's turn. A change of numbers or a late receipt starts them again only if it passes the turn to another gateway. A backlog, or the server's own downtime, counts against the hour.
@@ -46,7 +52,7 @@
 
 ### RETRY
 - It leaves a number that's dropped as `does_not_fit` on its current gateway just as it is, even if it's `unreachable` too. A number that isn't approved at the RETRY stays dropped if it's approved later, until the next RETRY.
-- A number that has several attempts goes on with its last. If the numbers change or the turn passes before the first is tried, the notice waits until ten minutes after the last try of any that are left.
+- A number that has several attempts goes on with its last. If the numbers change or the turn passes before the first is tried, the notice waits until ten minutes after the last try of any that are left. So it does if the clock was put back to before a try.
 - An `unreachable` receipt that drops nothing still marks its part as `failed`. Once the phone is tried on any gateway, such a receipt drops it on the gateway that sent it, even if it's for an earlier try.
 
 ### Corrections
